@@ -1,0 +1,86 @@
+// The caller's points, checked once and scaled so that no later sum can overflow.
+
+import ./problem { Problem }
+import ./vectors { Vectors }
+
+// The largest coordinate is scaled to just under 2^400, and the largest weight to just under 1. A
+// weighted sum of squared distances then stays far below 2^1024, and small distances still have
+// room to be squared. Scaling by a power of two changes no digits.
+const coordinate_exponent = 400
+
+pub type Points {
+  internal readonly vectors: Vectors,
+  internal readonly weights: List<F64>,
+  scale_exponent: Int,
+}
+  claim @vectors.size == @weights.size and @weights.size >= 1
+
+// Makes points that all weigh the same.
+pub fn Points.new(vectors: [List<F64>]) -> Points fails Problem {
+  claim succeeds == are_vectors(vectors)
+  claim if succeeds { result.size() == vectors.size }
+
+  Points.weighted(vectors, List.filled(vectors.size, 1.0))
+}
+
+// Makes points that each pull on their group's center in proportion to their weight.
+pub fn Points.weighted(vectors: [List<F64>], weights: [F64]) -> Points fails Problem {
+  claim succeeds == (are_vectors(vectors) and weights.size == vectors.size and are_weights(weights))
+  claim if succeeds { result.size() == vectors.size }
+
+  check_vectors(vectors)
+  if weights.size != vectors.size { fail :wrong_weight_count }
+  check_weights(weights)
+
+  scale_exponent = coordinate_exponent - largest_exponent(vectors.map(largest_magnitude))
+  var scaled = Vectors.new(vectors[0].size)
+  for vector in vectors { scaled.push(vector.map(x => x.ldexp(scale_exponent))) }
+
+  weight_exponent = largest_exponent(weights)
+  Points { vectors: scaled, weights: weights.map(w => w.ldexp(-weight_exponent)), scale_exponent }
+}
+
+pub fn Points.size(self) -> Size { @weights.size }
+
+// Converts a scaled vector, such as a center, back to the caller's units.
+internal fn Points.unscaled(self, vector: [F64]) -> List<F64> {
+  vector.map(x => x.ldexp(-@scale_exponent))
+}
+
+fn check_vectors(vectors: [List<F64>]) fails Problem {
+  claim succeeds == are_vectors(vectors)
+
+  if vectors.is_empty() { fail :no_points }
+  for point, vector in vectors {
+    if vector.size != vectors[0].size { fail :wrong_length(point) }
+    if not vector.all(x => x.is_finite()) { fail :not_finite(point) }
+  }
+}
+
+fn check_weights(weights: [F64]) fails Problem {
+  claim succeeds == are_weights(weights)
+
+  if weights.find_where(w => w < 0.0 or not w.is_finite()) is some(point) {
+    fail :bad_weight(point)
+  }
+
+  if not weights.any(w => w > 0.0) { fail :no_weight }
+}
+
+fn largest_magnitude(values: [F64]) -> F64 {
+  var largest = 0.0
+  for x in values { largest = max(largest, x.abs()) }
+  largest
+}
+
+fn largest_exponent(values: [F64]) -> Int { largest_magnitude(values).frexp().1 }
+
+pub spec fn are_vectors(vectors: [List<F64>]) -> Bool {
+  vectors.size >= 1 and every vector in vectors {
+    vector.size == vectors[0].size and every x in vector { x.is_finite() }
+  }
+}
+
+pub spec fn are_weights(weights: [F64]) -> Bool {
+  (every w in weights { w.is_finite() and w >= 0.0 }) and any w in weights { w > 0.0 }
+}

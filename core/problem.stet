@@ -1,0 +1,21 @@
+// Why a request was refused. A `point` is a position in the caller's list, counted from 0.
+pub type Problem =
+  | no_points
+  | wrong_length(point: Int)
+  | not_finite(point: Int)
+  | wrong_weight_count
+  | bad_weight(point: Int)
+  | no_weight
+
+pub Problem is Shown {
+  fn text(self) -> Text {
+    match self {
+      :no_points => "there are no points"
+      :wrong_length(point) => "point {point} has a different number of coordinates from point 0"
+      :not_finite(point) => "point {point} has a coordinate that isn't finite"
+      :wrong_weight_count => "there has to be one weight for each point"
+      :bad_weight(point) => "the weight of point {point} is negative or isn't finite"
+      :no_weight => "every weight is 0"
+    }
+  }
+}
