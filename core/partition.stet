@@ -1,0 +1,36 @@
+// Which group each point is in, with a running size for each group.
+
+pub type Partition { pub readonly memberships: List<Int>, pub readonly sizes: List<Int> }
+  claim every group in @memberships { 0 <= group < @sizes.size }
+  claim every group, size in @sizes { size == size_of(@memberships, group) }
+
+pub fn Partition.new(memberships: [Int], count: Size) -> Partition {
+  require memberships.all(group => 0 <= group < count)
+
+  claim result.memberships == memberships and result.sizes.size == count
+
+  var sizes = List.filled(count, 0)
+  for point, group in memberships {
+    invariant sizes.size == count
+    invariant every each, size in sizes { size == size_of(memberships[..point], each) }
+
+    sizes[group] += 1
+  }
+
+  Partition { memberships, sizes }
+}
+
+pub fn Partition.move(edit self, point: Int, to: Int) {
+  require 0 <= point < @memberships.size, 0 <= to < @sizes.size
+
+  claim @memberships == (old @memberships).with_item_at(point, to)
+  claim @sizes.size == old @sizes.size
+
+  @sizes[@memberships[point]] -= 1
+  @sizes[to] += 1
+  @memberships[point] = to
+}
+
+pub spec fn size_of(memberships: [Int], group: Int) -> Int {
+  memberships.count(each => each == group)
+}
