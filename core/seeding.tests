@@ -1,0 +1,28 @@
+import random
+
+fn sorted_starts(points: Points, count: Size, seed: Int) -> List<F64> {
+  var rng = random.new(seed)
+  centers = starting_centers(points, count, edit rng)
+  List.filled_by(count, group => points.unscaled(centers.at(group))[0]).sorted_by(x => x)
+}
+
+test "every distinct point is used before one is repeated" (seed: Int) {
+  points = Points.weighted([[1.0], [1.0], [1.0], [2.0], [7.0]], [9.0, 9.0, 9.0, 1.0, 0.0])
+  expect sorted_starts(points, 3, seed) == [1.0, 2.0, 7.0]
+
+  var starts = sorted_starts(points, 5, seed)
+  expect starts.size == 5
+  starts.dedup()
+  expect starts == [1.0, 2.0, 7.0]
+}
+
+test "a weightless point is chosen last, however far away it is" (seed: Int) {
+  points = Points.weighted([[1e9], [1.0], [2.0]], [0.0, 1.0, 1.0])
+  expect sorted_starts(points, 2, seed) == [1.0, 2.0]
+}
+
+test "each of several distant clumps gets a center" {
+  points = Points.new(List.filled_by(60, i => [F64(i % 6 * 1000 + i / 6)]))
+  starts = sorted_starts(points, 6, each(0..20))
+  expect starts.map(x => (x / 1000.0).floor()) == [0.0, 1.0, 2.0, 3.0, 4.0, 5.0]
+}
