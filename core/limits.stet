@@ -1,0 +1,14 @@
+// The fewest and the most points that a group may have.
+
+pub data Limits { min_size: Int, max_size: Int } where min_size >= 1
+
+// Whether the points can be shared among `count` groups within the limits.
+pub fn Limits.allow_count(self, count: Int, point_count: Size) -> Bool {
+  claim result == (count >= 1 and count * @min_size <= point_count <= count * @max_size)
+
+  1 <= count <= point_count / @min_size and point_count.ceil_div(count) <= @max_size
+}
+
+pub fn Limits.allow_sizes(self, sizes: [Int]) -> Bool {
+  sizes.all(size => @min_size <= size <= @max_size)
+}
