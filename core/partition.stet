@@ -25,6 +25,9 @@ pub fn Partition.move(edit self, point: Int, to: Int) {
 
   claim @memberships == (old @memberships).with_item_at(point, to)
   claim @sizes.size == old @sizes.size
+  claim every group, size in @sizes {
+    size == (old @sizes)[group] + Int(group == to) - Int(group == (old @memberships)[point])
+  }
 
   @sizes[@memberships[point]] -= 1
   @sizes[to] += 1

@@ -1,0 +1,126 @@
+import random
+import ./core/samples { grid_vectors, plain_squared_distance, small_weights }
+
+fn on_a_line(xs: [F64]) -> List<List<F64>> { xs.map(x => [x]) }
+
+fn divided(points: Points, count: Int, options: Options = Options {}) -> Grouping {
+  var rng = random.new(1)
+  divide(points, count, edit rng, options)
+}
+
+// Each point's center, for points on a line. This doesn't depend on how the groups are numbered.
+fn Grouping.stand_ins(self) -> List<F64> { @memberships.map(group => @centers[group][0]) }
+
+test "clumps become groups, around their weighted means" {
+  vectors = on_a_line([0.0, 50.0, 4.0, 52.0, 100.0])
+  grouping = divided(Points.weighted(vectors, [1.0, 2.0, 3.0, 2.0, 0.5]), 3)
+  expect grouping.stand_ins() == [3.0, 51.0, 3.0, 51.0, 100.0]
+  expect grouping.has_settled
+}
+
+test "size limits move the points that cost least to move" {
+  points = Points.new(on_a_line([0.0, 1.0, 2.0, 3.0, 10.0]))
+  expect divided(points, 2).stand_ins() == [1.5, 1.5, 1.5, 1.5, 10.0]
+
+  options = each(Options { min_size: 2 }, Options { max_size: 3 })
+  expect divided(points, 2, options).stand_ins() == [1.0, 1.0, 1.0, 6.5, 6.5]
+}
+
+test "equal points are split up rather than leave a group empty" {
+  grouping = divided(Points.new(on_a_line([0.1, 0.1, 0.1, 0.1])), 4, Options { min_size: 0 })
+  expect grouping.sizes == [1, 1, 1, 1] and grouping.stand_ins() == [0.1, 0.1, 0.1, 0.1]
+  expect grouping.has_settled
+}
+
+test "a count is refused if the limits rule it out" {
+  points = Points.new(on_a_line([1.0, 2.0, 3.0, 4.0, 5.0]))
+  expect divided(points, each(Int.min_value(), 0, 6, Int.max_value())) fails :impossible_count
+
+  options = each(
+    Options { min_size: 3 },
+    Options { min_size: Int.max_value() },
+    Options { max_size: 2 },
+    Options { max_size: -1 },
+  )
+
+  expect divided(points, 2, options) fails :impossible_count
+}
+
+test "the unit of the coordinates and of the weights makes no difference" {
+  unit = F64(1).ldexp(each(-1070, -600, 600, 1019))
+  xs: List<F64> = [-15.0, -13.0, 1.0, 13.0, 15.0]
+  points = Points.weighted(on_a_line(xs.map(x => x * unit)), List.filled(5, unit))
+  expect divided(points, 3).stand_ins().map(x => x / unit) == [-14.0, -14.0, 1.0, 14.0, 14.0]
+}
+
+test "running out of rounds is reported" {
+  points = Points.new(List.filled_by(300, i => [F64(i)]))
+  expect not divided(points, 7, Options { attempts: 1, max_rounds: 1 }).has_settled
+  expect divided(points, 7, Options { attempts: 1 }).has_settled
+}
+
+test "more attempts never give looser groups, and sometimes give tighter ones" {
+  var rng = random.new(5)
+  vectors = grid_vectors(edit rng, 60, 2, 100)
+  costs = List.filled_by(6, extra => {
+    grouping = divided(Points.new(vectors), 8, Options { attempts: 1 + extra })
+    List
+      .filled_by(60, point => {
+        plain_squared_distance(vectors[point], grouping.centers[grouping.memberships[point]])
+      })
+      .sum()
+  })
+
+  expect costs.reversed().is_sorted() and costs[5] < costs[0]
+}
+
+// The weighted mean of a group, or its plain mean if it weighs nothing.
+fn plain_mean(vectors: [List<F64>], weights: [F64], members: [Int]) -> List<F64> {
+  total = members.sum(point => weights[point])
+  List.filled_by(vectors[0].size, axis => if total > 0.0 {
+    members.sum(point => weights[point] * vectors[point][axis]) / total
+  } else {
+    members.sum(point => vectors[point][axis]) / F64(members.size)
+  })
+}
+
+fn Grouping.members(self, group: Int) -> List<Int> {
+  List.filled_by(@memberships.size, point => point).filter(point => @memberships[point] == group)
+}
+
+// Checks that groups keep their limits, that centers are means, and that no point could move
+// closer.
+fn check_random_request(seed: Int) {
+  var rng = random.new(seed)
+  size = rng.between(1, 30)
+  count = rng.between(1, min(size, 6))
+  vectors = grid_vectors(edit rng, size, rng.below(4), rng.between(1, 20))
+  weights = small_weights(edit rng, size)
+  min_size = if rng.chance(0.5) { 1 } else { rng.between(1, size / count) }
+  max_size = if rng.chance(0.5) { size } else { size.ceil_div(count) + rng.below(3) }
+  options = Options { min_size, max_size, attempts: 2 }
+  grouping = divide(Points.weighted(vectors, weights), count, edit rng, options)
+  expect grouping.has_settled and grouping.count() == count and grouping.sizes.sum() == size
+
+  for group, center in grouping.centers {
+    members = grouping.members(group)
+    expect members.size == grouping.sizes[group] and min_size <= members.size <= max_size
+    expect plain_squared_distance(center, plain_mean(vectors, weights, members)) < 1e-20
+  }
+
+  for point, own in grouping.memberships {
+    gap = plain_squared_distance(vectors[point], grouping.centers[own])
+    for other, center in grouping.centers {
+      may_move = grouping.sizes[own] > min_size and grouping.sizes[other] < max_size
+      if may_move {
+        expect gap <= plain_squared_distance(vectors[point], center) + 1e-9
+      }
+    }
+  }
+}
+
+test "random requests give groups that keep every rule" (seed: Int) { check_random_request(seed) }
+
+test "a weightless point isn't left in a far group while a closer one has room" {
+  check_random_request(Int.min_value())
+}
