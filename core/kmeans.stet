@@ -5,7 +5,7 @@ import random { Rng }
 import ./balance { balance }
 import ./limits { Limits }
 import ./means { group_means }
-import ./nearest { nearest_centers }
+import ./nearest { Tracker }
 import ./partition { Partition }
 import ./points { Points }
 import ./seeding { starting_centers }
@@ -48,15 +48,15 @@ fn refine(points: Points, start: Vectors, limits: Limits, max_rounds: Int) -> Fi
 
   claim result.is_valid(points, start.size, limits)
 
-  first = assign(points, start, limits, nearest_centers(points.vectors, start))
-  var fit = Fit.around_means(points, first)
+  var tracker = Tracker.new(points.vectors, start)
+  var fit = Fit.around_means(points, assign(points, start, limits, tracker.nearest))
   for _ in 0..max_rounds {
     invariant fit.is_valid(points, start.size, limits)
 
-    nearest = nearest_centers(points.vectors, fit.centers)
-    var next = assign(points, fit.centers, limits, nearest)
+    tracker.follow(points.vectors, fit.centers)
+    var next = assign(points, fit.centers, limits, tracker.nearest)
     if not fit.is_improved_by(next, points) {
-      next = fit.with_strays_moved(points, limits, nearest)
+      next = fit.with_strays_moved(points, limits, tracker.nearest)
       if next.memberships == fit.partition.memberships { return Fit { ..fit, has_settled: true } }
     }
 
