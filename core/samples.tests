@@ -26,3 +26,30 @@ pub fn plain_squared_distance(a: [F64], b: [F64]) -> F64 {
   for axis, x in a { total += (x - b[axis]) * (x - b[axis]) }
   total
 }
+
+// One point's silhouette, straight from its definition.
+pub fn plain_silhouette(
+  vectors: [List<F64>],
+  weights: [F64],
+  memberships: [Int],
+  point: Int,
+) -> F64 {
+  var inside: F64? = none, outside = List<F64>()
+  for group in Set.of(memberships) {
+    members = List.filled_by(vectors.size, each => each).filter(each => memberships[each] == group)
+    is_weightless = members.all(each => weights[each] == 0.0)
+    var sum = 0.0, total = 0.0
+    for other in members.filter(each => each != point) {
+      weight = if is_weightless { 1.0 } else { weights[other] }
+      sum += weight * plain_squared_distance(vectors[point], vectors[other]).sqrt()
+      total += weight
+    }
+
+    if total == 0.0 { continue }
+    if group == memberships[point] { inside = sum / total } else { outside.push(sum / total) }
+  }
+
+  a = inside else return 0.0
+  b = outside.min() else return 0.0
+  if a < b { 1.0 - a / b } else if a > b { b / a - 1.0 } else { 0.0 }
+}
