@@ -1,19 +1,24 @@
-// Divides weighted points into groups by k-means.
+// Divides weighted points into groups by k-means, and compares group counts by silhouette.
 
 pub module
 
 import random { Rng }
-import ./core/kmeans { Fit }
+import ./core/kmeans
 import ./core/limits { Limits }
-import ./core/partition { size_of }
+import ./core/partition { Partition, size_of }
 import ./core/points
 import ./core/problem
+import ./core/silhouette
 
 // The points to divide. Make them with `Points.new(vectors)` or
 // `Points.weighted(vectors, weights)`.
 pub type Points = points.Points
 
 pub type Problem = problem.Problem
+
+// From -1, for a point that's closer to another group, to 1 for one that's plainly in the right
+// one.
+pub type Silhouette = silhouette.Silhouette
 
 pub type Positive = Int where it >= 1
 
@@ -43,6 +48,14 @@ pub data Grouping {
 
 pub fn Grouping.count(self) -> Size { @centers.size }
 
+// One count's groups, with each point's silhouette and their weighted average.
+pub data Trial { grouping: Grouping, silhouettes: List<Silhouette>, average_silhouette: Silhouette }
+
+pub fn Trial.count(self) -> Size { @grouping.count() }
+
+// `tried` goes from the fewest groups to the most, and includes the recommended trial.
+pub data Comparison { recommended: Trial, tried: List<Trial> }
+
 // Divides the points into `count` groups. It fails if the size limits rule that count out.
 pub fn divide(points: Points, count: Int, edit rng: Rng, options: Options = Options {}) -> Grouping
     fails Problem {
@@ -52,19 +65,117 @@ pub fn divide(points: Points, count: Int, edit rng: Rng, options: Options = Opti
   }
 
   if not options.limits().allow_count(count, points.size()) { fail :impossible_count }
-  Grouping.of(fit_for(points, count, options, rng.next()), points)
+  grouping_for(points, count, options, rng.next())
+}
+
+// Tries each count from `fewest` to `most` that the size limits allow, and fails if there's none.
+// Each gets the groups that `divide` would give it. The time grows with the square of the points.
+pub fn compare(
+  points: Points,
+  fewest: Int,
+  most: Int,
+  edit rng: Rng,
+  options: Options = Options {},
+) -> Comparison fails Problem {
+  claim if fails {
+    every count in fewest..=most { not is_possible(count, points.size(), options) }
+  }
+
+  claim if succeeds {
+    every count in fewest..=most {
+      if is_possible(count, points.size(), options) {
+        any trial in result.tried { trial.count() == count }
+      }
+    }
+  }
+
+  claim if succeeds {
+    every trial in result.tried {
+      fewest <= trial.count() <= most and trial.grouping.is_valid(points.size(), options)
+    }
+  }
+
+  claim if succeeds {
+    any trial in result.tried { identical(trial, result.recommended) }
+  }
+
+  claim if succeeds {
+    every trial in result.tried { not trial.beats(result.recommended) }
+  }
+
+  if fewest > most { fail :empty_range }
+  counts = possible_counts(fewest, most, points.size(), options)
+  if counts.is_empty() { fail :impossible_count }
+
+  tried = try_counts(points, counts, options, rng.next())
+  Comparison { recommended: tried[best_index(tried)], tried }
+}
+
+fn possible_counts(fewest: Int, most: Int, point_count: Size, options: Options) -> List<Int> {
+  claim every count in result {
+    fewest <= count <= most and is_possible(count, point_count, options)
+  }
+
+  claim every count in fewest..=most {
+    if is_possible(count, point_count, options) { result.has(count) }
+  }
+
+  var counts = List<Int>()
+  for count in max(fewest, 1)..min(most, point_count) + 1 {
+    if options.limits().allow_count(count, point_count) { counts.push(count) }
+  }
+
+  counts
+}
+
+fn try_counts(points: Points, counts: [Int], options: Options, seed: u64) -> List<Trial> {
+  claim result.size == counts.size
+  claim every index, trial in result {
+    trial.count() == counts[index] and trial.grouping.is_valid(points.size(), options)
+  }
+
+  groupings = counts.map(count => grouping_for(points, count, options, seed))
+  partitions = groupings.map(grouping => Partition.new(grouping.memberships, grouping.count()))
+  scores = silhouette.silhouettes(points, partitions)
+  List.filled_by(counts.size, index => Trial {
+    grouping: groupings[index],
+    silhouettes: scores[index],
+    average_silhouette: silhouette.average(points, scores[index]),
+  })
+}
+
+fn best_index(tried: [Trial]) -> Int {
+  require not tried.is_empty()
+
+  claim 0 <= result < tried.size and every trial in tried { not trial.beats(tried[result]) }
+
+  var best = 0
+  for index, trial in tried {
+    (score, best_score) = (trial.average_silhouette, tried[best].average_silhouette)
+    if score > best_score or (score == best_score and trial.count() < tried[best].count()) {
+      best = index
+    }
+  }
+
+  best
 }
 
 fn Options.limits(self) -> Limits { Limits { min_size: max(@min_size, 1), max_size: @max_size } }
 
 // Each count has its own stream of random numbers, so its groups don't depend on what else is
 // tried.
-fn fit_for(points: Points, count: Size, options: Options, seed: u64) -> Fit {
-  var rng = random.stream(seed, count)
-  kmeans.best_fit(points, count, options.limits(), options.attempts, options.max_rounds, edit rng)
-}
+fn grouping_for(points: Points, count: Size, options: Options, seed: u64) -> Grouping {
+  claim result.count() == count and result.is_valid(points.size(), options)
 
-fn Grouping.of(fit: Fit, points: Points) -> Grouping {
+  var rng = random.stream(seed, count)
+  fit = kmeans.best_fit(
+    points,
+    count,
+    options.limits(),
+    options.attempts,
+    options.max_rounds,
+    edit rng,
+  )
   Grouping {
     memberships: fit.partition.memberships,
     centers: fit.unscaled_centers(points),
@@ -90,4 +201,10 @@ pub spec fn Grouping.is_valid(self, point_count: Int, options: Options) -> Bool 
         and size >= 1
         and options.min_size <= size <= options.max_size
     }
+}
+
+// It has a better average silhouette, or the same one with fewer groups.
+pub spec fn Trial.beats(self, other: Trial) -> Bool {
+  @average_silhouette > other.average_silhouette
+    or (@average_silhouette == other.average_silhouette and @count() < other.count())
 }

@@ -1,5 +1,5 @@
 import random
-import ./core/samples { grid_vectors, plain_squared_distance, small_weights }
+import ./core/samples { grid_vectors, plain_silhouette, plain_squared_distance, small_weights }
 
 fn on_a_line(xs: [F64]) -> List<List<F64>> { xs.map(x => [x]) }
 
@@ -123,4 +123,64 @@ test "random requests give groups that keep every rule" (seed: Int) { check_rand
 
 test "a weightless point isn't left in a far group while a closer one has room" {
   check_random_request(Int.min_value())
+}
+
+fn compared(points: Points, fewest: Int, most: Int, options: Options = Options {}) -> Comparison {
+  var rng = random.new(1)
+  compare(points, fewest, most, edit rng, options)
+}
+
+fn Comparison.counts(self) -> List<Size> { @tried.map(trial => trial.count()) }
+
+test "the recommended count is the number of clumps" {
+  clumps = each(2..=5)
+  points = Points.new(List.filled_by(30, i => [F64(i % clumps * 100), F64(i / clumps)]))
+  comparison = compared(points, 1, 7)
+  expect comparison.counts() == [1, 2, 3, 4, 5, 6, 7]
+  expect comparison.recommended.count() == clumps
+}
+
+test "a tie goes to fewer groups" {
+  comparison = compared(Points.new(on_a_line([5.0, 5.0, 5.0, 5.0])), 2, 4)
+  expect comparison.tried.map(trial => trial.average_silhouette) == [0.0, 0.0, 0.0]
+  expect comparison.recommended.count() == 2
+}
+
+test "only the counts that the limits allow are tried" {
+  points = Points.new(List.filled_by(12, i => [F64(i)]))
+  options = Options { min_size: 2, max_size: 5 }
+  expect compared(points, Int.min_value(), Int.max_value(), options).counts() == [3, 4, 5, 6]
+  expect compared(points, 1, 2, options) fails :impossible_count
+  expect compared(points, 13, 20) fails :impossible_count
+  expect compared(points, 4, 3) fails :empty_range
+}
+
+test "one point makes one group" {
+  best = compared(Points.new([[1.0, 2.0]]), 1, 3).recommended
+  expect best.grouping.centers == [[1.0, 2.0]] and best.silhouettes == [0.0]
+}
+
+test "each trial has the groups that divide gives, and their silhouettes" (seed: Int) {
+  var rng = random.new(seed)
+  size = rng.between(4, 20)
+  vectors = grid_vectors(edit rng, size, 2, rng.between(1, 20))
+  weights = small_weights(edit rng, size)
+  points = Points.weighted(vectors, weights)
+  options = Options { max_size: rng.between(size.ceil_div(4), size), attempts: 1 }
+  comparison = compared(points, rng.between(1, 3), 4, options)
+
+  for trial in comparison.tried {
+    expect trial.grouping == divided(points, trial.count(), options)
+    expect trial.silhouettes.size == size
+
+    var sum = 0.0
+    for point, score in trial.silhouettes {
+      plain = plain_silhouette(vectors, weights, trial.grouping.memberships, point)
+      expect score.is_near(plain, 1e-12)
+      sum += weights[point] * plain
+    }
+
+    expect trial.average_silhouette.is_near(sum / weights.sum(), 1e-12)
+    expect trial.average_silhouette <= comparison.recommended.average_silhouette
+  }
 }

@@ -6,6 +6,7 @@ pub type Problem =
   | wrong_weight_count
   | bad_weight(point: Int)
   | no_weight
+  | empty_range
   | impossible_count
 
 pub Problem is Shown {
@@ -17,6 +18,7 @@ pub Problem is Shown {
       :wrong_weight_count => "there has to be one weight for each point"
       :bad_weight(point) => "the weight of point {point} is negative or isn't finite"
       :no_weight => "every weight is 0"
+      :empty_range => "the fewest groups to try is more than the most"
       :impossible_count =>
         "the points can't be shared among that many groups within the size limits"
     }
