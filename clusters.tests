@@ -184,3 +184,36 @@ test "each trial has the groups that divide gives, and their silhouettes" (seed:
     expect trial.average_silhouette <= comparison.recommended.average_silhouette
   }
 }
+
+const extremes = [0.0, 5e-324, 1e-300, 1e-20, 0.1, 1.0, 3.0, 1e9, 1e20, 1e300, F64.max_value()]
+
+// Checks that wildly different magnitudes are either refused, or give centers among their points.
+fn check_extreme_request(seed: Int) {
+  var rng = random.new(seed)
+  size = rng.between(1, 12)
+  xs = List.filled_by(size, _ => extremes[rng.below(extremes.size)] * F64(rng.between(-1, 1)))
+  weights = List.filled_by(size, point => extremes[rng.between(Int(point == 0), extremes.size - 1)])
+  if xs.any(big => big.abs() > 1e120 and xs.any(x => 0.0 < x.abs() < big.abs() * 1e-250)) {
+    expect Points.weighted(on_a_line(xs), weights) fails :too_large(_)
+    return
+  }
+
+  min_size = rng.between(1, size.ceil_div(3))
+  options = Options { min_size, max_size: rng.between(2 * min_size, 12), attempts: 2 }
+  comparison = compare(Points.weighted(on_a_line(xs), weights), 1, 6, edit rng, options)
+
+  for trial in comparison.tried {
+    expect trial.grouping.has_settled
+    for group, center in trial.grouping.centers {
+      members = trial.grouping.members(group)
+      expect members.any(point => xs[point] <= center[0])
+      expect members.any(point => xs[point] >= center[0])
+    }
+  }
+}
+
+test "extreme coordinates and weights never give a stray center" (seed: Int) {
+  check_extreme_request(seed)
+}
+
+test "a tiny coordinate isn't rounded away beside a huge one" { check_extreme_request(1000) }

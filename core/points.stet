@@ -55,6 +55,22 @@ fn check_vectors(vectors: [List<F64>]) fails Problem {
     if vector.size != vectors[0].size { fail :wrong_length(point) }
     if not vector.all(x => x.is_finite()) { fail :not_finite(point) }
   }
+
+  if overwhelming_point(vectors) is some(point) { fail :too_large(point) }
+}
+
+// Coordinates over 1e120 are scaled down. If that took others too close to 0 to be squared,
+// distinct points would look the same. A stand-in for missing data, such as the largest F64, can do
+// that.
+fn overwhelming_point(vectors: [List<F64>]) -> Int? {
+  point = try vectors.find_max_by(largest_magnitude)
+  largest = largest_magnitude(vectors[point])
+  if largest <= 1e120 { return none }
+  if vectors.any(vector => vector.any(x => 0.0 < x.abs() < largest * 1e-250)) {
+    point
+  } else {
+    none
+  }
 }
 
 fn check_weights(weights: [F64]) fails Problem {
@@ -76,7 +92,7 @@ fn largest_magnitude(values: [F64]) -> F64 {
 fn largest_exponent(values: [F64]) -> Int { largest_magnitude(values).frexp().1 }
 
 pub spec fn are_vectors(vectors: [List<F64>]) -> Bool {
-  vectors.size >= 1 and every vector in vectors {
+  vectors.size >= 1 and overwhelming_point(vectors) is none and every vector in vectors {
     vector.size == vectors[0].size and every x in vector { x.is_finite() }
   }
 }

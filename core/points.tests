@@ -24,3 +24,9 @@ test "scaling loses nothing, and keeps distances finite and above 0" {
   cost = points.weights[0] * squared_distance(points.vectors.at(0), points.vectors.at(1))
   expect cost.is_finite() and cost > 0.0
 }
+
+test "a coordinate is refused only if it would hide the distances between others" {
+  expect Points.new([[1.0], [F64.max_value()], [2.0]]) fails :too_large(1)
+  expect Points.new([[0.0], [F64.max_value()], [1e60]]) succeeds
+  expect Points.new([[5e-324], [1e120]]) succeeds
+}

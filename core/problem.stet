@@ -3,6 +3,7 @@ pub type Problem =
   | no_points
   | wrong_length(point: Int)
   | not_finite(point: Int)
+  | too_large(point: Int)
   | wrong_weight_count
   | bad_weight(point: Int)
   | no_weight
@@ -15,6 +16,7 @@ pub Problem is Shown {
       :no_points => "there are no points"
       :wrong_length(point) => "point {point} has a different number of coordinates from point 0"
       :not_finite(point) => "point {point} has a coordinate that isn't finite"
+      :too_large(point) => "point {point} has a coordinate over 1e250 times the size of another"
       :wrong_weight_count => "there has to be one weight for each point"
       :bad_weight(point) => "the weight of point {point} is negative or isn't finite"
       :no_weight => "every weight is 0"
