@@ -217,3 +217,7 @@ test "extreme coordinates and weights never give a stray center" (seed: Int) {
 }
 
 test "a tiny coordinate isn't rounded away beside a huge one" { check_extreme_request(1000) }
+
+test "a cycle that only rounding keeps up counts as settled" {
+  check_extreme_request(-63230544447545)
+}

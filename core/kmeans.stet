@@ -50,7 +50,11 @@ fn refine(points: Points, start: Vectors, limits: Limits, max_rounds: Int) -> Fi
 
   var tracker = Tracker.new(points.vectors, start)
   var fit = Fit.around_means(points, assign(points, start, limits, tracker.nearest))
-  for _ in 0..max_rounds {
+
+  // Rounding in the means can send the points around a cycle that gains nothing. Renewing this at
+  // rounds 1, 2, 4, 8 and so on finds a cycle of any length.
+  var checkpoint = copy fit.partition.memberships
+  for round in 0..max_rounds {
     invariant fit.is_valid(points, start.size, limits)
 
     tracker.follow(points.vectors, fit.centers)
@@ -60,6 +64,8 @@ fn refine(points: Points, start: Vectors, limits: Limits, max_rounds: Int) -> Fi
       if next.memberships == fit.partition.memberships { return Fit { ..fit, has_settled: true } }
     }
 
+    if next.memberships == checkpoint { return Fit { ..fit, has_settled: true } }
+    if (round & (round - 1)) == 0 { checkpoint = next.memberships }
     fit = Fit.around_means(points, next)
   }
 
