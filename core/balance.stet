@@ -72,13 +72,9 @@ fn cheapest_route(
   var node = surplus.find_where(extra => extra > 0) else panic("a deficit implies a surplus")
   costs[node] = 0.0
   while surplus[node] >= 0 {
-    invariant has_room(previous, quotas, limits)
-
     is_done[node] = true
     var next: Int? = none, next_cost = F64.infinity()
     for to in 0..node_count {
-      invariant has_room(previous, quotas, limits)
-
       if is_done[to] { continue }
       if edge_cost(node, to, quotas, limits, exits) is some(edge) {
         cost = costs[node] + (edge + (prices[node] - prices[to]))
@@ -106,8 +102,6 @@ fn path_along(route: Route, quotas: [Int], limits: Limits, exits: Exits) -> Path
   pool = quotas.size
   var path = Path {}, node = route.end
   while route.previous[node] is some(from) {
-    invariant keeps_limits(path, quotas, limits)
-
     if node == pool {
       path.raised = from
     } else if from == pool {

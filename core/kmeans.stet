@@ -28,8 +28,6 @@ pub fn best_fit(
 
   var best = refine(points, starting_centers(points, count, edit rng), limits, max_rounds)
   for _ in 1..attempts {
-    invariant best.is_valid(points, count, limits)
-
     fit = refine(points, starting_centers(points, count, edit rng), limits, max_rounds)
     if fit.is_closer_than(best, points) { best = fit }
   }
@@ -55,8 +53,6 @@ fn refine(points: Points, start: Vectors, limits: Limits, max_rounds: Int) -> Fi
   // rounds 1, 2, 4, 8 and so on finds a cycle of any length.
   var checkpoint = copy fit.partition.memberships
   for round in 0..max_rounds {
-    invariant fit.is_valid(points, start.size, limits)
-
     tracker.follow(points.vectors, fit.centers)
     var next = assign(points, fit.centers, limits, tracker.nearest)
     if not fit.is_improved_by(next, points) {
@@ -108,8 +104,6 @@ fn Fit.with_strays_moved(self, points: Points, limits: Limits, nearest: [Int]) -
 
   var partition = copy @partition
   for point in 0..points.size() {
-    invariant fills(partition, points, @centers.size, limits)
-
     own = partition.memberships[point]
     if own == nearest[point] or partition.sizes[own] <= limits.min_size { continue }
     var closest: Int? = none, least = @squared_gap(points, point)

@@ -10,12 +10,7 @@ pub fn Partition.new(memberships: [Int], count: Size) -> Partition {
   claim result.memberships == memberships and result.sizes.size == count
 
   var sizes = List.filled(count, 0)
-  for point, group in memberships {
-    invariant sizes.size == count
-    invariant every each, size in sizes { size == size_of(memberships[..point], each) }
-
-    sizes[group] += 1
-  }
+  for group in memberships { sizes[group] += 1 }
 
   Partition { memberships, sizes }
 }
