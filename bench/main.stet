@@ -1,42 +1,146 @@
-// Times the package on overlapping clumps of points, which take many rounds to settle.
+// Times the package on unevenly weighted points, in overlapping clumps of uneven size.
+//
+// With no arguments it runs every job, and otherwise those that are named. Each line ends with a
+// digest of every bit of the answer, so that two builds can be compared.
 
-import clusters { Options, Points }
+import clusters { Grouping, Options, Points }
 import random
 
-fn clumps(size: Size, dimensions: Size, count: Size) -> Points {
+data Job {
+  name: Text,
+  size: Size,
+  dimensions: Size,
+  clumps: Size,
+  call: Call,
+  options: Options = Options {},
+
+  // Rounds the coordinates and the weights, which gives ties, repeats and weightless points.
+  is_whole: Bool = false,
+  repeats: Size = 1,
+}
+
+type Call = divide(count: Int) | compare(fewest: Int, most: Int)
+
+const jobs: List<Job> = [
+  Job { name: "customers", size: 30_000, dimensions: 8, clumps: 7, call: :compare(2, 12) },
+  Job {
+    name: "segments",
+    size: 20_000,
+    dimensions: 8,
+    clumps: 7,
+    call: :compare(4, 10),
+    options: Options { min_size: 1000, max_size: 6000 },
+  },
+  Job { name: "colors", size: 100_000, dimensions: 3, clumps: 20, call: :divide(64) },
+  Job {
+    name: "places",
+    size: 10_000,
+    dimensions: 2,
+    clumps: 15,
+    call: :divide(50),
+    options: Options { min_size: 180, max_size: 220 },
+  },
+
+  // The rest are tiny or unusual.
+  Job { name: "tiny", size: 12, dimensions: 2, clumps: 3, call: :compare(2, 4), repeats: 1000 },
+  Job {
+    name: "tiny-limited",
+    size: 12,
+    dimensions: 2,
+    clumps: 3,
+    call: :divide(3),
+    options: Options { max_size: 4 },
+    repeats: 1000,
+  },
+  Job { name: "wide", size: 3000, dimensions: 200, clumps: 5, call: :compare(2, 8) },
+  Job { name: "many-counts", size: 3000, dimensions: 2, clumps: 9, call: :compare(2, 60) },
+  Job { name: "many-groups", size: 5000, dimensions: 3, clumps: 9, call: :divide(1000) },
+  Job {
+    name: "fours",
+    size: 2000,
+    dimensions: 3,
+    clumps: 9,
+    call: :divide(500),
+    options: Options { max_size: 4, attempts: 1 },
+  },
+  Job {
+    name: "equal",
+    size: 100_000,
+    dimensions: 3,
+    clumps: 9,
+    call: :divide(10),
+    options: Options { max_size: 10_000, attempts: 1 },
+  },
+  Job { name: "ties", size: 50_000, dimensions: 3, clumps: 9, call: :divide(30), is_whole: true },
+  Job {
+    name: "ties-limited",
+    size: 5000,
+    dimensions: 2,
+    clumps: 9,
+    call: :divide(20),
+    options: Options { min_size: 200, max_size: 300 },
+    is_whole: true,
+  },
+]
+
+fn Job.points(self) -> Points {
   var rng = random.new(1)
-  middles = List.filled_by(count, _ => List.filled_by(dimensions, _ => 6.0 * rng.float()))
-  vectors = List.filled_by(size, _ => middles[rng.below(count)].map(x => x + rng.normal()))
-  Points.weighted(vectors, List.filled_by(size, _ => 0.5 + rng.float()))
+
+  // The clumps are about as far apart in any number of dimensions.
+  side = 20.0 / F64(@dimensions).sqrt()
+  middles = List.filled_by(@clumps, _ => List.filled_by(@dimensions, _ => side * rng.float()))
+  spreads = List.filled_by(@clumps, _ => 0.7 + rng.float())
+  vectors = List.filled_by(@size, _ => {
+    clump = rng.below(rng.between(1, @clumps))
+    middles[clump].map(x => @rounded(x + spreads[clump] * rng.normal()))
+  })
+
+  Points.weighted(vectors, List.filled_by(@size, _ => @rounded(rng.normal().exp())))
 }
 
-fn time_divide(size: Size, dimensions: Size, count: Size, options: Options, title: Str) {
-  points = clumps(size, dimensions, 8)
-  var rng = random.new(2)
-  start = Clock.monotonic()
-  grouping = clusters.divide(points, count, edit rng, options)
-  took = Clock.monotonic() - start
-  Console.print(
-    "divide {size} x {dimensions} into {count}, {title}: {took}, settled {grouping.has_settled}"
-  )
+fn Job.rounded(self, x: F64) -> F64 {
+  if @is_whole { x.round() } else { x }
 }
 
-fn time_compare(size: Size, dimensions: Size, options: Options, title: Str) {
-  points = clumps(size, dimensions, 8)
-  var rng = random.new(2)
+type Digest { value: u64 = 0 }
+
+fn Digest.add(edit self, bits: u64) { @value = (@value ^ bits ^ (@value >> 29)) *% 0x100_0000_01b3 }
+
+fn Digest.add_grouping(edit self, grouping: Grouping) {
+  for group in grouping.memberships { @add(u64(group)) }
+  for center in grouping.centers {
+    for x in center { @add(x.bits()) }
+  }
+
+  @add(u64(Int(grouping.has_settled)))
+}
+
+fn Job.run(self) {
+  points = @points()
+  var rng = random.new(2), digest = Digest {}
   start = Clock.monotonic()
-  best = clusters.compare(points, 2, 10, edit rng, options).recommended
-  took = Clock.monotonic() - start
-  Console.print("compare {size} x {dimensions} from 2 to 10, {title}: {took}, chose {best.count()}")
+  for _ in 0..@repeats {
+    match @call {
+      :divide(count) => digest.add_grouping(clusters.divide(points, count, edit rng, @options))
+      :compare(fewest, most) => {
+        comparison = clusters.compare(points, fewest, most, edit rng, @options)
+        digest.add(u64(comparison.recommended.count()))
+        for trial in comparison.tried {
+          digest.add_grouping(trial.grouping)
+          for score in trial.silhouettes { digest.add(score.bits()) }
+          digest.add(trial.average_silhouette.bits())
+        }
+      }
+    }
+  }
+
+  took = (Clock.monotonic() - start).float_seconds()
+  Console.print("{@name.pad_end(12)} {took.to_fixed(4).pad_start(8)} s  {digest.value.hex(16)}")
 }
 
 fn main() {
-  time_compare(10_000, 3, Options {}, "no limits")
-  time_compare(10_000, 50, Options {}, "no limits")
-  time_compare(10_000, 3, Options { min_size: 900, max_size: 2000 }, "sizes 900 to 2000")
-  time_divide(100_000, 3, 16, Options {}, "no limits")
-  time_divide(10_000, 3, 10, Options { max_size: 1000 }, "equal sizes")
-  time_divide(10_000, 3, 100, Options { max_size: 100, attempts: 1 }, "equal sizes, one attempt")
-  time_divide(100_000, 3, 10, Options { max_size: 10_000, attempts: 1 }, "equal sizes, one attempt")
-  time_divide(2000, 3, 500, Options { max_size: 4, attempts: 1 }, "equal sizes, one attempt")
+  names = Env.args()
+  for job in jobs {
+    if names.is_empty() or names.any(name => name == job.name) { job.run() }
+  }
 }
