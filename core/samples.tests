@@ -1,6 +1,7 @@
 // Inputs and plain versions that several modules' tests share.
 
 import random { Rng }
+import ./limits { Limits }
 import ./points { Points }
 import ./vectors { Vectors }
 
@@ -12,6 +13,61 @@ pub fn grid_vectors(edit rng: Rng, size: Size, dimensions: Size, side: Int) -> L
 // Whole weights from 0 to 3, of which the first isn't 0.
 pub fn small_weights(edit rng: Rng, size: Size) -> List<F64> {
   List.filled_by(size, point => F64(if point == 0 { 1 } else { rng.below(4) }))
+}
+
+// Unevenly weighted points, in overlapping clumps of uneven size.
+pub fn clumped_points(size: Size, dimensions: Size) -> Points {
+  var rng = random.new(size)
+  vectors = clumped_vectors(edit rng, size, dimensions)
+  Points.weighted(vectors, List.filled_by(size, _ => rng.normal().exp()))
+}
+
+fn clumped_vectors(edit rng: Rng, size: Size, dimensions: Size) -> List<List<F64>> {
+  middles = grid_vectors(edit rng, 6, dimensions, 12)
+  List.filled_by(size, _ => middles[rng.below(rng.between(1, 6))].map(x => x + rng.normal()))
+}
+
+// Favors what a shortcut could get wrong: ties, near ties, repeats, a distant origin, outliers, and
+// weights that are equal, missing or wildly different.
+pub fn any_points(edit rng: Rng, size: Size) -> Points {
+  dimensions = [0, 1, 1, 2, 2, 2, 3, 3, 8, 17][rng.below(10)]
+  var vectors = if rng.chance(0.6) {
+    clumped_vectors(edit rng, size, dimensions)
+  } else {
+    grid_vectors(edit rng, size, dimensions, rng.between(1, 30))
+  }
+
+  unit = [1.0, 1.0, 0.1, 1e-200][rng.below(4)]
+  origin = [0.0, 0.0, 0.0, 1e6, 1e15][rng.below(5)]
+  jitter = [0.0, 0.0, 1e-14, 1e-7][rng.below(4)]
+  for edit vector in vectors {
+    for edit x in vector { x = (x + origin + jitter * rng.float()) * unit }
+  }
+
+  if rng.chance(0.15) {
+    vectors[rng.below(size)].fill([1e4, 1e22, 1e80][rng.below(3)])
+  }
+
+  Points.weighted(vectors, any_weights(edit rng, size))
+}
+
+fn any_weights(edit rng: Rng, size: Size) -> List<F64> {
+  match rng.below(8) {
+    0 => small_weights(edit rng, size)
+    1 => List.filled(size, 1.0)
+    2 => List.filled_by(size, point => F64(Int(point == 0 or rng.chance(0.1))))
+    3 => List.filled_by(size, _ => [1.0, 1e-9, 1e-40, 1e-320][rng.below(4)])
+    4 => List.filled_by(size, _ => (5.0 * rng.normal()).exp())
+    else => List.filled_by(size, _ => rng.normal().exp())
+  }
+}
+
+// Limits that `count` groups can meet, from none to the tightest.
+pub fn any_limits(edit rng: Rng, size: Size, count: Size) -> Limits {
+  Limits {
+    min_size: [1, 1, size / count, rng.between(1, size / count)][rng.below(4)],
+    max_size: if rng.chance(0.5) { size } else { size.ceil_div(count) + rng.below(4) },
+  }
 }
 
 // Centers at some of the points, which may repeat.

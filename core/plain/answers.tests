@@ -1,0 +1,83 @@
+// This folder holds a plain version of the package, which skips nothing and uses one core. The
+// package has to give the same answers, bit for bit, and these tests compare the two.
+
+import clusters { Grouping, Options, Points }
+import random { Rng }
+import /core/limits { Limits }
+import /core/partition { Partition }
+import /core/samples { any_limits, any_points, clumped_points }
+import ./kmeans
+import ./silhouette
+
+fn plain_divide(points: Points, count: Size, take rng: Rng, options: Options) -> Grouping {
+  var stream = random.stream(rng.next(), count)
+  limits = Limits { min_size: options.min_size, max_size: options.max_size }
+  fit = kmeans.best_fit(points, count, limits, options.attempts, options.max_rounds, edit stream)
+  Grouping {
+    memberships: fit.partition.memberships,
+    centers: fit.unscaled_centers(points),
+    sizes: fit.partition.sizes,
+    has_settled: fit.has_settled,
+  }
+}
+
+fn check_divide(points: Points, count: Size, options: Options, seed: Int) {
+  var rng = random.new(seed)
+  plain = plain_divide(points, count, random.new(seed), options)
+  expect clusters.divide(points, count, edit rng, options) == plain
+}
+
+fn check_compare(points: Points, fewest: Int, most: Int, options: Options, seed: Int) {
+  var rng = random.new(seed)
+  tried = clusters.compare(points, fewest, most, edit rng, options).tried
+  partitions = tried.map(trial => Partition.new(trial.grouping.memberships, trial.count()))
+  for index, scores in silhouette.silhouettes(points, partitions) {
+    trial = tried[index]
+    expect trial.grouping == plain_divide(points, trial.count(), random.new(seed), options)
+    expect trial.silhouettes == scores
+    expect trial.average_silhouette == silhouette.average(points, scores)
+  }
+}
+
+test "small copies of the benchmark's jobs get the plain answers" {
+  match each(0..4) {
+    0 => check_compare(clumped_points(300, 8), 2, 6, Options { attempts: 2 }, 1)
+    1 => check_compare(
+      clumped_points(300, 8),
+      4,
+      6,
+      Options { min_size: 15, max_size: 90, attempts: 2 },
+      2,
+    )
+    2 => check_divide(clumped_points(1500, 3), 20, Options { attempts: 2 }, 3)
+    else => check_divide(
+      clumped_points(600, 2),
+      12,
+      Options { min_size: 45, max_size: 55, attempts: 2 },
+      4,
+    )
+  }
+}
+
+fn check_any_division(seed: Int) {
+  var rng = random.new(seed)
+  size = rng.between(1, [12, 60, 600][rng.below(3)])
+  count = rng.between(1, min(size, [4, 20][rng.below(2)]))
+  limits = any_limits(edit rng, size, count)
+  options = Options {
+    min_size: limits.min_size,
+    max_size: limits.max_size,
+    attempts: rng.between(1, 3),
+    max_rounds: [1, 3, 1000, 1000][rng.below(4)],
+  }
+
+  check_divide(any_points(edit rng, size), count, options, seed)
+}
+
+test "any division gets the plain answer" (seed: Int) { check_any_division(seed) }
+
+test "any comparison gets the plain answer" (seed: Int) {
+  var rng = random.new(seed)
+  points = any_points(edit rng, rng.between(2, 70))
+  check_compare(points, rng.between(1, 2), rng.between(2, 5), Options { attempts: 2 }, seed)
+}

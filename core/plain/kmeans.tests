@@ -1,0 +1,147 @@
+// Alternates between assigning the points and moving the centers to their groups' means.
+
+import math { ExactSum }
+import random { Rng }
+import ./balance { balance }
+import /core/limits { Limits }
+import ./means { group_means }
+import /core/partition { Partition }
+import /core/points { Points }
+import ./seeding { starting_centers }
+import /core/vectors { Vectors, squared_distance }
+
+pub data Fit { partition: Partition, centers: Vectors, has_settled: Bool }
+
+// Starts afresh `attempts` times, and returns the fit whose points are closest to their centers.
+pub fn best_fit(
+  points: Points,
+  count: Size,
+  limits: Limits,
+  attempts: Int,
+  max_rounds: Int,
+  edit rng: Rng,
+) -> Fit {
+  require limits.allow_count(count, points.size())
+
+  var best = refine(points, starting_centers(points, count, edit rng), limits, max_rounds)
+  for _ in 1..attempts {
+    fit = refine(points, starting_centers(points, count, edit rng), limits, max_rounds)
+    if fit.is_closer_than(best, points) { best = fit }
+  }
+
+  best
+}
+
+pub fn Fit.unscaled_centers(self, points: Points) -> List<List<F64>> {
+  List.filled_by(@centers.size, group => points.unscaled(@centers.at(group)))
+}
+
+fn refine(points: Points, start: Vectors, limits: Limits, max_rounds: Int) -> Fit {
+  require limits.allow_count(start.size, points.size())
+
+  var fit = Fit.around_means(points, assign(points, start, limits, nearest_centers(points, start)))
+
+  // Rounding in the means can send the points around a cycle that gains nothing. Renewing this at
+  // rounds 1, 2, 4, 8 and so on finds a cycle of any length.
+  var checkpoint = copy fit.partition.memberships
+  for round in 0..max_rounds {
+    nearest = nearest_centers(points, fit.centers)
+    var next = assign(points, fit.centers, limits, nearest)
+    if not fit.is_improved_by(next, points) {
+      next = fit.with_strays_moved(points, limits, nearest)
+      if next.memberships == fit.partition.memberships { return Fit { ..fit, has_settled: true } }
+    }
+
+    if next.memberships == checkpoint { return Fit { ..fit, has_settled: true } }
+    if (round & (round - 1)) == 0 { checkpoint = next.memberships }
+    fit = Fit.around_means(points, next)
+  }
+
+  fit
+}
+
+// Checks every distance. A tie goes to the center that comes first.
+pub fn nearest_centers(points: Points, centers: Vectors) -> List<Int> {
+  List.filled_by(points.size(), point => {
+    var nearest = 0, least = F64.infinity()
+    for group in 0..centers.size {
+      squared = squared_distance(points.vectors.at(point), centers.at(group))
+      if squared < least { (nearest, least) = (group, squared) }
+    }
+
+    nearest
+  })
+}
+
+fn assign(points: Points, centers: Vectors, limits: Limits, nearest: [Int]) -> Partition {
+  require limits.allow_count(centers.size, points.size()), nearest.size == points.size()
+
+  var partition = Partition.new(nearest, centers.size)
+  if not limits.allow_sizes(partition.sizes) { balance(points, centers, limits, edit partition) }
+  partition
+}
+
+fn Fit.around_means(points: Points, take partition: Partition) -> Fit {
+  Fit { centers: group_means(points, partition), partition, has_settled: false }
+}
+
+// Whether the points would be closer to these same centers in the partition `next`. Being different
+// isn't enough, or equal points could trade places forever.
+fn Fit.is_improved_by(self, next: Partition, points: Points) -> Bool {
+  var change = CostChange {}
+  for point, group in next.memberships {
+    if group == @partition.memberships[point] { continue }
+    after = squared_distance(points.vectors.at(point), @centers.at(group))
+    change.add(points.weights[point], @squared_gap(points, point), after)
+  }
+
+  change.is_saving()
+}
+
+// To `balance`, a point with next to no weight costs the same in any group, so it can be left in a
+// far one for no reason. This moves each such point to the closest group that the limits allow.
+fn Fit.with_strays_moved(self, points: Points, limits: Limits, nearest: [Int]) -> Partition {
+  var partition = copy @partition
+  for point in 0..points.size() {
+    own = partition.memberships[point]
+    if own == nearest[point] or partition.sizes[own] <= limits.min_size { continue }
+    var closest: Int? = none, least = @squared_gap(points, point)
+    for group, size in partition.sizes {
+      gap = squared_distance(points.vectors.at(point), @centers.at(group))
+      if size < limits.max_size and gap < least { (closest, least) = (group, gap) }
+    }
+
+    if closest is some(group) { partition.move(point, group) }
+  }
+
+  partition
+}
+
+fn Fit.is_closer_than(self, other: Fit, points: Points) -> Bool {
+  var change = CostChange {}
+  for point, weight in points.weights {
+    change.add(weight, other.squared_gap(points, point), @squared_gap(points, point))
+  }
+
+  change.is_saving()
+}
+
+fn Fit.squared_gap(self, points: Points, point: Int) -> F64 {
+  squared_distance(points.vectors.at(point), @centers.at(@partition.memberships[point]))
+}
+
+// A change in the sum of squared distances. It's summed exactly, so that a distant or heavy point
+// can't hide the others. The unweighted sum breaks ties, which gives weightless points a say.
+type CostChange { weighted: ExactSum = ExactSum.new(), unweighted: ExactSum = ExactSum.new() }
+
+fn CostChange.add(edit self, weight: F64, before: F64, after: F64) {
+  @weighted.add_product(weight, after)
+  @weighted.add_product(weight, -before)
+  @unweighted.add(after)
+  @unweighted.add(-before)
+}
+
+fn CostChange.is_saving(self) -> Bool {
+  weighted = @weighted.value()
+  weighted < 0.0 or (weighted == 0.0 and @unweighted.value() < 0.0)
+}
