@@ -8,6 +8,9 @@ import ./vectors { Vectors }
 // room to be squared. Scaling by a power of two changes no digits.
 const coordinate_exponent = 400
 
+// Takes a scaled coordinate to between -1 and 1.
+pub const unit = F64(1).ldexp(-coordinate_exponent)
+
 pub type Points {
   internal readonly vectors: Vectors,
   internal readonly weights: List<F64>,

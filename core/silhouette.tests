@@ -1,5 +1,9 @@
 import random
-import ./samples { grid_vectors, plain_silhouette, small_weights }
+import ./plain/kmeans { nearest_centers }
+import ./plain/silhouette as plain
+import ./samples {
+  any_points, centers_among, clumped_points, grid_vectors, plain_silhouette, small_weights,
+}
 
 fn scores_of(xs: [F64], weights: [F64], groups: [Int], count: Size) -> List<Silhouette> {
   silhouettes(Points.weighted(xs.map(x => [x]), weights), [Partition.new(groups, count)])[0]
@@ -30,7 +34,7 @@ test "the average is weighted" {
 
 test "partitions scored together each match the definition" (seed: Int) {
   var rng = random.new(seed)
-  size = rng.between(1, 2 * lanes + 3)
+  size = rng.between(1, 35)
   vectors = grid_vectors(edit rng, size, rng.below(4), rng.between(1, 20))
   weights = small_weights(edit rng, size)
   partitions = List.filled_by(2, _ => {
@@ -49,4 +53,48 @@ test "partitions scored together each match the definition" (seed: Int) {
       )
     }
   }
+}
+
+// Groups around some of the points, of which most are far enough apart to be skipped.
+fn compact_groups(edit rng: random.Rng, points: Points, count: Size) -> Partition {
+  var groups = nearest_centers(points, centers_among(edit rng, points, count))
+  for group in 0..count { groups[group] = group }
+  Partition.new(groups, count)
+}
+
+test "skipping far groups changes no bit of any score" (seed: Int) {
+  var rng = random.new(seed)
+  points = any_points(edit rng, rng.between(1, 3 * batch_size + 1))
+  partitions = List.filled_by(2, _ => {
+    compact_groups(edit rng, points, rng.between(1, min(points.size(), 70)))
+  })
+
+  expect silhouettes(points, partitions) == plain.silhouettes(points, partitions)
+}
+
+// In a full batch, a group that one point wrongly skipped would often be measured for another.
+test "a point that's scored by itself skips no group that matters" (seed: Int) {
+  var rng = random.new(seed)
+  points = any_points(edit rng, rng.between(1, 40))
+  partition = compact_groups(edit rng, points, rng.between(1, min(points.size(), 6)))
+  (survey, roster) = (Survey.new(points, partition), Roster.new(partition))
+  expected = plain.silhouettes(points, [partition])[0]
+  for point, rest in rest_weights(points, partition) {
+    var columns: List<List<F64>> = [[rest]]
+    score_batch(points, [partition], [survey], [roster], [point], edit columns)
+    expect columns[0][0] == expected[point]
+  }
+}
+
+test "most points need few groups beside their own" {
+  var rng = random.new(1), needed = 0
+  points = clumped_points(200, 3)
+  partition = compact_groups(edit rng, points, 10)
+  survey = Survey.new(points, partition)
+  for point in 0..200 {
+    needs = survey.needs(coordinates_of(points.vectors, [point]), [point], partition)
+    needed += needs.count(mask => mask != 0)
+  }
+
+  expect needed < 3 * 200
 }

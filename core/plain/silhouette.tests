@@ -7,9 +7,8 @@
 import ./means { weights_in_groups }
 import /core/partition { Partition }
 import /core/points { Points }
+import /core/silhouette { Silhouette }
 import /core/vectors { Vectors }
-
-pub type Silhouette = F64 where -1.0 <= it <= 1.0
 
 // How many points are scored side by side, in vector registers.
 const lanes = 16
