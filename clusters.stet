@@ -58,7 +58,7 @@ pub data Comparison { recommended: Trial, tried: List<Trial> }
 
 // Divides the points into `count` groups. It fails if the size limits rule that count out.
 pub fn divide(points: Points, count: Int, edit rng: Rng, options: Options = Options {}) -> Grouping
-    fails Problem {
+    fails Problem uses Console {
   claim succeeds == is_possible(count, points.size(), options)
   claim if succeeds {
     result.count() == count and result.is_valid(points.size(), options)
@@ -76,7 +76,7 @@ pub fn compare(
   most: Int,
   edit rng: Rng,
   options: Options = Options {},
-) -> Comparison fails Problem {
+) -> Comparison fails Problem uses Console {
   claim if fails {
     every count in fewest..=most { not is_possible(count, points.size(), options) }
   }

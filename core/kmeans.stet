@@ -3,6 +3,7 @@
 import math { ExactSum }
 import random { Rng }
 import ./balance { balance }
+import ./layout { Layout }
 import ./limits { Limits }
 import ./means { group_means }
 import ./nearest { Tracker }
@@ -26,9 +27,10 @@ pub fn best_fit(
 
   claim result.is_valid(points, count, limits)
 
-  var best = refine(points, starting_centers(points, count, edit rng), limits, max_rounds)
+  layout = Layout.new(points.vectors)
+  var best = refine(points, layout, starting_centers(points, count, edit rng), limits, max_rounds)
   for _ in 1..attempts {
-    fit = refine(points, starting_centers(points, count, edit rng), limits, max_rounds)
+    fit = refine(points, layout, starting_centers(points, count, edit rng), limits, max_rounds)
     if fit.is_closer_than(best, points) { best = fit }
   }
 
@@ -41,22 +43,24 @@ pub fn Fit.unscaled_centers(self, points: Points) -> List<List<F64>> {
   List.filled_by(@centers.size, group => points.unscaled(@centers.at(group)))
 }
 
-fn refine(points: Points, start: Vectors, limits: Limits, max_rounds: Int) -> Fit {
+fn refine(points: Points, layout: Layout, start: Vectors, limits: Limits, max_rounds: Int) -> Fit {
   require limits.allow_count(start.size, points.size())
 
   claim result.is_valid(points, start.size, limits)
 
-  var tracker = Tracker.new(points.vectors, start)
-  var fit = Fit.around_means(points, assign(points, start, limits, tracker.nearest))
+  var tracker = Tracker.new(layout, start.size, start.dimensions)
+  tracker.follow(points.vectors, layout, start)
+  var fit = Fit.around_means(points, assign(points, start, limits, tracker.memberships(layout)))
 
   // Rounding in the means can send the points around a cycle that gains nothing. Renewing this at
   // rounds 1, 2, 4, 8 and so on finds a cycle of any length.
   var checkpoint = copy fit.partition.memberships
   for round in 0..max_rounds {
-    tracker.follow(points.vectors, fit.centers)
-    var next = assign(points, fit.centers, limits, tracker.nearest)
+    tracker.follow(points.vectors, layout, fit.centers)
+    nearest = tracker.memberships(layout)
+    var next = assign(points, fit.centers, limits, nearest)
     if not fit.is_improved_by(next, points) {
-      next = fit.with_strays_moved(points, limits, tracker.nearest)
+      next = fit.with_strays_moved(points, limits, nearest)
       if next.memberships == fit.partition.memberships { return Fit { ..fit, has_settled: true } }
     }
 

@@ -1,117 +1,142 @@
-// Follows each point's nearest center as the centers move, by Hamerly's method.
+// Follows each point's nearest center as the centers move, and skips needless distance checks.
 //
-// Each point has an upper bound on the distance to its nearest center, and a lower bound on the
-// distance to all the others. When centers move, the triangle inequality says how far to loosen
-// them. While the two stay apart, the nearest center can't have changed, and no distance is
-// checked.
+// A block is only checked against the few centers that could win one of its points. Each leaf keeps
+// the least lead that any of its points' centers has over the next best, which shrinks as the
+// centers move. While some of that lead is left, the leaf isn't checked at all. Checks are made in
+// single precision, and a point that's too close to call is checked again in double.
 
-import ./vectors { Vectors, squared_distance }
+import masks { Lane16 }
+import ./layout { Block, Layout }
+import ./leaf { Leaf, each_lane, first_lanes, lanes, least }
+import ./rivals { Rivals, abreast }
+import ./vectors { Vectors, squared_distance, unrolled }
 
 pub type Tracker {
-  // What checking every distance would give, where a tie goes to the center that comes first.
-  pub readonly nearest: List<Int>,
-  bounds: List<Bounds>,
+  // By position, what checking every distance would give. A tie goes to the first center.
+  groups: List<[u32; lanes]>,
+
+  // For each block, the lead of each of its leaves, and the rivals that those were measured
+  // against.
+  leads: List<Leaf>,
+  known_rivals: List<[u32; lanes]>,
+  rivals: Rivals,
+}
+
+// Every point starts in group 0.
+pub fn Tracker.new(layout: Layout, count: Size, dimensions: Size) -> Tracker {
+  rivals = Rivals.new(count, dimensions)
+  Tracker {
+    groups: List.filled(layout.leaf_count(), [u32(0); lanes]),
+    leads: List.filled(layout.block_count(), [F32(0); lanes]),
+    known_rivals: List.filled(layout.regions.size * rivals.words.size, [u32(0); lanes]),
+    rivals,
+  }
+}
+
+pub inline fn Tracker.group_at(self, position: Size) -> Int {
+  @groups[position / lanes][position % lanes]
+}
+
+// Returns each point's group, in the order of the points.
+pub fn Tracker.memberships(self, layout: Layout) -> List<Int> {
+  layout.positions.map(position => @group_at(position))
+}
+
+// Moves the centers, and returns how many distances had to be checked.
+pub simd fn Tracker.follow(
+  edit self,
+  points: Vectors,
+  layout: Layout,
   centers: Vectors,
-}
+) -> ignorable Int {
+  @rivals.move_to(centers)
+  var checked = 0, due = [u16(0); lanes]
+  unrolled(points.dimensions, dimensions => {
+    for number, region in layout.regions {
+      @rivals.find(region, dimensions)
+      upset = @note_rivals(number)
+      for index, block in region.blocks {
+        expired =
+          @spend_leads(number * lanes + index, @rivals.drifts[index], @rivals.margins[index])
+        due[index] = (expired | (((upset >> index) & 1) * 0xffff)) & first_lanes(block.leaf_count)
+      }
 
-// These bound the true distances, and not just the rounded ones.
-data Bounds { upper: F64, lower: F64 }
+      for index, block in region.blocks {
+        margin = @rivals.margins[index]
+        first_leaf = (number * lanes + index) * lanes
+        var left = u64(due[index])
+        checked += left.count_ones() * lanes * @rivals.count(index)
+        while left != 0 {
+          leaves = next_leaves(edit left)
+          ranking = @rivals.rank(index, block, leaves, dimensions)
+          var close = [u16(0); abreast]
+          for at in 0..abreast {
+            @leads[number * lanes + index][leaves[at]] = least(ranking.leads[at]) - margin
+            close[at] = masks.bitmask_x16(lane => ranking.leads[at][lane] <= margin)
+            edit groups = @groups[first_leaf + leaves[at]]
+            for lane in 0..lanes { groups[lane] = ranking.winners[at][lane] }
+          }
 
-pub fn Tracker.new(points: Vectors, centers: Vectors) -> Tracker {
-  var nearest = List<Int>(), bounds = List<Bounds>()
-  for point in 0..points.size {
-    (group, fresh) = check_every_center(points.at(point), centers)
-    nearest.push(group)
-    bounds.push(fresh)
-  }
-
-  Tracker { nearest, bounds, centers }
-}
-
-// Moves the centers, and returns how many of the points had to be checked against all of them.
-pub fn Tracker.follow(edit self, points: Vectors, centers: Vectors) -> ignorable Int {
-  require centers.size == @centers.size, points.size == @nearest.size
-
-  margin = Margin.new(points.dimensions)
-  motions = motions_of(@centers, centers)
-  @centers = centers
-
-  var checked = 0
-  for point in 0..points.size {
-    motion = motions[@nearest[point]]
-    edit bounds = @bounds[point]
-    bounds.upper = margin.above(bounds.upper + motion.own)
-    bounds.lower = margin.below(bounds.lower - motion.others)
-    if bounds.are_apart(motion.clearance, margin) { continue }
-
-    // One distance is often enough to pull the bounds apart again.
-    bounds.upper = margin.above(distance(points.at(point), centers.at(@nearest[point])))
-    if bounds.are_apart(motion.clearance, margin) { continue }
-
-    (@nearest[point], bounds) = check_every_center(points.at(point), centers)
-    checked += 1
-  }
+          if (close[0] | close[1] | close[2] | close[3]) == 0 { continue }
+          for at in 0..abreast {
+            each_lane(
+              close[at],
+              lane => @recheck(points, layout, centers, first_leaf + leaves[at], lane),
+            )
+          }
+        }
+      }
+    }
+  })
 
   checked
 }
 
-// Whether every other center is so much further away that even rounded distances would agree. The
-// other centers are also at least the clearance away, less the distance to the point's own center.
-inline fn Bounds.are_apart(self, clearance: F64, margin: Margin) -> Bool {
-  own = margin.above(@upper)
-  own < margin.below(@lower) or own < margin.below(margin.below(clearance - @upper))
-}
-
-fn check_every_center(vector: [F64], centers: Vectors) -> (Int, Bounds) {
-  var nearest = 0, least = F64.infinity(), second = F64.infinity()
-  for group in 0..centers.size {
-    squared = squared_distance(vector, centers.at(group))
-    if squared < least {
-      (nearest, least, second) = (group, squared, least)
-    } else if squared < second {
-      second = squared
-    }
+// Takes the first few leaves out of a mask. If there are too few, the first is repeated.
+inline fn next_leaves(edit left: u64) -> [Lane16; abreast] {
+  var leaves: [Lane16; abreast] = [masks.first_set_bit(left); abreast]
+  for at in 0..abreast {
+    leaves[at] = if left != 0 { masks.first_set_bit(left) } else { leaves[0] }
+    left = masks.clear_first_set_bit(left)
   }
 
-  margin = Margin.new(vector.size)
-  (nearest, Bounds { upper: margin.above(least.sqrt()), lower: margin.below(second.sqrt()) })
+  leaves
 }
 
-// For one center: the most that it moved, the most that any other did, and the least distance from
-// it to any other now.
-data Motion { own: F64, others: F64, clearance: F64 }
+// Returns a mask of the region's blocks whose rivals have changed, so that their leads mean
+// nothing.
+inline fn Tracker.note_rivals(edit self, region: Size) -> u16 {
+  var upset: u16 = 0
+  for at, edit known in @known_rivals.chunk(region, @rivals.words.size) {
+    word = @rivals.words[at]
+    upset |= masks.bitmask_x16(lane => known[lane] != word[lane])
+    for lane in 0..lanes { known[lane] = word[lane] }
+  }
 
-fn motions_of(before: Vectors, after: Vectors) -> List<Motion> {
-  margin = Margin.new(after.dimensions)
-  moves =
-    List.filled_by(after.size, group => margin.above(distance(before.at(group), after.at(group))))
-  List.filled_by(after.size, group => {
-    var others = 0.0, least = F64.infinity()
-    for other in 0..after.size {
-      if other == group { continue }
-      others = max(others, moves[other])
-      least = min(least, squared_distance(after.at(group), after.at(other)))
-    }
+  upset
+}
 
-    Motion { own: moves[group], others, clearance: margin.below(least.sqrt()) }
+// Shrinks a block's leads, and returns a mask of the leaves that have too little left.
+inline fn Tracker.spend_leads(edit self, block: Size, drift: F32, margin: F32) -> u16 {
+  edit leads = @leads[block]
+  for lane in 0..lanes { leads[lane] -= drift }
+  masks.bitmask_x16(lane => leads[lane] <= margin)
+}
+
+fn Tracker.recheck(
+  edit self,
+  points: Vectors,
+  layout: Layout,
+  centers: Vectors,
+  leaf: Size,
+  lane: Lane16,
+) {
+  point = layout.order.get(leaf * lanes + lane) else return
+  var nearest = 0, best = F64.infinity()
+  @rivals.each(leaf / lanes % lanes, group => {
+    squared = squared_distance(points.at(point), centers.at(group))
+    if squared < best { (nearest, best) = (group, squared) }
   })
+
+  @groups[leaf][lane] = u32(nearest)
 }
-
-inline fn distance(a: [F64], b: [F64]) -> F64 { squared_distance(a, b).sqrt() }
-
-// Room for rounding, without which a near tie could be skipped and decided the wrong way. In d
-// dimensions a distance is off by at most about (d + 4) / 4 epsilons, and this allows four times
-// that.
-data Margin { relative: F64 }
-
-// Squares under 1e-308 lose digits, which can change a distance by far less than this.
-const absolute_margin = 1e-150
-
-inline fn Margin.new(dimensions: Size) -> Margin {
-  Margin { relative: F64(dimensions + 4) * F64.epsilon() }
-}
-
-inline fn Margin.above(self, x: F64) -> F64 { x * (1.0 + @relative) + absolute_margin }
-
-// A negative x may come out higher, but stays negative, so it's still below every distance.
-inline fn Margin.below(self, x: F64) -> F64 { x * (1.0 - @relative) - absolute_margin }

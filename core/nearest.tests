@@ -20,8 +20,42 @@ fn vectors_of(rows: [List<F64>], unit: F64) -> Vectors {
   vectors
 }
 
-// Tenths turn ties into near ties, and the smallest units have squares that underflow.
-const units = [1.0, 0.1, 1.0 / 3.0, 1e119, 1e-150, 1e-161, 3e-163]
+// A tracker, together with what it follows.
+type Follower { points: Vectors, layout: Layout, tracker: Tracker }
+
+fn Follower.new(points: Vectors, centers: Vectors) -> Follower {
+  layout = Layout.new(points)
+  var follower = Follower {
+    points,
+    tracker: Tracker.new(layout, centers.size, points.dimensions),
+    layout,
+  }
+
+  follower.follow(centers)
+  follower
+}
+
+fn Follower.follow(edit self, centers: Vectors) -> ignorable Int {
+  @tracker.follow(@points, @layout, centers)
+}
+
+fn Follower.nearest(self) -> List<Int> { @tracker.memberships(@layout) }
+
+// Tenths turn ties into near ties. Squares underflow from 1e90 down in single precision, and for
+// the smallest units in double.
+const units = [
+  1.0,
+  0.1,
+  1.0 / 3.0,
+  1e119,
+  F64(1).ldexp(380),
+  1e105,
+  1e97,
+  1e90,
+  1e-150,
+  1e-161,
+  3e-163,
+]
 
 test "skipping changes nothing as centers wander over a grid full of ties" (seed: Int) {
   var rng = random.new(seed)
@@ -30,8 +64,8 @@ test "skipping changes nothing as centers wander over a grid full of ties" (seed
   side = rng.between(2, 12)
   points = vectors_of(grid_vectors(edit rng, 25, dimensions, side), unit)
   var rows = grid_vectors(edit rng, rng.between(1, 5), dimensions, side)
-  var tracker = Tracker.new(points, vectors_of(rows, unit))
-  expect tracker.nearest == plain_nearest(points, vectors_of(rows, unit))
+  var tracker = Follower.new(points, vectors_of(rows, unit))
+  expect tracker.nearest() == plain_nearest(points, vectors_of(rows, unit))
 
   for _ in 0..20 {
     for _ in 0..rng.below(3) {
@@ -39,8 +73,8 @@ test "skipping changes nothing as centers wander over a grid full of ties" (seed
     }
 
     centers = vectors_of(rows, unit)
-    tracker.follow(points, centers)
-    expect tracker.nearest == plain_nearest(points, centers)
+    tracker.follow(centers)
+    expect tracker.nearest() == plain_nearest(points, centers)
   }
 }
 
@@ -51,25 +85,25 @@ test "skipping changes nothing as a center creeps up to a tie, and past it" {
   steps = each(1, 7, 100)
   points = vectors_of([[0.0, 0.0]], unit)
   resting = copy direction.map(x => -x)
-  var tracker = Tracker.new(points, vectors_of([direction.map(x => 2.0 * x), resting], unit))
+  var tracker = Follower.new(points, vectors_of([direction.map(x => 2.0 * x), resting], unit))
   for step in 1..=steps + 1 {
     away = 2.0 - F64(step) / F64(steps)
     centers = vectors_of([direction.map(x => away * x), resting], unit)
-    tracker.follow(points, centers)
-    expect tracker.nearest == plain_nearest(points, centers)
+    tracker.follow(centers)
+    expect tracker.nearest() == plain_nearest(points, centers)
   }
 }
 
-test "over a run of k-means, most points are skipped and none is misplaced" {
+test "over a run of k-means, most distances are skipped and no point is misplaced" {
   var rng = random.new(3)
-  points = Points.new(grid_vectors(edit rng, 1000, 2, 1000))
-  var tracker = Tracker.new(points.vectors, starting_centers(points, 8, edit rng))
+  points = Points.new(grid_vectors(edit rng, 5000, 2, 1000))
+  var tracker = Follower.new(points.vectors, starting_centers(points, 8, edit rng))
   var checked = 0
   for _ in 0..20 {
-    centers = group_means(points, Partition.new(tracker.nearest, 8))
-    checked += tracker.follow(points.vectors, centers)
-    expect tracker.nearest == plain_nearest(points.vectors, centers)
+    centers = group_means(points, Partition.new(tracker.nearest(), 8))
+    checked += tracker.follow(centers)
+    expect tracker.nearest() == plain_nearest(points.vectors, centers)
   }
 
-  expect checked < 20 * 1000 / 5
+  expect checked < 20 * 5000 * 8 / 5
 }

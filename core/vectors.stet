@@ -21,3 +21,18 @@ pub inline fn Vectors.at(self, index: Int) -> [F64] {
 pub inline fn squared_distance(a: [F64], b: [F64]) -> F64 {
   math.sum_of_pairs(a, b, (x, y) => (x - y) * (x - y))
 }
+
+pub inline fn Vectors.coordinate(self, index: Int, axis: Int) -> F64 {
+  @values[index * @dimensions + axis]
+}
+
+// Calls `work` with the number of dimensions. The commonest numbers get their own copies of it, in
+// which the compiler can unroll each loop over the axes.
+pub inline fn unrolled<T: Any>(dimensions: Size, work: fn(Size) -> T) -> T {
+  match dimensions {
+    2 => work(2)
+    3 => work(3)
+    8 => work(8)
+    else => work(dimensions)
+  }
+}

@@ -1,0 +1,181 @@
+// The points again, sorted so that neighbors are together, and rounded to single precision.
+//
+// A point's place in this order is its position. Every 16 positions are a leaf, 16 leaves are a
+// block, and 16 blocks are a region. Coordinates are kept as offsets from the middle of their
+// block, so rounding loses little, wherever the block is. They're only used with a margin for that
+// loss.
+
+import parallel
+import ./leaf { Leaf, greater, lanes, lesser, most }
+import ./points { unit }
+import ./vectors { Vectors }
+
+pub const block_size = lanes * lanes
+pub const region_size = lanes * block_size
+
+// Lengths are multiplied by this, which leaves room in an F32 to square them.
+pub const scale = unit * F64(1 << 30)
+
+pub type Layout {
+  // The point at each position, and each point's position.
+  pub readonly order: List<Int>,
+  pub readonly positions: List<Int>,
+  pub readonly regions: List<Region>,
+}
+
+pub data Region {
+  blocks: List<Block>,
+
+  // These have a lane for each block. They give a box around it, axis by axis, and the greatest
+  // distance from the box's middle to a point.
+  middles: List<[F64; lanes]>,
+  half_widths: List<Leaf>,
+  radii: Leaf,
+}
+
+// Each leaf's offsets along each axis. Lanes that are left over repeat the last point.
+pub data Block { leaf_count: Size, offsets: List<Leaf> }
+
+pub fn Layout.new(vectors: Vectors) -> Layout {
+  var order = List.filled_by(vectors.size, point => point), spare = List.filled(vectors.size, 0)
+  if vectors.dimensions > 0 { arrange(vectors, edit order, edit spare) }
+  for position, point in order { spare[point] = position }
+  regions = parallel.filled_by(order.size.ceil_div(region_size), region => {
+    Region.new(vectors, order.chunk_up_to(region, region_size))
+  })
+
+  Layout { order, positions: spare, regions }
+}
+
+pub fn Layout.leaf_count(self) -> Size { @order.size.ceil_div(lanes) }
+
+pub fn Layout.block_count(self) -> Size { @order.size.ceil_div(block_size) }
+
+fn Region.new(vectors: Vectors, members: [Int]) -> Region {
+  var region = Region {
+    blocks: [],
+    middles: List.filled(vectors.dimensions, [0.0; lanes]),
+    half_widths: List.filled(vectors.dimensions, [F32(0); lanes]),
+    radii: [F32(0); lanes],
+  }
+
+  for block in members.chunks(block_size) { region.add_block(vectors, block) }
+  region
+}
+
+simd fn Region.add_block(edit self, vectors: Vectors, members: [Int]) {
+  dimensions = vectors.dimensions
+  leaf_count = members.size.ceil_div(lanes)
+  var exact = List.filled(leaf_count * dimensions, [0.0; lanes])
+  for at in 0..leaf_count * lanes {
+    edit columns = exact.chunk(at / lanes, dimensions)
+    for axis, x in vectors.at(members[min(at, members.size - 1)]) {
+      columns[axis][at % lanes] = x * scale
+    }
+  }
+
+  var offsets = List.filled(exact.size, [F32(0); lanes])
+  var squares = List.filled(leaf_count, [F32(0); lanes])
+  for axis in 0..dimensions {
+    (low, high) = extent(exact, axis, dimensions)
+    middle = 0.5 * (low + high)
+    @middles[axis][@blocks.size] = middle
+    @half_widths[axis][@blocks.size] = F32(max(middle - low, high - middle))
+    for leaf, edit square in squares {
+      along = exact[leaf * dimensions + axis]
+      edit offset = offsets[leaf * dimensions + axis]
+      for lane in 0..lanes { offset[lane] = F32(along[lane] - middle) }
+      for lane in 0..lanes { square[lane] += offset[lane] * offset[lane] }
+    }
+  }
+
+  var widest = F32(0)
+  for square in squares { widest = greater(widest, most(square)) }
+  @radii[@blocks.size] = widest.sqrt()
+  @blocks.push(Block { leaf_count, offsets })
+}
+
+inline fn extent(columns: [[F64; lanes]], axis: Size, dimensions: Size) -> (F64, F64) {
+  var lows = [F64.infinity(); lanes], highs = [-F64.infinity(); lanes]
+  for leaf in columns.chunks(dimensions) {
+    along = leaf[axis]
+    for lane in 0..lanes { lows[lane] = lesser(lows[lane], along[lane]) }
+    for lane in 0..lanes { highs[lane] = greater(highs[lane], along[lane]) }
+  }
+
+  var low = lows[0], high = highs[0]
+  for lane in 1..lanes {
+    (low, high) = (lesser(low, lows[lane]), greater(high, highs[lane]))
+  }
+
+  (low, high)
+}
+
+// Orders the points as a k-d tree would: along their widest axis, and then each half in the same
+// way. A rough order will do, since a poor one only costs time.
+// allow(may-not-terminate): each part is smaller than the whole, and about half of it.
+fn arrange(vectors: Vectors, edit order: [Int], edit spare: [Int]) {
+  require order.size == spare.size
+
+  if order.size <= lanes { return }
+  sort_roughly(vectors, widest_span(vectors, order), edit order, edit spare)
+
+  grain = if order.size > region_size {
+    region_size
+  } else if order.size > block_size {
+    block_size
+  } else {
+    lanes
+  }
+
+  half = order.size.ceil_div(2).round_up(grain)
+  if grain == region_size {
+    parallel.each_index(2, side => {
+      arrange(vectors, edit order.chunk_up_to(side, half), edit spare.chunk_up_to(side, half))
+    })
+  } else {
+    arrange(vectors, edit order[..half], edit spare[..half])
+    arrange(vectors, edit order[half..], edit spare[half..])
+  }
+}
+
+data Span { axis: Int, low: F64, width: F64 }
+
+// Judges by a sample of the points.
+fn widest_span(vectors: Vectors, order: [Int]) -> Span {
+  var widest = Span { axis: 0, low: 0.0, width: 0.0 }
+  step = 1 + order.size.isqrt() / 2
+  for axis in 0..vectors.dimensions {
+    var low = F64.infinity(), high = -F64.infinity(), at = 0
+    while at < order.size {
+      x = vectors.coordinate(order[at], axis)
+      (low, high, at) = (lesser(low, x), greater(high, x), at + step)
+    }
+
+    if high - low > widest.width { widest = Span { axis, low, width: high - low } }
+  }
+
+  widest
+}
+
+const bucket_count = 64
+
+// A counting sort. Points outside the span go in its first or last bucket.
+fn sort_roughly(vectors: Vectors, span: Span, edit order: [Int], edit spare: [Int]) {
+  require order.size == spare.size
+
+  var starts = [0; bucket_count + 1]
+  per_length = F64(bucket_count) / span.width
+  for at, point in order {
+    place = (vectors.coordinate(point, span.axis) - span.low) * per_length
+    bucket = place.to_int_clamped(0, bucket_count - 1)
+    spare[at] = point * bucket_count + bucket
+    starts[bucket + 1] += 1
+  }
+
+  for bucket in 1..bucket_count { starts[bucket] += starts[bucket - 1] }
+  for tagged in spare {
+    order[starts[tagged % bucket_count]] = tagged / bucket_count
+    starts[tagged % bucket_count] += 1
+  }
+}

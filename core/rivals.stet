@@ -1,0 +1,219 @@
+// Finds the centers that could be nearest to some point of a block, and scores points against them.
+//
+// If x and v are the offsets of a point and a center from the middle of the block, the score is
+// |v|^2 / 2 - v·x. That's half their squared distance, less an amount that's the same for every
+// center. It's linear in x, so one corner of a box is enough to compare two centers all over it.
+
+import masks { Lane16 }
+import ./layout { Block, Region, scale }
+import ./leaf { Leaf, first_lanes, greater, lanes, lesser }
+import ./vectors { Vectors }
+
+// This works on one region at a time, and each Leaf here has a lane for each of its blocks.
+pub type Rivals {
+  // Each center's coordinates, how they last changed, and how far that took it.
+  coordinates: List<F64>,
+  shifts: List<F32>,
+  strides: List<F32>,
+
+  // Each center's v, and its |v|^2 / 2. The last v is that of the center closest to the middle.
+  offsets: List<Leaf>,
+  bases: List<Leaf>,
+
+  // A bit for each center that's a rival, in words of 32.
+  pub readonly words: List<[u32; lanes]>,
+
+  // The most that rounding can change the difference between two rivals' scores, here or in double
+  // precision, and the most that their last move changed it.
+  pub readonly margins: Leaf = [0.0; lanes],
+  pub readonly drifts: Leaf = [0.0; lanes],
+}
+
+pub fn Rivals.new(count: Size, dimensions: Size) -> Rivals {
+  Rivals {
+    coordinates: List.filled(count * dimensions, 0.0),
+    shifts: List.filled(count * dimensions, F32(0)),
+    strides: List.filled(count, F32(0)),
+    offsets: List.filled((count + 1) * dimensions, [F32(0); lanes]),
+    bases: List.filled(count, [F32(0); lanes]),
+    words: List.filled(2 * count.ceil_div(64), [u32(0); lanes]),
+  }
+}
+
+pub fn Rivals.move_to(edit self, centers: Vectors) {
+  for group, edit stride in @strides {
+    var squared = 0.0
+    for axis, x in centers.at(group) {
+      at = group * centers.dimensions + axis
+      shift = x * scale - @coordinates[at]
+      (@coordinates[at], @shifts[at]) = (x * scale, F32(shift))
+      squared += shift * shift
+    }
+
+    stride = F32(squared.sqrt())
+  }
+}
+
+// A center is a rival unless the one that's closest to the block's middle beats it all over the
+// box.
+pub inline fn Rivals.find(edit self, region: Region, dimensions: Size) {
+  lowest = @measure(region, dimensions)
+  half_widths = region.half_widths[..dimensions]
+
+  // Two scores are off by less than `rounding` times the sum of their bases, plus a floor.
+  rounding = F32(2 * dimensions + 16) * F32.epsilon()
+  var floors = [F32(0); lanes], bars = [F32(0); lanes]
+  for lane in 0..lanes {
+    floors[lane] = rounding * F32(dimensions) * region.radii[lane] * region.radii[lane] + 1e-30
+    bars[lane] = (1.0 + rounding) * lowest[lane] + floors[lane]
+  }
+
+  in_use = first_lanes(region.blocks.size)
+  var farthest = [F32(0); lanes], rises = [-F32.infinity(); lanes], falls = [F32.infinity(); lanes]
+  for edit word in @words {
+    for lane in 0..lanes { word[lane] = 0 }
+  }
+
+  leader = @offsets.chunk(@bases.size, dimensions)
+  for group, base in @bases {
+    offsets = @offsets.chunk(group, dimensions)
+    var best_case = [F32(0); lanes]
+    for lane in 0..lanes { best_case[lane] = (1.0 - rounding) * base[lane] }
+    for axis in 0..dimensions {
+      for lane in 0..lanes {
+        apart = (offsets[axis][lane] - leader[axis][lane]).abs()
+        best_case[lane] = (-apart).mul_add(half_widths[axis][lane], best_case[lane])
+      }
+    }
+
+    if (masks.bitmask_x16(lane => best_case[lane] <= bars[lane]) & in_use) == 0 { continue }
+
+    stride = @strides[group]
+    var change = [-0.5 * stride * stride; lanes]
+    for axis, shift in @shifts.chunk(group, dimensions) {
+      for lane in 0..lanes {
+        change[lane] = offsets[axis][lane].mul_add(shift, change[lane])
+      }
+    }
+
+    bit = u32(1) << (group % 32)
+    edit word = @words[group / 32]
+    for lane in 0..lanes {
+      is_rival = best_case[lane] <= bars[lane]
+      word[lane] |= if is_rival { bit } else { 0 }
+      rise = greater(rises[lane], region.radii[lane].mul_add(stride, change[lane]))
+      fall = lesser(falls[lane], region.radii[lane].mul_add(-stride, change[lane]))
+      reach = greater(farthest[lane], base[lane] + stride * stride)
+      rises[lane] = if is_rival { rise } else { rises[lane] }
+      falls[lane] = if is_rival { fall } else { falls[lane] }
+      farthest[lane] = if is_rival { reach } else { farthest[lane] }
+    }
+  }
+
+  // The drift is rounded too, by less than the margin.
+  for lane in 0..lanes {
+    @margins[lane] = 2.0 * rounding * farthest[lane] + floors[lane]
+  }
+
+  for lane in 0..lanes { @drifts[lane] = rises[lane] - falls[lane] + @margins[lane] }
+}
+
+// Works out the offsets and the bases, and returns each block's least base.
+inline fn Rivals.measure(edit self, region: Region, dimensions: Size) -> Leaf {
+  middles = region.middles[..dimensions]
+  var lowest = [F32.infinity(); lanes], leaders = [u32(0); lanes]
+  for group, edit base in @bases {
+    edit offsets = @offsets.chunk(group, dimensions)
+    var squares = [F32(0); lanes]
+    for axis, x in @coordinates.chunk(group, dimensions) {
+      var offset = [F32(0); lanes]
+      for lane in 0..lanes { offset[lane] = F32(x - middles[axis][lane]) + 0.0 }
+      for lane in 0..lanes { offsets[axis][lane] = offset[lane] }
+      for lane in 0..lanes {
+        squares[lane] = offset[lane].mul_add(offset[lane], squares[lane])
+      }
+    }
+
+    number = u32(group)
+    for lane in 0..lanes { squares[lane] *= 0.5 }
+    for lane in 0..lanes { base[lane] = squares[lane] }
+    for lane in 0..lanes {
+      leaders[lane] = if squares[lane] < lowest[lane] { number } else { leaders[lane] }
+      lowest[lane] = lesser(squares[lane], lowest[lane])
+    }
+  }
+
+  for block in 0..region.blocks.size {
+    for axis in 0..dimensions {
+      @offsets[@bases.size * dimensions + axis][block] =
+        @offsets[leaders[block] * dimensions + axis][block]
+    }
+  }
+
+  lowest
+}
+
+pub inline fn Rivals.count(self, block: Lane16) -> Int {
+  @words.sum(word => word[block].count_ones())
+}
+
+// Calls `visit` with each of a block's rivals, in order.
+pub inline fn Rivals.each(self, block: Lane16, visit: fn(Size)) {
+  for pair in 0..@words.size / 2 {
+    var left = u64(@words[2 * pair][block]) | (u64(@words[2 * pair + 1][block]) << 32)
+    while left != 0 {
+      visit(64 * pair + masks.first_set_bit(left))
+      left = masks.clear_first_set_bit(left)
+    }
+  }
+}
+
+// How many leaves are scored at once, so that no instruction has to wait for the one before.
+pub const abreast = 4
+
+// Each point's best rival, and how far the next one's score is behind.
+pub data Ranking { winners: [[u32; lanes]; abreast], leads: [Leaf; abreast] }
+
+pub inline fn Rivals.rank(
+  self,
+  index: Lane16,
+  block: Block,
+  leaves: [Lane16; abreast],
+  dimensions: Size,
+) -> Ranking {
+  var best = [[F32.infinity(); lanes]; abreast], second = [[F32.infinity(); lanes]; abreast]
+  var winners = [[u32(0); lanes]; abreast]
+  a = block.offsets.chunk(leaves[0], dimensions)
+  b = block.offsets.chunk(leaves[1], dimensions)
+  c = block.offsets.chunk(leaves[2], dimensions)
+  d = block.offsets.chunk(leaves[3], dimensions)
+  @each(index, group => {
+    offsets = @offsets.chunk(group, dimensions)
+    var scores = [[@bases[group][index]; lanes]; abreast]
+    for axis in 0..dimensions {
+      v = offsets[axis][index]
+      for lane in 0..lanes {
+        scores[0][lane] = (-a[axis][lane]).mul_add(v, scores[0][lane])
+        scores[1][lane] = (-b[axis][lane]).mul_add(v, scores[1][lane])
+        scores[2][lane] = (-c[axis][lane]).mul_add(v, scores[2][lane])
+        scores[3][lane] = (-d[axis][lane]).mul_add(v, scores[3][lane])
+      }
+    }
+
+    number = u32(group)
+    for leaf in 0..abreast {
+      for lane in 0..lanes {
+        score = scores[leaf][lane]
+        winners[leaf][lane] = if score < best[leaf][lane] { number } else { winners[leaf][lane] }
+        second[leaf][lane] = lesser(second[leaf][lane], greater(score, best[leaf][lane]))
+        best[leaf][lane] = lesser(score, best[leaf][lane])
+      }
+    }
+  })
+
+  for leaf in 0..abreast {
+    for lane in 0..lanes { second[leaf][lane] -= best[leaf][lane] }
+  }
+
+  Ranking { winners, leads: second }
+}
