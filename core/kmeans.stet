@@ -27,10 +27,17 @@ pub fn best_fit(
 
   claim result.is_valid(points, count, limits)
 
-  layout = Layout.new(points.vectors)
-  var best = refine(points, layout, starting_centers(points, count, edit rng), limits, max_rounds)
+  layout = Layout.new(points.vectors, points.weights)
+  var best =
+    refine(points, layout, starting_centers(points, layout, count, edit rng), limits, max_rounds)
   for _ in 1..attempts {
-    fit = refine(points, layout, starting_centers(points, count, edit rng), limits, max_rounds)
+    fit = refine(
+      points,
+      layout,
+      starting_centers(points, layout, count, edit rng),
+      limits,
+      max_rounds,
+    )
     if fit.is_closer_than(best, points) { best = fit }
   }
 

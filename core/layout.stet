@@ -18,8 +18,8 @@ pub const scale = unit * F64(1 << 30)
 
 pub type Layout {
   // The point at each position, and each point's position.
-  pub readonly order: List<Int>,
-  pub readonly positions: List<Int>,
+  pub readonly order: List<Size>,
+  pub readonly positions: List<Size>,
   pub readonly regions: List<Region>,
 }
 
@@ -33,15 +33,19 @@ pub data Region {
   radii: Leaf,
 }
 
-// Each leaf's offsets along each axis. Lanes that are left over repeat the last point.
-pub data Block { leaf_count: Size, offsets: List<Leaf> }
+// Each leaf's offsets along each axis, and its weights. Lanes that are left over repeat the last
+// point.
+pub data Block { offsets: List<Leaf>, weights: List<Leaf>, total_weight: F64 }
 
-pub fn Layout.new(vectors: Vectors) -> Layout {
-  var order = List.filled_by(vectors.size, point => point), spare = List.filled(vectors.size, 0)
+pub inline fn Block.leaf_count(self) -> Size { @weights.size }
+
+pub fn Layout.new(vectors: Vectors, weights: [F64]) -> Layout {
+  var order = List<Size>.filled_by(vectors.size, point => point)
+  var spare = List<Size>.filled(vectors.size, 0)
   if vectors.dimensions > 0 { arrange(vectors, edit order, edit spare) }
   for position, point in order { spare[point] = position }
   regions = parallel.filled_by(order.size.ceil_div(region_size), region => {
-    Region.new(vectors, order.chunk_up_to(region, region_size))
+    Region.new(vectors, weights, order.chunk_up_to(region, region_size))
   })
 
   Layout { order, positions: spare, regions }
@@ -51,7 +55,7 @@ pub fn Layout.leaf_count(self) -> Size { @order.size.ceil_div(lanes) }
 
 pub fn Layout.block_count(self) -> Size { @order.size.ceil_div(block_size) }
 
-fn Region.new(vectors: Vectors, members: [Int]) -> Region {
+fn Region.new(vectors: Vectors, weights: [F64], members: [Size]) -> Region {
   var region = Region {
     blocks: [],
     middles: List.filled(vectors.dimensions, [0.0; lanes]),
@@ -59,19 +63,21 @@ fn Region.new(vectors: Vectors, members: [Int]) -> Region {
     radii: [F32(0); lanes],
   }
 
-  for block in members.chunks(block_size) { region.add_block(vectors, block) }
+  for block in members.chunks(block_size) { region.add_block(vectors, weights, block) }
   region
 }
 
-simd fn Region.add_block(edit self, vectors: Vectors, members: [Int]) {
+simd fn Region.add_block(edit self, vectors: Vectors, weights: [F64], members: [Size]) {
   dimensions = vectors.dimensions
   leaf_count = members.size.ceil_div(lanes)
   var exact = List.filled(leaf_count * dimensions, [0.0; lanes])
+  var rounded = List.filled(leaf_count, [F32(0); lanes]), total_weight = 0.0
   for at in 0..leaf_count * lanes {
+    point = members[min(at, members.size - 1)]
     edit columns = exact.chunk(at / lanes, dimensions)
-    for axis, x in vectors.at(members[min(at, members.size - 1)]) {
-      columns[axis][at % lanes] = x * scale
-    }
+    for axis, x in vectors.at(point) { columns[axis][at % lanes] = x * scale }
+    rounded[at / lanes][at % lanes] = F32(weights[point])
+    total_weight += weights[point]
   }
 
   var offsets = List.filled(exact.size, [F32(0); lanes])
@@ -92,7 +98,7 @@ simd fn Region.add_block(edit self, vectors: Vectors, members: [Int]) {
   var widest = F32(0)
   for square in squares { widest = greater(widest, most(square)) }
   @radii[@blocks.size] = widest.sqrt()
-  @blocks.push(Block { leaf_count, offsets })
+  @blocks.push(Block { offsets, weights: rounded, total_weight })
 }
 
 inline fn extent(columns: [[F64; lanes]], axis: Size, dimensions: Size) -> (F64, F64) {
@@ -114,7 +120,7 @@ inline fn extent(columns: [[F64; lanes]], axis: Size, dimensions: Size) -> (F64,
 // Orders the points as a k-d tree would: along their widest axis, and then each half in the same
 // way. A rough order will do, since a poor one only costs time.
 // allow(may-not-terminate): each part is smaller than the whole, and about half of it.
-fn arrange(vectors: Vectors, edit order: [Int], edit spare: [Int]) {
+fn arrange(vectors: Vectors, edit order: [Size], edit spare: [Size]) {
   require order.size == spare.size
 
   if order.size <= lanes { return }
@@ -142,7 +148,7 @@ fn arrange(vectors: Vectors, edit order: [Int], edit spare: [Int]) {
 data Span { axis: Int, low: F64, width: F64 }
 
 // Judges by a sample of the points.
-fn widest_span(vectors: Vectors, order: [Int]) -> Span {
+fn widest_span(vectors: Vectors, order: [Size]) -> Span {
   var widest = Span { axis: 0, low: 0.0, width: 0.0 }
   step = 1 + order.size.isqrt() / 2
   for axis in 0..vectors.dimensions {
@@ -161,7 +167,7 @@ fn widest_span(vectors: Vectors, order: [Int]) -> Span {
 const bucket_count = 64
 
 // A counting sort. Points outside the span go in its first or last bucket.
-fn sort_roughly(vectors: Vectors, span: Span, edit order: [Int], edit spare: [Int]) {
+fn sort_roughly(vectors: Vectors, span: Span, edit order: [Size], edit spare: [Size]) {
   require order.size == spare.size
 
   var starts = [0; bucket_count + 1]

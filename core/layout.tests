@@ -2,7 +2,7 @@ import random
 import ./samples { any_points, clumped_points }
 
 fn check_layout(vectors: Vectors) {
-  layout = Layout.new(vectors)
+  layout = Layout.new(vectors, List.filled(vectors.size, 1.0))
   expect layout.order.sorted() == List.filled_by(vectors.size, point => point)
   for position, point in layout.order {
     expect layout.positions[point] == position

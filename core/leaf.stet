@@ -19,6 +19,8 @@ pub inline fn least(leaf: Leaf) -> F32 { fold(leaf, (a, b) => lesser(a, b)) }
 
 pub inline fn most(leaf: Leaf) -> F32 { fold(leaf, (a, b) => greater(a, b)) }
 
+pub inline fn total(leaf: Leaf) -> F32 { fold(leaf, (a, b) => a + b) }
+
 inline fn fold(leaf: Leaf, join: fn(F32, F32) -> F32) -> F32 {
   var eights = [F32(0); lanes]
   var fours = [F32(0); lanes]

@@ -58,7 +58,7 @@ pub simd fn Tracker.follow(
       for index, block in region.blocks {
         expired =
           @spend_leads(number * lanes + index, @rivals.drifts[index], @rivals.margins[index])
-        due[index] = (expired | (((upset >> index) & 1) * 0xffff)) & first_lanes(block.leaf_count)
+        due[index] = (expired | (((upset >> index) & 1) * 0xffff)) & first_lanes(block.leaf_count())
       }
 
       for index, block in region.blocks {

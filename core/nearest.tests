@@ -3,7 +3,7 @@ import ./means { group_means }
 import ./partition { Partition }
 import ./points { Points }
 import ./samples { grid_vectors }
-import ./seeding { starting_centers }
+import ./plain/seeding { starting_centers }
 
 // Checks every distance. It rounds them as the package does, since near ties have to agree too.
 fn plain_nearest(points: Vectors, centers: Vectors) -> List<Int> {
@@ -24,7 +24,7 @@ fn vectors_of(rows: [List<F64>], unit: F64) -> Vectors {
 type Follower { points: Vectors, layout: Layout, tracker: Tracker }
 
 fn Follower.new(points: Vectors, centers: Vectors) -> Follower {
-  layout = Layout.new(points)
+  layout = Layout.new(points, List.filled(points.size, 1.0))
   var follower = Follower {
     points,
     tracker: Tracker.new(layout, centers.size, points.dimensions),

@@ -45,6 +45,11 @@ pub fn Points.weighted(vectors: [List<F64>], weights: [F64]) -> Points fails Pro
 
 pub fn Points.size(self) -> Size { @weights.size }
 
+internal inline fn Points.prefetch(self, point: Size, dimensions: Size) {
+  @vectors.prefetch(point, dimensions)
+  @weights.prefetch(point)
+}
+
 // Converts a scaled vector, such as a center, back to the caller's units.
 internal fn Points.unscaled(self, vector: [F64]) -> List<F64> {
   vector.map(x => x.ldexp(-@scale_exponent))

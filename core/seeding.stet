@@ -1,13 +1,18 @@
 // Spreads out the starting centers, by greedy k-means++.
+//
+// Each choice is first made from estimates that come with a bound on their error. Only if that's
+// too close to call does it take a pass over all the points.
 
 import math
 import random { Rng }
+import ./gaps { Gaps }
+import ./layout { Layout }
 import ./points { Points }
 import ./vectors { Vectors, squared_distance }
 
 // Each center is one of the points. After the first, it's the best of a few candidates, which are
 // drawn in proportion to their weight times their squared distance from the centers so far.
-pub fn starting_centers(points: Points, count: Size, edit rng: Rng) -> Vectors {
+pub fn starting_centers(points: Points, layout: Layout, count: Size, edit rng: Rng) -> Vectors {
   require count >= 1
 
   claim result.size == count
@@ -16,37 +21,41 @@ pub fn starting_centers(points: Points, count: Size, edit rng: Rng) -> Vectors {
   var centers = Vectors.new(points.vectors.dimensions)
   centers.push(points.vectors.at(first))
 
-  // Each point's squared distance from its nearest center.
-  var gaps = gaps_with(points, List.filled(points.size(), F64.infinity()), first)
+  var gaps = Gaps.new(points, layout, first)
   while centers.size < count {
-    odds = List.filled_by(gaps.size, point => points.weights[point] * gaps[point])
     candidates = List.filled_by(candidate_count(count), _ => {
-      // The weight may all be covered already. If there are more groups than distinct points, so
-      // may every point, and then a center has to be repeated.
-      point = rng.weighted(odds) else rng.weighted(gaps) else rng.below(gaps.size)
-      Candidate { point, gaps: gaps_with(points, gaps, point) }
+      gaps.draw(points, layout, edit rng) else draw_exactly(points, gaps.all(layout), edit rng)
     })
 
-    best = candidates.min_by(each => math.dot(points.weights, each.gaps))
-      else panic("there are at least two candidates")
-    centers.push(points.vectors.at(best.point))
-    gaps = best.gaps
+    best = gaps.clear_best(points, layout, candidates)
+      else exact_best(points, gaps.all(layout), candidates)
+    centers.push(points.vectors.at(best))
+    if centers.size < count { gaps.add_center(points, layout, best) }
   }
 
   centers
 }
-
-data Candidate { point: Int, gaps: List<F64> }
 
 // The usual choice, 2 + ln(count).
 fn candidate_count(count: Size) -> Int {
   2 + (F64(count).ln().to_int() else panic("the count is at least 1"))
 }
 
-// Returns what the gaps would be if the point `chosen` became a center too.
-fn gaps_with(points: Points, gaps: [F64], chosen: Int) -> List<F64> {
-  center = points.vectors.at(chosen)
-  List.filled_by(gaps.size, point => {
-    min(gaps[point], squared_distance(points.vectors.at(point), center))
+// The weight may all be covered already. If there are more groups than distinct points, so may
+// every point, and then a center has to be repeated.
+fn draw_exactly(points: Points, gaps: [F64], edit rng: Rng) -> Int {
+  odds = List.filled_by(gaps.size, point => points.weights[point] * gaps[point])
+  rng.weighted(odds) else rng.weighted(gaps) else rng.below(gaps.size)
+}
+
+// Returns the first of the candidates that would leave the least weighted sum of gaps.
+fn exact_best(points: Points, gaps: [F64], candidates: [Int]) -> Int {
+  costs = candidates.map(candidate => {
+    center = points.vectors.at(candidate)
+    math.dot(points.weights, List.filled_by(gaps.size, point => {
+      min(gaps[point], squared_distance(points.vectors.at(point), center))
+    }))
   })
+
+  candidates[costs.find_min_by(cost => cost) else panic("there are at least two candidates")]
 }

@@ -1,8 +1,10 @@
 import random
+import ./plain/seeding as plain
+import ./samples { any_points, clumped_points }
 
 fn sorted_starts(points: Points, count: Size, seed: Int) -> List<F64> {
   var rng = random.new(seed)
-  centers = starting_centers(points, count, edit rng)
+  centers = starting_centers(points, Layout.new(points.vectors, points.weights), count, edit rng)
   List.filled_by(count, group => points.unscaled(centers.at(group))[0]).sorted_by(x => x)
 }
 
@@ -25,4 +27,24 @@ test "each of several distant clumps gets a center" {
   points = Points.new(List.filled_by(60, i => [F64(i % 6 * 1000 + i / 6)]))
   starts = sorted_starts(points, 6, each(0..20))
   expect starts.map(x => (x / 1000.0).floor()) == [0.0, 1.0, 2.0, 3.0, 4.0, 5.0]
+}
+
+test "estimates choose the plain centers, with the same random numbers" (seed: Int) {
+  var rng = random.new(seed)
+  points = any_points(edit rng, rng.between(1, [20, 700][rng.below(2)]))
+  count = rng.between(1, min(points.size(), 15))
+  var twin = copy rng
+  centers = starting_centers(points, Layout.new(points.vectors, points.weights), count, edit rng)
+  expect centers == plain.starting_centers(points, count, edit twin)
+  expect rng.next() == twin.next()
+}
+
+test "an ordinary choice isn't too close to call" {
+  var rng = random.new(1)
+  points = clumped_points(600, 3)
+  layout = Layout.new(points.vectors, points.weights)
+  gaps = Gaps.new(points, layout, 0)
+  expect gaps.draw(points, layout, edit rng) is not none
+  expect gaps.clear_best(points, layout, [1, 2, 3, 2])
+    == exact_best(points, gaps.all(layout), [1, 2, 3])
 }

@@ -18,6 +18,20 @@ pub inline fn Vectors.at(self, index: Int) -> [F64] {
   @values[start..start + @dimensions]
 }
 
+// The same, for a caller inside `unrolled`.
+pub inline fn Vectors.sized(self, index: Int, dimensions: Size) -> [F64] {
+  @values.chunk(index, dimensions)
+}
+
+pub inline fn Vectors.prefetch(self, index: Size, dimensions: Size) {
+  @values.prefetch(index * dimensions)
+}
+
+// Unlike `==`, this tells 0 from -0.
+pub fn Vectors.are_identical(self, a: Int, b: Int) -> Bool {
+  @at(a).map(x => x.bits()) == @at(b).map(x => x.bits())
+}
+
 pub inline fn squared_distance(a: [F64], b: [F64]) -> F64 {
   math.sum_of_pairs(a, b, (x, y) => (x - y) * (x - y))
 }
