@@ -1,20 +1,14 @@
-// Alternates between assigning the points and moving the centers to their groups' means.
+// Makes several attempts at k-means, and keeps the one whose points are closest to their centers.
 
-import math { ExactSum }
 import random { Rng }
-import ./balance { balance }
+import ./attempt { Outcome, refine }
+import ./fit { Fit }
 import ./layout { Layout }
 import ./limits { Limits }
-import ./means { group_means }
-import ./nearest { Tracker }
 import ./partition { Partition }
 import ./points { Points }
 import ./seeding { starting_centers }
-import ./vectors { Vectors, squared_distance }
 
-pub data Fit { partition: Partition, centers: Vectors, has_settled: Bool }
-
-// Starts afresh `attempts` times, and returns the fit whose points are closest to their centers.
 pub fn best_fit(
   points: Points,
   count: Size,
@@ -28,143 +22,47 @@ pub fn best_fit(
   claim result.is_valid(points, count, limits)
 
   layout = Layout.new(points.vectors, points.weights)
-  var best =
+  outcomes = List.filled_by(attempts, _ => {
     refine(points, layout, starting_centers(points, layout, count, edit rng), limits, max_rounds)
-  for _ in 1..attempts {
-    fit = refine(
-      points,
-      layout,
-      starting_centers(points, layout, count, edit rng),
-      limits,
-      max_rounds,
-    )
-    if fit.is_closer_than(best, points) { best = fit }
+  })
+
+  closest(points, layout, count, limits, outcomes)
+}
+
+// A tie goes to the first. Only outcomes whose costs could be the least are worked out exactly.
+fn closest(
+  points: Points,
+  layout: Layout,
+  count: Size,
+  limits: Limits,
+  outcomes: [Outcome],
+) -> Fit {
+  claim result.is_valid(points, count, limits)
+
+  bar = outcomes.map(outcome => outcome.cost.high).min() else panic("there's at least one attempt")
+  first =
+    outcomes.find_where(outcome => outcome.cost.low <= bar) else panic("one of them set the bar")
+  var best = fit_of(points, layout, count, limits, outcomes[first]), leader = first
+  for at in first + 1..outcomes.size {
+    outcome = outcomes[at]
+    if outcome.cost.low > bar or outcome.snapshot.has_same_groups(outcomes[leader].snapshot) {
+      continue
+    }
+
+    fit = fit_of(points, layout, count, limits, outcome)
+    if fit.is_closer_than(best, points) { (best, leader) = (fit, at) }
   }
 
   best
 }
 
-pub fn Fit.unscaled_centers(self, points: Points) -> List<List<F64>> {
-  claim result.size == @centers.size
+fn fit_of(points: Points, layout: Layout, count: Size, limits: Limits, outcome: Outcome) -> Fit {
+  claim result.is_valid(points, count, limits)
 
-  List.filled_by(@centers.size, group => points.unscaled(@centers.at(group)))
-}
-
-fn refine(points: Points, layout: Layout, start: Vectors, limits: Limits, max_rounds: Int) -> Fit {
-  require limits.allow_count(start.size, points.size())
-
-  claim result.is_valid(points, start.size, limits)
-
-  var tracker = Tracker.new(layout, start.size, start.dimensions)
-  tracker.follow(points.vectors, layout, start)
-  var fit = Fit.around_means(points, assign(points, start, limits, tracker.memberships(layout)))
-
-  // Rounding in the means can send the points around a cycle that gains nothing. Renewing this at
-  // rounds 1, 2, 4, 8 and so on finds a cycle of any length.
-  var checkpoint = copy fit.partition.memberships
-  for round in 0..max_rounds {
-    tracker.follow(points.vectors, layout, fit.centers)
-    nearest = tracker.memberships(layout)
-    var next = assign(points, fit.centers, limits, nearest)
-    if not fit.is_improved_by(next, points) {
-      next = fit.with_strays_moved(points, limits, nearest)
-      if next.memberships == fit.partition.memberships { return Fit { ..fit, has_settled: true } }
-    }
-
-    if next.memberships == checkpoint { return Fit { ..fit, has_settled: true } }
-    if (round & (round - 1)) == 0 { checkpoint = next.memberships }
-    fit = Fit.around_means(points, next)
+  partition = Partition.new(outcome.snapshot.memberships(layout), count)
+  if partition.memberships.size != points.size() or not limits.allow_sizes(partition.sizes) {
+    panic("every round shares all the points within the limits")
   }
 
-  fit
-}
-
-fn assign(points: Points, centers: Vectors, limits: Limits, nearest: [Int]) -> Partition {
-  require limits.allow_count(centers.size, points.size()), nearest.size == points.size()
-
-  claim fills(result, points, centers.size, limits)
-
-  var partition = Partition.new(nearest, centers.size)
-  if not limits.allow_sizes(partition.sizes) { balance(points, centers, limits, edit partition) }
-  partition
-}
-
-fn Fit.around_means(points: Points, take partition: Partition) -> Fit {
-  Fit { centers: group_means(points, partition), partition, has_settled: false }
-}
-
-// Whether the points would be closer to these same centers in the partition `next`. Being different
-// isn't enough, or equal points could trade places forever.
-fn Fit.is_improved_by(self, next: Partition, points: Points) -> Bool {
-  var change = CostChange {}
-  for point, group in next.memberships {
-    if group == @partition.memberships[point] { continue }
-    after = squared_distance(points.vectors.at(point), @centers.at(group))
-    change.add(points.weights[point], @squared_gap(points, point), after)
-  }
-
-  change.is_saving()
-}
-
-// To `balance`, a point with next to no weight costs the same in any group, so it can be left in a
-// far one for no reason. This moves each such point to the closest group that the limits allow.
-fn Fit.with_strays_moved(self, points: Points, limits: Limits, nearest: [Int]) -> Partition {
-  proved require @is_valid(points, @centers.size, limits)
-
-  claim fills(result, points, @centers.size, limits)
-
-  var partition = copy @partition
-  for point in 0..points.size() {
-    own = partition.memberships[point]
-    if own == nearest[point] or partition.sizes[own] <= limits.min_size { continue }
-    var closest: Int? = none, least = @squared_gap(points, point)
-    for group, size in partition.sizes {
-      gap = squared_distance(points.vectors.at(point), @centers.at(group))
-      if size < limits.max_size and gap < least { (closest, least) = (group, gap) }
-    }
-
-    if closest is some(group) { partition.move(point, group) }
-  }
-
-  partition
-}
-
-fn Fit.is_closer_than(self, other: Fit, points: Points) -> Bool {
-  var change = CostChange {}
-  for point, weight in points.weights {
-    change.add(weight, other.squared_gap(points, point), @squared_gap(points, point))
-  }
-
-  change.is_saving()
-}
-
-fn Fit.squared_gap(self, points: Points, point: Int) -> F64 {
-  squared_distance(points.vectors.at(point), @centers.at(@partition.memberships[point]))
-}
-
-// A change in the sum of squared distances. It's summed exactly, so that a distant or heavy point
-// can't hide the others. The unweighted sum breaks ties, which gives weightless points a say.
-type CostChange { weighted: ExactSum = ExactSum.new(), unweighted: ExactSum = ExactSum.new() }
-
-fn CostChange.add(edit self, weight: F64, before: F64, after: F64) {
-  @weighted.add_product(weight, after)
-  @weighted.add_product(weight, -before)
-  @unweighted.add(after)
-  @unweighted.add(-before)
-}
-
-fn CostChange.is_saving(self) -> Bool {
-  weighted = @weighted.value()
-  weighted < 0.0 or (weighted == 0.0 and @unweighted.value() < 0.0)
-}
-
-pub spec fn Fit.is_valid(self, points: Points, count: Int, limits: Limits) -> Bool {
-  @centers.size == count and fills(@partition, points, count, limits)
-}
-
-// The partition shares these points among `count` groups, within the limits.
-spec fn fills(partition: Partition, points: Points, count: Int, limits: Limits) -> Bool {
-  partition.memberships.size == points.size()
-    and partition.sizes.size == count
-    and every size in partition.sizes { limits.min_size <= size <= limits.max_size }
+  Fit { ..Fit.around_means(points, partition), has_settled: outcome.has_settled }
 }

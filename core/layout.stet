@@ -31,6 +31,9 @@ pub data Region {
   middles: List<[F64; lanes]>,
   half_widths: List<Leaf>,
   radii: Leaf,
+
+  // At least the distance from 0 to each middle.
+  lengths: Leaf,
 }
 
 // Each leaf's offsets along each axis, and its weights. Lanes that are left over repeat the last
@@ -61,6 +64,7 @@ fn Region.new(vectors: Vectors, weights: [F64], members: [Size]) -> Region {
     middles: List.filled(vectors.dimensions, [0.0; lanes]),
     half_widths: List.filled(vectors.dimensions, [F32(0); lanes]),
     radii: [F32(0); lanes],
+    lengths: [F32(0); lanes],
   }
 
   for block in members.chunks(block_size) { region.add_block(vectors, weights, block) }
@@ -86,6 +90,7 @@ simd fn Region.add_block(edit self, vectors: Vectors, weights: [F64], members: [
     (low, high) = extent(exact, axis, dimensions)
     middle = 0.5 * (low + high)
     @middles[axis][@blocks.size] = middle
+    @lengths[@blocks.size] += F32(middle.abs())
     @half_widths[axis][@blocks.size] = F32(max(middle - low, high - middle))
     for leaf, edit square in squares {
       along = exact[leaf * dimensions + axis]

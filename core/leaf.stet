@@ -34,13 +34,15 @@ inline fn fold(leaf: Leaf, join: fn(F32, F32) -> F32) -> F32 {
 }
 
 // Calls `visit` with the number of each bit that's set, from the lowest up.
-pub inline fn each_lane(mask: u16, visit: fn(masks.Lane16)) {
-  var left = u64(mask)
+pub inline fn each_bit(mask: u64, visit: fn(masks.Lane64)) {
+  var left = mask
   while left != 0 {
     visit(masks.first_set_bit(left))
     left = masks.clear_first_set_bit(left)
   }
 }
+
+pub inline fn each_lane(mask: u16, visit: fn(masks.Lane16)) { each_bit(mask, bit => visit(bit)) }
 
 // A mask of the first `count` lanes, or of them all if there are fewer.
 pub inline fn first_lanes(count: Size) -> u16 { u16((1 << min(count, lanes)) - 1) }

@@ -6,14 +6,19 @@
 // single precision, and a point that's too close to call is checked again in double.
 
 import masks { Lane16 }
-import ./layout { Block, Layout }
-import ./leaf { Leaf, each_lane, first_lanes, lanes, least }
+import ./assignment { Assignment }
+import ./layout { Layout, block_size }
+import ./leaf { Leaf, each_bit, first_lanes, lanes, least }
 import ./rivals { Rivals, abreast }
-import ./vectors { Vectors, squared_distance, unrolled }
+import ./vectors { Estimate, Vectors, squared_distance, unrolled }
 
 pub type Tracker {
-  // By position, what checking every distance would give. A tie goes to the first center.
-  groups: List<[u32; lanes]>,
+  // After `follow`, this is what checking every distance would give. A tie goes to the first
+  // center.
+  pub readonly assignment: Assignment,
+
+  // Whether the exact centers could have given another assignment than their estimates did.
+  pub readonly has_doubts: Bool = false,
 
   // For each block, the lead of each of its leaves, and the rivals that those were measured
   // against.
@@ -22,24 +27,28 @@ pub type Tracker {
   rivals: Rivals,
 }
 
-// Every point starts in group 0.
 pub fn Tracker.new(layout: Layout, count: Size, dimensions: Size) -> Tracker {
   rivals = Rivals.new(count, dimensions)
   Tracker {
-    groups: List.filled(layout.leaf_count(), [u32(0); lanes]),
+    assignment: Assignment.new(layout, count),
     leads: List.filled(layout.block_count(), [F32(0); lanes]),
     known_rivals: List.filled(layout.regions.size * rivals.words.size, [u32(0); lanes]),
     rivals,
   }
 }
 
-pub inline fn Tracker.group_at(self, position: Size) -> Int {
-  @groups[position / lanes][position % lanes]
+pub fn Tracker.begin_round(edit self) { @assignment.begin_round() }
+
+pub fn Tracker.undo_round(edit self) {
+  for departure in copy @assignment.departures { @place(departure.position, departure.group) }
 }
 
-// Returns each point's group, in the order of the points.
-pub fn Tracker.memberships(self, layout: Layout) -> List<Int> {
-  layout.positions.map(position => @group_at(position))
+// Puts a point in any group, until the next `follow`.
+pub fn Tracker.place(edit self, position: Size, group: u32) {
+  if @assignment.group_at(position) == group { return }
+  @assignment.move(position, group)
+  leaf = position / lanes
+  @leads[leaf / lanes][leaf % lanes] = 0.0
 }
 
 // Moves the centers, and returns how many distances had to be checked.
@@ -47,10 +56,11 @@ pub simd fn Tracker.follow(
   edit self,
   points: Vectors,
   layout: Layout,
-  centers: Vectors,
+  estimate: Estimate,
 ) -> ignorable Int {
-  @rivals.move_to(centers)
-  var checked = 0, due = [u16(0); lanes]
+  @rivals.move_to(estimate)
+  @has_doubts = false
+  var checked = 0, due = [u16(0); lanes], winners = [[u32(0); lanes]; abreast]
   unrolled(points.dimensions, dimensions => {
     for number, region in layout.regions {
       @rivals.find(region, dimensions)
@@ -69,21 +79,25 @@ pub simd fn Tracker.follow(
         while left != 0 {
           leaves = next_leaves(edit left)
           ranking = @rivals.rank(index, block, leaves, dimensions)
-          var close = [u16(0); abreast]
+          var close: u64 = 0, moved: u64 = 0
           for at in 0..abreast {
             @leads[number * lanes + index][leaves[at]] = least(ranking.leads[at]) - margin
-            close[at] = masks.bitmask_x16(lane => ranking.leads[at][lane] <= margin)
-            edit groups = @groups[first_leaf + leaves[at]]
-            for lane in 0..lanes { groups[lane] = ranking.winners[at][lane] }
+            close |= u64(masks.bitmask_x16(lane => ranking.leads[at][lane] <= margin))
+              << (at * lanes)
+            moved |= u64(@assignment.differences(first_leaf + leaves[at], ranking.winners[at]))
+              << (at * lanes)
+            for lane in 0..lanes { winners[at][lane] = ranking.winners[at][lane] }
           }
 
-          if (close[0] | close[1] | close[2] | close[3]) == 0 { continue }
-          for at in 0..abreast {
-            each_lane(
-              close[at],
-              lane => @recheck(points, layout, centers, first_leaf + leaves[at], lane),
-            )
-          }
+          each_bit(close | moved, bit => {
+            (at, lane) = (bit / lanes, bit % lanes)
+            position = (first_leaf + leaves[at]) * lanes + lane
+            if ((close >> bit) & 1) == 0 {
+              @assignment.move(position, winners[at][lane])
+            } else {
+              @recheck(points, layout, estimate, position)
+            }
+          })
         }
       }
     }
@@ -123,20 +137,19 @@ inline fn Tracker.spend_leads(edit self, block: Size, drift: F32, margin: F32) -
   masks.bitmask_x16(lane => leads[lane] <= margin)
 }
 
-fn Tracker.recheck(
-  edit self,
-  points: Vectors,
-  layout: Layout,
-  centers: Vectors,
-  leaf: Size,
-  lane: Lane16,
-) {
-  point = layout.order.get(leaf * lanes + lane) else return
-  var nearest = 0, best = F64.infinity()
-  @rivals.each(leaf / lanes % lanes, group => {
-    squared = squared_distance(points.at(point), centers.at(group))
+fn Tracker.recheck(edit self, points: Vectors, layout: Layout, estimate: Estimate, position: Size) {
+  vector = points.at(layout.order.get(position) else return)
+  var nearest = 0, best = F64.infinity(), second = F64.infinity()
+  @rivals.each(position / block_size % lanes, group => {
+    squared = squared_distance(vector, estimate.centers.at(group))
+    second = min(second, max(squared, best))
     if squared < best { (nearest, best) = (group, squared) }
   })
 
-  @groups[leaf][lane] = u32(nearest)
+  @assignment.move(position, u32(nearest))
+  if estimate.error > 0.0 {
+    far = second.sqrt()
+    error = estimate.error_near(vector, far) + F64(vector.size + 4) * F64.epsilon() * far
+    if far - best.sqrt() <= 2.0 * error { @has_doubts = true }
+  }
 }

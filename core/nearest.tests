@@ -36,10 +36,10 @@ fn Follower.new(points: Vectors, centers: Vectors) -> Follower {
 }
 
 fn Follower.follow(edit self, centers: Vectors) -> ignorable Int {
-  @tracker.follow(@points, @layout, centers)
+  @tracker.follow(@points, @layout, Estimate.exact(centers))
 }
 
-fn Follower.nearest(self) -> List<Int> { @tracker.memberships(@layout) }
+fn Follower.nearest(self) -> List<Int> { @tracker.assignment.memberships(@layout) }
 
 // Tenths turn ties into near ties. Squares underflow from 1e90 down in single precision, and for
 // the smallest units in double.
@@ -106,4 +106,14 @@ test "over a run of k-means, most distances are skipped and no point is misplace
   }
 
   expect checked < 20 * 5000 * 8 / 5
+}
+
+test "a point that's within the centers' error of a tie raises a doubt" {
+  (unit, error) = (1e119, each(1e-13, 1e-3))
+  var follower = Follower.new(vectors_of([[0.0], [5.0]], unit), vectors_of([[-1.0], [9.0]], unit))
+  for (lead, is_doubtful) in [(1.9 * error, true), (2.5 * error, false), (0.0, true)] {
+    estimate = Estimate { centers: vectors_of([[-1.0], [1.0 + lead]], unit), error: error * unit }
+    follower.tracker.follow(follower.points, follower.layout, estimate)
+    expect follower.tracker.has_doubts == is_doubtful
+  }
 }

@@ -4,7 +4,7 @@ pub type Partition { pub readonly memberships: List<Int>, pub readonly sizes: Li
   claim every group in @memberships { 0 <= group < @sizes.size }
   claim every group, size in @sizes { size == size_of(@memberships, group) }
 
-pub fn Partition.new(memberships: [Int], count: Size) -> Partition {
+pub fn Partition.new(take memberships: List<Int>, count: Size) -> Partition {
   require memberships.all(group => 0 <= group < count)
 
   claim result.memberships == memberships and result.sizes.size == count

@@ -7,7 +7,7 @@
 import masks { Lane16 }
 import ./layout { Block, Region, scale }
 import ./leaf { Leaf, first_lanes, greater, lanes, lesser }
-import ./vectors { Vectors }
+import ./vectors { Estimate, center_rounding }
 
 // This works on one region at a time, and each Leaf here has a lane for each of its blocks.
 pub type Rivals {
@@ -15,6 +15,10 @@ pub type Rivals {
   coordinates: List<F64>,
   shifts: List<F32>,
   strides: List<F32>,
+
+  // A center is off by up to `error`, plus `relative_error` times its length.
+  error: F32 = 0.0,
+  relative_error: F32 = 0.0,
 
   // Each center's v, and its |v|^2 / 2. The last v is that of the center closest to the middle.
   offsets: List<Leaf>,
@@ -40,7 +44,10 @@ pub fn Rivals.new(count: Size, dimensions: Size) -> Rivals {
   }
 }
 
-pub fn Rivals.move_to(edit self, centers: Vectors) {
+pub fn Rivals.move_to(edit self, estimate: Estimate) {
+  centers = estimate.centers
+  @error = F32(estimate.error * scale)
+  @relative_error = if estimate.error == 0.0 { 0.0 } else { F32(center_rounding) }
   for group, edit stride in @strides {
     var squared = 0.0
     for axis, x in centers.at(group) {
@@ -60,11 +67,15 @@ pub inline fn Rivals.find(edit self, region: Region, dimensions: Size) {
   lowest = @measure(region, dimensions)
   half_widths = region.half_widths[..dimensions]
 
-  // Two scores are off by less than `rounding` times the sum of their bases, plus a floor.
-  rounding = F32(2 * dimensions + 16) * F32.epsilon()
+  // Two scores are off by less than `rounding` times the sum of their bases, plus a floor. An error
+  // e in a center at a distance d changes its score by e d, and twice that is under epsilon d^2 +
+  // e^2 / epsilon.
+  rounding = F32(2 * dimensions + 20) * F32.epsilon()
   var floors = [F32(0); lanes], bars = [F32(0); lanes]
   for lane in 0..lanes {
     floors[lane] = rounding * F32(dimensions) * region.radii[lane] * region.radii[lane] + 1e-30
+    misplaced = @error + @relative_error * region.lengths[lane]
+    floors[lane] += misplaced * misplaced * (4.0 / F32.epsilon())
     bars[lane] = (1.0 + rounding) * lowest[lane] + floors[lane]
   }
 

@@ -13,7 +13,7 @@ pub fn Vectors.push(edit self, vector: [F64]) {
   @size += 1
 }
 
-pub inline fn Vectors.at(self, index: Int) -> [F64] {
+pub inline fn Vectors.at(self, index: Int) -> edit [F64] {
   start = index * @dimensions
   @values[start..start + @dimensions]
 }
@@ -49,4 +49,22 @@ pub inline fn unrolled<T: Any>(dimensions: Size, work: fn(Size) -> T) -> T {
     8 => work(8)
     else => work(dimensions)
   }
+}
+
+// Centers that may differ a little from the exact ones. Unless `error` is 0, each is off by up to
+// that, plus `center_rounding` times its length.
+pub data Estimate { centers: Vectors, error: F64 }
+
+pub const center_rounding = 4.0 * F64.epsilon()
+
+pub fn Estimate.exact(centers: Vectors) -> Estimate { Estimate { centers, error: 0.0 } }
+
+// The most that a center is off by, if it's within `distance` of the vector.
+pub fn Estimate.error_near(self, vector: [F64], distance: F64) -> F64 {
+  @error_within(vector.sum(x => x.abs()) + distance)
+}
+
+// The same, if it's no longer than `length`.
+pub inline fn Estimate.error_within(self, length: F64) -> F64 {
+  if @error == 0.0 { 0.0 } else { @error + center_rounding * length }
 }

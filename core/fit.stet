@@ -1,0 +1,114 @@
+// A partition with its centers, and the exact rules for whether another one is better.
+
+import math { ExactSum }
+import ./balance { balance }
+import ./limits { Limits }
+import ./means { group_means }
+import ./partition { Partition }
+import ./points { Points }
+import ./vectors { Vectors, squared_distance }
+
+pub data Fit { partition: Partition, centers: Vectors, has_settled: Bool }
+
+pub fn Fit.unscaled_centers(self, points: Points) -> List<List<F64>> {
+  claim result.size == @centers.size
+
+  List.filled_by(@centers.size, group => points.unscaled(@centers.at(group)))
+}
+
+// The cheapest partition within the limits, given each point's nearest center.
+pub fn within_limits(
+  points: Points,
+  centers: Vectors,
+  limits: Limits,
+  nearest: [Int],
+) -> Partition {
+  require limits.allow_count(centers.size, points.size()), nearest.size == points.size()
+
+  claim fills(result, points, centers.size, limits)
+
+  var partition = Partition.new(nearest, centers.size)
+  if not limits.allow_sizes(partition.sizes) { balance(points, centers, limits, edit partition) }
+  partition
+}
+
+pub fn Fit.around_means(points: Points, take partition: Partition) -> Fit {
+  Fit { centers: group_means(points, partition), partition, has_settled: false }
+}
+
+// Whether the points would be closer to these same centers in the partition `next`. Being different
+// isn't enough, or equal points could trade places forever.
+pub fn Fit.is_improved_by(self, next: Partition, points: Points) -> Bool {
+  var change = CostChange {}
+  for point, group in next.memberships {
+    if group == @partition.memberships[point] { continue }
+    after = squared_distance(points.vectors.at(point), @centers.at(group))
+    change.add(points.weights[point], @squared_gap(points, point), after)
+  }
+
+  change.is_saving()
+}
+
+// To `balance`, a point with next to no weight costs the same in any group, so it can be left in a
+// far one for no reason. This moves each such point to the closest group that the limits allow.
+pub fn Fit.with_strays_moved(self, points: Points, limits: Limits, nearest: [Int]) -> Partition {
+  require @partition.memberships.size == points.size(), @partition.sizes.size == @centers.size
+  require limits.allow_sizes(@partition.sizes)
+
+  claim fills(result, points, @centers.size, limits)
+
+  var partition = copy @partition
+  for point in 0..points.size() {
+    own = partition.memberships[point]
+    if own == nearest[point] or partition.sizes[own] <= limits.min_size { continue }
+    var closest: Int? = none, least = @squared_gap(points, point)
+    for group, size in partition.sizes {
+      gap = squared_distance(points.vectors.at(point), @centers.at(group))
+      if size < limits.max_size and gap < least { (closest, least) = (group, gap) }
+    }
+
+    if closest is some(group) { partition.move(point, group) }
+  }
+
+  partition
+}
+
+pub fn Fit.is_closer_than(self, other: Fit, points: Points) -> Bool {
+  var change = CostChange {}
+  for point, weight in points.weights {
+    change.add(weight, other.squared_gap(points, point), @squared_gap(points, point))
+  }
+
+  change.is_saving()
+}
+
+fn Fit.squared_gap(self, points: Points, point: Int) -> F64 {
+  squared_distance(points.vectors.at(point), @centers.at(@partition.memberships[point]))
+}
+
+// A change in the sum of squared distances. It's summed exactly, so that a distant or heavy point
+// can't hide the others. The unweighted sum breaks ties, which gives weightless points a say.
+type CostChange { weighted: ExactSum = ExactSum.new(), unweighted: ExactSum = ExactSum.new() }
+
+fn CostChange.add(edit self, weight: F64, before: F64, after: F64) {
+  @weighted.add_product(weight, after)
+  @weighted.add_product(weight, -before)
+  @unweighted.add(after)
+  @unweighted.add(-before)
+}
+
+fn CostChange.is_saving(self) -> Bool {
+  weighted = @weighted.value()
+  weighted < 0.0 or (weighted == 0.0 and @unweighted.value() < 0.0)
+}
+
+pub spec fn Fit.is_valid(self, points: Points, count: Int, limits: Limits) -> Bool {
+  @centers.size == count and fills(@partition, points, count, limits)
+}
+
+// The partition shares these points among `count` groups, within the limits.
+spec fn fills(partition: Partition, points: Points, count: Int, limits: Limits) -> Bool {
+  partition.memberships.size == points.size()
+    and partition.sizes.size == count
+    and every size in partition.sizes { limits.min_size <= size <= limits.max_size }
+}

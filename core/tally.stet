@@ -1,0 +1,124 @@
+// Running sums for each group, so that a round only pays for the points that move.
+//
+// They're rounded differently from the sums in `group_means`, which define the centers. So they
+// only give estimates, and each estimate comes with a bound on its error.
+
+import ./assignment { Assignment }
+import ./layout { Layout }
+import ./leaf { greater }
+import ./points { Points }
+import ./vectors { Estimate, Vectors, unrolled }
+
+// Each group's points are summed as offsets from an origin that's near them.
+pub type Tally { origins: Vectors, offsets: List<F64>, totals: List<Totals> }
+
+data Totals {
+  weight: F64 = 0.0,
+  squares: F64 = 0.0,
+
+  // Of all the points that ever came or went: their number, their weight, and the greatest squared
+  // offset.
+  visits: F64 = 0.0,
+  turnover: F64 = 0.0,
+  widest: F64 = 0.0,
+}
+
+pub simd fn Tally.new(
+  points: Points,
+  layout: Layout,
+  assignment: Assignment,
+  origins: Vectors,
+) -> Tally {
+  var tally = Tally {
+    origins,
+    offsets: List.filled(origins.size * origins.dimensions, 0.0),
+    totals: List.filled(origins.size, Totals {}),
+  }
+
+  unrolled(origins.dimensions, dimensions => {
+    for point, position in layout.positions {
+      tally.add(
+        assignment.group_at(position),
+        points.vectors.sized(point, dimensions),
+        points.weights[point],
+      )
+    }
+  })
+
+  tally
+}
+
+// Takes in the round's moves.
+pub simd fn Tally.update(edit self, points: Points, layout: Layout, assignment: Assignment) {
+  unrolled(@origins.dimensions, dimensions => {
+    for departures in assignment.departures.chunks(64) {
+      for departure in departures {
+        points.prefetch(layout.order[departure.position], dimensions)
+      }
+
+      for departure in departures {
+        (point, group) = (layout.order[departure.position], assignment.group_at(departure.position))
+        if group == departure.group { continue }
+        vector = points.vectors.sized(point, dimensions)
+        @add(departure.group, vector, -points.weights[point])
+        @add(group, vector, points.weights[point])
+      }
+    }
+  })
+}
+
+inline fn Tally.add(edit self, group: u32, vector: [F64], weight: F64) {
+  origin = @origins.sized(group, vector.size)
+  var squared = 0.0
+  for axis, edit sum in @offsets.chunk(group, vector.size) {
+    offset = vector[axis] - origin[axis]
+    sum = weight.mul_add(offset, sum)
+    squared = offset.mul_add(offset, squared)
+  }
+
+  edit totals = @totals[group]
+  totals.weight += weight
+  totals.squares += weight * squared
+  totals.visits += 1.0
+  totals.turnover += weight.abs()
+  totals.widest = greater(totals.widest, squared)
+}
+
+// The error in a group's mean, here and in `group_means` together, as a share of its greatest
+// offset. It's none if the group has so little weight left that the sums are no use.
+fn Totals.relative_error(self, dimensions: Size) -> F64? {
+  error = 4.0 * (@visits + F64(dimensions + 4)) * F64.epsilon() * (@turnover / @weight)
+  if @weight > 1e-100 and error < 1e-6 { error } else { none }
+}
+
+pub fn Tally.means(self) -> Estimate? {
+  var centers = copy @origins, error = 0.0
+  for group, totals in @totals {
+    error = greater(error, (try totals.relative_error(centers.dimensions)) * totals.widest.sqrt())
+    offsets = @offsets.chunk(group, centers.dimensions)
+    for axis, edit x in centers.at(group) { x += offsets[axis] / totals.weight }
+  }
+
+  // This much more covers products that underflow.
+  Estimate { centers, error: error + 1e-150 }
+}
+
+// Bounds on the weighted sum of squared distances from the points to their groups' centers.
+pub data Cost { low: F64, high: F64 }
+
+pub fn Tally.cost(self) -> Cost {
+  estimate = @means() else return Cost { low: 0.0, high: F64.infinity() }
+  dimensions = @origins.dimensions
+  var cost = 0.0, error = 1e-290
+  for group, totals in @totals {
+    shift = @offsets.chunk(group, dimensions).sum(sum => (sum / totals.weight).powi(2))
+    cost += totals.squares - totals.weight * shift
+
+    relative = totals.relative_error(dimensions) else panic("the group has a mean")
+    misplaced = estimate.error_near(estimate.centers.at(group), 0.0)
+    error += 4.0 * relative * totals.turnover * totals.widest + F64.epsilon() * cost.abs()
+    error += 2.0 * totals.weight * misplaced * misplaced
+  }
+
+  Cost { low: cost - error, high: cost + error }
+}
