@@ -3,9 +3,10 @@
 pub module
 
 import random { Rng }
-import ./core/kmeans
+import ./core/fit { Fit }
+import ./core/kmeans { Plan }
 import ./core/limits { Limits }
-import ./core/partition { Partition, size_of }
+import ./core/partition { size_of }
 import ./core/points
 import ./core/problem
 import ./core/silhouette
@@ -65,7 +66,8 @@ pub fn divide(points: Points, count: Int, edit rng: Rng, options: Options = Opti
   }
 
   if not options.limits().allow_count(count, points.size()) { fail :impossible_count }
-  grouping_for(points, count, options, rng.next())
+  var fits = kmeans.best_fits(points, [count], options.plan(rng.next()))
+  grouping_of(fits.remove(0), points)
 }
 
 // Tries each count from `fewest` to `most` that the size limits allow, and fails if there's none.
@@ -134,14 +136,18 @@ fn try_counts(points: Points, counts: [Int], options: Options, seed: u64) -> Lis
     trial.count() == counts[index] and trial.grouping.is_valid(points.size(), options)
   }
 
-  groupings = counts.map(count => grouping_for(points, count, options, seed))
-  partitions = groupings.map(grouping => Partition.new(grouping.memberships, grouping.count()))
-  scores = silhouette.silhouettes(points, partitions)
-  List.filled_by(counts.size, index => Trial {
-    grouping: groupings[index],
-    silhouettes: scores[index],
-    average_silhouette: silhouette.average(points, scores[index]),
-  })
+  fits = kmeans.best_fits(points, counts, options.plan(seed))
+  var scores = silhouette.silhouettes(points, fits.map(fit => fit.partition))
+  var tried = List<Trial>()
+  for index, fit in take fits {
+    tried.push(Trial {
+      grouping: grouping_of(fit, points),
+      average_silhouette: silhouette.average(points, scores[index]),
+      silhouettes: replace(edit scores[index], []),
+    })
+  }
+
+  tried
 }
 
 fn best_index(tried: [Trial]) -> Int {
@@ -162,26 +168,14 @@ fn best_index(tried: [Trial]) -> Int {
 
 fn Options.limits(self) -> Limits { Limits { min_size: max(@min_size, 1), max_size: @max_size } }
 
-// Each count has its own stream of random numbers, so its groups don't depend on what else is
-// tried.
-fn grouping_for(points: Points, count: Size, options: Options, seed: u64) -> Grouping {
-  claim result.count() == count and result.is_valid(points.size(), options)
+fn Options.plan(self, seed: u64) -> Plan {
+  Plan { limits: @limits(), attempts: @attempts, max_rounds: @max_rounds, seed }
+}
 
-  var rng = random.stream(seed, count)
-  fit = kmeans.best_fit(
-    points,
-    count,
-    options.limits(),
-    options.attempts,
-    options.max_rounds,
-    edit rng,
-  )
-  Grouping {
-    memberships: fit.partition.memberships,
-    centers: fit.unscaled_centers(points),
-    sizes: fit.partition.sizes,
-    has_settled: fit.has_settled,
-  }
+fn grouping_of(take fit: Fit, points: Points) -> Grouping {
+  (centers, has_settled) = (fit.unscaled_centers(points), fit.has_settled)
+  (memberships, sizes) = fit.partition.into_parts()
+  Grouping { memberships, centers, sizes, has_settled }
 }
 
 // The claims above are written in terms of these definitions.

@@ -1,4 +1,5 @@
-// Makes several attempts at k-means, and keeps the one whose points are closest to their centers.
+// Makes several attempts at k-means for each count, and keeps the one whose points are closest to
+// their centers.
 
 import random { Rng }
 import ./attempt { Outcome, refine }
@@ -7,62 +8,110 @@ import ./layout { Layout }
 import ./limits { Limits }
 import ./partition { Partition }
 import ./points { Points }
-import ./seeding { starting_centers }
+import ./seeding { skip_seeding, starting_centers }
+import ./threads
 
-pub fn best_fit(
-  points: Points,
-  count: Size,
-  limits: Limits,
-  attempts: Int,
-  max_rounds: Int,
-  edit rng: Rng,
-) -> Fit {
-  require limits.allow_count(count, points.size())
+pub data Plan { limits: Limits, attempts: Int, max_rounds: Int, seed: u64 }
 
-  claim result.is_valid(points, count, limits)
+// How many attempts at a count are made before the worse ones are dropped, to bound their memory.
+const wave_size = 32
 
-  layout = Layout.new(points.vectors, points.weights)
-  outcomes = List.filled_by(attempts, _ => {
-    refine(points, layout, starting_centers(points, layout, count, edit rng), limits, max_rounds)
+// Returns a fit for each count. Each has its own stream of random numbers, so its groups don't
+// depend on what else is tried.
+pub fn best_fits(points: Points, counts: [Int], plan: Plan) -> List<Fit> {
+  require counts.all(count => plan.limits.allow_count(count, points.size()))
+
+  claim result.size == counts.size
+  claim every at, fit in result { fit.is_valid(points, counts[at], plan.limits) }
+
+  search = Search { points, layout: Layout.new(points.vectors, points.weights), plan }
+  var contests = counts.map(count => Contest { count, rng: random.stream(plan.seed, count) })
+  for made in 0..plan.attempts by wave_size {
+    for edit contest in contests {
+      if made > 0 {
+        contest.outcomes = [contest.outcomes[search.closest(contest)]]
+      }
+    }
+
+    search.add_attempts(edit contests, min(wave_size, plan.attempts - made))
+  }
+
+  threads.filled_by(points, counts.size, at => {
+    search.fit_of(contests[at].outcomes[search.closest(contests[at])], counts[at])
   })
-
-  closest(points, layout, count, limits, outcomes)
 }
 
-// A tie goes to the first. Only outcomes whose costs could be the least are worked out exactly.
-fn closest(
-  points: Points,
-  layout: Layout,
-  count: Size,
-  limits: Limits,
-  outcomes: [Outcome],
-) -> Fit {
-  claim result.is_valid(points, count, limits)
+type Search { points: read Points, layout: Layout, plan: Plan }
 
+// The attempts at one count so far, and the generator as they left it.
+type Contest { count: Size, rng: Rng, outcomes: List<Outcome> = [] }
+
+// One attempt, and the generator before and after it.
+type Entry { before: Rng, outcome: Outcome, after: Rng }
+
+// Each attempt takes up the random numbers where the one before left off. That place can nearly
+// always be foreseen, so they all run at once, and any that began in the wrong place is run again.
+fn Search.add_attempts(self, edit contests: [Contest], attempts: Size) {
+  var starts = List<(Size, Rng)>()
+  for contest in contests {
+    var rng = copy contest.rng
+    for _ in 0..attempts {
+      starts.push((contest.count, rng))
+      skip_seeding(contest.count, edit rng)
+    }
+  }
+
+  // The largest counts take longest, so they go first.
+  starts.reverse()
+  var entries = threads.filled_by(@points, starts.size, at => @attempt(starts[at].0, starts[at].1))
+  for edit contest in contests {
+    for _ in 0..attempts {
+      var entry = entries.pop() else panic("each attempt has an entry")
+      if entry.before.stand_in() != contest.rng.stand_in() {
+        entry = @attempt(contest.count, contest.rng)
+      }
+
+      contest.rng = entry.after
+      contest.outcomes.push(entry.outcome)
+    }
+  }
+}
+
+fn Search.attempt(self, count: Size, before: Rng) -> Entry {
+  var rng = copy before
+  start = starting_centers(@points, @layout, count, edit rng)
+  Entry {
+    before,
+    outcome: refine(@points, @layout, start, @plan.limits, @plan.max_rounds),
+    after: rng,
+  }
+}
+
+// Returns the index of the best outcome, where a tie goes to the first. Only those whose costs
+// could be the least are worked out exactly.
+fn Search.closest(self, contest: Contest) -> Int {
+  (count, outcomes) = (contest.count, contest.outcomes[..])
   bar = outcomes.map(outcome => outcome.cost.high).min() else panic("there's at least one attempt")
-  first =
-    outcomes.find_where(outcome => outcome.cost.low <= bar) else panic("one of them set the bar")
-  var best = fit_of(points, layout, count, limits, outcomes[first]), leader = first
-  for at in first + 1..outcomes.size {
+  var best = outcomes.find_where(outcome => outcome.cost.low <= bar) else panic("one set the bar")
+  for at in best + 1..outcomes.size {
     outcome = outcomes[at]
-    if outcome.cost.low > bar or outcome.snapshot.has_same_groups(outcomes[leader].snapshot) {
+    if outcome.cost.low > bar or outcome.snapshot.has_same_groups(outcomes[best].snapshot) {
       continue
     }
 
-    fit = fit_of(points, layout, count, limits, outcome)
-    if fit.is_closer_than(best, points) { (best, leader) = (fit, at) }
+    if @fit_of(outcome, count).is_closer_than(@fit_of(outcomes[best], count), @points) { best = at }
   }
 
   best
 }
 
-fn fit_of(points: Points, layout: Layout, count: Size, limits: Limits, outcome: Outcome) -> Fit {
-  claim result.is_valid(points, count, limits)
+fn Search.fit_of(self, outcome: Outcome, count: Size) -> Fit {
+  claim result.is_valid(@points, count, @plan.limits)
 
-  partition = Partition.new(outcome.snapshot.memberships(layout), count)
-  if partition.memberships.size != points.size() or not limits.allow_sizes(partition.sizes) {
+  partition = Partition.new(outcome.snapshot.memberships(@layout), count)
+  if partition.memberships.size != @points.size() or not @plan.limits.allow_sizes(partition.sizes) {
     panic("every round shares all the points within the limits")
   }
 
-  Fit { ..Fit.around_means(points, partition), has_settled: outcome.has_settled }
+  Fit { ..Fit.around_means(@points, partition), has_settled: outcome.has_settled }
 }

@@ -29,6 +29,9 @@ pub fn Partition.move(edit self, point: Int, to: Int) {
   @memberships[point] = to
 }
 
+// Gives up the memberships and the sizes, without copying them.
+pub fn Partition.into_parts(take self) -> (List<Int>, List<Int>) { (@memberships, @sizes) }
+
 pub spec fn size_of(memberships: [Int], group: Int) -> Int {
   memberships.count(each => each == group)
 }

@@ -36,6 +36,11 @@ pub fn starting_centers(points: Points, layout: Layout, count: Size, edit rng: R
   centers
 }
 
+// Draws as many random numbers as `starting_centers` does, unless it has to repeat a center.
+pub fn skip_seeding(count: Size, edit rng: Rng) {
+  for _ in 0..1 + (count - 1) * candidate_count(count) { _ = rng.float() }
+}
+
 // The usual choice, 2 + ln(count).
 fn candidate_count(count: Size) -> Int {
   2 + (F64(count).ln().to_int() else panic("the count is at least 1"))

@@ -5,6 +5,6 @@ import ./points { Points }
 
 pub fn are_worthwhile(points: Points) -> Bool { points.size() > 64 }
 
-pub fn filled_by<T: Owned>(points: Points, size: Size, item: pure fn(Int) -> T) -> List<T> {
+pub inline fn filled_by<T: Owned>(points: Points, size: Size, item: pure fn(Int) -> T) -> List<T> {
   if are_worthwhile(points) { parallel.filled_by(size, item) } else { List.filled_by(size, item) }
 }

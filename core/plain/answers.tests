@@ -81,3 +81,12 @@ test "any comparison gets the plain answer" (seed: Int) {
   points = any_points(edit rng, rng.between(2, 70))
   check_compare(points, rng.between(1, 2), rng.between(2, 5), Options { attempts: 2 }, seed)
 }
+
+test "more attempts than are made at once get the plain answer" {
+  check_divide(clumped_points(70, 2), 9, Options { attempts: 70 }, each(1..4))
+}
+
+test "attempts that have to repeat a center get the plain answer" {
+  points = Points.new(List.filled_by(each(1, 3, 70), point => [F64(point % 2)]))
+  check_divide(points, min(points.size(), 3), Options {}, 1)
+}
