@@ -7,6 +7,7 @@ import ./assignment { Snapshot }
 import ./fit { Fit, within_limits }
 import ./layout { Layout }
 import ./limits { Limits }
+import ./market { Market }
 import ./nearest { Tracker }
 import ./partition { Partition }
 import ./points { Points }
@@ -26,10 +27,14 @@ pub fn refine(
     points,
     layout,
     limits,
+    market: Market.new(limits),
     tracker: Tracker.new(layout, start.size, start.dimensions),
   }
 
-  if not attempt.assign_quickly(Estimate.exact(start)) {
+  // There's nothing to improve on yet, so a tie between nearest centers does no harm.
+  attempt.tracker.follow(points.vectors, layout, Estimate.exact(start))
+  if not limits.allow_sizes(attempt.tracker.assignment.sizes)
+      and not attempt.assign_quickly(Estimate.exact(start)) {
     attempt.adopt(within_limits(points, start, limits, attempt.nearest(start)))
   }
 
@@ -44,7 +49,9 @@ pub fn refine(
       attempt.tracker.undo_round()
       fit = Fit.around_means(points, attempt.partition())
       tally = Tally.new(points, layout, attempt.tracker.assignment, fit.centers)
-      attempt.adopt(attempt.exact_round(fit))
+      if not attempt.assign_quickly(Estimate.exact(fit.centers)) {
+        attempt.adopt(attempt.exact_round(fit))
+      }
     }
 
     if not attempt.tracker.assignment.has_changed()
@@ -61,12 +68,17 @@ pub fn refine(
   Outcome { snapshot: attempt.tracker.assignment.snapshot(), cost: tally.cost(), has_settled }
 }
 
-type Attempt { points: read Points, layout: read Layout, limits: Limits, tracker: Tracker }
+type Attempt {
+  points: read Points,
+  layout: read Layout,
+  limits: Limits,
+  market: Market,
+  tracker: Tracker,
+}
 
 // Returns true if it found an assignment that's clearly cheaper than any other within the limits.
 fn Attempt.assign_quickly(edit self, estimate: Estimate) -> Bool {
-  @tracker.follow(@points.vectors, @layout, estimate)
-  not @tracker.has_doubts and @limits.allow_sizes(@tracker.assignment.sizes)
+  @market.assign(@points, @layout, estimate, edit @tracker)
 }
 
 // Returns the partition that comes after the fit's, which is the same one if it has settled.

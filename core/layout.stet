@@ -5,8 +5,9 @@
 // block, so rounding loses little, wherever the block is. They're only used with a margin for that
 // loss.
 
+import math
 import parallel
-import ./leaf { Leaf, greater, lanes, lesser, most }
+import ./leaf { Leaf, greater, lanes, least, lesser, most }
 import ./points { unit }
 import ./vectors { Vectors }
 
@@ -21,6 +22,10 @@ pub type Layout {
   pub readonly order: List<Size>,
   pub readonly positions: List<Size>,
   pub readonly regions: List<Region>,
+  pub readonly mean_weight: F64,
+
+  // False if a point is so light that a price divided by its weight might not fit in an F32.
+  pub readonly can_be_priced: Bool,
 }
 
 pub data Region {
@@ -34,11 +39,21 @@ pub data Region {
 
   // At least the distance from 0 to each middle.
   lengths: Leaf,
+
+  // The least and the most leverage that a price has on a point, which is 1 over its weight.
+  low_leverages: Leaf,
+  high_leverages: Leaf,
 }
 
-// Each leaf's offsets along each axis, and its weights. Lanes that are left over repeat the last
-// point.
-pub data Block { offsets: List<Leaf>, weights: List<Leaf>, total_weight: F64 }
+pub data Block {
+  // Each leaf's offsets along each axis, and its weights. Spare lanes repeat the last point.
+  offsets: List<Leaf>,
+  weights: List<Leaf>,
+  total_weight: F64,
+
+  // The most leverage in each leaf.
+  leverages: Leaf,
+}
 
 pub inline fn Block.leaf_count(self) -> Size { @weights.size }
 
@@ -51,7 +66,14 @@ pub fn Layout.new(vectors: Vectors, weights: [F64]) -> Layout {
     Region.new(vectors, weights, order.chunk_up_to(region, region_size))
   })
 
-  Layout { order, positions: spare, regions }
+  mean_weight = math.sum(weights) / F64(weights.size)
+  Layout {
+    order,
+    positions: spare,
+    regions,
+    mean_weight,
+    can_be_priced: weights.all(weight => weight > 1e-12),
+  }
 }
 
 pub fn Layout.leaf_count(self) -> Size { @order.size.ceil_div(lanes) }
@@ -65,6 +87,8 @@ fn Region.new(vectors: Vectors, weights: [F64], members: [Size]) -> Region {
     half_widths: List.filled(vectors.dimensions, [F32(0); lanes]),
     radii: [F32(0); lanes],
     lengths: [F32(0); lanes],
+    low_leverages: [F32(0); lanes],
+    high_leverages: [F32(0); lanes],
   }
 
   for block in members.chunks(block_size) { region.add_block(vectors, weights, block) }
@@ -103,7 +127,16 @@ simd fn Region.add_block(edit self, vectors: Vectors, weights: [F64], members: [
   var widest = F32(0)
   for square in squares { widest = greater(widest, most(square)) }
   @radii[@blocks.size] = widest.sqrt()
-  @blocks.push(Block { offsets, weights: rounded, total_weight })
+
+  var leverages = [F32(0); lanes], heaviest = F32(0)
+  for leaf, each in rounded {
+    leverages[leaf] = 1.0 / greater(least(each), F32.smallest_normal())
+    heaviest = greater(heaviest, most(each))
+  }
+
+  @low_leverages[@blocks.size] = 1.0 / greater(heaviest, F32.smallest_normal())
+  @high_leverages[@blocks.size] = most(leverages)
+  @blocks.push(Block { offsets, weights: rounded, total_weight, leverages })
 }
 
 inline fn extent(columns: [[F64; lanes]], axis: Size, dimensions: Size) -> (F64, F64) {

@@ -7,9 +7,10 @@
 
 import masks { Lane16 }
 import ./assignment { Assignment }
-import ./layout { Layout, block_size }
+import ./layout { Block, Layout, block_size }
 import ./leaf { Leaf, each_bit, first_lanes, lanes, least }
-import ./rivals { Rivals, abreast }
+import ./points { Points }
+import ./rivals { Pricing, Rivals, abreast }
 import ./vectors { Estimate, Vectors, squared_distance, unrolled }
 
 pub type Tracker {
@@ -17,8 +18,11 @@ pub type Tracker {
   // center.
   pub readonly assignment: Assignment,
 
-  // Whether the exact centers could have given another assignment than their estimates did.
+  // Whether `follow` found a tie, or a call so close that the exact centers could reverse it.
   pub readonly has_doubts: Bool = false,
+
+  // After `follow_at_prices`, the positions of the points that may be movable.
+  pub readonly movable: List<Size> = [],
 
   // For each block, the lead of each of its leaves, and the rivals that those were measured
   // against.
@@ -52,22 +56,55 @@ pub fn Tracker.place(edit self, position: Size, group: u32) {
 }
 
 // Moves the centers, and returns how many distances had to be checked.
-pub simd fn Tracker.follow(
+pub fn Tracker.follow(
   edit self,
   points: Vectors,
   layout: Layout,
   estimate: Estimate,
 ) -> ignorable Int {
-  @rivals.move_to(estimate)
+  @rivals.reprice(none)
+  @scan(Scene { points, layout, estimate, weights: [], prices: [] })
+}
+
+// Puts each point where its weighted squared distance less the group's price is lowest. Rounding
+// may get that wrong for a point with almost no lead, but such a point is movable.
+pub fn Tracker.follow_at_prices(
+  edit self,
+  points: Points,
+  layout: Layout,
+  estimate: Estimate,
+  pricing: Pricing,
+) {
+  @rivals.reprice(pricing)
+  _ = @scan(Scene {
+    points: points.vectors,
+    layout,
+    estimate,
+    weights: points.weights,
+    prices: pricing.prices,
+  })
+}
+
+// Without prices, the last two are empty.
+data Scene {
+  points: read Vectors,
+  layout: read Layout,
+  estimate: read Estimate,
+  weights: [F64],
+  prices: [F64],
+}
+
+simd fn Tracker.scan(edit self, scene: Scene) -> Int {
+  @rivals.move_to(scene.estimate)
   @has_doubts = false
+  @movable.clear()
   var checked = 0, due = [u16(0); lanes], winners = [[u32(0); lanes]; abreast]
-  unrolled(points.dimensions, dimensions => {
-    for number, region in layout.regions {
+  unrolled(scene.points.dimensions, dimensions => {
+    for number, region in scene.layout.regions {
       @rivals.find(region, dimensions)
       upset = @note_rivals(number)
       for index, block in region.blocks {
-        expired =
-          @spend_leads(number * lanes + index, @rivals.drifts[index], @rivals.margins[index])
+        expired = @spend_leads(number * lanes + index, block)
         due[index] = (expired | (((upset >> index) & 1) * 0xffff)) & first_lanes(block.leaf_count())
       }
 
@@ -89,13 +126,29 @@ pub simd fn Tracker.follow(
             for lane in 0..lanes { winners[at][lane] = ranking.winners[at][lane] }
           }
 
+          if @rivals.is_priced {
+            var near: u64 = 0
+            for at in 0..abreast {
+              mask = masks.bitmask_x16(
+                lane => ranking.leads[at][lane]
+                  <= ranking.leverages[at][lane].mul_add(@rivals.reach, margin)
+              )
+              near |= if at == 0 or leaves[at] != leaves[0] { u64(mask) << (at * lanes) } else { 0 }
+            }
+
+            each_bit(near, bit => {
+              position = (first_leaf + leaves[bit / lanes]) * lanes + bit % lanes
+              if position < scene.points.size { @movable.push(position) }
+            })
+          }
+
           each_bit(close | moved, bit => {
             (at, lane) = (bit / lanes, bit % lanes)
             position = (first_leaf + leaves[at]) * lanes + lane
             if ((close >> bit) & 1) == 0 {
               @assignment.move(position, winners[at][lane])
             } else {
-              @recheck(points, layout, estimate, position)
+              @recheck(scene, position)
             }
           })
         }
@@ -131,25 +184,30 @@ inline fn Tracker.note_rivals(edit self, region: Size) -> u16 {
 }
 
 // Shrinks a block's leads, and returns a mask of the leaves that have too little left.
-inline fn Tracker.spend_leads(edit self, block: Size, drift: F32, margin: F32) -> u16 {
-  edit leads = @leads[block]
-  for lane in 0..lanes { leads[lane] -= drift }
-  masks.bitmask_x16(lane => leads[lane] <= margin)
+inline fn Tracker.spend_leads(edit self, number: Size, block: Block) -> u16 {
+  index = number % lanes
+  (drift, swing) = (@rivals.drifts[index], @rivals.swings[index])
+  (margin, reach) = (@rivals.margins[index], @rivals.reach)
+  edit leads = @leads[number]
+  for lane in 0..lanes { leads[lane] -= block.leverages[lane].mul_add(swing, drift) }
+  masks.bitmask_x16(lane => leads[lane] <= block.leverages[lane].mul_add(reach, margin))
 }
 
-fn Tracker.recheck(edit self, points: Vectors, layout: Layout, estimate: Estimate, position: Size) {
-  vector = points.at(layout.order.get(position) else return)
+fn Tracker.recheck(edit self, scene: Scene, position: Size) {
+  point = scene.layout.order.get(position) else return
+  (vector, estimate) = (scene.points.at(point), scene.estimate)
   var nearest = 0, best = F64.infinity(), second = F64.infinity()
   @rivals.each(position / block_size % lanes, group => {
-    squared = squared_distance(vector, estimate.centers.at(group))
+    var squared = squared_distance(vector, estimate.centers.at(group))
+    if @rivals.is_priced { squared -= scene.prices[group] / scene.weights[point] }
     second = min(second, max(squared, best))
     if squared < best { (nearest, best) = (group, squared) }
   })
 
   @assignment.move(position, u32(nearest))
-  if estimate.error > 0.0 {
+  if not @rivals.is_priced {
     far = second.sqrt()
     error = estimate.error_near(vector, far) + F64(vector.size + 4) * F64.epsilon() * far
-    if far - best.sqrt() <= 2.0 * error { @has_doubts = true }
+    if far - best.sqrt() <= 2.0 * error + 1e-150 { @has_doubts = true }
   }
 }

@@ -3,11 +3,15 @@
 // If x and v are the offsets of a point and a center from the middle of the block, the score is
 // |v|^2 / 2 - v·x. That's half their squared distance, less an amount that's the same for every
 // center. It's linear in x, so one corner of a box is enough to compare two centers all over it.
+// If the groups have prices, a score is also lowered by half the price over the point's weight.
 
 import masks { Lane16 }
 import ./layout { Block, Region, scale }
 import ./leaf { Leaf, first_lanes, greater, lanes, lesser }
 import ./vectors { Estimate, center_rounding }
+
+// A point is movable if a swing of `reach` in the prices could send it to another group.
+pub data Pricing { prices: List<F64>, reach: F64 }
 
 // This works on one region at a time, and each Leaf here has a lane for each of its blocks.
 pub type Rivals {
@@ -20,6 +24,13 @@ pub type Rivals {
   error: F32 = 0.0,
   relative_error: F32 = 0.0,
 
+  // In the units of a score: each price, how it last changed, the greatest, and the reach.
+  pub readonly is_priced: Bool = false,
+  prices: List<F32>,
+  markups: List<F32>,
+  greatest_price: F32 = 0.0,
+  pub readonly reach: F32 = 0.0,
+
   // Each center's v, and its |v|^2 / 2. The last v is that of the center closest to the middle.
   offsets: List<Leaf>,
   bases: List<Leaf>,
@@ -31,6 +42,9 @@ pub type Rivals {
   // precision, and the most that their last move changed it.
   pub readonly margins: Leaf = [0.0; lanes],
   pub readonly drifts: Leaf = [0.0; lanes],
+
+  // The most that the difference between two rivals' prices changed.
+  pub readonly swings: Leaf = [0.0; lanes],
 }
 
 pub fn Rivals.new(count: Size, dimensions: Size) -> Rivals {
@@ -38,6 +52,8 @@ pub fn Rivals.new(count: Size, dimensions: Size) -> Rivals {
     coordinates: List.filled(count * dimensions, 0.0),
     shifts: List.filled(count * dimensions, F32(0)),
     strides: List.filled(count, F32(0)),
+    prices: List.filled(count, F32(0)),
+    markups: List.filled(count, F32(0)),
     offsets: List.filled((count + 1) * dimensions, [F32(0); lanes]),
     bases: List.filled(count, [F32(0); lanes]),
     words: List.filled(2 * count.ceil_div(64), [u32(0); lanes]),
@@ -61,10 +77,22 @@ pub fn Rivals.move_to(edit self, estimate: Estimate) {
   }
 }
 
+pub fn Rivals.reprice(edit self, pricing: Pricing?) {
+  to_score = 0.5 * scale * scale
+  @is_priced = pricing is not none
+  @reach = F32((pricing?.reach else 0.0) * to_score * 1.001)
+  @greatest_price = 0.0
+  for group, edit price in @prices {
+    next = if pricing is some(given) { F32(given.prices[group] * to_score) } else { 0.0 }
+    @greatest_price = greater(@greatest_price, greater(price.abs(), next.abs()))
+    (@markups[group], price) = (next - price, next)
+  }
+}
+
 // A center is a rival unless the one that's closest to the block's middle beats it all over the
 // box.
 pub inline fn Rivals.find(edit self, region: Region, dimensions: Size) {
-  lowest = @measure(region, dimensions)
+  (lowest, leading_prices) = @measure(region, dimensions)
   half_widths = region.half_widths[..dimensions]
 
   // Two scores are off by less than `rounding` times the sum of their bases, plus a floor. An error
@@ -76,11 +104,13 @@ pub inline fn Rivals.find(edit self, region: Region, dimensions: Size) {
     floors[lane] = rounding * F32(dimensions) * region.radii[lane] * region.radii[lane] + 1e-30
     misplaced = @error + @relative_error * region.lengths[lane]
     floors[lane] += misplaced * misplaced * (4.0 / F32.epsilon())
+    floors[lane] += 2.0 * rounding * @greatest_price * region.high_leverages[lane]
     bars[lane] = (1.0 + rounding) * lowest[lane] + floors[lane]
   }
 
   in_use = first_lanes(region.blocks.size)
   var farthest = [F32(0); lanes], rises = [-F32.infinity(); lanes], falls = [F32.infinity(); lanes]
+  var raised = [-F32.infinity(); lanes], lowered = [F32.infinity(); lanes]
   for edit word in @words {
     for lane in 0..lanes { word[lane] = 0 }
   }
@@ -97,9 +127,20 @@ pub inline fn Rivals.find(edit self, region: Region, dimensions: Size) {
       }
     }
 
+    if @is_priced {
+      price = @prices[group] + @reach
+      for lane in 0..lanes {
+        edge = price - leading_prices[lane]
+        best_case[lane] -= greater(
+          edge * region.low_leverages[lane],
+          edge * region.high_leverages[lane],
+        )
+      }
+    }
+
     if (masks.bitmask_x16(lane => best_case[lane] <= bars[lane]) & in_use) == 0 { continue }
 
-    stride = @strides[group]
+    (stride, markup) = (@strides[group], @markups[group])
     var change = [-0.5 * stride * stride; lanes]
     for axis, shift in @shifts.chunk(group, dimensions) {
       for lane in 0..lanes {
@@ -118,6 +159,8 @@ pub inline fn Rivals.find(edit self, region: Region, dimensions: Size) {
       rises[lane] = if is_rival { rise } else { rises[lane] }
       falls[lane] = if is_rival { fall } else { falls[lane] }
       farthest[lane] = if is_rival { reach } else { farthest[lane] }
+      raised[lane] = if is_rival { greater(raised[lane], markup) } else { raised[lane] }
+      lowered[lane] = if is_rival { lesser(lowered[lane], markup) } else { lowered[lane] }
     }
   }
 
@@ -127,10 +170,11 @@ pub inline fn Rivals.find(edit self, region: Region, dimensions: Size) {
   }
 
   for lane in 0..lanes { @drifts[lane] = rises[lane] - falls[lane] + @margins[lane] }
+  for lane in 0..lanes { @swings[lane] = raised[lane] - lowered[lane] }
 }
 
-// Works out the offsets and the bases, and returns each block's least base.
-inline fn Rivals.measure(edit self, region: Region, dimensions: Size) -> Leaf {
+// Works out the offsets and the bases, and returns the base and the price of each block's leader.
+inline fn Rivals.measure(edit self, region: Region, dimensions: Size) -> (Leaf, Leaf) {
   middles = region.middles[..dimensions]
   var lowest = [F32.infinity(); lanes], leaders = [u32(0); lanes]
   for group, edit base in @bases {
@@ -145,23 +189,26 @@ inline fn Rivals.measure(edit self, region: Region, dimensions: Size) -> Leaf {
       }
     }
 
-    number = u32(group)
+    (number, price) = (u32(group), @prices[group])
     for lane in 0..lanes { squares[lane] *= 0.5 }
     for lane in 0..lanes { base[lane] = squares[lane] }
     for lane in 0..lanes {
-      leaders[lane] = if squares[lane] < lowest[lane] { number } else { leaders[lane] }
-      lowest[lane] = lesser(squares[lane], lowest[lane])
+      score = region.low_leverages[lane].mul_add(-price, squares[lane])
+      leaders[lane] = if score < lowest[lane] { number } else { leaders[lane] }
+      lowest[lane] = lesser(score, lowest[lane])
     }
   }
 
+  var bases = [F32(0); lanes], prices = [F32(0); lanes]
   for block in 0..region.blocks.size {
+    leader = leaders[block]
+    (bases[block], prices[block]) = (@bases[leader][block], @prices[leader])
     for axis in 0..dimensions {
-      @offsets[@bases.size * dimensions + axis][block] =
-        @offsets[leaders[block] * dimensions + axis][block]
+      @offsets[@bases.size * dimensions + axis][block] = @offsets[leader * dimensions + axis][block]
     }
   }
 
-  lowest
+  (bases, prices)
 }
 
 pub inline fn Rivals.count(self, block: Lane16) -> Int {
@@ -183,7 +230,11 @@ pub inline fn Rivals.each(self, block: Lane16, visit: fn(Size)) {
 pub const abreast = 4
 
 // Each point's best rival, and how far the next one's score is behind.
-pub data Ranking { winners: [[u32; lanes]; abreast], leads: [Leaf; abreast] }
+pub data Ranking {
+  winners: [[u32; lanes]; abreast],
+  leads: [Leaf; abreast],
+  leverages: [Leaf; abreast],
+}
 
 pub inline fn Rivals.rank(
   self,
@@ -198,6 +249,14 @@ pub inline fn Rivals.rank(
   b = block.offsets.chunk(leaves[1], dimensions)
   c = block.offsets.chunk(leaves[2], dimensions)
   d = block.offsets.chunk(leaves[3], dimensions)
+  var leverages = [[F32(0); lanes]; abreast]
+  if @is_priced {
+    for leaf in 0..abreast {
+      weights = block.weights[leaves[leaf]]
+      for lane in 0..lanes { leverages[leaf][lane] = 1.0 / weights[lane] }
+    }
+  }
+
   @each(index, group => {
     offsets = @offsets.chunk(group, dimensions)
     var scores = [[@bases[group][index]; lanes]; abreast]
@@ -208,6 +267,15 @@ pub inline fn Rivals.rank(
         scores[1][lane] = (-b[axis][lane]).mul_add(v, scores[1][lane])
         scores[2][lane] = (-c[axis][lane]).mul_add(v, scores[2][lane])
         scores[3][lane] = (-d[axis][lane]).mul_add(v, scores[3][lane])
+      }
+    }
+
+    if @is_priced {
+      price = @prices[group]
+      for leaf in 0..abreast {
+        for lane in 0..lanes {
+          scores[leaf][lane] = (-leverages[leaf][lane]).mul_add(price, scores[leaf][lane])
+        }
       }
     }
 
@@ -226,5 +294,5 @@ pub inline fn Rivals.rank(
     for lane in 0..lanes { second[leaf][lane] -= best[leaf][lane] }
   }
 
-  Ranking { winners, leads: second }
+  Ranking { winners, leads: second, leverages }
 }

@@ -5,7 +5,7 @@
 // away to give b, and are never measured. Several partitions are scored together, and share the
 // distances that are.
 
-import ./batch { Batch, batch_size, coordinates_of, filled, row_size, rows }
+import ./batch { Batch, batch_size, coordinates_of, filled, row_mask, row_size, rows }
 import ./distance_sums { Group, Roster, sum_distances }
 import ./means { weights_in_groups }
 import ./outline { Outline, outlines }
@@ -208,15 +208,7 @@ simd fn Survey.needs(self, coordinates: [Batch], chosen: [Int], partition: Parti
     gap = gaps[group]
     var beyond: u64 = 0
     for row in 0..rows {
-      var bits: u8 = 0
-      for lane in 0..row_size {
-        bits |= if outline.is_beyond(gap[row][lane], margin * closest[row][lane]) {
-          u8(1) << lane
-        } else {
-          0
-        }
-      }
-
+      bits = row_mask(lane => outline.is_beyond(gap[row][lane], margin * closest[row][lane]))
       beyond |= u64(bits) << (row * row_size)
     }
 

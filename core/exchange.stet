@@ -1,0 +1,216 @@
+// For each pair of groups, the movable point that's cheapest to move from the first to the second.
+//
+// A group's movable points sit in trays of 64. Each tray and each group remembers its cheapest
+// offer to every other group. When a point leaves, its offers go stale but stay as lower bounds.
+// Renewing one usually takes a look at just one tray, and is put off until a search needs it.
+
+import masks
+import ./batch { Batch, Row, filled, least_in, row_mask, row_size, rows }
+import ./leaf { greater, lesser }
+import ./points { Points }
+import ./vectors { Vectors }
+
+pub type Exchange {
+  points: read Points,
+  centers: read Vectors,
+
+  // The groups, and one more node for the flow's use, fill this many rows.
+  pub readonly width: Size,
+
+  // For each row of groups, their centers axis by axis, and 0 for a group or infinity for a lane
+  // that's left over.
+  columns: List<Row>,
+  blanks: List<Row>,
+
+  pub readonly members: List<Member> = [],
+  trays: List<List<Tray>>,
+  offers: List<Offers>,
+
+  // The greatest weight of a member, and the greatest cost that one has had.
+  pub readonly heaviest: F64 = 0.0,
+  pub readonly costliest: F64 = 0.0,
+}
+
+pub data Member { point: Size, group: Size, tray: Size, slot: masks.Lane64 }
+
+// What moves to a row of groups would add to the cost, and which members would make them.
+pub data Offers { costs: Row, members: [Int; row_size] }
+
+const nobody = -1
+const no_offers = Offers { costs: [F64.infinity(); row_size], members: [nobody; row_size] }
+
+type Tray {
+  // An empty slot has a gap of minus infinity, which makes any move from it infinitely dear.
+  gaps: Batch,
+  weights: Batch,
+  members: [Int; rows * row_size],
+  coordinates: List<Batch>,
+  offers: List<Offers>,
+  empty_slots: u64,
+}
+
+pub fn Exchange.new(points: Points, centers: Vectors) -> Exchange {
+  width = (centers.size + 1).ceil_div(row_size)
+  var columns = List.filled(width * centers.dimensions, [0.0; row_size])
+  var blanks = List.filled(width, [F64.infinity(); row_size])
+  for group in 0..centers.size {
+    (row, lane) = (group / row_size, group % row_size)
+    blanks[row][lane] = 0.0
+    for axis, x in centers.at(group) { columns[row * centers.dimensions + axis][lane] = x }
+  }
+
+  trays = List.filled_by(centers.size, _ => List<Tray>())
+  offers = List.filled((centers.size + 1) * width, no_offers)
+  Exchange { points, centers, width, columns, blanks, trays, offers }
+}
+
+pub inline fn Exchange.offers_from(self, from: Size) -> [Offers] { @offers.chunk(from, @width) }
+
+// This is only a lower bound if the offer is stale.
+pub inline fn Exchange.cost(self, from: Size, to: Size) -> F64 {
+  @offers[from * @width + to / row_size].costs[to % row_size]
+}
+
+// For a step to or from the extra node, which no member makes.
+pub inline fn Exchange.set_cost(edit self, from: Size, to: Size, cost: F64) {
+  @offers[from * @width + to / row_size].costs[to % row_size] = cost
+}
+
+pub inline fn Exchange.offerer(self, from: Size, to: Size) -> Size? {
+  Size.of(@offers[from * @width + to / row_size].members[to % row_size])
+}
+
+pub inline fn Exchange.is_stale(self, from: Size, to: Size) -> Bool {
+  @offerer(from, to) is some(member) and @members[member].group != from
+}
+
+pub inline fn Exchange.enroll(edit self, point: Size, group: Size, dimensions: Size) {
+  @members.push(Member { point, group, tray: 0, slot: 0 })
+  @seat(@members.size - 1, group, dimensions)
+}
+
+pub inline fn Exchange.move(edit self, member: Size, to: Size, dimensions: Size) {
+  Member { group, tray, slot, .. } = @members[member]
+  edit left = @trays[group][tray]
+  left.gaps[slot / row_size][slot % row_size] = -F64.infinity()
+  left.empty_slots |= u64(1) << slot
+  @seat(member, to, dimensions)
+}
+
+// Puts a member in the group's last tray, and makes its offers.
+inline fn Exchange.seat(edit self, member: Size, group: Size, dimensions: Size) {
+  point = @members[member].point
+  (vector, weight) = (@points.vectors.sized(point, dimensions), @points.weights[point])
+  edit trays = @trays[group]
+  if (trays.last()?.empty_slots else 0) == 0 { trays.push(Tray.new(dimensions, @width)) }
+  number = trays.size - 1
+  edit tray = trays[number]
+  slot = masks.first_set_bit(tray.empty_slots)
+  tray.empty_slots = masks.clear_first_set_bit(tray.empty_slots)
+  @members[member] = Member { point, group, tray: number, slot }
+
+  var gap = 0.0
+  for axis, x in @centers.sized(group, dimensions) {
+    tray.coordinates[axis][slot / row_size][slot % row_size] = vector[axis]
+    gap = (vector[axis] - x).mul_add(vector[axis] - x, gap)
+  }
+
+  tray.gaps[slot / row_size][slot % row_size] = gap
+  tray.weights[slot / row_size][slot % row_size] = weight
+  tray.members[slot] = member
+  (@heaviest, @costliest) = (greater(@heaviest, weight), greater(@costliest, weight * gap))
+
+  edit group_offers = @offers.chunk(group, @width)
+  edit tray_offers = tray.offers[..@width]
+  for row, blank in @blanks[..@width] {
+    var costs = [0.0; row_size]
+    for lane in 0..row_size { costs[lane] = blank[lane] }
+    for axis, along in @columns.chunk(row, dimensions) {
+      x = vector[axis]
+      for lane in 0..row_size {
+        costs[lane] = (x - along[lane]).mul_add(x - along[lane], costs[lane])
+      }
+    }
+
+    for lane in 0..row_size { costs[lane] = weight * (costs[lane] - gap) }
+    tray_offers[row].undercut(costs, member)
+    group_offers[row].undercut(costs, member)
+  }
+}
+
+fn Tray.new(dimensions: Size, width: Size) -> Tray {
+  Tray {
+    gaps: filled(-F64.infinity()),
+    weights: filled(1.0),
+    members: [nobody; rows * row_size],
+    coordinates: List.filled(dimensions, filled(0.0)),
+    offers: List.filled(width, no_offers),
+    empty_slots: u64.max_value(),
+  }
+}
+
+inline fn Offers.undercut(edit self, costs: Row, member: Int) {
+  var members = [0; row_size], lowest = [0.0; row_size]
+  for lane in 0..row_size {
+    members[lane] = if costs[lane] < @costs[lane] { member } else { @members[lane] }
+    lowest[lane] = lesser(costs[lane], @costs[lane])
+  }
+
+  for lane in 0..row_size { @members[lane] = members[lane] }
+  for lane in 0..row_size { @costs[lane] = lowest[lane] }
+}
+
+// Replaces a stale offer with the cheapest that a member of the group can make.
+pub inline fn Exchange.renew(edit self, from: Size, to: Size, dimensions: Size) {
+  (row, lane) = (to / row_size, to % row_size)
+  edit trays = @trays[from]
+  loop {
+    var number = 0, cost = F64.infinity()
+    for at, tray in trays {
+      bound = tray.offers[row].costs[lane]
+      number = if bound < cost { at } else { number }
+      cost = lesser(bound, cost)
+    }
+
+    edit tray = trays[number]
+    member = tray.offers[row].members[lane]
+    if member == nobody or (@members[member].group == from and @members[member].tray == number) {
+      edit offers = @offers[from * @width + row]
+      (offers.costs[lane], offers.members[lane]) = (cost, member)
+      return
+    }
+
+    (tray.offers[row].costs[lane], tray.offers[row].members[lane]) =
+      tray.cheapest(@centers.sized(to, dimensions))
+  }
+}
+
+inline fn Tray.cheapest(self, center: [F64]) -> (F64, Int) {
+  var costs = filled(0.0)
+  for axis, x in center {
+    along = @coordinates[axis]
+    for row in 0..rows {
+      for lane in 0..row_size {
+        costs[row][lane] = (along[row][lane] - x).mul_add(along[row][lane] - x, costs[row][lane])
+      }
+    }
+  }
+
+  var lowest = [F64.infinity(); row_size]
+  for row in 0..rows {
+    for lane in 0..row_size {
+      costs[row][lane] = @weights[row][lane] * (costs[row][lane] - @gaps[row][lane])
+      lowest[lane] = lesser(costs[row][lane], lowest[lane])
+    }
+  }
+
+  cost = least_in(lowest)
+  if cost == F64.infinity() { return (cost, nobody) }
+
+  var slots: u64 = 0
+  for row in 0..rows {
+    slots |= u64(row_mask(lane => costs[row][lane] == cost)) << (row * row_size)
+  }
+
+  (cost, @members[masks.first_set_bit(slots)])
+}

@@ -1,0 +1,335 @@
+// Brings the groups within their size limits by moving only an exchange's members.
+//
+// This is the minimum-cost flow that balance.stet describes, with its quotas, pool and prices. But
+// it starts from the last round's prices, which leave few points to move, and each search finds
+// several routes. So it may break a tie differently, and its answer is only used if `is_unique`
+// finds none.
+
+import masks
+import ./batch { Row, least_in, row_mask, row_size }
+import ./exchange { Exchange }
+import ./leaf { each_bit, greater, lesser }
+import ./limits { Limits }
+
+// The lists have an item for each group, and then one for the pool.
+pub type Flow {
+  pub readonly exchange: Exchange,
+  limits: Limits,
+  quotas: List<Int>,
+  surpluses: List<Int>,
+  prices: List<F64>,
+  first_prices: List<F64>,
+  search: Search,
+}
+
+// Each member has to be in the group where its cost less the group's price is lowest. The pool's
+// price is 0, so only a group at its lower limit can be above that, or one at its upper limit
+// below.
+pub fn Flow.new(take exchange: Exchange, limits: Limits, sizes: [Int], prices: [F64]) -> Flow {
+  quotas = List.filled_by(sizes.size, group => {
+    if prices[group] > 0.0 { return limits.min_size }
+    if prices[group] < 0.0 { return limits.max_size }
+    sizes[group].clamp(limits.min_size, limits.max_size)
+  })
+
+  var surpluses = List.filled_by(sizes.size, group => sizes[group] - quotas[group])
+  surpluses.push(-surpluses.sum())
+  with_pool = prices + [0.0]
+  search = Search.new(exchange.width)
+  var flow = Flow {
+    exchange,
+    limits,
+    quotas,
+    surpluses,
+    prices: with_pool,
+    first_prices: with_pool,
+    search,
+  }
+
+  for group in 0..sizes.size { flow.change_quota(group, 0) }
+  flow
+}
+
+inline fn Flow.pool(self) -> Size { @quotas.size }
+
+inline fn Flow.can_grow(self, group: Size) -> Bool { @quotas[group] < @limits.max_size }
+
+inline fn Flow.can_shrink(self, group: Size) -> Bool { @quotas[group] > @limits.min_size }
+
+inline fn Flow.change_quota(edit self, group: Size, change: Int) {
+  @quotas[group] += change
+  @exchange.set_cost(group, @pool(), if @can_grow(group) { 0.0 } else { F64.infinity() })
+  @exchange.set_cost(@pool(), group, if @can_shrink(group) { 0.0 } else { F64.infinity() })
+}
+
+// The groups' prices, in the form that `Flow.new` takes. Only rounding can give one the wrong sign.
+pub fn Flow.group_prices(self) -> List<F64> {
+  List.filled_by(@pool(), group => {
+    price = @prices[group] - @prices[@pool()]
+    if (price < 0.0 and @can_grow(group)) or (price > 0.0 and @can_shrink(group)) {
+      0.0
+    } else {
+      price
+    }
+  })
+}
+
+// The most that the difference between two groups' prices has changed.
+pub fn Flow.swing(self) -> F64 {
+  var low = F64.infinity(), high = -F64.infinity()
+  for group in 0..@pool() {
+    change = @prices[group] - @first_prices[group]
+    (low, high) = (lesser(low, change), greater(high, change))
+  }
+
+  high - low
+}
+
+// Prices only fall, so none has been further from 0 than this.
+pub fn Flow.greatest_price(self) -> F64 {
+  var greatest = 0.0
+  for node, price in @prices {
+    greatest = greater(greatest, greater(-price, @first_prices[node]))
+  }
+
+  greatest
+}
+
+// How many points' worth is still in the wrong place.
+pub fn Flow.excess(self) -> Int { @surpluses.sum(surplus => max(surplus, 0)) }
+
+// Returns false, with only part of the work done, if the prices would swing by more than `reach`.
+pub simd fn Flow.solve(edit self, reach: F64, dimensions: Size) -> Bool {
+  var excess = @excess(), room = reach
+  while excess > 0 {
+    if not @explore(room, excess, dimensions) {
+      // Swings in different directions may have canceled out.
+      left = reach - @swing()
+      if left <= room { return false }
+      room = left
+      continue
+    }
+
+    farthest = @search.visits[@search.ends[@search.ends.size - 1]].distance
+    for visit in @search.visits {
+      @prices[visit.node] += lesser(visit.distance - farthest, 0.0)
+    }
+
+    room -= farthest
+    for at in 0..@search.ends.size {
+      if @is_open(@search.ends[at]) {
+        @send(@search.ends[at], dimensions)
+        excess -= 1
+      }
+    }
+  }
+
+  true
+}
+
+// The state of Dijkstra's method, from all the nodes with a surplus at once.
+type Search {
+  // The nodes that are done, in order, and the places in that list of those that have a deficit.
+  visits: List<Visit> = [],
+  ends: List<Size> = [],
+
+  // For each node that isn't done: its price, its least distance so far, and the visit that gave
+  // it. One that's done has a price of minus infinity and an infinite distance, so it's passed
+  // over.
+  prices: List<Row>,
+  distances: List<Row>,
+  parents: List<[Int; row_size]>,
+}
+
+// A visit to a node with a surplus is its own parent. `member` makes the step from the parent.
+data Visit { node: Size, distance: F64, parent: Size, member: Size? }
+
+fn Search.new(width: Size) -> Search {
+  Search {
+    prices: List.filled(width, [0.0; row_size]),
+    distances: List.filled(width, [0.0; row_size]),
+    parents: List.filled(width, [0; row_size]),
+  }
+}
+
+// Finds the cheapest routes to up to `wanted` deficits, and returns false if none is within `room`.
+inline fn Flow.explore(edit self, room: F64, wanted: Int, dimensions: Size) -> Bool {
+  @search.visits.clear()
+  @search.ends.clear()
+  for edit distances in @search.distances {
+    for lane in 0..row_size { distances[lane] = F64.infinity() }
+  }
+
+  var deficits = 0
+  for node, surplus in @surpluses {
+    @search.prices[node / row_size][node % row_size] = @prices[node]
+    deficits += Int(surplus < 0)
+  }
+
+  for node in 0..@surpluses.size {
+    if @surpluses[node] <= 0 { continue }
+    @visit(Visit { node, distance: 0.0, parent: @search.visits.size, member: none })
+  }
+
+  while @search.ends.size < min(deficits, wanted) {
+    (node, distance) = @search.nearest()
+    if distance > room or distance == F64.infinity() { break }
+    parent = @search.parents[node / row_size][node % row_size]
+    from = @search.visits[parent].node
+    if @exchange.is_stale(from, node) {
+      @exchange.renew(from, node, dimensions)
+      @reconsider(node)
+      continue
+    }
+
+    if @surpluses[node] < 0 { @search.ends.push(@search.visits.size) }
+    @visit(Visit { node, distance, parent, member: @exchange.offerer(from, node) })
+  }
+
+  not @search.ends.is_empty()
+}
+
+// Marks a node as done, and shortens the routes that can go through it.
+inline fn Flow.visit(edit self, visit: Visit) {
+  (number, start) = (@search.visits.size, visit.distance + @prices[visit.node])
+  @search.visits.push(visit)
+  for row, offers in @exchange.offers_from(visit.node) {
+    edit prices = @search.prices[row]
+    edit distances = @search.distances[row]
+    edit parents = @search.parents[row]
+    own_lane = visit.node - row * row_size
+    var open = [0.0; row_size], shortest = [0.0; row_size], by = [0; row_size]
+    for lane in 0..row_size {
+      open[lane] = if lane == own_lane { -F64.infinity() } else { prices[lane] }
+      known = if lane == own_lane { F64.infinity() } else { distances[lane] }
+      through = offers.costs[lane] + start - open[lane]
+      by[lane] = if through < known { number } else { parents[lane] }
+      shortest[lane] = lesser(through, known)
+    }
+
+    for lane in 0..row_size { prices[lane] = open[lane] }
+    for lane in 0..row_size { distances[lane] = shortest[lane] }
+    for lane in 0..row_size { parents[lane] = by[lane] }
+  }
+}
+
+inline fn Search.nearest(self) -> (Size, F64) {
+  var lowest = [F64.infinity(); row_size], rows = [0; row_size]
+  for row, distances in @distances {
+    for lane in 0..row_size {
+      rows[lane] = if distances[lane] < lowest[lane] { row } else { rows[lane] }
+      lowest[lane] = lesser(distances[lane], lowest[lane])
+    }
+  }
+
+  distance = least_in(lowest)
+  lane = masks.first_set_bit(row_mask(each => lowest[each] == distance))
+  (rows[lane] * row_size + lane, distance)
+}
+
+// Finds a node's best route afresh, after the last step of its old one has become dearer.
+inline fn Flow.reconsider(edit self, node: Size) {
+  var parent = 0, distance = F64.infinity()
+  for number, visit in @search.visits {
+    through = @exchange.cost(visit.node, node) + (visit.distance + @prices[visit.node])
+    parent = if through < distance { number } else { parent }
+    distance = lesser(through, distance)
+  }
+
+  @search.distances[node / row_size][node % row_size] = distance - @prices[node]
+  @search.parents[node / row_size][node % row_size] = parent
+}
+
+// Whether a route is still as the search found it, after the others that have been used.
+inline fn Flow.is_open(self, end: Size) -> Bool {
+  var at = end
+  loop {
+    visit = @search.visits[at]
+    from = @search.visits[visit.parent].node
+    if visit.parent == at { return @surpluses[from] > 0 }
+    if visit.member is some(member) {
+      if @exchange.members[member].group != from { return false }
+    } else if @exchange.cost(from, visit.node) > 0.0 {
+      return false
+    }
+
+    at = visit.parent
+  }
+}
+
+// Carries one point's worth along a route.
+inline fn Flow.send(edit self, end: Size, dimensions: Size) {
+  var at = end
+  while @search.visits[at].parent != at {
+    visit = @search.visits[at]
+    from = @search.visits[visit.parent].node
+    if visit.member is some(member) {
+      @exchange.move(member, visit.node, dimensions)
+    } else if from == @pool() {
+      @change_quota(visit.node, -1)
+    } else {
+      @change_quota(from, 1)
+    }
+
+    at = visit.parent
+  }
+
+  @surpluses[@search.visits[at].node] -= 1
+  @surpluses[@search.visits[end].node] += 1
+}
+
+// Any other assignment within the limits differs from this one by cycles of steps. This says
+// whether every such cycle has a step that costs more than `tolerance`, once prices are counted.
+pub simd fn Flow.is_unique(edit self, tolerance: F64, dimensions: Size) -> Bool {
+  for node, price in @prices { @search.prices[node / row_size][node % row_size] = price }
+
+  var steps = List<Step>()
+  for from in 0..=@pool() {
+    for row in 0..@exchange.width {
+      (costs, prices, price) =
+        (@exchange.offers_from(from)[row].costs, @search.prices[row], @prices[from])
+      each_bit(row_mask(lane => costs[lane] + price - prices[lane] <= tolerance), lane => {
+        to = row * row_size + lane
+        if to == from { return }
+        if @exchange.is_stale(from, to) { @exchange.renew(from, to, dimensions) }
+        if @exchange.cost(from, to) + price - @prices[to] > tolerance { return }
+        step = Step { from: @merged(from), to: @merged(to) }
+        if step.from != step.to or max(from, to) < @pool() { steps.push(step) }
+      })
+    }
+  }
+
+  not has_cycle(steps, @prices.size)
+}
+
+// A quota that can go both ways makes a cycle with the pool that moves no point. So they're one
+// node.
+inline fn Flow.merged(self, node: Size) -> Size {
+  if node < @pool() and @can_grow(node) and @can_shrink(node) { @pool() } else { node }
+}
+
+data Step { from: Size, to: Size }
+
+// Takes away the nodes that no step leads to, one by one. Only a cycle can leave any.
+fn has_cycle(steps: [Step], node_count: Size) -> Bool {
+  // The steps from each node are a linked list.
+  var first = List<Int?>.filled(node_count, none), arrivals = List.filled(node_count, 0)
+  next = List.filled_by(steps.size, at => {
+    arrivals[steps[at].to] += 1
+    replace(edit first[steps[at].from], at)
+  })
+
+  var free = List.filled_by(node_count, node => node), left = node_count
+  free.retain(node => arrivals[node] == 0)
+  while free.pop() is some(node) {
+    left -= 1
+    var link = first[node]
+    while link is some(at) {
+      arrivals[steps[at].to] -= 1
+      if arrivals[steps[at].to] == 0 { free.push(steps[at].to) }
+      link = next[at]
+    }
+  }
+
+  left > 0
+}

@@ -1,0 +1,112 @@
+// Keeps groups within their size limits by giving each a price, which lasts from round to round.
+//
+// Each point goes where its cost less the group's price is lowest. When the centers move, the
+// prices only have to swing a little to meet the limits again, and only points that are within that
+// reach of another group can move. The flow works on those alone.
+
+import ./exchange { Exchange }
+import ./flow { Flow }
+import ./layout { Layout }
+import ./limits { Limits }
+import ./nearest { Tracker }
+import ./points { Points }
+import ./rivals { Pricing }
+import ./vectors { Estimate, Vectors, squared_distance, unrolled }
+
+pub type Market { limits: Limits, pricing: Pricing? = none, ties_in_a_row: Int = 0 }
+
+pub fn Market.new(limits: Limits) -> Market { Market { limits } }
+
+// Data that ties this often is likely to go on doing so, and then pricing it is wasted work.
+const most_ties = 2
+
+// Returns true if it left the tracker with an assignment that's within the limits, and clearly
+// cheaper than any other that is.
+pub fn Market.assign(
+  edit self,
+  points: Points,
+  layout: Layout,
+  estimate: Estimate,
+  edit tracker: Tracker,
+) -> Bool {
+  var pricing = @pricing.take() else {
+    tracker.follow(points.vectors, layout, estimate)
+    if @limits.allow_sizes(tracker.assignment.sizes) { return not tracker.has_doubts }
+
+    reach = first_reach(layout, estimate.centers)
+    if not layout.can_be_priced or reach < 1e-200 or @ties_in_a_row >= most_ties { return false }
+    Pricing { prices: List.filled(estimate.centers.size, 0.0), reach }
+  }
+
+  var swing = 0.0
+  loop {
+    tracker.follow_at_prices(points, layout, estimate, pricing)
+    exchange = enroll(points, layout, estimate.centers, tracker)
+    var flow = Flow.new(exchange, @limits, tracker.assignment.sizes, pricing.prices)
+    is_solved = flow.solve(pricing.reach, points.vectors.dimensions)
+    tolerance = tolerance_for(points, estimate, flow)
+    pricing.prices = flow.group_prices()
+    swing += flow.swing()
+    if not is_solved or flow.swing() + tolerance >= pricing.reach {
+      pricing.reach *= (4.0 * F64(flow.excess() + 50) / F64(tracker.movable.size + 1)).clamp(
+        1.5,
+        8.0,
+      )
+      continue
+    }
+
+    for at, member in flow.exchange.members {
+      tracker.place(tracker.movable[at], u32(member.group))
+    }
+
+    if pricing.prices.any(price => price != 0.0) {
+      @pricing = Pricing { ..pricing, reach: max(1.5 * swing, pricing.reach / 2.0) + tolerance }
+    }
+
+    is_unique = flow.is_unique(tolerance, points.vectors.dimensions)
+    @ties_in_a_row = if is_unique { 0 } else { @ties_in_a_row + Int(estimate.error == 0.0) }
+    return is_unique
+  }
+}
+
+// A guess, which is widened for as long as it proves too narrow.
+fn first_reach(layout: Layout, centers: Vectors) -> F64 {
+  var closest = F64.infinity()
+  for other in 1..centers.size {
+    closest = min(closest, squared_distance(centers.at(0), centers.at(other)))
+  }
+
+  layout.mean_weight * closest / 16.0
+}
+
+simd fn enroll(points: Points, layout: Layout, centers: Vectors, tracker: Tracker) -> Exchange {
+  from points, centers
+
+  var exchange = Exchange.new(points, centers)
+  unrolled(centers.dimensions, dimensions => {
+    for positions in tracker.movable.chunks(32) {
+      for position in positions { points.prefetch(layout.order[position], dimensions) }
+      for position in positions {
+        exchange.enroll(layout.order[position], tracker.assignment.group_at(position), dimensions)
+      }
+    }
+  })
+
+  exchange
+}
+
+// More than the error in the cost of any cycle of cheap steps. That comes from the centers, from
+// rounding the costs, and from the rounding that `balance` could build up in its prices.
+fn tolerance_for(points: Points, estimate: Estimate, flow: Flow) -> F64 {
+  var misplaced = 0.0
+  for group in 0..estimate.centers.size {
+    misplaced = max(misplaced, estimate.error_near(estimate.centers.at(group), 0.0))
+  }
+
+  price = 2.0 * flow.greatest_price()
+  (weight, cost) = (flow.exchange.heaviest, flow.exchange.costliest + price)
+  from_centers = 8.0 * misplaced * ((weight * cost).sqrt() + 16.0 * weight * misplaced)
+  from_rounding =
+    F64.epsilon() * (F64(points.vectors.dimensions + 8) * cost + F64(points.size()) * price)
+  F64(2 * estimate.centers.size + 2) * (from_centers + from_rounding) + 1e-290
+}
