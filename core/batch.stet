@@ -25,6 +25,17 @@ pub fn coordinates_of(vectors: Vectors, chosen: [Int]) -> List<Batch> {
   coordinates
 }
 
+// Lays the vectors out in `width` rows, and each row axis by axis. Lanes that are left over hold 0.
+pub fn rows_of(vectors: Vectors, width: Size) -> List<Row> {
+  var columns = List.filled(width * vectors.dimensions, [0.0; row_size])
+  for index in 0..vectors.size {
+    edit row = columns.chunk(index / row_size, vectors.dimensions)
+    for axis, x in vectors.at(index) { row[axis][index % row_size] = x }
+  }
+
+  columns
+}
+
 pub inline fn least_in(row: Row) -> F64 {
   var fours = [0.0; row_size], twos = [0.0; row_size], one = [0.0; row_size]
   for lane in 0..row_size { fours[lane] = lesser(row[lane], row[lane ^ 4]) }

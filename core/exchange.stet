@@ -5,7 +5,7 @@
 // Renewing one usually takes a look at just one tray, and is put off until a search needs it.
 
 import masks
-import ./batch { Batch, Row, filled, least_in, row_mask, row_size, rows }
+import ./batch { Batch, Row, filled, least_in, row_mask, row_size, rows, rows_of }
 import ./leaf { greater, lesser }
 import ./points { Points }
 import ./vectors { Vectors }
@@ -51,14 +51,9 @@ type Tray {
 
 pub fn Exchange.new(points: Points, centers: Vectors) -> Exchange {
   width = (centers.size + 1).ceil_div(row_size)
-  var columns = List.filled(width * centers.dimensions, [0.0; row_size])
+  columns = rows_of(centers, width)
   var blanks = List.filled(width, [F64.infinity(); row_size])
-  for group in 0..centers.size {
-    (row, lane) = (group / row_size, group % row_size)
-    blanks[row][lane] = 0.0
-    for axis, x in centers.at(group) { columns[row * centers.dimensions + axis][lane] = x }
-  }
-
+  for group in 0..centers.size { blanks[group / row_size][group % row_size] = 0.0 }
   trays = List.filled_by(centers.size, _ => List<Tray>())
   offers = List.filled((centers.size + 1) * width, no_offers)
   Exchange { points, centers, width, columns, blanks, trays, offers }

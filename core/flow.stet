@@ -26,12 +26,7 @@ pub type Flow {
 // price is 0, so only a group at its lower limit can be above that, or one at its upper limit
 // below.
 pub fn Flow.new(take exchange: Exchange, limits: Limits, sizes: [Int], prices: [F64]) -> Flow {
-  quotas = List.filled_by(sizes.size, group => {
-    if prices[group] > 0.0 { return limits.min_size }
-    if prices[group] < 0.0 { return limits.max_size }
-    sizes[group].clamp(limits.min_size, limits.max_size)
-  })
-
+  quotas = List.filled_by(sizes.size, group => quota(limits, sizes[group], prices[group]))
   var surpluses = List.filled_by(sizes.size, group => sizes[group] - quotas[group])
   surpluses.push(-surpluses.sum())
   with_pool = prices + [0.0]
@@ -48,6 +43,23 @@ pub fn Flow.new(take exchange: Exchange, limits: Limits, sizes: [Int], prices: [
 
   for group in 0..sizes.size { flow.change_quota(group, 0) }
   flow
+}
+
+fn quota(limits: Limits, size: Int, price: F64) -> Int {
+  if price > 0.0 { return limits.min_size }
+  if price < 0.0 { return limits.max_size }
+  size.clamp(limits.min_size, limits.max_size)
+}
+
+// How many points' worth a flow would have to carry.
+pub fn excess_of(limits: Limits, sizes: [Int], prices: [F64]) -> Int {
+  var over = 0, under = 0
+  for group, size in sizes {
+    surplus = size - quota(limits, size, prices[group])
+    (over, under) = (over + max(surplus, 0), under + max(-surplus, 0))
+  }
+
+  max(over, under)
 }
 
 inline fn Flow.pool(self) -> Size { @quotas.size }

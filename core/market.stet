@@ -5,7 +5,8 @@
 // reach of another group can move. The flow works on those alone.
 
 import ./exchange { Exchange }
-import ./flow { Flow }
+import ./flow { Flow, excess_of }
+import ./forecast { forecast }
 import ./layout { Layout }
 import ./limits { Limits }
 import ./nearest { Tracker }
@@ -38,20 +39,19 @@ pub fn Market.assign(
     Pricing { prices: List.filled(estimate.centers.size, 0.0), reach }
   }
 
+  @haggle(points, layout, estimate, edit tracker, edit pricing)
   var swing = 0.0
   loop {
-    tracker.follow_at_prices(points, layout, estimate, pricing)
     exchange = enroll(points, layout, estimate.centers, tracker)
     var flow = Flow.new(exchange, @limits, tracker.assignment.sizes, pricing.prices)
+    excess = flow.excess()
     is_solved = flow.solve(pricing.reach, points.vectors.dimensions)
     tolerance = tolerance_for(points, estimate, flow)
     pricing.prices = flow.group_prices()
     swing += flow.swing()
     if not is_solved or flow.swing() + tolerance >= pricing.reach {
-      pricing.reach *= (4.0 * F64(flow.excess() + 50) / F64(tracker.movable.size + 1)).clamp(
-        1.5,
-        8.0,
-      )
+      pricing.reach *= if 4 * flow.excess() > excess { 4.0 } else { 1.25 }
+      tracker.follow_at_prices(points, layout, estimate, pricing)
       continue
     }
 
@@ -60,12 +60,53 @@ pub fn Market.assign(
     }
 
     if pricing.prices.any(price => price != 0.0) {
-      @pricing = Pricing { ..pricing, reach: max(1.5 * swing, pricing.reach / 2.0) + tolerance }
+      kept = if tracker.movable.size > points.size() / 100 { 0.6 } else { 1.0 }
+      @pricing = Pricing { ..pricing, reach: max(1.5 * swing, kept * pricing.reach) + tolerance }
     }
 
     is_unique = flow.is_unique(tolerance, points.vectors.dimensions)
     @ties_in_a_row = if is_unique { 0 } else { @ties_in_a_row + Int(estimate.error == 0.0) }
     return is_unique
+  }
+}
+
+// How many forecasts may gain little or nothing, before the rest is left to the flow.
+const most_misses = 6
+
+// Tries forecast prices for as long as that's quicker than the flow, and backs off from any that
+// makes things worse. It leaves the tracker at the prices that it settles on.
+fn Market.haggle(
+  self,
+  points: Points,
+  layout: Layout,
+  estimate: Estimate,
+  edit tracker: Tracker,
+  edit pricing: Pricing,
+) {
+  count = pricing.prices.size
+  few_enough = count + points.size() / 400 + 10
+  tracker.follow_at_prices(points, layout, estimate, pricing)
+  var excess = excess_of(@limits, tracker.assignment.sizes, pricing.prices), misses = 0
+  while excess > few_enough and misses < most_misses {
+    before = copy pricing.prices
+    pricing.prices = forecast(points, layout, estimate.centers, tracker, pricing, @limits)
+    wanted = min(400 + 40 * count, points.size() / 3)
+    pricing.reach *= (F64(wanted) / F64(tracker.movable.size + 1)).clamp(0.25, 4.0)
+    loop {
+      tracker.follow_at_prices(points, layout, estimate, pricing)
+      left = excess_of(@limits, tracker.assignment.sizes, pricing.prices)
+
+      if left > excess - excess / 8 { misses += 1 }
+      if left < excess or misses > most_misses {
+        excess = left
+        break
+      }
+
+      share = if misses < most_misses { 0.4 } else { 0.0 }
+      for group, edit price in pricing.prices {
+        price = before[group] + share * (price - before[group])
+      }
+    }
   }
 }
 

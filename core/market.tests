@@ -58,3 +58,22 @@ test "it isn't sure which of two equally good groups to fill" {
   limits = Limits { min_size: 1, max_size: 2 }
   expect count_sure_rounds(points, centers_at(points, [0, 3, 4]), limits, 1) == 0
 }
+
+test "haggling leaves the flow little to do" {
+  var rng = random.new(each(1..4))
+  points = clumped_points(1500, 2)
+  layout = Layout.new(points.vectors, points.weights)
+  estimate = Estimate.exact(starting_centers(points, 6, edit rng))
+  limits = Limits { min_size: 240, max_size: 260 }
+  var tracker = Tracker.new(layout, 6, 2)
+  var pricing = Pricing {
+    prices: List.filled(6, 0.0),
+    reach: first_reach(layout, estimate.centers),
+  }
+
+  tracker.follow(points.vectors, layout, estimate)
+  expect excess_of(limits, tracker.assignment.sizes, pricing.prices) > 100
+
+  Market.new(limits).haggle(points, layout, estimate, edit tracker, edit pricing)
+  expect excess_of(limits, tracker.assignment.sizes, pricing.prices) < 20
+}
