@@ -77,12 +77,16 @@ fn bits_for(count: Size) -> Size { 64 - u64(count - 1).leading_zeros() }
 pub simd fn Assignment.snapshot(self) -> Snapshot {
   bits = bits_for(@sizes.size)
   var planes = List.filled(@leaves.size * bits, u16(0))
-  for leaf, groups in @leaves {
-    in_use = first_lanes(@size - leaf * lanes)
-    for bit, edit plane in planes.chunk(leaf, bits) {
-      value = u32(1) << bit
-      plane = masks.bitmask_x16(lane => (groups[lane] & value) != 0) & in_use
+  for bit in 0..bits {
+    value = u32(1) << bit
+    for leaf, groups in @leaves {
+      var set = [u32(0); lanes]
+      for lane in 0..lanes { set[lane] = groups[lane] & value }
+      planes[leaf * bits + bit] = masks.bitmask_x16(lane => set[lane] == value)
     }
+
+    last = @leaves.size - 1
+    planes[last * bits + bit] &= first_lanes(@size - last * lanes)
   }
 
   Snapshot { sizes: @sizes, planes }

@@ -103,33 +103,37 @@ pub simd fn Gaps.add_center(edit self, points: Points, layout: Layout, chosen: I
   unrolled(points.vectors.dimensions, dimensions => {
     center = points.vectors.sized(chosen, dimensions)
     for number, region in layout.regions {
-      each_lane(blocks_in_reach(region, @widest[number], center), index => {
+      reached = blocks_in_reach(region, @widest[number], center)
+      closer.clear()
+      each_lane(reached, index => {
         (block, block_number) = (region.blocks[index], number * lanes + index)
         @find_stakes(block_number, block, dimensions, edit stakes)
         edit v = offset[..dimensions]
         base = place(center, region, index, edit v)
         margin = margin_for(base, region.radii[index], @widest[number][index], dimensions)
 
-        closer.clear()
         for leaf in 0..block.leaf_count() {
           gains = leaf_gains(block.offsets.chunk(leaf, dimensions), stakes[leaf], v, base)
           first = block_number * block_size + leaf * lanes
           gaining = masks.bitmask_x16(lane => gains[lane] >= -margin)
           each_lane(gaining & first_lanes(points.size() - first), lane => closer.push(first + lane))
         }
+      })
 
-        if closer.is_empty() { return }
-        for position in closer { points.prefetch(layout.order[position], dimensions) }
-        for position in closer {
-          point = layout.order[position]
+      layout.visit(
+        points,
+        dimensions,
+        closer,
+        position => position,
+        (position, point) => {
           edit gap = @gaps[position / lanes][position % lanes]
           narrowed = lesser(squared_distance(points.vectors.sized(point, dimensions), center), gap)
           @lottery.lower(point, points.weights[point] * (gap - narrowed))
           gap = narrowed
-        }
+        },
+      )
 
-        @find_widest(block_number)
-      })
+      each_lane(reached, index => @find_widest(number * lanes + index))
     }
   })
 

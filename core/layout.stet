@@ -8,7 +8,7 @@
 import math
 import parallel
 import ./leaf { Leaf, greater, lanes, least, lesser, most }
-import ./points { unit }
+import ./points { Points, unit }
 import ./vectors { Vectors }
 
 pub const block_size = lanes * lanes
@@ -79,6 +79,25 @@ pub fn Layout.new(vectors: Vectors, weights: [F64]) -> Layout {
 pub fn Layout.leaf_count(self) -> Size { @order.size.ceil_div(lanes) }
 
 pub fn Layout.block_count(self) -> Size { @order.size.ceil_div(block_size) }
+
+// Calls `work` with each item, and the point at its position. Those points are scattered through
+// memory, so each is fetched well before it's needed.
+pub inline fn Layout.visit<T: Plain>(
+  self,
+  points: Points,
+  dimensions: Size,
+  items: [T],
+  position_of: fn(T) -> Size,
+  work: fn(T, Size),
+) {
+  ahead = 12
+  for at in 0..items.size + ahead {
+    if at < items.size { points.prefetch(@order[position_of(items[at])], dimensions) }
+    if at >= ahead {
+      work(items[at - ahead], @order[position_of(items[at - ahead])])
+    }
+  }
+}
 
 fn Region.new(vectors: Vectors, weights: [F64], members: [Size]) -> Region {
   var region = Region {

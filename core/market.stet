@@ -125,12 +125,15 @@ simd fn enroll(points: Points, layout: Layout, centers: Vectors, tracker: Tracke
 
   var exchange = Exchange.new(points, centers)
   unrolled(centers.dimensions, dimensions => {
-    for positions in tracker.movable.chunks(32) {
-      for position in positions { points.prefetch(layout.order[position], dimensions) }
-      for position in positions {
-        exchange.enroll(layout.order[position], tracker.assignment.group_at(position), dimensions)
-      }
-    }
+    layout.visit(
+      points,
+      dimensions,
+      tracker.movable,
+      position => position,
+      (position, point) => {
+        exchange.enroll(point, tracker.assignment.group_at(position), dimensions)
+      },
+    )
   })
 
   exchange

@@ -51,19 +51,19 @@ pub simd fn Tally.new(
 // Takes in the round's moves.
 pub simd fn Tally.update(edit self, points: Points, layout: Layout, assignment: Assignment) {
   unrolled(@origins.dimensions, dimensions => {
-    for departures in assignment.departures.chunks(64) {
-      for departure in departures {
-        points.prefetch(layout.order[departure.position], dimensions)
-      }
-
-      for departure in departures {
-        (point, group) = (layout.order[departure.position], assignment.group_at(departure.position))
-        if group == departure.group { continue }
+    layout.visit(
+      points,
+      dimensions,
+      assignment.departures,
+      each => each.position,
+      (departure, point) => {
+        group = assignment.group_at(departure.position)
+        if group == departure.group { return }
         vector = points.vectors.sized(point, dimensions)
         @add(departure.group, vector, -points.weights[point])
         @add(group, vector, points.weights[point])
-      }
-    }
+      },
+    )
   })
 }
 

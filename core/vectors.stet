@@ -25,6 +25,7 @@ pub inline fn Vectors.sized(self, index: Int, dimensions: Size) -> [F64] {
 
 pub inline fn Vectors.prefetch(self, index: Size, dimensions: Size) {
   @values.prefetch(index * dimensions)
+  @values.prefetch((index + 1) * dimensions - 1)
 }
 
 // Unlike `==`, this tells 0 from -0.
