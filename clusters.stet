@@ -137,7 +137,7 @@ fn try_counts(points: Points, counts: [Int], options: Options, seed: u64) -> Lis
   }
 
   fits = kmeans.best_fits(points, counts, options.plan(seed))
-  var scores = silhouette.silhouettes(points, fits.map(fit => fit.partition))
+  var scores = silhouette.silhouettes(points, fits)
   var tried = List<Trial>()
   for index, fit in take fits {
     tried.push(Trial {

@@ -5,9 +5,9 @@
 // block, so rounding loses little, wherever the block is. They're only used with a margin for that
 // loss.
 
-import math
 import parallel
 import ./leaf { Leaf, greater, lanes, least, lesser, most }
+import ./lottery { Lottery }
 import ./points { Points, unit }
 import ./vectors { Vectors }
 
@@ -22,7 +22,9 @@ pub type Layout {
   pub readonly order: List<Size>,
   pub readonly positions: List<Size>,
   pub readonly regions: List<Region>,
-  pub readonly mean_weight: F64,
+
+  // For drawing a point by its weight.
+  pub readonly lottery: Lottery,
 
   // False if a point is so light that a price divided by its weight might not fit in an F32.
   pub readonly can_be_priced: Bool,
@@ -66,12 +68,12 @@ pub fn Layout.new(vectors: Vectors, weights: [F64]) -> Layout {
     Region.new(vectors, weights, order.chunk_up_to(region, region_size))
   })
 
-  mean_weight = math.sum(weights) / F64(weights.size)
+  lottery = Lottery.new(weights.size, point => weights[point])
   Layout {
     order,
     positions: spare,
     regions,
-    mean_weight,
+    lottery,
     can_be_priced: weights.all(weight => weight > 1e-12),
   }
 }

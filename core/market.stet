@@ -117,7 +117,8 @@ fn first_reach(layout: Layout, centers: Vectors) -> F64 {
     closest = min(closest, squared_distance(centers.at(0), centers.at(other)))
   }
 
-  layout.mean_weight * closest / 16.0
+  mean_weight = layout.lottery.total() / F64(layout.order.size)
+  mean_weight * closest / 16.0
 }
 
 simd fn enroll(points: Points, layout: Layout, centers: Vectors, tracker: Tracker) -> Exchange {

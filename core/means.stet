@@ -2,58 +2,58 @@
 
 import ./partition { Partition }
 import ./points { Points }
-import ./vectors { Vectors }
+import ./vectors { Vectors, unrolled }
 
-// Returns the weight that each point has in a mean over its group. That's its own weight, unless
-// the whole group weighs nothing, in which case its points count equally.
-pub fn weights_in_groups(points: Points, partition: Partition) -> List<F64> {
-  var has_weight = List.filled(partition.sizes.size, false)
+// Returns the least weight that a point has in a mean over each group. That's 0, unless the whole
+// group weighs nothing, in which case its points count equally.
+pub fn least_weights(points: Points, partition: Partition) -> List<F64> {
+  var least = List.filled(partition.sizes.size, 1.0)
   for point, group in partition.memberships {
-    if points.weights[point] > 0.0 { has_weight[group] = true }
+    if points.weights[point] > 0.0 { least[group] = 0.0 }
   }
 
-  List.filled_by(points.size(), point => {
-    if has_weight[partition.memberships[point]] { points.weights[point] } else { 1.0 }
-  })
+  least
 }
 
 // Each mean is summed as an offset from the group's heaviest point. So a group of equal points gets
 // exactly that point, and one that's far from the origin keeps its precision.
-pub fn group_means(points: Points, partition: Partition) -> Vectors {
+pub simd fn group_means(points: Points, partition: Partition) -> Vectors {
   require partition.sizes.all(size => size >= 1)
 
   claim result.size == partition.sizes.size
 
-  dimensions = points.vectors.dimensions
-  weights = weights_in_groups(points, partition)
-  anchors = heaviest_points(weights, partition)
-
+  least = least_weights(points, partition)
+  anchors = heaviest_points(points, partition)
   var totals = List.filled(anchors.size, 0.0)
-  var offsets = List.filled(anchors.size, List.filled(dimensions, 0.0))
-  for point, group in partition.memberships {
-    vector = points.vectors.at(point)
-    anchor = points.vectors.at(anchors[group])
-    totals[group] += weights[point]
-    edit offset = offsets[group]
-    for axis in 0..dimensions {
-      offset[axis] += weights[point] * (vector[axis] - anchor[axis])
+  var offsets = List.filled(anchors.size * points.vectors.dimensions, 0.0)
+  unrolled(points.vectors.dimensions, dimensions => {
+    for point, group in partition.memberships {
+      vector = points.vectors.sized(point, dimensions)
+      anchor = points.vectors.sized(anchors[group], dimensions)
+      weight = points.weights[point] + least[group]
+      totals[group] += weight
+      for axis, edit offset in offsets.chunk(group, dimensions) {
+        offset += weight * (vector[axis] - anchor[axis])
+      }
     }
-  }
+  })
 
-  var means = Vectors.new(dimensions)
-  for group, offset in offsets {
-    anchor = points.vectors.at(anchors[group])
-    means.push(List.filled_by(dimensions, axis => anchor[axis] + offset[axis] / totals[group]))
+  var means = Vectors.new(points.vectors.dimensions)
+  for group, total in totals {
+    (anchor, offset) = (points.vectors.at(anchors[group]), offsets.chunk(group, means.dimensions))
+    means.push(List.filled_by(anchor.size, axis => anchor[axis] + offset[axis] / total))
   }
 
   means
 }
 
-fn heaviest_points(weights: [F64], partition: Partition) -> List<Int> {
+// A tie goes to the first.
+fn heaviest_points(points: Points, partition: Partition) -> List<Int> {
   var heaviest = List.filled(partition.sizes.size, 0)
-  var most = List.filled(partition.sizes.size, 0.0)
+  var most = List.filled(partition.sizes.size, -1.0)
   for point, group in partition.memberships {
-    if weights[point] > most[group] { (heaviest[group], most[group]) = (point, weights[point]) }
+    weight = points.weights[point]
+    if weight > most[group] { (heaviest[group], most[group]) = (point, weight) }
   }
 
   heaviest

@@ -5,9 +5,9 @@
 // Both follow from the point's distance to the group's mean, and a few moments of the group.
 
 import ./batch { Batch, filled, row_size, rows }
-import ./means { group_means }
-import ./partition { Partition }
+import ./fit { Fit }
 import ./points { Points, unit }
+import ./vectors { unrolled }
 
 // Lengths here are multiplied by `unit`, so that their sixth powers are finite.
 pub type Outline {
@@ -22,30 +22,35 @@ pub type Outline {
   least_variance: F64,
 }
 
-// `shares` has each point's part of its group's weight.
-pub simd fn outlines(points: Points, partition: Partition, shares: [F64]) -> List<Outline> {
-  dimensions = points.vectors.dimensions
-  centers = group_means(points, partition)
-  var corrections = List.filled(centers.size, List.filled(dimensions, 0.0))
-  for point, group in partition.memberships {
-    (vector, center) = (points.vectors.at(point), centers.at(group))
-    for axis, edit x in corrections[group] {
-      x += shares[point] * ((vector[axis] - center[axis]) * unit)
+// Takes the least weight of a point in each group, and the weight of each whole group.
+pub simd fn outlines(points: Points, fit: Fit, least: [F64], totals: [F64]) -> List<Outline> {
+  centers = fit.centers
+  var corrections = List.filled(centers.size * centers.dimensions, 0.0)
+  var moments = List.filled(centers.size, Moments.new(centers.dimensions))
+  var spare = List.filled(centers.dimensions, 0.0)
+  unrolled(centers.dimensions, dimensions => {
+    for point, group in fit.partition.memberships {
+      (vector, center) = (points.vectors.sized(point, dimensions), centers.sized(group, dimensions))
+      share = (points.weights[point] + least[group]) / totals[group]
+      for axis, edit x in corrections.chunk(group, dimensions) {
+        x += share * ((vector[axis] - center[axis]) * unit)
+      }
     }
-  }
 
-  var moments = List.filled(centers.size, Moments.new(dimensions))
-  var offset = List.filled(dimensions, 0.0)
-  for point, group in partition.memberships {
-    (vector, center) = (points.vectors.at(point), centers.at(group))
-    for axis, x in corrections[group] { offset[axis] = (vector[axis] - center[axis]) * unit - x }
-    moments[group].add(offset, shares[point])
-  }
+    edit offset = spare[..dimensions]
+    for point, group in fit.partition.memberships {
+      (vector, center) = (points.vectors.sized(point, dimensions), centers.sized(group, dimensions))
+      for axis, x in corrections.chunk(group, dimensions) {
+        offset[axis] = (vector[axis] - center[axis]) * unit - x
+      }
 
-  List.filled_by(
-    centers.size,
-    group => moments[group].outline(centers.at(group), corrections[group]),
-  )
+      moments[group].add(offset, (points.weights[point] + least[group]) / totals[group])
+    }
+  })
+
+  List.filled_by(centers.size, group => {
+    moments[group].outline(centers.at(group), corrections.chunk(group, centers.dimensions))
+  })
 }
 
 // Weighted means over a group, where r is a member's offset from the group's mean.
@@ -53,7 +58,7 @@ type Moments {
   second: F64 = 0.0,  // |r|^2
   third: List<F64>,   // r |r|^2
   fourth: F64 = 0.0,  // |r|^4
-  covariance: List<[F64; most_covaried]>,
+  covariance: List<F64>,
 }
 
 // With more dimensions than this, a covariance costs more than it saves, and is left empty.
@@ -63,8 +68,8 @@ fn Moments.new(dimensions: Size) -> Moments {
   Moments {
     third: List.filled(dimensions, 0.0),
     covariance: List.filled(
-      if dimensions <= most_covaried { dimensions } else { 0 },
-      [0.0; most_covaried],
+      if dimensions <= most_covaried { dimensions * dimensions } else { 0 },
+      0.0,
     ),
   }
 }
@@ -75,18 +80,17 @@ inline fn Moments.add(edit self, offset: [F64], share: F64) {
   @fourth += share * squared * squared
   for axis, x in offset { @third[axis] += share * squared * x }
 
-  var padded = [0.0; most_covaried]
-  for axis in 0..@covariance.size { padded[axis] = share * offset[axis] }
-  for axis, edit row in @covariance {
-    x = offset[axis]
-    for other in 0..most_covaried { row[other] += x * padded[other] }
+  if offset.size > most_covaried { return }
+  for axis, x in offset {
+    for other, edit sum in @covariance.chunk(axis, offset.size) { sum += share * x * offset[other] }
   }
 }
 
 // At an offset v, Q's variance is 4 v·covariance·v - 4 v·third + fourth - second^2.
 fn Moments.outline(self, center: [F64], correction: [F64]) -> Outline {
   // No direction varies more than the covariance's largest row, or than all directions together.
-  widest = @covariance.map(row => row.sum(x => x.abs())).max() else @second
+  widest =
+    @covariance.chunks(max(center.size, 1)).map(row => row.sum(x => x.abs())).max() else @second
 
   // 2 |v| is at most |v|^2 / length + length, for any length.
   length = 2.0 * @second.sqrt() + 1e-100

@@ -1,5 +1,6 @@
 // The caller's points, checked once and scaled so that no later sum can overflow.
 
+import ./leaf { greater }
 import ./problem { Problem }
 import ./vectors { Vectors }
 
@@ -35,12 +36,25 @@ pub fn Points.weighted(vectors: [List<F64>], weights: [F64]) -> Points fails Pro
   if weights.size != vectors.size { fail :wrong_weight_count }
   check_weights(weights)
 
-  scale_exponent = coordinate_exponent - largest_exponent(vectors.map(largest_magnitude))
-  var scaled = Vectors.new(vectors[0].size)
-  for vector in vectors { scaled.push(vector.map(x => x.ldexp(scale_exponent))) }
+  var largest = 0.0
+  for vector in vectors { largest = greater(largest, largest_magnitude(vector)) }
+  scale_exponent = coordinate_exponent - largest.frexp().1
 
-  weight_exponent = largest_exponent(weights)
-  Points { vectors: scaled, weights: weights.map(w => w.ldexp(-weight_exponent)), scale_exponent }
+  var scaled = Vectors.of(vectors, vectors[0].size), scaled_weights = copy weights
+  scale_by(edit scaled.coordinates(), scale_exponent)
+  scale_by(edit scaled_weights, -largest_magnitude(weights).frexp().1)
+  Points { vectors: scaled, weights: scaled_weights, scale_exponent }
+}
+
+// Multiplies by a power of two. If that's an F64 itself, a product is quicker and rounds the same
+// way.
+fn scale_by(edit values: [F64], exponent: Int) {
+  if exponent.abs() > 1000 {
+    for edit x in values { x = x.ldexp(exponent) }
+  } else {
+    factor = F64(1).ldexp(exponent)
+    for edit x in values { x *= factor }
+  }
 }
 
 pub fn Points.size(self) -> Size { @weights.size }
@@ -93,11 +107,9 @@ fn check_weights(weights: [F64]) fails Problem {
 
 fn largest_magnitude(values: [F64]) -> F64 {
   var largest = 0.0
-  for x in values { largest = max(largest, x.abs()) }
+  for x in values { largest = greater(largest, x.abs()) }
   largest
 }
-
-fn largest_exponent(values: [F64]) -> Int { largest_magnitude(values).frexp().1 }
 
 pub spec fn are_vectors(vectors: [List<F64>]) -> Bool {
   vectors.size >= 1 and overwhelming_point(vectors) is none and every vector in vectors {

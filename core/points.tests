@@ -30,3 +30,14 @@ test "a coordinate is refused only if it would hide the distances between others
   expect Points.new([[0.0], [F64.max_value()], [1e60]]) succeeds
   expect Points.new([[5e-324], [1e120]]) succeeds
 }
+
+test "scaling by a product gives what ldexp does, even where it underflows" (
+  bits: u64,
+  exponent: i16,
+) {
+  x = F64.from_bits(bits % F64.infinity().bits())
+  shift = each(Int(exponent) % 1100, -1040 - x.frexp().1 + Int(exponent) % 40)
+  var values = [x]
+  scale_by(edit values, shift)
+  expect values[0] == x.ldexp(shift)
+}

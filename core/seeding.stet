@@ -17,7 +17,9 @@ pub fn starting_centers(points: Points, layout: Layout, count: Size, edit rng: R
 
   claim result.size == count
 
-  first = rng.weighted(points.weights) else panic("some point has weight")
+  first = layout.lottery.draw(edit rng, point => points.weights[point])
+    else rng.weighted(points.weights)
+    else panic("some point has weight")
   var centers = Vectors.new(points.vectors.dimensions)
   centers.push(points.vectors.at(first))
 

@@ -7,7 +7,8 @@
 
 import ./batch { Batch, batch_size, coordinates_of, filled, row_mask, row_size, rows }
 import ./distance_sums { Group, Roster, sum_distances }
-import ./means { weights_in_groups }
+import ./fit { Fit }
+import ./means { least_weights }
 import ./outline { Outline, outlines }
 import ./partition { Partition }
 import ./points { Points }
@@ -15,43 +16,43 @@ import ./threads
 
 pub type Silhouette = F64 where -1.0 <= it <= 1.0
 
-// Returns a list of every point's silhouette for each partition. No group may be empty.
-pub fn silhouettes(points: Points, partitions: [Partition]) -> List<List<Silhouette>> {
-  surveys = threads.filled_by(points, partitions.size, at => Survey.new(points, partitions[at]))
-  rosters = partitions.map(partition => Roster.new(partition))
-  order = alike_together(points, partitions, surveys)
+// Returns a list of every point's silhouette for each fit. No group may be empty.
+pub fn silhouettes(points: Points, fits: [Fit]) -> List<List<Silhouette>> {
+  surveys = threads.filled_by(points, fits.size, at => Survey.new(points, fits[at]))
+  rosters = fits.map(fit => Roster.new(fit.partition))
+  order = alike_together(points, fits, surveys)
 
-  // Each batch has a column for each partition. It holds the weight of the rest of each point's
+  // There's a column for each partition and batch. It holds the weight of the rest of each point's
   // group, until the point's score takes its place.
-  var columns = List.filled(points.size().ceil_div(batch_size), List<List<F64>>())
-  for partition in partitions {
-    rest = rest_weights(points, partition)
-    for batch, edit own in columns {
-      own.push(order.chunk_up_to(batch, batch_size).map(point => rest[point]))
+  var by_batch = transposed(threads.filled_by(points, fits.size, at => {
+    rest = surveys[at].rest_weights(points, fits[at].partition)
+    order.chunks(batch_size).map(chosen => chosen.map(point => rest[point]))
+  }))
+
+  by_batch.parallel_each((batch, edit columns) => {
+    score_batch(points, fits, surveys, rosters, order.chunk_up_to(batch, batch_size), edit columns)
+  })
+
+  var all = List<List<Silhouette>>()
+  for columns in take transposed(by_batch) {
+    var scores = List<Silhouette>.filled(points.size(), 0.0)
+    for batch, column in columns {
+      for lane, point in order.chunk_up_to(batch, batch_size) { scores[point] = column[lane] }
     }
+
+    all.push(scores)
   }
 
-  columns.parallel_each((batch, edit own) => {
-    score_batch(
-      points,
-      partitions,
-      surveys,
-      rosters,
-      order.chunk_up_to(batch, batch_size),
-      edit own,
-    )
-  })
+  all
+}
 
-  List.filled_by(partitions.size, partition => {
-    var scores = List<Silhouette>.filled(points.size(), 0.0)
-    for batch, edit own in columns {
-      for lane, score in replace(edit own[partition], []) {
-        scores[order[batch * batch_size + lane]] = score
-      }
-    }
+fn transposed<T: Owned>(take table: List<List<T>>) -> List<List<T>> {
+  var turned = List.filled_by(table.first()?.size else 0, _ => List<T>())
+  for row in take table {
+    for at, item in take row { turned[at].push(item) }
+  }
 
-    scores
-  })
+  turned
 }
 
 // The weighted mean. Both sums go in the same order, so rounding can't take it past -1 or 1.
@@ -65,33 +66,14 @@ pub fn average(points: Points, scores: [Silhouette]) -> Silhouette {
   sum / total
 }
 
-// The rest of a group is what comes before the point plus what comes after. Subtracting from the
-// group's weight would lose it, if the point were much heavier.
-fn rest_weights(points: Points, partition: Partition) -> List<F64> {
-  weights = weights_in_groups(points, partition)
-  var rest = List.filled(points.size(), 0.0), so_far = List.filled(partition.sizes.size, 0.0)
-  for point, group in partition.memberships {
-    rest[point] = so_far[group]
-    so_far[group] += weights[point]
-  }
-
-  so_far.fill(0.0)
-  for point, group in reverse partition.memberships {
-    rest[point] += so_far[group]
-    so_far[group] += weights[point]
-  }
-
-  rest
-}
-
 // Orders the points so that those in a batch need mostly the same groups.
-fn alike_together(points: Points, partitions: [Partition], surveys: [Survey]) -> List<Int> {
+fn alike_together(points: Points, fits: [Fit], surveys: [Survey]) -> List<Int> {
   var order = List.filled_by(points.size(), point => point)
   if points.size() <= batch_size { return order }
 
   // A key is the point's group in the last partition, and then as many of its needs as fit. Those
   // are read as a Gray code, so that keys which are close differ in few needs.
-  finest = partitions.last() else return order
+  finest = (fits.last() else return order).partition
   var keys = copy finest.memberships
   keys.parallel_chunks(batch_size, (first, edit chunk) => {
     chosen = order[first..first + chunk.size]
@@ -99,7 +81,7 @@ fn alike_together(points: Points, partitions: [Partition], surveys: [Survey]) ->
     var room = Int.max_value() / finest.sizes.size
     for index, survey in surveys {
       if room < 2 { break }
-      for mask in survey.needs(coordinates, chosen, partitions[index]) {
+      for mask in survey.needs(coordinates, chosen, fits[index].partition) {
         if room < 2 { break }
         room /= 2
         for lane, edit key in chunk { key = 2 * key + (Int((mask >> lane) & 1) ^ (key & 1)) }
@@ -113,7 +95,7 @@ fn alike_together(points: Points, partitions: [Partition], surveys: [Survey]) ->
 
 fn score_batch(
   points: Points,
-  partitions: [Partition],
+  fits: [Fit],
   surveys: [Survey],
   rosters: [Roster],
   chosen: [Int],
@@ -122,9 +104,9 @@ fn score_batch(
   coordinates = coordinates_of(points.vectors, chosen)
   var groups = List<Group>(), starts: List<Int> = [0]
   for partition, survey in surveys {
-    for number, mask in survey.needs(coordinates, chosen, partitions[partition]) {
+    for number, mask in survey.needs(coordinates, chosen, fits[partition].partition) {
       if mask == 0 or survey.outlines.size == 1 { continue }
-      groups.push(Group { partition, number, has_weight: survey.has_weight[number] })
+      groups.push(Group { partition, number, has_weight: survey.least_weights[number] == 0.0 })
     }
 
     starts.push(groups.size)
@@ -134,26 +116,41 @@ fn score_batch(
   for partition, edit column in columns {
     (start, end) = (starts[partition], starts[partition + 1])
     for lane, edit value in column {
-      own = partitions[partition].memberships[chosen[lane]]
+      own = fits[partition].partition.memberships[chosen[lane]]
       value = surveys[partition].score(own, value, groups[start..end], sums[start..end], lane)
     }
   }
 }
 
 // What's known of one partition's groups before any distance between points is measured.
-type Survey { has_weight: List<Bool>, weights: List<F64>, outlines: List<Outline> }
+type Survey { least_weights: List<F64>, weights: List<F64>, outlines: List<Outline> }
 
-fn Survey.new(points: Points, partition: Partition) -> Survey {
-  var shares = weights_in_groups(points, partition)
-  var weights = List.filled(partition.sizes.size, 0.0)
-  var has_weight = List.filled(partition.sizes.size, false)
-  for point, group in partition.memberships {
-    weights[group] += shares[point]
-    if points.weights[point] > 0.0 { has_weight[group] = true }
+fn Survey.new(points: Points, fit: Fit) -> Survey {
+  least = least_weights(points, fit.partition)
+  var weights = List.filled(least.size, 0.0)
+  for point, group in fit.partition.memberships {
+    weights[group] += points.weights[point] + least[group]
   }
 
-  for point, group in partition.memberships { shares[point] /= weights[group] }
-  Survey { has_weight, weights, outlines: outlines(points, partition, shares) }
+  Survey { outlines: outlines(points, fit, least, weights), least_weights: least, weights }
+}
+
+// The rest of a group is what comes before the point plus what comes after. Subtracting from the
+// group's weight would lose it, if the point were much heavier.
+fn Survey.rest_weights(self, points: Points, partition: Partition) -> List<F64> {
+  var rest = List.filled(points.size(), 0.0), so_far = List.filled(partition.sizes.size, 0.0)
+  for point, group in partition.memberships {
+    rest[point] = so_far[group]
+    so_far[group] += points.weights[point] + @least_weights[group]
+  }
+
+  so_far.fill(0.0)
+  for point, group in reverse partition.memberships {
+    rest[point] += so_far[group]
+    so_far[group] += points.weights[point] + @least_weights[group]
+  }
+
+  rest
 }
 
 // A point scores 0 if it has nothing to be compared with, in its own group or outside it.

@@ -5,8 +5,12 @@ import ./samples {
   any_points, centers_among, clumped_points, grid_vectors, plain_silhouette, small_weights,
 }
 
+fn silhouettes_of(points: Points, partitions: [Partition]) -> List<List<Silhouette>> {
+  silhouettes(points, partitions.map(partition => Fit.around_means(points, partition)))
+}
+
 fn scores_of(xs: [F64], weights: [F64], groups: [Int], count: Size) -> List<Silhouette> {
-  silhouettes(Points.weighted(xs.map(x => [x]), weights), [Partition.new(groups, count)])[0]
+  silhouettes_of(Points.weighted(xs.map(x => [x]), weights), [Partition.new(groups, count)])[0]
 }
 
 test "silhouettes worked out by hand" {
@@ -44,7 +48,7 @@ test "partitions scored together each match the definition" (seed: Int) {
     Partition.new(groups, count)
   })
 
-  for index, scores in silhouettes(Points.weighted(vectors, weights), partitions) {
+  for index, scores in silhouettes_of(Points.weighted(vectors, weights), partitions) {
     expect scores.size == size
     for point, score in scores {
       expect score.is_near(
@@ -69,7 +73,7 @@ test "skipping far groups changes no bit of any score" (seed: Int) {
     compact_groups(edit rng, points, rng.between(1, min(points.size(), 70)))
   })
 
-  expect silhouettes(points, partitions) == plain.silhouettes(points, partitions)
+  expect silhouettes_of(points, partitions) == plain.silhouettes(points, partitions)
 }
 
 // In a full batch, a group that one point wrongly skipped would often be measured for another.
@@ -77,11 +81,12 @@ test "a point that's scored by itself skips no group that matters" (seed: Int) {
   var rng = random.new(seed)
   points = any_points(edit rng, rng.between(1, 40))
   partition = compact_groups(edit rng, points, rng.between(1, min(points.size(), 6)))
-  (survey, roster) = (Survey.new(points, partition), Roster.new(partition))
+  fit = Fit.around_means(points, partition)
+  (survey, roster) = (Survey.new(points, fit), Roster.new(partition))
   expected = plain.silhouettes(points, [partition])[0]
-  for point, rest in rest_weights(points, partition) {
+  for point, rest in survey.rest_weights(points, partition) {
     var columns: List<List<F64>> = [[rest]]
-    score_batch(points, [partition], [survey], [roster], [point], edit columns)
+    score_batch(points, [fit], [survey], [roster], [point], edit columns)
     expect columns[0][0] == expected[point]
   }
 }
@@ -90,7 +95,7 @@ test "most points need few groups beside their own" {
   var rng = random.new(1), needed = 0
   points = clumped_points(200, 3)
   partition = compact_groups(edit rng, points, 10)
-  survey = Survey.new(points, partition)
+  survey = Survey.new(points, Fit.around_means(points, partition))
   for point in 0..200 {
     needs = survey.needs(coordinates_of(points.vectors, [point]), [point], partition)
     needed += needs.count(mask => mask != 0)

@@ -6,6 +6,17 @@ pub type Vectors { pub readonly size: Size, pub readonly dimensions: Size, value
 
 pub fn Vectors.new(dimensions: Size) -> Vectors { Vectors { size: 0, dimensions, values: [] } }
 
+pub fn Vectors.of(rows: [List<F64>], dimensions: Size) -> Vectors {
+  claim result.size == rows.size
+
+  var vectors = Vectors.new(dimensions)
+  vectors.values.reserve(rows.size * dimensions)
+  for row in rows { vectors.push(row) }
+  vectors
+}
+
+pub fn Vectors.coordinates(self) -> edit [F64] { @values[..] }
+
 pub fn Vectors.push(edit self, vector: [F64]) {
   require vector.size == @dimensions
 
