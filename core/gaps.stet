@@ -5,15 +5,15 @@
 
 import masks
 import random { Rng }
-import ./layout { Block, Layout, Region, block_size, scale }
+import ./layout { Block, Layout, Region, block_size, region_size, scale }
 import ./leaf { Leaf, each_lane, first_lanes, greater, lanes, lesser, most, total }
 import ./lottery { Lottery }
 import ./points { Points }
 import ./vectors { squared_distance, unrolled }
 
 pub type Gaps {
-  // By position.
-  gaps: List<[F64; lanes]>,
+  // By position, with a list for each region, since the allocator reuses small lists more readily.
+  gaps: List<List<[F64; lanes]>>,
 
   // For each region, the widest gap in each of its blocks, in the layout's units.
   widest: List<Leaf>,
@@ -23,13 +23,13 @@ pub type Gaps {
 }
 
 pub simd fn Gaps.new(points: Points, layout: Layout, first: Int) -> Gaps {
-  var gaps = List.filled(layout.leaf_count(), [0.0; lanes])
+  var gaps = layout.regions.map(region => List.filled(region.leaf_count(), [0.0; lanes]))
   lottery = unrolled(points.vectors.dimensions, dimensions => {
     center = points.vectors.sized(first, dimensions)
     Lottery.new(points.size(), point => {
       gap = squared_distance(points.vectors.sized(point, dimensions), center)
       position = layout.positions[point]
-      gaps[position / lanes][position % lanes] = gap
+      gaps[position / region_size][position % region_size / lanes][position % lanes] = gap
       points.weights[point] * gap
     })
   })
@@ -44,9 +44,11 @@ pub fn Gaps.all(self, layout: Layout) -> List<F64> {
   layout.positions.map(position => @at(position))
 }
 
-inline fn Gaps.at(self, position: Size) -> F64 { @gaps[position / lanes][position % lanes] }
+inline fn Gaps.at(self, position: Size) -> F64 {
+  @gaps[position / region_size][position % region_size / lanes][position % lanes]
+}
 
-inline fn Gaps.odds(self, points: Points, layout: Layout, point: Size) -> F64 {
+pub inline fn Gaps.odds(self, points: Points, layout: Layout, point: Size) -> F64 {
   points.weights[point] * @at(layout.positions[point])
 }
 
@@ -126,7 +128,7 @@ pub simd fn Gaps.add_center(edit self, points: Points, layout: Layout, chosen: I
         closer,
         position => position,
         (position, point) => {
-          edit gap = @gaps[position / lanes][position % lanes]
+          edit gap = @gaps[number][position % region_size / lanes][position % lanes]
           narrowed = lesser(squared_distance(points.vectors.sized(point, dimensions), center), gap)
           @lottery.lower(point, points.weights[point] * (gap - narrowed))
           gap = narrowed
@@ -145,7 +147,7 @@ pub simd fn Gaps.add_center(edit self, points: Points, layout: Layout, chosen: I
 
 inline fn Gaps.find_widest(edit self, block: Size) {
   var widest = [0.0; lanes], rounded = [F32(0); lanes]
-  for gaps in @gaps.chunk_up_to(block, lanes) {
+  for gaps in @gaps[block / lanes].chunk_up_to(block % lanes, lanes) {
     for lane in 0..lanes { widest[lane] = greater(widest[lane], gaps[lane]) }
   }
 
@@ -182,7 +184,7 @@ inline fn Gaps.find_stakes(
   dimensions: Size,
   edit stakes: [Leaf; lanes],
 ) {
-  for leaf, gaps in @gaps.chunk_up_to(number, lanes) {
+  for leaf, gaps in @gaps[number / lanes].chunk_up_to(number % lanes, lanes) {
     var stake = [F32(0); lanes]
     for lane in 0..lanes { stake[lane] = F32(gaps[lane] * (scale * scale)) }
     for x in block.offsets.chunk(leaf, dimensions) {

@@ -101,6 +101,8 @@ pub inline fn Layout.visit<T: Plain>(
   }
 }
 
+pub fn Region.leaf_count(self) -> Size { @blocks.sum(block => block.leaf_count()) }
+
 fn Region.new(vectors: Vectors, weights: [F64], members: [Size]) -> Region {
   var region = Region {
     blocks: [],

@@ -33,7 +33,7 @@ pub fn Lottery.total(self) -> F64 { @ends.last() else 0.0 }
 
 // The most that a running sum here can differ from one that's added up in any other order.
 pub fn Lottery.error(self) -> F64 {
-  @wear + F64(4 * @size) * F64.epsilon() * @total().abs() + 1e-300
+  @wear + F64(@size + 2 * run_size) * F64.epsilon() * @total().abs() + 1e-300
 }
 
 // Whether so little is left of the odds that it's better to add them up afresh.

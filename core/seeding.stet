@@ -26,7 +26,7 @@ pub fn starting_centers(points: Points, layout: Layout, count: Size, edit rng: R
   var gaps = Gaps.new(points, layout, first)
   while centers.size < count {
     candidates = List.filled_by(candidate_count(count), _ => {
-      gaps.draw(points, layout, edit rng) else draw_exactly(points, gaps.all(layout), edit rng)
+      gaps.draw(points, layout, edit rng) else draw_exactly(points, layout, gaps, edit rng)
     })
 
     best = gaps.clear_best(points, layout, candidates)
@@ -50,9 +50,10 @@ fn candidate_count(count: Size) -> Int {
 
 // The weight may all be covered already. If there are more groups than distinct points, so may
 // every point, and then a center has to be repeated.
-fn draw_exactly(points: Points, gaps: [F64], edit rng: Rng) -> Int {
-  odds = List.filled_by(gaps.size, point => points.weights[point] * gaps[point])
-  rng.weighted(odds) else rng.weighted(gaps) else rng.below(gaps.size)
+fn draw_exactly(points: Points, layout: Layout, gaps: Gaps, edit rng: Rng) -> Int {
+  rng.weighted(List.filled_by(points.size(), point => gaps.odds(points, layout, point)))
+    else rng.weighted(gaps.all(layout))
+    else rng.below(points.size())
 }
 
 // Returns the first of the candidates that would leave the least weighted sum of gaps.
