@@ -5,7 +5,7 @@
 // Renewing one usually takes a look at just one tray, and is put off until a search needs it.
 
 import masks
-import ./batch { Batch, Row, filled, least_in, row_mask, row_size, rows, rows_of }
+import ./batch { Batch, Lane, Row, filled, least_in, row_mask, row_size, rows, rows_of }
 import ./leaf { greater, lesser }
 import ./points { Points }
 import ./vectors { Vectors }
@@ -79,9 +79,21 @@ pub inline fn Exchange.is_stale(self, from: Size, to: Size) -> Bool {
   @offerer(from, to) is some(member) and @members[member].group != from
 }
 
+// Its offers only reach its tray, until `gather_offers` is called.
 pub inline fn Exchange.enroll(edit self, point: Size, group: Size, dimensions: Size) {
   @members.push(Member { point, group, tray: 0, slot: 0 })
-  @seat(@members.size - 1, group, dimensions)
+  @seat(@members.size - 1, group, dimensions, is_late: false)
+}
+
+pub inline fn Exchange.gather_offers(edit self) {
+  for group, trays in @trays {
+    for tray in trays {
+      for row, edit offers in @offers.chunk(group, @width) {
+        own = tray.offers[row]
+        offers.undercut(own.costs, lane => own.members[lane])
+      }
+    }
+  }
 }
 
 pub inline fn Exchange.move(edit self, member: Size, to: Size, dimensions: Size) {
@@ -89,11 +101,11 @@ pub inline fn Exchange.move(edit self, member: Size, to: Size, dimensions: Size)
   edit left = @trays[group][tray]
   left.gaps[slot / row_size][slot % row_size] = -F64.infinity()
   left.empty_slots |= u64(1) << slot
-  @seat(member, to, dimensions)
+  @seat(member, to, dimensions, is_late: true)
 }
 
 // Puts a member in the group's last tray, and makes its offers.
-inline fn Exchange.seat(edit self, member: Size, group: Size, dimensions: Size) {
+inline fn Exchange.seat(edit self, member: Size, group: Size, dimensions: Size, is_late: Bool) {
   point = @members[member].point
   (vector, weight) = (@points.vectors.sized(point, dimensions), @points.weights[point])
   edit trays = @trays[group]
@@ -128,8 +140,8 @@ inline fn Exchange.seat(edit self, member: Size, group: Size, dimensions: Size) 
     }
 
     for lane in 0..row_size { costs[lane] = weight * (costs[lane] - gap) }
-    tray_offers[row].undercut(costs, member)
-    group_offers[row].undercut(costs, member)
+    tray_offers[row].undercut(costs, _ => member)
+    if is_late { group_offers[row].undercut(costs, _ => member) }
   }
 }
 
@@ -144,10 +156,11 @@ fn Tray.new(dimensions: Size, width: Size) -> Tray {
   }
 }
 
-inline fn Offers.undercut(edit self, costs: Row, member: Int) {
+inline fn Offers.undercut(edit self, costs: Row, member: fn(Lane) -> Int) {
   var members = [0; row_size], lowest = [0.0; row_size]
   for lane in 0..row_size {
-    members[lane] = if costs[lane] < @costs[lane] { member } else { @members[lane] }
+    bidder = member(lane)
+    members[lane] = if costs[lane] < @costs[lane] { bidder } else { @members[lane] }
     lowest[lane] = lesser(costs[lane], @costs[lane])
   }
 

@@ -110,7 +110,8 @@ fn Market.haggle(
   }
 }
 
-// A guess, which is widened for as long as it proves too narrow.
+// A guess, which is widened for as long as it proves too narrow. With few points, a wide one costs
+// little.
 fn first_reach(layout: Layout, centers: Vectors) -> F64 {
   var closest = F64.infinity()
   for other in 1..centers.size {
@@ -118,7 +119,7 @@ fn first_reach(layout: Layout, centers: Vectors) -> F64 {
   }
 
   mean_weight = layout.lottery.total() / F64(layout.order.size)
-  mean_weight * closest / 16.0
+  mean_weight * closest * max(1.0 / 16.0, 100.0 / F64(layout.order.size))
 }
 
 simd fn enroll(points: Points, layout: Layout, centers: Vectors, tracker: Tracker) -> Exchange {
@@ -137,6 +138,7 @@ simd fn enroll(points: Points, layout: Layout, centers: Vectors, tracker: Tracke
     )
   })
 
+  exchange.gather_offers()
   exchange
 }
 

@@ -6,11 +6,11 @@
 // single precision, and a point that's too close to call is checked again in double.
 
 import masks { Lane16 }
-import ./assignment { Assignment }
+import ./assignment { Assignment, Groups }
 import ./layout { Block, Layout, block_size }
 import ./leaf { Leaf, each_bit, first_lanes, lanes, least }
 import ./points { Points }
-import ./rivals { Pricing, Rivals, abreast }
+import ./rivals { Pricing, Ranking, Rivals, abreast }
 import ./vectors { Estimate, Vectors, squared_distance, unrolled }
 
 pub type Tracker {
@@ -109,54 +109,81 @@ simd fn Tracker.scan(edit self, scene: Scene) -> Int {
       }
 
       for index, block in region.blocks {
-        margin = @rivals.margins[index]
-        first_leaf = (number * lanes + index) * lanes
         var left = u64(due[index])
         checked += left.count_ones() * lanes * @rivals.count(index)
         while left != 0 {
           leaves = next_leaves(edit left)
           ranking = @rivals.rank(index, block, leaves, dimensions)
-          var close: u64 = 0, moved: u64 = 0
-          for at in 0..abreast {
-            @leads[number * lanes + index][leaves[at]] = least(ranking.leads[at]) - margin
-            close |= u64(masks.bitmask_x16(lane => ranking.leads[at][lane] <= margin))
-              << (at * lanes)
-            moved |= u64(@assignment.differences(first_leaf + leaves[at], ranking.winners[at]))
-              << (at * lanes)
-            for lane in 0..lanes { winners[at][lane] = ranking.winners[at][lane] }
-          }
-
           if @rivals.is_priced {
-            var near: u64 = 0
-            for at in 0..abreast {
-              mask = masks.bitmask_x16(
-                lane => ranking.leads[at][lane]
-                  <= ranking.leverages[at][lane].mul_add(@rivals.reach, margin)
-              )
-              near |= if at == 0 or leaves[at] != leaves[0] { u64(mask) << (at * lanes) } else { 0 }
-            }
-
-            each_bit(near, bit => {
-              position = (first_leaf + leaves[bit / lanes]) * lanes + bit % lanes
-              if position < scene.points.size { @movable.push(position) }
-            })
+            @note_movable(scene, number * lanes + index, leaves, ranking)
           }
 
-          each_bit(close | moved, bit => {
-            (at, lane) = (bit / lanes, bit % lanes)
-            position = (first_leaf + leaves[at]) * lanes + lane
-            if ((close >> bit) & 1) == 0 {
-              @assignment.move(position, winners[at][lane])
-            } else {
-              @recheck(scene, position)
-            }
-          })
+          @apply(scene, number * lanes + index, leaves, ranking, edit winners)
         }
       }
     }
   })
 
   checked
+}
+
+// Renews the leaves' leads, and moves their points. `winners` is scratch space, which lets the
+// ranking stay in registers.
+inline fn Tracker.apply(
+  edit self,
+  scene: Scene,
+  block: Size,
+  leaves: [Lane16; abreast],
+  ranking: Ranking,
+  edit winners: [Groups; abreast],
+) {
+  margin = @rivals.margins[block % lanes]
+  var close: u64 = 0, moved: u64 = 0
+  for at in 0..abreast {
+    @leads[block][leaves[at]] = least(ranking.leads[at]) - margin
+    unsure = masks.bitmask_x16(lane => ranking.leads[at][lane] <= margin)
+    different = @assignment.differences(block * lanes + leaves[at], ranking.winners[at])
+    close |= u64(unsure) << (at * lanes)
+    moved |= u64(different) << (at * lanes)
+    for lane in 0..lanes { winners[at][lane] = ranking.winners[at][lane] }
+  }
+
+  each_bit(close | moved, bit => {
+    position = position_of(block, leaves, bit)
+    if ((close >> bit) & 1) == 0 {
+      @assignment.move(position, winners[bit / lanes][bit % lanes])
+    } else {
+      @recheck(scene, position)
+    }
+  })
+}
+
+inline fn Tracker.note_movable(
+  edit self,
+  scene: Scene,
+  block: Size,
+  leaves: [Lane16; abreast],
+  ranking: Ranking,
+) {
+  (margin, reach) = (@rivals.margins[block % lanes], @rivals.reach)
+  var near: u64 = 0
+  for at in 0..abreast {
+    mask = masks.bitmask_x16(lane => {
+      ranking.leads[at][lane] <= ranking.leverages[at][lane].mul_add(reach, margin)
+    })
+
+    is_repeat = at > 0 and leaves[at] == leaves[0]
+    near |= if is_repeat { 0 } else { u64(mask) << (at * lanes) }
+  }
+
+  each_bit(near, bit => {
+    position = position_of(block, leaves, bit)
+    if position < scene.points.size { @movable.push(position) }
+  })
+}
+
+inline fn position_of(block: Size, leaves: [Lane16; abreast], bit: masks.Lane64) -> Size {
+  (block * lanes + leaves[bit / lanes]) * lanes + bit % lanes
 }
 
 // Takes the first few leaves out of a mask. If there are too few, the first is repeated.
