@@ -11,7 +11,7 @@ import ./layout { Layout }
 import ./limits { Limits }
 import ./nearest { Tracker }
 import ./points { Points }
-import ./rivals { Pricing }
+import ./rivals { Pricing, are_usable }
 import ./vectors { Estimate, Vectors, squared_distance, unrolled }
 
 pub type Market { limits: Limits, pricing: Pricing? = none, ties_in_a_row: Int = 0 }
@@ -40,7 +40,28 @@ pub fn Market.assign(
   }
 
   @haggle(points, layout, estimate, edit tracker, edit pricing)
-  var swing = 0.0
+  is_unique = @settle(points, layout, estimate, edit tracker, edit pricing)
+  @ties_in_a_row = if is_unique { 0 } else { @ties_in_a_row + Int(estimate.error == 0.0) }
+  if @ties_in_a_row < most_ties
+      and are_usable(pricing.prices)
+      and pricing.prices.any(price => price != 0.0) {
+    @pricing = pricing
+  }
+
+  is_unique
+}
+
+// Runs the flow, with a wider reach each time that it falls short, and leaves the prices and the
+// reach for the next round. Returns whether the assignment is clearly the cheapest.
+fn Market.settle(
+  self,
+  points: Points,
+  layout: Layout,
+  estimate: Estimate,
+  edit tracker: Tracker,
+  edit pricing: Pricing,
+) -> Bool {
+  var swing = 0.0, haste = 1.0
   loop {
     exchange = enroll(points, layout, estimate.centers, tracker)
     var flow = Flow.new(exchange, @limits, tracker.assignment.sizes, pricing.prices)
@@ -49,24 +70,23 @@ pub fn Market.assign(
     tolerance = tolerance_for(points, estimate, flow)
     pricing.prices = flow.group_prices()
     swing += flow.swing()
-    if not is_solved or flow.swing() + tolerance >= pricing.reach {
-      pricing.reach *= if 4 * flow.excess() > excess { 4.0 } else { 1.25 }
-      tracker.follow_at_prices(points, layout, estimate, pricing)
-      continue
-    }
+    if is_solved and flow.swing() + tolerance < pricing.reach {
+      for at, member in flow.exchange.members {
+        tracker.place(tracker.movable[at], u32(member.group))
+      }
 
-    for at, member in flow.exchange.members {
-      tracker.place(tracker.movable[at], u32(member.group))
-    }
-
-    if pricing.prices.any(price => price != 0.0) {
       kept = if tracker.movable.size > points.size() / 100 { 0.6 } else { 1.0 }
-      @pricing = Pricing { ..pricing, reach: max(1.5 * swing, kept * pricing.reach) + tolerance }
+      pricing.reach = max(1.5 * swing, kept * pricing.reach) + tolerance
+      return flow.is_unique(tolerance, points.vectors.dimensions)
     }
 
-    is_unique = flow.is_unique(tolerance, points.vectors.dimensions)
-    @ties_in_a_row = if is_unique { 0 } else { @ties_in_a_row + Int(estimate.error == 0.0) }
-    return is_unique
+    if not are_usable(pricing.prices) { return false }
+
+    // The reach grows ever faster, since an outlier can call for one that's vastly wider.
+    growth = if 4 * flow.excess() > excess { 4.0 } else { 1.25 }
+    pricing.reach = max(haste * growth * pricing.reach, 2.0 * tolerance)
+    haste *= 2.0
+    tracker.follow_at_prices(points, layout, estimate, pricing)
   }
 }
 
@@ -88,8 +108,11 @@ fn Market.haggle(
   tracker.follow_at_prices(points, layout, estimate, pricing)
   var excess = excess_of(@limits, tracker.assignment.sizes, pricing.prices), misses = 0
   while excess > few_enough and misses < most_misses {
-    before = copy pricing.prices
-    pricing.prices = forecast(points, layout, estimate.centers, tracker, pricing, @limits)
+    guess = forecast(points, layout, estimate.centers, tracker, pricing, @limits)
+    if not are_usable(guess) { return }
+    before = replace(edit pricing.prices, guess)
+
+    // This many movable points are enough for the next forecast, and for the flow.
     wanted = min(400 + 40 * count, points.size() / 3)
     pricing.reach *= (F64(wanted) / F64(tracker.movable.size + 1)).clamp(0.25, 4.0)
     loop {

@@ -77,3 +77,15 @@ test "haggling leaves the flow little to do" {
   Market.new(limits).haggle(points, layout, estimate, edit tracker, edit pricing)
   expect excess_of(limits, tracker.assignment.sizes, pricing.prices) < 20
 }
+
+test "it stops pricing points that tie round after round" {
+  points = Points.new([[0.0], [2.0], [2.0], [9.0]])
+  layout = Layout.new(points.vectors, points.weights)
+  estimate = Estimate.exact(centers_at(points, [0, 3]))
+  var market = Market.new(Limits { min_size: 1, max_size: 2 }), tracker = Tracker.new(layout, 2, 1)
+  for _ in 0..most_ties + 1 {
+    expect not market.assign(points, layout, estimate, edit tracker)
+  }
+
+  expect market.pricing is none and market.ties_in_a_row == most_ties
+}

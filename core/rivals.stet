@@ -13,6 +13,9 @@ import ./vectors { Estimate, center_rounding }
 // A point is movable if a swing of `reach` in the prices could send it to another group.
 pub data Pricing { prices: List<F64>, reach: F64 }
 
+// Whether every price, over the least weight that can be priced, gives a score that fits in an F32.
+pub fn are_usable(prices: [F64]) -> Bool { prices.all(price => price.abs() * scale * scale < 1e24) }
+
 // This works on one region at a time, and each Leaf here has a lane for each of its blocks.
 pub type Rivals {
   // Each center's coordinates, how they last changed, and how far that took it.
@@ -78,6 +81,8 @@ pub fn Rivals.move_to(edit self, estimate: Estimate) {
 }
 
 pub fn Rivals.reprice(edit self, pricing: Pricing?) {
+  require if pricing is some(given) { are_usable(given.prices) }
+
   to_score = 0.5 * scale * scale
   @is_priced = pricing is not none
   @reach = F32((pricing?.reach else 0.0) * to_score * 1.001)
