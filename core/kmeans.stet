@@ -28,9 +28,10 @@ pub fn best_fits(points: Points, counts: [Int], plan: Plan) -> List<Fit> {
   var contests = counts.map(count => Contest { count, rng: random.stream(plan.seed, count) })
   for made in 0..plan.attempts by wave_size {
     for edit contest in contests {
-      if made > 0 {
-        contest.outcomes = [contest.outcomes[search.closest(contest)]]
-      }
+      if contest.outcomes.is_empty() { continue }
+      best = search.closest(contest)
+      contest.outcomes.swap(0, best)
+      contest.outcomes.truncate(1)
     }
 
     search.add_attempts(edit contests, min(wave_size, plan.attempts - made))

@@ -15,7 +15,7 @@ pub const block_size = lanes * lanes
 pub const region_size = lanes * block_size
 
 // Lengths are multiplied by this, which leaves room in an F32 to square them.
-pub const scale = unit * F64(1 << 30)
+pub const scale = unit * F64(1 << 20)
 
 pub type Layout {
   // The point at each position, and each point's position.
@@ -74,7 +74,7 @@ pub fn Layout.new(vectors: Vectors, weights: [F64]) -> Layout {
     positions: spare,
     regions,
     lottery,
-    can_be_priced: weights.all(weight => weight > 1e-12),
+    can_be_priced: weights.all(weight => weight > 1e-19),
   }
 }
 

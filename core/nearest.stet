@@ -141,7 +141,7 @@ inline fn Tracker.apply(
   var close: u64 = 0, moved: u64 = 0
   for at in 0..abreast {
     @leads[block][leaves[at]] = least(ranking.leads[at]) - margin
-    unsure = masks.bitmask_x16(lane => ranking.leads[at][lane] <= margin)
+    unsure = ranking.within(at, margin, @rivals.price_margin)
     different = @assignment.differences(block * lanes + leaves[at], ranking.winners[at])
     close |= u64(unsure) << (at * lanes)
     moved |= u64(different) << (at * lanes)
@@ -168,10 +168,7 @@ inline fn Tracker.note_movable(
   (margin, reach) = (@rivals.margins[block % lanes], @rivals.reach)
   var near: u64 = 0
   for at in 0..abreast {
-    mask = masks.bitmask_x16(lane => {
-      ranking.leads[at][lane] <= ranking.leverages[at][lane].mul_add(reach, margin)
-    })
-
+    mask = ranking.within(at, margin, reach)
     is_repeat = at > 0 and leaves[at] == leaves[0]
     near |= if is_repeat { 0 } else { u64(mask) << (at * lanes) }
   }

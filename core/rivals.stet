@@ -14,7 +14,7 @@ import ./vectors { Estimate, center_rounding }
 pub data Pricing { prices: List<F64>, reach: F64 }
 
 // Whether every price, over the least weight that can be priced, gives a score that fits in an F32.
-pub fn are_usable(prices: [F64]) -> Bool { prices.all(price => price.abs() * scale * scale < 1e24) }
+pub fn are_usable(prices: [F64]) -> Bool { prices.all(price => price.abs() * scale * scale < 1e18) }
 
 // This works on one region at a time, and each Leaf here has a lane for each of its blocks.
 pub type Rivals {
@@ -27,11 +27,12 @@ pub type Rivals {
   error: F32 = 0.0,
   relative_error: F32 = 0.0,
 
-  // In the units of a score: each price, how it last changed, the greatest, and the reach.
+  // In the units of a score: each price, how it last changed, and the most that rounding can change
+  // the difference between two. The reach allows for that.
   pub readonly is_priced: Bool = false,
   prices: List<F32>,
   markups: List<F32>,
-  greatest_price: F32 = 0.0,
+  pub readonly price_margin: F32 = 0.0,
   pub readonly reach: F32 = 0.0,
 
   // Each center's v, and its |v|^2 / 2. The last v is that of the center closest to the middle.
@@ -84,14 +85,17 @@ pub fn Rivals.reprice(edit self, pricing: Pricing?) {
   require if pricing is some(given) { are_usable(given.prices) }
 
   to_score = 0.5 * scale * scale
-  @is_priced = pricing is not none
-  @reach = F32((pricing?.reach else 0.0) * to_score * 1.001)
-  @greatest_price = 0.0
+  was_priced = replace(edit @is_priced, pricing is not none)
+  var greatest = F32(0)
   for group, edit price in @prices {
     next = if pricing is some(given) { F32(given.prices[group] * to_score) } else { 0.0 }
-    @greatest_price = greater(@greatest_price, greater(price.abs(), next.abs()))
+    greatest = greater(greatest, greater(price.abs(), next.abs()))
     (@markups[group], price) = (next - price, next)
   }
+
+  underflow = if @is_priced or was_priced { F32.smallest_normal() } else { 0.0 }
+  @price_margin = 16.0 * F32.epsilon() * greatest + underflow
+  @reach = F32((pricing?.reach else 0.0) * to_score * 1.001) + @price_margin
 }
 
 // A center is a rival unless the one that's closest to the block's middle beats it all over the
@@ -109,7 +113,7 @@ pub inline fn Rivals.find(edit self, region: Region, dimensions: Size) {
     floors[lane] = rounding * F32(dimensions) * region.radii[lane] * region.radii[lane] + 1e-30
     misplaced = @error + @relative_error * region.lengths[lane]
     floors[lane] += misplaced * misplaced * (4.0 / F32.epsilon())
-    floors[lane] += 2.0 * rounding * @greatest_price * region.high_leverages[lane]
+
     bars[lane] = (1.0 + rounding) * lowest[lane] + floors[lane]
   }
 
@@ -175,7 +179,7 @@ pub inline fn Rivals.find(edit self, region: Region, dimensions: Size) {
   }
 
   for lane in 0..lanes { @drifts[lane] = rises[lane] - falls[lane] + @margins[lane] }
-  for lane in 0..lanes { @swings[lane] = raised[lane] - lowered[lane] }
+  for lane in 0..lanes { @swings[lane] = raised[lane] - lowered[lane] + @price_margin }
 }
 
 // Works out the offsets and the bases, and returns the base and the price of each block's leader.
@@ -239,6 +243,11 @@ pub data Ranking {
   winners: [[u32; lanes]; abreast],
   leads: [Leaf; abreast],
   leverages: [Leaf; abreast],
+}
+
+// Returns a mask of a leaf's points whose leads could be lost to this margin, and swing in prices.
+pub inline fn Ranking.within(self, leaf: Size, margin: F32, swing: F32) -> u16 {
+  masks.bitmask_x16(lane => @leads[leaf][lane] <= @leverages[leaf][lane].mul_add(swing, margin))
 }
 
 pub inline fn Rivals.rank(

@@ -52,12 +52,13 @@ pub fn any_points(edit rng: Rng, size: Size) -> Points {
 }
 
 fn any_weights(edit rng: Rng, size: Size) -> List<F64> {
-  match rng.below(8) {
+  match rng.below(9) {
     0 => small_weights(edit rng, size)
     1 => List.filled(size, 1.0)
     2 => List.filled_by(size, point => F64(Int(point == 0 or rng.chance(0.1))))
     3 => List.filled_by(size, _ => [1.0, 1e-9, 1e-40, 1e-320][rng.below(4)])
     4 => List.filled_by(size, _ => (5.0 * rng.normal()).exp())
+    5 => List.filled_by(size, _ => (1.0 - rng.float()).powi(4))
     else => List.filled_by(size, _ => rng.normal().exp())
   }
 }
