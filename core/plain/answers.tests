@@ -90,3 +90,10 @@ test "attempts that have to repeat a center get the plain answer" {
   points = Points.new(List.filled_by(each(1, 3, 70), point => [F64(point % 2)]))
   check_divide(points, min(points.size(), 3), Options {}, 1)
 }
+
+test "several regions of points, in more groups than fit in one mask, get the plain answer" {
+  set_time_limit(120s)
+  (min_size, max_size) = each((1, 4200), (40, 80))
+  options = Options { min_size, max_size, attempts: 1, max_rounds: 3 }
+  check_divide(clumped_points(4200, 3), 70, options, 5)
+}
