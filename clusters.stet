@@ -59,7 +59,7 @@ pub data Comparison { recommended: Trial, tried: List<Trial> }
 
 // Divides the points into `count` groups. It fails if the size limits rule that count out.
 pub fn divide(points: Points, count: Int, edit rng: Rng, options: Options = Options {}) -> Grouping
-    fails Problem uses Console {
+    fails Problem {
   claim succeeds == is_possible(count, points.size(), options)
   claim if succeeds {
     result.count() == count and result.is_valid(points.size(), options)
@@ -78,7 +78,7 @@ pub fn compare(
   most: Int,
   edit rng: Rng,
   options: Options = Options {},
-) -> Comparison fails Problem uses Console {
+) -> Comparison fails Problem {
   claim if fails {
     every count in fewest..=most { not is_possible(count, points.size(), options) }
   }
