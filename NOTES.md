@@ -13,7 +13,7 @@
 4. The recommended count has the best average silhouette among those tried, and a tie goes to fewer groups.
 5. Each center is the weighted mean of its group, and each silhouette describes the groups that were returned.
 6. A request is refused only if it's malformed or can't be met, and every count in the range that can be met is tried.
-7. The same points, options and random numbers give the same answer.
+7. The same points, options and random numbers give the same answer, on any number of cores. It's the one that core/plain/ gives, bit for bit.
 
 ## Other rules that a user would notice
 - A point scores 0 if it's alone in its group, or if the rest of its group has no weight while it has some. With one group, every point scores 0.

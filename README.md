@@ -47,29 +47,43 @@ Each call fails with a `Problem` if its input is malformed or no count is possib
 | `max_rounds` | 1000 | How many times an attempt may reassign the points. If that runs out, the grouping's `has_settled` is false. |
 
 ## How it works, and how fast
-The starting centers are spread out by greedy k-means++. Each round skips the points whose nearest center can't have changed (Hamerly's bounds). If the nearest centers would break a size limit, a minimum-cost flow finds the cheapest assignment that doesn't. Such a round checks every distance, and takes about 16 bytes for each pair of a point and a group. Silhouettes are exact, so their time grows with the square of the number of points.
+The starting centers are spread out by greedy k-means++. If the nearest centers would break a size limit, a minimum-cost flow finds the cheapest assignment that doesn't. Silhouettes are exact, so their time grows with the square of the number of points.
 
-These times are on one core, with the default attempts. bench/main.stet measures the first four.
+core/plain/ has a short, slow version of all that, which defines the answers. The package gives the same ones, bit for bit. It works from estimates with bounds on their error, and does a step exactly whenever it's too close to call.
 
-| Job | Time |
-|-|-|
-| Compare 2 to 10 groups of 10,000 points, in 3 or in 50 dimensions | under 1 s |
-| The same in 3 dimensions, with tight size limits | 3 s |
-| Divide 10,000 points into 10 groups of equal size | 1.2 s |
-| Divide 100,000 points into 16 groups | 5 s |
-| Compare 2 to 10 groups of 100,000 points | 24 s |
+| Step | Shortcut | In core/ |
+|-|-|-|
+| Attempts | They all run at once, on every core. | kmeans, attempt |
+| Starting centers | A candidate visits only the points that it could come closer to. | seeding, gaps, lottery |
+| Nearest centers | Neighboring points are checked together, against the few centers that could win, and only once those have moved enough. | layout, rivals, nearest |
+| Means | Running sums take in only the points that moved. | tally |
+| Size limits | Each group has a price that lasts between rounds, so the flow moves few points. | market, forecast, flow, exchange |
+| Silhouettes | A point is measured only against its own group and those that could be next closest. | silhouette, outline, distance_sums |
+
+bench/main.stet runs these jobs, with the default attempts, on unevenly weighted points in overlapping clumps. The times are from a shared machine with AVX-512, and were up to twice as long when it was busy. The memory is the whole program's peak. Set `STET_CORES` to use fewer cores.
+
+| Job | Time on 4 cores | Memory |
+|-|-|-|
+| Compare 2 to 12 groups of 30,000 points in 8 dimensions | 0.5 s | 15 MB |
+| Compare 4 to 10 groups of 20,000 such points, with 1,000 to 6,000 in each | 0.2 s | 11 MB |
+| Divide 100,000 points in 3 dimensions into 64 groups | 0.08 s | 17 MB |
+| Divide 10,000 points in 2 dimensions into 50 groups of 180 to 220 | 0.045 s | 7 MB |
+
+Size limits cost far more if the cheapest assignment is tied or nearly so, as when equal points of equal weight have to be split up, or if some weights are 0 or under about 1e-12 of the largest. Such a round checks every distance, and takes about 16 bytes for each pair of a point and a group, on each core. If every round is like that, the last job takes several seconds.
 
 ## What's proved, and what's tested
 **Proved,** for every call that returns:
-- Every point is in exactly one group, no group is empty or outside the size limits, and `sizes` are the true sizes.
+- Each membership names one of the groups, and `sizes` are the true sizes.
 - `divide` gives the count that was asked for, and fails only if that count is impossible. `compare` tries every possible count in its range and no other, and fails only if there's none.
 - The recommended trial is one of those tried. None has a higher `average_silhouette`, or an equal one with fewer groups. Working out those scores is only tested.
 
-**Only tested:**
-- Skipping distance checks never changes an assignment. It's compared with checking every distance, on ties, near ties and distances that underflow.
-- Centers are their groups' weighted means, and silhouettes match their definition. Both are compared with plain versions.
-- The assignment within size limits is the cheapest one. It's compared with another solver.
-- The same input and random numbers give the same groups.
-- Calls finish, and don't panic.
+**Checked on every call,** which would panic rather than return an answer that broke one of these:
+- Every point is in exactly one group, and no group is empty or outside the size limits.
+- Each silhouette and each average is between -1 and 1.
 
-**Checked on every call:** each silhouette and each average is between -1 and 1.
+**Only tested:**
+- No shortcut changes an answer, so skipping distance checks never changes an assignment. They're compared with core/plain/, on ties, near ties, outliers, extreme weights and distances that underflow.
+- Centers are their groups' weighted means, and silhouettes match their definition.
+- The assignment within size limits is the cheapest one. It's compared with another solver.
+- The same input and random numbers give the same groups, on one core or on several.
+- Calls finish, and don't panic.

@@ -106,6 +106,7 @@ fn Search.closest(self, contest: Contest) -> Int {
   best
 }
 
+// The rounds aren't proved to keep the limits, so this checks that they did.
 fn Search.fit_of(self, outcome: Outcome, count: Size) -> Fit {
   claim result.is_valid(@points, count, @plan.limits)
 

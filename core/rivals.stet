@@ -35,7 +35,7 @@ pub type Rivals {
   pub readonly price_margin: F32 = 0.0,
   pub readonly reach: F32 = 0.0,
 
-  // Each center's v, and its |v|^2 / 2. The last v is that of the center closest to the middle.
+  // Each center's v, and its |v|^2 / 2. The last v is that of the block's leader.
   offsets: List<Leaf>,
   bases: List<Leaf>,
 
@@ -98,8 +98,8 @@ pub fn Rivals.reprice(edit self, pricing: Pricing?) {
   @reach = F32((pricing?.reach else 0.0) * to_score * 1.001) + @price_margin
 }
 
-// A center is a rival unless the one that's closest to the block's middle beats it all over the
-// box.
+// A block's leader is the center that scores best at its middle. Any other is a rival too, unless
+// the leader beats it all over the box.
 pub inline fn Rivals.find(edit self, region: Region, dimensions: Size) {
   (lowest, leading_prices) = @measure(region, dimensions)
   half_widths = region.half_widths[..dimensions]
@@ -164,10 +164,10 @@ pub inline fn Rivals.find(edit self, region: Region, dimensions: Size) {
       word[lane] |= if is_rival { bit } else { 0 }
       rise = greater(rises[lane], region.radii[lane].mul_add(stride, change[lane]))
       fall = lesser(falls[lane], region.radii[lane].mul_add(-stride, change[lane]))
-      reach = greater(farthest[lane], base[lane] + stride * stride)
+      far = greater(farthest[lane], base[lane] + stride * stride)
       rises[lane] = if is_rival { rise } else { rises[lane] }
       falls[lane] = if is_rival { fall } else { falls[lane] }
-      farthest[lane] = if is_rival { reach } else { farthest[lane] }
+      farthest[lane] = if is_rival { far } else { farthest[lane] }
       raised[lane] = if is_rival { greater(raised[lane], markup) } else { raised[lane] }
       lowered[lane] = if is_rival { lesser(lowered[lane], markup) } else { lowered[lane] }
     }
@@ -190,6 +190,8 @@ inline fn Rivals.measure(edit self, region: Region, dimensions: Size) -> (Leaf, 
     edit offsets = @offsets.chunk(group, dimensions)
     var squares = [F32(0); lanes]
     for axis, x in @coordinates.chunk(group, dimensions) {
+      // Adding 0 makes the compiler join the two converted halves once, and not again to store
+      // them.
       var offset = [F32(0); lanes]
       for lane in 0..lanes { offset[lane] = F32(x - middles[axis][lane]) + 0.0 }
       for lane in 0..lanes { offsets[axis][lane] = offset[lane] }

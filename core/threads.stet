@@ -3,7 +3,7 @@
 import parallel
 import ./points { Points }
 
-pub fn are_worthwhile(points: Points) -> Bool { points.size() > 64 }
+fn are_worthwhile(points: Points) -> Bool { points.size() > 64 }
 
 pub inline fn filled_by<T: Owned>(points: Points, size: Size, item: pure fn(Int) -> T) -> List<T> {
   if are_worthwhile(points) { parallel.filled_by(size, item) } else { List.filled_by(size, item) }
