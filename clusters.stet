@@ -65,6 +65,8 @@ pub fn divide(points: Points, count: Int, edit rng: Rng, options: Options = Opti
     result.count() == count and result.is_valid(points.size(), options)
   }
 
+  claim if succeeds { result.has_dimensions(points.dimensions()) }
+
   if not options.limits().allow_count(count, points.size()) { fail :impossible_count }
   var fits = kmeans.best_fits(points, [count], options.plan(rng.next()))
   grouping_of(fits.remove(0), points)
@@ -98,6 +100,19 @@ pub fn compare(
   }
 
   claim if succeeds {
+    every trial in result.tried {
+      trial.silhouettes.size == points.size() and trial.grouping.has_dimensions(points.dimensions())
+    }
+  }
+
+  // The counts go from fewest to most, and none is repeated.
+  claim if succeeds {
+    every later, trial in result.tried {
+      every earlier in 0..later { result.tried[earlier].count() < trial.count() }
+    }
+  }
+
+  claim if succeeds {
     any trial in result.tried { identical(trial, result.recommended) }
   }
 
@@ -122,6 +137,10 @@ fn possible_counts(fewest: Int, most: Int, point_count: Size, options: Options) 
     if is_possible(count, point_count, options) { result.has(count) }
   }
 
+  claim every later, count in result {
+    every earlier in 0..later { result[earlier] < count }
+  }
+
   var counts = List<Int>()
   for count in max(fewest, 1)..min(most, point_count) + 1 {
     if options.limits().allow_count(count, point_count) { counts.push(count) }
@@ -134,6 +153,10 @@ fn try_counts(points: Points, counts: [Int], options: Options, seed: u64) -> Lis
   claim result.size == counts.size
   claim every index, trial in result {
     trial.count() == counts[index] and trial.grouping.is_valid(points.size(), options)
+  }
+
+  claim every trial in result {
+    trial.silhouettes.size == points.size() and trial.grouping.has_dimensions(points.dimensions())
   }
 
   fits = kmeans.best_fits(points, counts, options.plan(seed))
@@ -195,6 +218,11 @@ pub spec fn Grouping.is_valid(self, point_count: Int, options: Options) -> Bool 
         and size >= 1
         and options.min_size <= size <= options.max_size
     }
+}
+
+// Each center has this many coordinates.
+pub spec fn Grouping.has_dimensions(self, dimensions: Int) -> Bool {
+  every center in @centers { center.size == dimensions }
 }
 
 // It has a better average silhouette, or the same one with fewer groups.

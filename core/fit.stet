@@ -12,6 +12,7 @@ pub data Fit { partition: Partition, centers: Vectors, has_settled: Bool }
 
 pub fn Fit.unscaled_centers(self, points: Points) -> List<List<F64>> {
   claim result.size == @centers.size
+  claim every center in result { center.size == @centers.dimensions }
 
   List.filled_by(@centers.size, group => points.unscaled(@centers.at(group)))
 }
@@ -103,7 +104,9 @@ fn CostChange.is_saving(self) -> Bool {
 }
 
 pub spec fn Fit.is_valid(self, points: Points, count: Int, limits: Limits) -> Bool {
-  @centers.size == count and fills(@partition, points, count, limits)
+  @centers.size == count
+    and @centers.dimensions == points.dimensions()
+    and fills(@partition, points, count, limits)
 }
 
 // The partition shares these points among `count` groups, within the limits.

@@ -20,7 +20,7 @@ pub fn least_weights(points: Points, partition: Partition) -> List<F64> {
 pub simd fn group_means(points: Points, partition: Partition) -> Vectors {
   require partition.sizes.all(size => size >= 1)
 
-  claim result.size == partition.sizes.size
+  claim result.size == partition.sizes.size and result.dimensions == points.dimensions()
 
   least = least_weights(points, partition)
   anchors = heaviest_points(points, partition)

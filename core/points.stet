@@ -22,7 +22,9 @@ pub type Points {
 // Makes points that all weigh the same.
 pub fn Points.new(vectors: [List<F64>]) -> Points fails Problem {
   claim succeeds == are_vectors(vectors)
-  claim if succeeds { result.size() == vectors.size }
+  claim if succeeds {
+    result.size() == vectors.size and result.dimensions() == vectors[0].size
+  }
 
   Points.weighted(vectors, List.filled(vectors.size, 1.0))
 }
@@ -30,7 +32,9 @@ pub fn Points.new(vectors: [List<F64>]) -> Points fails Problem {
 // Makes points that each pull on their group's center in proportion to their weight.
 pub fn Points.weighted(vectors: [List<F64>], weights: [F64]) -> Points fails Problem {
   claim succeeds == (are_vectors(vectors) and weights.size == vectors.size and are_weights(weights))
-  claim if succeeds { result.size() == vectors.size }
+  claim if succeeds {
+    result.size() == vectors.size and result.dimensions() == vectors[0].size
+  }
 
   check_vectors(vectors)
   if weights.size != vectors.size { fail :wrong_weight_count }
@@ -58,6 +62,9 @@ fn scale_by(edit values: [F64], exponent: Int) {
 }
 
 pub fn Points.size(self) -> Size { @weights.size }
+
+// How many coordinates each point has.
+pub spec fn Points.dimensions(self) -> Int { @vectors.dimensions }
 
 internal inline fn Points.prefetch(self, point: Size, dimensions: Size) {
   @vectors.prefetch(point, dimensions)

@@ -18,6 +18,8 @@ pub type Silhouette = F64 where -1.0 <= it <= 1.0
 
 // Returns a list of every point's silhouette for each fit. No group may be empty.
 pub fn silhouettes(points: Points, fits: [Fit]) -> List<List<Silhouette>> {
+  claim every scores in result { scores.size == points.size() }
+
   surveys = threads.filled_by(points, fits.size, at => Survey.new(points, fits[at]))
   rosters = fits.map(fit => Roster.new(fit.partition))
   order = alike_together(points, fits, surveys)

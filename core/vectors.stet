@@ -7,7 +7,7 @@ pub type Vectors { pub readonly size: Size, pub readonly dimensions: Size, value
 pub fn Vectors.new(dimensions: Size) -> Vectors { Vectors { size: 0, dimensions, values: [] } }
 
 pub fn Vectors.of(rows: [List<F64>], dimensions: Size) -> Vectors {
-  claim result.size == rows.size
+  claim result.size == rows.size and result.dimensions == dimensions
 
   var vectors = Vectors.new(dimensions)
   vectors.values.reserve(rows.size * dimensions)
