@@ -5,9 +5,14 @@
 // block, so rounding loses little, wherever the block is. They're only used with a margin for that
 // loss.
 
+part proofs/layout
+
 import parallel
 import ./leaf { Leaf, greater, lanes, least, lesser, most }
 import ./lottery { Lottery }
+import ./numbering {
+  permutation_is_numbering, is_numbering, numbering_has_all, renumbering_permutes,
+}
 import ./points { Points, unit }
 import ./vectors { Vectors }
 
@@ -29,6 +34,12 @@ pub type Layout {
   // False if a point is so light that a price divided by its weight might not fit in an F32.
   pub readonly can_be_priced: Bool,
 }
+  // Every point has one position, and every position has one point.
+  claim @positions.size == @order.size
+  claim every position, point in @order {
+    point < @positions.size and @positions[point] == position
+  }
+  claim every point, position in @positions { position < @order.size and @order[position] == point }
 
 pub data Region {
   blocks: List<Block>,
@@ -60,10 +71,20 @@ pub data Block {
 pub inline fn Block.leaf_count(self) -> Size { @weights.size }
 
 pub fn Layout.new(vectors: Vectors, weights: [F64]) -> Layout {
+  claim result.order.size == vectors.size
+
   var order = List<Size>.filled_by(vectors.size, point => point)
   var spare = List<Size>.filled(vectors.size, 0)
+  prove order == range_list(0, vectors.size)
   if vectors.dimensions > 0 { arrange(vectors, edit order, edit spare) }
-  for position, point in order { spare[point] = position }
+  proof permutation_is_numbering(order)
+  proof numbering_has_all(order)
+  for position, point in order {
+    invariant every earlier in 0..position { spare[order[earlier]] == earlier }
+
+    spare[point] = position
+  }
+
   regions = parallel.filled_by(order.size.ceil_div(region_size), region => {
     Region.new(vectors, weights, order.chunk_up_to(region, region_size))
   })
@@ -184,6 +205,8 @@ inline fn extent(columns: [[F64; lanes]], axis: Size, dimensions: Size) -> (F64,
 fn arrange(vectors: Vectors, edit order: [Size], edit spare: [Size]) {
   require order.size == spare.size
 
+  claim is_permutation(order, old order)
+
   if order.size <= lanes { return }
   sort_roughly(vectors, widest_span(vectors, order), edit order, edit spare)
 
@@ -231,18 +254,42 @@ const bucket_count = 64
 fn sort_roughly(vectors: Vectors, span: Span, edit order: [Size], edit spare: [Size]) {
   require order.size == spare.size
 
+  claim is_permutation(order, old order)
+
   var starts = [0; bucket_count + 1]
   per_length = F64(bucket_count) / span.width
   for at, point in order {
+    invariant every earlier in 0..at { spare[earlier] / bucket_count == order[earlier] }
+    invariant starts[0] == 0
+    invariant every each in 0..bucket_count { starts[each + 1] == in_bucket(spare[..at], each) }
+
     place = (vectors.coordinate(point, span.axis) - span.low) * per_length
     bucket = place.to_int_clamped(0, bucket_count - 1)
     spare[at] = point * bucket_count + bucket
     starts[bucket + 1] += 1
   }
 
-  for bucket in 1..bucket_count { starts[bucket] += starts[bucket - 1] }
-  for tagged in spare {
+  for bucket in 1..bucket_count {
+    invariant every each in 0..bucket { starts[each] == before_bucket(spare, each) }
+    invariant every each in bucket..bucket_count { starts[each] == in_bucket(spare, each - 1) }
+
+    proof next_bucket(spare, bucket - 1)
+    starts[bucket] += starts[bucket - 1]
+  }
+
+  spec slots = range_list(0, spare.size).map(at => slot_of(spare, at))
+  proof slots_differ(spare, slots)
+  for at, tagged in spare {
+    invariant every each in 0..bucket_count {
+      starts[each] == before_bucket(spare, each) + in_bucket(spare[..at], each)
+    }
+
+    invariant every earlier in 0..at { order[slots[earlier]] == (old order)[earlier] }
+
+    prove starts[tagged % bucket_count] == slots[at]
     order[starts[tagged % bucket_count]] = tagged / bucket_count
     starts[tagged % bucket_count] += 1
   }
+
+  proof renumbering_permutes(slots, order, old order)
 }
