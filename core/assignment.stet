@@ -3,6 +3,8 @@
 import masks
 import ./layout { Layout }
 import ./leaf { each_lane, first_lanes, lanes }
+import ./numbering { renumbering_permutes }
+import ./partition { size_of }
 
 pub type Groups = [u32; lanes]
 
@@ -16,27 +18,78 @@ pub type Assignment {
 
   // For each leaf, a mask of the points whose moves needn't be recorded.
   recorded: List<u16>,
+
+  // The group at each position, now and as this round began. The second is empty until one has.
+  pub readonly groups: ProofOnly<List<Int>>,
+  pub readonly round_start: ProofOnly<List<Int>> = proof_only([]),
+}
+  claim @groups.size == @size and @round_start.size <= @size
+  claim @leaves.size == @size.ceil_div(lanes) and @recorded.size == @leaves.size
+  claim every position, group in @groups { @leaves[position / lanes][position % lanes] == group }
+  claim are_sizes_of(@sizes, @groups)
+  // The departures are enough to undo the round.
+  claim every departure in @departures {
+    if departure.position < @round_start.size {
+      departure.group == @round_start[departure.position]
+    }
+  }
+  claim every position, group in @round_start {
+    if has_bit(@recorded[position / lanes], position % lanes) {
+      any departure in @departures { departure.position == position }
+    } else {
+      @groups[position] == group
+    }
+  }
+
+// Each item names one of the groups, and `sizes` counts them.
+pub spec fn are_sizes_of(sizes: [Int], groups: [Int]) -> Bool {
+  (every group in groups { 0 <= group < sizes.size })
+    and every group, size in sizes { size == size_of(groups, group) }
+}
+
+// The memberships give each point the group at its position.
+pub spec fn are_by_point(memberships: [Int], groups: [Int], layout: Layout) -> Bool {
+  memberships.size == layout.order.size
+    and groups.size == layout.order.size
+    and every point, position in layout.positions { memberships[point] == groups[position] }
+}
+
+pub proof fn order_keeps_sizes(memberships: [Int], groups: [Int], layout: Layout) {
+  require are_by_point(memberships, groups, layout)
+
+  claim every group: Int { size_of(memberships, group) == size_of(groups, group) }
+
+  renumbering_permutes(layout.positions, groups, memberships)
 }
 
 pub data Departure { position: Size, group: u32 }
 
 // Every point starts in group 0, and no move is recorded until the first round begins.
 pub fn Assignment.new(layout: Layout, count: Size) -> Assignment {
+  require count >= 1
+
+  claim result.groups.size == layout.order.size and result.sizes.size == count
+
   Assignment {
     size: layout.order.size,
     leaves: List.filled(layout.leaf_count(), [u32(0); lanes]),
     sizes: List.filled_by(count, group => if group == 0 { layout.order.size } else { 0 }),
     departures: [],
     recorded: List.filled(layout.leaf_count(), u16.max_value()),
+    groups: proof_only(List.filled(layout.order.size, 0)),
   }
 }
 
 pub inline fn Assignment.group_at(self, position: Size) -> u32 {
+  claim if position < @groups.size { result == @groups[position] }
+
   @leaves[position / lanes][position % lanes]
 }
 
 // Returns each point's group, in the order of the points.
 pub fn Assignment.memberships(self, layout: Layout) -> List<Int> {
+  claim if @groups.size == layout.order.size { are_by_point(result, @groups, layout) }
+
   layout.positions.map(position => Int(@group_at(position)))
 }
 
@@ -47,6 +100,15 @@ pub inline fn Assignment.differences(self, leaf: Size, groups: Groups) -> u16 {
 }
 
 pub inline fn Assignment.move(edit self, position: Size, to: u32) {
+  claim @groups
+    == if position < old @groups.size {
+      (old @groups).with_item_at(position, to)
+    } else {
+      old @groups
+    }
+
+  claim @continues(old self)
+
   (leaf, lane) = (position / lanes, position % lanes)
   from = replace(edit @leaves[leaf][lane], to)
 
@@ -54,6 +116,7 @@ pub inline fn Assignment.move(edit self, position: Size, to: u32) {
   if from == to or position >= @size { return }
   @sizes[from] -= 1
   @sizes[to] += 1
+  @groups = proof_only(@groups.with_item_at(position, to))
   if ((@recorded[leaf] >> lane) & 1) == 0 {
     @recorded[leaf] |= u16(1) << lane
     @departures.push(Departure { position, group: from })
@@ -61,8 +124,18 @@ pub inline fn Assignment.move(edit self, position: Size, to: u32) {
 }
 
 pub fn Assignment.begin_round(edit self) {
+  claim @round_start == @groups and @groups == old @groups and @sizes == old @sizes
+
   @departures.clear()
   @recorded.fill(0)
+  @round_start = @groups
+}
+
+// It's the same round, of the same points and groups, though points may have moved.
+pub spec fn Assignment.continues(self, earlier: Assignment) -> Bool {
+  @groups.size == earlier.groups.size
+    and @sizes.size == earlier.sizes.size
+    and @round_start == earlier.round_start
 }
 
 pub fn Assignment.has_changed(self) -> Bool {

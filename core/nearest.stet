@@ -44,11 +44,30 @@ pub fn Tracker.new(layout: Layout, count: Size, dimensions: Size) -> Tracker {
 pub fn Tracker.begin_round(edit self) { @assignment.begin_round() }
 
 pub fn Tracker.undo_round(edit self) {
-  for departure in copy @assignment.departures { @place(departure.position, departure.group) }
+  claim @assignment.continues(old @assignment)
+  claim every position, group in @assignment.round_start { @assignment.groups[position] == group }
+
+  spec departures = @assignment.departures
+  for at, departure in copy @assignment.departures {
+    invariant @assignment.continues(old @assignment)
+    invariant every position, group in @assignment.round_start {
+      @assignment.groups[position] == group
+        or any later in at..departures.size { departures[later].position == position }
+    }
+
+    @place(departure.position, departure.group)
+  }
 }
 
 // Puts a point in any group, until the next `follow`.
 pub fn Tracker.place(edit self, position: Size, group: u32) {
+  claim @assignment.continues(old @assignment)
+  claim if position < @assignment.groups.size {
+    @assignment.groups == (old @assignment.groups).with_item_at(position, group)
+  } else {
+    @assignment.groups == old @assignment.groups
+  }
+
   if @assignment.group_at(position) == group { return }
   @assignment.move(position, group)
   leaf = position / lanes
