@@ -1,5 +1,7 @@
 // Each point's group during an attempt, by position, with a record of the moves in this round.
 
+part proofs/assignment
+
 import masks
 import ./layout { Layout }
 import ./leaf { each_lane, first_lanes, lanes }
@@ -26,7 +28,7 @@ pub type Assignment {
   claim @groups.size == @size and @round_start.size <= @size
   claim @leaves.size == @size.ceil_div(lanes) and @recorded.size == @leaves.size
   claim every position, group in @groups { @leaves[position / lanes][position % lanes] == group }
-  claim are_sizes_of(@sizes, @groups)
+  claim @sizes.size >= 1 and are_sizes_of(@sizes, @groups)
   // The departures are enough to undo the round.
   claim every departure in @departures {
     if departure.position < @round_start.size {
@@ -143,36 +145,103 @@ pub fn Assignment.has_changed(self) -> Bool {
 }
 
 // A small copy of an assignment. Each leaf has a mask for each bit of a group's number.
-pub type Snapshot { pub readonly sizes: List<Int>, planes: List<u16> }
+pub type Snapshot {
+  pub readonly sizes: List<Int>,
+  planes: List<u16>,
+  pub readonly groups: ProofOnly<List<Int>>,
+}
+  claim are_sizes_of(@sizes, @groups)
+  claim every group in @groups { group < 1 << 32 }
+  claim @sizes.size >= 1
+  claim every bit in 0..bits_for(@sizes.size) {
+    has_plane(@planes, bits_for(@sizes.size), bit, @groups)
+  }
 
-fn bits_for(count: Size) -> Size { 64 - u64(count - 1).leading_zeros() }
+fn bits_for(count: Size) -> Size {
+  require count >= 1
+
+  64 - u64(count - 1).leading_zeros()
+}
+
+// Each leaf's mask for this bit says which of its points' groups have it.
+spec fn has_plane(planes: [u16], bits: Int, bit: Int, groups: [Int]) -> Bool {
+  every position, group in groups {
+    planes.get(position / lanes * bits + bit) is some(plane)
+      and has_bit(plane, position % lanes) == has_bit(u64.wrap(group), bit)
+  }
+}
 
 pub simd fn Assignment.snapshot(self) -> Snapshot {
+  claim result.groups == @groups and result.sizes == @sizes
+
   bits = bits_for(@sizes.size)
   var planes = List.filled(@leaves.size * bits, u16(0))
   for bit in 0..bits {
-    value = u32(1) << bit
+    invariant every earlier in 0..bit { has_plane(planes, bits, earlier, @groups) }
+
     for leaf, groups in @leaves {
-      var set = [u32(0); lanes]
-      for lane in 0..lanes { set[lane] = groups[lane] & value }
-      planes[leaf * bits + bit] = masks.bitmask_x16(lane => set[lane] == value)
+      invariant every earlier in 0..bit { has_plane(planes, bits, earlier, @groups) }
+      invariant has_plane(planes, bits, bit, @groups[..min(leaf * lanes, @size)])
+
+      planes[leaf * bits + bit] = plane_of(groups, bit)
     }
 
     last = @leaves.size - 1
     planes[last * bits + bit] &= first_lanes(@size - last * lanes)
   }
 
-  Snapshot { sizes: @sizes, planes }
+  Snapshot { sizes: @sizes, planes, groups: @groups }
+}
+
+inline fn plane_of(groups: Groups, bit: Size) -> u16 {
+  claim every lane in 0..lanes { has_bit(result, lane) == has_bit(groups[lane], bit) }
+
+  value = u32(1) << bit
+  var set = [u32(0); lanes]
+  for lane in 0..lanes { set[lane] = groups[lane] & value }
+  prove every lane in 0..lanes { (set[lane] == value) == has_bit(groups[lane], bit) } by {
+    masked_bit(groups[lane], bit)
+  }
+
+  masks.bitmask_x16(lane => set[lane] == value)
 }
 
 pub fn Assignment.matches(self, snapshot: Snapshot) -> Bool {
-  @sizes == snapshot.sizes and @snapshot() == snapshot
+  @sizes == snapshot.sizes and @snapshot().planes == snapshot.planes
 }
 
 inline fn Snapshot.leaf(self, leaf: Size) -> Groups {
+  claim every lane in 0..lanes {
+    if leaf * lanes + lane < @groups.size { result[lane] == @groups[leaf * lanes + lane] }
+  }
+
   var groups = [u32(0); lanes]
-  for plane in reverse @planes.chunk(leaf, bits_for(@sizes.size)) {
+  for bit, plane in reverse @planes.chunk(leaf, bits_for(@sizes.size)) {
+    invariant every lane in 0..lanes {
+      if leaf * lanes + lane < @groups.size { groups[lane] == @groups[leaf * lanes + lane] >> bit }
+    }
+
+    spec before = groups
+    prove every lane in 0..lanes {
+      if leaf * lanes + lane < @groups.size {
+        ((before[lane] <<% 1) | ((u32(plane) >> lane) & 1)) == @groups[leaf * lanes + lane] >> bit
+      }
+    } by {
+      prove has_plane(@planes, bits_for(@sizes.size), bit, @groups)
+      prove (leaf * lanes + lane) / lanes == leaf and (leaf * lanes + lane) % lanes == lane
+      next_bit(u32(@groups[leaf * lanes + lane]), bit, plane, lane)
+    }
+
     for lane in 0..lanes {
+      invariant every each in 0..lanes {
+        groups[each]
+          == if each < lane {
+            (before[each] <<% 1) | ((u32(plane) >> each) & 1)
+          } else {
+            before[each]
+          }
+      }
+
       groups[lane] = (groups[lane] <<% 1) | ((u32(plane) >> lane) & 1)
     }
   }
@@ -182,8 +251,16 @@ inline fn Snapshot.leaf(self, leaf: Size) -> Groups {
 
 // Returns each point's group, in the order of the points.
 pub simd fn Snapshot.memberships(self, layout: Layout) -> List<Int> {
+  claim if @groups.size == layout.order.size { are_by_point(result, @groups, layout) }
+
   var memberships = List.filled(layout.order.size, 0)
   for leaf in 0..layout.leaf_count() {
+    invariant if @groups.size == layout.order.size {
+      every position in 0..min(leaf * lanes, @groups.size) {
+        memberships[layout.order[position]] == @groups[position]
+      }
+    }
+
     groups = @leaf(leaf)
     for lane, point in layout.order.chunk_up_to(leaf, lanes) { memberships[point] = groups[lane] }
   }
