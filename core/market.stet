@@ -14,7 +14,7 @@ import ./points { Points }
 import ./rivals { Pricing, are_usable }
 import ./vectors { Estimate, Vectors, squared_distance, unrolled }
 
-pub type Market { limits: Limits, pricing: Pricing? = none, ties_in_a_row: Int = 0 }
+pub type Market { pub readonly limits: Limits, pricing: Pricing? = none, ties_in_a_row: Int = 0 }
 
 pub fn Market.new(limits: Limits) -> Market { Market { limits } }
 
@@ -30,6 +30,10 @@ pub fn Market.assign(
   estimate: Estimate,
   edit tracker: Tracker,
 ) -> Bool {
+  claim tracker.assignment.continues(old tracker.assignment)
+  claim if result { @limits.allow_sizes(tracker.assignment.sizes) }
+  claim @limits == old @limits
+
   var pricing = @pricing.take() else {
     tracker.follow(points.vectors, layout, estimate)
     if @limits.allow_sizes(tracker.assignment.sizes) { return not tracker.has_doubts }
@@ -61,6 +65,9 @@ fn Market.settle(
   edit tracker: Tracker,
   edit pricing: Pricing,
 ) -> Bool {
+  claim tracker.assignment.continues(old tracker.assignment)
+  claim if result { @limits.allow_sizes(tracker.assignment.sizes) }
+
   var swing = 0.0, haste = 1.0
   loop {
     exchange = enroll(points, layout, estimate.centers, tracker)
@@ -77,7 +84,10 @@ fn Market.settle(
 
       kept = if tracker.movable.size > points.size() / 100 { 0.6 } else { 1.0 }
       pricing.reach = max(1.5 * swing, kept * pricing.reach) + tolerance
-      return flow.is_unique(tolerance, points.vectors.dimensions)
+
+      // The flow isn't proved. If it ever broke a limit, the round would go to `balance`, which is.
+      return @limits.allow_sizes(tracker.assignment.sizes)
+        and flow.is_unique(tolerance, points.vectors.dimensions)
     }
 
     if not are_usable(pricing.prices) { return false }
@@ -103,6 +113,8 @@ fn Market.haggle(
   edit tracker: Tracker,
   edit pricing: Pricing,
 ) {
+  claim tracker.assignment.continues(old tracker.assignment)
+
   count = pricing.prices.size
   few_enough = count + points.size() / 400 + 10
   tracker.follow_at_prices(points, layout, estimate, pricing)

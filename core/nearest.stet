@@ -32,6 +32,8 @@ pub type Tracker {
 }
 
 pub fn Tracker.new(layout: Layout, count: Size, dimensions: Size) -> Tracker {
+  claim result.assignment.groups.size == layout.order.size and result.assignment.sizes.size == count
+
   rivals = Rivals.new(count, dimensions)
   Tracker {
     assignment: Assignment.new(layout, count),
@@ -81,6 +83,8 @@ pub fn Tracker.follow(
   layout: Layout,
   estimate: Estimate,
 ) -> ignorable Int {
+  claim @assignment.continues(old @assignment)
+
   @rivals.reprice(none)
   @scan(Scene { points, layout, estimate, weights: [], prices: [] })
 }
@@ -94,6 +98,8 @@ pub fn Tracker.follow_at_prices(
   estimate: Estimate,
   pricing: Pricing,
 ) {
+  claim @assignment.continues(old @assignment)
+
   @rivals.reprice(pricing)
   _ = @scan(Scene {
     points: points.vectors,
@@ -114,6 +120,8 @@ data Scene {
 }
 
 simd fn Tracker.scan(edit self, scene: Scene) -> Int {
+  claim @assignment.continues(old @assignment)
+
   @rivals.move_to(scene.estimate)
   @has_doubts = false
   @movable.clear()
@@ -156,6 +164,8 @@ inline fn Tracker.apply(
   ranking: Ranking,
   edit winners: [Groups; abreast],
 ) {
+  claim @assignment.continues(old @assignment)
+
   margin = @rivals.margins[block % lanes]
   var close: u64 = 0, moved: u64 = 0
   for at in 0..abreast {
@@ -237,6 +247,8 @@ inline fn Tracker.spend_leads(edit self, number: Size, block: Block) -> u16 {
 }
 
 fn Tracker.recheck(edit self, scene: Scene, position: Size) {
+  claim @assignment.continues(old @assignment)
+
   point = scene.layout.order.get(position) else return
   (vector, estimate) = (scene.points.at(point), scene.estimate)
   var nearest = 0, best = F64.infinity(), second = F64.infinity()
