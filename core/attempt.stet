@@ -3,8 +3,8 @@
 // A round is first tried with estimates of the centers. If that's certain to give what the exact
 // centers would, it stands. Otherwise it's undone, and the round is done exactly.
 
-import ./assignment { Snapshot }
-import ./fit { Fit, within_limits }
+import ./assignment { Assignment, Snapshot, order_keeps_sizes }
+import ./fit { Fit, fills, within_limits }
 import ./layout { Layout }
 import ./limits { Limits }
 import ./market { Market }
@@ -16,6 +16,13 @@ import ./vectors { Estimate, Vectors }
 
 pub data Outcome { snapshot: Snapshot, cost: Cost, has_settled: Bool }
 
+// It shares these points among `count` groups, within the limits.
+pub spec fn Outcome.is_valid(self, points: Points, count: Int, limits: Limits) -> Bool {
+  @snapshot.groups.size == points.size()
+    and @snapshot.sizes.size == count
+    and limits.allow_sizes(@snapshot.sizes)
+}
+
 pub fn refine(
   points: Points,
   layout: Layout,
@@ -23,6 +30,10 @@ pub fn refine(
   limits: Limits,
   max_rounds: Int,
 ) -> Outcome {
+  proved require layout.order.size == points.size()
+
+  claim result.is_valid(points, start.size, limits)
+
   var attempt = Attempt {
     points,
     layout,
@@ -44,6 +55,9 @@ pub fn refine(
   // rounds 1, 2, 4, 8 and so on finds a cycle of any length.
   var checkpoint = attempt.tracker.assignment.snapshot()
   for round in 0..max_rounds {
+    // Every round starts and ends with each point in one group, and each group within the limits.
+    invariant attempt.is_for(points, start.size, limits) and attempt.keeps_limits()
+
     attempt.tracker.begin_round()
     if not (tally.means() is some(estimate) and attempt.assign_quickly(estimate)) {
       attempt.tracker.undo_round()
@@ -76,6 +90,17 @@ type Attempt {
   tracker: Tracker,
 }
 
+spec fn Attempt.is_for(self, points: Points, count: Int, limits: Limits) -> Bool {
+  identical(@points, points)
+    and @limits == limits
+    and @market.limits == limits
+    and @layout.order.size == points.size()
+    and @tracker.assignment.groups.size == points.size()
+    and @tracker.assignment.sizes.size == count
+}
+
+spec fn Attempt.keeps_limits(self) -> Bool { @limits.allow_sizes(@tracker.assignment.sizes) }
+
 // Returns true if it found an assignment that's clearly cheaper than any other within the limits.
 fn Attempt.assign_quickly(edit self, estimate: Estimate) -> Bool {
   @market.assign(@points, @layout, estimate, edit @tracker)
@@ -83,6 +108,10 @@ fn Attempt.assign_quickly(edit self, estimate: Estimate) -> Bool {
 
 // Returns the partition that comes after the fit's, which is the same one if it has settled.
 fn Attempt.exact_round(edit self, fit: Fit) -> Partition {
+  proved require fit.is_valid(@points, fit.centers.size, @limits)
+
+  claim fills(result, @points, fit.centers.size, @limits)
+
   nearest = @nearest(fit.centers)
   next = within_limits(@points, fit.centers, @limits, nearest)
   if fit.is_improved_by(next, @points) {
@@ -98,9 +127,31 @@ fn Attempt.nearest(edit self, centers: Vectors) -> List<Int> {
 }
 
 fn Attempt.partition(self) -> Partition {
-  Partition.new(@tracker.assignment.memberships(@layout), @tracker.assignment.sizes.size)
+  proved require @tracker.assignment.groups.size == @layout.order.size
+
+  claim result.memberships.size == @layout.order.size and result.sizes == @tracker.assignment.sizes
+
+  memberships = @tracker.assignment.memberships(@layout)
+  proof order_keeps_sizes(memberships, @tracker.assignment.groups, @layout)
+  Partition.new(memberships, @tracker.assignment.sizes.size)
 }
 
 fn Attempt.adopt(edit self, partition: Partition) {
-  for point, group in partition.memberships { @tracker.place(@layout.positions[point], u32(group)) }
+  proved require @tracker.assignment.groups.size == @layout.order.size
+  proved require partition.memberships.size == @layout.order.size
+  proved require partition.sizes.size == @tracker.assignment.sizes.size
+
+  claim @tracker.assignment.continues(old @tracker.assignment)
+  claim @tracker.assignment.sizes == partition.sizes
+
+  for point, group in partition.memberships {
+    invariant @tracker.assignment.continues(old @tracker.assignment)
+    invariant every earlier in 0..point {
+      @tracker.assignment.groups[@layout.positions[earlier]] == partition.memberships[earlier]
+    }
+
+    @tracker.place(@layout.positions[point], u32(group))
+  }
+
+  proof order_keeps_sizes(partition.memberships, @tracker.assignment.groups, @layout)
 }

@@ -53,8 +53,7 @@ pub fn Fit.is_improved_by(self, next: Partition, points: Points) -> Bool {
 // To `balance`, a point with next to no weight costs the same in any group, so it can be left in a
 // far one for no reason. This moves each such point to the closest group that the limits allow.
 pub fn Fit.with_strays_moved(self, points: Points, limits: Limits, nearest: [Int]) -> Partition {
-  require @partition.memberships.size == points.size(), @partition.sizes.size == @centers.size
-  require limits.allow_sizes(@partition.sizes)
+  proved require @is_valid(points, @centers.size, limits)
 
   claim fills(result, points, @centers.size, limits)
 
@@ -110,7 +109,7 @@ pub spec fn Fit.is_valid(self, points: Points, count: Int, limits: Limits) -> Bo
 }
 
 // The partition shares these points among `count` groups, within the limits.
-spec fn fills(partition: Partition, points: Points, count: Int, limits: Limits) -> Bool {
+pub spec fn fills(partition: Partition, points: Points, count: Int, limits: Limits) -> Bool {
   partition.memberships.size == points.size()
     and partition.sizes.size == count
     and every size in partition.sizes { limits.min_size <= size <= limits.max_size }

@@ -43,6 +43,7 @@ pub fn best_fits(points: Points, counts: [Int], plan: Plan) -> List<Fit> {
 }
 
 type Search { points: read Points, layout: Layout, plan: Plan }
+  claim @layout.order.size == @points.size()
 
 // The attempts at one count so far, and the generator as they left it.
 type Contest { count: Size, rng: Rng, outcomes: List<Outcome> = [] }
