@@ -2,6 +2,7 @@
 // their centers.
 
 import random { Rng }
+import ./assignment { order_keeps_sizes }
 import ./attempt { Outcome, refine }
 import ./fit { Fit }
 import ./layout { Layout }
@@ -27,11 +28,12 @@ pub fn best_fits(points: Points, counts: [Int], plan: Plan) -> List<Fit> {
   search = Search { points, layout: Layout.new(points.vectors, points.weights), plan }
   var contests = counts.map(count => Contest { count, rng: random.stream(plan.seed, count) })
   for made in 0..plan.attempts by wave_size {
+    invariant search.are_valid(contests, counts)
+
     for edit contest in contests {
-      if contest.outcomes.is_empty() { continue }
-      best = search.closest(contest)
-      contest.outcomes.swap(0, best)
-      contest.outcomes.truncate(1)
+      invariant search.are_valid(contests, counts)
+
+      search.drop_worse(edit contest)
     }
 
     search.add_attempts(edit contests, min(wave_size, plan.attempts - made))
@@ -48,26 +50,50 @@ type Search { points: read Points, layout: Layout, plan: Plan }
 // The attempts at one count so far, and the generator as they left it.
 type Contest { count: Size, rng: Rng, outcomes: List<Outcome> = [] }
 
+// There's a contest for each count, and all its outcomes have that many groups, within the limits.
+spec fn Search.are_valid(self, contests: [Contest], counts: [Int]) -> Bool {
+  contests.size == counts.size
+    and every at, contest in contests { contest.count == counts[at] and @is_valid(contest) }
+}
+
+spec fn Search.is_valid(self, contest: Contest) -> Bool {
+  every outcome in contest.outcomes { outcome.is_valid(@points, contest.count, @plan.limits) }
+}
+
 // One attempt, and the generator before and after it.
 type Entry { before: Rng, outcome: Outcome, after: Rng }
 
 // Each attempt takes up the random numbers where the one before left off. That place can nearly
 // always be foreseen, so they all run at once, and any that began in the wrong place is run again.
 fn Search.add_attempts(self, edit contests: [Contest], attempts: Size) {
-  var starts = List<(Size, Rng)>()
-  for contest in contests {
-    var rng = copy contest.rng
-    for _ in 0..attempts {
-      starts.push((contest.count, rng))
-      skip_seeding(contest.count, edit rng)
-    }
+  proved require every contest in contests { @is_valid(contest) }
+
+  claim every at, contest in contests {
+    contest.count == (old contests)[at].count and @is_valid(contest)
   }
 
   // The largest counts take longest, so they go first.
+  var starts = foreseen_starts(contests, attempts)
   starts.reverse()
   var entries = threads.filled_by(@points, starts.size, at => @attempt(starts[at].0, starts[at].1))
-  for edit contest in contests {
-    for _ in 0..attempts {
+  for at, edit contest in contests {
+    invariant every index, each in contests {
+      each.count == (old contests)[index].count and @is_valid(each)
+    }
+
+    invariant entries.size == starts.size - at * attempts
+    invariant every index, entry in entries {
+      entry.outcome.is_valid(@points, starts[index].0, @plan.limits)
+    }
+
+    for made in 0..attempts {
+      invariant contest.count == (old contests)[at].count and @is_valid(contest)
+      invariant entries.size == starts.size - at * attempts - made
+      invariant every index, entry in entries {
+        entry.outcome.is_valid(@points, starts[index].0, @plan.limits)
+      }
+
+      prove starts[entries.size - 1].0 == contest.count
       var entry = entries.pop() else panic("each attempt has an entry")
       if entry.before.stand_in() != contest.rng.stand_in() {
         entry = @attempt(contest.count, contest.rng)
@@ -79,7 +105,32 @@ fn Search.add_attempts(self, edit contests: [Contest], attempts: Size) {
   }
 }
 
+// Returns the count and the generator that each attempt should start with, contest by contest.
+fn foreseen_starts(contests: [Contest], attempts: Size) -> List<(Size, Rng)> {
+  claim result.size == contests.size * attempts
+  claim every index, start in result { start.0 == contests[index / attempts].count }
+
+  var starts = List<(Size, Rng)>()
+  for at, contest in contests {
+    invariant starts.size == at * attempts
+    invariant every index, start in starts { start.0 == contests[index / attempts].count }
+
+    var rng = copy contest.rng
+    for made in 0..attempts {
+      invariant starts.size == at * attempts + made
+      invariant every index, start in starts { start.0 == contests[index / attempts].count }
+
+      starts.push((contest.count, rng))
+      skip_seeding(contest.count, edit rng)
+    }
+  }
+
+  starts
+}
+
 fn Search.attempt(self, count: Size, before: Rng) -> Entry {
+  claim result.outcome.is_valid(@points, count, @plan.limits)
+
   var rng = copy before
   start = starting_centers(@points, @layout, count, edit rng)
   Entry {
@@ -89,9 +140,22 @@ fn Search.attempt(self, count: Size, before: Rng) -> Entry {
   }
 }
 
+fn Search.drop_worse(self, edit contest: Contest) {
+  proved require @is_valid(contest)
+
+  claim contest.count == old contest.count and @is_valid(contest)
+
+  if contest.outcomes.is_empty() { return }
+  best = @closest(contest)
+  contest.outcomes.swap(0, best)
+  contest.outcomes.truncate(1)
+}
+
 // Returns the index of the best outcome, where a tie goes to the first. Only those whose costs
 // could be the least are worked out exactly.
 fn Search.closest(self, contest: Contest) -> Int {
+  proved require @is_valid(contest)
+
   (count, outcomes) = (contest.count, contest.outcomes[..])
   bar = outcomes.map(outcome => outcome.cost.high).min() else panic("there's at least one attempt")
   var best = outcomes.find_where(outcome => outcome.cost.low <= bar) else panic("one set the bar")
@@ -107,14 +171,12 @@ fn Search.closest(self, contest: Contest) -> Int {
   best
 }
 
-// The rounds aren't proved to keep the limits, so this checks that they did.
 fn Search.fit_of(self, outcome: Outcome, count: Size) -> Fit {
+  proved require outcome.is_valid(@points, count, @plan.limits)
+
   claim result.is_valid(@points, count, @plan.limits)
 
   partition = Partition.new(outcome.snapshot.memberships(@layout), count)
-  if partition.memberships.size != @points.size() or not @plan.limits.allow_sizes(partition.sizes) {
-    panic("every round shares all the points within the limits")
-  }
-
+  proof order_keeps_sizes(partition.memberships, outcome.snapshot.groups, @layout)
   Fit { ..Fit.around_means(@points, partition), has_settled: outcome.has_settled }
 }
