@@ -3,6 +3,7 @@
 import random { Rng }
 import ./limits { Limits }
 import ./points { Points }
+import ./rivals { Pricing }
 import ./vectors { Vectors }
 
 // Whole coordinates from 0 to side - 1. A small side gives many ties and repeated points.
@@ -76,6 +77,56 @@ pub fn centers_among(edit rng: Rng, points: Points, count: Size) -> Vectors {
   var centers = Vectors.new(points.vectors.dimensions)
   for _ in 0..count { centers.push(points.vectors.at(rng.below(points.size()))) }
   centers
+}
+
+// A neighborhood, in the package's own units, for testing one shortcut by itself.
+pub data Site { dimensions: Size, origin: F64, unit: F64 }
+
+// Favors one dimension, where bounds from geometry are exact. The smaller units underflow in single
+// precision.
+pub fn Site.any(edit rng: Rng) -> Site {
+  Site {
+    dimensions: [1, 1, 1, 1, 2, 2, 3, 8, 60][rng.below(9)],
+    origin: [0.0, 0.0, 1e3, 1e9][rng.below(4)],
+    unit: [1e110, 1e110, 1e110, 1e105, 1e99, 1e93][rng.below(6)],
+  }
+}
+
+// Each coordinate is within `reach` units of the origin.
+pub fn Site.vector(self, edit rng: Rng, reach: F64) -> List<F64> {
+  List.filled_by(@dimensions, _ => (@origin + reach * (2.0 * rng.float() - 1.0)) * @unit)
+}
+
+pub fn Site.vectors(self, edit rng: Rng, size: Size, reach: F64) -> Vectors {
+  Vectors.of(List.filled_by(size, _ => @vector(edit rng, reach)), @dimensions)
+}
+
+// A number from 10^low to 10^high, whose magnitudes are all as likely.
+pub fn any_magnitude(edit rng: Rng, low: F64, high: F64) -> F64 {
+  F64(10).pow(low + (high - low) * rng.float())
+}
+
+// Only the differences between prices matter, but a surcharge on them all has to be rounded too.
+pub fn Site.pricing(self, edit rng: Rng, count: Size) -> Pricing {
+  price = any_magnitude(edit rng, -6.0, 2.0) * @unit * @unit
+  surcharge = [0.0, 1e4 * price][rng.below(2)]
+  Pricing {
+    prices: List.filled_by(count, _ => surcharge + price * (rng.float() - 0.5)),
+    reach: [0.0, price * rng.float()][rng.below(2)],
+  }
+}
+
+// Moves about half the centers, by up to `reach` along each axis.
+pub fn nudge(edit rng: Rng, edit centers: Vectors, reach: F64) {
+  for group in 0..centers.size {
+    if rng.chance(0.5) { continue }
+    for edit x in centers.at(group) { x += reach * (2.0 * rng.float() - 1.0) }
+  }
+}
+
+// Puts the second center opposite the first, so that the point is all but tied between them.
+pub fn mirror(edit centers: Vectors, point: [F64]) {
+  for axis, x in point { centers.at(1)[axis] = 2.0 * x - centers.at(0)[axis] }
 }
 
 pub fn plain_squared_distance(a: [F64], b: [F64]) -> F64 {
