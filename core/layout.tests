@@ -1,8 +1,10 @@
 import random
+import ./rounding { exactly }
 import ./samples { any_points, clumped_points }
 
-fn check_layout(vectors: Vectors) {
-  layout = Layout.new(vectors, List.filled(vectors.size, 1.0))
+fn check_layout(points: Points) {
+  vectors = points.vectors
+  layout = Layout.new(vectors, points.weights)
   expect layout.order.sorted() == List.filled_by(vectors.size, point => point)
   for position, point in layout.order {
     expect layout.positions[point] == position
@@ -15,14 +17,40 @@ fn check_layout(vectors: Vectors) {
       expect offset == F32(vectors.at(point)[axis] * scale - region.middles[axis][block])
       expect offset.abs() <= region.half_widths[axis][block]
     }
+
+    check_bounds(region, block, offsets.map(offset => F64(offset[position % lanes])))
+    weight = max(points.weights[point], F64(F32.smallest_normal()))
+    leverage = region.blocks[block].leverages[position % block_size / lanes]
+    expect is_at_most(F64(region.low_leverages[block]), 1.0 / weight, 2)
+    expect is_at_most(1.0 / weight, F64(leverage), 2) and leverage <= region.high_leverages[block]
   }
+
+  for number, members in layout.order.chunks(block_size).list() {
+    total = layout.regions[number / lanes].blocks[number % lanes].total_weight
+    expect total >= members.sum(point => points.weights[point])
+  }
+}
+
+fn check_bounds(region: Region, block: Size, offset: [F64]) {
+  radius = F64(region.radii[block])
+  expect is_at_most(offset.sum(x => x * x), radius * radius, offset.size + 2)
+
+  length = region.middles.sum(middles => middles[block] * middles[block]).sqrt()
+  expect is_at_most(length, F64(region.lengths[block]), offset.size + 1)
+}
+
+// Allows for this many roundings to single precision.
+fn is_at_most(x: F64, bound: F64, roundings: Int) -> Bool {
+  var fuzzy = exactly(x)
+  for _ in 0..roundings { fuzzy = fuzzy.single() }
+  fuzzy.low() <= bound
 }
 
 test "every point has one position, inside its block's box" (seed: Int) {
   var rng = random.new(seed)
-  check_layout(any_points(edit rng, rng.between(1, 2 * block_size + 20)).vectors)
+  check_layout(any_points(edit rng, rng.between(1, 2 * block_size + 20)))
 }
 
 test "so does every point of a layout that's large enough to be shared among cores" {
-  check_layout(clumped_points(region_size + 1, 2).vectors)
+  check_layout(clumped_points(region_size + 1, 2))
 }

@@ -1,8 +1,12 @@
-import random
+import random { Rng }
 import ./means { group_means }
 import ./partition { Partition }
 import ./points { Points }
-import ./samples { grid_vectors }
+import ./layout { scale }
+import ./rivals { are_usable }
+import ./rounding { Fuzzy, exactly, fuzzy_squared_distance, last_where }
+import ./samples { Site, any_magnitude, any_points, centers_among, grid_vectors, mirror, nudge }
+import ./vectors { center_rounding }
 import ./plain/seeding { starting_centers }
 
 // Checks every distance. It rounds them as the package does, since near ties have to agree too.
@@ -116,4 +120,180 @@ test "a point that's within the centers' error of a tie raises a doubt" {
     follower.tracker.follow(follower.points, follower.layout, estimate)
     expect follower.tracker.has_doubts == is_doubtful
   }
+}
+
+test "a lead that only just raises no doubt is more than the errors could take away" (seed: Int) {
+  var rng = random.new(seed)
+  site = Site { ..Site.any(edit rng), unit: [1e110, 1e90, 1e-140, 1e-158][rng.below(4)] }
+  error = [1e-300, any_magnitude(edit rng, -18.0, -1.0) * site.unit][rng.below(2)]
+  (point, rival) = (site.vector(edit rng, 0.1), site.vector(edit rng, 1.0))
+  var follower = Follower.new(vectors_of([point], 1.0), vectors_of([rival, rival], 1.0))
+  share = last_where(0.0, 1.0, each => {
+    centers = vectors_of([part_way(point, rival, each), rival], 1.0)
+    follower.tracker.follow(follower.points, follower.layout, Estimate { centers, error })
+    not follower.tracker.has_doubts
+  })
+
+  if share == 0.0 { return }
+  own = part_way(point, rival, share)
+  misplaced = [own, rival].sum(center => error + center_rounding * center.sum(x => x * x).sqrt())
+  expect fuzzy_squared_distance(point, own).high().sqrt() + misplaced
+    < fuzzy_squared_distance(point, rival).low().sqrt()
+}
+
+fn part_way(from: [F64], to: [F64], share: F64) -> List<F64> {
+  List.filled_by(from.size, axis => from[axis] + share * (to[axis] - from[axis]))
+}
+
+// How much further the vector is from `other` than from `own`, in squared distance. Unlike the
+// difference of the two, this keeps its precision near a tie.
+fn excess_distance(vector: [F64], own: [F64], other: [F64]) -> F64 {
+  var excess = 0.0
+  for axis, x in vector {
+    excess += (own[axis] - other[axis]) * ((x - own[axis]) + (x - other[axis]))
+  }
+
+  excess
+}
+
+// Checks what later rounds will rely on, so that a slip shows before it has misplaced any point.
+fn Tracker.check_leads(self, points: Points, layout: Layout, centers: Vectors, pricing: Pricing) {
+  movable = Set.of(@movable)
+  for position, point in layout.order {
+    (own, weight) = (Int(@assignment.group_at(position)), points.weights[point])
+    (block, leaf) = (position / block_size, position / lanes % lanes)
+    leads = List.filled_by(centers.size, other => {
+      excess = excess_distance(points.vectors.at(point), centers.at(own), centers.at(other))
+      if @rivals.is_priced {
+        excess + (pricing.prices[own] - pricing.prices[other]) / weight
+      } else {
+        excess
+      }
+    })
+
+    if @rivals.is_priced and not movable.has(position) {
+      for other, lead in leads { expect other == own or lead * weight > pricing.reach }
+    }
+
+    leverage = layout.regions[0].blocks[block].leverages[leaf]
+    kept = F64(@leads[block][leaf]) - F64(leverage) * F64(@rivals.price_margin)
+    @rivals.each(block, other => expect other == own or kept <= 0.5 * scale * scale * leads[other])
+  }
+}
+
+test "no leaf keeps more lead than it has, and every point within reach is movable" (seed: Int) {
+  var rng = random.new(seed)
+  points = any_points(edit rng, rng.between(2, [4, 40, 300][rng.below(3)]))
+  layout = Layout.new(points.vectors, points.weights)
+  var centers = centers_among(edit rng, points, rng.between(2, 4))
+  if rng.chance(0.5) { mirror(edit centers, points.vectors.at(0)) }
+  span = squared_distance(points.vectors.at(0), points.vectors.at(1)).sqrt()
+  var pricing =
+    Site { dimensions: 0, origin: 0.0, unit: 0.1 * span }.pricing(edit rng, centers.size)
+  is_priced = layout.can_be_priced and are_usable(pricing.prices) and rng.chance(0.5)
+
+  var tracker = Tracker.new(layout, centers.size, centers.dimensions)
+  for _ in 0..4 {
+    if is_priced {
+      tracker.follow_at_prices(points, layout, Estimate.exact(centers), pricing)
+    } else {
+      tracker.follow(points.vectors, layout, Estimate.exact(centers))
+      expect tracker.assignment.memberships(layout) == plain_nearest(points.vectors, centers)
+    }
+
+    tracker.check_leads(points, layout, centers, pricing)
+    nudge(edit rng, edit centers, any_magnitude(edit rng, -8.0, 0.0) * span)
+    change = any_magnitude(edit rng, -8.0, 0.0)
+    for edit price in pricing.prices { price *= 1.0 - change * rng.float() }
+  }
+}
+
+// A few points, and a tracker that has followed two centers to where they are, at these prices.
+type Duel { points: Points, layout: Layout, centers: Vectors, pricing: Pricing?, tracker: Tracker }
+
+// The first point starts in group 0.
+fn Duel.any(edit rng: Rng, is_priced: Bool) -> Duel {
+  site = Site.any(edit rng)
+  vectors = List.filled_by(rng.between(1, 4), _ => site.vector(edit rng, 1.0))
+  points = Points.weighted(vectors, vectors.map(_ => any_magnitude(edit rng, -1.0, 0.0)))
+  first = points.vectors.at(0)
+  unit = first[0].abs() / max(site.origin, 1.0)
+  var centers = Vectors.new(site.dimensions)
+  for reach in [0.5, 2.0] {
+    centers.push(first.map(x => x + [-1.0, 1.0][rng.below(2)] * (reach + rng.float()) * unit))
+  }
+
+  price = [0.0, 1e3 * unit * unit][rng.below(2)]
+  pricing = Pricing {
+    prices: [price, price],
+    reach: [0.05, 0.05, 1e-9][rng.below(3)] * rng.float() * unit * unit,
+  }
+
+  layout = Layout.new(points.vectors, points.weights)
+  var duel = Duel {
+    tracker: Tracker.new(layout, 2, site.dimensions),
+    points,
+    layout,
+    centers,
+    pricing: if is_priced { pricing } else { none },
+  }
+
+  duel.follow()
+  duel
+}
+
+fn Duel.follow(edit self) {
+  if @pricing is some(pricing) {
+    @tracker.follow_at_prices(@points, @layout, Estimate.exact(@centers), pricing)
+  } else {
+    @tracker.follow(@points.vectors, @layout, Estimate.exact(@centers))
+  }
+}
+
+fn Duel.holds_first(self) -> Bool { @tracker.assignment.memberships(@layout)[0] == 0 }
+
+// Brings center 1 this share of the way to the first point.
+fn Duel.approached(take self, share: F64) -> Duel {
+  for axis, edit x in @centers.at(1) { x += share * (@points.vectors.at(0)[axis] - x) }
+  @follow()
+  self
+}
+
+// Offers the first point this share of what would tempt it to group 1.
+fn Duel.outbid(take self, share: F64) -> Duel {
+  lead = @first_lead().value
+  if edit @pricing is some(pricing) { pricing.prices[1] += share * lead }
+  @follow()
+  self
+}
+
+// What moving the first point to group 1 would cost, with the roundings that `recheck` takes.
+fn Duel.first_lead(self) -> Fuzzy {
+  weight = exactly(@points.weights[0])
+  costs = [0, 1].map(group => {
+    discount = exactly(@pricing?.prices[group] else 0.0).over(weight).double()
+    fuzzy_squared_distance(@points.vectors.at(0), @centers.at(group)).minus(discount).double()
+  })
+
+  costs[1].minus(costs[0]).times(weight)
+}
+
+test "a point stays with its center for not a moment longer than a plain check says" (seed: Int) {
+  var rng = random.new(seed)
+  start = Duel.any(edit rng, is_priced: false)
+  last = start.approached(last_where(0.0, 1.0, share => start.approached(share).holds_first()))
+  expect last.holds_first() and plain_nearest(last.points.vectors, last.centers)[0] == 0
+}
+
+test "as a price rises, a point becomes movable in time, and then moves in time" (seed: Int) {
+  var rng = random.new(seed)
+  start = Duel.any(edit rng, is_priced: true)
+  position = start.layout.positions[0]
+  fixed = last_where(0.0, 1.0, share => not start.outbid(share).tracker.movable.has(position))
+  if fixed > 0.0 {
+    expect start.outbid(fixed).first_lead().low() > (start.pricing?.reach else 0.0)
+  }
+
+  last = start.outbid(last_where(0.0, 2.0, share => start.outbid(share).holds_first()))
+  expect last.holds_first() and last.first_lead().high() >= 0.0
 }
