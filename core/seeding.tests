@@ -1,6 +1,7 @@
 import random
+import ./layout { block_size }
 import ./plain/seeding as plain
-import ./samples { any_points, clumped_points }
+import ./samples { any_magnitude, any_points, clumped_points }
 
 fn sorted_starts(points: Points, count: Size, seed: Int) -> List<F64> {
   var rng = random.new(seed)
@@ -47,4 +48,27 @@ test "an ordinary choice isn't too close to call" {
   expect gaps.draw(points, layout, edit rng) is not none
   expect gaps.clear_best(points, layout, [1, 2, 3, 2])
     == exact_best(points, gaps.all(layout), [1, 2, 3])
+}
+
+// The light points' gains may underflow in single precision. If the heavy ones have no center, the
+// exact sums may round those gains away instead.
+test "a clear best among light points, beside a block of heavy ones, is the exact best" (
+  seed: Int,
+) {
+  var rng = random.new(seed)
+  span = [0.9, any_magnitude(edit rng, -20.0, 0.0)][rng.below(2)]
+  weight = [1e-44, any_magnitude(edit rng, -48.0, -10.0)][rng.below(2)]
+  light = List<List<F64>>.filled_by(8, _ => [span * rng.float()])
+  points = Points.weighted(
+    light + List<List<F64>>.filled(block_size, [-1.0]),
+    light.map(_ => weight * rng.float()) + List.filled(block_size, 1.0),
+  )
+
+  layout = Layout.new(points.vectors, points.weights)
+  var gaps = Gaps.new(points, layout, 0)
+  if rng.chance(0.8) { gaps.add_center(points, layout, light.size) }
+  for other in 2..light.size {
+    best = gaps.clear_best(points, layout, [1, other]) else continue
+    expect best == exact_best(points, gaps.all(layout), [1, other])
+  }
 }
