@@ -1,8 +1,10 @@
 import random
 import ./plain/kmeans { nearest_centers }
 import ./plain/silhouette as plain
+import ./rounding { Fuzzy, exactly, fuzzy_squared_distance, last_where }
 import ./samples {
-  any_points, centers_among, clumped_points, grid_vectors, plain_silhouette, small_weights,
+  Site, any_magnitude, any_points, centers_among, clumped_points, grid_vectors, plain_silhouette,
+  small_weights,
 }
 
 fn silhouettes_of(points: Points, partitions: [Partition]) -> List<List<Silhouette>> {
@@ -102,4 +104,47 @@ test "most points need few groups beside their own" {
   }
 
   expect needed < 3 * 200
+}
+
+// A point's mean distance to a group, with the roundings that its score takes.
+fn fuzzy_mean_distance(points: Points, partition: Partition, group: Int) -> Fuzzy {
+  var sum = exactly(0.0), total = exactly(0.0)
+  for point, weight in points.weights {
+    if partition.memberships[point] != group { continue }
+    squared = fuzzy_squared_distance(points.vectors.at(0), points.vectors.at(point))
+    distance = Fuzzy {
+      value: squared.value.sqrt(),
+      error: squared.value.sqrt() - squared.low().sqrt(),
+    }
+
+    sum = sum.plus(distance.double().scaled(weight).double()).double()
+    total = total.plus(exactly(weight)).double()
+  }
+
+  sum.over(total).double()
+}
+
+// Point 0 is in group 0, with one that's far off. Groups 1 and 2 each sit in one place, where their
+// bounds are exact, and the second is `ratio` times as far away.
+fn two_neighbors(vector: [F64], size: Size, ratio: F64) -> (Points, Partition) {
+  ends: List<List<F64>> = [vector.map(_ => 0.0), vector.map(_ => 1e110)]
+  points = Points.new(
+    ends + List.filled(size, copy vector) + List.filled(size, vector.map(x => -ratio * x))
+  )
+  (points, Partition.new(List.filled(2, 0) + List.filled(size, 1) + List.filled(size, 2), 3))
+}
+
+test "a group that's only just skipped is further away however the sums round" (seed: Int) {
+  var rng = random.new(seed)
+  site = Site { ..Site.any(edit rng), origin: 0.0, unit: any_magnitude(edit rng, 40.0, 110.0) }
+  (vector, size) = (site.vector(edit rng, 1.0), [1, 5, 40][rng.below(3)])
+  ratio = last_where(2.0, 0.5, each => {
+    (points, partition) = two_neighbors(vector, size, each)
+    survey = Survey.new(points, Fit.around_means(points, partition))
+    survey.needs(coordinates_of(points.vectors, [0]), [0], partition)[2] == 0
+  })
+
+  (points, partition) = two_neighbors(vector, size, ratio)
+  expect fuzzy_mean_distance(points, partition, 1).high()
+    < fuzzy_mean_distance(points, partition, 2).low()
 }
