@@ -56,8 +56,8 @@ test "a clear best among light points, beside a block of heavy ones, is the exac
   seed: Int,
 ) {
   var rng = random.new(seed)
-  span = [0.9, any_magnitude(edit rng, -20.0, 0.0)][rng.below(2)]
-  weight = [1e-44, any_magnitude(edit rng, -48.0, -10.0)][rng.below(2)]
+  anywhere = (any_magnitude(edit rng, -20.0, 0.0), any_magnitude(edit rng, -48.0, -10.0))
+  (span, weight) = [(0.9, 1e-44), (1e-17, 1e-22), anywhere][rng.below(3)]
   light = List<List<F64>>.filled_by(8, _ => [span * rng.float()])
   points = Points.weighted(
     light + List<List<F64>>.filled(block_size, [-1.0]),

@@ -136,7 +136,10 @@ fn two_neighbors(vector: [F64], size: Size, ratio: F64) -> (Points, Partition) {
 
 test "a group that's only just skipped is further away however the sums round" (seed: Int) {
   var rng = random.new(seed)
-  site = Site { ..Site.any(edit rng), origin: 0.0, unit: any_magnitude(edit rng, 40.0, 110.0) }
+
+  // In the smaller unit, an outline's squares underflow.
+  unit = [any_magnitude(edit rng, 70.0, 110.0), 1e-50][rng.below(2)]
+  site = Site { ..Site.any(edit rng), origin: 0.0, unit }
   (vector, size) = (site.vector(edit rng, 1.0), [1, 5, 40][rng.below(3)])
   ratio = last_where(2.0, 0.5, each => {
     (points, partition) = two_neighbors(vector, size, each)
