@@ -127,10 +127,14 @@ fn fuzzy_mean_distance(points: Points, partition: Partition, group: Int) -> Fuzz
 // Point 0 is in group 0, with one that's far off. Groups 1 and 2 each sit in one place, where their
 // bounds are exact, and the second is `ratio` times as far away.
 fn two_neighbors(vector: [F64], size: Size, ratio: F64) -> (Points, Partition) {
+  across = List.filled_by(vector.size, axis => if axis == 0 {
+    -ratio * vector.sum(x => x * x).sqrt()
+  } else {
+    0.0
+  })
+
   ends: List<List<F64>> = [vector.map(_ => 0.0), vector.map(_ => 1e110)]
-  points = Points.new(
-    ends + List.filled(size, copy vector) + List.filled(size, vector.map(x => -ratio * x))
-  )
+  points = Points.new(ends + List.filled(size, copy vector) + List.filled(size, across))
   (points, Partition.new(List.filled(2, 0) + List.filled(size, 1) + List.filled(size, 2), 3))
 }
 
