@@ -1,9 +1,12 @@
-import random
+import random { Rng }
 import ./fit { within_limits }
 import ./means { group_means }
+import ./partition { Partition }
 import ./plain/kmeans { nearest_centers }
 import ./plain/seeding { starting_centers }
-import ./samples { any_limits, any_points, clumped_points }
+import ./rounding { exactly, fuzzy_squared_distance, last_where }
+import ./samples { Site, any_limits, any_magnitude, any_points, clumped_points }
+import ./vectors { center_rounding }
 
 // Runs some rounds, and returns how many of them the market was sure of. It has to be right in
 // those.
@@ -88,4 +91,124 @@ test "it stops pricing points that tie round after round" {
   }
 
   expect market.pricing is none and market.ties_in_a_row == most_ties
+}
+
+// A few points, with the tightest limits that they can meet.
+type Auction { vectors: List<List<F64>>, weights: List<F64>, centers: List<List<F64>>, error: F64 }
+
+fn Auction.any(edit rng: Rng) -> Auction {
+  site = Site.any(edit rng)
+  count = rng.between(2, 3)
+  vectors = List.filled_by(rng.between(count, 4), _ => site.vector(edit rng, 1.0))
+  Auction {
+    weights: vectors.map(_ => 0.1 + rng.float()),
+    centers: List.filled_by(count, _ => site.vector(edit rng, [1.0, 30.0][rng.below(2)])),
+    error: [0.0, any_magnitude(edit rng, -16.0, -3.0)][rng.below(2)],
+    vectors,
+  }
+}
+
+fn Auction.limits(self) -> Limits {
+  Limits { min_size: 1, max_size: @vectors.size.ceil_div(@centers.size) }
+}
+
+// The points and the centers in the package's units, with the first point's weight changed.
+fn Auction.with_first_weight(self, weight: F64) -> (Points, Estimate) {
+  points = Points.weighted(@vectors, [weight] + @weights[1..])
+  factor = points.vectors.at(0)[0] / @vectors[0][0]
+  centers = Vectors.of(@centers.map(center => center.map(x => x * factor)), @centers[0].size)
+  (
+    points,
+    Estimate {
+      error: @error * squared_distance(points.vectors.at(0), points.vectors.at(1)).sqrt(),
+      centers,
+    },
+  )
+}
+
+fn Auction.sure_groups(self, weight: F64) -> List<Int>? {
+  (points, estimate) = @with_first_weight(weight)
+  layout = Layout.new(points.vectors, points.weights)
+  var tracker = Tracker.new(layout, @centers.size, estimate.centers.dimensions)
+  var market = Market.new(@limits())
+  if not market.assign(points, layout, estimate, edit tracker) { return none }
+  tracker.assignment.memberships(layout)
+}
+
+fn every_assignment(size: Size, count: Size, limits: Limits) -> List<List<Int>> {
+  List
+    .filled_by(
+      count.pow(size),
+      code => List.filled_by(size, point => code / count.pow(point) % count),
+    )
+    .filter(groups => limits.allow_sizes(Partition.new(groups, count).sizes))
+}
+
+// The least that `other` could cost beyond `groups`, whatever the errors.
+fn least_extra_cost(points: Points, estimate: Estimate, groups: [Int], other: [Int]) -> F64 {
+  var extra = exactly(0.0)
+  for point, weight in points.weights {
+    if groups[point] == other[point] { continue }
+    distances = [groups[point], other[point]].map(group => {
+      center = estimate.centers.at(group)
+      error = estimate.error + center_rounding * center.sum(x => x * x).sqrt()
+      fuzzy_squared_distance(
+        points.vectors.at(point),
+        center,
+        if estimate.error == 0.0 { 0.0 } else { error },
+      )
+    })
+
+    extra = extra.plus(distances[1].minus(distances[0]).double().scaled(weight).double()).double()
+  }
+
+  extra.low()
+}
+
+test "when it's only just sure, no error could make another assignment as cheap" (seed: Int) {
+  var rng = random.new(seed)
+  auction = Auction.any(edit rng)
+  groups = auction.sure_groups(0.01) else return
+  if auction.sure_groups(100.0) == groups { return }
+  weight = last_where(0.01, 100.0, each => auction.sure_groups(each) == groups)
+
+  (points, estimate) = auction.with_first_weight(weight)
+  for other in every_assignment(points.size(), auction.centers.size, auction.limits()) {
+    expect other == groups or least_extra_cost(points, estimate, groups, other) > 0.0
+  }
+
+  nearest = nearest_centers(points, estimate.centers)
+  expect within_limits(points, estimate.centers, auction.limits(), nearest).memberships == groups
+}
+
+// Points beyond the reach aren't offered to the flow, so the prices mustn't swing past it.
+test "whatever reach it starts with, a sure answer is the one from scratch" (seed: Int) {
+  var rng = random.new(seed)
+  points = any_points(edit rng, rng.between(4, 16))
+  count = rng.between(3, min(points.size(), 6))
+  centers = starting_centers(points, count, edit rng)
+  limits = Limits { min_size: points.size() / count, max_size: points.size().ceil_div(count) }
+  layout = Layout.new(points.vectors, points.weights)
+  reach = first_reach(layout, centers) * any_magnitude(edit rng, -3.0, 0.0)
+  if not layout.can_be_priced or reach < 1e-200 { return }
+
+  var market = Market { limits, pricing: Pricing { prices: List.filled(count, 0.0), reach } }
+  var tracker = Tracker.new(layout, count, centers.dimensions)
+  if not market.assign(points, layout, Estimate.exact(centers), edit tracker) { return }
+  expected = within_limits(points, centers, limits, nearest_centers(points, centers))
+  expect tracker.assignment.memberships(layout) == expected.memberships
+
+  // The prices that it ends with mustn't tempt any point to leave, movable or not.
+  prices = market.pricing?.prices else return
+  for point, own in expected.memberships {
+    costs = List.filled_by(
+      count,
+      group => points.weights[point]
+        * squared_distance(points.vectors.at(point), centers.at(group)),
+    )
+    rounding = 1e-12 * (costs[own] + prices.sum(price => price.abs()))
+    for other, cost in costs {
+      expect costs[own] - prices[own] <= cost - prices[other] + rounding
+    }
+  }
 }
