@@ -221,3 +221,14 @@ test "a tiny coordinate isn't rounded away beside a huge one" { check_extreme_re
 test "a cycle that only rounding keeps up counts as settled" {
   check_extreme_request(-63230544447545)
 }
+
+test "a call that succeeds draws one number, and one that fails draws none" {
+  points = Points.new(on_a_line([1.0, 2.0, 4.0]))
+  var rng = random.new(1), twin = random.new(1)
+  expect divide(points, 4, edit rng) fails :impossible_count
+  expect compare(points, 4, 5, edit rng) fails :impossible_count
+  _ = divide(points, 2, edit rng)
+  _ = compare(points, 1, 3, edit rng)
+  for _ in 0..2 { _ = twin.next() }
+  expect rng.next() == twin.next()
+}
