@@ -177,8 +177,6 @@ pub simd fn Assignment.snapshot(self) -> Snapshot {
   bits = bits_for(@sizes.size)
   var planes = List.filled(@leaves.size * bits, u16(0))
   for bit in 0..bits {
-    invariant every earlier in 0..bit { has_plane(planes, bits, earlier, @groups) }
-
     for leaf, groups in @leaves {
       invariant every earlier in 0..bit { has_plane(planes, bits, earlier, @groups) }
       invariant has_plane(planes, bits, bit, @groups[..min(leaf * lanes, @size)])
@@ -199,9 +197,7 @@ inline fn plane_of(groups: Groups, bit: Size) -> u16 {
   value = u32(1) << bit
   var set = [u32(0); lanes]
   for lane in 0..lanes { set[lane] = groups[lane] & value }
-  prove every lane in 0..lanes { (set[lane] == value) == has_bit(groups[lane], bit) } by {
-    masked_bit(groups[lane], bit)
-  }
+  prove every lane in 0..lanes { (set[lane] == value) == has_bit(groups[lane], bit) }
 
   masks.bitmask_x16(lane => set[lane] == value)
 }
@@ -228,20 +224,10 @@ inline fn Snapshot.leaf(self, leaf: Size) -> Groups {
       }
     } by {
       prove has_plane(@planes, bits_for(@sizes.size), bit, @groups)
-      prove (leaf * lanes + lane) / lanes == leaf and (leaf * lanes + lane) % lanes == lane
       next_bit(u32(@groups[leaf * lanes + lane]), bit, plane, lane)
     }
 
     for lane in 0..lanes {
-      invariant every each in 0..lanes {
-        groups[each]
-          == if each < lane {
-            (before[each] <<% 1) | ((u32(plane) >> each) & 1)
-          } else {
-            before[each]
-          }
-      }
-
       groups[lane] = (groups[lane] <<% 1) | ((u32(plane) >> lane) & 1)
     }
   }

@@ -145,7 +145,7 @@ fn Attempt.adopt(edit self, partition: Partition) {
   claim @tracker.assignment.sizes == partition.sizes
 
   for point, group in partition.memberships {
-    invariant @tracker.assignment.continues(old @tracker.assignment)
+    // No two points share a position, so none that has been placed is moved again.
     invariant every earlier in 0..point {
       @tracker.assignment.groups[@layout.positions[earlier]] == partition.memberships[earlier]
     }

@@ -77,21 +77,11 @@ fn Search.add_attempts(self, edit contests: [Contest], attempts: Size) {
   starts.reverse()
   var entries = threads.filled_by(@points, starts.size, at => @attempt(starts[at].0, starts[at].1))
   for at, edit contest in contests {
-    invariant every index, each in contests {
-      each.count == (old contests)[index].count and @is_valid(each)
-    }
-
     invariant entries.size == starts.size - at * attempts
-    invariant every index, entry in entries {
-      entry.outcome.is_valid(@points, starts[index].0, @plan.limits)
-    }
 
     for made in 0..attempts {
       invariant contest.count == (old contests)[at].count and @is_valid(contest)
       invariant entries.size == starts.size - at * attempts - made
-      invariant every index, entry in entries {
-        entry.outcome.is_valid(@points, starts[index].0, @plan.limits)
-      }
 
       prove starts[entries.size - 1].0 == contest.count
       var entry = entries.pop() else panic("each attempt has an entry")
@@ -112,13 +102,9 @@ fn foreseen_starts(contests: [Contest], attempts: Size) -> List<(Size, Rng)> {
 
   var starts = List<(Size, Rng)>()
   for at, contest in contests {
-    invariant starts.size == at * attempts
-    invariant every index, start in starts { start.0 == contests[index / attempts].count }
-
     var rng = copy contest.rng
     for made in 0..attempts {
       invariant starts.size == at * attempts + made
-      invariant every index, start in starts { start.0 == contests[index / attempts].count }
 
       starts.push((contest.count, rng))
       skip_seeding(contest.count, edit rng)

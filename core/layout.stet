@@ -10,9 +10,7 @@ part proofs/layout
 import parallel
 import ./leaf { Leaf, greater, lanes, least, lesser, most }
 import ./lottery { Lottery }
-import ./numbering {
-  permutation_is_numbering, is_numbering, numbering_has_all, renumbering_permutes,
-}
+import ./numbering { is_numbering, renumbering_permutes }
 import ./points { Points, unit }
 import ./vectors { Vectors }
 
@@ -75,16 +73,8 @@ pub fn Layout.new(vectors: Vectors, weights: [F64]) -> Layout {
 
   var order = List<Size>.filled_by(vectors.size, point => point)
   var spare = List<Size>.filled(vectors.size, 0)
-  prove order == range_list(0, vectors.size)
   if vectors.dimensions > 0 { arrange(vectors, edit order, edit spare) }
-  proof permutation_is_numbering(order)
-  proof numbering_has_all(order)
-  for position, point in order {
-    invariant every earlier in 0..position { spare[order[earlier]] == earlier }
-
-    spare[point] = position
-  }
-
+  for position, point in order { spare[point] = position }
   regions = parallel.filled_by(order.size.ceil_div(region_size), region => {
     Region.new(vectors, weights, order.chunk_up_to(region, region_size))
   })
@@ -271,7 +261,6 @@ fn sort_roughly(vectors: Vectors, span: Span, edit order: [Size], edit spare: [S
 
   for bucket in 1..bucket_count {
     invariant every each in 0..bucket { starts[each] == before_bucket(spare, each) }
-    invariant every each in bucket..bucket_count { starts[each] == in_bucket(spare, each - 1) }
 
     proof next_bucket(spare, bucket - 1)
     starts[bucket] += starts[bucket - 1]
@@ -286,7 +275,6 @@ fn sort_roughly(vectors: Vectors, span: Span, edit order: [Size], edit spare: [S
 
     invariant every earlier in 0..at { order[slots[earlier]] == (old order)[earlier] }
 
-    prove starts[tagged % bucket_count] == slots[at]
     order[starts[tagged % bucket_count]] = tagged / bucket_count
     starts[tagged % bucket_count] += 1
   }

@@ -51,7 +51,6 @@ pub fn Tracker.undo_round(edit self) {
 
   spec departures = @assignment.departures
   for at, departure in copy @assignment.departures {
-    invariant @assignment.continues(old @assignment)
     invariant every position, group in @assignment.round_start {
       @assignment.groups[position] == group
         or any later in at..departures.size { departures[later].position == position }

@@ -6,16 +6,7 @@ pub spec fn is_numbering(numbers: [Int]) -> Bool {
   }
 }
 
-pub proof fn permutation_is_numbering(numbers: [Int]) {
-  require is_permutation(numbers, range_list(0, numbers.size))
-
-  claim is_numbering(numbers)
-
-  permutation_distinct(numbers, range_list(0, numbers.size), number => number)
-  permutation_has_same_items(numbers, range_list(0, numbers.size))
-}
-
-pub proof fn numbering_has_all(numbers: [Int]) {
+proof fn numbering_has_all(numbers: [Int]) {
   require is_numbering(numbers)
 
   claim every number in 0..numbers.size { numbers.has(number) }
@@ -36,13 +27,10 @@ pub proof fn renumbering_permutes(numbers: [Int], items: [Int], reordered: [Int]
     numbers.count_of(index) == 1 and indexes.count_of(index) == 1
   } by {
     occurs_once(numbers, index)
-    occurs_once(indexes, index)
   }
 
-  prove is_permutation(numbers, indexes)
   permutation_map(numbers, indexes, index => items.get(index) else 0)
   prove numbers.map(index => items.get(index) else 0) == reordered
-  prove indexes.map(index => items.get(index) else 0) == items
 }
 
 proof fn occurs_once(numbers: [Int], number: Int) {

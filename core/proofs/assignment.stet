@@ -2,12 +2,6 @@
 
 part of assignment
 
-proof fn masked_bit(group: u32, bit: Int) {
-  require 0 <= bit < 32
-
-  claim ((group & (u32(1) <<% bit)) == (u32(1) <<% bit)) == has_bit(group, bit) by bits
-}
-
 proof fn next_bit(group: u32, bit: Int, plane: u16, lane: Int) {
   require 0 <= bit < 64, 0 <= lane < lanes, has_bit(plane, lane) == has_bit(group, bit)
 

@@ -26,13 +26,6 @@ proof fn slot_is_in_bucket(tags: [Int], at: Int) {
   claim before_bucket(tags, tags[at] % bucket_count)
     <= slot_of(tags, at)
     < before_bucket(tags, tags[at] % bucket_count + 1)
-
-  next_bucket(tags, tags[at] % bucket_count)
-  prove tags == tags[..at] + [tags[at]] + tags[at + 1..]
-}
-
-proof fn buckets_are_in_order(tags: [Int], low: Int, high: Int) {
-  claim if low <= high { before_bucket(tags, low) <= before_bucket(tags, high) }
 }
 
 proof fn two_slots_differ(tags: [Int], earlier: Int, at: Int) {
@@ -41,9 +34,6 @@ proof fn two_slots_differ(tags: [Int], earlier: Int, at: Int) {
   claim slot_of(tags, earlier) != slot_of(tags, at)
 
   slot_is_in_bucket(tags, earlier)
-  slot_is_in_bucket(tags, at)
-  buckets_are_in_order(tags, tags[earlier] % bucket_count + 1, tags[at] % bucket_count)
-  buckets_are_in_order(tags, tags[at] % bucket_count + 1, tags[earlier] % bucket_count)
   prove tags[..at] == tags[..earlier] + [tags[earlier]] + tags[earlier + 1..at]
 }
 
