@@ -73,17 +73,34 @@ Size limits cost far more if the cheapest assignment is tied or nearly so, as wh
 
 ## What's proved, and what's tested
 **Proved,** for every call that returns:
-- Each membership names one of the groups, and `sizes` are the true sizes.
+- Every point is in exactly one group, no group is empty or outside the size limits, and `sizes` are the true sizes. That's proved of every round of the code that `divide` and `compare` run, and nothing checks the answer afterward.
 - `divide` gives the count that was asked for, and fails only if that count is impossible. `compare` tries every possible count in its range and no other, and fails only if there's none.
+- `tried` goes from the fewest groups to the most, with no count repeated.
+- Each trial has one silhouette for each point, and each center has as many coordinates as the points. Their values are only tested.
 - The recommended trial is one of those tried. None has a higher `average_silhouette`, or an equal one with fewer groups. Working out those scores is only tested.
 
-**Checked on every call,** which would panic rather than return an answer that broke one of these:
-- Every point is in exactly one group, and no group is empty or outside the size limits.
+The proof of the size limits doesn't look inside the quick ways to assign points. A round compares their group sizes with the limits, and turns to the exact solver if they don't fit. That solver is proved to stop only within the limits. That a quick way never names a group that doesn't exist is left to a bounds check.
+
+**Checked on every call,** which would panic rather than return an answer that broke it:
 - Each silhouette and each average is between -1 and 1.
 
 **Only tested:**
 - No shortcut changes an answer, so skipping distance checks never changes an assignment. They're compared with core/plain/, on ties, near ties, outliers, extreme weights and distances that underflow.
+- The shortcuts' error bounds hold, as described below.
 - Centers are their groups' weighted means, and silhouettes match their definition.
 - The assignment within size limits is the cheapest one. It's compared with another solver.
 - The same input and random numbers give the same groups, on one core or on several.
 - Calls finish, and don't panic.
+
+### How the error bounds are tested
+A bound that's too tight still gives the right answer on nearly every input, so the bounds have tests of their own. Those try the inputs at which a bound is exact, or a shortcut is only just taken, and work out the worst that each rounding could do (core/rounding.tests). That worst case comes from a copy of the code's arithmetic in the tests, so change the two together.
+
+slow/tighten.py makes 46 cuts to the bounds, one at a time, and the tests catch each:
+
+| Kind of bound | The cut that's caught |
+|-|-|
+| From geometry, such as how far a center's move can shrink a lead | 1% |
+| An allowance for rounding | Mostly to between a half and a tenth, since they're several times the worst case |
+| A floor for underflow | Taking it away |
+
+A margin that's worked out rightly, and then shrunk where it's used, takes a deeper cut to notice. A term that another one covers can be lost unnoticed. Two terms in `tolerance_for` (core/market.stet) rest on argument alone: its floor for underflow, and its allowance for rounding that builds up in the exact solver's prices.
