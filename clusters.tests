@@ -26,6 +26,26 @@ test "size limits move the points that cost least to move" {
   expect divided(points, 2, options).stand_ins() == [1.0, 1.0, 1.0, 6.5, 6.5]
 }
 
+test "size limits move the weightless points that have least far to go" {
+  points = Points.weighted(on_a_line([0.0, 1.0, 3.0, 8.0]), [1.0, 0.0, 0.0, 1.0])
+  expect divided(points, 2, Options { max_size: 2 }).stand_ins() == [0.0, 0.0, 8.0, 8.0]
+}
+
+test "two very light points aren't each left in the other's group" {
+  vectors = on_a_line([0.0, 0.0, 2.0, 7.0, 7.0, 17.0, 22.0, 27.0])
+  points = Points.weighted(vectors, [1.0, 1.0, 1.0, 1e-20, 1.0, 1e-20, 1.0, 1.0])
+  stand_ins = divided(points, 4, Options { max_size: 2 }).stand_ins()
+  expect (stand_ins[3], stand_ins[5]) == (22.0, 27.0)
+}
+
+test "the cost of joining an outlier doesn't hide a better way to pair the other points" {
+  xs: List<F64> = [999999999999.0, 3.0, 3.0, 5.0, 0.0, 6.0, 6.0, 6.0]
+  ys: List<F64> = [6.0, 3.0, 4.0, 6.0, 2.0, 8.0, 7.0, 0.0]
+  points = Points.new(List.filled_by(8, point => [xs[point], ys[point]]))
+  groups = divided(points, 4, Options { min_size: 2, max_size: 2 }).memberships
+  expect groups[1] == groups[4] and groups[2] == groups[3]
+}
+
 test "equal points are split up rather than leave a group empty" {
   grouping = divided(Points.new(on_a_line([0.1, 0.1, 0.1, 0.1])), 4, Options { min_size: 0 })
   expect grouping.sizes == [1, 1, 1, 1] and grouping.stand_ins() == [0.1, 0.1, 0.1, 0.1]
