@@ -252,3 +252,60 @@ test "a call that succeeds draws one number, and one that fails draws none" {
   for _ in 0..2 { _ = twin.next() }
   expect rng.next() == twin.next()
 }
+
+// Whether any moves that keep the limits would cut the cost of the points that make them by 0.1%.
+// Such moves make a cycle among the groups, and one more node that stands for their spare room. A
+// point whose weight is none stays where it is.
+fn Grouping.can_save(self, vectors: [List<F64>], weights: [F64?], options: Options) -> Bool {
+  room = @count()
+  var costs = List.filled(room + 1, List.filled(room + 1, F64.infinity()))
+  for group, size in @sizes {
+    if size < options.max_size { costs[group][room] = 0.0 }
+    if size > options.min_size { costs[room][group] = 0.0 }
+  }
+
+  for point, own in @memberships {
+    weight = weights[point] else continue
+    before = plain_squared_distance(vectors[point], @centers[own])
+    for to, center in @centers {
+      after = plain_squared_distance(vectors[point], center)
+      costs[own][to] = min(costs[own][to], weight * (after - 0.999 * before))
+    }
+  }
+
+  for via in 0..=room {
+    for from in 0..=room {
+      for to in 0..=room {
+        costs[from][to] = min(costs[from][to], costs[from][via] + costs[via][to])
+      }
+    }
+  }
+
+  List.filled_by(room, group => costs[group][group]).any(cost => cost < 0.0)
+}
+
+test "no moves within the limits improve settled groups, however light or far the points" (
+  seed: Int,
+) {
+  var rng = random.new(seed)
+  (size, count) = (rng.between(8, 30), rng.between(2, 7))
+  far = [0.0, 1e6, 1e12, 1e40][rng.below(4)]
+  vectors: List<List<F64>> = List.filled_by(size, _ => {
+    [rng.float() + if rng.chance(0.2) { far } else { 0.0 }, rng.float()]
+  })
+
+  scales = [1.0, [1.0, 1e-10, 1e-20][rng.below(3)], [1.0, 1e-60, 0.0][rng.below(3)]]
+  weights = List.filled_by(size, point => scales[point % 3])
+  options = Options {
+    min_size: rng.between(1, size / count),
+    max_size: [size.ceil_div(count), size.ceil_div(count) + 1, Int.max_value()][rng.below(3)],
+    attempts: 1,
+  }
+
+  grouping = divide(Points.weighted(vectors, weights), count, edit rng, options)
+  expect grouping.has_settled
+  expect not grouping.can_save(vectors, weights.map(weight => some(weight)), options)
+
+  weightless_alone = weights.map(weight => if weight == 0.0 { some(1.0) } else { none })
+  expect not grouping.can_save(vectors, weightless_alone, options)
+}
