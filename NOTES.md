@@ -19,10 +19,11 @@
 - A point scores 0 if it's alone in its group, or if the rest of its group has no weight while it has some. With one group, every point scores 0.
 - Averages tie only if they're the same F64. There's no tolerance.
 - A point of weight 0 counts toward its group's size, but doesn't pull on its center. If a whole group weighs nothing, its points count equally.
+- Under size limits, the points that have weight get the seats that suit them best. In a settled grouping, the weightless ones share the rest at the least sum of squared distances, which can still leave them in far groups.
 - If there are more groups than distinct points, equal points are split among groups that share a center.
 - In a settled grouping, a point is away from its nearest center only because of a size limit, or of rounding in the centers.
 - A `min_size` below 1 means 1.
 - Group numbers mean nothing, and don't match from one count to another.
 - A call that succeeds draws one number from the generator. A count's groups are the same from `divide` as from `compare`, whatever the range.
 - Points are refused as `:too_large` if one coordinate is over 1e120, and also over 1e250 times another that isn't 0.
-- Distances below about 1e-270 of the largest coordinate, and weights below about 1e-308 of the largest weight, lose precision and may count as 0.
+- Distances below about 1e-270 of the largest coordinate, and weights below about 1e-308 of the largest weight, lose precision and may count as 0. When weightless points trade seats, that starts at distances of about 1e-110.

@@ -117,7 +117,7 @@ fn Attempt.exact_round(edit self, fit: Fit) -> Partition {
   if fit.is_improved_by(next, @points) {
     next
   } else {
-    fit.with_strays_moved(@points, @limits, nearest)
+    fit.with_small_gains(@points, @limits, nearest).with_strays_moved(@points, @limits, nearest)
   }
 }
 

@@ -12,7 +12,8 @@ import ./partition { Partition }
 import ./points { Points }
 import ./vectors { Vectors }
 
-// `partition` has to start with every point at its nearest center.
+// No point is moved to a center that's closer than the one it starts at, and it has to be possible
+// to meet the limits that way. To rule nothing out, start every point at its nearest center.
 pub fn balance(points: Points, centers: Vectors, limits: Limits, edit partition: Partition) {
   require partition.sizes.size == centers.size, limits.allow_count(centers.size, points.size())
 

@@ -6,18 +6,36 @@ import ./vectors { Vectors, squared_distance }
 // `cost` is what the move adds to the weighted sum of squared distances. It may be negative.
 pub data Exit { point: Int, cost: F64 }
 
-// The exits from a to b are in heaps[a * count + b]. A point that has left a stays in its heaps
-// until it comes to the top.
-pub type Exits { count: Size, heaps: List<Heap<Exit>> }
+// The cost of going from one squared distance to another. A weightless point is given the least
+// weight that there is, so that of two such points, the one with less far to go is cheaper.
+pub inline fn move_cost(weight: F64, before: F64, after: F64) -> F64 {
+  max(weight, F64.smallest_normal()) * (after - before)
+}
+
+pub type Exits {
+  count: Size,
+
+  // The exits from a to b are in heaps[a * count + b]. A point that has left a stays in its heaps
+  // until it comes to the top.
+  heaps: List<Heap<Exit>>,
+
+  // Each point's squared distance from the center that it started at. It has no exit to a closer
+  // one.
+  first_gaps: List<F64>,
+}
 
 pub fn Exits.new(points: Points, centers: Vectors, memberships: [Int]) -> Exits {
   count = centers.size
-  var exits = Exits { count, heaps: List.filled(count * count, Heap<Exit>()) }
+  first_gaps = List.filled_by(memberships.size, point => {
+    squared_distance(points.vectors.at(point), centers.at(memberships[point]))
+  })
+
+  var exits = Exits { count, heaps: List.filled(count * count, Heap<Exit>()), first_gaps }
   for point, group in memberships { exits.add(points, centers, point, group) }
   exits
 }
 
-// Returns none if the group `from` is empty.
+// Returns none if no point can make that move.
 pub inline fn Exits.cheapest(self, from: Int, to: Int) -> Exit? {
   @heaps[from * @count + to].peek()
 }
@@ -27,8 +45,9 @@ pub fn Exits.add(edit self, points: Points, centers: Vectors, point: Int, group:
   vector = points.vectors.at(point)
   own = squared_distance(vector, centers.at(group))
   for to in 0..@count {
-    if to == group { continue }
-    cost = points.weights[point] * (squared_distance(vector, centers.at(to)) - own)
+    gap = squared_distance(vector, centers.at(to))
+    if to == group or gap < @first_gaps[point] { continue }
+    cost = move_cost(points.weights[point], own, gap)
     @heaps[group * @count + to].push(Exit { point, cost }, is_cheaper)
   }
 }

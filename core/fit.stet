@@ -2,6 +2,7 @@
 
 import math { ExactSum }
 import ./balance { balance }
+import ./exits { move_cost }
 import ./limits { Limits }
 import ./means { group_means }
 import ./partition { Partition }
@@ -17,18 +18,19 @@ pub fn Fit.unscaled_centers(self, points: Points) -> List<List<F64>> {
   List.filled_by(@centers.size, group => points.unscaled(@centers.at(group)))
 }
 
-// The cheapest partition within the limits, given each point's nearest center.
+// The cheapest partition within the limits, of those that take no point closer than it is in its
+// `preferred` group. If each prefers its nearest center, that's the cheapest of all.
 pub fn within_limits(
   points: Points,
   centers: Vectors,
   limits: Limits,
-  nearest: [Int],
+  preferred: [Int],
 ) -> Partition {
-  require limits.allow_count(centers.size, points.size()), nearest.size == points.size()
+  require limits.allow_count(centers.size, points.size()), preferred.size == points.size()
 
   claim fills(result, points, centers.size, limits)
 
-  var partition = Partition.new(nearest, centers.size)
+  var partition = Partition.new(preferred, centers.size)
   if not limits.allow_sizes(partition.sizes) { balance(points, centers, limits, edit partition) }
   partition
 }
@@ -50,8 +52,48 @@ pub fn Fit.is_improved_by(self, next: Partition, points: Points) -> Bool {
   change.is_saving()
 }
 
-// To `balance`, a point with next to no weight costs the same in any group, so it can be left in a
-// far one for no reason. This moves each such point to the closest group that the limits allow.
+// `balance` rounds its prices, so it's only trusted with gains down to this share of the greatest.
+const resolution = 1e-6
+
+// Takes the gains that greater ones hide from `balance`, such as a light point's beside a heavy
+// one's. It balances again without the greater gains, and so on down to the least.
+pub fn Fit.with_small_gains(self, points: Points, limits: Limits, nearest: [Int]) -> Fit {
+  proved require @is_valid(points, @centers.size, limits)
+
+  claim result.is_valid(points, @centers.size, limits)
+
+  var fit = copy self, wishes = @wishes(points, nearest, F64.infinity())
+  loop {
+    wishes = fit.wishes(points, nearest, resolution * wishes.greatest_gain)
+    if wishes.greatest_gain == 0.0 { return fit }
+    next = within_limits(points, @centers, limits, wishes.groups)
+    if fit.is_improved_by(next, points) { fit.partition = next }
+  }
+}
+
+data Wishes { groups: List<Int>, greatest_gain: F64 = 0.0 }
+
+// Finds each point's closest group, of those where it would gain no more than `ceiling`.
+fn Fit.wishes(self, points: Points, nearest: [Int], ceiling: F64) -> Wishes {
+  var wishes = Wishes { groups: @partition.memberships }
+  for point, own in @partition.memberships {
+    if own == nearest[point] { continue }
+    own_gap = @squared_gap(points, point)
+    var least = own_gap
+    for group in 0..@centers.size {
+      gap = squared_distance(points.vectors.at(point), @centers.at(group))
+      gain = -move_cost(points.weights[point], own_gap, gap)
+      if gap >= least or gain > ceiling { continue }
+      (wishes.groups[point], least) = (group, gap)
+      wishes.greatest_gain = max(wishes.greatest_gain, gain)
+    }
+  }
+
+  wishes
+}
+
+// A point whose costs underflow seems as cheap in any group, so it can be left in a far one for no
+// reason. This moves each such point to the closest group that the limits allow.
 pub fn Fit.with_strays_moved(self, points: Points, limits: Limits, nearest: [Int]) -> Partition {
   proved require @is_valid(points, @centers.size, limits)
 

@@ -3,6 +3,7 @@
 import math { ExactSum }
 import random { Rng }
 import ./balance { balance }
+import ./exits { move_cost }
 import /core/limits { Limits }
 import ./means { group_means }
 import /core/partition { Partition }
@@ -48,7 +49,7 @@ fn refine(points: Points, start: Vectors, limits: Limits, max_rounds: Int) -> Fi
     nearest = nearest_centers(points, fit.centers)
     var next = assign(points, fit.centers, limits, nearest)
     if not fit.is_improved_by(next, points) {
-      next = fit.with_strays_moved(points, limits, nearest)
+      next = fit.with_small_gains(points, limits).with_strays_moved(points, limits, nearest)
       if next.memberships == fit.partition.memberships { return Fit { ..fit, has_settled: true } }
     }
 
@@ -73,10 +74,10 @@ pub fn nearest_centers(points: Points, centers: Vectors) -> List<Int> {
   })
 }
 
-fn assign(points: Points, centers: Vectors, limits: Limits, nearest: [Int]) -> Partition {
-  require limits.allow_count(centers.size, points.size()), nearest.size == points.size()
+fn assign(points: Points, centers: Vectors, limits: Limits, preferred: [Int]) -> Partition {
+  require limits.allow_count(centers.size, points.size()), preferred.size == points.size()
 
-  var partition = Partition.new(nearest, centers.size)
+  var partition = Partition.new(preferred, centers.size)
   if not limits.allow_sizes(partition.sizes) { balance(points, centers, limits, edit partition) }
   partition
 }
@@ -98,8 +99,42 @@ fn Fit.is_improved_by(self, next: Partition, points: Points) -> Bool {
   change.is_saving()
 }
 
-// To `balance`, a point with next to no weight costs the same in any group, so it can be left in a
-// far one for no reason. This moves each such point to the closest group that the limits allow.
+// `balance` can miss a gain that's under a millionth of the greatest. So this balances again
+// without the greater gains, and so on down to the least.
+fn Fit.with_small_gains(self, points: Points, limits: Limits) -> Fit {
+  var fit = copy self, ceiling = F64.infinity()
+  loop {
+    wishes = List.filled_by(points.size(), point => fit.wish(points, point, ceiling))
+    greatest = wishes.map(wish => wish.gain).max() else panic("there's a point")
+    if greatest == 0.0 { return fit }
+
+    // The round has already tried having no ceiling.
+    if ceiling.is_finite() {
+      next = assign(points, @centers, limits, wishes.map(wish => wish.group))
+      if fit.is_improved_by(next, points) { fit.partition = next }
+    }
+
+    ceiling = 1e-6 * greatest
+  }
+}
+
+data Wish { group: Int, gap: F64, gain: F64 }
+
+// A point's closest group, of those where it would gain no more than `ceiling`.
+fn Fit.wish(self, points: Points, point: Int, ceiling: F64) -> Wish {
+  own_gap = @squared_gap(points, point)
+  var wish = Wish { group: @partition.memberships[point], gap: own_gap, gain: 0.0 }
+  for group in 0..@centers.size {
+    gap = squared_distance(points.vectors.at(point), @centers.at(group))
+    gain = -move_cost(points.weights[point], own_gap, gap)
+    if gap < wish.gap and gain <= ceiling { wish = Wish { group, gap, gain } }
+  }
+
+  wish
+}
+
+// A point whose costs underflow seems as cheap in any group, so it can be left in a far one for no
+// reason. This moves each such point to the closest group that the limits allow.
 fn Fit.with_strays_moved(self, points: Points, limits: Limits, nearest: [Int]) -> Partition {
   var partition = copy @partition
   for point in 0..points.size() {
