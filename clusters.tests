@@ -166,6 +166,12 @@ test "a tie goes to fewer groups" {
   expect comparison.recommended.count() == 2
 }
 
+test "a tie goes to fewer groups, though its sums round differently" {
+  // Three groups and four both average exactly 7/12.
+  points = Points.new(on_a_line([1.0, 1.0, 1.0, 3.0, 4.0, 5.0, 6.0, 8.0]))
+  expect compared(points, 2, 5).recommended.count() == 3
+}
+
 test "only the counts that the limits allow are tried" {
   points = Points.new(List.filled_by(12, i => [F64(i)]))
   options = Options { min_size: 2, max_size: 5 }
