@@ -1,5 +1,7 @@
 import random
-import ./core/samples { grid_vectors, plain_silhouette, plain_squared_distance, small_weights }
+import ./core/samples {
+  any_magnitude, grid_vectors, plain_silhouette, plain_squared_distance, small_weights,
+}
 
 fn on_a_line(xs: [F64]) -> List<List<F64>> { xs.map(x => [x]) }
 
@@ -170,6 +172,25 @@ test "a tie goes to fewer groups, though its sums round differently" {
   // Three groups and four both average exactly 7/12.
   points = Points.new(on_a_line([1.0, 1.0, 1.0, 3.0, 4.0, 5.0, 6.0, 8.0]))
   expect compared(points, 2, 5).recommended.count() == 3
+}
+
+test "counts that tie get the same average, in any unit and with any weights" (seed: Int) {
+  var rng = random.new(seed)
+  (size, unit) = (rng.between(5, 30), any_magnitude(edit rng, -20.0, 20.0))
+
+  // The corners are all equally far apart, so they score 0 however they're split. Any distant twins
+  // score 1.
+  corners = List.filled_by(size, corner => {
+    List.filled_by(size, axis => if axis == corner { unit } else { 0.0 })
+  })
+
+  vectors = corners + List.filled(2 * rng.below(3), List.filled(size, 100.0 * unit))
+  weights = vectors.map(_ => F64(rng.between(1, 9)))
+  comparison = compared(Points.weighted(vectors, weights), 3, 5)
+  best = comparison.recommended
+  expect best.count() == 3
+  expect best.average_silhouette.is_near(weights[size..].sum() / weights.sum(), 1e-12)
+  expect comparison.tried.all(trial => trial.average_silhouette == best.average_silhouette)
 }
 
 test "only the counts that the limits allow are tried" {
