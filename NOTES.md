@@ -4,6 +4,7 @@
 - **Is a group's size its number of points, or their weight?** Here it's the number of points. Limits on weight would be bin packing, where even finding out whether they can be met is impractical.
 - **Does each group have limits of its own?** Here all groups share one lower and one upper limit, since the number of groups varies and they have no identity beforehand.
 - **How do weights enter a silhouette?** Here every mean is weighted: a point's mean distance to the *other* points of its group, its mean distance to each other group, and the average over all points. So only the ratios of weights matter, and a point of weight 3 doesn't score quite as three copies of it would.
+- **How close is a tie?** Here each average is rounded to 12 decimal places, and counts tie if those are equal. Otherwise rounding in the sums would break true ties. So a real lead of under 1e-12 may count as a tie, and a true tie can still be split if it's right between two such values.
 - **What if the limits rule out some counts in the range?** Here those aren't tried, and the call only fails if none is left.
 
 ## Rules that must always hold
@@ -17,7 +18,6 @@
 
 ## Other rules that a user would notice
 - A point scores 0 if it's alone in its group, or if the rest of its group has no weight while it has some. With one group, every point scores 0.
-- Averages tie only if they're the same F64. There's no tolerance.
 - A point of weight 0 counts toward its group's size, but doesn't pull on its center. If a whole group weighs nothing, its points count equally.
 - Under size limits, the points that have weight get the seats that suit them best. In a settled grouping, the weightless ones share the rest at the least sum of squared distances, which can still leave them in far groups.
 - If there are more groups than distinct points, equal points are split among groups that share a center.

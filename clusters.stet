@@ -49,7 +49,8 @@ pub data Grouping {
 
 pub fn Grouping.count(self) -> Size { @centers.size }
 
-// One count's groups, with each point's silhouette and their weighted average.
+// One count's groups, with each point's silhouette and their weighted average. That's rounded to 12
+// decimal places.
 pub data Trial { grouping: Grouping, silhouettes: List<Silhouette>, average_silhouette: Silhouette }
 
 pub fn Trial.count(self) -> Size { @grouping.count() }

@@ -57,6 +57,10 @@ fn transposed<T: Owned>(take table: List<List<T>>) -> List<List<T>> {
   turned
 }
 
+// The last digits of an average are only what's left of rounding, and would decide between counts
+// that tie. So it's given to this many decimal places.
+const average_places = 12
+
 // The weighted mean. Both sums go in the same order, so rounding can't take it past -1 or 1.
 pub fn average(points: Points, scores: [Silhouette]) -> Silhouette {
   var sum = 0.0, total = 0.0
@@ -65,7 +69,8 @@ pub fn average(points: Points, scores: [Silhouette]) -> Silhouette {
     total += weight
   }
 
-  sum / total
+  // Adding 0 turns -0 into 0.
+  (sum / total).round_to(average_places) + 0.0
 }
 
 // Orders the points so that those in a batch need mostly the same groups.

@@ -8,14 +8,14 @@ trap 'rm -r "$folder"' EXIT
 stet build bench/main.stet -o "$folder/bench"
 
 cat > "$folder/expected" <<END
-customers daaa33cc75f8901f
-segments 9a50d2b661588aa0
+customers aa192980c5ef0712
+segments 5794137d66ecd26f
 colors 5dc6b97cfd15407e
 places bcd2beb1ecfdb63f
-tiny 26b6a5d224a69f1b
+tiny 95a20aa2296b3d9e
 tiny-limited b8a4e7f21d1cc1c2
-wide 973f77dc363745d3
-many-counts 757895c9e26e1455
+wide 8a15fff0fca26e04
+many-counts 8f6aecadbb95d15a
 many-groups 5a371b15de5e922e
 fours 9e73a5ade70b717e
 equal 9f43636a41e7ad3d

@@ -37,7 +37,7 @@ pub fn average(points: Points, scores: [Silhouette]) -> Silhouette {
     total += weight
   }
 
-  sum / total
+  (sum / total).round_to(12) + 0.0
 }
 
 // The work on one partition.
