@@ -17,6 +17,9 @@ data Job {
   // Rounds the coordinates and the weights, which gives ties, repeats and weightless points.
   is_whole: Bool = false,
   repeats: Size = 1,
+
+  // How wide the clumps are. At 0, each is one point over and over.
+  width: F64 = 1.0,
 }
 
 type Call = divide(count: Int) | compare(fewest: Int, most: Int)
@@ -81,6 +84,23 @@ const jobs: List<Job> = [
     options: Options { min_size: 200, max_size: 300 },
     is_whole: true,
   },
+  Job {
+    name: "photo",
+    size: 100_000,
+    dimensions: 3,
+    clumps: 15,
+    call: :divide(256),
+    options: Options { attempts: 2 },
+  },
+  Job {
+    name: "logo",
+    size: 100_000,
+    dimensions: 3,
+    clumps: 15,
+    call: :divide(256),
+    options: Options { attempts: 2 },
+    width: 0.0,
+  },
 ]
 
 fn Job.points(self) -> Points {
@@ -89,7 +109,7 @@ fn Job.points(self) -> Points {
   // The clumps are about as far apart in any number of dimensions.
   side = 20.0 / F64(@dimensions).sqrt()
   middles = List.filled_by(@clumps, _ => List.filled_by(@dimensions, _ => side * rng.float()))
-  spreads = List.filled_by(@clumps, _ => 0.7 + rng.float())
+  spreads = List.filled_by(@clumps, _ => @width * (0.7 + rng.float()))
   vectors = List.filled_by(@size, _ => {
     clump = rng.below(rng.between(1, @clumps))
     middles[clump].map(x => @rounded(x + spreads[clump] * rng.normal()))
