@@ -23,7 +23,10 @@ pub fn balance(points: Points, centers: Vectors, limits: Limits, edit partition:
 
   var quotas = partition.sizes.map(size => size.clamp(limits.min_size, limits.max_size))
   var prices = List.filled(centers.size + 1, 0.0)
-  var exits = Exits.new(points, centers, partition.memberships)
+
+  // A path takes at most one point from each group.
+  path_count = surpluses(partition, quotas).sum(surplus => max(surplus, 0))
+  var exits = Exits.new(points, centers, partition.memberships, path_count)
   while partition.sizes != quotas {
     invariant limits.allow_sizes(quotas)
 

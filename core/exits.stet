@@ -24,7 +24,16 @@ pub type Exits {
   first_gaps: List<F64>,
 }
 
-pub fn Exits.new(points: Points, centers: Vectors, memberships: [Int]) -> Exits {
+// No group may lose more than `most_departures` points, so only that many of the exits from one
+// group to another can matter.
+pub fn Exits.new(
+  points: Points,
+  centers: Vectors,
+  memberships: [Int],
+  most_departures: Size,
+) -> Exits {
+  claim every heap in result.heaps { heap.size <= 2 * most_departures }
+
   count = centers.size
   first_gaps = List.filled_by(memberships.size, point => {
     squared_distance(points.vectors.at(point), centers.at(memberships[point]))
