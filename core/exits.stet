@@ -1,7 +1,7 @@
 // For each pair of groups, the point that's cheapest to move from the first to the second.
 
 import ./points { Points }
-import ./vectors { Vectors, squared_distance }
+import ./vectors { Vectors, squared_distance, unrolled }
 
 // `cost` is what the move adds to the weighted sum of squared distances. It may be negative.
 pub data Exit { point: Int, cost: F64 }
@@ -25,7 +25,7 @@ pub type Exits {
 }
 
 // No group may lose more than `most_departures` points, so only that many of the exits from one
-// group to another can matter.
+// group to another can matter. The rest aren't kept.
 pub fn Exits.new(
   points: Points,
   centers: Vectors,
@@ -39,9 +39,46 @@ pub fn Exits.new(
     squared_distance(points.vectors.at(point), centers.at(memberships[point]))
   })
 
-  var exits = Exits { count, heaps: List.filled(count * count, Heap<Exit>()), first_gaps }
-  for point, group in memberships { exits.add(points, centers, point, group) }
-  exits
+  var shortlists = List.filled(count * count, Shortlist {})
+  unrolled(centers.dimensions, dimensions => {
+    for point, group in memberships {
+      invariant every shortlist in shortlists { shortlist.exits.size <= 2 * most_departures }
+
+      vector = points.vectors.sized(point, dimensions)
+      (weight, own) = (points.weights[point], first_gaps[point])
+      for to in 0..count {
+        invariant every shortlist in shortlists { shortlist.exits.size <= 2 * most_departures }
+
+        gap = squared_distance(vector, centers.sized(to, dimensions))
+        if to == group or gap < own { continue }
+        exit = Exit { point, cost: move_cost(weight, own, gap) }
+        edit shortlist = shortlists[group * count + to]
+        if exit.cost < shortlist.bar { shortlist.add(exit, most_departures) }
+      }
+    }
+  })
+
+  var heaps = List<Heap<Exit>>()
+  for shortlist in take shortlists {
+    invariant every heap in heaps { heap.size <= 2 * most_departures }
+
+    heaps.push(Heap.of(shortlist.exits, is_cheaper))
+  }
+
+  Exits { count, heaps, first_gaps }
+}
+
+// The cheapest exits so far. A later point's has to cost less than `bar` to be among them.
+type Shortlist { exits: List<Exit> = [], bar: F64 = F64.infinity() }
+
+fn Shortlist.add(edit self, exit: Exit, wanted: Size) {
+  claim @exits.size <= 2 * wanted
+
+  @exits.push(exit)
+  if @exits.size <= 2 * wanted { return }
+  @exits.sort_with(is_cheaper)
+  @bar = @exits[wanted].cost
+  @exits.truncate(wanted)
 }
 
 // Returns none if no point can make that move.
@@ -69,4 +106,7 @@ pub fn Exits.drop_departed(edit self, group: Int, memberships: [Int]) {
   }
 }
 
-fn is_cheaper(a: Exit, b: Exit) -> Bool { a.cost < b.cost }
+// A tie goes to the first point.
+fn is_cheaper(a: Exit, b: Exit) -> Bool {
+  a.cost < b.cost or (a.cost == b.cost and a.point < b.point)
+}

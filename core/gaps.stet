@@ -44,6 +44,11 @@ pub fn Gaps.all(self, layout: Layout) -> List<F64> {
   layout.positions.map(position => @at(position))
 }
 
+// Whether every point has a center right on it.
+pub fn Gaps.are_closed(self) -> Bool {
+  @gaps.all(region => region.all(leaf => leaf.all(gap => gap == 0.0)))
+}
+
 inline fn Gaps.at(self, position: Size) -> F64 {
   @gaps[position / region_size][position % region_size / lanes][position % lanes]
 }

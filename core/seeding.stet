@@ -24,7 +24,7 @@ pub fn starting_centers(points: Points, layout: Layout, count: Size, edit rng: R
   centers.push(points.vectors.at(first))
 
   var gaps = Gaps.new(points, layout, first)
-  while centers.size < count {
+  while centers.size < count and not gaps.are_closed() {
     candidates = List.filled_by(candidate_count(count), _ => {
       gaps.draw(points, layout, edit rng) else draw_exactly(points, layout, gaps, edit rng)
     })
@@ -33,6 +33,12 @@ pub fn starting_centers(points: Points, layout: Layout, count: Size, edit rng: R
       else exact_best(points, gaps.all(layout), candidates)
     centers.push(points.vectors.at(best))
     if centers.size < count { gaps.add_center(points, layout, best) }
+  }
+
+  // There are more groups than distinct points. No candidate can gain anything, so the first wins.
+  while centers.size < count {
+    candidates = List.filled_by(candidate_count(count), _ => rng.below(points.size()))
+    centers.push(points.vectors.at(candidates[0]))
   }
 
   centers
@@ -48,12 +54,11 @@ fn candidate_count(count: Size) -> Int {
   2 + (F64(count).ln().to_int() else panic("the count is at least 1"))
 }
 
-// The weight may all be covered already. If there are more groups than distinct points, so may
-// every point, and then a center has to be repeated.
+// The weight may all be covered already, which leaves the weightless points.
 fn draw_exactly(points: Points, layout: Layout, gaps: Gaps, edit rng: Rng) -> Int {
   rng.weighted(List.filled_by(points.size(), point => gaps.odds(points, layout, point)))
     else rng.weighted(gaps.all(layout))
-    else rng.below(points.size())
+    else panic("some gap is still open")
 }
 
 // Returns the first of the candidates that would leave the least weighted sum of gaps.

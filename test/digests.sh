@@ -20,9 +20,9 @@ many-groups 5a371b15de5e922e
 fours 9e73a5ade70b717e
 equal 9f43636a41e7ad3d
 ties 9a959096c1a3c2dd
-ties-limited bbcdfa3b47d0f17a
+ties-limited 806edeffcaebbb7d
 photo 00a85fc761bed378
-logo e2314b2b561ca49b
+logo f620e352d658016f
 END
 
 for cores in 1 4; do

@@ -74,7 +74,9 @@ fn cheapest_route(
         if cost < costs[to] { (costs[to], previous[to]) = (cost, node) }
       }
 
-      if costs[to] < next_cost { (next, next_cost) = (to, costs[to]) }
+      // A tie goes to a deficit, which ends the search. Equal centers can make every node tie.
+      wins_tie = costs[to] == next_cost and next is not none and surplus[to] < 0
+      if costs[to] < next_cost or wins_tie { (next, next_cost) = (to, costs[to]) }
     }
 
     node = next else panic("limits that can be met leave a route to a deficit")

@@ -60,4 +60,7 @@ pub fn Exits.drop_departed(edit self, group: Int, memberships: [Int]) {
   }
 }
 
-fn is_cheaper(a: Exit, b: Exit) -> Bool { a.cost < b.cost }
+// A tie goes to the first point.
+fn is_cheaper(a: Exit, b: Exit) -> Bool {
+  a.cost < b.cost or (a.cost == b.cost and a.point < b.point)
+}
