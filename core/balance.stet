@@ -14,7 +14,14 @@ import ./vectors { Vectors }
 
 // No point is moved to a center that's closer than the one it starts at, and it has to be possible
 // to meet the limits that way. To rule nothing out, start every point at its nearest center.
-pub fn balance(points: Points, centers: Vectors, limits: Limits, edit partition: Partition) {
+// Each point counts as weighing at least `least_weight`.
+pub fn balance(
+  points: Points,
+  centers: Vectors,
+  limits: Limits,
+  edit partition: Partition,
+  least_weight: F64 = 0.0,
+) {
   require partition.sizes.size == centers.size, limits.allow_count(centers.size, points.size())
 
   claim limits.allow_sizes(partition.sizes)
@@ -26,7 +33,7 @@ pub fn balance(points: Points, centers: Vectors, limits: Limits, edit partition:
 
   // A path takes at most one point from each group.
   path_count = surpluses(partition, quotas).sum(surplus => max(surplus, 0))
-  var exits = Exits.new(points, centers, partition.memberships, path_count)
+  var exits = Exits.new(points, centers, partition.memberships, least_weight, path_count)
   while partition.sizes != quotas {
     invariant limits.allow_sizes(quotas)
 

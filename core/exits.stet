@@ -6,14 +6,11 @@ import ./vectors { Vectors, squared_distance, unrolled }
 // `cost` is what the move adds to the weighted sum of squared distances. It may be negative.
 pub data Exit { point: Int, cost: F64 }
 
-// The cost of going from one squared distance to another. A weightless point is given the least
-// weight that there is, so that of two such points, the one with less far to go is cheaper.
-pub inline fn move_cost(weight: F64, before: F64, after: F64) -> F64 {
-  max(weight, F64.smallest_normal()) * (after - before)
-}
-
 pub type Exits {
   count: Size,
+
+  // A lighter point counts as weighing this much.
+  least_weight: F64,
 
   // The exits from a to b are in heaps[a * count + b]. A point that has left a stays in its heaps
   // until it comes to the top.
@@ -30,6 +27,7 @@ pub fn Exits.new(
   points: Points,
   centers: Vectors,
   memberships: [Int],
+  least_weight: F64,
   most_departures: Size,
 ) -> Exits {
   claim every heap in result.heaps { heap.size <= 2 * most_departures }
@@ -45,13 +43,13 @@ pub fn Exits.new(
       invariant every shortlist in shortlists { shortlist.exits.size <= 2 * most_departures }
 
       vector = points.vectors.sized(point, dimensions)
-      (weight, own) = (points.weights[point], first_gaps[point])
+      (weight, own) = (max(points.weights[point], least_weight), first_gaps[point])
       for to in 0..count {
         invariant every shortlist in shortlists { shortlist.exits.size <= 2 * most_departures }
 
         gap = squared_distance(vector, centers.sized(to, dimensions))
         if to == group or gap < own { continue }
-        exit = Exit { point, cost: move_cost(weight, own, gap) }
+        exit = Exit { point, cost: weight * (gap - own) }
         edit shortlist = shortlists[group * count + to]
         if exit.cost < shortlist.bar { shortlist.add(exit, most_departures) }
       }
@@ -65,7 +63,7 @@ pub fn Exits.new(
     heaps.push(Heap.of(shortlist.exits, is_cheaper))
   }
 
-  Exits { count, heaps, first_gaps }
+  Exits { count, least_weight, heaps, first_gaps }
 }
 
 // The cheapest exits so far. A later point's has to cost less than `bar` to be among them.
@@ -93,7 +91,7 @@ pub fn Exits.add(edit self, points: Points, centers: Vectors, point: Int, group:
   for to in 0..@count {
     gap = squared_distance(vector, centers.at(to))
     if to == group or gap < @first_gaps[point] { continue }
-    cost = move_cost(points.weights[point], own, gap)
+    cost = max(points.weights[point], @least_weight) * (gap - own)
     @heaps[group * @count + to].push(Exit { point, cost }, is_cheaper)
   }
 }

@@ -2,7 +2,6 @@
 
 import math { ExactSum }
 import ./balance { balance }
-import ./exits { move_cost }
 import ./limits { Limits }
 import ./means { group_means }
 import ./partition { Partition }
@@ -25,13 +24,17 @@ pub fn within_limits(
   centers: Vectors,
   limits: Limits,
   preferred: [Int],
+  least_weight: F64 = 0.0,
 ) -> Partition {
   require limits.allow_count(centers.size, points.size()), preferred.size == points.size()
 
   claim fills(result, points, centers.size, limits)
 
   var partition = Partition.new(preferred, centers.size)
-  if not limits.allow_sizes(partition.sizes) { balance(points, centers, limits, edit partition) }
+  if not limits.allow_sizes(partition.sizes) {
+    balance(points, centers, limits, edit partition, least_weight)
+  }
+
   partition
 }
 
@@ -55,19 +58,23 @@ pub fn Fit.is_improved_by(self, next: Partition, points: Points) -> Bool {
 // `balance` rounds its prices, so it's only trusted with gains down to this share of the greatest.
 const resolution = 1e-6
 
+// This gives a weightless point a gain too, which comes after all the others.
+const token_weight = F64.smallest_normal()
+
 // Takes the gains that greater ones hide from `balance`, such as a light point's beside a heavy
-// one's. It balances again without the greater gains, and so on down to the least.
+// one's. It balances, then again without the greater gains, and so on down to the least.
 pub fn Fit.with_small_gains(self, points: Points, limits: Limits, nearest: [Int]) -> Fit {
   proved require @is_valid(points, @centers.size, limits)
 
   claim result.is_valid(points, @centers.size, limits)
 
-  var fit = copy self, wishes = @wishes(points, nearest, F64.infinity())
+  var fit = copy self, ceiling = F64.infinity()
   loop {
-    wishes = fit.wishes(points, nearest, resolution * wishes.greatest_gain)
+    wishes = fit.wishes(points, nearest, ceiling)
     if wishes.greatest_gain == 0.0 { return fit }
-    next = within_limits(points, @centers, limits, wishes.groups)
+    next = within_limits(points, @centers, limits, wishes.groups, token_weight)
     if fit.is_improved_by(next, points) { fit.partition = next }
+    ceiling = resolution * wishes.greatest_gain
   }
 }
 
@@ -82,7 +89,7 @@ fn Fit.wishes(self, points: Points, nearest: [Int], ceiling: F64) -> Wishes {
     var least = own_gap
     for group in 0..@centers.size {
       gap = squared_distance(points.vectors.at(point), @centers.at(group))
-      gain = -move_cost(points.weights[point], own_gap, gap)
+      gain = max(points.weights[point], token_weight) * (own_gap - gap)
       if gap >= least or gain > ceiling { continue }
       (wishes.groups[point], least) = (group, gap)
       wishes.greatest_gain = max(wishes.greatest_gain, gain)

@@ -20,7 +20,7 @@ many-groups 5a371b15de5e922e
 fours 9e73a5ade70b717e
 equal 9f43636a41e7ad3d
 ties 9a959096c1a3c2dd
-ties-limited 806edeffcaebbb7d
+ties-limited 6a8c2a3b3a9770d5
 photo 00a85fc761bed378
 logo f620e352d658016f
 END

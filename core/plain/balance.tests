@@ -14,12 +14,19 @@ import /core/vectors { Vectors }
 
 // No point is moved to a center that's closer than the one it starts at, and it has to be possible
 // to meet the limits that way. To rule nothing out, start every point at its nearest center.
-pub fn balance(points: Points, centers: Vectors, limits: Limits, edit partition: Partition) {
+// Each point counts as weighing at least `least_weight`.
+pub fn balance(
+  points: Points,
+  centers: Vectors,
+  limits: Limits,
+  edit partition: Partition,
+  least_weight: F64 = 0.0,
+) {
   require partition.sizes.size == centers.size, limits.allow_count(centers.size, points.size())
 
   var quotas = partition.sizes.map(size => size.clamp(limits.min_size, limits.max_size))
   var prices = List.filled(centers.size + 1, 0.0)
-  var exits = Exits.new(points, centers, partition.memberships)
+  var exits = Exits.new(points, centers, partition.memberships, least_weight)
   while partition.sizes != quotas {
     route = cheapest_route(surpluses(partition, quotas), quotas, limits, exits, edit prices)
     path = path_along(route, quotas, limits, exits)

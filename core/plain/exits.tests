@@ -6,14 +6,11 @@ import /core/vectors { Vectors, squared_distance }
 // `cost` is what the move adds to the weighted sum of squared distances. It may be negative.
 pub data Exit { point: Int, cost: F64 }
 
-// The cost of going from one squared distance to another. A weightless point is given the least
-// weight that there is, so that of two such points, the one with less far to go is cheaper.
-pub inline fn move_cost(weight: F64, before: F64, after: F64) -> F64 {
-  max(weight, F64.smallest_normal()) * (after - before)
-}
-
 pub type Exits {
   count: Size,
+
+  // A lighter point counts as weighing this much.
+  least_weight: F64,
 
   // The exits from a to b are in heaps[a * count + b]. A point that has left a stays in its heaps
   // until it comes to the top.
@@ -24,13 +21,19 @@ pub type Exits {
   first_gaps: List<F64>,
 }
 
-pub fn Exits.new(points: Points, centers: Vectors, memberships: [Int]) -> Exits {
+pub fn Exits.new(points: Points, centers: Vectors, memberships: [Int], least_weight: F64) -> Exits {
   count = centers.size
   first_gaps = List.filled_by(memberships.size, point => {
     squared_distance(points.vectors.at(point), centers.at(memberships[point]))
   })
 
-  var exits = Exits { count, heaps: List.filled(count * count, Heap<Exit>()), first_gaps }
+  var exits = Exits {
+    count,
+    least_weight,
+    heaps: List.filled(count * count, Heap<Exit>()),
+    first_gaps,
+  }
+
   for point, group in memberships { exits.add(points, centers, point, group) }
   exits
 }
@@ -47,7 +50,7 @@ pub fn Exits.add(edit self, points: Points, centers: Vectors, point: Int, group:
   for to in 0..@count {
     gap = squared_distance(vector, centers.at(to))
     if to == group or gap < @first_gaps[point] { continue }
-    cost = move_cost(points.weights[point], own, gap)
+    cost = max(points.weights[point], @least_weight) * (gap - own)
     @heaps[group * @count + to].push(Exit { point, cost }, is_cheaper)
   }
 }

@@ -3,7 +3,6 @@
 import math { ExactSum }
 import random { Rng }
 import ./balance { balance }
-import ./exits { move_cost }
 import /core/limits { Limits }
 import ./means { group_means }
 import /core/partition { Partition }
@@ -74,11 +73,20 @@ pub fn nearest_centers(points: Points, centers: Vectors) -> List<Int> {
   })
 }
 
-fn assign(points: Points, centers: Vectors, limits: Limits, preferred: [Int]) -> Partition {
+fn assign(
+  points: Points,
+  centers: Vectors,
+  limits: Limits,
+  preferred: [Int],
+  least_weight: F64 = 0.0,
+) -> Partition {
   require limits.allow_count(centers.size, points.size()), preferred.size == points.size()
 
   var partition = Partition.new(preferred, centers.size)
-  if not limits.allow_sizes(partition.sizes) { balance(points, centers, limits, edit partition) }
+  if not limits.allow_sizes(partition.sizes) {
+    balance(points, centers, limits, edit partition, least_weight)
+  }
+
   partition
 }
 
@@ -99,6 +107,9 @@ fn Fit.is_improved_by(self, next: Partition, points: Points) -> Bool {
   change.is_saving()
 }
 
+// This gives a weightless point a gain too, which comes after all the others.
+const token_weight = F64.smallest_normal()
+
 // `balance` can miss a gain that's under a millionth of the greatest. So this balances again
 // without the greater gains, and so on down to the least.
 fn Fit.with_small_gains(self, points: Points, limits: Limits) -> Fit {
@@ -107,13 +118,8 @@ fn Fit.with_small_gains(self, points: Points, limits: Limits) -> Fit {
     wishes = List.filled_by(points.size(), point => fit.wish(points, point, ceiling))
     greatest = wishes.map(wish => wish.gain).max() else panic("there's a point")
     if greatest == 0.0 { return fit }
-
-    // The round has already tried having no ceiling.
-    if ceiling.is_finite() {
-      next = assign(points, @centers, limits, wishes.map(wish => wish.group))
-      if fit.is_improved_by(next, points) { fit.partition = next }
-    }
-
+    next = assign(points, @centers, limits, wishes.map(wish => wish.group), token_weight)
+    if fit.is_improved_by(next, points) { fit.partition = next }
     ceiling = 1e-6 * greatest
   }
 }
@@ -126,7 +132,7 @@ fn Fit.wish(self, points: Points, point: Int, ceiling: F64) -> Wish {
   var wish = Wish { group: @partition.memberships[point], gap: own_gap, gain: 0.0 }
   for group in 0..@centers.size {
     gap = squared_distance(points.vectors.at(point), @centers.at(group))
-    gain = -move_cost(points.weights[point], own_gap, gap)
+    gain = max(points.weights[point], token_weight) * (own_gap - gap)
     if gap < wish.gap and gain <= ceiling { wish = Wish { group, gap, gain } }
   }
 
