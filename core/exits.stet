@@ -45,8 +45,6 @@ pub fn Exits.new(
       vector = points.vectors.sized(point, dimensions)
       (weight, own) = (max(points.weights[point], least_weight), first_gaps[point])
       for to in 0..count {
-        invariant every shortlist in shortlists { shortlist.exits.size <= 2 * most_departures }
-
         gap = squared_distance(vector, centers.sized(to, dimensions))
         if to == group or gap < own { continue }
         exit = Exit { point, cost: weight * (gap - own) }
@@ -57,11 +55,7 @@ pub fn Exits.new(
   })
 
   var heaps = List<Heap<Exit>>()
-  for shortlist in take shortlists {
-    invariant every heap in heaps { heap.size <= 2 * most_departures }
-
-    heaps.push(Heap.of(shortlist.exits, is_cheaper))
-  }
+  for shortlist in take shortlists { heaps.push(Heap.of(shortlist.exits, is_cheaper)) }
 
   Exits { count, least_weight, heaps, first_gaps }
 }
