@@ -97,3 +97,11 @@ test "several regions of points, in more groups than fit in one mask, get the pl
   options = Options { min_size, max_size, attempts: 1, max_rounds: 3 }
   check_divide(clumped_points(4200, 3), 70, options, 5)
 }
+
+// The outlier leads the forecast to prices that are too large for single precision.
+test "a stand-in for missing data, with only a lower limit, gets the plain answer" {
+  var rng = random.new(each(0..4))
+  var vectors = List.filled_by(43, _ => List.filled_by(3, _ => rng.normal()))
+  vectors[0][0] = 1e80
+  check_divide(Points.new(vectors), 14, Options { min_size: 3, attempts: 2 }, 1)
+}
