@@ -36,7 +36,7 @@ demo/main.stet is a longer example, which segments a shop's customers.
 | `compare(points, fewest, most, edit rng, options)` | A `Trial` in `tried` for each count in the range that the size limits allow, and the `recommended` one. |
 | `divide(points, count, edit rng, options)` | A `Grouping` for one count, without the cost of silhouettes. |
 
-A `Grouping` has each point's group in `memberships`, and each group's `centers` and `sizes`. A `Trial` has a `grouping`, each point's score in `silhouettes`, and their weighted `average_silhouette`. A silhouette runs from -1, for a point that's closer to another group, to 1 for one that's plainly in the right one.
+A `Grouping` has each point's group in `memberships`, and each group's `centers` and `sizes`. A `Trial` has a `grouping`, each point's score in `silhouettes`, and their weighted `average_silhouette`, to 12 decimal places. A silhouette runs from -1, for a point that's closer to another group, to 1 for one that's plainly in the right one.
 
 Each call fails with a `Problem` if its input is malformed or no count is possible. Distance is Euclidean, so put your axes in comparable units first. Like any k-means, this finds good groups, and not always the best.
 
@@ -69,7 +69,10 @@ bench/main.stet runs these jobs, with the default attempts, on unevenly weighted
 | Divide 100,000 points in 3 dimensions into 64 groups | 0.08 s | 17 MB |
 | Divide 10,000 points in 2 dimensions into 50 groups of 180 to 220 | 0.045 s | 7 MB |
 
-Size limits cost far more if the cheapest assignment is tied or nearly so, as when equal points of equal weight have to be split up, or if some weights are 0 or under about 1e-12 of the largest. Such a round checks every distance, and takes about 16 bytes for each pair of a point and a group, on each core. If every round is like that, the last job takes several seconds.
+Some data defeats the shortcuts:
+- **Size limits cost far more** if the cheapest assignment is tied or nearly so, as when equal points of equal weight have to be split up. One distant outlier does the same, and so does one weight that's 0 or under about 1e-12 of the largest. Such a round checks every distance, and can take about 16 bytes for each pair of a point and a group, on each core. If every round is like that, the last job takes several seconds, and one with 100,000 points takes minutes.
+- **More groups than distinct points** take several times as long as usual.
+- **Points that are far from 0,** by about 1e12 times the width of a group, take hundreds of times as long. Subtract a common offset first.
 
 ## What's proved, and what's tested
 **Proved,** for every call that returns:
@@ -88,7 +91,8 @@ The proof of the size limits doesn't look inside the quick ways to assign points
 - No shortcut changes an answer, so skipping distance checks never changes an assignment. They're compared with core/plain/, on ties, near ties, outliers, extreme weights and distances that underflow.
 - The shortcuts' error bounds hold, as described below.
 - Centers are their groups' weighted means, and silhouettes match their definition.
-- The assignment within size limits is the cheapest one. It's compared with another solver.
+- The assignment within size limits is the cheapest one, apart from rounding. It's compared with another solver, and settled groups are searched for any moves that would improve them, however light the points.
+- Counts that truly tie get the same `average_silhouette`.
 - The same input and random numbers give the same groups, on one core or on several.
 - Calls finish, and don't panic.
 
