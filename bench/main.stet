@@ -1,10 +1,12 @@
-// Times the package on unevenly weighted points, in overlapping clumps of uneven size.
+// Times the package on unevenly weighted points, in overlapping clumps of uneven size, and then on
+// a town's places.
 //
 // With no arguments it runs every job, and otherwise those that are named. Each line ends with a
 // digest of every bit of the answer, so that two builds can be compared.
 
 import clusters { Grouping, Options, Points }
 import random
+import ./town { Blemish, places }
 
 data Job {
   name: Text,
@@ -122,6 +124,30 @@ fn Job.rounded(self, x: F64) -> F64 {
   if @is_whole { x.round() } else { x }
 }
 
+data TownJob {
+  name: Text,
+  blemish: Blemish,
+  size: Size = 10_000,
+  count: Int = 50,
+  options: Options = Options { min_size: 180, max_size: 220 },
+}
+
+const town_jobs: List<TownJob> = [
+  TownJob { name: "town", blemish: :clean },
+  TownJob { name: "town-zero", blemish: :one_zero },
+  TownJob { name: "town-zeros", blemish: :many_zeros },
+  TownJob { name: "town-repeats", blemish: :repeats },
+  TownJob { name: "town-outlier", blemish: :outlier },
+  TownJob { name: "town-whole", blemish: :whole },
+  city("city", :clean),
+  city("city-zero", :one_zero),
+]
+
+fn city(name: Str, blemish: Blemish) -> TownJob {
+  options = Options { min_size: 1400, max_size: 1700 }
+  TownJob { name, blemish, size: 100_000, count: 64, options }
+}
+
 type Digest { value: u64 = 0 }
 
 fn Digest.add(edit self, bits: u64) { @value = (@value ^ bits ^ (@value >> 29)) *% 0x100_0000_01b3 }
@@ -135,15 +161,14 @@ fn Digest.add_grouping(edit self, grouping: Grouping) {
   @add(u64(Int(grouping.has_settled)))
 }
 
-fn Job.run(self) {
-  points = @points()
-  var rng = random.new(2), digest = Digest {}
+fn run(name: Str, points: Points, call: Call, options: Options, seed: Int, repeats: Size = 1) {
+  var rng = random.new(seed), digest = Digest {}
   start = Clock.monotonic()
-  for _ in 0..@repeats {
-    match @call {
-      :divide(count) => digest.add_grouping(clusters.divide(points, count, edit rng, @options))
+  for _ in 0..repeats {
+    match call {
+      :divide(count) => digest.add_grouping(clusters.divide(points, count, edit rng, options))
       :compare(fewest, most) => {
-        comparison = clusters.compare(points, fewest, most, edit rng, @options)
+        comparison = clusters.compare(points, fewest, most, edit rng, options)
         digest.add(u64(comparison.recommended.count()))
         for trial in comparison.tried {
           digest.add_grouping(trial.grouping)
@@ -155,12 +180,22 @@ fn Job.run(self) {
   }
 
   took = (Clock.monotonic() - start).float_seconds()
-  Console.print("{@name.pad_end(12)} {took.to_fixed(4).pad_start(8)} s  {digest.value.hex(16)}")
+  Console.print("{name.pad_end(12)} {took.to_fixed(4).pad_start(8)} s  {digest.value.hex(16)}")
+}
+
+fn is_wanted(name: Str) -> Bool {
+  names = Env.args()
+  names.is_empty() or names.any(each => each == name)
 }
 
 fn main() {
-  names = Env.args()
   for job in jobs {
-    if names.is_empty() or names.any(name => name == job.name) { job.run() }
+    if not is_wanted(job.name) { continue }
+    run(job.name, job.points(), job.call, job.options, seed: 2, repeats: job.repeats)
+  }
+
+  for job in town_jobs {
+    if not is_wanted(job.name) { continue }
+    run(job.name, places(job.size, job.blemish), :divide(job.count), job.options, seed: 1)
   }
 }

@@ -23,8 +23,11 @@ ties 9a959096c1a3c2dd
 ties-limited 6a8c2a3b3a9770d5
 photo 00a85fc761bed378
 logo f620e352d658016f
+town 8e866cfa8b72e95b
+city c043a9e04fe2729f
 END
 
+jobs=$(cut -d ' ' -f 1 "$folder/expected")
 for cores in 1 4; do
-  STET_CORES=$cores "$folder/bench" | awk '{ print $1, $4 }' | diff "$folder/expected" -
+  STET_CORES=$cores "$folder/bench" $jobs | awk '{ print $1, $4 }' | diff "$folder/expected" -
 done
