@@ -36,7 +36,7 @@ demo/main.stet is a longer example, which segments a shop's customers.
 | `compare(points, fewest, most, edit rng, options)` | A `Trial` in `tried` for each count in the range that the size limits allow, and the `recommended` one. |
 | `divide(points, count, edit rng, options)` | A `Grouping` for one count, without the cost of silhouettes. |
 
-A `Grouping` has each point's group in `memberships`, and each group's `centers` and `sizes`. A `Trial` has a `grouping`, each point's score in `silhouettes`, and their weighted `average_silhouette`, to 12 decimal places. A silhouette runs from -1, for a point that's closer to another group, to 1 for one that's plainly in the right one.
+A `Grouping` has each point's group in `memberships`, and each group's `centers` and `sizes`. A `Trial` has a `grouping`, each point's score in `silhouettes`, and their weighted `average_silhouette`, to 12 decimal places. A silhouette runs from -1, for a point that's closer to another group, to 1 for one that's plainly in the right one. Only the ratios of the weights enter it, so **a point of weight 3 doesn't score as three copies of it would.** Copies would count each other as neighbors at no distance.
 
 Each call fails with a `Problem` if its input is malformed or no count is possible. Distance is Euclidean, so put your axes in comparable units first. Like any k-means, this finds good groups, and not always the best.
 

@@ -33,6 +33,23 @@ test "size limits move the weightless points that have least far to go" {
   expect divided(points, 2, Options { max_size: 2 }).stand_ins() == [0.0, 0.0, 8.0, 8.0]
 }
 
+test "a weightless point takes up a seat, but doesn't pull on its center" {
+  points = Points.weighted(on_a_line([0.0, 1.0, 2.0, 10.0]), [1.0, 1.0, 0.0, 1.0])
+  expect divided(points, 2, Options { max_size: 2 }).stand_ins() == [0.5, 0.5, 10.0, 10.0]
+}
+
+test "size limits split up equal points" {
+  points = Points.new(on_a_line([0.0, 0.0, 0.0, 10.0]))
+  stand_ins = divided(points, 2, Options { max_size: 2 }).stand_ins()
+  expect stand_ins[..3].sorted() == [0.0, 0.0, 5.0] and stand_ins[3] == 5.0
+}
+
+test "size limits pair an outlier with the closest point" {
+  points = Points.new(on_a_line([0.0, 1.0, 10.0, 11.0, 20.0, 9999.0]))
+  expect divided(points, 3, Options { min_size: 2, max_size: 2 }).stand_ins()
+    == [0.5, 0.5, 10.5, 10.5, 5009.5, 5009.5]
+}
+
 test "two very light points aren't each left in the other's group" {
   vectors = on_a_line([0.0, 0.0, 2.0, 7.0, 7.0, 17.0, 22.0, 27.0])
   points = Points.weighted(vectors, [1.0, 1.0, 1.0, 1e-20, 1.0, 1e-20, 1.0, 1.0])
