@@ -60,9 +60,10 @@ test "two very light points aren't each left in the other's group" {
 test "the cost of joining an outlier doesn't hide a better way to pair the other points" {
   xs: List<F64> = [999999999999.0, 3.0, 3.0, 5.0, 0.0, 6.0, 6.0, 6.0]
   ys: List<F64> = [6.0, 3.0, 4.0, 6.0, 2.0, 8.0, 7.0, 0.0]
-  points = Points.new(List.filled_by(8, point => [xs[point], ys[point]]))
-  groups = divided(points, 4, Options { min_size: 2, max_size: 2 }).memberships
-  expect groups[1] == groups[4] and groups[2] == groups[3]
+  vectors: List<List<F64>> = List.filled_by(8, point => [xs[point], ys[point]])
+  options = Options { min_size: 2, max_size: 2 }
+  grouping = divided(Points.new(vectors), 4, options)
+  expect not grouping.can_save(vectors, vectors.map(_ => some(1.0)), options)
 }
 
 test "equal points are split up rather than leave a group empty" {

@@ -5,8 +5,12 @@
 // another moves the point that's cheapest to move. One more node, the pool, holds the points that
 // no quota accounts for: an edge into it raises a quota, and an edge out of it lowers one. Each
 // path carries one point's worth from a node that has too many to a node that has too few.
+//
+// A point's cost in a group is rounded, but every sum of those costs is exact.
 
+import ./exact { Pair }
 import ./exits { Exits }
+import ./ledger { Ledger }
 import ./limits { Limits }
 import ./partition { Partition }
 import ./points { Points }
@@ -29,7 +33,7 @@ pub fn balance(
   claim partition.memberships.size == old partition.memberships.size
 
   var quotas = partition.sizes.map(size => size.clamp(limits.min_size, limits.max_size))
-  var prices = List.filled(centers.size + 1, 0.0)
+  var ledger = Ledger.new(centers.size + 1)
 
   // A path takes at most one point from each group.
   path_count = surpluses(partition, quotas).sum(surplus => max(surplus, 0))
@@ -37,7 +41,7 @@ pub fn balance(
   while partition.sizes != quotas {
     invariant limits.allow_sizes(quotas)
 
-    route = cheapest_route(surpluses(partition, quotas), quotas, limits, exits, edit prices)
+    route = cheapest_route(surpluses(partition, quotas), quotas, limits, exits, edit ledger)
     path = path_along(route, quotas, limits, exits)
     if path.raised is some(group) { quotas[group] += 1 }
     if path.lowered is some(group) { quotas[group] -= 1 }
@@ -73,37 +77,35 @@ fn cheapest_route(
   quotas: [Int],
   limits: Limits,
   exits: Exits,
-  edit prices: [F64],
+  edit ledger: Ledger,
 ) -> Route {
   claim has_room(result.previous, quotas, limits)
 
   node_count = quotas.size + 1
-  var costs = List.filled(node_count, F64.infinity()), is_done = List.filled(node_count, false)
   var previous = List<Int?>.filled(node_count, none)
   var node = surplus.find_where(extra => extra > 0) else panic("a deficit implies a surplus")
-  costs[node] = 0.0
+  ledger.begin_search(node)
   while surplus[node] >= 0 {
-    is_done[node] = true
-    var next: Int? = none, next_cost = F64.infinity()
+    var next: Int? = none
     for to in 0..node_count {
-      if is_done[to] { continue }
-      if edge_cost(node, to, quotas, limits, exits) is some(edge) {
-        cost = costs[node] + (edge + (prices[node] - prices[to]))
-        if cost < costs[to] { (costs[to], previous[to]) = (cost, node) }
+      if ledger.is_done[to] { continue }
+      if edge_cost(node, to, quotas, limits, exits) is some(edge)
+          and ledger.shorten(node, to, edge) {
+        previous[to] = node
       }
 
+      if not ledger.is_reached(to) { continue }
+      order = if next is some(other) { ledger.compare(to, other) } else { -1 }
+
       // A tie goes to a deficit, which ends the search. Equal centers can make every node tie.
-      wins_tie = costs[to] == next_cost and next is not none and surplus[to] < 0
-      if costs[to] < next_cost or wins_tie { (next, next_cost) = (to, costs[to]) }
+      if order < 0 or (order == 0 and surplus[to] < 0) { next = to }
     }
 
     node = next else panic("limits that can be met leave a route to a deficit")
+    ledger.finish(node)
   }
 
-  for each, cost in costs {
-    if is_done[each] { prices[each] += cost - costs[node] }
-  }
-
+  ledger.end_search(node)
   Route { end: node, previous }
 }
 
@@ -131,14 +133,14 @@ fn path_along(route: Route, quotas: [Int], limits: Limits, exits: Exits) -> Path
 }
 
 // Returns none if there's no such edge.
-inline fn edge_cost(from: Int, to: Int, quotas: [Int], limits: Limits, exits: Exits) -> F64? {
+inline fn edge_cost(from: Int, to: Int, quotas: [Int], limits: Limits, exits: Exits) -> Pair? {
   pool = quotas.size
   if to == pool {
-    return if quotas[from] < limits.max_size { 0.0 } else { none }
+    return if quotas[from] < limits.max_size { Pair {} } else { none }
   }
 
   if from == pool {
-    return if quotas[to] > limits.min_size { 0.0 } else { none }
+    return if quotas[to] > limits.min_size { Pair {} } else { none }
   }
 
   exits.cheapest(from, to)?.cost

@@ -74,3 +74,20 @@ test "a full group passes a point along a chain, rather than straight to the far
   balance(points, centers, Limits { min_size: 1, max_size: 2 }, edit partition)
   expect partition.memberships == [0, 0, 1, 1, 2, 2]
 }
+
+test "a huge price doesn't hide a small saving" (seed: Int) {
+  var rng = random.new(seed)
+  vectors = List.filled_by(8, _ => List.filled(1, rng.float()))
+  points = Points.weighted(vectors, List.filled_by(8, point => if point < 4 { 1.0 } else { 1e-30 }))
+  centers = centers_among(edit rng, points, 4)
+  var partition = at_nearest(points, centers)
+  balance(points, centers, Limits { min_size: 2, max_size: 2 }, edit partition)
+
+  // On a line, two points of equal weight gain by a trade if their centers are the other way round.
+  for a in 4..8 {
+    for b in 4..8 {
+      if vectors[a][0] >= vectors[b][0] { continue }
+      expect centers.at(partition.memberships[a])[0] <= centers.at(partition.memberships[b])[0]
+    }
+  }
+}

@@ -1,10 +1,11 @@
 // For each pair of groups, the point that's cheapest to move from the first to the second.
 
+import ./exact { Pair }
 import ./points { Points }
 import ./vectors { Vectors, squared_distance, unrolled }
 
 // `cost` is what the move adds to the weighted sum of squared distances. It may be negative.
-pub data Exit { point: Int, cost: F64 }
+pub data Exit { point: Int, cost: Pair }
 
 pub type Exits {
   count: Size,
@@ -47,9 +48,9 @@ pub fn Exits.new(
       for to in 0..count {
         gap = squared_distance(vector, centers.sized(to, dimensions))
         if to == group or gap < own { continue }
-        exit = Exit { point, cost: weight * (gap - own) }
+        exit = Exit { point, cost: Pair.sum(weight * gap, -weight * own) }
         edit shortlist = shortlists[group * count + to]
-        if exit.cost < shortlist.bar { shortlist.add(exit, most_departures) }
+        if exit.cost.is_below(shortlist.bar) { shortlist.add(exit, most_departures) }
       }
     }
   })
@@ -61,7 +62,7 @@ pub fn Exits.new(
 }
 
 // The cheapest exits so far. A later point's has to cost less than `bar` to be among them.
-type Shortlist { exits: List<Exit> = [], bar: F64 = F64.infinity() }
+type Shortlist { exits: List<Exit> = [], bar: Pair = Pair { rounded: F64.infinity() } }
 
 fn Shortlist.add(edit self, exit: Exit, wanted: Size) {
   claim @exits.size <= 2 * wanted
@@ -85,7 +86,8 @@ pub fn Exits.add(edit self, points: Points, centers: Vectors, point: Int, group:
   for to in 0..@count {
     gap = squared_distance(vector, centers.at(to))
     if to == group or gap < @first_gaps[point] { continue }
-    cost = max(points.weights[point], @least_weight) * (gap - own)
+    weight = max(points.weights[point], @least_weight)
+    cost = Pair.sum(weight * gap, -weight * own)
     @heaps[group * @count + to].push(Exit { point, cost }, is_cheaper)
   }
 }
@@ -100,5 +102,5 @@ pub fn Exits.drop_departed(edit self, group: Int, memberships: [Int]) {
 
 // A tie goes to the first point.
 fn is_cheaper(a: Exit, b: Exit) -> Bool {
-  a.cost < b.cost or (a.cost == b.cost and a.point < b.point)
+  a.cost.is_below(b.cost) or (a.cost == b.cost and a.point < b.point)
 }

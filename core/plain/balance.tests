@@ -6,11 +6,14 @@
 // no quota accounts for: an edge into it raises a quota, and an edge out of it lowers one. Each
 // path carries one point's worth from a node that has too many to a node that has too few.
 
+import big { Integer }
 import ./exits { Exits }
 import /core/limits { Limits }
 import /core/partition { Partition }
 import /core/points { Points }
 import /core/vectors { Vectors }
+
+const zero = Integer.from_int(0)
 
 // No point is moved to a center that's closer than the one it starts at, and it has to be possible
 // to meet the limits that way. To rule nothing out, start every point at its nearest center.
@@ -25,7 +28,7 @@ pub fn balance(
   require partition.sizes.size == centers.size, limits.allow_count(centers.size, points.size())
 
   var quotas = partition.sizes.map(size => size.clamp(limits.min_size, limits.max_size))
-  var prices = List.filled(centers.size + 1, 0.0)
+  var prices = List.filled(centers.size + 1, zero)
   var exits = Exits.new(points, centers, partition.memberships, least_weight)
   while partition.sizes != quotas {
     route = cheapest_route(surpluses(partition, quotas), quotas, limits, exits, edit prices)
@@ -64,33 +67,37 @@ fn cheapest_route(
   quotas: [Int],
   limits: Limits,
   exits: Exits,
-  edit prices: [F64],
+  edit prices: [Integer],
 ) -> Route {
   node_count = quotas.size + 1
-  var costs = List.filled(node_count, F64.infinity()), is_done = List.filled(node_count, false)
+  var costs = List.filled(node_count, zero), is_done = List.filled(node_count, false)
   var previous = List<Int?>.filled(node_count, none)
   var node = surplus.find_where(extra => extra > 0) else panic("a deficit implies a surplus")
-  costs[node] = 0.0
   while surplus[node] >= 0 {
     is_done[node] = true
-    var next: Int? = none, next_cost = F64.infinity()
+    start = costs[node].add(prices[node])
+    var next: Int? = none
     for to in 0..node_count {
       if is_done[to] { continue }
       if edge_cost(node, to, quotas, limits, exits) is some(edge) {
-        cost = costs[node] + (edge + (prices[node] - prices[to]))
-        if cost < costs[to] { (costs[to], previous[to]) = (cost, node) }
+        cost = start.add(edge).sub(prices[to])
+        if previous[to] is none or cost.compare(costs[to]) < 0 {
+          (costs[to], previous[to]) = (cost, node)
+        }
       }
 
+      if previous[to] is none { continue }
+      order = if next is some(other) { costs[to].compare(costs[other]) } else { -1 }
+
       // A tie goes to a deficit, which ends the search. Equal centers can make every node tie.
-      wins_tie = costs[to] == next_cost and next is not none and surplus[to] < 0
-      if costs[to] < next_cost or wins_tie { (next, next_cost) = (to, costs[to]) }
+      if order < 0 or (order == 0 and surplus[to] < 0) { next = to }
     }
 
     node = next else panic("limits that can be met leave a route to a deficit")
   }
 
   for each, cost in costs {
-    if is_done[each] { prices[each] += cost - costs[node] }
+    if is_done[each] { prices[each] = prices[each].add(cost).sub(costs[node]) }
   }
 
   Route { end: node, previous }
@@ -116,14 +123,14 @@ fn path_along(route: Route, quotas: [Int], limits: Limits, exits: Exits) -> Path
 }
 
 // Returns none if there's no such edge.
-inline fn edge_cost(from: Int, to: Int, quotas: [Int], limits: Limits, exits: Exits) -> F64? {
+inline fn edge_cost(from: Int, to: Int, quotas: [Int], limits: Limits, exits: Exits) -> Integer? {
   pool = quotas.size
   if to == pool {
-    return if quotas[from] < limits.max_size { 0.0 } else { none }
+    return if quotas[from] < limits.max_size { zero } else { none }
   }
 
   if from == pool {
-    return if quotas[to] > limits.min_size { 0.0 } else { none }
+    return if quotas[to] > limits.min_size { zero } else { none }
   }
 
   exits.cheapest(from, to)?.cost

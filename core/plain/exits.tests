@@ -1,10 +1,11 @@
 // For each pair of groups, the point that's cheapest to move from the first to the second.
 
+import big { Integer }
 import /core/points { Points }
 import /core/vectors { Vectors, squared_distance }
 
 // `cost` is what the move adds to the weighted sum of squared distances. It may be negative.
-pub data Exit { point: Int, cost: F64 }
+pub data Exit { point: Int, cost: Integer }
 
 pub type Exits {
   count: Size,
@@ -39,7 +40,7 @@ pub fn Exits.new(points: Points, centers: Vectors, memberships: [Int], least_wei
 }
 
 // Returns none if no point can make that move.
-pub inline fn Exits.cheapest(self, from: Int, to: Int) -> Exit? {
+pub inline fn Exits.cheapest(self, from: Int, to: Int) -> read Exit? {
   @heaps[from * @count + to].peek()
 }
 
@@ -50,7 +51,8 @@ pub fn Exits.add(edit self, points: Points, centers: Vectors, point: Int, group:
   for to in 0..@count {
     gap = squared_distance(vector, centers.at(to))
     if to == group or gap < @first_gaps[point] { continue }
-    cost = max(points.weights[point], @least_weight) * (gap - own)
+    weight = max(points.weights[point], @least_weight)
+    cost = as_whole(weight * gap).sub(as_whole(weight * own))
     @heaps[group * @count + to].push(Exit { point, cost }, is_cheaper)
   }
 }
@@ -65,5 +67,12 @@ pub fn Exits.drop_departed(edit self, group: Int, memberships: [Int]) {
 
 // A tie goes to the first point.
 fn is_cheaper(a: Exit, b: Exit) -> Bool {
-  a.cost < b.cost or (a.cost == b.cost and a.point < b.point)
+  a.cost.compare(b.cost) < 0 or (a.cost == b.cost and a.point < b.point)
+}
+
+// Gives a cost in units so small that it's a whole number, and its sums are exact.
+fn as_whole(cost: F64) -> Integer {
+  (fraction, exponent) = cost.frexp()
+  digits = fraction.ldexp(53).to_int() else panic("a cost is finite")
+  Integer.from_int(digits).shl(exponent + 1074)
 }
