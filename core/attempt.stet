@@ -4,7 +4,8 @@
 // centers would, it stands. Otherwise it's undone, and the round is done exactly.
 
 import ./assignment { Assignment, Snapshot, order_keeps_sizes }
-import ./fit { Fit, fills, within_limits }
+import ./choices { Choices }
+import ./fit { Fit, fills, within_choices, within_limits }
 import ./layout { Layout }
 import ./limits { Limits }
 import ./market { Market }
@@ -113,11 +114,12 @@ fn Attempt.exact_round(edit self, fit: Fit) -> Partition {
   claim fills(result, @points, fit.centers.size, @limits)
 
   nearest = @nearest(fit.centers)
-  next = within_limits(@points, fit.centers, @limits, nearest)
+  cheapest = within_limits(@points, fit.centers, @limits, nearest)
+  next = within_choices(@points, fit.centers, @limits, Choices.weightless(@points, cheapest))
   if fit.is_improved_by(next, @points) {
     next
   } else {
-    fit.with_small_gains(@points, @limits, nearest).with_strays_moved(@points, @limits, nearest)
+    fit.with_strays_moved(@points, @limits, nearest)
   }
 }
 

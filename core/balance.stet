@@ -8,6 +8,7 @@
 //
 // A point's cost in a group is rounded, but every sum of those costs is exact.
 
+import ./choices { Choices }
 import ./exact { Pair }
 import ./exits { Exits }
 import ./ledger { Ledger }
@@ -16,15 +17,13 @@ import ./partition { Partition }
 import ./points { Points }
 import ./vectors { Vectors }
 
-// No point is moved to a center that's closer than the one it starts at, and it has to be possible
-// to meet the limits that way. To rule nothing out, start every point at its nearest center.
-// Each point counts as weighing at least `least_weight`.
+// Each mover has to start in the closest group that it may go to.
 pub fn balance(
   points: Points,
   centers: Vectors,
   limits: Limits,
+  choices: Choices,
   edit partition: Partition,
-  least_weight: F64 = 0.0,
 ) {
   require partition.sizes.size == centers.size, limits.allow_count(centers.size, points.size())
 
@@ -37,7 +36,7 @@ pub fn balance(
 
   // A path takes at most one point from each group.
   path_count = surpluses(partition, quotas).sum(surplus => max(surplus, 0))
-  var exits = Exits.new(points, centers, partition.memberships, least_weight, path_count)
+  var exits = Exits.new(points, centers, choices, partition.memberships, path_count)
   while partition.sizes != quotas {
     invariant limits.allow_sizes(quotas)
 
@@ -48,7 +47,7 @@ pub fn balance(
     for move in path.moves {
       from = partition.memberships[move.point]
       partition.move(move.point, move.to)
-      exits.add(points, centers, move.point, move.to)
+      exits.add(points, centers, choices, move.point, move.to)
       exits.drop_departed(from, partition.memberships)
     }
   }

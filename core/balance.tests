@@ -57,7 +57,7 @@ test "no partition within the limits costs less" (seed: Int) {
   centers = centers_among(edit rng, points, count)
 
   var partition = at_nearest(points, centers)
-  balance(points, centers, limits, edit partition)
+  balance(points, centers, limits, Choices.all(partition), edit partition)
   expect partition.sizes.all(each => min_size <= each <= limits.max_size)
 
   costs = cost_table(points, weights, centers)
@@ -71,7 +71,13 @@ test "a full group passes a point along a chain, rather than straight to the far
   for point in [0, 3, 5] { centers.push(points.vectors.at(point)) }
 
   var partition = at_nearest(points, centers)
-  balance(points, centers, Limits { min_size: 1, max_size: 2 }, edit partition)
+  balance(
+    points,
+    centers,
+    Limits { min_size: 1, max_size: 2 },
+    Choices.all(partition),
+    edit partition,
+  )
   expect partition.memberships == [0, 0, 1, 1, 2, 2]
 }
 
@@ -81,7 +87,13 @@ test "a huge price doesn't hide a small saving" (seed: Int) {
   points = Points.weighted(vectors, List.filled_by(8, point => if point < 4 { 1.0 } else { 1e-30 }))
   centers = centers_among(edit rng, points, 4)
   var partition = at_nearest(points, centers)
-  balance(points, centers, Limits { min_size: 2, max_size: 2 }, edit partition)
+  balance(
+    points,
+    centers,
+    Limits { min_size: 2, max_size: 2 },
+    Choices.all(partition),
+    edit partition,
+  )
 
   // On a line, two points of equal weight gain by a trade if their centers are the other way round.
   for a in 4..8 {
@@ -90,4 +102,20 @@ test "a huge price doesn't hide a small saving" (seed: Int) {
       expect centers.at(partition.memberships[a])[0] <= centers.at(partition.memberships[b])[0]
     }
   }
+}
+
+test "only the movers move, and only to their destinations" {
+  points = Points.new([[0.0], [1.0], [2.0], [10.0], [12.0], [20.0]])
+  var centers = Vectors.new(1)
+  for point in [0, 3, 5] { centers.push(points.vectors.at(point)) }
+
+  var partition = at_nearest(points, centers)
+  choices = Choices {
+    movers: [0, 1, 4],
+    homes: partition.memberships,
+    destinations: [[0, 2], [1, 2], [2]],
+  }
+
+  balance(points, centers, Limits { min_size: 1, max_size: 2 }, choices, edit partition)
+  expect partition.memberships == [0, 2, 0, 1, 1, 2]
 }

@@ -1,5 +1,6 @@
 // For each pair of groups, the point that's cheapest to move from the first to the second.
 
+import ./choices { Choices }
 import ./exact { Pair }
 import ./points { Points }
 import ./vectors { Vectors, squared_distance, unrolled }
@@ -7,19 +8,17 @@ import ./vectors { Vectors, squared_distance, unrolled }
 // `cost` is what the move adds to the weighted sum of squared distances. It may be negative.
 pub data Exit { point: Int, cost: Pair }
 
+// For a point whose squared distance from its center changes from `before` to `after`.
+pub inline fn cost_of_move(weight: F64, before: F64, after: F64) -> Pair {
+  Pair.sum(weight * after, -weight * before)
+}
+
 pub type Exits {
   count: Size,
-
-  // A lighter point counts as weighing this much.
-  least_weight: F64,
 
   // The exits from a to b are in heaps[a * count + b]. A point that has left a stays in its heaps
   // until it comes to the top.
   heaps: List<Heap<Exit>>,
-
-  // Each point's squared distance from the center that it started at. It has no exit to a closer
-  // one.
-  first_gaps: List<F64>,
 }
 
 // No group may lose more than `most_departures` points, so only that many of the exits from one
@@ -27,28 +26,25 @@ pub type Exits {
 pub fn Exits.new(
   points: Points,
   centers: Vectors,
+  choices: Choices,
   memberships: [Int],
-  least_weight: F64,
   most_departures: Size,
 ) -> Exits {
   claim every heap in result.heaps { heap.size <= 2 * most_departures }
 
   count = centers.size
-  first_gaps = List.filled_by(memberships.size, point => {
-    squared_distance(points.vectors.at(point), centers.at(memberships[point]))
-  })
-
   var shortlists = List.filled(count * count, Shortlist {})
   unrolled(centers.dimensions, dimensions => {
-    for point, group in memberships {
+    for point in choices.movers {
       invariant every shortlist in shortlists { shortlist.exits.size <= 2 * most_departures }
 
-      vector = points.vectors.sized(point, dimensions)
-      (weight, own) = (max(points.weights[point], least_weight), first_gaps[point])
-      for to in 0..count {
+      (vector, group) = (points.vectors.sized(point, dimensions), memberships[point])
+      weight = choices.weight(points, point)
+      own = squared_distance(vector, centers.sized(group, dimensions))
+      for to in choices.groups_for(point) {
+        if to == group { continue }
         gap = squared_distance(vector, centers.sized(to, dimensions))
-        if to == group or gap < own { continue }
-        exit = Exit { point, cost: Pair.sum(weight * gap, -weight * own) }
+        exit = Exit { point, cost: cost_of_move(weight, own, gap) }
         edit shortlist = shortlists[group * count + to]
         if exit.cost.is_below(shortlist.bar) { shortlist.add(exit, most_departures) }
       }
@@ -58,7 +54,7 @@ pub fn Exits.new(
   var heaps = List<Heap<Exit>>()
   for shortlist in take shortlists { heaps.push(Heap.of(shortlist.exits, is_cheaper)) }
 
-  Exits { count, least_weight, heaps, first_gaps }
+  Exits { count, heaps }
 }
 
 // The cheapest exits so far. A later point's has to cost less than `bar` to be among them.
@@ -80,14 +76,20 @@ pub inline fn Exits.cheapest(self, from: Int, to: Int) -> Exit? {
 }
 
 // Records that a point has joined a group.
-pub fn Exits.add(edit self, points: Points, centers: Vectors, point: Int, group: Int) {
+pub fn Exits.add(
+  edit self,
+  points: Points,
+  centers: Vectors,
+  choices: Choices,
+  point: Int,
+  group: Int,
+) {
   vector = points.vectors.at(point)
   own = squared_distance(vector, centers.at(group))
-  for to in 0..@count {
+  for to in choices.groups_for(point) {
+    if to == group { continue }
     gap = squared_distance(vector, centers.at(to))
-    if to == group or gap < @first_gaps[point] { continue }
-    weight = max(points.weights[point], @least_weight)
-    cost = Pair.sum(weight * gap, -weight * own)
+    cost = cost_of_move(choices.weight(points, point), own, gap)
     @heaps[group * @count + to].push(Exit { point, cost }, is_cheaper)
   }
 }

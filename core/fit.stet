@@ -2,6 +2,7 @@
 
 import math { ExactSum }
 import ./balance { balance }
+import ./choices { Choices }
 import ./limits { Limits }
 import ./means { group_means }
 import ./partition { Partition }
@@ -17,22 +18,39 @@ pub fn Fit.unscaled_centers(self, points: Points) -> List<List<F64>> {
   List.filled_by(@centers.size, group => points.unscaled(@centers.at(group)))
 }
 
-// The cheapest partition within the limits, of those that take no point closer than it is in its
-// `preferred` group. If each prefers its nearest center, that's the cheapest of all.
+// The cheapest partition within the limits. Weightless points cost the same in any group.
 pub fn within_limits(
   points: Points,
   centers: Vectors,
   limits: Limits,
-  preferred: [Int],
-  least_weight: F64 = 0.0,
+  nearest: [Int],
 ) -> Partition {
-  require limits.allow_count(centers.size, points.size()), preferred.size == points.size()
+  require limits.allow_count(centers.size, points.size()), nearest.size == points.size()
 
   claim fills(result, points, centers.size, limits)
 
-  var partition = Partition.new(preferred, centers.size)
+  var partition = Partition.new(nearest, centers.size)
   if not limits.allow_sizes(partition.sizes) {
-    balance(points, centers, limits, edit partition, least_weight)
+    balance(points, centers, limits, Choices.all(partition), edit partition)
+  }
+
+  partition
+}
+
+// The cheapest partition within the limits that the choices allow. They have to allow one.
+pub fn within_choices(
+  points: Points,
+  centers: Vectors,
+  limits: Limits,
+  choices: Choices,
+) -> Partition {
+  require limits.allow_count(centers.size, points.size()), choices.homes.size == points.size()
+
+  claim fills(result, points, centers.size, limits)
+
+  var partition = Partition.new(choices.closest(points, centers), centers.size)
+  if not limits.allow_sizes(partition.sizes) {
+    balance(points, centers, limits, choices, edit partition)
   }
 
   partition
@@ -53,50 +71,6 @@ pub fn Fit.is_improved_by(self, next: Partition, points: Points) -> Bool {
   }
 
   change.is_saving()
-}
-
-// `balance` rounds its prices, so it's only trusted with gains down to this share of the greatest.
-const resolution = 1e-6
-
-// This gives a weightless point a gain too, which comes after all the others.
-const token_weight = F64.smallest_normal()
-
-// Takes the gains that greater ones hide from `balance`, such as a light point's beside a heavy
-// one's. It balances, then again without the greater gains, and so on down to the least.
-pub fn Fit.with_small_gains(self, points: Points, limits: Limits, nearest: [Int]) -> Fit {
-  proved require @is_valid(points, @centers.size, limits)
-
-  claim result.is_valid(points, @centers.size, limits)
-
-  var fit = copy self, ceiling = F64.infinity()
-  loop {
-    wishes = fit.wishes(points, nearest, ceiling)
-    if wishes.greatest_gain == 0.0 { return fit }
-    next = within_limits(points, @centers, limits, wishes.groups, token_weight)
-    if fit.is_improved_by(next, points) { fit.partition = next }
-    ceiling = resolution * wishes.greatest_gain
-  }
-}
-
-data Wishes { groups: List<Int>, greatest_gain: F64 = 0.0 }
-
-// Finds each point's closest group, of those where it would gain no more than `ceiling`.
-fn Fit.wishes(self, points: Points, nearest: [Int], ceiling: F64) -> Wishes {
-  var wishes = Wishes { groups: @partition.memberships }
-  for point, own in @partition.memberships {
-    if own == nearest[point] { continue }
-    own_gap = @squared_gap(points, point)
-    var least = own_gap
-    for group in 0..@centers.size {
-      gap = squared_distance(points.vectors.at(point), @centers.at(group))
-      gain = max(points.weights[point], token_weight) * (own_gap - gap)
-      if gap >= least or gain > ceiling { continue }
-      (wishes.groups[point], least) = (group, gap)
-      wishes.greatest_gain = max(wishes.greatest_gain, gain)
-    }
-  }
-
-  wishes
 }
 
 // A point whose costs underflow seems as cheap in any group, so it can be left in a far one for no

@@ -20,7 +20,7 @@ many-groups 5a371b15de5e922e
 fours 9e73a5ade70b717e
 equal 9f43636a41e7ad3d
 ties 9a959096c1a3c2dd
-ties-limited 8255efb5d9e76eeb
+ties-limited ed6e021e4eba1dbd
 photo 00a85fc761bed378
 logo f620e352d658016f
 town 8e866cfa8b72e95b

@@ -15,21 +15,20 @@ import /core/vectors { Vectors }
 
 const zero = Integer.from_int(0)
 
-// No point is moved to a center that's closer than the one it starts at, and it has to be possible
-// to meet the limits that way. To rule nothing out, start every point at its nearest center.
-// Each point counts as weighing at least `least_weight`.
+// A point whose weight is none stays where it is. The others have to start at their nearest
+// centers.
 pub fn balance(
   points: Points,
   centers: Vectors,
   limits: Limits,
+  weights: [F64?],
   edit partition: Partition,
-  least_weight: F64 = 0.0,
 ) {
   require partition.sizes.size == centers.size, limits.allow_count(centers.size, points.size())
 
   var quotas = partition.sizes.map(size => size.clamp(limits.min_size, limits.max_size))
   var prices = List.filled(centers.size + 1, zero)
-  var exits = Exits.new(points, centers, partition.memberships, least_weight)
+  var exits = Exits.new(points, centers, partition.memberships, weights)
   while partition.sizes != quotas {
     route = cheapest_route(surpluses(partition, quotas), quotas, limits, exits, edit prices)
     path = path_along(route, quotas, limits, exits)

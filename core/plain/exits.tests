@@ -10,31 +10,17 @@ pub data Exit { point: Int, cost: Integer }
 pub type Exits {
   count: Size,
 
-  // A lighter point counts as weighing this much.
-  least_weight: F64,
+  // A point whose weight is none has no exits.
+  weights: List<F64?>,
 
   // The exits from a to b are in heaps[a * count + b]. A point that has left a stays in its heaps
   // until it comes to the top.
   heaps: List<Heap<Exit>>,
-
-  // Each point's squared distance from the center that it started at. It has no exit to a closer
-  // one.
-  first_gaps: List<F64>,
 }
 
-pub fn Exits.new(points: Points, centers: Vectors, memberships: [Int], least_weight: F64) -> Exits {
+pub fn Exits.new(points: Points, centers: Vectors, memberships: [Int], weights: [F64?]) -> Exits {
   count = centers.size
-  first_gaps = List.filled_by(memberships.size, point => {
-    squared_distance(points.vectors.at(point), centers.at(memberships[point]))
-  })
-
-  var exits = Exits {
-    count,
-    least_weight,
-    heaps: List.filled(count * count, Heap<Exit>()),
-    first_gaps,
-  }
-
+  var exits = Exits { count, weights, heaps: List.filled(count * count, Heap<Exit>()) }
   for point, group in memberships { exits.add(points, centers, point, group) }
   exits
 }
@@ -46,12 +32,12 @@ pub inline fn Exits.cheapest(self, from: Int, to: Int) -> read Exit? {
 
 // Records that a point has joined a group.
 pub fn Exits.add(edit self, points: Points, centers: Vectors, point: Int, group: Int) {
+  weight = @weights[point] else return
   vector = points.vectors.at(point)
   own = squared_distance(vector, centers.at(group))
   for to in 0..@count {
     gap = squared_distance(vector, centers.at(to))
-    if to == group or gap < @first_gaps[point] { continue }
-    weight = max(points.weights[point], @least_weight)
+    if to == group { continue }
     cost = as_whole(weight * gap).sub(as_whole(weight * own))
     @heaps[group * @count + to].push(Exit { point, cost }, is_cheaper)
   }

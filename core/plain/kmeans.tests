@@ -47,8 +47,9 @@ fn refine(points: Points, start: Vectors, limits: Limits, max_rounds: Int) -> Fi
   for round in 0..max_rounds {
     nearest = nearest_centers(points, fit.centers)
     var next = assign(points, fit.centers, limits, nearest)
+    seat_weightless(points, fit.centers, limits, edit next)
     if not fit.is_improved_by(next, points) {
-      next = fit.with_small_gains(points, limits).with_strays_moved(points, limits, nearest)
+      next = fit.with_strays_moved(points, limits, nearest)
       if next.memberships == fit.partition.memberships { return Fit { ..fit, has_settled: true } }
     }
 
@@ -73,21 +74,25 @@ pub fn nearest_centers(points: Points, centers: Vectors) -> List<Int> {
   })
 }
 
-fn assign(
-  points: Points,
-  centers: Vectors,
-  limits: Limits,
-  preferred: [Int],
-  least_weight: F64 = 0.0,
-) -> Partition {
-  require limits.allow_count(centers.size, points.size()), preferred.size == points.size()
-
-  var partition = Partition.new(preferred, centers.size)
+fn assign(points: Points, centers: Vectors, limits: Limits, nearest: [Int]) -> Partition {
+  var partition = Partition.new(nearest, centers.size)
   if not limits.allow_sizes(partition.sizes) {
-    balance(points, centers, limits, edit partition, least_weight)
+    balance(points, centers, limits, points.weights.map(weight => some(weight)), edit partition)
   }
 
   partition
+}
+
+// The weightless points share the seats that the others leave, at the least sum of squared
+// distances.
+fn seat_weightless(points: Points, centers: Vectors, limits: Limits, edit partition: Partition) {
+  for point, group in nearest_centers(points, centers) {
+    if points.weights[point] == 0.0 { partition.move(point, group) }
+  }
+
+  if limits.allow_sizes(partition.sizes) { return }
+  weights = points.weights.map(weight => if weight == 0.0 { some(1.0) } else { none })
+  balance(points, centers, limits, weights, edit partition)
 }
 
 fn Fit.around_means(points: Points, take partition: Partition) -> Fit {
@@ -105,38 +110,6 @@ fn Fit.is_improved_by(self, next: Partition, points: Points) -> Bool {
   }
 
   change.is_saving()
-}
-
-// This gives a weightless point a gain too, which comes after all the others.
-const token_weight = F64.smallest_normal()
-
-// `balance` can miss a gain that's under a millionth of the greatest. So this balances again
-// without the greater gains, and so on down to the least.
-fn Fit.with_small_gains(self, points: Points, limits: Limits) -> Fit {
-  var fit = copy self, ceiling = F64.infinity()
-  loop {
-    wishes = List.filled_by(points.size(), point => fit.wish(points, point, ceiling))
-    greatest = wishes.map(wish => wish.gain).max() else panic("there's a point")
-    if greatest == 0.0 { return fit }
-    next = assign(points, @centers, limits, wishes.map(wish => wish.group), token_weight)
-    if fit.is_improved_by(next, points) { fit.partition = next }
-    ceiling = 1e-6 * greatest
-  }
-}
-
-data Wish { group: Int, gap: F64, gain: F64 }
-
-// A point's closest group, of those where it would gain no more than `ceiling`.
-fn Fit.wish(self, points: Points, point: Int, ceiling: F64) -> Wish {
-  own_gap = @squared_gap(points, point)
-  var wish = Wish { group: @partition.memberships[point], gap: own_gap, gain: 0.0 }
-  for group in 0..@centers.size {
-    gap = squared_distance(points.vectors.at(point), @centers.at(group))
-    gain = max(points.weights[point], token_weight) * (own_gap - gap)
-    if gap < wish.gap and gain <= ceiling { wish = Wish { group, gap, gain } }
-  }
-
-  wish
 }
 
 // A point whose costs underflow seems as cheap in any group, so it can be left in a far one for no

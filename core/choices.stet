@@ -1,0 +1,60 @@
+// Which points `balance` may move, and where to. The others keep their seats.
+
+import ./partition { Partition }
+import ./points { Points }
+import ./vectors { Vectors, squared_distance, unrolled }
+
+pub data Choices {
+  // The points that may move, in order.
+  movers: List<Size>,
+
+  // Every point's group to begin with. A mover may go to any of that group's destinations, which
+  // are in order and include the group itself.
+  homes: List<Int>,
+  destinations: List<List<Size>>,
+
+  // Whether each mover counts as weighing 1.
+  is_unweighted: Bool = false,
+}
+
+// Any point may go to any group.
+pub fn Choices.all(partition: Partition) -> Choices {
+  count = partition.sizes.size
+  Choices {
+    movers: List.filled_by(partition.memberships.size, point => point),
+    homes: partition.memberships,
+    destinations: List.filled(count, List<Size>.filled_by(count, group => group)),
+  }
+}
+
+// The weightless points share the seats that the others leave.
+pub fn Choices.weightless(points: Points, partition: Partition) -> Choices {
+  var choices = Choices { ..Choices.all(partition), is_unweighted: true }
+  choices.movers.retain(point => points.weights[point] == 0.0)
+  choices
+}
+
+pub inline fn Choices.groups_for(self, point: Int) -> [Size] { @destinations[@homes[point]] }
+
+pub inline fn Choices.weight(self, points: Points, point: Int) -> F64 {
+  if @is_unweighted { 1.0 } else { points.weights[point] }
+}
+
+// Returns each point's group, once every mover has gone to its closest. A tie goes to the first.
+pub fn Choices.closest(self, points: Points, centers: Vectors) -> List<Int> {
+  claim result.size == @homes.size
+
+  var groups = copy @homes
+  unrolled(centers.dimensions, dimensions => {
+    for point in @movers {
+      vector = points.vectors.sized(point, dimensions)
+      var least = F64.infinity()
+      for group in @groups_for(point) {
+        gap = squared_distance(vector, centers.sized(group, dimensions))
+        if gap < least { (groups[point], least) = (group, gap) }
+      }
+    }
+  })
+
+  groups
+}
