@@ -22,6 +22,7 @@ None.
 - A point scores 0 if it's alone in its group, or if the rest of its group has no weight while it has some. With one group, every point scores 0.
 - A point of weight 0 counts toward its group's size, but doesn't pull on its center. If a whole group weighs nothing, its points count equally.
 - Under size limits, the points that have weight get the seats that suit them best, which can leave the weightless ones in far groups.
+- Of several equally cheap assignments, the one taken suits the first points best: each point that has weight, in order, gets the closest group that it can. So the order of the points decides which of two equal ones is sent away.
 - If there are more groups than distinct points, equal points are split among groups that share a center.
 - In a settled grouping, a point is away from its nearest center only because of a size limit, or of rounding in the centers.
 - If rounding sends the points around a cycle, the grouping counts as settled, even if a move could still improve it.
@@ -29,4 +30,4 @@ None.
 - Group numbers mean nothing, and don't match from one count to another.
 - A call that succeeds draws one number from the generator. A count's groups are the same from `divide` as from `compare`, whatever the range.
 - Points are refused as `:too_large` if one coordinate is over 1e120, and also over 1e250 times another that isn't 0.
-- Distances below about 1e-270 of the largest coordinate, and weights below about 1e-308 of the largest weight, lose precision and may count as 0. When weightless points trade seats, that starts at distances of about 1e-110.
+- Distances below about 1e-270 of the largest coordinate, and weights below about 1e-308 of the largest weight, lose precision and may count as 0.

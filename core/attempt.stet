@@ -47,7 +47,7 @@ pub fn refine(
   attempt.tracker.follow(points.vectors, layout, Estimate.exact(start))
   if not limits.allow_sizes(attempt.tracker.assignment.sizes)
       and not attempt.assign_quickly(Estimate.exact(start)) {
-    attempt.adopt(within_limits(points, start, limits, attempt.nearest(start)))
+    attempt.adopt(attempt.exact_round(start))
   }
 
   var tally = Tally.new(points, layout, attempt.tracker.assignment, start), has_settled = false
@@ -65,7 +65,7 @@ pub fn refine(
       fit = Fit.around_means(points, attempt.partition())
       tally = Tally.new(points, layout, attempt.tracker.assignment, fit.centers)
       if not attempt.assign_quickly(Estimate.exact(fit.centers)) {
-        attempt.adopt(attempt.exact_round(fit))
+        attempt.adopt(attempt.exact_round(fit.centers))
       }
     }
 
@@ -107,20 +107,12 @@ fn Attempt.assign_quickly(edit self, estimate: Estimate) -> Bool {
   @market.assign(@points, @layout, estimate, edit @tracker)
 }
 
-// Returns the partition that comes after the fit's, which is the same one if it has settled.
-fn Attempt.exact_round(edit self, fit: Fit) -> Partition {
-  proved require fit.is_valid(@points, fit.centers.size, @limits)
+fn Attempt.exact_round(edit self, centers: Vectors) -> Partition {
+  claim fills(result, @points, centers.size, @limits)
 
-  claim fills(result, @points, fit.centers.size, @limits)
-
-  nearest = @nearest(fit.centers)
-  cheapest = within_limits(@points, fit.centers, @limits, nearest)
-  next = within_choices(@points, fit.centers, @limits, Choices.weightless(@points, cheapest))
-  if fit.is_improved_by(next, @points) {
-    next
-  } else {
-    fit.with_strays_moved(@points, @limits, nearest)
-  }
+  nearest = @nearest(centers)
+  cheapest = within_limits(@points, centers, @limits, nearest)
+  within_choices(@points, centers, @limits, Choices.weightless(@points, cheapest))
 }
 
 fn Attempt.nearest(edit self, centers: Vectors) -> List<Int> {

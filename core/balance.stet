@@ -15,16 +15,18 @@ import ./ledger { Ledger }
 import ./limits { Limits }
 import ./partition { Partition }
 import ./points { Points }
+import ./ties { EvenMove, Ties }
 import ./vectors { Vectors }
 
-// Each mover has to start in the closest group that it may go to.
+// Each mover has to start in the closest group that it may go to. It returns the ways in which
+// another assignment could be just as cheap.
 pub fn balance(
   points: Points,
   centers: Vectors,
   limits: Limits,
   choices: Choices,
   edit partition: Partition,
-) {
+) -> ignorable Ties {
   require partition.sizes.size == centers.size, limits.allow_count(centers.size, points.size())
 
   claim limits.allow_sizes(partition.sizes)
@@ -34,9 +36,9 @@ pub fn balance(
   var quotas = partition.sizes.map(size => size.clamp(limits.min_size, limits.max_size))
   var ledger = Ledger.new(centers.size + 1)
 
-  // A path takes at most one point from each group.
+  // A path takes at most one point from each group, and the cheapest that's left may be tied.
   path_count = surpluses(partition, quotas).sum(surplus => max(surplus, 0))
-  var exits = Exits.new(points, centers, choices, partition.memberships, path_count)
+  var exits = Exits.new(points, centers, choices, partition.memberships, path_count + 1)
   while partition.sizes != quotas {
     invariant limits.allow_sizes(quotas)
 
@@ -51,6 +53,27 @@ pub fn balance(
       exits.drop_departed(from, partition.memberships)
     }
   }
+
+  ties_at(ledger, exits, quotas, limits)
+}
+
+fn ties_at(ledger: Ledger, exits: Exits, sizes: [Int], limits: Limits) -> Ties {
+  pool = sizes.size
+  var ties = Ties { moves: List.filled(pool, []), limits: List.filled(pool, limits) }
+  for from, size in sizes {
+    for to in 0..pool {
+      exit = exits.cheapest(from, to) else continue
+      if ledger.breaks_even(from, to, exit.cost) {
+        ties.moves[from].push(EvenMove { to, cost: exit.cost })
+      }
+    }
+
+    if not ledger.breaks_even(from, pool, Pair {}) {
+      ties.limits[from] = Limits { min_size: size, max_size: size }
+    }
+  }
+
+  ties
 }
 
 // How many points too many each node has. The pool comes last, and the surpluses add up to 0.

@@ -40,6 +40,12 @@ pub inline fn Choices.weight(self, points: Points, point: Int) -> F64 {
   if @is_unweighted { 1.0 } else { points.weights[point] }
 }
 
+// Whether two movers cost the same as each other in any group.
+pub inline fn Choices.are_alike(self, points: Points, a: Int, b: Int) -> Bool {
+  weight = @weight(points, a)
+  weight == @weight(points, b) and (weight == 0.0 or points.vectors.at(a) == points.vectors.at(b))
+}
+
 // Returns each point's group, once every mover has gone to its closest. A tie goes to the first.
 pub fn Choices.closest(self, points: Points, centers: Vectors) -> List<Int> {
   claim result.size == @homes.size

@@ -1,4 +1,4 @@
-// A partition with its centers, and the exact rules for whether another one is better.
+// A partition with its centers, and the exact rules for which partition is best.
 
 import math { ExactSum }
 import ./balance { balance }
@@ -29,12 +29,9 @@ pub fn within_limits(
 
   claim fills(result, points, centers.size, limits)
 
-  var partition = Partition.new(nearest, centers.size)
-  if not limits.allow_sizes(partition.sizes) {
-    balance(points, centers, limits, Choices.all(partition), edit partition)
-  }
-
-  partition
+  partition = Partition.new(nearest, centers.size)
+  if limits.allow_sizes(partition.sizes) { return partition }
+  balanced(points, centers, limits, Choices.all(partition), partition)
 }
 
 // The cheapest partition within the limits that the choices allow. They have to allow one.
@@ -48,52 +45,30 @@ pub fn within_choices(
 
   claim fills(result, points, centers.size, limits)
 
-  var partition = Partition.new(choices.closest(points, centers), centers.size)
-  if not limits.allow_sizes(partition.sizes) {
-    balance(points, centers, limits, choices, edit partition)
-  }
+  partition = Partition.new(choices.closest(points, centers), centers.size)
+  if limits.allow_sizes(partition.sizes) { return partition }
+  balanced(points, centers, limits, choices, partition)
+}
 
-  partition
+fn balanced(
+  points: Points,
+  centers: Vectors,
+  limits: Limits,
+  choices: Choices,
+  take partition: Partition,
+) -> Partition {
+  claim result.memberships.size == old partition.memberships.size
+  claim result.sizes.size == centers.size and limits.allow_sizes(result.sizes)
+
+  ties = balance(points, centers, limits, choices, edit partition)
+  chosen = ties.broken(points, centers, choices, partition)
+
+  // Breaking ties isn't proved. If it ever broke a limit, this would keep the answer that is.
+  if limits.allow_sizes(chosen.sizes) { chosen } else { partition }
 }
 
 pub fn Fit.around_means(points: Points, take partition: Partition) -> Fit {
   Fit { centers: group_means(points, partition), partition, has_settled: false }
-}
-
-// Whether the points would be closer to these same centers in the partition `next`. Being different
-// isn't enough, or equal points could trade places forever.
-pub fn Fit.is_improved_by(self, next: Partition, points: Points) -> Bool {
-  var change = CostChange {}
-  for point, group in next.memberships {
-    if group == @partition.memberships[point] { continue }
-    after = squared_distance(points.vectors.at(point), @centers.at(group))
-    change.add(points.weights[point], @squared_gap(points, point), after)
-  }
-
-  change.is_saving()
-}
-
-// A point whose costs underflow seems as cheap in any group, so it can be left in a far one for no
-// reason. This moves each such point to the closest group that the limits allow.
-pub fn Fit.with_strays_moved(self, points: Points, limits: Limits, nearest: [Int]) -> Partition {
-  proved require @is_valid(points, @centers.size, limits)
-
-  claim fills(result, points, @centers.size, limits)
-
-  var partition = copy @partition
-  for point in 0..points.size() {
-    own = partition.memberships[point]
-    if own == nearest[point] or partition.sizes[own] <= limits.min_size { continue }
-    var closest: Int? = none, least = @squared_gap(points, point)
-    for group, size in partition.sizes {
-      gap = squared_distance(points.vectors.at(point), @centers.at(group))
-      if size < limits.max_size and gap < least { (closest, least) = (group, gap) }
-    }
-
-    if closest is some(group) { partition.move(point, group) }
-  }
-
-  partition
 }
 
 pub fn Fit.is_closer_than(self, other: Fit, points: Points) -> Bool {

@@ -21,6 +21,12 @@ pub type Ledger {
 // A route's last edge, and bounds on the whole route's cost once prices are counted.
 data Arrival { from: Size = 0, edge: Pair = Pair {}, low: F64, high: F64 }
 
+inline fn Arrival.new(from: Size, total: F64, edge: Pair, price: F64) -> Arrival {
+  cost = total + edge.rounded - price
+  error = 8.0 * F64.epsilon() * (total.abs() + edge.rounded.abs() + price.abs())
+  Arrival { from, edge, low: cost - error, high: cost + error }
+}
+
 const unreached = Arrival { low: F64.infinity(), high: F64.infinity() }
 
 pub fn Ledger.new(node_count: Size) -> Ledger {
@@ -45,7 +51,7 @@ pub inline fn Ledger.is_reached(self, node: Size) -> Bool { @arrivals[node].low 
 
 // Tries an edge from a node that's done, and returns whether it makes a cheaper route.
 pub inline fn Ledger.shorten(edit self, from: Size, to: Size, edge: Pair) -> Bool {
-  arrival = @arrival(from, to, edge)
+  arrival = Arrival.new(from, @rounded_totals[from], edge, @rounded_prices[to])
   if arrival.low >= @arrivals[to].high { return false }
   if arrival.high < @arrivals[to].low {
     @costs[to] = none
@@ -86,16 +92,15 @@ pub fn Ledger.end_search(edit self, end: Size) {
   }
 }
 
+// Whether an edge costs exactly nothing, once prices are counted.
+pub fn Ledger.breaks_even(self, from: Size, to: Size, edge: Pair) -> Bool {
+  Arrival.new(from, @rounded_prices[from], edge, @rounded_prices[to]).low <= 0.0
+    and @prices[from].plus(edge).compare(@prices[to]) == 0
+}
+
 fn Ledger.close(edit self, node: Size, take total: Exact) {
   (@rounded_totals[node], @is_done[node]) = (total.rounded(), true)
   @totals[node] = total
-}
-
-inline fn Ledger.arrival(self, from: Size, to: Size, edge: Pair) -> Arrival {
-  (total, price) = (@rounded_totals[from], @rounded_prices[to])
-  cost = total + edge.rounded - price
-  error = 8.0 * F64.epsilon() * (total.abs() + edge.rounded.abs() + price.abs())
-  Arrival { from, edge, low: cost - error, high: cost + error }
 }
 
 fn Ledger.cost_of(self, arrival: Arrival, node: Size) -> Exact {

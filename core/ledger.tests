@@ -6,9 +6,7 @@ test "a route's bounds cover the worst that rounding can do" (seed: Int) {
   var rng = random.new(seed)
   [total, edge, price] = List.filled_by(3, _ => rng.normal() * any_magnitude(edit rng, -3.0, 3.0))
     else panic("there are three")
-  var ledger = Ledger.new(2)
-  (ledger.rounded_totals[0], ledger.rounded_prices[1]) = (total, price)
-  arrival = ledger.arrival(0, 1, Pair { rounded: edge })
+  arrival = Arrival.new(0, total, Pair { rounded: edge }, price)
 
   cost = as_rounded(total).plus(exactly(edge).double()).double().minus(as_rounded(price)).double()
   expect arrival.low <= cost.low() and cost.high() <= arrival.high

@@ -1,11 +1,10 @@
 import random { Rng }
 import ./fit { within_limits }
 import ./means { group_means }
-import ./partition { Partition }
 import ./plain/kmeans { nearest_centers }
 import ./plain/seeding { starting_centers }
 import ./rounding { exactly, fuzzy_squared_distance, last_where }
-import ./samples { Site, any_limits, any_magnitude, any_points, clumped_points }
+import ./samples { Site, any_limits, any_magnitude, any_points, clumped_points, every_assignment }
 import ./vectors { center_rounding }
 
 // Runs some rounds, and returns how many of them the market was sure of. It has to be right in
@@ -133,15 +132,6 @@ fn Auction.sure_groups(self, weight: F64) -> List<Int>? {
   var market = Market.new(@limits())
   if not market.assign(points, layout, estimate, edit tracker) { return none }
   tracker.assignment.memberships(layout)
-}
-
-fn every_assignment(size: Size, count: Size, limits: Limits) -> List<List<Int>> {
-  List
-    .filled_by(
-      count.pow(size),
-      code => List.filled_by(size, point => code / count.pow(point) % count),
-    )
-    .filter(groups => limits.allow_sizes(Partition.new(groups, count).sizes))
 }
 
 // The least that `other` could cost beyond `groups`, whatever the errors.

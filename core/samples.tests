@@ -2,6 +2,7 @@
 
 import random { Rng }
 import ./limits { Limits }
+import ./partition { Partition }
 import ./points { Points }
 import ./rivals { Pricing }
 import ./vectors { Vectors }
@@ -70,6 +71,15 @@ pub fn any_limits(edit rng: Rng, size: Size, count: Size) -> Limits {
     min_size: [1, 1, size / count, rng.between(1, size / count)][rng.below(4)],
     max_size: if rng.chance(0.5) { size } else { size.ceil_div(count) + rng.below(4) },
   }
+}
+
+pub fn every_assignment(size: Size, count: Size, limits: Limits) -> List<List<Int>> {
+  List
+    .filled_by(
+      count.pow(size),
+      code => List.filled_by(size, point => code / count.pow(point) % count),
+    )
+    .filter(groups => limits.allow_sizes(Partition.new(groups, count).sizes))
 }
 
 // Centers at some of the points, which may repeat.

@@ -20,9 +20,9 @@ many-groups 5a371b15de5e922e
 fours 9e73a5ade70b717e
 equal 9f43636a41e7ad3d
 ties 9a959096c1a3c2dd
-ties-limited ed6e021e4eba1dbd
+ties-limited 5b9d023dbd2980bb
 photo 00a85fc761bed378
-logo f620e352d658016f
+logo 6ff88785e17b7bef
 town 8e866cfa8b72e95b
 city c043a9e04fe2729f
 END

@@ -11,6 +11,7 @@ import ./exits { Exits }
 import /core/limits { Limits }
 import /core/partition { Partition }
 import /core/points { Points }
+import ./ties { break_ties }
 import /core/vectors { Vectors }
 
 const zero = Integer.from_int(0)
@@ -41,6 +42,8 @@ pub fn balance(
       exits.drop_departed(from, partition.memberships)
     }
   }
+
+  break_ties(points, centers, limits, weights, prices, edit partition)
 }
 
 // How many points too many each node has. The pool comes last, and the surpluses add up to 0.
@@ -85,11 +88,7 @@ fn cheapest_route(
         }
       }
 
-      if previous[to] is none { continue }
-      order = if next is some(other) { costs[to].compare(costs[other]) } else { -1 }
-
-      // A tie goes to a deficit, which ends the search. Equal centers can make every node tie.
-      if order < 0 or (order == 0 and surplus[to] < 0) { next = to }
+      if previous[to] is not none and costs[to].compare(costs[next else to]) <= 0 { next = to }
     }
 
     node = next else panic("limits that can be met leave a route to a deficit")

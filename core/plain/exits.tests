@@ -57,7 +57,7 @@ fn is_cheaper(a: Exit, b: Exit) -> Bool {
 }
 
 // Gives a cost in units so small that it's a whole number, and its sums are exact.
-fn as_whole(cost: F64) -> Integer {
+pub fn as_whole(cost: F64) -> Integer {
   (fraction, exponent) = cost.frexp()
   digits = fraction.ldexp(53).to_int() else panic("a cost is finite")
   Integer.from_int(digits).shl(exponent + 1074)

@@ -39,21 +39,17 @@ pub fn Fit.unscaled_centers(self, points: Points) -> List<List<F64>> {
 fn refine(points: Points, start: Vectors, limits: Limits, max_rounds: Int) -> Fit {
   require limits.allow_count(start.size, points.size())
 
-  var fit = Fit.around_means(points, assign(points, start, limits, nearest_centers(points, start)))
+  var fit = Fit.around_means(points, assign(points, start, limits))
 
   // Rounding in the means can send the points around a cycle that gains nothing. Renewing this at
   // rounds 1, 2, 4, 8 and so on finds a cycle of any length.
   var checkpoint = copy fit.partition.memberships
   for round in 0..max_rounds {
-    nearest = nearest_centers(points, fit.centers)
-    var next = assign(points, fit.centers, limits, nearest)
-    seat_weightless(points, fit.centers, limits, edit next)
-    if not fit.is_improved_by(next, points) {
-      next = fit.with_strays_moved(points, limits, nearest)
-      if next.memberships == fit.partition.memberships { return Fit { ..fit, has_settled: true } }
+    next = assign(points, fit.centers, limits)
+    if next.memberships == fit.partition.memberships or next.memberships == checkpoint {
+      return Fit { ..fit, has_settled: true }
     }
 
-    if next.memberships == checkpoint { return Fit { ..fit, has_settled: true } }
     if (round & (round - 1)) == 0 { checkpoint = next.memberships }
     fit = Fit.around_means(points, next)
   }
@@ -74,12 +70,13 @@ pub fn nearest_centers(points: Points, centers: Vectors) -> List<Int> {
   })
 }
 
-fn assign(points: Points, centers: Vectors, limits: Limits, nearest: [Int]) -> Partition {
-  var partition = Partition.new(nearest, centers.size)
+fn assign(points: Points, centers: Vectors, limits: Limits) -> Partition {
+  var partition = Partition.new(nearest_centers(points, centers), centers.size)
   if not limits.allow_sizes(partition.sizes) {
     balance(points, centers, limits, points.weights.map(weight => some(weight)), edit partition)
   }
 
+  seat_weightless(points, centers, limits, edit partition)
   partition
 }
 
@@ -97,38 +94,6 @@ fn seat_weightless(points: Points, centers: Vectors, limits: Limits, edit partit
 
 fn Fit.around_means(points: Points, take partition: Partition) -> Fit {
   Fit { centers: group_means(points, partition), partition, has_settled: false }
-}
-
-// Whether the points would be closer to these same centers in the partition `next`. Being different
-// isn't enough, or equal points could trade places forever.
-fn Fit.is_improved_by(self, next: Partition, points: Points) -> Bool {
-  var change = CostChange {}
-  for point, group in next.memberships {
-    if group == @partition.memberships[point] { continue }
-    after = squared_distance(points.vectors.at(point), @centers.at(group))
-    change.add(points.weights[point], @squared_gap(points, point), after)
-  }
-
-  change.is_saving()
-}
-
-// A point whose costs underflow seems as cheap in any group, so it can be left in a far one for no
-// reason. This moves each such point to the closest group that the limits allow.
-fn Fit.with_strays_moved(self, points: Points, limits: Limits, nearest: [Int]) -> Partition {
-  var partition = copy @partition
-  for point in 0..points.size() {
-    own = partition.memberships[point]
-    if own == nearest[point] or partition.sizes[own] <= limits.min_size { continue }
-    var closest: Int? = none, least = @squared_gap(points, point)
-    for group, size in partition.sizes {
-      gap = squared_distance(points.vectors.at(point), @centers.at(group))
-      if size < limits.max_size and gap < least { (closest, least) = (group, gap) }
-    }
-
-    if closest is some(group) { partition.move(point, group) }
-  }
-
-  partition
 }
 
 fn Fit.is_closer_than(self, other: Fit, points: Points) -> Bool {
