@@ -1,14 +1,14 @@
 // One run of k-means, which alternates between assigning the points and moving the centers.
 //
 // A round is first tried with estimates of the centers. If that's certain to give what the exact
-// centers would, it stands. Otherwise it's undone, and the round is done exactly.
+// centers would, it stands. Otherwise it's undone, and the round is done with the exact centers.
 
 import ./assignment { Assignment, Snapshot, order_keeps_sizes }
 import ./choices { Choices }
 import ./fit { Fit, fills, within_choices, within_limits }
 import ./layout { Layout }
 import ./limits { Limits }
-import ./market { Market }
+import ./market { Market, Verdict }
 import ./nearest { Tracker }
 import ./partition { Partition }
 import ./points { Points }
@@ -45,10 +45,7 @@ pub fn refine(
 
   // There's nothing to improve on yet, so a tie between nearest centers does no harm.
   attempt.tracker.follow(points.vectors, layout, Estimate.exact(start))
-  if not limits.allow_sizes(attempt.tracker.assignment.sizes)
-      and not attempt.assign_quickly(Estimate.exact(start)) {
-    attempt.adopt(attempt.exact_round(start))
-  }
+  if not limits.allow_sizes(attempt.tracker.assignment.sizes) { attempt.assign_exactly(start) }
 
   var tally = Tally.new(points, layout, attempt.tracker.assignment, start), has_settled = false
 
@@ -60,13 +57,11 @@ pub fn refine(
     invariant attempt.is_for(points, start.size, limits) and attempt.keeps_limits()
 
     attempt.tracker.begin_round()
-    if not (tally.means() is some(estimate) and attempt.assign_quickly(estimate)) {
+    if not (tally.means() is some(estimate) and attempt.assign_quickly(estimate) is :sure) {
       attempt.tracker.undo_round()
       fit = Fit.around_means(points, attempt.partition())
       tally = Tally.new(points, layout, attempt.tracker.assignment, fit.centers)
-      if not attempt.assign_quickly(Estimate.exact(fit.centers)) {
-        attempt.adopt(attempt.exact_round(fit.centers))
-      }
+      attempt.assign_exactly(fit.centers)
     }
 
     if not attempt.tracker.assignment.has_changed()
@@ -102,17 +97,32 @@ spec fn Attempt.is_for(self, points: Points, count: Int, limits: Limits) -> Bool
 
 spec fn Attempt.keeps_limits(self) -> Bool { @limits.allow_sizes(@tracker.assignment.sizes) }
 
-// Returns true if it found an assignment that's clearly cheaper than any other within the limits.
-fn Attempt.assign_quickly(edit self, estimate: Estimate) -> Bool {
+fn Attempt.assign_quickly(edit self, estimate: Estimate) -> Verdict {
   @market.assign(@points, @layout, estimate, edit @tracker)
 }
 
-fn Attempt.exact_round(edit self, centers: Vectors) -> Partition {
-  claim fills(result, @points, centers.size, @limits)
+// The exact solver gets whatever the market can't decide.
+fn Attempt.assign_exactly(edit self, centers: Vectors) {
+  proved require @is_for(@points, centers.size, @limits)
 
-  nearest = @nearest(centers)
-  cheapest = within_limits(@points, centers, @limits, nearest)
-  within_choices(@points, centers, @limits, Choices.weightless(@points, cheapest))
+  claim @is_for(old @points, centers.size, old @limits) and @keeps_limits()
+  claim @tracker.assignment.continues(old @tracker.assignment)
+
+  cheapest = match @assign_quickly(Estimate.exact(centers)) {
+    :sure => return
+    :close(calls) => {
+      homes = @tracker.assignment.memberships(@layout)
+      choices = Choices { movers: calls.movers, homes, destinations: calls.destinations }
+      within_choices(@points, centers, @limits, choices)
+    }
+    :unknown => {
+      nearest = @nearest(centers)
+      weighted = within_limits(@points, centers, @limits, nearest)
+      within_choices(@points, centers, @limits, Choices.weightless(@points, weighted))
+    }
+  }
+
+  @adopt(cheapest)
 }
 
 fn Attempt.nearest(edit self, centers: Vectors) -> List<Int> {

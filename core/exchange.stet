@@ -8,7 +8,7 @@ import masks
 import ./batch { Batch, Lane, Row, filled, least_in, row_mask, row_size, rows, rows_of }
 import ./leaf { greater, lesser }
 import ./points { Points }
-import ./vectors { Vectors }
+import ./vectors { Vectors, squared_distance }
 
 pub type Exchange {
   points: read Points,
@@ -64,6 +64,13 @@ pub inline fn Exchange.offers_from(self, from: Size) -> [Offers] { @offers.chunk
 // This is only a lower bound if the offer is stale.
 pub inline fn Exchange.cost(self, from: Size, to: Size) -> F64 {
   @offers[from * @width + to / row_size].costs[to % row_size]
+}
+
+// What moving this member would add to the cost.
+pub inline fn Exchange.cost_for(self, member: Member, to: Size) -> F64 {
+  vector = @points.vectors.at(member.point)
+  gap = squared_distance(vector, @centers.at(member.group))
+  @points.weights[member.point] * (squared_distance(vector, @centers.at(to)) - gap)
 }
 
 // For a step to or from the extra node, which no member makes.

@@ -2,9 +2,10 @@
 //
 // This is the minimum-cost flow that balance.stet describes, with its quotas, pool and prices. But
 // it starts from the last round's prices, which leave few points to move, and each search finds
-// several routes. So it may break a tie differently, and its answer is only used if `is_unique`
-// finds none.
+// several routes. It also rounds its sums and breaks ties as they fall, so any close calls are
+// left to `balance`.
 
+import graph { Graph }
 import masks
 import ./batch { Row, least_in, row_mask, row_size }
 import ./exchange { Exchange }
@@ -290,9 +291,55 @@ inline fn Flow.send(edit self, end: Size, dimensions: Size) {
   @surpluses[@search.visits[end].node] += 1
 }
 
-// Any other assignment within the limits differs from this one by cycles of steps. This says
-// whether every such cycle has a step that costs more than `tolerance`, once prices are counted.
-pub simd fn Flow.is_unique(edit self, tolerance: F64, dimensions: Size) -> Bool {
+// How far rounding has taken any step's cost below 0, once prices are counted.
+pub simd fn Flow.shortfall(edit self) -> F64 {
+  for node, price in @prices { @search.prices[node / row_size][node % row_size] = price }
+
+  var lowest = [0.0; row_size]
+  for from, price in @prices {
+    for row, offers in @exchange.offers_from(from) {
+      prices = @search.prices[row]
+      for lane in 0..row_size {
+        lowest[lane] = lesser(offers.costs[lane] + price - prices[lane], lowest[lane])
+      }
+    }
+  }
+
+  -least_in(lowest)
+}
+
+// The points that may be elsewhere in a cheapest assignment, and where those of each group may be.
+pub data CloseCalls { movers: List<Size>, destinations: List<List<Size>> }
+
+// Any other assignment within the limits differs from this one by cycles of steps. This returns
+// none if every such cycle has a step that costs more than `tolerance`, once prices are counted.
+pub fn Flow.close_calls(edit self, tolerance: F64, dimensions: Size) -> CloseCalls? {
+  var steps = on_cycles(@cheap_steps(tolerance, dimensions), @prices.size)
+  steps.retain(((from, to)) => max(from, to) < @pool())
+  if steps.is_empty() { return none }
+
+  var destinations = List.filled(@pool(), List<Size>()), movers = List<Size>()
+  for (from, to) in steps { destinations[from].push(to) }
+  for member in @exchange.members {
+    is_close = destinations[member.group].any(to => {
+      @exchange.cost_for(member, to) + @prices[member.group] - @prices[to] <= tolerance
+    })
+
+    if is_close { movers.push(member.point) }
+  }
+
+  for group, edit open in destinations {
+    open.insert(open.partition_point(to => to < group), group)
+  }
+
+  movers.sort_by_int(point => point)
+  CloseCalls { movers, destinations }
+}
+
+// From one node to another.
+type Step = (Int, Int)
+
+simd fn Flow.cheap_steps(edit self, tolerance: F64, dimensions: Size) -> List<Step> {
   for node, price in @prices { @search.prices[node / row_size][node % row_size] = price }
 
   var steps = List<Step>()
@@ -304,44 +351,17 @@ pub simd fn Flow.is_unique(edit self, tolerance: F64, dimensions: Size) -> Bool 
         to = row * row_size + lane
         if to == from { return }
         if @exchange.is_stale(from, to) { @exchange.renew(from, to, dimensions) }
-        if @exchange.cost(from, to) + price - @prices[to] > tolerance { return }
-        step = Step { from: @merged(from), to: @merged(to) }
-        if step.from != step.to or max(from, to) < @pool() { steps.push(step) }
+        if @exchange.cost(from, to) + price - @prices[to] <= tolerance { steps.push((from, to)) }
       })
     }
   }
 
-  not has_cycle(steps, @prices.size)
+  steps
 }
 
-// A quota that can go both ways makes a cycle with the pool that moves no point. So they're one
-// node.
-inline fn Flow.merged(self, node: Size) -> Size {
-  if node < @pool() and @can_grow(node) and @can_shrink(node) { @pool() } else { node }
-}
-
-data Step { from: Size, to: Size }
-
-// Takes away the nodes that no step leads to, one by one. Only a cycle can leave any.
-fn has_cycle(steps: [Step], node_count: Size) -> Bool {
-  // The steps from each node are a linked list.
-  var first = List<Int?>.filled(node_count, none), arrivals = List.filled(node_count, 0)
-  next = List.filled_by(steps.size, at => {
-    arrivals[steps[at].to] += 1
-    replace(edit first[steps[at].from], at)
-  })
-
-  var free = List.filled_by(node_count, node => node), left = node_count
-  free.retain(node => arrivals[node] == 0)
-  while free.pop() is some(node) {
-    left -= 1
-    var link = first[node]
-    while link is some(at) {
-      arrivals[steps[at].to] -= 1
-      if arrivals[steps[at].to] == 0 { free.push(steps[at].to) }
-      link = next[at]
-    }
-  }
-
-  left > 0
+fn on_cycles(take steps: List<Step>, node_count: Size) -> List<Step> {
+  network = Graph.from_edges(node_count, steps) else panic("each step is between two nodes")
+  components = network.strongly_connected_components()
+  steps.retain(((from, to)) => components.labels[from] == components.labels[to])
+  steps
 }

@@ -5,7 +5,7 @@
 // reach of another group can move. The flow works on those alone.
 
 import ./exchange { Exchange }
-import ./flow { Flow, excess_of }
+import ./flow { CloseCalls, Flow, excess_of }
 import ./forecast { forecast }
 import ./layout { Layout }
 import ./limits { Limits }
@@ -14,49 +14,45 @@ import ./points { Points }
 import ./rivals { Pricing, are_usable }
 import ./vectors { Estimate, Vectors, squared_distance, unrolled }
 
-pub type Market { pub readonly limits: Limits, pricing: Pricing? = none, ties_in_a_row: Int = 0 }
+pub type Market { pub readonly limits: Limits, pricing: Pricing? = none }
 
 pub fn Market.new(limits: Limits) -> Market { Market { limits } }
 
-// Data that ties this often is likely to go on doing so, and then pricing it is wasted work.
-const most_ties = 2
+// What's known of the assignment that the tracker is left with. If it's `sure`, it's within the
+// limits, and clearly cheaper than any other that is. If it's `close`, that's so apart from a few
+// points.
+pub type Verdict = sure | close(CloseCalls) | unknown
 
-// Returns true if it left the tracker with an assignment that's within the limits, and clearly
-// cheaper than any other that is.
 pub fn Market.assign(
   edit self,
   points: Points,
   layout: Layout,
   estimate: Estimate,
   edit tracker: Tracker,
-) -> Bool {
+) -> Verdict {
   claim tracker.assignment.continues(old tracker.assignment)
-  claim if result { @limits.allow_sizes(tracker.assignment.sizes) }
+  claim if result is :sure { @limits.allow_sizes(tracker.assignment.sizes) }
   claim @limits == old @limits
 
   var pricing = @pricing.take() else {
     tracker.follow(points.vectors, layout, estimate)
-    if @limits.allow_sizes(tracker.assignment.sizes) { return not tracker.has_doubts }
+    if @limits.allow_sizes(tracker.assignment.sizes) {
+      return if tracker.has_doubts { :unknown } else { :sure }
+    }
 
     reach = first_reach(layout, estimate.centers)
-    if not layout.can_be_priced or reach < 1e-200 or @ties_in_a_row >= most_ties { return false }
+    if not layout.can_be_priced or reach < 1e-200 { return :unknown }
     Pricing { prices: List.filled(estimate.centers.size, 0.0), reach }
   }
 
   @haggle(points, layout, estimate, edit tracker, edit pricing)
-  is_unique = @settle(points, layout, estimate, edit tracker, edit pricing)
-  @ties_in_a_row = if is_unique { 0 } else { @ties_in_a_row + Int(estimate.error == 0.0) }
-  if @ties_in_a_row < most_ties
-      and are_usable(pricing.prices)
-      and pricing.prices.any(price => price != 0.0) {
-    @pricing = pricing
-  }
-
-  is_unique
+  verdict = @settle(points, layout, estimate, edit tracker, edit pricing)
+  if are_usable(pricing.prices) and pricing.prices.any(price => price != 0.0) { @pricing = pricing }
+  verdict
 }
 
 // Runs the flow, with a wider reach each time that it falls short, and leaves the prices and the
-// reach for the next round. Returns whether the assignment is clearly the cheapest.
+// reach for the next round.
 fn Market.settle(
   self,
   points: Points,
@@ -64,9 +60,9 @@ fn Market.settle(
   estimate: Estimate,
   edit tracker: Tracker,
   edit pricing: Pricing,
-) -> Bool {
+) -> Verdict {
   claim tracker.assignment.continues(old tracker.assignment)
-  claim if result { @limits.allow_sizes(tracker.assignment.sizes) }
+  claim if result is :sure { @limits.allow_sizes(tracker.assignment.sizes) }
 
   var swing = 0.0, haste = 1.0
   loop {
@@ -74,7 +70,7 @@ fn Market.settle(
     var flow = Flow.new(exchange, @limits, tracker.assignment.sizes, pricing.prices)
     excess = flow.excess()
     is_solved = flow.solve(pricing.reach, points.vectors.dimensions)
-    tolerance = tolerance_for(points, estimate, flow)
+    tolerance = tolerance_for(points, estimate, edit flow)
     pricing.prices = flow.group_prices()
     swing += flow.swing()
     if is_solved and flow.swing() + tolerance < pricing.reach {
@@ -86,11 +82,12 @@ fn Market.settle(
       pricing.reach = max(1.5 * swing, kept * pricing.reach) + tolerance
 
       // The flow isn't proved. If it ever broke a limit, the round would go to `balance`, which is.
-      return @limits.allow_sizes(tracker.assignment.sizes)
-        and flow.is_unique(tolerance, points.vectors.dimensions)
+      if not @limits.allow_sizes(tracker.assignment.sizes) { return :unknown }
+      calls = flow.close_calls(tolerance, points.vectors.dimensions) else return :sure
+      return :close(calls)
     }
 
-    if not are_usable(pricing.prices) { return false }
+    if not are_usable(pricing.prices) { return :unknown }
 
     // The reach grows ever faster, since an outlier can call for one that's vastly wider.
     growth = if 4 * flow.excess() > excess { 4.0 } else { 1.25 }
@@ -178,8 +175,8 @@ simd fn enroll(points: Points, layout: Layout, centers: Vectors, tracker: Tracke
 }
 
 // More than the error in the cost of any cycle of cheap steps. That comes from the centers, from
-// rounding the costs, and from the rounding that `balance` could build up in its prices.
-fn tolerance_for(points: Points, estimate: Estimate, flow: Flow) -> F64 {
+// rounding the costs, and from the rounding that has built up in the prices.
+fn tolerance_for(points: Points, estimate: Estimate, edit flow: Flow) -> F64 {
   var misplaced = 0.0
   for group in 0..estimate.centers.size {
     misplaced = max(misplaced, estimate.error_near(estimate.centers.at(group), 0.0))
@@ -188,7 +185,6 @@ fn tolerance_for(points: Points, estimate: Estimate, flow: Flow) -> F64 {
   price = 2.0 * flow.greatest_price()
   (weight, cost) = (flow.exchange.heaviest, flow.exchange.costliest + price)
   from_centers = 8.0 * misplaced * ((weight * cost).sqrt() + 16.0 * weight * misplaced)
-  from_rounding =
-    F64.epsilon() * (F64(points.vectors.dimensions + 8) * cost + F64(points.size()) * price)
+  from_rounding = F64.epsilon() * F64(points.vectors.dimensions + 8) * cost + flow.shortfall()
   F64(2 * estimate.centers.size + 2) * (from_centers + from_rounding) + 1e-290
 }

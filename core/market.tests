@@ -1,5 +1,6 @@
 import random { Rng }
-import ./fit { within_limits }
+import ./choices { Choices }
+import ./fit { within_choices, within_limits }
 import ./means { group_means }
 import ./plain/kmeans { nearest_centers }
 import ./plain/seeding { starting_centers }
@@ -8,16 +9,21 @@ import ./samples { Site, any_limits, any_magnitude, any_points, clumped_points, 
 import ./vectors { center_rounding }
 
 // Runs some rounds, and returns how many of them the market was sure of. It has to be right in
-// those.
+// those, and its close calls have to lead to the right answer.
 fn count_sure_rounds(points: Points, take centers: Vectors, limits: Limits, rounds: Size) -> Int {
   layout = Layout.new(points.vectors, points.weights)
   var market = Market.new(limits), tracker = Tracker.new(layout, centers.size, centers.dimensions)
   var sure = 0
   for _ in 0..rounds {
     expected = within_limits(points, centers, limits, nearest_centers(points, centers))
-    if market.assign(points, layout, Estimate.exact(centers), edit tracker) {
-      expect tracker.assignment.memberships(layout) == expected.memberships
+    verdict = market.assign(points, layout, Estimate.exact(centers), edit tracker)
+    homes = tracker.assignment.memberships(layout)
+    if verdict is :sure {
+      expect homes == expected.memberships
       sure += 1
+    } else if verdict is :close(calls) {
+      choices = Choices { movers: calls.movers, homes, destinations: calls.destinations }
+      expect within_choices(points, centers, limits, choices).memberships == expected.memberships
     }
 
     centers = group_means(points, expected)
@@ -80,16 +86,15 @@ test "haggling leaves the flow little to do" {
   expect excess_of(limits, tracker.assignment.sizes, pricing.prices) < 20
 }
 
-test "it stops pricing points that tie round after round" {
+test "it leaves just the tied points to the exact solver, round after round" {
   points = Points.new([[0.0], [2.0], [2.0], [9.0]])
   layout = Layout.new(points.vectors, points.weights)
   estimate = Estimate.exact(centers_at(points, [0, 3]))
   var market = Market.new(Limits { min_size: 1, max_size: 2 }), tracker = Tracker.new(layout, 2, 1)
-  for _ in 0..most_ties + 1 {
-    expect not market.assign(points, layout, estimate, edit tracker)
+  for _ in 0..3 {
+    expect market.assign(points, layout, estimate, edit tracker)
+      == :close(CloseCalls { movers: [1, 2], destinations: [[0, 1], [0, 1]] })
   }
-
-  expect market.pricing is none and market.ties_in_a_row == most_ties
 }
 
 // A few points, with the tightest limits that they can meet.
@@ -130,7 +135,7 @@ fn Auction.sure_groups(self, weight: F64) -> List<Int>? {
   layout = Layout.new(points.vectors, points.weights)
   var tracker = Tracker.new(layout, @centers.size, estimate.centers.dimensions)
   var market = Market.new(@limits())
-  if not market.assign(points, layout, estimate, edit tracker) { return none }
+  if market.assign(points, layout, estimate, edit tracker) is not :sure { return none }
   tracker.assignment.memberships(layout)
 }
 
@@ -184,7 +189,7 @@ test "whatever reach it starts with, a sure answer is the one from scratch" (see
 
   var market = Market { limits, pricing: Pricing { prices: List.filled(count, 0.0), reach } }
   var tracker = Tracker.new(layout, count, centers.dimensions)
-  if not market.assign(points, layout, Estimate.exact(centers), edit tracker) { return }
+  if market.assign(points, layout, Estimate.exact(centers), edit tracker) is not :sure { return }
   expected = within_limits(points, centers, limits, nearest_centers(points, centers))
   expect tracker.assignment.memberships(layout) == expected.memberships
 

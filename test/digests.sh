@@ -24,6 +24,8 @@ ties-limited 5b9d023dbd2980bb
 photo 00a85fc761bed378
 logo 6ff88785e17b7bef
 town 8e866cfa8b72e95b
+town-repeats ef59d339fb6750c7
+town-whole dd2a18297cfe628c
 city c043a9e04fe2729f
 END
 
