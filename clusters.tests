@@ -38,6 +38,16 @@ test "a weightless point takes up a seat, but doesn't pull on its center" {
   expect divided(points, 2, Options { max_size: 2 }).stand_ins() == [0.5, 0.5, 10.0, 10.0]
 }
 
+test "weightless points get their best seats even if the rounds run out" (seed: Int) {
+  var rng = random.new(seed)
+  vectors = grid_vectors(edit rng, 40, 2, 1000)
+  weights = List.filled_by(40, point => F64(Int(point >= 8)))
+  options = Options { min_size: 9, max_size: 11, attempts: 1, max_rounds: 1 }
+  grouping = divided(Points.weighted(vectors, weights), 4, options)
+  weightless_alone = weights.map(weight => if weight == 0.0 { some(1.0) } else { none })
+  expect not grouping.can_save(vectors, weightless_alone, options)
+}
+
 test "size limits split up equal points" {
   points = Points.new(on_a_line([0.0, 0.0, 0.0, 10.0]))
   stand_ins = divided(points, 2, Options { max_size: 2 }).stand_ins()

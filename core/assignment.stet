@@ -140,8 +140,9 @@ pub spec fn Assignment.continues(self, earlier: Assignment) -> Bool {
     and @round_start == earlier.round_start
 }
 
-pub fn Assignment.has_changed(self) -> Bool {
-  @departures.any(departure => @group_at(departure.position) != departure.group)
+// Looks only at the positions that matter.
+pub fn Assignment.has_changed(self, matters: fn(Size) -> Bool) -> Bool {
+  @departures.any(each => @group_at(each.position) != each.group and matters(each.position))
 }
 
 // A small copy of an assignment. Each leaf has a mask for each bit of a group's number.
@@ -202,8 +203,18 @@ inline fn plane_of(groups: Groups, bit: Size) -> u16 {
   masks.bitmask_x16(lane => set[lane] == value)
 }
 
-pub fn Assignment.matches(self, snapshot: Snapshot) -> Bool {
-  @sizes == snapshot.sizes and @snapshot().planes == snapshot.planes
+// Looks only at the positions that matter.
+pub simd fn Assignment.matches(self, snapshot: Snapshot, matters: fn(Size) -> Bool) -> Bool {
+  for leaf in 0..@leaves.size {
+    var differs = false
+    each_lane(@differences(leaf, snapshot.leaf(leaf)) & first_lanes(@size - leaf * lanes), lane => {
+      if matters(leaf * lanes + lane) { differs = true }
+    })
+
+    if differs { return false }
+  }
+
+  true
 }
 
 inline fn Snapshot.leaf(self, leaf: Size) -> Groups {

@@ -25,14 +25,24 @@ test "groups are the same however they're numbered, but not just because their s
   snapshot = assigned([0, 0, 1, 1], 2).snapshot()
   expect snapshot.has_same_groups(assigned([1, 1, 0, 0], 2).snapshot())
   expect not snapshot.has_same_groups(assigned([0, 1, 0, 1], 2).snapshot())
-  expect not assigned([1, 1, 0, 0], 2).matches(snapshot)
+  expect not assigned([1, 1, 0, 0], 2).matches(snapshot, _ => true)
 }
 
 test "a point that has moved back hasn't changed" {
   var assignment = assigned([0, 0, 0], 3)
   assignment.begin_round()
   for group in [1, 2] { assignment.move(1, u32(group)) }
-  expect assignment.has_changed() and assignment.sizes == [2, 0, 1]
+  expect assignment.has_changed(_ => true) and assignment.sizes == [2, 0, 1]
   assignment.move(1, 0)
-  expect not assignment.has_changed()
+  expect not assignment.has_changed(_ => true)
+}
+
+test "a move only counts at a position that matters" {
+  var assignment = assigned(List.filled(20, 0), 2)
+  snapshot = assignment.snapshot()
+  assignment.begin_round()
+  assignment.move(18, 1)
+  ignored = each(17, 18)
+  expect assignment.has_changed(position => position != ignored) == (ignored != 18)
+  expect assignment.matches(snapshot, position => position != ignored) == (ignored == 18)
 }

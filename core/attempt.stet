@@ -2,13 +2,17 @@
 //
 // A round is first tried with estimates of the centers. If that's certain to give what the exact
 // centers would, it stands. Otherwise it's undone, and the round is done with the exact centers.
+//
+// While every group has some weight, the weightless points don't move any center. So they may sit
+// anywhere within the limits until the attempt ends.
 
 import ./assignment { Assignment, Snapshot, order_keeps_sizes }
 import ./choices { Choices }
-import ./fit { Fit, fills, within_choices, within_limits }
+import ./fit { within_choices, within_limits }
 import ./layout { Layout }
 import ./limits { Limits }
 import ./market { Market, Verdict }
+import ./means { group_means }
 import ./nearest { Tracker }
 import ./partition { Partition }
 import ./points { Points }
@@ -47,7 +51,8 @@ pub fn refine(
   attempt.tracker.follow(points.vectors, layout, Estimate.exact(start))
   if not limits.allow_sizes(attempt.tracker.assignment.sizes) { attempt.assign_exactly(start) }
 
-  var tally = Tally.new(points, layout, attempt.tracker.assignment, start), has_settled = false
+  var tally = Tally.new(points, layout, attempt.tracker.assignment, start)
+  var has_settled = false, is_seated = false
 
   // Rounding in the means can send the points around a cycle that gains nothing. Renewing this at
   // rounds 1, 2, 4, 8 and so on finds a cycle of any length.
@@ -57,15 +62,21 @@ pub fn refine(
     invariant attempt.is_for(points, start.size, limits) and attempt.keeps_limits()
 
     attempt.tracker.begin_round()
-    if not (tally.means() is some(estimate) and attempt.assign_quickly(estimate) is :sure) {
+    if not (tally.means() is some(estimate)
+        and attempt.assign_quickly(estimate) is :sure
+        and not attempt.needs_seating()) {
       attempt.tracker.undo_round()
-      fit = Fit.around_means(points, attempt.partition())
-      tally = Tally.new(points, layout, attempt.tracker.assignment, fit.centers)
-      attempt.assign_exactly(fit.centers)
+      centers = group_means(points, attempt.partition())
+      tally = Tally.new(points, layout, attempt.tracker.assignment, centers)
+      attempt.assign_exactly(centers)
     }
 
-    if not attempt.tracker.assignment.has_changed()
-        or attempt.tracker.assignment.matches(checkpoint) {
+    if not attempt.has_changed() {
+      (has_settled, is_seated) = (true, attempt.is_seated)
+      break
+    }
+
+    if attempt.matches(checkpoint) {
       attempt.tracker.undo_round()
       has_settled = true
       break
@@ -73,6 +84,10 @@ pub fn refine(
 
     if (round & (round - 1)) == 0 { checkpoint = attempt.tracker.assignment.snapshot() }
     tally.update(points, layout, attempt.tracker.assignment)
+  }
+
+  if not is_seated and attempt.has_weightless_points() and not attempt.has_weightless_group() {
+    attempt.seat_weightless(group_means(points, attempt.partition()))
   }
 
   Outcome { snapshot: attempt.tracker.assignment.snapshot(), cost: tally.cost(), has_settled }
@@ -84,6 +99,9 @@ type Attempt {
   limits: Limits,
   market: Market,
   tracker: Tracker,
+
+  // Whether this round is known to have given the weightless points their best seats.
+  is_seated: Bool = false,
 }
 
 spec fn Attempt.is_for(self, points: Points, count: Int, limits: Limits) -> Bool {
@@ -98,7 +116,9 @@ spec fn Attempt.is_for(self, points: Points, count: Int, limits: Limits) -> Bool
 spec fn Attempt.keeps_limits(self) -> Bool { @limits.allow_sizes(@tracker.assignment.sizes) }
 
 fn Attempt.assign_quickly(edit self, estimate: Estimate) -> Verdict {
-  @market.assign(@points, @layout, estimate, edit @tracker)
+  verdict = @market.assign(@points, @layout, estimate, edit @tracker)
+  @is_seated = verdict is :sure and not @tracker.is_priced()
+  verdict
 }
 
 // The exact solver gets whatever the market can't decide.
@@ -108,21 +128,62 @@ fn Attempt.assign_exactly(edit self, centers: Vectors) {
   claim @is_for(old @points, centers.size, old @limits) and @keeps_limits()
   claim @tracker.assignment.continues(old @tracker.assignment)
 
-  cheapest = match @assign_quickly(Estimate.exact(centers)) {
-    :sure => return
+  match @assign_quickly(Estimate.exact(centers)) {
+    :sure => {}
     :close(calls) => {
       homes = @tracker.assignment.memberships(@layout)
       choices = Choices { movers: calls.movers, homes, destinations: calls.destinations }
-      within_choices(@points, centers, @limits, choices)
+      @adopt(within_choices(@points, centers, @limits, choices))
     }
     :unknown => {
       nearest = @nearest(centers)
-      weighted = within_limits(@points, centers, @limits, nearest)
-      within_choices(@points, centers, @limits, Choices.weightless(@points, weighted))
+      @adopt(within_limits(@points, centers, @limits, nearest))
     }
   }
 
-  @adopt(cheapest)
+  if @needs_seating() { @seat_weightless(centers) }
+}
+
+fn Attempt.seat_weightless(edit self, centers: Vectors) {
+  proved require @is_for(@points, centers.size, @limits)
+
+  claim @is_for(old @points, centers.size, old @limits) and @keeps_limits()
+  claim @tracker.assignment.continues(old @tracker.assignment)
+
+  @adopt(within_choices(@points, centers, @limits, Choices.weightless(@points, @partition())))
+}
+
+// Whether the next centers depend on seats that haven't been worked out.
+fn Attempt.needs_seating(self) -> Bool { not @is_seated and @has_weightless_group() }
+
+fn Attempt.has_weight_at(self, position: Size) -> Bool {
+  @points.weights[@layout.order[position]] > 0.0
+}
+
+fn Attempt.has_weightless_points(self) -> Bool {
+  not @layout.light.all(position => @has_weight_at(position))
+}
+
+fn Attempt.has_weightless_group(self) -> Bool {
+  if @layout.light.size < @limits.min_size { return false }
+
+  var with_weight = copy @tracker.assignment.sizes
+  for position in @layout.light {
+    with_weight[@tracker.assignment.group_at(position)] -= Int(not @has_weight_at(position))
+  }
+
+  with_weight.has(0)
+}
+
+// These two leave out the weightless points, unless a group has no others.
+fn Attempt.has_changed(self) -> Bool {
+  @tracker.assignment.has_changed(position => @has_weight_at(position))
+    or (@has_weightless_group() and @tracker.assignment.has_changed(_ => true))
+}
+
+fn Attempt.matches(self, snapshot: Snapshot) -> Bool {
+  @tracker.assignment.matches(snapshot, position => @has_weight_at(position))
+    and (not @has_weightless_group() or @tracker.assignment.matches(snapshot, _ => true))
 }
 
 fn Attempt.nearest(edit self, centers: Vectors) -> List<Int> {

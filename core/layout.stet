@@ -20,6 +20,9 @@ pub const region_size = lanes * block_size
 // Lengths are multiplied by this, which leaves room in an F32 to square them.
 pub const scale = unit * F64(1 << 20)
 
+// Whether a price divided by this weight might not fit in an F32.
+pub inline fn is_light(weight: F64) -> Bool { F32(weight) <= 1e-19 }
+
 pub type Layout {
   // The point at each position, and each point's position.
   pub readonly order: List<Size>,
@@ -29,8 +32,8 @@ pub type Layout {
   // For drawing a point by its weight.
   pub readonly lottery: Lottery,
 
-  // False if a point is so light that a price divided by its weight might not fit in an F32.
-  pub readonly can_be_priced: Bool,
+  // The positions of the light points, in order.
+  pub readonly light: List<Size>,
 }
   // Every point has one position, and every position has one point.
   claim @positions.size == @order.size
@@ -80,13 +83,13 @@ pub fn Layout.new(vectors: Vectors, weights: [F64]) -> Layout {
   })
 
   lottery = Lottery.new(weights.size, point => weights[point])
-  Layout {
-    order,
-    positions: spare,
-    regions,
-    lottery,
-    can_be_priced: weights.all(weight => weight > 1e-19),
+  var light = List<Size>()
+  for point, weight in weights {
+    if is_light(weight) { light.push(spare[point]) }
   }
+
+  light.sort_by_int(position => position)
+  Layout { order, positions: spare, regions, lottery, light }
 }
 
 pub fn Layout.leaf_count(self) -> Size { @order.size.ceil_div(lanes) }

@@ -41,7 +41,7 @@ pub fn Market.assign(
     }
 
     reach = first_reach(layout, estimate.centers)
-    if not layout.can_be_priced or reach < 1e-200 { return :unknown }
+    if not layout.light.is_empty() or reach < 1e-200 { return :unknown }
     Pricing { prices: List.filled(estimate.centers.size, 0.0), reach }
   }
 

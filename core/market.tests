@@ -185,7 +185,7 @@ test "whatever reach it starts with, a sure answer is the one from scratch" (see
   limits = Limits { min_size: points.size() / count, max_size: points.size().ceil_div(count) }
   layout = Layout.new(points.vectors, points.weights)
   reach = first_reach(layout, centers) * any_magnitude(edit rng, -3.0, 0.0)
-  if not layout.can_be_priced or reach < 1e-200 { return }
+  if not layout.light.is_empty() or reach < 1e-200 { return }
 
   var market = Market { limits, pricing: Pricing { prices: List.filled(count, 0.0), reach } }
   var tracker = Tracker.new(layout, count, centers.dimensions)

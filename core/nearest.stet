@@ -43,6 +43,9 @@ pub fn Tracker.new(layout: Layout, count: Size, dimensions: Size) -> Tracker {
   }
 }
 
+// Whether it last followed the centers at prices.
+pub fn Tracker.is_priced(self) -> Bool { @rivals.is_priced }
+
 pub fn Tracker.begin_round(edit self) { @assignment.begin_round() }
 
 pub fn Tracker.undo_round(edit self) {

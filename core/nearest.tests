@@ -190,7 +190,7 @@ test "no leaf keeps more lead than it has, and every point within reach is movab
   span = squared_distance(points.vectors.at(0), points.vectors.at(1)).sqrt()
   var pricing =
     Site { dimensions: 0, origin: 0.0, unit: 0.1 * span }.pricing(edit rng, centers.size)
-  is_priced = layout.can_be_priced and are_usable(pricing.prices) and rng.chance(0.5)
+  is_priced = layout.light.is_empty() and are_usable(pricing.prices) and rng.chance(0.5)
 
   var tracker = Tracker.new(layout, centers.size, centers.dimensions)
   for _ in 0..4 {

@@ -4,7 +4,7 @@ import math { ExactSum }
 import random { Rng }
 import ./balance { balance }
 import /core/limits { Limits }
-import ./means { group_means }
+import ./means { group_means, weights_in_groups }
 import /core/partition { Partition }
 import /core/points { Points }
 import ./seeding { starting_centers }
@@ -43,18 +43,37 @@ fn refine(points: Points, start: Vectors, limits: Limits, max_rounds: Int) -> Fi
 
   // Rounding in the means can send the points around a cycle that gains nothing. Renewing this at
   // rounds 1, 2, 4, 8 and so on finds a cycle of any length.
-  var checkpoint = copy fit.partition.memberships
+  var checkpoint = groups_that_matter(points, fit.partition)
   for round in 0..max_rounds {
     next = assign(points, fit.centers, limits)
-    if next.memberships == fit.partition.memberships or next.memberships == checkpoint {
-      return Fit { ..fit, has_settled: true }
-    }
-
-    if (round & (round - 1)) == 0 { checkpoint = next.memberships }
+    groups = groups_that_matter(points, next)
+    fit.has_settled = groups == groups_that_matter(points, fit.partition) or groups == checkpoint
+    if fit.has_settled { break }
+    if (round & (round - 1)) == 0 { checkpoint = groups }
     fit = Fit.around_means(points, next)
   }
 
+  if all_have_weight(points, fit.partition) {
+    seat_weightless(points, fit.centers, limits, edit fit.partition)
+  }
+
   fit
+}
+
+// While every group has some weight, the weightless points don't move any center.
+fn groups_that_matter(points: Points, partition: Partition) -> List<Int?> {
+  ignores_weightless = all_have_weight(points, partition)
+  List.filled_by(points.size(), point => {
+    if ignores_weightless and points.weights[point] == 0.0 {
+      none
+    } else {
+      some(partition.memberships[point])
+    }
+  })
+}
+
+fn all_have_weight(points: Points, partition: Partition) -> Bool {
+  weights_in_groups(points, partition) == points.weights
 }
 
 // Checks every distance. A tie goes to the center that comes first.
