@@ -312,8 +312,14 @@ pub simd fn Flow.shortfall(edit self) -> F64 {
 pub data CloseCalls { movers: List<Size>, destinations: List<List<Size>> }
 
 // Any other assignment within the limits differs from this one by cycles of steps. This returns
-// none if every such cycle has a step that costs more than `tolerance`, once prices are counted.
-pub fn Flow.close_calls(edit self, tolerance: F64, dimensions: Size) -> CloseCalls? {
+// none if every such cycle has a step that costs more than `tolerance`, once prices are counted, or
+// moves only weightless points.
+pub fn Flow.close_calls(
+  edit self,
+  tolerance: F64,
+  weights: [F64],
+  dimensions: Size,
+) -> CloseCalls? {
   var steps = on_cycles(@cheap_steps(tolerance, dimensions), @prices.size)
   steps.retain(((from, to)) => max(from, to) < @pool())
   if steps.is_empty() { return none }
@@ -327,6 +333,8 @@ pub fn Flow.close_calls(edit self, tolerance: F64, dimensions: Size) -> CloseCal
 
     if is_close { movers.push(member.point) }
   }
+
+  if movers.all(point => weights[point] == 0.0) { return none }
 
   for group, edit open in destinations {
     open.insert(open.partition_point(to => to < group), group)

@@ -5,6 +5,7 @@
 import masks
 import math
 import ./batch { Row, least_in, row_mask, row_size, rows_of }
+import ./fillers { unfilled_sizes }
 import ./layout { Layout }
 import ./leaf { greater, lesser }
 import ./limits { Limits }
@@ -23,7 +24,7 @@ pub fn forecast(
   limits: Limits,
 ) -> List<F64> {
   rates = crossing_rates(points, layout, centers, tracker, pricing)
-  solve(rates, tracker.assignment.sizes, pricing, limits)
+  solve(rates, unfilled_sizes(layout, tracker), layout.light.size, pricing, limits)
 }
 
 // Only the movable points on one side of a border would cross it, which is half of them. Counting
@@ -88,17 +89,32 @@ inline fn runner_up(vector: [F64], weight: F64, own: Int, columns: [Row], prices
 }
 
 // Sets each price in turn so that its own group would be within the limits, until all of them are.
-simd fn solve(rates: [F32], sizes: [Int], pricing: Pricing, limits: Limits) -> List<F64> {
+// Fillers put a ceiling on the prices, at which they just make up what the groups there lack.
+simd fn solve(
+  rates: [F32],
+  sizes: [Int],
+  fillers: Size,
+  pricing: Pricing,
+  limits: Limits,
+) -> List<F64> {
   var prices = pricing.prices.map(price => price / pricing.reach)
   var expected = sizes.map(size => F32(size))
 
   // The 1 keeps a group that has no movable points from taking a boundless step.
   slopes = rates.chunks(sizes.size).map(row => math.sum(row) + 1.0)
+  var ceiling = if fillers == 0 { F64.infinity() } else { highest(prices) }
   for _ in 0..50 {
-    var moved = F32(0)
+    var moved = F32(0), lacking = -F64(fillers), capped_slope = 1.0
     for group, slope in slopes {
       unpriced = F64(expected[group]) - F64(slope) * prices[group]
-      price = (unpriced.clamp(F64(limits.min_size), F64(limits.max_size)) - unpriced) / F64(slope)
+      var price =
+        (unpriced.clamp(F64(limits.min_size), F64(limits.max_size)) - unpriced) / F64(slope)
+      if price > ceiling {
+        lacking += F64(slope) * (price - ceiling)
+        capped_slope += F64(slope)
+        price = ceiling
+      }
+
       change = F32(price - replace(edit prices[group], price))
       if change == 0.0 { continue }
       for other, rate in rates.chunk(group, expected.size) { expected[other] -= rate * change }
@@ -106,8 +122,17 @@ simd fn solve(rates: [F32], sizes: [Int], pricing: Pricing, limits: Limits) -> L
       moved += (slope * change).abs()
     }
 
+    if fillers > 0 {
+      before = highest(prices)
+      ceiling = greater(before + lacking / capped_slope, 0.0)
+      moved += F32(capped_slope * (ceiling - before).abs())
+    }
+
     if moved < 0.1 * F32(sizes.size) { break }
   }
 
   prices.map(price => price * pricing.reach)
 }
+
+// Counts the pool's price of 0 too.
+fn highest(prices: [F64]) -> F64 { greater(prices.max() else panic("there's a group"), 0.0) }

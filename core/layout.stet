@@ -8,7 +8,7 @@
 part proofs/layout
 
 import parallel
-import ./leaf { Leaf, greater, lanes, least, lesser, most }
+import ./leaf { Leaf, greater, lanes, lesser, most }
 import ./lottery { Lottery }
 import ./numbering { is_numbering, renumbering_permutes }
 import ./points { Points, unit }
@@ -21,7 +21,12 @@ pub const region_size = lanes * block_size
 pub const scale = unit * F64(1 << 20)
 
 // Whether a price divided by this weight might not fit in an F32.
-pub inline fn is_light(weight: F64) -> Bool { F32(weight) <= 1e-19 }
+pub inline fn is_light(weight: F32) -> Bool { weight <= 1e-19 }
+
+// How much a price counts for, in a point's squared distance. Light points aren't priced this way.
+pub inline fn leverage_on(weight: F32) -> F32 {
+  if is_light(weight) { 0.0 } else { 1.0 / weight }
+}
 
 pub type Layout {
   // The point at each position, and each point's position.
@@ -54,7 +59,7 @@ pub data Region {
   // At least the distance from 0 to each middle.
   lengths: Leaf,
 
-  // The least and the most leverage that a price has on a point, which is 1 over its weight.
+  // The least and the most leverage that a price has on a point that isn't light.
   low_leverages: Leaf,
   high_leverages: Leaf,
 }
@@ -85,7 +90,7 @@ pub fn Layout.new(vectors: Vectors, weights: [F64]) -> Layout {
   lottery = Lottery.new(weights.size, point => weights[point])
   var light = List<Size>()
   for point, weight in weights {
-    if is_light(weight) { light.push(spare[point]) }
+    if is_light(F32(weight)) { light.push(spare[point]) }
   }
 
   light.sort_by_int(position => position)
@@ -167,11 +172,13 @@ simd fn Region.add_block(edit self, vectors: Vectors, weights: [F64], members: [
 
   var leverages = [F32(0); lanes], heaviest = F32(0)
   for leaf, each in rounded {
-    leverages[leaf] = 1.0 / greater(least(each), F32.smallest_normal())
+    var own = [F32(0); lanes]
+    for lane in 0..lanes { own[lane] = leverage_on(each[lane]) }
+    leverages[leaf] = most(own)
     heaviest = greater(heaviest, most(each))
   }
 
-  @low_leverages[@blocks.size] = 1.0 / greater(heaviest, F32.smallest_normal())
+  @low_leverages[@blocks.size] = leverage_on(heaviest)
   @high_leverages[@blocks.size] = most(leverages)
   @blocks.push(Block { offsets, weights: rounded, total_weight, leverages })
 }

@@ -5,6 +5,7 @@ import ./samples { any_points, clumped_points }
 fn check_layout(points: Points) {
   vectors = points.vectors
   layout = Layout.new(vectors, points.weights)
+  light = Set.of(layout.light)
   expect layout.order.sorted() == List.filled_by(vectors.size, point => point)
   for position, point in layout.order {
     expect layout.positions[point] == position
@@ -19,7 +20,9 @@ fn check_layout(points: Points) {
     }
 
     check_bounds(region, block, offsets.map(offset => F64(offset[position % lanes])))
-    weight = max(points.weights[point], F64(F32.smallest_normal()))
+    weight = points.weights[point]
+    expect light.has(position) == (F32(weight) <= 1e-19)
+    if light.has(position) { continue }
     leverage = region.blocks[block].leverages[position % block_size / lanes]
     expect is_at_most(F64(region.low_leverages[block]), 1.0 / weight, 2)
     expect is_at_most(1.0 / weight, F64(leverage), 2) and leverage <= region.high_leverages[block]

@@ -5,6 +5,7 @@
 // reach of another group can move. The flow works on those alone.
 
 import ./exchange { Exchange }
+import ./fillers { level_highest, place_fillers }
 import ./flow { CloseCalls, Flow, excess_of }
 import ./forecast { forecast }
 import ./layout { Layout }
@@ -41,7 +42,7 @@ pub fn Market.assign(
     }
 
     reach = first_reach(layout, estimate.centers)
-    if not layout.light.is_empty() or reach < 1e-200 { return :unknown }
+    if reach < 1e-200 { return :unknown }
     Pricing { prices: List.filled(estimate.centers.size, 0.0), reach }
   }
 
@@ -49,6 +50,20 @@ pub fn Market.assign(
   verdict = @settle(points, layout, estimate, edit tracker, edit pricing)
   if are_usable(pricing.prices) and pricing.prices.any(price => price != 0.0) { @pricing = pricing }
   verdict
+}
+
+fn Market.follow(
+  self,
+  points: Points,
+  layout: Layout,
+  estimate: Estimate,
+  pricing: Pricing,
+  edit tracker: Tracker,
+) {
+  claim tracker.assignment.continues(old tracker.assignment)
+
+  tracker.follow_at_prices(points, layout, estimate, pricing)
+  place_fillers(layout, @limits, pricing.prices, edit tracker)
 }
 
 // Runs the flow, with a wider reach each time that it falls short, and leaves the prices and the
@@ -66,24 +81,25 @@ fn Market.settle(
 
   var swing = 0.0, haste = 1.0
   loop {
-    exchange = enroll(points, layout, estimate.centers, tracker)
+    positions = copy tracker.movable + copy layout.light
+    exchange = enroll(points, layout, estimate.centers, tracker, positions)
     var flow = Flow.new(exchange, @limits, tracker.assignment.sizes, pricing.prices)
     excess = flow.excess()
     is_solved = flow.solve(pricing.reach, points.vectors.dimensions)
     tolerance = tolerance_for(points, estimate, edit flow)
     pricing.prices = flow.group_prices()
+    if not layout.light.is_empty() { level_highest(edit pricing.prices, tolerance) }
     swing += flow.swing()
     if is_solved and flow.swing() + tolerance < pricing.reach {
-      for at, member in flow.exchange.members {
-        tracker.place(tracker.movable[at], u32(member.group))
-      }
+      for at, member in flow.exchange.members { tracker.place(positions[at], u32(member.group)) }
 
       kept = if tracker.movable.size > points.size() / 100 { 0.6 } else { 1.0 }
       pricing.reach = max(1.5 * swing, kept * pricing.reach) + tolerance
 
       // The flow isn't proved. If it ever broke a limit, the round would go to `balance`, which is.
       if not @limits.allow_sizes(tracker.assignment.sizes) { return :unknown }
-      calls = flow.close_calls(tolerance, points.vectors.dimensions) else return :sure
+      calls =
+        flow.close_calls(tolerance, points.weights, points.vectors.dimensions) else return :sure
       return :close(calls)
     }
 
@@ -93,7 +109,7 @@ fn Market.settle(
     growth = if 4 * flow.excess() > excess { 4.0 } else { 1.25 }
     pricing.reach = max(haste * growth * pricing.reach, 2.0 * tolerance)
     haste *= 2.0
-    tracker.follow_at_prices(points, layout, estimate, pricing)
+    @follow(points, layout, estimate, pricing, edit tracker)
   }
 }
 
@@ -114,7 +130,7 @@ fn Market.haggle(
 
   count = pricing.prices.size
   few_enough = count + points.size() / 400 + 10
-  tracker.follow_at_prices(points, layout, estimate, pricing)
+  @follow(points, layout, estimate, pricing, edit tracker)
   var excess = excess_of(@limits, tracker.assignment.sizes, pricing.prices), misses = 0
   while excess > few_enough and misses < most_misses {
     guess = forecast(points, layout, estimate.centers, tracker, pricing, @limits)
@@ -125,7 +141,7 @@ fn Market.haggle(
     wanted = min(400 + 40 * count, points.size() / 3)
     pricing.reach *= (F64(wanted) / F64(tracker.movable.size + 1)).clamp(0.25, 4.0)
     loop {
-      tracker.follow_at_prices(points, layout, estimate, pricing)
+      @follow(points, layout, estimate, pricing, edit tracker)
       left = excess_of(@limits, tracker.assignment.sizes, pricing.prices)
 
       if left > excess - excess / 8 { misses += 1 }
@@ -154,7 +170,13 @@ fn first_reach(layout: Layout, centers: Vectors) -> F64 {
   mean_weight * closest * max(1.0 / 16.0, 100.0 / F64(layout.order.size))
 }
 
-simd fn enroll(points: Points, layout: Layout, centers: Vectors, tracker: Tracker) -> Exchange {
+simd fn enroll(
+  points: Points,
+  layout: Layout,
+  centers: Vectors,
+  tracker: Tracker,
+  positions: [Size],
+) -> Exchange {
   from points, centers
 
   var exchange = Exchange.new(points, centers)
@@ -162,7 +184,7 @@ simd fn enroll(points: Points, layout: Layout, centers: Vectors, tracker: Tracke
     layout.visit(
       points,
       dimensions,
-      tracker.movable,
+      positions,
       position => position,
       (position, point) => {
         exchange.enroll(point, tracker.assignment.group_at(position), dimensions)

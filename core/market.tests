@@ -19,17 +19,23 @@ fn count_sure_rounds(points: Points, take centers: Vectors, limits: Limits, roun
     verdict = market.assign(points, layout, Estimate.exact(centers), edit tracker)
     homes = tracker.assignment.memberships(layout)
     if verdict is :sure {
-      expect homes == expected.memberships
+      expect_same_weighted(points, homes, expected.memberships)
       sure += 1
     } else if verdict is :close(calls) {
       choices = Choices { movers: calls.movers, homes, destinations: calls.destinations }
-      expect within_choices(points, centers, limits, choices).memberships == expected.memberships
+      decided = within_choices(points, centers, limits, choices)
+      expect_same_weighted(points, decided.memberships, expected.memberships)
     }
 
     centers = group_means(points, expected)
   }
 
   sure
+}
+
+// Weightless points are as cheap in one seat as in another.
+fn expect_same_weighted(points: Points, groups: [Int], expected: [Int]) {
+  for point, weight in points.weights { expect weight == 0.0 or groups[point] == expected[point] }
 }
 
 fn centers_at(points: Points, chosen: [Int]) -> Vectors {
@@ -50,6 +56,19 @@ test "it's sure of every round of ordinary points" {
   var rng = random.new(1)
   (count, min_size, max_size) = each((2, 250, 250), (5, 80, 500), (8, 1, 70), (20, 23, 27))
   points = clumped_points(500, 2)
+  centers = starting_centers(points, count, edit rng)
+  expect count_sure_rounds(points, centers, Limits { min_size, max_size }, 8) == 8
+}
+
+test "it's sure of every round, however many points are weightless" {
+  var rng = random.new(1)
+  (count, min_size, max_size) = each((2, 250, 250), (5, 80, 500), (8, 1, 70), (20, 23, 27))
+  (clean, weightless) = (clumped_points(500, 2), each(1, 50, 400))
+  points = Points.weighted(
+    List.filled_by(500, point => clean.unscaled(clean.vectors.at(point))),
+    List.filled(weightless, 0.0) + clean.weights[weightless..],
+  )
+
   centers = starting_centers(points, count, edit rng)
   expect count_sure_rounds(points, centers, Limits { min_size, max_size }, 8) == 8
 }
@@ -185,13 +204,13 @@ test "whatever reach it starts with, a sure answer is the one from scratch" (see
   limits = Limits { min_size: points.size() / count, max_size: points.size().ceil_div(count) }
   layout = Layout.new(points.vectors, points.weights)
   reach = first_reach(layout, centers) * any_magnitude(edit rng, -3.0, 0.0)
-  if not layout.light.is_empty() or reach < 1e-200 { return }
+  if reach < 1e-200 { return }
 
   var market = Market { limits, pricing: Pricing { prices: List.filled(count, 0.0), reach } }
   var tracker = Tracker.new(layout, count, centers.dimensions)
   if market.assign(points, layout, Estimate.exact(centers), edit tracker) is not :sure { return }
   expected = within_limits(points, centers, limits, nearest_centers(points, centers))
-  expect tracker.assignment.memberships(layout) == expected.memberships
+  expect_same_weighted(points, tracker.assignment.memberships(layout), expected.memberships)
 
   // The prices that it ends with mustn't tempt any point to leave, movable or not.
   prices = market.pricing?.prices else return
@@ -202,8 +221,11 @@ test "whatever reach it starts with, a sure answer is the one from scratch" (see
         * squared_distance(points.vectors.at(point), centers.at(group)),
     )
     rounding = 1e-12 * (costs[own] + prices.sum(price => price.abs()))
+
+    // A light point is placed as if it cost nothing.
+    own_cost = if layout.light.has(layout.positions[point]) { 0.0 } else { costs[own] }
     for other, cost in costs {
-      expect costs[own] - prices[own] <= cost - prices[other] + rounding
+      expect own_cost - prices[own] <= cost - prices[other] + rounding
     }
   }
 }

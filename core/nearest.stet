@@ -74,6 +74,10 @@ pub fn Tracker.place(edit self, position: Size, group: u32) {
 
   if @assignment.group_at(position) == group { return }
   @assignment.move(position, group)
+  @forget_lead(position)
+}
+
+fn Tracker.forget_lead(edit self, position: Size) {
   leaf = position / lanes
   @leads[leaf / lanes][leaf % lanes] = 0.0
 }
@@ -87,12 +91,17 @@ pub fn Tracker.follow(
 ) -> ignorable Int {
   claim @assignment.continues(old @assignment)
 
+  if @rivals.is_priced {
+    for position in layout.light { @forget_lead(position) }
+  }
+
   @rivals.reprice(none)
   @scan(Scene { points, layout, estimate, weights: [], prices: [] })
 }
 
 // Puts each point where its weighted squared distance less the group's price is lowest. Rounding
-// may get that wrong for a point with almost no lead, but such a point is movable.
+// may get that wrong for a point with almost no lead, but such a point is movable. Light points are
+// left where they are, and aren't listed as movable.
 pub fn Tracker.follow_at_prices(
   edit self,
   points: Points,
@@ -174,8 +183,9 @@ inline fn Tracker.apply(
     @leads[block][leaves[at]] = least(ranking.leads[at]) - margin
     unsure = ranking.within(at, margin, @rivals.price_margin)
     different = @assignment.differences(block * lanes + leaves[at], ranking.winners[at])
-    close |= u64(unsure) << (at * lanes)
-    moved |= u64(different) << (at * lanes)
+    followed = if @rivals.is_priced { ranking.priced(at) } else { u16.max_value() }
+    close |= u64(unsure & followed) << (at * lanes)
+    moved |= u64(different & followed) << (at * lanes)
     for lane in 0..lanes { winners[at][lane] = ranking.winners[at][lane] }
   }
 
@@ -199,7 +209,7 @@ inline fn Tracker.note_movable(
   (margin, reach) = (@rivals.margins[block % lanes], @rivals.reach)
   var near: u64 = 0
   for at in 0..abreast {
-    mask = ranking.within(at, margin, reach)
+    mask = ranking.within(at, margin, reach) & ranking.priced(at)
     is_repeat = at > 0 and leaves[at] == leaves[0]
     near |= if is_repeat { 0 } else { u64(mask) << (at * lanes) }
   }

@@ -160,6 +160,7 @@ fn excess_distance(vector: [F64], own: [F64], other: [F64]) -> F64 {
 fn Tracker.check_leads(self, points: Points, layout: Layout, centers: Vectors, pricing: Pricing) {
   movable = Set.of(@movable)
   for position, point in layout.order {
+    if @is_priced() and layout.light.has(position) { continue }
     (own, weight) = (Int(@assignment.group_at(position)), points.weights[point])
     (block, leaf) = (position / block_size, position / lanes % lanes)
     leads = List.filled_by(centers.size, other => {
@@ -190,7 +191,7 @@ test "no leaf keeps more lead than it has, and every point within reach is movab
   span = squared_distance(points.vectors.at(0), points.vectors.at(1)).sqrt()
   var pricing =
     Site { dimensions: 0, origin: 0.0, unit: 0.1 * span }.pricing(edit rng, centers.size)
-  is_priced = layout.light.is_empty() and are_usable(pricing.prices) and rng.chance(0.5)
+  is_priced = are_usable(pricing.prices) and rng.chance(0.5)
 
   var tracker = Tracker.new(layout, centers.size, centers.dimensions)
   for _ in 0..4 {
@@ -206,6 +207,18 @@ test "no leaf keeps more lead than it has, and every point within reach is movab
     change = any_magnitude(edit rng, -8.0, 0.0)
     for edit price in pricing.prices { price *= 1.0 - change * rng.float() }
   }
+}
+
+test "prices leave a light point where it is, and it finds its center again without them" {
+  points = Points.weighted([[0.0], [1.0], [9.0]], [1.0, each(0.0, 1e-30), 1.0])
+  layout = Layout.new(points.vectors, points.weights)
+  estimate = Estimate.exact(vectors_of([copy points.vectors.at(2), copy points.vectors.at(0)], 1.0))
+  var tracker = Tracker.new(layout, 2, 1)
+  tracker.follow_at_prices(points, layout, estimate, Pricing { prices: [0.0, 0.0], reach: 1.0 })
+  expect tracker.assignment.memberships(layout) == [1, 0, 0] and tracker.movable.is_empty()
+
+  tracker.follow(points.vectors, layout, estimate)
+  expect tracker.assignment.memberships(layout) == [1, 1, 0]
 }
 
 // A few points, and a tracker that has followed two centers to where they are, at these prices.

@@ -6,7 +6,7 @@
 // If the groups have prices, a score is also lowered by half the price over the point's weight.
 
 import masks { Lane16 }
-import ./layout { Block, Region, scale }
+import ./layout { Block, Region, leverage_on, scale }
 import ./leaf { Leaf, first_lanes, greater, lanes, lesser }
 import ./vectors { Estimate, center_rounding }
 
@@ -252,6 +252,11 @@ pub inline fn Ranking.within(self, leaf: Size, margin: F32, swing: F32) -> u16 {
   masks.bitmask_x16(lane => @leads[leaf][lane] <= @leverages[leaf][lane].mul_add(swing, margin))
 }
 
+// Returns a mask of a leaf's points whose scores took in the prices.
+pub inline fn Ranking.priced(self, leaf: Size) -> u16 {
+  masks.bitmask_x16(lane => @leverages[leaf][lane] > 0.0)
+}
+
 pub inline fn Rivals.rank(
   self,
   index: Lane16,
@@ -269,7 +274,7 @@ pub inline fn Rivals.rank(
   if @is_priced {
     for leaf in 0..abreast {
       weights = block.weights[leaves[leaf]]
-      for lane in 0..lanes { leverages[leaf][lane] = 1.0 / weights[lane] }
+      for lane in 0..lanes { leverages[leaf][lane] = leverage_on(weights[lane]) }
     }
   }
 

@@ -24,9 +24,12 @@ ties-limited 5b9d023dbd2980bb
 photo 00a85fc761bed378
 logo 6ff88785e17b7bef
 town 8e866cfa8b72e95b
+town-zero 334c47b2de82f388
+town-zeros f1c6d0763c4fe901
 town-repeats ef59d339fb6750c7
 town-whole dd2a18297cfe628c
 city c043a9e04fe2729f
+city-zero d32a590a5a01f295
 END
 
 jobs=$(cut -d ' ' -f 1 "$folder/expected")
