@@ -62,9 +62,7 @@ pub fn refine(
     invariant attempt.is_for(points, start.size, limits) and attempt.keeps_limits()
 
     attempt.tracker.begin_round()
-    if not (tally.means() is some(estimate)
-        and attempt.assign_quickly(estimate) is :sure
-        and not attempt.needs_seating()) {
+    if not attempt.assign_by_estimate(tally) {
       attempt.tracker.undo_round()
       centers = group_means(points, attempt.partition())
       tally = Tally.new(points, layout, attempt.tracker.assignment, centers)
@@ -119,6 +117,14 @@ fn Attempt.assign_quickly(edit self, estimate: Estimate) -> Verdict {
   verdict = @market.assign(@points, @layout, estimate, edit @tracker)
   @is_seated = verdict is :sure and not @tracker.is_priced()
   verdict
+}
+
+// Returns true if it found what the exact centers would give.
+fn Attempt.assign_by_estimate(edit self, tally: Tally) -> Bool {
+  // The error in an estimate of a remote center would blur every price.
+  if @market.has_remote_groups() { return false }
+  estimate = tally.means() else return false
+  @assign_quickly(estimate) is :sure and not @needs_seating()
 }
 
 // The exact solver gets whatever the market can't decide.

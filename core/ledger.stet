@@ -82,12 +82,19 @@ pub fn Ledger.finish(edit self, node: Size) {
   @close(node, @totals[arrival.from].plus(arrival.edge))
 }
 
-// Lowers the prices of the nodes that are done, so that the route to `end` costs nothing.
+// Lowers the prices of the nodes that are done, so that the route to `end` costs nothing. Raising
+// the others comes to the same, and is better if they're few, such as an outlier's group. A huge
+// change in most of the prices would make their rounded values useless.
 pub fn Ledger.end_search(edit self, end: Size) {
   cost = @cost_of(@arrivals[end], end)
+  (refund, lowers) = (Exact.zero().minus(cost), 2 * @is_done.count(each => each) < @is_done.size)
   for node, is_done in @is_done {
-    if not is_done { continue }
-    @prices[node] = @totals[node].minus(cost)
+    if is_done {
+      @prices[node] = if lowers { @totals[node].minus(cost) } else { @totals[node] }
+    } else if not lowers {
+      @prices[node] = @prices[node].minus(refund)
+    }
+
     @rounded_prices[node] = @prices[node].rounded()
   }
 }

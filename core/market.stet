@@ -12,12 +12,17 @@ import ./layout { Layout }
 import ./limits { Limits }
 import ./nearest { Tracker }
 import ./points { Points }
+import ./remote { centered, remote_groups, reprice_remote }
 import ./rivals { Pricing, are_usable }
 import ./vectors { Estimate, Vectors, squared_distance, unrolled }
 
 pub type Market { pub readonly limits: Limits, pricing: Pricing? = none }
 
 pub fn Market.new(limits: Limits) -> Market { Market { limits } }
+
+pub fn Market.has_remote_groups(self) -> Bool {
+  @pricing is some(pricing) and not pricing.remote.is_empty()
+}
 
 // What's known of the assignment that the tracker is left with. If it's `sure`, it's within the
 // limits, and clearly cheaper than any other that is. If it's `close`, that's so apart from a few
@@ -46,8 +51,11 @@ pub fn Market.assign(
     Pricing { prices: List.filled(estimate.centers.size, 0.0), reach }
   }
 
+  reprice_remote(points, layout, estimate.centers, tracker.assignment, edit pricing)
+  if not are_usable(pricing.prices) { return :unknown }
   @haggle(points, layout, estimate, edit tracker, edit pricing)
   verdict = @settle(points, layout, estimate, edit tracker, edit pricing)
+  pricing.remote = remote_groups(points, layout, pricing)
   if are_usable(pricing.prices) and pricing.prices.any(price => price != 0.0) { @pricing = pricing }
   verdict
 }
@@ -62,7 +70,7 @@ fn Market.follow(
 ) {
   claim tracker.assignment.continues(old tracker.assignment)
 
-  tracker.follow_at_prices(points, layout, estimate, pricing)
+  tracker.follow_at_prices(points, layout, estimate, centered(pricing))
   place_fillers(layout, @limits, pricing.prices, edit tracker)
 }
 
@@ -79,6 +87,8 @@ fn Market.settle(
   claim tracker.assignment.continues(old tracker.assignment)
   claim if result is :sure { @limits.allow_sizes(tracker.assignment.sizes) }
 
+  // One vast swing, as when a remote group first fills up, mustn't make every point movable later.
+  widest_kept = 16.0 * pricing.reach
   var swing = 0.0, haste = 1.0
   loop {
     positions = copy tracker.movable + copy layout.light
@@ -94,7 +104,7 @@ fn Market.settle(
       for at, member in flow.exchange.members { tracker.place(positions[at], u32(member.group)) }
 
       kept = if tracker.movable.size > points.size() / 100 { 0.6 } else { 1.0 }
-      pricing.reach = max(1.5 * swing, kept * pricing.reach) + tolerance
+      pricing.reach = min(max(1.5 * swing, kept * pricing.reach), widest_kept) + tolerance
 
       // The flow isn't proved. If it ever broke a limit, the round would go to `balance`, which is.
       if not @limits.allow_sizes(tracker.assignment.sizes) { return :unknown }

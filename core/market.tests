@@ -2,6 +2,7 @@ import random { Rng }
 import ./choices { Choices }
 import ./fit { within_choices, within_limits }
 import ./means { group_means }
+import ./partition { Partition }
 import ./plain/kmeans { nearest_centers }
 import ./plain/seeding { starting_centers }
 import ./rounding { exactly, fuzzy_squared_distance, last_where }
@@ -71,6 +72,25 @@ test "it's sure of every round, however many points are weightless" {
 
   centers = starting_centers(points, count, edit rng)
   expect count_sure_rounds(points, centers, Limits { min_size, max_size }, 8) == 8
+}
+
+test "an outlier's group is remote, and leaves most points beyond the reach" {
+  var rng = random.new(1)
+  clean = clumped_points(1500, 2)
+  var vectors = List.filled_by(1500, point => clean.unscaled(clean.vectors.at(point)))
+  vectors[9].fill(1e6)
+  points = Points.weighted(vectors, clean.weights)
+  layout = Layout.new(points.vectors, points.weights)
+  (min_size, max_size) = each((140, 160), (1, 151))
+  var market = Market.new(Limits { min_size, max_size }), tracker = Tracker.new(layout, 10, 2)
+  var centers = starting_centers(points, 10, edit rng)
+  for _ in 0..12 {
+    expect market.assign(points, layout, Estimate.exact(centers), edit tracker) is not :unknown
+    centers = group_means(points, Partition.new(tracker.assignment.memberships(layout), 10))
+  }
+
+  expect (market.pricing?.remote else []) == [tracker.assignment.memberships(layout)[9]]
+  expect tracker.movable.size < 500
 }
 
 test "it isn't sure which of two equal points to move, unless one is lighter" {

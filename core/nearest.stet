@@ -77,6 +77,8 @@ pub fn Tracker.place(edit self, position: Size, group: u32) {
   @forget_lead(position)
 }
 
+fn Tracker.forget_leads(edit self) { @leads.fill([F32(0); lanes]) }
+
 fn Tracker.forget_lead(edit self, position: Size) {
   leaf = position / lanes
   @leads[leaf / lanes][leaf % lanes] = 0.0
@@ -91,6 +93,7 @@ pub fn Tracker.follow(
 ) -> ignorable Int {
   claim @assignment.continues(old @assignment)
 
+  if not @rivals.remote.is_empty() { @forget_leads() }
   if @rivals.is_priced {
     for position in layout.light { @forget_lead(position) }
   }
@@ -111,6 +114,8 @@ pub fn Tracker.follow_at_prices(
 ) {
   claim @assignment.continues(old @assignment)
 
+  // A lead isn't shrunk for the moves of a remote group, so it doesn't last.
+  if not (@rivals.remote.is_empty() and pricing.remote.is_empty()) { @forget_leads() }
   @rivals.reprice(pricing)
   _ = @scan(Scene {
     points: points.vectors,
@@ -270,6 +275,12 @@ fn Tracker.recheck(edit self, scene: Scene, position: Size) {
     second = min(second, max(squared, best))
     if squared < best { (nearest, best) = (group, squared) }
   })
+
+  for group in @rivals.remote {
+    squared = squared_distance(vector, estimate.centers.at(group))
+      - scene.prices[group] / scene.weights[point]
+    if squared < best { (nearest, best) = (group, squared) }
+  }
 
   @assignment.move(position, u32(nearest))
   if not @rivals.is_priced {

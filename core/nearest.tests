@@ -195,6 +195,7 @@ test "no leaf keeps more lead than it has, and every point within reach is movab
 
   var tracker = Tracker.new(layout, centers.size, centers.dimensions)
   for _ in 0..4 {
+    pricing.remote = if rng.chance(0.2) { [rng.below(centers.size)] } else { [] }
     if is_priced {
       tracker.follow_at_prices(points, layout, Estimate.exact(centers), pricing)
     } else {

@@ -11,7 +11,14 @@ import ./leaf { Leaf, first_lanes, greater, lanes, lesser }
 import ./vectors { Estimate, center_rounding }
 
 // A point is movable if a swing of `reach` in the prices could send it to another group.
-pub data Pricing { prices: List<F64>, reach: F64 }
+pub data Pricing {
+  prices: List<F64>,
+  reach: F64,
+
+  // Groups whose scores round far more coarsely than the rest. They'd widen the margins, so they're
+  // never rivals, and are scored for every point instead. At least one group has to be left out.
+  remote: List<Size> = [],
+}
 
 // Whether every price, over the least weight that can be priced, gives a score that fits in an F32.
 pub fn are_usable(prices: [F64]) -> Bool { prices.all(price => price.abs() * scale * scale < 1e18) }
@@ -34,6 +41,7 @@ pub type Rivals {
   markups: List<F32>,
   pub readonly price_margin: F32 = 0.0,
   pub readonly reach: F32 = 0.0,
+  pub readonly remote: List<Size> = [],
 
   // Each center's v, and its |v|^2 / 2. The last v is that of the block's leader.
   offsets: List<Leaf>,
@@ -86,10 +94,14 @@ pub fn Rivals.reprice(edit self, pricing: Pricing?) {
 
   to_score = 0.5 * scale * scale
   was_priced = replace(edit @is_priced, pricing is not none)
+  @remote = pricing?.remote else []
   var greatest = F32(0)
   for group, edit price in @prices {
     next = if pricing is some(given) { F32(given.prices[group] * to_score) } else { 0.0 }
-    greatest = greater(greatest, greater(price.abs(), next.abs()))
+    if not @remote.has(group) {
+      greatest = greater(greatest, greater(price.abs(), next.abs()))
+    }
+
     (@markups[group], price) = (next - price, next)
   }
 
@@ -97,6 +109,8 @@ pub fn Rivals.reprice(edit self, pricing: Pricing?) {
   @price_margin = 16.0 * F32.epsilon() * greatest + underflow
   @reach = F32((pricing?.reach else 0.0) * to_score * 1.001) + @price_margin
 }
+
+inline fn score_rounding(dimensions: Size) -> F32 { F32(2 * dimensions + 20) * F32.epsilon() }
 
 // A block's leader is the center that scores best at its middle. Any other is a rival too, unless
 // the leader beats it all over the box.
@@ -107,7 +121,7 @@ pub inline fn Rivals.find(edit self, region: Region, dimensions: Size) {
   // Two scores are off by less than `rounding` times the sum of their bases, plus a floor. An error
   // e in a center at a distance d changes its score by e d, and twice that is under epsilon d^2 +
   // e^2 / epsilon.
-  rounding = F32(2 * dimensions + 20) * F32.epsilon()
+  rounding = score_rounding(dimensions)
   var floors = [F32(0); lanes], bars = [F32(0); lanes]
   for lane in 0..lanes {
     floors[lane] = rounding * F32(dimensions) * region.radii[lane] * region.radii[lane] + 1e-30
@@ -126,6 +140,7 @@ pub inline fn Rivals.find(edit self, region: Region, dimensions: Size) {
 
   leader = @offsets.chunk(@bases.size, dimensions)
   for group, base in @bases {
+    if @remote.has(group) { continue }
     offsets = @offsets.chunk(group, dimensions)
     var best_case = [F32(0); lanes]
     for lane in 0..lanes { best_case[lane] = (1.0 - rounding) * base[lane] }
@@ -203,6 +218,7 @@ inline fn Rivals.measure(edit self, region: Region, dimensions: Size) -> (Leaf, 
     (number, price) = (u32(group), @prices[group])
     for lane in 0..lanes { squares[lane] *= 0.5 }
     for lane in 0..lanes { base[lane] = squares[lane] }
+    if @remote.has(group) { continue }
     for lane in 0..lanes {
       score = region.low_leverages[lane].mul_add(-price, squares[lane])
       leaders[lane] = if score < lowest[lane] { number } else { leaders[lane] }
@@ -315,5 +331,50 @@ pub inline fn Rivals.rank(
     for lane in 0..lanes { second[leaf][lane] -= best[leaf][lane] }
   }
 
-  Ranking { winners, leads: second, leverages }
+  ranking = Ranking { winners, leads: second, leverages }
+  if @remote.is_empty() {
+    ranking
+  } else {
+    @with_remote(ranking, best, index, block, leaves, dimensions)
+  }
+}
+
+// Takes in the remote groups. Each has an error of its own, which comes off any lead that it's part
+// of.
+inline fn Rivals.with_remote(
+  self,
+  take ranking: Ranking,
+  take best: [Leaf; abreast],
+  index: Lane16,
+  block: Block,
+  leaves: [Lane16; abreast],
+  dimensions: Size,
+) -> Ranking {
+  rounding = score_rounding(dimensions)
+  var errors = [[F32(0); lanes]; abreast]
+  for group in @remote {
+    (number, base, price) = (u32(group), @bases[group][index], @prices[group])
+    offsets = @offsets.chunk(group, dimensions)
+    for leaf in 0..abreast {
+      var scores = [base; lanes]
+      for axis, along in block.offsets.chunk(leaves[leaf], dimensions) {
+        v = offsets[axis][index]
+        for lane in 0..lanes { scores[lane] = (-along[lane]).mul_add(v, scores[lane]) }
+      }
+
+      for lane in 0..lanes {
+        discount = ranking.leverages[leaf][lane] * price
+        (score, error) = (scores[lane] - discount, rounding * (base + discount.abs()))
+        (wins, gap) = (score < best[leaf][lane], (score - best[leaf][lane]).abs())
+        clear = gap - error - errors[leaf][lane]
+        lead = ranking.leads[leaf][lane]
+        ranking.leads[leaf][lane] = lesser(clear, if wins { clear + lead } else { lead })
+        ranking.winners[leaf][lane] = if wins { number } else { ranking.winners[leaf][lane] }
+        errors[leaf][lane] = if wins { error } else { errors[leaf][lane] }
+        best[leaf][lane] = lesser(score, best[leaf][lane])
+      }
+    }
+  }
+
+  ranking
 }

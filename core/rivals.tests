@@ -116,6 +116,34 @@ test "a real lead is within that worst case" (seed: Int) {
   }
 }
 
+test "a lead allows for the worst that rounding can do to a remote group's score" (seed: Int) {
+  var rng = random.new(seed)
+  (site, count) = (Site.any(edit rng), rng.between(2, 4))
+  var arena = Arena.any(edit rng, site, count), pricing = site.pricing(edit rng, count)
+  arena.estimate.error = 0.0
+
+  // Each remote group's price nearly makes up for its distance from the first point.
+  for group in rng.between(1, count - 1)..count {
+    arena.estimate.centers.at(group)[0] += any_magnitude(edit rng, 0.0, 5.0) * site.unit
+    gap = squared_distance(arena.points.at(0), arena.estimate.centers.at(group))
+    pricing.prices[group] += arena.weights[0] * gap * (1.0 + 1e-5 * rng.normal())
+    pricing.remote.push(group)
+  }
+
+  arena.pricing = pricing
+  rivals = arena.rivals()
+  ranking = rivals.rank(0, arena.layout.regions[0].blocks[0], [0; abreast], site.dimensions)
+  for lane, point in arena.layout.order {
+    winner = Int(ranking.winners[0][lane])
+    allowed = F64(rivals.margins[0]) + F64(rivals.price_margin) / arena.weights[point]
+    for other in (rivals.numbers() + copy rivals.remote).filter(group => group != winner) {
+      // The real lead can be as far above the fuzzy one as the true lead can be below.
+      lead = arena.lead(point, winner, other)
+      expect F64(ranking.leads[0][lane]) - 2.0 * allowed <= lead.low()
+    }
+  }
+}
+
 // Puts the last center `distance` along the first axis from where it was.
 fn Arena.with_last_moved(take self, distance: F64) -> Arena {
   @estimate.centers.at(@estimate.centers.size - 1)[0] += distance

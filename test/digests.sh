@@ -27,6 +27,7 @@ town 8e866cfa8b72e95b
 town-zero 334c47b2de82f388
 town-zeros f1c6d0763c4fe901
 town-repeats ef59d339fb6750c7
+town-outlier 8db95c2085db80b5
 town-whole dd2a18297cfe628c
 city c043a9e04fe2729f
 city-zero d32a590a5a01f295

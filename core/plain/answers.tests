@@ -5,7 +5,7 @@ import clusters { Grouping, Options, Points }
 import random { Rng }
 import /core/limits { Limits }
 import /core/partition { Partition }
-import /core/samples { any_limits, any_points, clumped_points }
+import /core/samples { any_limits, any_magnitude, any_points, clumped_points, grid_vectors }
 import ./kmeans
 import ./silhouette
 
@@ -75,6 +75,29 @@ fn check_any_division(seed: Int) {
 }
 
 test "any division gets the plain answer" (seed: Int) { check_any_division(seed) }
+
+test "everyday data with tight limits gets the plain answer" (seed: Int) {
+  var rng = random.new(seed)
+  (size, count) = (rng.between(40, 200), rng.between(2, 8))
+  var vectors = grid_vectors(edit rng, size, 2, [12, 1_000_000][rng.below(2)])
+  for _ in 0..rng.below(4) {
+    vectors[rng.below(size)][rng.below(2)] *= any_magnitude(edit rng, 2.0, 9.0)
+  }
+
+  (spread, zeros) = ([0.0, 4.0][rng.below(2)], [0.0, 0.02, 0.3][rng.below(3)])
+  weights = vectors.map(_ => if rng.chance(zeros) { 0.0 } else { 1.0 + spread * rng.float() })
+  options = Options {
+    min_size: [1, size / count - rng.below(3)][rng.below(2)],
+    max_size: size.ceil_div(count) + rng.below(3),
+    attempts: 2,
+  }
+
+  check_divide(Points.weighted(vectors, weights), count, options, seed)
+}
+
+test "the same one of three equal points is sent away as in the plain answer" {
+  check_divide(Points.new([[0.0], [0.0], [0.0], [10.0]]), 2, Options { max_size: 2 }, each(1..4))
+}
 
 test "any comparison gets the plain answer" (seed: Int) {
   var rng = random.new(seed)

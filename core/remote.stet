@@ -1,0 +1,85 @@
+// An outlier drags its center far from the other points. If the limits make some of them join it,
+// that group is remote: its price dwarfs the others', and so does any change in it.
+
+import ./assignment { Assignment }
+import ./layout { Layout }
+import ./leaf { greater, lesser }
+import ./points { Points }
+import ./rivals { Pricing, are_usable }
+import ./vectors { Vectors, squared_distance }
+
+// Lists the groups whose prices are so high that rounding them would blur the others. A wrong guess
+// only costs time.
+pub fn remote_groups(points: Points, layout: Layout, pricing: Pricing) -> List<Size> {
+  usual = median(pricing.prices)
+  var remote = List<Size>()
+  for group, price in pricing.prices {
+    if price - usual > 1e3 * pricing.reach and price - usual > 30.0 * typical_cost(points, layout) {
+      remote.push(group)
+    }
+  }
+
+  remote
+}
+
+// What an ordinary point would cost at another, judging by a sample.
+fn typical_cost(points: Points, layout: Layout) -> F64 {
+  gaps = List.filled_by(15, at => {
+    (a, b) = (points.size() * at / 30, points.size() * (at + 15) / 30)
+    squared_distance(points.vectors.at(a), points.vectors.at(b))
+  })
+
+  median(gaps) * layout.lottery.total() / F64(points.size())
+}
+
+fn median(values: [F64]) -> F64 { values.sorted()[(values.size - 1) / 2] }
+
+// Only the differences between prices matter to a point, so this puts the ordinary ones near 0.
+pub fn centered(pricing: Pricing) -> Pricing {
+  if pricing.remote.is_empty() { return pricing }
+  usual = median(pricing.prices)
+  prices = pricing.prices.map(price => price - usual)
+  if are_usable(prices) { Pricing { ..pricing, prices } } else { pricing }
+}
+
+// When a remote center moves, its old price would win it every point or none. This gives each the
+// least price at which it keeps its members.
+pub fn reprice_remote(
+  points: Points,
+  layout: Layout,
+  centers: Vectors,
+  assignment: Assignment,
+  edit pricing: Pricing,
+) {
+  if pricing.remote.is_empty() { return }
+
+  var members = List<(Size, Size)>()
+  for position, point in layout.order {
+    group = Int(assignment.group_at(position))
+    if pricing.remote.has(group) { members.push((point, group)) }
+  }
+
+  usual = median(pricing.prices)
+  unpriced = copy pricing.remote.first_where(group => pricing.prices[group] == 0.0)
+  for group in pricing.remote { pricing.prices[group] = usual }
+
+  // Raising one price can tempt the members of another.
+  for _ in pricing.remote {
+    for (point, group) in members {
+      (vector, weight) = (points.vectors.at(point), points.weights[point])
+      var best = F64.infinity()
+      for other, price in pricing.prices {
+        best = lesser(best, weight * squared_distance(vector, centers.at(other)) - price)
+      }
+
+      needed = weight * squared_distance(vector, centers.at(group)) - best
+      pricing.prices[group] = greater(pricing.prices[group], needed)
+    }
+  }
+
+  // A group between the limits has to keep a price of 0, so the others take up its change.
+  if unpriced is some(group) {
+    change = pricing.prices[group]
+    for edit price in pricing.prices { price -= change }
+  }
+}
