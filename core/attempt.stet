@@ -137,8 +137,7 @@ fn Attempt.assign_exactly(edit self, centers: Vectors) {
   match @assign_quickly(Estimate.exact(centers)) {
     :sure => {}
     :close(calls) => {
-      homes = @tracker.assignment.memberships(@layout)
-      choices = Choices { movers: calls.movers, homes, destinations: calls.destinations }
+      choices = calls.choices(@tracker.assignment.memberships(@layout))
       @adopt(within_choices(@points, centers, @limits, choices))
     }
     :unknown => {

@@ -18,7 +18,7 @@ import ./points { Points }
 import ./ties { EvenMove, Ties }
 import ./vectors { Vectors }
 
-// Each mover has to start in the closest group that it may go to. It returns the ways in which
+// Each mover has to start in one of its favorite groups. It returns the ways in which
 // another assignment could be just as cheap.
 pub fn balance(
   points: Points,
@@ -33,8 +33,11 @@ pub fn balance(
   claim partition.sizes.size == centers.size
   claim partition.memberships.size == old partition.memberships.size
 
-  var quotas = partition.sizes.map(size => size.clamp(limits.min_size, limits.max_size))
-  var ledger = Ledger.new(centers.size + 1)
+  var quotas = List.filled_by(centers.size, group => {
+    limits.quota(partition.sizes[group], choices.prices[group])
+  })
+
+  var ledger = Ledger.new(choices.prices + [0.0])
 
   // A path takes at most one point from each group, and the cheapest that's left may be tied.
   path_count = surpluses(partition, quotas).sum(surplus => max(surplus, 0))

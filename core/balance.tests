@@ -111,8 +111,8 @@ test "only the movers move, and only to their destinations" {
 
   var partition = at_nearest(points, centers)
   choices = Choices {
+    ..Choices.all(partition),
     movers: [0, 1, 4],
-    homes: partition.memberships,
     destinations: [[0, 2], [1, 2], [2]],
   }
 

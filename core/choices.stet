@@ -1,5 +1,6 @@
 // Which points `balance` may move, and where to. The others keep their seats.
 
+import ./exact { Pair }
 import ./partition { Partition }
 import ./points { Points }
 import ./vectors { Vectors, squared_distance, unrolled }
@@ -13,6 +14,9 @@ pub data Choices {
   homes: List<Int>,
   destinations: List<List<Size>>,
 
+  // The groups' prices to begin with. Any will do, but good ones leave few points to move.
+  prices: List<F64>,
+
   // Whether each mover counts as weighing 1.
   is_unweighted: Bool = false,
 }
@@ -24,6 +28,7 @@ pub fn Choices.all(partition: Partition) -> Choices {
     movers: List.filled_by(partition.memberships.size, point => point),
     homes: partition.memberships,
     destinations: List.filled(count, List<Size>.filled_by(count, group => group)),
+    prices: List.filled(count, 0.0),
   }
 }
 
@@ -46,18 +51,21 @@ pub inline fn Choices.are_alike(self, points: Points, a: Int, b: Int) -> Bool {
   weight == @weight(points, b) and (weight == 0.0 or points.vectors.at(a) == points.vectors.at(b))
 }
 
-// Returns each point's group, once every mover has gone to its closest. A tie goes to the first.
-pub fn Choices.closest(self, points: Points, centers: Vectors) -> List<Int> {
+// Returns each point's group, once every mover has gone where its cost less the price is lowest.
+pub fn Choices.favorites(self, points: Points, centers: Vectors) -> List<Int> {
   claim result.size == @homes.size
 
   var groups = copy @homes
   unrolled(centers.dimensions, dimensions => {
     for point in @movers {
-      vector = points.vectors.sized(point, dimensions)
-      var least = F64.infinity()
+      (vector, weight) = (points.vectors.sized(point, dimensions), @weight(points, point))
+      var least = Pair { rounded: F64.infinity() }
       for group in @groups_for(point) {
         gap = squared_distance(vector, centers.sized(group, dimensions))
-        if gap < least { (groups[point], least) = (group, gap) }
+        cost = Pair.sum(weight * gap, -@prices[group])
+        if cost.is_below(least) or (group == @homes[point] and cost == least) {
+          (groups[point], least) = (group, cost)
+        }
       }
     }
   })

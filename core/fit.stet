@@ -45,8 +45,7 @@ pub fn within_choices(
 
   claim fills(result, points, centers.size, limits)
 
-  partition = Partition.new(choices.closest(points, centers), centers.size)
-  if limits.allow_sizes(partition.sizes) { return partition }
+  partition = Partition.new(choices.favorites(points, centers), centers.size)
   balanced(points, centers, limits, choices, partition)
 }
 

@@ -8,6 +8,7 @@
 import graph { Graph }
 import masks
 import ./batch { Row, least_in, row_mask, row_size }
+import ./choices { Choices }
 import ./exchange { Exchange }
 import ./leaf { each_bit, greater, lesser }
 import ./limits { Limits }
@@ -27,7 +28,7 @@ pub type Flow {
 // price is 0, so only a group at its lower limit can be above that, or one at its upper limit
 // below.
 pub fn Flow.new(take exchange: Exchange, limits: Limits, sizes: [Int], prices: [F64]) -> Flow {
-  quotas = List.filled_by(sizes.size, group => quota(limits, sizes[group], prices[group]))
+  quotas = List.filled_by(sizes.size, group => limits.quota(sizes[group], prices[group]))
   var surpluses = List.filled_by(sizes.size, group => sizes[group] - quotas[group])
   surpluses.push(-surpluses.sum())
   with_pool = prices + [0.0]
@@ -46,17 +47,11 @@ pub fn Flow.new(take exchange: Exchange, limits: Limits, sizes: [Int], prices: [
   flow
 }
 
-fn quota(limits: Limits, size: Int, price: F64) -> Int {
-  if price > 0.0 { return limits.min_size }
-  if price < 0.0 { return limits.max_size }
-  size.clamp(limits.min_size, limits.max_size)
-}
-
 // How many points' worth a flow would have to carry.
 pub fn excess_of(limits: Limits, sizes: [Int], prices: [F64]) -> Int {
   var over = 0, under = 0
   for group, size in sizes {
-    surplus = size - quota(limits, size, prices[group])
+    surplus = size - limits.quota(size, prices[group])
     (over, under) = (over + max(surplus, 0), under + max(-surplus, 0))
   }
 
@@ -309,7 +304,11 @@ pub simd fn Flow.shortfall(edit self) -> F64 {
 }
 
 // The points that may be elsewhere in a cheapest assignment, and where those of each group may be.
-pub data CloseCalls { movers: List<Size>, destinations: List<List<Size>> }
+pub data CloseCalls { movers: List<Size>, destinations: List<List<Size>>, prices: List<F64> }
+
+pub fn CloseCalls.choices(take self, take homes: List<Int>) -> Choices {
+  Choices { movers: @movers, homes, destinations: @destinations, prices: @prices }
+}
 
 // Any other assignment within the limits differs from this one by cycles of steps. This returns
 // none if every such cycle has a step that costs more than `tolerance`, once prices are counted, or
@@ -341,7 +340,7 @@ pub fn Flow.close_calls(
   }
 
   movers.sort_by_int(point => point)
-  CloseCalls { movers, destinations }
+  CloseCalls { movers, destinations, prices: @group_prices() }
 }
 
 // From one node to another.

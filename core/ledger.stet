@@ -29,10 +29,11 @@ inline fn Arrival.new(from: Size, total: F64, edge: Pair, price: F64) -> Arrival
 
 const unreached = Arrival { low: F64.infinity(), high: F64.infinity() }
 
-pub fn Ledger.new(node_count: Size) -> Ledger {
+pub fn Ledger.new(prices: [F64]) -> Ledger {
+  node_count = prices.size
   Ledger {
-    prices: List.filled(node_count, Exact.zero()),
-    rounded_prices: List.filled(node_count, 0.0),
+    prices: prices.map(price => Exact.zero().plus(Pair { rounded: price })),
+    rounded_prices: prices,
     arrivals: List.filled(node_count, unreached),
     costs: List.filled(node_count, none),
     totals: List.filled(node_count, Exact.zero()),

@@ -15,7 +15,7 @@ test "a route's bounds cover the worst that rounding can do" (seed: Int) {
 fn as_rounded(value: F64) -> Fuzzy { Fuzzy { value, error: 4.0 * F64.epsilon() * value.abs() } }
 
 test "routes are told apart by less than their costs' rounding" {
-  var ledger = Ledger.new(3)
+  var ledger = Ledger.new([0.0, 0.0, 0.0])
   ledger.begin_search(0)
   expect ledger.shorten(0, 1, Pair.sum(1e40, 2.0)) and ledger.shorten(0, 2, Pair.sum(1e40, 3.0))
   expect ledger.compare(1, 2) == -1 and ledger.compare(2, 1) == 1

@@ -12,3 +12,11 @@ pub fn Limits.allow_count(self, count: Int, point_count: Size) -> Bool {
 pub fn Limits.allow_sizes(self, sizes: [Int]) -> Bool {
   sizes.all(size => @min_size <= size <= @max_size)
 }
+
+// The size that a group is due at this price. Only one at its lower limit can have a price above 0,
+// and only one at its upper limit a price below.
+pub fn Limits.quota(self, size: Int, price: F64) -> Int {
+  if price > 0.0 { return @min_size }
+  if price < 0.0 { return @max_size }
+  size.clamp(@min_size, @max_size)
+}

@@ -110,7 +110,7 @@ fn Market.settle(
       if not @limits.allow_sizes(tracker.assignment.sizes) { return :unknown }
       calls =
         flow.close_calls(tolerance, points.weights, points.vectors.dimensions) else return :sure
-      return :close(calls)
+      return :close(CloseCalls { ..calls, prices: pricing.prices })
     }
 
     if not are_usable(pricing.prices) { return :unknown }

@@ -1,5 +1,4 @@
 import random { Rng }
-import ./choices { Choices }
 import ./fit { within_choices, within_limits }
 import ./means { group_means }
 import ./partition { Partition }
@@ -23,8 +22,7 @@ fn count_sure_rounds(points: Points, take centers: Vectors, limits: Limits, roun
       expect_same_weighted(points, homes, expected.memberships)
       sure += 1
     } else if verdict is :close(calls) {
-      choices = Choices { movers: calls.movers, homes, destinations: calls.destinations }
-      decided = within_choices(points, centers, limits, choices)
+      decided = within_choices(points, centers, limits, calls.choices(homes))
       expect_same_weighted(points, decided.memberships, expected.memberships)
     }
 
@@ -131,8 +129,9 @@ test "it leaves just the tied points to the exact solver, round after round" {
   estimate = Estimate.exact(centers_at(points, [0, 3]))
   var market = Market.new(Limits { min_size: 1, max_size: 2 }), tracker = Tracker.new(layout, 2, 1)
   for _ in 0..3 {
-    expect market.assign(points, layout, estimate, edit tracker)
-      == :close(CloseCalls { movers: [1, 2], destinations: [[0, 1], [0, 1]] })
+    expect market.assign(points, layout, estimate, edit tracker) is :close(calls)
+      and calls.movers == [1, 2]
+      and calls.destinations == [[0, 1], [0, 1]]
   }
 }
 

@@ -1,5 +1,5 @@
 import random
-import ./fit { within_limits }
+import ./fit { within_choices, within_limits }
 import ./plain/kmeans { nearest_centers }
 import ./samples { any_limits, centers_among, every_assignment, grid_vectors, small_weights }
 
@@ -16,6 +16,12 @@ test "of all the cheapest assignments, it's the one that suits the first points 
   best = every_assignment(size, count, limits).map(groups => rank(points, centers, groups)).min()
   chosen = within_limits(points, centers, limits, nearest_centers(points, centers))
   expect rank(points, centers, chosen.memberships) == best
+
+  // The prices that it starts from make no difference.
+  unit = squared_distance(points.vectors.at(0), points.vectors.at(1))
+  prices = List.filled_by(count, _ => unit * [0.0, 0.5, rng.normal()][rng.below(3)])
+  again = within_choices(points, centers, limits, Choices { ..Choices.all(chosen), prices })
+  expect rank(points, centers, again.memberships) == best
 }
 
 // The total cost, and then the distance and the group of each point that has weight.
