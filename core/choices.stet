@@ -45,10 +45,12 @@ pub inline fn Choices.weight(self, points: Points, point: Int) -> F64 {
   if @is_unweighted { 1.0 } else { points.weights[point] }
 }
 
-// Whether two movers cost the same as each other in any group.
+// Whether two movers may go to the same groups, at the same costs.
 pub inline fn Choices.are_alike(self, points: Points, a: Int, b: Int) -> Bool {
   weight = @weight(points, a)
-  weight == @weight(points, b) and (weight == 0.0 or points.vectors.at(a) == points.vectors.at(b))
+  @homes[a] == @homes[b]
+    and weight == @weight(points, b)
+    and (weight == 0.0 or points.vectors.at(a) == points.vectors.at(b))
 }
 
 // Returns each point's group, once every mover has gone where its cost less the price is lowest.

@@ -14,7 +14,7 @@ pub inline fn Pair.sum(a: F64, b: F64) -> Pair {
 }
 
 pub inline fn Pair.is_below(self, other: Pair) -> Bool {
-  @rounded < other.rounded or (@rounded == other.rounded and @rest < other.rest)
+  if @rounded == other.rounded { @rest < other.rest } else { @rounded < other.rounded }
 }
 
 // The sum of any number of floats. No part is 0, and each one's bits are all below the next one's.

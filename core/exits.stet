@@ -1,5 +1,6 @@
 // For each pair of groups, the point that's cheapest to move from the first to the second.
 
+import sorted
 import ./choices { Choices }
 import ./exact { Pair }
 import ./points { Points }
@@ -34,11 +35,18 @@ pub fn Exits.new(
 
   count = centers.size
   var shortlists = List.filled(count * count, Shortlist {})
+
+  // For each group, its latest point and how many in a row have been just like it.
+  var runs = List<(Size, Int)>.filled(count, (0, 0))
   unrolled(centers.dimensions, dimensions => {
     for point in choices.movers {
       invariant every shortlist in shortlists { shortlist.exits.size <= 2 * most_departures }
 
       (vector, group) = (points.vectors.sized(point, dimensions), memberships[point])
+      (latest, length) = runs[group]
+      runs[group] = (point, if choices.are_alike(points, point, latest) { length + 1 } else { 1 })
+      if runs[group].1 > most_departures { continue }
+
       weight = choices.weight(points, point)
       own = squared_distance(vector, centers.sized(group, dimensions))
       for to in choices.groups_for(point) {
@@ -65,7 +73,7 @@ fn Shortlist.add(edit self, exit: Exit, wanted: Size) {
 
   @exits.push(exit)
   if @exits.size <= 2 * wanted { return }
-  @exits.sort_with(is_cheaper)
+  sorted.select_nth(edit @exits, wanted, is_cheaper)
   @bar = @exits[wanted].cost
   @exits.truncate(wanted)
 }
@@ -104,5 +112,5 @@ pub fn Exits.drop_departed(edit self, group: Int, memberships: [Int]) {
 
 // A tie goes to the first point.
 fn is_cheaper(a: Exit, b: Exit) -> Bool {
-  a.cost.is_below(b.cost) or (a.cost == b.cost and a.point < b.point)
+  if a.cost == b.cost { a.point < b.point } else { a.cost.is_below(b.cost) }
 }
