@@ -65,7 +65,10 @@ pub fn refine(
     if not attempt.assign_by_estimate(tally) {
       attempt.tracker.undo_round()
       centers = group_means(points, attempt.partition())
-      tally = Tally.new(points, layout, attempt.tracker.assignment, centers)
+      if not attempt.market.has_remote_groups() {
+        tally = Tally.new(points, layout, attempt.tracker.assignment, centers)
+      }
+
       attempt.assign_exactly(centers)
     }
 

@@ -16,7 +16,13 @@ import ./remote { centered, remote_groups, reprice_remote }
 import ./rivals { Pricing, are_usable }
 import ./vectors { Estimate, Vectors, squared_distance, unrolled }
 
-pub type Market { pub readonly limits: Limits, pricing: Pricing? = none }
+pub type Market {
+  pub readonly limits: Limits,
+  pricing: Pricing? = none,
+
+  // Where the remote centers were in the last round.
+  remote_centers: List<F64> = [],
+}
 
 pub fn Market.new(limits: Limits) -> Market { Market { limits } }
 
@@ -51,8 +57,13 @@ pub fn Market.assign(
     Pricing { prices: List.filled(estimate.centers.size, 0.0), reach }
   }
 
-  reprice_remote(points, layout, estimate.centers, tracker.assignment, edit pricing)
-  if not are_usable(pricing.prices) { return :unknown }
+  remote_centers = pricing.remote.flat_map(group => copy estimate.centers.at(group))
+  if remote_centers != @remote_centers {
+    @remote_centers = remote_centers
+    reprice_remote(points, layout, estimate.centers, tracker.assignment, edit pricing)
+    if not are_usable(pricing.prices) { return :unknown }
+  }
+
   @haggle(points, layout, estimate, edit tracker, edit pricing)
   verdict = @settle(points, layout, estimate, edit tracker, edit pricing)
   pricing.remote = remote_groups(points, layout, pricing)
@@ -70,7 +81,12 @@ fn Market.follow(
 ) {
   claim tracker.assignment.continues(old tracker.assignment)
 
-  tracker.follow_at_prices(points, layout, estimate, centered(pricing))
+  if pricing.remote.is_empty() {
+    tracker.follow_at_prices(points, layout, estimate, pricing)
+  } else {
+    tracker.follow_at_prices(points, layout, estimate, centered(pricing))
+  }
+
   place_fillers(layout, @limits, pricing.prices, edit tracker)
 }
 
@@ -91,7 +107,8 @@ fn Market.settle(
   widest_kept = 16.0 * pricing.reach
   var swing = 0.0, haste = 1.0
   loop {
-    positions = copy tracker.movable + copy layout.light
+    var positions = copy tracker.movable
+    positions.extend(layout.light)
     exchange = enroll(points, layout, estimate.centers, tracker, positions)
     var flow = Flow.new(exchange, @limits, tracker.assignment.sizes, pricing.prices)
     excess = flow.excess()
@@ -115,10 +132,11 @@ fn Market.settle(
 
     if not are_usable(pricing.prices) { return :unknown }
 
-    // The reach grows ever faster, since an outlier can call for one that's vastly wider.
+    // The reach grows ever faster, since an outlier can call for one that's vastly wider. Once
+    // nearly every point is movable, a wider one costs no more.
     growth = if 4 * flow.excess() > excess { 4.0 } else { 1.25 }
     pricing.reach = max(haste * growth * pricing.reach, 2.0 * tolerance)
-    haste *= 2.0
+    haste *= if 10 * positions.size > 9 * points.size() { 1e3 } else { 2.0 }
     @follow(points, layout, estimate, pricing, edit tracker)
   }
 }

@@ -36,7 +36,6 @@ fn median(values: [F64]) -> F64 { values.sorted()[(values.size - 1) / 2] }
 
 // Only the differences between prices matter to a point, so this puts the ordinary ones near 0.
 pub fn centered(pricing: Pricing) -> Pricing {
-  if pricing.remote.is_empty() { return pricing }
   usual = median(pricing.prices)
   prices = pricing.prices.map(price => price - usual)
   if are_usable(prices) { Pricing { ..pricing, prices } } else { pricing }
@@ -77,9 +76,9 @@ pub fn reprice_remote(
     }
   }
 
-  // A group between the limits has to keep a price of 0, so the others take up its change.
-  if unpriced is some(group) {
-    change = pricing.prices[group]
-    for edit price in pricing.prices { price -= change }
-  }
+  // A group between the limits has to keep a price of 0, so the others take up its change. And if
+  // every group is full, their prices needn't stay far below 0.
+  highest = pricing.prices.max() else panic("there's a group")
+  change = if unpriced is some(group) { pricing.prices[group] } else { lesser(highest, 0.0) }
+  for edit price in pricing.prices { price -= change }
 }
