@@ -69,7 +69,7 @@ pub fn refine(
         tally = Tally.new(points, layout, attempt.tracker.assignment, centers)
       }
 
-      attempt.assign_exactly(centers)
+      if attempt.last_centers != centers { attempt.assign_exactly(centers) }
     }
 
     if not attempt.has_changed() {
@@ -103,6 +103,9 @@ type Attempt {
 
   // Whether this round is known to have given the weightless points their best seats.
   is_seated: Bool = false,
+
+  // The centers of the last round, if it used the exact ones.
+  last_centers: Vectors? = none,
 }
 
 spec fn Attempt.is_for(self, points: Points, count: Int, limits: Limits) -> Bool {
@@ -127,7 +130,9 @@ fn Attempt.assign_by_estimate(edit self, tally: Tally) -> Bool {
   // The error in an estimate of a remote center would blur every price.
   if @market.has_remote_groups() { return false }
   estimate = tally.means() else return false
-  @assign_quickly(estimate) is :sure and not @needs_seating()
+  if @assign_quickly(estimate) is not :sure or @needs_seating() { return false }
+  @last_centers = none
+  true
 }
 
 // The exact solver gets whatever the market can't decide.
@@ -137,6 +142,7 @@ fn Attempt.assign_exactly(edit self, centers: Vectors) {
   claim @is_for(old @points, centers.size, old @limits) and @keeps_limits()
   claim @tracker.assignment.continues(old @tracker.assignment)
 
+  @last_centers = centers
   match @assign_quickly(Estimate.exact(centers)) {
     :sure => {}
     :close(calls) => {
