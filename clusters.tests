@@ -1,4 +1,5 @@
 import random
+import ./bench/town { Blemish }
 import ./core/samples {
   any_magnitude, grid_vectors, plain_silhouette, plain_squared_distance, small_weights,
 }
@@ -44,8 +45,7 @@ test "weightless points get their best seats even if the rounds run out" (seed: 
   weights = List.filled_by(40, point => F64(Int(point >= 8)))
   options = Options { min_size: 9, max_size: 11, attempts: 1, max_rounds: 1 }
   grouping = divided(Points.weighted(vectors, weights), 4, options)
-  weightless_alone = weights.map(weight => if weight == 0.0 { some(1.0) } else { none })
-  expect not grouping.can_save(vectors, weightless_alone, options)
+  expect not grouping.can_save(vectors, weightless_alone(weights), options)
 }
 
 test "size limits split up equal points" {
@@ -339,6 +339,10 @@ fn Grouping.can_save(self, vectors: [List<F64>], weights: [F64?], options: Optio
   List.filled_by(room, group => costs[group][group]).any(cost => cost < 0.0)
 }
 
+fn weightless_alone(weights: [F64]) -> List<F64?> {
+  weights.map(weight => if weight == 0.0 { some(1.0) } else { none })
+}
+
 test "no moves within the limits improve settled groups, however light or far the points" (
   seed: Int,
 ) {
@@ -360,7 +364,17 @@ test "no moves within the limits improve settled groups, however light or far th
   grouping = divide(Points.weighted(vectors, weights), count, edit rng, options)
   expect grouping.has_settled
   expect not grouping.can_save(vectors, weights.map(weight => some(weight)), options)
+  expect not grouping.can_save(vectors, weightless_alone(weights), options)
+}
 
-  weightless_alone = weights.map(weight => if weight == 0.0 { some(1.0) } else { none })
-  expect not grouping.can_save(vectors, weightless_alone, options)
+test "the town gets settled groups that no moves improve, whatever its blemish" {
+  set_time_limit(120s)
+  blemish = each(Blemish.all)
+  (vectors, weights) = (town.spots(10_000, blemish), town.weights(10_000, blemish))
+  options = Options { min_size: 180, max_size: 220 }
+  grouping = divided(Points.weighted(vectors, weights), 50, options)
+  expect grouping.has_settled and grouping.count() == 50
+  expect grouping.sizes.all(size => 180 <= size <= 220)
+  expect not grouping.can_save(vectors, weights.map(weight => some(weight)), options)
+  expect not grouping.can_save(vectors, weightless_alone(weights), options)
 }

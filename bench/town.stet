@@ -5,10 +5,15 @@ import clusters { Points }
 pub type Blemish = clean | one_zero | many_zeros | repeats | outlier | whole
 
 pub fn places(size: Size, blemish: Blemish) -> Points {
-  Points.weighted(
-    List.filled_by(size, at => spot(at + 1, blemish)),
-    List.filled_by(size, at => weight(at + 1, blemish)),
-  )
+  Points.weighted(spots(size, blemish), weights(size, blemish))
+}
+
+pub fn spots(size: Size, blemish: Blemish) -> List<List<F64>> {
+  List.filled_by(size, at => spot(at + 1, blemish))
+}
+
+pub fn weights(size: Size, blemish: Blemish) -> List<F64> {
+  List.filled_by(size, at => weight(at + 1, blemish))
 }
 
 fn spot(place: Int, blemish: Blemish) -> List<F64> {
