@@ -98,6 +98,12 @@ test "it isn't sure which of two equal points to move, unless one is lighter" {
   expect count_sure_rounds(points, centers_at(points, [0, 3]), limits, 1) == sure
 }
 
+test "it isn't sure of light points that it has put the wrong way round" {
+  points = Points.weighted([[0.0], [1.0], [2.0], [9.0]], [1.0, 1e-30, 1e-30, 1.0])
+  limits = Limits { min_size: 1, max_size: 2 }
+  expect count_sure_rounds(points, centers_at(points, [3, 0]), limits, 1) == 0
+}
+
 test "it isn't sure which of two equally good groups to fill" {
   points = Points.new([[0.0], [-1.0], [1.0], [-9.0], [9.0]])
   limits = Limits { min_size: 1, max_size: 2 }

@@ -18,7 +18,7 @@ CUTS = [
     # Geometry.
     ("layout", "layout", "= widest.sqrt()", "= 0.99 * widest.sqrt()"),
     ("layout", "layout", "F32(middle.abs())", "F32(0.99 * middle.abs())"),
-    ("layout", "layout", "leverages[leaf] = 1.0", "leverages[leaf] = 0.99"),
+    ("layout", "layout", "leverages[leaf] = most", "leverages[leaf] = 0.99 * most"),
     ("rivals", "rivals", "(-apart).mul_add", "(-0.99 * apart).mul_add"),
     ("rivals", "rivals", "@prices[group] + @reach", "@prices[group] + 0.99 * @reach"),
     ("rivals", "rivals", "edge * region.high", "0.99 * edge * region.high"),
@@ -38,7 +38,10 @@ CUTS = [
     ("outline", "outline", "variance: @fourth", "variance: 0.99 * @fourth"),
     ("outline", "outline", "(gap > reach)", "(gap > 0.99 * reach)"),
     # Rounding.
-    ("rivals", "rivals", "rounding = F32(2", "rounding = 0.3 * F32(2"),
+    ("rivals", "rivals", "{ F32(2 * dimensions", "{ 0.3 * F32(2 * dimensions"),
+    ("rivals", "rivals", "rounding * (base + discount", "0.3 * rounding * (base + discount"),
+    ("rivals", "rivals", "error - errors[leaf]", "error - 0.1 * errors[leaf]"),
+    ("ledger", "ledger", "error = 8.0", "error = 4.0"),
     ("rivals", "rivals", "2.0 * rounding * farthest", "0.6 * rounding * farthest"),
     ("rivals", "rivals", "(4.0 / F32", "(0.04 / F32"),
     ("rivals", "rivals", "16.0 * F32.epsilon()", "3.0 * F32.epsilon()"),
@@ -53,6 +56,7 @@ CUTS = [
     ("gaps", "gaps", "+= 2.0 * F64(margin)", "+= 0.2 * F64(margin)"),
     ("market", "market", "from_centers = 8.0", "from_centers = 0.8"),
     ("market", "market", "+ from_rounding)", "+ 0.1 * from_rounding)"),
+    ("market", "market", " + flow.shortfall()", " + 0.0 * flow.shortfall()"),
     ("silhouette", "silhouette", "1.0 + 1e-12", "1.0 + 1e-16"),
     # Underflow.
     ("rivals", "rivals", " + 1e-30", ""),
