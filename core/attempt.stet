@@ -47,7 +47,7 @@ pub fn refine(
     tracker: Tracker.new(layout, start.size, start.dimensions),
   }
 
-  // There's nothing to improve on yet, so a tie between nearest centers does no harm.
+  // A tie between nearest centers goes to the first, as ties.stet would have it.
   attempt.tracker.follow(points.vectors, layout, Estimate.exact(start))
   if not limits.allow_sizes(attempt.tracker.assignment.sizes) { attempt.assign_exactly(start) }
 
@@ -145,8 +145,8 @@ fn Attempt.assign_exactly(edit self, centers: Vectors) {
   @last_centers = centers
   match @assign_quickly(Estimate.exact(centers)) {
     :sure => {}
-    :close(calls) => {
-      choices = calls.choices(@tracker.assignment.memberships(@layout))
+    :close(calls, prices) => {
+      choices = calls.choices(@tracker.assignment.memberships(@layout), prices)
       @adopt(within_choices(@points, centers, @limits, choices))
     }
     :unknown => {

@@ -60,7 +60,7 @@ fn balanced(
   claim result.sizes.size == centers.size and limits.allow_sizes(result.sizes)
 
   ties = balance(points, centers, limits, choices, edit partition)
-  chosen = ties.broken(points, centers, choices, partition)
+  chosen = ties.broken(points, centers, choices, copy partition)
 
   // Breaking ties isn't proved. If it ever broke a limit, this would keep the answer that is.
   if limits.allow_sizes(chosen.sizes) { chosen } else { partition }

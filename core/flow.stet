@@ -286,7 +286,8 @@ inline fn Flow.send(edit self, end: Size, dimensions: Size) {
   @surpluses[@search.visits[end].node] += 1
 }
 
-// How far rounding has taken any step's cost below 0, once prices are counted.
+// The most that any step's cost is below 0, once prices are counted. Rounding does that, and so do
+// light points, which are placed as if they cost nothing.
 pub simd fn Flow.shortfall(edit self) -> F64 {
   for node, price in @prices { @search.prices[node / row_size][node % row_size] = price }
 
@@ -304,10 +305,10 @@ pub simd fn Flow.shortfall(edit self) -> F64 {
 }
 
 // The points that may be elsewhere in a cheapest assignment, and where those of each group may be.
-pub data CloseCalls { movers: List<Size>, destinations: List<List<Size>>, prices: List<F64> }
+pub data CloseCalls { movers: List<Size>, destinations: List<List<Size>> }
 
-pub fn CloseCalls.choices(take self, take homes: List<Int>) -> Choices {
-  Choices { movers: @movers, homes, destinations: @destinations, prices: @prices }
+pub fn CloseCalls.choices(take self, take homes: List<Int>, take prices: List<F64>) -> Choices {
+  Choices { movers: @movers, homes, destinations: @destinations, prices }
 }
 
 // Any other assignment within the limits differs from this one by cycles of steps. This returns
@@ -340,7 +341,7 @@ pub fn Flow.close_calls(
   }
 
   movers.sort_by_int(point => point)
-  CloseCalls { movers, destinations, prices: @group_prices() }
+  CloseCalls { movers, destinations }
 }
 
 // From one node to another.

@@ -5,7 +5,7 @@
 import ./exact { Exact, Pair }
 
 pub type Ledger {
-  pub readonly prices: List<Exact>,
+  prices: List<Exact>,
   rounded_prices: List<F64>,
 
   // The cheapest known route to each node, and its exact cost if that has been needed.

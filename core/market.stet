@@ -33,7 +33,7 @@ pub fn Market.has_remote_groups(self) -> Bool {
 // What's known of the assignment that the tracker is left with. If it's `sure`, it's within the
 // limits, and clearly cheaper than any other that is. If it's `close`, that's so apart from a few
 // points.
-pub type Verdict = sure | close(CloseCalls) | unknown
+pub type Verdict = sure | close(calls: CloseCalls, prices: List<F64>) | unknown
 
 pub fn Market.assign(
   edit self,
@@ -127,7 +127,7 @@ fn Market.settle(
       if not @limits.allow_sizes(tracker.assignment.sizes) { return :unknown }
       calls =
         flow.close_calls(tolerance, points.weights, points.vectors.dimensions) else return :sure
-      return :close(CloseCalls { ..calls, prices: pricing.prices })
+      return :close(calls, pricing.prices)
     }
 
     if not are_usable(pricing.prices) { return :unknown }
@@ -225,7 +225,7 @@ simd fn enroll(
 }
 
 // More than the error in the cost of any cycle of cheap steps. That comes from the centers, from
-// rounding the costs, and from the rounding that has built up in the prices.
+// rounding the costs, and from prices that aren't quite right.
 fn tolerance_for(points: Points, estimate: Estimate, edit flow: Flow) -> F64 {
   var misplaced = 0.0
   for group in 0..estimate.centers.size {

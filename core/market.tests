@@ -21,8 +21,8 @@ fn count_sure_rounds(points: Points, take centers: Vectors, limits: Limits, roun
     if verdict is :sure {
       expect_same_weighted(points, homes, expected.memberships)
       sure += 1
-    } else if verdict is :close(calls) {
-      decided = within_choices(points, centers, limits, calls.choices(homes))
+    } else if verdict is :close(calls, prices) {
+      decided = within_choices(points, centers, limits, calls.choices(homes, prices))
       expect_same_weighted(points, decided.memberships, expected.memberships)
     }
 
@@ -135,7 +135,7 @@ test "it leaves just the tied points to the exact solver, round after round" {
   estimate = Estimate.exact(centers_at(points, [0, 3]))
   var market = Market.new(Limits { min_size: 1, max_size: 2 }), tracker = Tracker.new(layout, 2, 1)
   for _ in 0..3 {
-    expect market.assign(points, layout, estimate, edit tracker) is :close(calls)
+    expect market.assign(points, layout, estimate, edit tracker) is :close(calls, _)
       and calls.movers == [1, 2]
       and calls.destinations == [[0, 1], [0, 1]]
   }
