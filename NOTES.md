@@ -18,7 +18,7 @@ None.
 - Counts that the limits rule out are skipped, and a call only fails if none is left.
 - Averages tie when they're equal to 12 decimal places. So a real lead of under 1e-12 may count as a tie, and a true tie can still be split if it's right between two such values.
 - Only the ratios of weights enter a silhouette. Every mean is weighted: a point's mean distance to the *other* points of its group, its mean distance to each other group, and the average over all points.
-- With size limits, data that has weightless points, repeats, an outlier or whole coordinates should take at most five times as long as clean data. Points that are all very far from 0 may be slow.
+- With size limits, data that has weightless points, repeats, an outlier or whole coordinates should take at most five times as long as clean data. Points that are all very far from 0 may be slow, and README.md times the extreme cases that still are.
 - A point scores 0 if it's alone in its group, or if the rest of its group has no weight while it has some. With one group, every point scores 0.
 - A point of weight 0 counts toward its group's size, but doesn't pull on its center. If a whole group weighs nothing, its points count equally.
 - Under size limits, the points that have weight get the seats that suit them best, which can leave the weightless ones in far groups.

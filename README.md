@@ -47,7 +47,7 @@ Each call fails with a `Problem` if its input is malformed or no count is possib
 | `max_rounds` | 1000 | How many times an attempt may reassign the points. If that runs out, the grouping's `has_settled` is false. |
 
 ## How it works, and how fast
-The starting centers are spread out by greedy k-means++. If the nearest centers would break a size limit, a minimum-cost flow finds the cheapest assignment that doesn't. Silhouettes are exact, so their time grows with the square of the number of points.
+The starting centers are spread out by greedy k-means++. If the nearest centers would break a size limit, a minimum-cost flow finds the cheapest assignment that doesn't. Of several that are equally cheap, it takes the one that suits the first points best. Silhouettes are exact, so their time grows with the square of the number of points.
 
 core/plain/ has a short, slow version of all that, which defines the answers. The package gives the same ones, bit for bit. It works from estimates with bounds on their error, and does a step exactly whenever it's too close to call.
 
@@ -58,6 +58,9 @@ core/plain/ has a short, slow version of all that, which defines the answers. Th
 | Nearest centers | Neighboring points are checked together, against the few centers that could win, and only once those have moved enough. | layout, rivals, nearest |
 | Means | Running sums take in only the points that moved. | tally |
 | Size limits | Each group has a price that lasts between rounds, so the flow moves few points. | market, forecast, flow, exchange |
+| Ties | Only the points that are tied, or nearly so, go to the exact solver. | choices, balance, ties |
+| Weightless points | They fill whichever groups lack points, and get their best seats as an attempt ends. | fillers, attempt |
+| Outliers | A group that one has dragged far away is scored and priced apart from the rest. | remote, rivals |
 | Silhouettes | A point is measured only against its own group and those that could be next closest. | silhouette, outline, distance_sums |
 
 bench/main.stet runs these jobs, with the default attempts, on unevenly weighted points in overlapping clumps. The times are from a shared machine with AVX-512, and were up to twice as long when it was busy. The memory is the whole program's peak. Set `STET_CORES` to use fewer cores.
@@ -69,8 +72,21 @@ bench/main.stet runs these jobs, with the default attempts, on unevenly weighted
 | Divide 100,000 points in 3 dimensions into 64 groups | 0.08 s | 17 MB |
 | Divide 10,000 points in 2 dimensions into 50 groups of 180 to 220 | 0.045 s | 7 MB |
 
+It also divides a town's 10,000 places (bench/town.stet) into 50 groups of 180 to 220, with the blemishes that real lists have:
+
+| The town's data | Time on 4 cores |
+|-|-|
+| Clean | 0.06 s |
+| One place weighs 0 | 0.06 s |
+| Every tenth place weighs 0 | 0.14 s |
+| Equal weights, and every 20th place is a repeat | 0.10 s |
+| One place is 10,000 town-widths away | 0.10 s |
+| Equal weights, and whole coordinates | 0.13 s |
+| 100,000 places in 64 groups of 1,400 to 1,700 | 0.85 s |
+| The same, and one weighs 0 | 0.9 s |
+
 Some data defeats the shortcuts:
-- **Size limits cost far more** if the cheapest assignment is tied or nearly so, as when equal points of equal weight have to be split up. One distant outlier does the same, and so does one weight that's 0 or under about 1e-12 of the largest. Such a round checks every distance, and can take about 16 bytes for each pair of a point and a group, on each core. If every round is like that, the last job takes several seconds, and one with 100,000 points takes minutes.
+- **Size limits cost more with extreme blemishes.** The town takes 7 to 10 times as long as when it's clean if most of its places weigh 0, or it has ten outliers, or an outlier in just three groups. It takes 25 times as long if one spot fills several groups, or an outlier is over about 1e7 town-widths away. It takes 60 times as long if a tenth of the weights are under 1e-19 of the largest, but not 0. Such a round can take about 24 bytes for each pair of a point and a group, on each core.
 - **More groups than distinct points** take several times as long as usual.
 - **Points that are far from 0,** by about 1e12 times the width of a group, take hundreds of times as long. Subtract a common offset first.
 
@@ -82,7 +98,7 @@ Some data defeats the shortcuts:
 - Each trial has one silhouette for each point, and each center has as many coordinates as the points. Their values are only tested.
 - The recommended trial is one of those tried. None has a higher `average_silhouette`, or an equal one with fewer groups. Working out those scores is only tested.
 
-The proof of the size limits doesn't look inside the quick ways to assign points. A round compares their group sizes with the limits, and turns to the exact solver if they don't fit. That solver is proved to stop only within the limits. That a quick way never names a group that doesn't exist is left to a bounds check.
+The proof of the size limits doesn't look inside the quick ways to assign points. A round compares their group sizes with the limits, and turns to the exact solver if they don't fit. That solver is proved to stop only within the limits. Its ties are then broken by code that isn't proved, and that result is only kept if its sizes fit too. That a quick way never names a group that doesn't exist is left to a bounds check.
 
 **Checked on every call,** which would panic rather than return an answer that broke it:
 - Each silhouette and each average is between -1 and 1.
@@ -92,6 +108,8 @@ The proof of the size limits doesn't look inside the quick ways to assign points
 - The shortcuts' error bounds hold, as described below.
 - Centers are their groups' weighted means, and silhouettes match their definition.
 - The assignment within size limits is the cheapest one, apart from rounding. It's compared with another solver, and settled groups are searched for any moves that would improve them, however light the points.
+- Of equally cheap assignments, the one taken suits the first points best. That's compared with trying every assignment of a few points.
+- With size limits, each of the town's blemishes takes at most five times as long as clean data, and random mixtures of them at most ten.
 - Counts that truly tie get the same `average_silhouette`.
 - The same input and random numbers give the same groups, on one core or on several.
 - Calls finish, and don't panic.
@@ -99,7 +117,7 @@ The proof of the size limits doesn't look inside the quick ways to assign points
 ### How the error bounds are tested
 A bound that's too tight still gives the right answer on nearly every input, so the bounds have tests of their own. Those try the inputs at which a bound is exact, or a shortcut is only just taken, and work out the worst that each rounding could do (core/rounding.tests). That worst case comes from a copy of the code's arithmetic in the tests, so change the two together.
 
-slow/tighten.py makes 46 cuts to the bounds, one at a time, and the tests catch each:
+slow/tighten.py makes 50 cuts to the bounds, one at a time, and the tests catch each:
 
 | Kind of bound | The cut that's caught |
 |-|-|
@@ -107,4 +125,4 @@ slow/tighten.py makes 46 cuts to the bounds, one at a time, and the tests catch 
 | An allowance for rounding | Mostly to between a half and a tenth, since they're several times the worst case |
 | A floor for underflow | Taking it away |
 
-A margin that's worked out rightly, and then shrunk where it's used, takes a deeper cut to notice. A term that another one covers can be lost unnoticed. Two terms in `tolerance_for` (core/market.stet) rest on argument alone: its floor for underflow, and its allowance for rounding that builds up in the exact solver's prices.
+A margin that's worked out rightly, and then shrunk where it's used, takes a deeper cut to notice. A term that another one covers can be lost unnoticed. The floor for underflow in `tolerance_for` (core/market.stet) rests on argument alone.

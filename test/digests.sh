@@ -1,6 +1,7 @@
 #!/bin/sh
 # Runs the benchmark's jobs at full size, with real vectors and threads, which other tests don't get.
-# The digests are those of the answers that core/plain/ gives.
+# The digests are those of the answers that core/plain/ gives. It's too slow for the city's jobs, so
+# theirs only pin the package's own answers.
 set -eu
 
 folder=$(mktemp -d)
