@@ -1,17 +1,23 @@
 # Notes
 
 ## Open questions about the spec
-None.
+- Numbers that are too extreme to measure are to be refused "in any call", but without the measuring options "every answer stays as today". Dividing already lets vanishingly small distances and weights count as 0 (see below). Should it refuse those too? For now it doesn't, and only the measuring options and placing have new refusals.
 
 ## Rules that must always hold
 1. Every point belongs to exactly one group.
 2. No group is empty, or outside the size limits.
-3. Skipping distance checks never changes an assignment, ties included.
+3. Skipping distance checks never changes an assignment or a placement, ties included.
 4. The recommended count has the best average silhouette among those tried, and a tie goes to fewer groups.
-5. Each center is the weighted mean of its group, and each silhouette describes the groups that were returned.
-6. A request is refused only if it's malformed or can't be met, and every count in the range that can be met is tried.
+5. Each center is the weighted mean of its group, in the caller's units and on every axis, and each silhouette describes the groups that were returned.
+6. A request is refused only if it's malformed, can't be met or is too extreme to measure, and every count in the range that can be met is tried.
 7. The same points, options and random numbers give the same answer, on any number of cores. It's the one that core/plain/ gives, bit for bit.
 8. In a settled grouping, no moves within the limits are cheaper for its centers, apart from rounding. Weightless points share the remaining seats at the least sum of squared distances.
+9. In every distance, a difference along an axis counts as difference × importance ÷ spread. An axis whose importance or spread is 0 counts for nothing, even for weightless points and newcomers.
+10. When standardizing, multiplying an axis by a power of two changes no membership or silhouette, short of overflow or underflow.
+11. Placing never takes a group over its limit, and changes nothing in a summary but its sizes. It takes the whole batch or none of it, and draws no random numbers.
+12. Newcomers go to their nearest centers if the limit allows, with a tie to the lower group. Otherwise they take the free seats at the least sum of weight × squared distance. Ties and weightless newcomers follow the rules for dividing.
+13. Placing the points of a settled grouping that had no size limits, in any batches, gives each its own group back, unless another center is as close, apart from rounding.
+14. Numbers that are too extreme to measure are refused, and not answered wrongly.
 
 ## Other rules that a user would notice
 - A group's size is its number of points, whatever they weigh, and all groups share one pair of limits.
@@ -31,3 +37,6 @@ None.
 - A call that succeeds draws one number from the generator. A count's groups are the same from `divide` as from `compare`, whatever the range.
 - Points are refused as `:too_large` if one coordinate is over 1e120, and also over 1e250 times another that isn't 0.
 - Distances below about 1e-270 of the largest coordinate, and weights below about 1e-308 of the largest weight, lose precision and may count as 0.
+- A summary gives the spread of every axis, even one whose importance is 0.
+- Points with no coordinates have an empty list of importances, which doesn't count as all 0.
+- A batch that's malformed is refused as that, even if it also has too few seats.
