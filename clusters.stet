@@ -10,6 +10,7 @@ import ./core/partition { size_of }
 import ./core/points
 import ./core/problem
 import ./core/silhouette
+import ./core/space { Space }
 
 // The points to divide. Make them with `Points.new(vectors)` or
 // `Points.weighted(vectors, weights)`.
@@ -33,6 +34,9 @@ pub data Options {
 
   // How many times an attempt may reassign the points before it stops, settled or not.
   max_rounds: Positive = 1000,
+
+  // What a difference along each axis is multiplied by. If it's none, they're all 1.
+  importances: List<F64>? = none,
 }
 
 pub data Grouping {
@@ -69,8 +73,9 @@ pub fn divide(points: Points, count: Int, edit rng: Rng, options: Options = Opti
   claim if succeeds { result.has_dimensions(points.dimensions()) }
 
   if not options.limits().allow_count(count, points.size()) { fail :impossible_count }
-  var fits = kmeans.best_fits(points, [count], options.plan(rng.next()))
-  grouping_of(fits.remove(0), points)
+  space = Space.new(points, options.importances)
+  var fits = kmeans.best_fits(space.measured(points), [count], options.plan(rng.next()))
+  grouping_of(fits.remove(0), points, space)
 }
 
 // Tries each count from `fewest` to `most` that the size limits allow, and fails if there's none.
@@ -125,7 +130,8 @@ pub fn compare(
   counts = possible_counts(fewest, most, points.size(), options)
   if counts.is_empty() { fail :impossible_count }
 
-  tried = try_counts(points, counts, options, rng.next())
+  space = Space.new(points, options.importances)
+  tried = try_counts(points, space, counts, options, rng.next())
   Comparison { recommended: tried[best_index(tried)], tried }
 }
 
@@ -150,7 +156,13 @@ fn possible_counts(fewest: Int, most: Int, point_count: Size, options: Options) 
   counts
 }
 
-fn try_counts(points: Points, counts: [Int], options: Options, seed: u64) -> List<Trial> {
+fn try_counts(
+  points: Points,
+  space: Space,
+  counts: [Int],
+  options: Options,
+  seed: u64,
+) -> List<Trial> {
   claim result.size == counts.size
   claim every index, trial in result {
     trial.count() == counts[index] and trial.grouping.is_valid(points.size(), options)
@@ -160,12 +172,12 @@ fn try_counts(points: Points, counts: [Int], options: Options, seed: u64) -> Lis
     trial.silhouettes.size == points.size() and trial.grouping.has_dimensions(points.dimensions())
   }
 
-  fits = kmeans.best_fits(points, counts, options.plan(seed))
-  var scores = silhouette.silhouettes(points, fits)
+  fits = kmeans.best_fits(space.measured(points), counts, options.plan(seed))
+  var scores = silhouette.silhouettes(space.measured(points), fits)
   var tried = List<Trial>()
   for index, fit in take fits {
     tried.push(Trial {
-      grouping: grouping_of(fit, points),
+      grouping: grouping_of(fit, points, space),
       average_silhouette: silhouette.average(points, scores[index]),
       silhouettes: replace(edit scores[index], []),
     })
@@ -196,8 +208,8 @@ fn Options.plan(self, seed: u64) -> Plan {
   Plan { limits: @limits(), attempts: @attempts, max_rounds: @max_rounds, seed }
 }
 
-fn grouping_of(take fit: Fit, points: Points) -> Grouping {
-  (centers, has_settled) = (fit.unscaled_centers(points), fit.has_settled)
+fn grouping_of(take fit: Fit, points: Points, space: Space) -> Grouping {
+  (centers, has_settled) = (space.centers(points, fit), fit.has_settled)
   (memberships, sizes) = fit.partition.into_parts()
   Grouping { memberships, centers, sizes, has_settled }
 }

@@ -1,7 +1,8 @@
 import random
 import ./bench/town { Blemish }
 import ./core/samples {
-  any_magnitude, grid_vectors, plain_silhouette, plain_squared_distance, small_weights,
+  any_importances, any_magnitude, customers, grid_vectors, scaled_by_hand, plain_silhouette,
+  plain_squared_distance, small_weights,
 }
 
 fn on_a_line(xs: [F64]) -> List<List<F64>> { xs.map(x => [x]) }
@@ -377,4 +378,108 @@ test "the town gets settled groups that no moves improve, whatever its blemish" 
   expect grouping.sizes.all(size => 180 <= size <= 220)
   expect not grouping.can_save(vectors, weights.map(weight => some(weight)), options)
   expect not grouping.can_save(vectors, weightless_alone(weights), options)
+}
+
+fn in_two(vectors: [List<F64>], options: Options) -> Trial {
+  compared(Points.new(vectors), 2, 2, Options { ..options, attempts: 50 }).recommended
+}
+
+const by_income: List<List<F64>> = [[40.0, 38_000.0], [40.0, 62_000.0]]
+const by_age: List<List<F64>> = [[20.0, 50_000.0], [60.0, 50_000.0]]
+
+test "income drowns the customers' ages, unless it has no importance" {
+  plain = in_two(customers(), Options {})
+  expect plain.grouping.centers.sorted() == by_income
+  expect plain.average_silhouette.is_near(0.709037, 1e-6)
+  expect in_two(customers(), Options { importances: [1.0, 1.0] }) == plain
+
+  ages = in_two(customers(), Options { importances: [1.0, 0.0] })
+  expect ages.grouping.centers.sorted() == by_age and ages.silhouettes == List.filled(8, 1.0)
+}
+
+test "bad importances are refused, and draw no number" {
+  var rng = random.new(1), twin = random.new(1)
+  bad = each(-1.0, F64.nan(), F64.infinity())
+  cases: List<(List<F64>, Problem)> = [
+    ([0.0, 0.0], :no_importance),
+    ([1.0, bad], :bad_importance(1)),
+    ([], :wrong_importance_count),
+    ([1.0], :wrong_importance_count),
+    ([1.0, 1.0, 1.0], :wrong_importance_count),
+  ]
+
+  for (importances, problem) in cases {
+    (points, options) = (Points.new(customers()), Options { importances })
+    expect problem_of(() => { _ = divide(points, 2, edit rng, options) }) == problem
+    expect problem_of(() => { _ = compare(points, 2, 3, edit rng, options) }) == problem
+  }
+
+  expect rng.next() == twin.next()
+}
+
+fn problem_of(call: fn() fails Problem) -> Problem? {
+  call() catch problem { return problem }
+  none
+}
+
+test "measured groups keep every rule, and their centers are in the caller's units" (seed: Int) {
+  var rng = random.new(seed)
+  (size, dimensions) = (rng.between(4, 30), rng.between(1, 4))
+  vectors = List.filled_by(size, _ => List.filled_by(dimensions, axis => {
+    rng.normal() * F64(10).powi(axis)
+  }))
+
+  (weights, importances) = (small_weights(edit rng, size), any_importances(edit rng, dimensions))
+  options = Options { max_size: rng.between(size.ceil_div(4), size), attempts: 1, importances }
+  spreads = List.filled(dimensions, 1.0)
+  scaled = scaled_by_hand(vectors, spreads, importances)
+
+  points = Points.weighted(vectors, weights)
+  for trial in compared(points, 1, 4, options).tried {
+    grouping = trial.grouping
+    expect grouping == divided(points, trial.count(), options) and grouping.has_settled
+    for group, center in grouping.centers {
+      mean = plain_mean(vectors, weights, grouping.members(group))
+      expect plain_squared_distance(center, mean) < 1e-20
+    }
+
+    for point, score in trial.silhouettes {
+      expect score.is_near(plain_silhouette(scaled, weights, grouping.memberships, point), 1e-9)
+    }
+
+    by_hand = Grouping {
+      ..grouping,
+      centers: scaled_by_hand(grouping.centers, spreads, importances),
+    }
+
+    expect not by_hand.can_save(scaled, weights.map(weight => some(weight)), options)
+    expect not by_hand.can_save(scaled, weightless_alone(weights), options)
+  }
+}
+
+test "measuring doesn't blur points that are close together and far from 0" {
+  options = Options { importances: [1.0, 0.003] }
+  offset = each(1e15, -1e15)
+  far = customers().map(vector => vector.map(x => x + offset))
+  expect in_two(far, options).average_silhouette == in_two(customers(), options).average_silhouette
+}
+
+test "importances of any size are measured, unless they make different points look the same" {
+  scale = each(5e-324, 1e-200, 1e300)
+  expect in_two(customers(), Options { importances: [scale, 0.0] }).grouping.centers.sorted()
+    == by_age
+
+  expect in_two(customers(), Options { importances: [1.0, 1e-240] }) succeeds
+  expect in_two(customers(), Options { importances: [1.0, 1e-260] }) fails :too_extreme
+  expect in_two(customers(), Options { importances: [1e300, 1e-300] }) fails :too_extreme
+
+  // These differ plainly along the first axis, so it's no loss that the second is too faint to see.
+  expect in_two([[1.0, 1.0], [2.0, 2.0]], Options { importances: [1e300, 1e-300] }) succeeds
+}
+
+test "the mean of a tiny axis isn't lost beside a huge one" {
+  vectors: List<List<F64>> = [[1e100, 0.0], [0.0, 2e-300], [0.0, 4e-300]]
+  points = Points.weighted(vectors, [1.0, 1e-60, 1e-60])
+  centers = divided(points, 2, Options { importances: [1e-200, 1e199] }).centers.sorted()
+  expect (centers[0][1] / 3e-300).is_near(1.0, 1e-12)
 }

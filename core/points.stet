@@ -7,7 +7,7 @@ import ./vectors { Vectors }
 // The largest coordinate is scaled to just under 2^400, and the largest weight to just under 1. A
 // weighted sum of squared distances then stays far below 2^1024, and small distances still have
 // room to be squared. Scaling by a power of two changes no digits.
-const coordinate_exponent = 400
+pub const coordinate_exponent = 400
 
 // Takes a scaled coordinate to between -1 and 1.
 pub const unit = F64(1).ldexp(-coordinate_exponent)
@@ -48,6 +48,20 @@ pub fn Points.weighted(vectors: [List<F64>], weights: [F64]) -> Points fails Pro
   scale_by(edit scaled.coordinates(), scale_exponent)
   scale_by(edit scaled_weights, -largest_magnitude(weights).frexp().1)
   Points { vectors: scaled, weights: scaled_weights, scale_exponent }
+}
+
+// The same weights on other vectors, which are in the same units as these points' own.
+internal fn Points.with_vectors(self, take vectors: Vectors) -> Points {
+  require vectors.size == @size()
+
+  exponent = coordinate_exponent - largest_magnitude(vectors.coordinates()).frexp().1
+  scale_by(edit vectors.coordinates(), exponent)
+  Points { vectors, weights: @weights, scale_exponent: @scale_exponent + exponent }
+}
+
+// The points along just one axis, scaled to suit it.
+internal fn Points.column(self, axis: Size) -> Points {
+  @with_vectors(Vectors.filled_by(@size(), 1, (point, _) => @vectors.coordinate(point, axis)))
 }
 
 // Multiplies by a power of two. If that's an F64 itself, a product is quicker and rounds the same

@@ -9,6 +9,10 @@ pub type Problem =
   | no_weight
   | empty_range
   | impossible_count
+  | wrong_importance_count
+  | bad_importance(axis: Int)
+  | no_importance
+  | too_extreme
 
 pub Problem is Shown {
   fn text(self) -> Text {
@@ -23,6 +27,10 @@ pub Problem is Shown {
       :empty_range => "the fewest groups to try is more than the most"
       :impossible_count =>
         "the points can't be shared among that many groups within the size limits"
+      :wrong_importance_count => "there has to be one importance for each axis"
+      :bad_importance(axis) => "the importance of axis {axis} is negative or isn't finite"
+      :no_importance => "every importance is 0"
+      :too_extreme => "the numbers are too extreme to measure"
     }
   }
 }

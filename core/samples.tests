@@ -171,3 +171,24 @@ pub fn plain_silhouette(
   b = outside.min() else return 0.0
   if a < b { 1.0 - a / b } else if a > b { b / a - 1.0 } else { 0.0 }
 }
+
+// Each of the ages 20 and 60, with each of four incomes in the given unit.
+pub fn customers(unit: F64 = 1.0) -> List<List<F64>> {
+  incomes = [33_000.0, 43_000.0, 57_000.0, 67_000.0]
+  List.filled_by(8, at => [if at < 4 { 20.0 } else { 60.0 }, incomes[at % 4] / unit])
+}
+
+// The vectors, with each coordinate multiplied by importance ÷ spread as a caller would by hand.
+pub fn scaled_by_hand(vectors: [List<F64>], spreads: [F64], importances: [F64]) -> List<List<F64>> {
+  vectors.map(vector => List.filled_by(vector.size, axis => {
+    if spreads[axis] == 0.0 { 0.0 } else { vector[axis] * importances[axis] / spreads[axis] }
+  }))
+}
+
+// Some may be 0, but not the first.
+pub fn any_importances(edit rng: Rng, dimensions: Size) -> List<F64> {
+  List.filled_by(
+    dimensions,
+    axis => [1.0, 3.0, 0.1 + rng.float(), F64(Int(axis == 0))][rng.below(4)],
+  )
+}

@@ -15,6 +15,20 @@ pub fn Vectors.of(rows: [List<F64>], dimensions: Size) -> Vectors {
   vectors
 }
 
+pub inline fn Vectors.filled_by(
+  size: Size,
+  dimensions: Size,
+  coordinate: fn(Size, Size) -> F64,
+) -> Vectors {
+  var values = List<F64>()
+  values.reserve(size * dimensions)
+  for index in 0..size {
+    for axis in 0..dimensions { values.push(coordinate(index, axis)) }
+  }
+
+  Vectors { size, dimensions, values }
+}
+
 pub fn Vectors.coordinates(self) -> edit [F64] { @values[..] }
 
 pub fn Vectors.push(edit self, vector: [F64]) {

@@ -1,0 +1,75 @@
+// The caller's points, moved so that the plain distances between them are the measured ones, in
+// proportion. Dividing and scoring then needn't know about the measure.
+
+import ./fit { Fit }
+import ./leaf { greater, lesser }
+import ./means { group_means }
+import ./measure { Measure, aligned, check_apart, check_importances, stretches }
+import ./points { Points }
+import ./problem { Problem }
+import ./vectors { Vectors }
+
+pub type Space {
+  pub readonly measure: Measure,
+
+  // It's none if the points can be used as they are.
+  moved: Points?,
+}
+
+pub fn Space.new(points: Points, chosen: List<F64>?) -> Space fails Problem {
+  ones = List.filled(points.vectors.dimensions, 1.0)
+  importances = chosen else ones
+  check_importances(importances, ones.size)
+
+  measure = Measure { spreads: ones, importances }
+  if importances == ones { return Space { measure, moved: none } }
+  Space { measure, moved: moved(points, measure) }
+}
+
+// These two take the points that the space was made from.
+pub fn Space.measured(self, points: Points) -> read Points { @moved else points }
+
+// The fit's centers, in the caller's units. A measure can bring out an axis that's tiny beside the
+// others, so each axis is then averaged at its own scale.
+pub fn Space.centers(self, points: Points, fit: Fit) -> List<List<F64>> {
+  if @moved is none { return fit.unscaled_centers(points) }
+
+  by_axis = List.filled_by(points.vectors.dimensions, axis => {
+    column = points.column(axis)
+    column.unscaled(group_means(column, fit.partition).coordinates())
+  })
+
+  List.filled_by(fit.centers.size, group => by_axis.map(means => means[group]))
+}
+
+fn moved(points: Points, measure: Measure) -> Points fails Problem {
+  (axes, offsets) = (measure.axes(), toward_zero(points.vectors))
+  var vectors = aligned(axes, offsets)
+  check_apart(axes, offsets, vectors)
+
+  factors = stretches(axes)
+  for point in 0..vectors.size {
+    for axis, edit x in vectors.at(point) { x *= factors[axis] }
+  }
+
+  points.with_vectors(vectors)
+}
+
+// Slides each axis until its range touches 0. Stretching rounds a coordinate in proportion to its
+// size, which would blur points that are close together and far from 0. No coordinate grows, as
+// some would if the mean were taken away.
+fn toward_zero(vectors: Vectors) -> Vectors {
+  origin = List.filled_by(vectors.dimensions, axis => {
+    var low = F64.infinity(), high = -F64.infinity()
+    for at in 0..vectors.size {
+      x = vectors.coordinate(at, axis)
+      (low, high) = (lesser(low, x), greater(high, x))
+    }
+
+    F64(0).clamp(low, high)
+  })
+
+  Vectors.filled_by(vectors.size, origin.size, (at, axis) => {
+    vectors.coordinate(at, axis) - origin[axis]
+  })
+}
