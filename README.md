@@ -38,13 +38,20 @@ demo/main.stet is a longer example, which segments a shop's customers.
 
 A `Grouping` has each point's group in `memberships`, and each group's `centers` and `sizes`. A `Trial` has a `grouping`, each point's score in `silhouettes`, and their weighted `average_silhouette`, to 12 decimal places. A silhouette runs from -1, for a point that's closer to another group, to 1 for one that's plainly in the right one. Only the ratios of the weights enter it, so **a point of weight 3 doesn't score as three copies of it would.** Copies would count each other as neighbors at no distance.
 
-Each call fails with a `Problem` if its input is malformed or no count is possible. Distance is Euclidean, so put your axes in comparable units first. Like any k-means, this finds good groups, and not always the best.
+Each call fails with a `Problem` if its input is malformed or no count is possible. Like any k-means, this finds good groups, and not always the best.
 
 | Option | Default | Meaning |
 |-|-|-|
 | `min_size`, `max_size` | 1, and no limit | The fewest and the most points in a group, whatever they weigh. |
 | `attempts` | 10 | How many sets of starting centers to try for each count. The tightest result is kept. |
 | `max_rounds` | 1000 | How many times an attempt may reassign the points. If that runs out, the grouping's `has_settled` is false. |
+| `standardize` | false | Whether each axis's spread is its weighted standard deviation over the points, dividing by the total weight. Otherwise every spread is 1. |
+| `importances` | 1 for each axis | How much each axis matters, as in `importances: [1.0, 2.0]`. They have to be finite and not negative, and not all 0. |
+
+## Records in their own units
+Distance is Euclidean, and a difference along an axis counts as difference × importance ÷ spread, in silhouettes too. So if your axes have different units, such as age and income, pass `Options { standardize: true }`, or the one with the biggest numbers drowns the rest. An axis whose importance or spread is 0 counts for nothing. Centers are always weighted means in your own units, on every axis.
+
+**One wild value inflates a spread,** and the ordinary differences along that axis then count for next to nothing. Mend or remove such values first, or give those points a weight of 0.
 
 ## How it works, and how fast
 The starting centers are spread out by greedy k-means++. If the nearest centers would break a size limit, a minimum-cost flow finds the cheapest assignment that doesn't. Of several that are equally cheap, it takes the one that suits the first points best. Silhouettes are exact, so their time grows with the square of the number of points.

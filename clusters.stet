@@ -35,7 +35,10 @@ pub data Options {
   // How many times an attempt may reassign the points before it stops, settled or not.
   max_rounds: Positive = 1000,
 
-  // What a difference along each axis is multiplied by. If it's none, they're all 1.
+  // A difference along an axis counts as difference × importance ÷ spread. To standardize is to use
+  // each axis's weighted standard deviation as its spread. Otherwise the spreads are all 1, and so
+  // are the importances if there are none.
+  standardize: Bool = false,
   importances: List<F64>? = none,
 }
 
@@ -73,7 +76,7 @@ pub fn divide(points: Points, count: Int, edit rng: Rng, options: Options = Opti
   claim if succeeds { result.has_dimensions(points.dimensions()) }
 
   if not options.limits().allow_count(count, points.size()) { fail :impossible_count }
-  space = Space.new(points, options.importances)
+  space = Space.new(points, options.standardize, options.importances)
   var fits = kmeans.best_fits(space.measured(points), [count], options.plan(rng.next()))
   grouping_of(fits.remove(0), points, space)
 }
@@ -130,7 +133,7 @@ pub fn compare(
   counts = possible_counts(fewest, most, points.size(), options)
   if counts.is_empty() { fail :impossible_count }
 
-  space = Space.new(points, options.importances)
+  space = Space.new(points, options.standardize, options.importances)
   tried = try_counts(points, space, counts, options, rng.next())
   Comparison { recommended: tried[best_index(tried)], tried }
 }

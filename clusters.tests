@@ -1,8 +1,8 @@
 import random
 import ./bench/town { Blemish }
 import ./core/samples {
-  any_importances, any_magnitude, customers, grid_vectors, scaled_by_hand, plain_silhouette,
-  plain_squared_distance, small_weights,
+  plain_spreads, any_importances, any_magnitude, customers, grid_vectors, scaled_by_hand,
+  plain_silhouette, plain_squared_distance, small_weights,
 }
 
 fn on_a_line(xs: [F64]) -> List<List<F64>> { xs.map(x => [x]) }
@@ -429,9 +429,12 @@ test "measured groups keep every rule, and their centers are in the caller's uni
     rng.normal() * F64(10).powi(axis)
   }))
 
-  (weights, importances) = (small_weights(edit rng, size), any_importances(edit rng, dimensions))
-  options = Options { max_size: rng.between(size.ceil_div(4), size), attempts: 1, importances }
-  spreads = List.filled(dimensions, 1.0)
+  // Two points have weight, so that no spread is 0.
+  weights = small_weights(edit rng, size - 1) + [2.0]
+  (standardize, importances) = (rng.chance(0.5), any_importances(edit rng, dimensions))
+  max_size = rng.between(size.ceil_div(4), size)
+  options = Options { max_size, attempts: 1, standardize, importances }
+  spreads = if standardize { plain_spreads(vectors, weights) } else { List.filled(dimensions, 1.0) }
   scaled = scaled_by_hand(vectors, spreads, importances)
 
   points = Points.weighted(vectors, weights)
@@ -482,4 +485,54 @@ test "the mean of a tiny axis isn't lost beside a huge one" {
   points = Points.weighted(vectors, [1.0, 1e-60, 1e-60])
   centers = divided(points, 2, Options { importances: [1e-200, 1e199] }).centers.sorted()
   expect (centers[0][1] / 3e-300).is_near(1.0, 1e-12)
+}
+
+test "standardized, the customers divide by age, unless income matters twice as much" {
+  even = in_two(customers(), Options { standardize: true })
+  expect even.grouping.centers.sorted() == by_age
+  expect even.average_silhouette.is_near(0.387247, 1e-6)
+
+  rescaled = in_two(customers(1024.0), Options { standardize: true })
+  expect rescaled.grouping.memberships == even.grouping.memberships
+  expect rescaled.silhouettes == even.silhouettes
+
+  uneven = in_two(customers(), Options { standardize: true, importances: [1.0, 2.0] })
+  expect uneven.grouping.centers.sorted() == by_income
+  expect uneven.average_silhouette.is_near(0.472926, 1e-6)
+}
+
+test "an axis with no spread counts for nothing, even for a weightless point" {
+  points = Points.weighted([[0.0, 7.0], [10.0, 7.0], [1000.0, each(9.0, 1e200)]], [4.0, 1.0, 0.0])
+  trial = compared(points, 2, 2, Options { standardize: true }).recommended
+  expect trial.grouping.stand_ins() == [0.0, 10.0, 10.0]
+  expect trial.grouping.centers.sorted() == [[0.0, 7.0], [10.0, 7.0]]
+  expect trial.silhouettes[2].is_near(0.01, 1e-12)
+}
+
+test "points are still divided if no axis counts" {
+  points = Points.new([[5.0, 1.0], [5.0, 2.0], [5.0, 6.0]])
+  trial = compared(points, 3, 3, Options { standardize: true, importances: [1.0, 0.0] }).recommended
+  expect trial.grouping.centers.sorted() == [[5.0, 1.0], [5.0, 2.0], [5.0, 6.0]]
+  expect trial.silhouettes == [0.0, 0.0, 0.0]
+}
+
+test "when standardizing, a power of two on any axis changes no membership or silhouette" (
+  seed: Int,
+) {
+  var rng = random.new(seed)
+  (size, dimensions) = (rng.between(4, 40), rng.between(1, 4))
+  (side, unit) = ([2, 5, 1000][rng.below(3)], [1.0, 2.0, 0.1][rng.below(3)])
+  vectors = grid_vectors(edit rng, size, dimensions, side).map(row => row.map(x => unit * x + 0.3))
+  exponents = List.filled_by(dimensions, _ => rng.between(-900, 380))
+  rescaled =
+    vectors.map(row => List.filled_by(dimensions, axis => row[axis].ldexp(exponents[axis])))
+
+  (weights, importances) = (small_weights(edit rng, size), any_importances(edit rng, dimensions))
+  max_size = rng.between(size.ceil_div(4), size)
+  options = Options { max_size, attempts: 2, standardize: true, importances }
+  after = compared(Points.weighted(rescaled, weights), 2, 4, options).tried
+  for at, trial in compared(Points.weighted(vectors, weights), 2, 4, options).tried {
+    expect after[at].grouping.memberships == trial.grouping.memberships
+    expect after[at].silhouettes == trial.silhouettes
+  }
 }

@@ -16,6 +16,9 @@ pub type Points {
   internal readonly vectors: Vectors,
   internal readonly weights: List<F64>,
   scale_exponent: Int,
+
+  // The points whose weights were so small that scaling took them to 0.
+  vanished: Set<Size>,
 }
   claim @vectors.size == @weights.size and @weights.size >= 1
 
@@ -47,7 +50,16 @@ pub fn Points.weighted(vectors: [List<F64>], weights: [F64]) -> Points fails Pro
   var scaled = Vectors.of(vectors, vectors[0].size), scaled_weights = copy weights
   scale_by(edit scaled.coordinates(), scale_exponent)
   scale_by(edit scaled_weights, -largest_magnitude(weights).frexp().1)
-  Points { vectors: scaled, weights: scaled_weights, scale_exponent }
+  var vanished = Set<Size>()
+  for point, weight in weights {
+    if weight > 0.0 and scaled_weights[point] == 0.0 { vanished.add(point) }
+  }
+
+  Points { vectors: scaled, weights: scaled_weights, scale_exponent, vanished }
+}
+
+internal fn Points.was_given_weight(self, point: Size) -> Bool {
+  @weights[point] > 0.0 or @vanished.has(point)
 }
 
 // The same weights on other vectors, which are in the same units as these points' own.
@@ -56,7 +68,7 @@ internal fn Points.with_vectors(self, take vectors: Vectors) -> Points {
 
   exponent = coordinate_exponent - largest_magnitude(vectors.coordinates()).frexp().1
   scale_by(edit vectors.coordinates(), exponent)
-  Points { vectors, weights: @weights, scale_exponent: @scale_exponent + exponent }
+  Points { ..self, vectors, scale_exponent: @scale_exponent + exponent }
 }
 
 // The points along just one axis, scaled to suit it.

@@ -185,6 +185,15 @@ pub fn scaled_by_hand(vectors: [List<F64>], spreads: [F64], importances: [F64]) 
   }))
 }
 
+// Each axis's weighted standard deviation, straight from its definition.
+pub fn plain_spreads(vectors: [List<F64>], weights: [F64]) -> List<F64> {
+  (points, total) = (List.filled_by(vectors.size, point => point), weights.sum())
+  List.filled_by(vectors[0].size, axis => {
+    mean = points.sum(point => weights[point] * vectors[point][axis]) / total
+    (points.sum(point => weights[point] * (vectors[point][axis] - mean).powi(2)) / total).sqrt()
+  })
+}
+
 // Some may be 0, but not the first.
 pub fn any_importances(edit rng: Rng, dimensions: Size) -> List<F64> {
   List.filled_by(

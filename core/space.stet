@@ -7,6 +7,7 @@ import ./means { group_means }
 import ./measure { Measure, aligned, check_apart, check_importances, stretches }
 import ./points { Points }
 import ./problem { Problem }
+import ./spreads { spreads_of }
 import ./vectors { Vectors }
 
 pub type Space {
@@ -16,13 +17,15 @@ pub type Space {
   moved: Points?,
 }
 
-pub fn Space.new(points: Points, chosen: List<F64>?) -> Space fails Problem {
+pub fn Space.new(points: Points, standardize: Bool, chosen: List<F64>?) -> Space fails Problem {
   ones = List.filled(points.vectors.dimensions, 1.0)
   importances = chosen else ones
   check_importances(importances, ones.size)
 
-  measure = Measure { spreads: ones, importances }
-  if importances == ones { return Space { measure, moved: none } }
+  measure = Measure { spreads: if standardize { spreads_of(points) } else { ones }, importances }
+
+  // Spreads that happen to be 1 don't skip the move, or an axis's unit could change the rounding.
+  if not standardize and importances == ones { return Space { measure, moved: none } }
   Space { measure, moved: moved(points, measure) }
 }
 

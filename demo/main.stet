@@ -17,23 +17,21 @@ const rows: List<Row> = [
   Row { name: "neighbors", visits: 3.0, basket: 25.0, customers: 150.0 },
 ]
 
-// Distance treats every axis alike, so choose units in which a step of 1 matters about as much on
-// each. Here one more visit a month counts the same as this much more in the basket.
-const dollars_per_step = 10.0
-
 fn main() {
-  vectors: List<List<F64>> = rows.map(row => [row.visits, row.basket / dollars_per_step])
+  vectors: List<List<F64>> = rows.map(row => [row.visits, row.basket])
   points = Points.weighted(vectors, rows.map(row => row.customers))
   var rng = random.new(2027)
-  comparison = clusters.compare(points, 2, 6, edit rng, Options { min_size: 2 })
+
+  // Standardizing keeps the dollars from drowning the visits.
+  options = Options { min_size: 2, standardize: true }
+  comparison = clusters.compare(points, 2, 6, edit rng, options)
   for trial in comparison.tried {
     Console.print("{trial.count()} segments score {trial.average_silhouette.to_fixed(2)}")
   }
 
   best = comparison.recommended
   for group, center in best.grouping.centers {
-    basket = center[1] * dollars_per_step
-    Console.print("\n{center[0].to_fixed(1)} visits a month, ${basket.to_fixed(0)} a basket")
+    Console.print("\n{center[0].to_fixed(1)} visits a month, ${center[1].to_fixed(0)} a basket")
     for point, row in rows {
       if best.grouping.memberships[point] != group { continue }
       Console.print("  {row.name.pad_end(12)} {best.silhouettes[point].to_fixed(2)}")
