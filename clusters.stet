@@ -11,10 +11,15 @@ import ./core/points
 import ./core/problem
 import ./core/silhouette
 import ./core/space { Space }
+import ./core/summary { summary_of }
 
 // The points to divide. Make them with `Points.new(vectors)` or
 // `Points.weighted(vectors, weights)`.
 pub type Points = points.Points
+
+// What to keep of a grouping, to place newcomers in it. Its fields are plain numbers to store, and
+// `Summary.new(centers, sizes, spreads, importances, max_size)` rebuilds it from them.
+pub type Summary = summary.Summary
 
 pub type Problem = problem.Problem
 
@@ -52,6 +57,8 @@ pub data Grouping {
 
   // False if max_rounds ran out first. The sizes and centers are right either way.
   has_settled: Bool,
+
+  summary: Summary,
 }
 
 pub fn Grouping.count(self) -> Size { @centers.size }
@@ -78,7 +85,7 @@ pub fn divide(points: Points, count: Int, edit rng: Rng, options: Options = Opti
   if not options.limits().allow_count(count, points.size()) { fail :impossible_count }
   space = Space.new(points, options.standardize, options.importances)
   var fits = kmeans.best_fits(space.measured(points), [count], options.plan(rng.next()))
-  grouping_of(fits.remove(0), points, space)
+  grouping_of(fits.remove(0), points, space, options)
 }
 
 // Tries each count from `fewest` to `most` that the size limits allow, and fails if there's none.
@@ -180,7 +187,7 @@ fn try_counts(
   var tried = List<Trial>()
   for index, fit in take fits {
     tried.push(Trial {
-      grouping: grouping_of(fit, points, space),
+      grouping: grouping_of(fit, points, space, options),
       average_silhouette: silhouette.average(points, scores[index]),
       silhouettes: replace(edit scores[index], []),
     })
@@ -211,10 +218,16 @@ fn Options.plan(self, seed: u64) -> Plan {
   Plan { limits: @limits(), attempts: @attempts, max_rounds: @max_rounds, seed }
 }
 
-fn grouping_of(take fit: Fit, points: Points, space: Space) -> Grouping {
+fn grouping_of(take fit: Fit, points: Points, space: Space, options: Options) -> Grouping {
   (centers, has_settled) = (space.centers(points, fit), fit.has_settled)
   (memberships, sizes) = fit.partition.into_parts()
-  Grouping { memberships, centers, sizes, has_settled }
+  Grouping {
+    summary: summary_of(centers, sizes, space.measure, options.max_size),
+    memberships,
+    centers,
+    sizes,
+    has_settled,
+  }
 }
 
 // The claims above are written in terms of these definitions.

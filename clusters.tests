@@ -536,3 +536,19 @@ test "when standardizing, a power of two on any axis changes no membership or si
     expect after[at].silhouettes == trial.silhouettes
   }
 }
+
+fn rebuilt(kept: Summary, max_size: Int) -> Summary {
+  Summary.new(kept.centers, kept.sizes, kept.spreads, kept.importances, max_size)
+}
+
+test "a grouping's summary can be rebuilt from its numbers" {
+  options = Options { max_size: 6, standardize: true, importances: [1.0, 2.0] }
+  grouping = in_two(customers(), options).grouping
+  kept = grouping.summary
+  expect kept == Summary.new(grouping.centers, [4, 4], [20.0, 13_000.0], [1.0, 2.0], 6)
+  expect rebuilt(kept, 6) == kept and rebuilt(kept, 4).max_size == 4
+
+  plain = in_two(customers(), Options {}).grouping
+  expect plain.summary
+    == Summary.new(plain.centers, [4, 4], [1.0, 1.0], [1.0, 1.0], Int.max_value())
+}

@@ -13,6 +13,11 @@ pub type Problem =
   | bad_importance(axis: Int)
   | no_importance
   | too_extreme
+  | no_groups
+  | lengths_disagree
+  | bad_center(group: Int)
+  | bad_spread(axis: Int)
+  | bad_size(group: Int)
 
 pub Problem is Shown {
   fn text(self) -> Text {
@@ -31,6 +36,12 @@ pub Problem is Shown {
       :bad_importance(axis) => "the importance of axis {axis} is negative or isn't finite"
       :no_importance => "every importance is 0"
       :too_extreme => "the numbers are too extreme to measure"
+      :no_groups => "the summary has no groups"
+      :lengths_disagree =>
+        "there has to be a size for each center, and a spread for each coordinate"
+      :bad_center(group) => "the center of group {group} has a coordinate that isn't finite"
+      :bad_spread(axis) => "the spread of axis {axis} is negative or isn't finite"
+      :bad_size(group) => "the size of group {group} is below 1 or above the limit"
     }
   }
 }

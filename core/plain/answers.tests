@@ -1,24 +1,57 @@
 // This folder holds a plain version of the package, which skips nothing and uses one core. The
 // package has to give the same answers, bit for bit, and these tests compare the two.
 
-import clusters { Grouping, Options, Points }
+import clusters { Grouping, Options, Points, Summary }
 import random { Rng }
 import /core/limits { Limits }
 import /core/partition { Partition }
-import /core/samples { any_limits, any_magnitude, any_points, clumped_points, grid_vectors }
+import /core/samples {
+  any_importances, any_limits, any_magnitude, any_points, clumped_points, grid_vectors,
+  small_weights,
+}
+import /core/space { Space }
 import ./kmeans
+import ./means { group_means }
 import ./silhouette
 
 fn plain_divide(points: Points, count: Size, take rng: Rng, options: Options) -> Grouping {
   var stream = random.stream(rng.next(), count)
   limits = Limits { min_size: options.min_size, max_size: options.max_size }
-  fit = kmeans.best_fit(points, count, limits, options.attempts, options.max_rounds, edit stream)
+  space = Space.new(points, options.standardize, options.importances)
+  fit = kmeans.best_fit(
+    space.measured(points),
+    count,
+    limits,
+    options.attempts,
+    options.max_rounds,
+    edit stream,
+  )
+  centers = if options.standardize or space.measure.importances.any(x => x != 1.0) {
+    means_by_axis(points, fit.partition)
+  } else {
+    fit.unscaled_centers(points)
+  }
+
+  (sizes, measure) = (fit.partition.sizes, space.measure)
   Grouping {
     memberships: fit.partition.memberships,
-    centers: fit.unscaled_centers(points),
-    sizes: fit.partition.sizes,
+    centers,
+    sizes,
     has_settled: fit.has_settled,
+    summary: Summary.new(centers, sizes, measure.spreads, measure.importances, options.max_size),
   }
+}
+
+fn means_by_axis(points: Points, partition: Partition) -> List<List<F64>> {
+  var means = List.filled(partition.sizes.size, List<F64>())
+  for axis in 0..points.vectors.dimensions {
+    column = points.column(axis)
+    for group, x in column.unscaled(group_means(column, partition).coordinates()) {
+      means[group].push(x)
+    }
+  }
+
+  means
 }
 
 fn check_divide(points: Points, count: Size, options: Options, seed: Int) {
@@ -31,7 +64,8 @@ fn check_compare(points: Points, fewest: Int, most: Int, options: Options, seed:
   var rng = random.new(seed)
   tried = clusters.compare(points, fewest, most, edit rng, options).tried
   partitions = tried.map(trial => Partition.new(trial.grouping.memberships, trial.count()))
-  for index, scores in silhouette.silhouettes(points, partitions) {
+  space = Space.new(points, options.standardize, options.importances)
+  for index, scores in silhouette.silhouettes(space.measured(points), partitions) {
     trial = tried[index]
     expect trial.grouping == plain_divide(points, trial.count(), random.new(seed), options)
     expect trial.silhouettes == scores
@@ -103,6 +137,20 @@ test "any comparison gets the plain answer" (seed: Int) {
   var rng = random.new(seed)
   points = any_points(edit rng, rng.between(2, 70))
   check_compare(points, rng.between(1, 2), rng.between(2, 5), Options { attempts: 2 }, seed)
+}
+
+test "measured points get the plain answer" (seed: Int) {
+  var rng = random.new(seed)
+  (size, dimensions) = (rng.between(12, 90), rng.between(1, 4))
+  options = Options {
+    max_size: [size, size.ceil_div(4)][rng.below(2)],
+    attempts: 2,
+    standardize: rng.chance(0.5),
+    importances: any_importances(edit rng, dimensions),
+  }
+
+  vectors = grid_vectors(edit rng, size, dimensions, [3, 1000][rng.below(2)])
+  check_compare(Points.weighted(vectors, small_weights(edit rng, size)), 3, 4, options, seed)
 }
 
 test "more attempts than are made at once get the plain answer" {
