@@ -12,29 +12,31 @@ import ./choices { Choices }
 import ./exact { Pair }
 import ./exits { Exits }
 import ./ledger { Ledger }
-import ./limits { Limits }
+import ./limits { Room, are_within }
 import ./partition { Partition }
 import ./points { Points }
 import ./ties { EvenMove, Ties }
 import ./vectors { Vectors }
 
-// Each mover has to start in one of its favorite groups. It returns the ways in which
-// another assignment could be just as cheap.
+// Each mover has to start in one of its favorite groups, and there has to be a way to meet the
+// limits. It returns the ways in which another assignment could be just as cheap.
 pub fn balance(
   points: Points,
   centers: Vectors,
-  limits: Limits,
+  rooms: [Room],
   choices: Choices,
   edit partition: Partition,
 ) -> ignorable Ties {
-  require partition.sizes.size == centers.size, limits.allow_count(centers.size, points.size())
+  require partition.sizes.size == centers.size,
+    rooms.size == centers.size,
+    rooms.all(room => room.min_size <= room.max_size)
 
-  claim limits.allow_sizes(partition.sizes)
+  claim are_within(partition.sizes, rooms)
   claim partition.sizes.size == centers.size
   claim partition.memberships.size == old partition.memberships.size
 
   var quotas = List.filled_by(centers.size, group => {
-    limits.quota(partition.sizes[group], choices.prices[group])
+    rooms[group].quota(partition.sizes[group], choices.prices[group])
   })
 
   var ledger = Ledger.new(choices.prices + [0.0])
@@ -43,10 +45,10 @@ pub fn balance(
   path_count = surpluses(partition, quotas).sum(surplus => max(surplus, 0))
   var exits = Exits.new(points, centers, choices, partition.memberships, path_count + 1)
   while partition.sizes != quotas {
-    invariant limits.allow_sizes(quotas)
+    invariant are_within(quotas, rooms)
 
-    route = cheapest_route(surpluses(partition, quotas), quotas, limits, exits, edit ledger)
-    path = path_along(route, quotas, limits, exits)
+    route = cheapest_route(surpluses(partition, quotas), quotas, rooms, exits, edit ledger)
+    path = path_along(route, quotas, rooms, exits)
     if path.raised is some(group) { quotas[group] += 1 }
     if path.lowered is some(group) { quotas[group] -= 1 }
     for move in path.moves {
@@ -57,12 +59,12 @@ pub fn balance(
     }
   }
 
-  ties_at(ledger, exits, quotas, limits)
+  ties_at(ledger, exits, quotas, rooms)
 }
 
-fn ties_at(ledger: Ledger, exits: Exits, sizes: [Int], limits: Limits) -> Ties {
+fn ties_at(ledger: Ledger, exits: Exits, sizes: [Int], rooms: [Room]) -> Ties {
   pool = sizes.size
-  var ties = Ties { moves: List.filled(pool, []), limits: List.filled(pool, limits) }
+  var ties = Ties { moves: List.filled(pool, []), rooms }
   for from, size in sizes {
     for to in 0..pool {
       exit = exits.cheapest(from, to) else continue
@@ -72,7 +74,7 @@ fn ties_at(ledger: Ledger, exits: Exits, sizes: [Int], limits: Limits) -> Ties {
     }
 
     if not ledger.breaks_even(from, pool, Pair {}) {
-      ties.limits[from] = Limits { min_size: size, max_size: size }
+      ties.rooms[from] = Room { min_size: size, max_size: size }
     }
   }
 
@@ -100,11 +102,13 @@ data Route { end: Int, previous: List<Int?> }
 fn cheapest_route(
   surplus: [Int],
   quotas: [Int],
-  limits: Limits,
+  rooms: [Room],
   exits: Exits,
   edit ledger: Ledger,
 ) -> Route {
-  claim has_room(result.previous, quotas, limits)
+  proved require rooms.size == quotas.size
+
+  claim has_room(result.previous, quotas, rooms)
 
   node_count = quotas.size + 1
   var previous = List<Int?>.filled(node_count, none)
@@ -114,7 +118,7 @@ fn cheapest_route(
     var next: Int? = none
     for to in 0..node_count {
       if ledger.is_done[to] { continue }
-      if edge_cost(node, to, quotas, limits, exits) is some(edge)
+      if edge_cost(node, to, quotas, rooms, exits) is some(edge)
           and ledger.shorten(node, to, edge) {
         previous[to] = node
       }
@@ -134,10 +138,10 @@ fn cheapest_route(
   Route { end: node, previous }
 }
 
-fn path_along(route: Route, quotas: [Int], limits: Limits, exits: Exits) -> Path {
-  proved require has_room(route.previous, quotas, limits)
+fn path_along(route: Route, quotas: [Int], rooms: [Room], exits: Exits) -> Path {
+  proved require has_room(route.previous, quotas, rooms)
 
-  claim keeps_limits(result, quotas, limits)
+  claim keeps_limits(result, quotas, rooms)
 
   pool = quotas.size
   var path = Path {}, node = route.end
@@ -158,33 +162,38 @@ fn path_along(route: Route, quotas: [Int], limits: Limits, exits: Exits) -> Path
 }
 
 // Returns none if there's no such edge.
-inline fn edge_cost(from: Int, to: Int, quotas: [Int], limits: Limits, exits: Exits) -> Pair? {
+inline fn edge_cost(from: Int, to: Int, quotas: [Int], rooms: [Room], exits: Exits) -> Pair? {
   pool = quotas.size
   if to == pool {
-    return if quotas[from] < limits.max_size { Pair {} } else { none }
+    return if quotas[from] < rooms[from].max_size { Pair {} } else { none }
   }
 
   if from == pool {
-    return if quotas[to] > limits.min_size { Pair {} } else { none }
+    return if quotas[to] > rooms[to].min_size { Pair {} } else { none }
   }
 
   exits.cheapest(from, to)?.cost
 }
 
 // Each step into or out of the pool is at a group whose quota has room to change.
-spec fn has_room(previous: [Int?], quotas: [Int], limits: Limits) -> Bool {
-  previous.size == quotas.size + 1 and every node, step in previous {
+spec fn has_room(previous: [Int?], quotas: [Int], rooms: [Room]) -> Bool {
+  rooms.size == quotas.size and previous.size == quotas.size + 1 and every node, step in previous {
     if node == quotas.size {
-      if step is some(from) { 0 <= from < quotas.size and quotas[from] < limits.max_size }
+      if step is some(from) {
+        0 <= from < quotas.size and quotas[from] < rooms[from].max_size
+      }
     } else if step == quotas.size {
-      quotas[node] > limits.min_size
+      quotas[node] > rooms[node].min_size
     }
   }
 }
 
-spec fn keeps_limits(path: Path, quotas: [Int], limits: Limits) -> Bool {
-  (if path.raised is some(group) { 0 <= group < quotas.size and quotas[group] < limits.max_size })
+spec fn keeps_limits(path: Path, quotas: [Int], rooms: [Room]) -> Bool {
+  rooms.size == quotas.size
+    and (if path.raised is some(group) {
+      0 <= group < quotas.size and quotas[group] < rooms[group].max_size
+    })
     and if path.lowered is some(group) {
-      0 <= group < quotas.size and quotas[group] > limits.min_size
+      0 <= group < quotas.size and quotas[group] > rooms[group].min_size
     }
 }

@@ -1,5 +1,6 @@
 import graph
 import random
+import ./limits { Limits }
 import ./samples { centers_among, grid_vectors, plain_squared_distance, small_weights }
 
 // The cost of each point in each group, in the caller's units, where it's a whole number.
@@ -57,7 +58,13 @@ test "no partition within the limits costs less" (seed: Int) {
   centers = centers_among(edit rng, points, count)
 
   var partition = at_nearest(points, centers)
-  balance(points, centers, limits, Choices.all(partition), edit partition)
+  balance(
+    points,
+    centers,
+    List.filled(count, limits.room()),
+    Choices.all(partition),
+    edit partition,
+  )
   expect partition.sizes.all(each => min_size <= each <= limits.max_size)
 
   costs = cost_table(points, weights, centers)
@@ -74,7 +81,7 @@ test "a full group passes a point along a chain, rather than straight to the far
   balance(
     points,
     centers,
-    Limits { min_size: 1, max_size: 2 },
+    List.filled(3, Room { min_size: 1, max_size: 2 }),
     Choices.all(partition),
     edit partition,
   )
@@ -90,7 +97,7 @@ test "a huge price doesn't hide a small saving" (seed: Int) {
   balance(
     points,
     centers,
-    Limits { min_size: 2, max_size: 2 },
+    List.filled(4, Room { min_size: 2, max_size: 2 }),
     Choices.all(partition),
     edit partition,
   )
@@ -116,6 +123,23 @@ test "only the movers move, and only to their destinations" {
     destinations: [[0, 2], [1, 2], [2]],
   }
 
-  balance(points, centers, Limits { min_size: 1, max_size: 2 }, choices, edit partition)
+  balance(
+    points,
+    centers,
+    List.filled(3, Room { min_size: 1, max_size: 2 }),
+    choices,
+    edit partition,
+  )
   expect partition.memberships == [0, 2, 0, 1, 1, 2]
+}
+
+test "each group keeps its own limits, which may leave it empty" {
+  points = Points.new([[0.0], [1.0], [2.0], [10.0], [12.0], [20.0]])
+  var centers = Vectors.new(1)
+  for point in [0, 3, 5] { centers.push(points.vectors.at(point)) }
+
+  var partition = at_nearest(points, centers)
+  rooms = [2, 0, 5].map(max_size => Room { min_size: 0, max_size })
+  balance(points, centers, rooms, Choices.all(partition), edit partition)
+  expect partition.memberships == [0, 0, 2, 2, 2, 2]
 }

@@ -3,11 +3,11 @@
 // Points are of one kind if the same groups are open to them, in the same order. A kind has a bench
 // in each of those groups. Only the number on each bench matters, so equal points cost little.
 
-import ./limits { Limits }
+import ./limits { Room }
 
 pub type Benches {
   sizes: List<Int>,
-  limits: List<Limits>,
+  rooms: List<Room>,
   kinds: Map<List<Size>, Kind> = Map(),
   benches: List<Bench> = [],
 
@@ -24,8 +24,8 @@ data Bench { kind: Size, group: Size, count: Size = 0 }
 // From one bench to another of the same kind.
 data Shift { from: Size, to: Size }
 
-pub fn Benches.new(sizes: [Int], limits: [Limits]) -> Benches {
-  Benches { sizes, limits, shifts: List.filled(sizes.size, Map<Size, List<Shift>>()) }
+pub fn Benches.new(sizes: [Int], rooms: [Room]) -> Benches {
+  Benches { sizes, rooms, shifts: List.filled(sizes.size, Map<Size, List<Shift>>()) }
 }
 
 // Returns none if there's only one group, and so nothing to choose.
@@ -106,10 +106,10 @@ fn Benches.make_room(edit self, bench: Size) -> Bool {
       }
     }
 
-    if has_resized or @sizes[group] == @limits[group].max_size { continue }
+    if has_resized or @sizes[group] == @rooms[group].max_size { continue }
     has_resized = true
     for to, size in @sizes {
-      if size > @limits[to].min_size and not steps.has(to) {
+      if size > @rooms[to].min_size and not steps.has(to) {
         steps[to] = Step { previous: group, shift: none }
       }
     }

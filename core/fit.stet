@@ -3,7 +3,7 @@
 import math { ExactSum }
 import ./balance { balance }
 import ./choices { Choices }
-import ./limits { Limits }
+import ./limits { Limits, Room, all_fit, are_within }
 import ./means { group_means }
 import ./partition { Partition }
 import ./points { Points }
@@ -31,7 +31,13 @@ pub fn within_limits(
 
   partition = Partition.new(nearest, centers.size)
   if limits.allow_sizes(partition.sizes) { return partition }
-  balanced(points, centers, limits, Choices.all(partition), partition)
+  balanced(
+    points,
+    centers,
+    List.filled(centers.size, limits.room()),
+    Choices.all(partition),
+    partition,
+  )
 }
 
 // The cheapest partition within the limits that the choices allow. They have to allow one.
@@ -46,24 +52,24 @@ pub fn within_choices(
   claim fills(result, points, centers.size, limits)
 
   partition = Partition.new(choices.favorites(points, centers), centers.size)
-  balanced(points, centers, limits, choices, partition)
+  balanced(points, centers, List.filled(centers.size, limits.room()), choices, partition)
 }
 
 fn balanced(
   points: Points,
   centers: Vectors,
-  limits: Limits,
+  rooms: [Room],
   choices: Choices,
   take partition: Partition,
 ) -> Partition {
   claim result.memberships.size == old partition.memberships.size
-  claim result.sizes.size == centers.size and limits.allow_sizes(result.sizes)
+  claim are_within(result.sizes, rooms)
 
-  ties = balance(points, centers, limits, choices, edit partition)
+  ties = balance(points, centers, rooms, choices, edit partition)
   chosen = ties.broken(points, centers, choices, copy partition)
 
   // Breaking ties isn't proved. If it ever broke a limit, this would keep the answer that is.
-  if limits.allow_sizes(chosen.sizes) { chosen } else { partition }
+  if all_fit(chosen.sizes, rooms) { chosen } else { partition }
 }
 
 pub fn Fit.around_means(points: Points, take partition: Partition) -> Fit {

@@ -5,9 +5,9 @@ test "a point whose costs underflow still gets the closest group that has room" 
   for point in [0, 2, 3, 4, 6] { centers.push(points.vectors.at(point)) }
   expect points.weights[1] * squared_distance(points.vectors.at(1), centers.at(0)) == 0.0
 
-  limits = Limits { min_size: 1, max_size: 2 }
+  rooms = List.filled(5, Room { min_size: 1, max_size: 2 })
   stray = Partition.new([0, 0, 1, 2, 3, 3, 4], 5)
-  expect balanced(points, centers, limits, Choices.all(stray), stray).memberships
+  expect balanced(points, centers, rooms, Choices.all(stray), stray).memberships
     == [0, 1, 1, 2, 3, 3, 4]
 }
 

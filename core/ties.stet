@@ -7,14 +7,14 @@ import ./benches { Benches }
 import ./choices { Choices }
 import ./exact { Pair }
 import ./exits { cost_of_move }
-import ./limits { Limits }
+import ./limits { Room }
 import ./partition { Partition }
 import ./points { Points }
 import ./vectors { Vectors, squared_distance }
 
 // All that can change in a cheapest assignment at no cost, once prices are counted. For each group,
 // that's the moves out of it that just break even, and the sizes that it may have.
-pub data Ties { moves: List<List<EvenMove>>, limits: List<Limits> }
+pub data Ties { moves: List<List<EvenMove>>, rooms: List<Room> }
 
 pub data EvenMove { to: Size, cost: Pair }
 
@@ -28,7 +28,7 @@ pub fn Ties.broken(
   claim result.memberships.size == old partition.memberships.size
   claim result.sizes.size == old partition.sizes.size
 
-  var benches = Benches.new(partition.sizes, @limits)
+  var benches = Benches.new(partition.sizes, @rooms)
   var queue = List<(Size, Size)>(), weightless = List<(Size, Size)>()
 
   // Points often tie because they're alike, so each group remembers its last one's kind.
