@@ -9,33 +9,46 @@
 // A point's cost in a group is rounded, but every sum of those costs is exact.
 
 import ./choices { Choices }
+import ./costs { Costs }
 import ./exact { Pair }
 import ./exits { Exits }
 import ./ledger { Ledger }
-import ./limits { Room, are_within }
+import ./limits { Room, all_fit, are_within }
 import ./partition { Partition }
-import ./points { Points }
 import ./ties { EvenMove, Ties }
-import ./vectors { Vectors }
+
+// The cheapest partition within the limits, with ties broken by the rule in ties.stet.
+pub fn balanced(
+  costs: any Costs,
+  rooms: [Room],
+  choices: Choices,
+  take partition: Partition,
+) -> Partition {
+  claim result.memberships.size == old partition.memberships.size
+  claim are_within(result.sizes, rooms)
+
+  ties = balance(costs, rooms, choices, edit partition)
+  chosen = ties.broken(costs, choices, copy partition)
+
+  // Breaking ties isn't proved. If it ever broke a limit, this would keep the answer that is.
+  if all_fit(chosen.sizes, rooms) { chosen } else { partition }
+}
 
 // Each mover has to start in one of its favorite groups, and there has to be a way to meet the
 // limits. It returns the ways in which another assignment could be just as cheap.
 pub fn balance(
-  points: Points,
-  centers: Vectors,
+  costs: any Costs,
   rooms: [Room],
   choices: Choices,
   edit partition: Partition,
 ) -> ignorable Ties {
-  require partition.sizes.size == centers.size,
-    rooms.size == centers.size,
-    rooms.all(room => room.min_size <= room.max_size)
+  require partition.sizes.size == rooms.size, rooms.all(room => room.min_size <= room.max_size)
 
   claim are_within(partition.sizes, rooms)
-  claim partition.sizes.size == centers.size
+  claim partition.sizes.size == rooms.size
   claim partition.memberships.size == old partition.memberships.size
 
-  var quotas = List.filled_by(centers.size, group => {
+  var quotas = List.filled_by(rooms.size, group => {
     rooms[group].quota(partition.sizes[group], choices.prices[group])
   })
 
@@ -43,7 +56,7 @@ pub fn balance(
 
   // A path takes at most one point from each group, and the cheapest that's left may be tied.
   path_count = surpluses(partition, quotas).sum(surplus => max(surplus, 0))
-  var exits = Exits.new(points, centers, choices, partition.memberships, path_count + 1)
+  var exits = Exits.new(costs, choices, partition.memberships, path_count + 1)
   while partition.sizes != quotas {
     invariant are_within(quotas, rooms)
 
@@ -54,7 +67,7 @@ pub fn balance(
     for move in path.moves {
       from = partition.memberships[move.point]
       partition.move(move.point, move.to)
-      exits.add(points, centers, choices, move.point, move.to)
+      exits.add(costs, choices, move.point, move.to)
       exits.drop_departed(from, partition.memberships)
     }
   }

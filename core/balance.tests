@@ -1,7 +1,10 @@
 import graph
 import random
+import ./costs { Distances }
 import ./limits { Limits }
+import ./points { Points }
 import ./samples { centers_among, grid_vectors, plain_squared_distance, small_weights }
+import ./vectors { Vectors }
 
 // The cost of each point in each group, in the caller's units, where it's a whole number.
 fn cost_table(points: Points, weights: [F64], centers: Vectors) -> List<List<Int>> {
@@ -59,8 +62,7 @@ test "no partition within the limits costs less" (seed: Int) {
 
   var partition = at_nearest(points, centers)
   balance(
-    points,
-    centers,
+    Distances { points, centers },
     List.filled(count, limits.room()),
     Choices.all(partition),
     edit partition,
@@ -79,8 +81,7 @@ test "a full group passes a point along a chain, rather than straight to the far
 
   var partition = at_nearest(points, centers)
   balance(
-    points,
-    centers,
+    Distances { points, centers },
     List.filled(3, Room { min_size: 1, max_size: 2 }),
     Choices.all(partition),
     edit partition,
@@ -95,8 +96,7 @@ test "a huge price doesn't hide a small saving" (seed: Int) {
   centers = centers_among(edit rng, points, 4)
   var partition = at_nearest(points, centers)
   balance(
-    points,
-    centers,
+    Distances { points, centers },
     List.filled(4, Room { min_size: 2, max_size: 2 }),
     Choices.all(partition),
     edit partition,
@@ -124,8 +124,7 @@ test "only the movers move, and only to their destinations" {
   }
 
   balance(
-    points,
-    centers,
+    Distances { points, centers },
     List.filled(3, Room { min_size: 1, max_size: 2 }),
     choices,
     edit partition,
@@ -140,6 +139,6 @@ test "each group keeps its own limits, which may leave it empty" {
 
   var partition = at_nearest(points, centers)
   rooms = [2, 0, 5].map(max_size => Room { min_size: 0, max_size })
-  balance(points, centers, rooms, Choices.all(partition), edit partition)
+  balance(Distances { points, centers }, rooms, Choices.all(partition), edit partition)
   expect partition.memberships == [0, 0, 2, 2, 2, 2]
 }

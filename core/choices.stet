@@ -1,9 +1,9 @@
 // Which points `balance` may move, and where to. The others keep their seats.
 
+import ./costs { Costs }
 import ./exact { Pair }
 import ./partition { Partition }
 import ./points { Points }
-import ./vectors { Vectors, squared_distance, unrolled }
 
 pub data Choices {
   // The points that may move, in order.
@@ -41,36 +41,33 @@ pub fn Choices.weightless(points: Points, partition: Partition) -> Choices {
 
 pub inline fn Choices.groups_for(self, point: Int) -> [Size] { @destinations[@homes[point]] }
 
-pub inline fn Choices.weight(self, points: Points, point: Int) -> F64 {
-  if @is_unweighted { 1.0 } else { points.weights[point] }
+pub inline fn Choices.weight(self, costs: any Costs, point: Int) -> F64 {
+  if @is_unweighted { 1.0 } else { costs.weight(point) }
 }
 
 // Whether two movers may go to the same groups, at the same costs.
-pub inline fn Choices.are_alike(self, points: Points, a: Int, b: Int) -> Bool {
-  weight = @weight(points, a)
+pub inline fn Choices.are_alike(self, costs: any Costs, a: Int, b: Int) -> Bool {
+  weight = @weight(costs, a)
   @homes[a] == @homes[b]
-    and weight == @weight(points, b)
-    and (weight == 0.0 or points.vectors.at(a) == points.vectors.at(b))
+    and weight == @weight(costs, b)
+    and (weight == 0.0 or costs.are_together(a, b))
 }
 
 // Returns each point's group, once every mover has gone where its cost less the price is lowest.
-pub fn Choices.favorites(self, points: Points, centers: Vectors) -> List<Int> {
+pub fn Choices.favorites(self, costs: any Costs) -> List<Int> {
   claim result.size == @homes.size
 
   var groups = copy @homes
-  unrolled(centers.dimensions, dimensions => {
-    for point in @movers {
-      (vector, weight) = (points.vectors.sized(point, dimensions), @weight(points, point))
-      var least = Pair { rounded: F64.infinity() }
-      for group in @groups_for(point) {
-        gap = squared_distance(vector, centers.sized(group, dimensions))
-        cost = Pair.sum(weight * gap, -@prices[group])
-        if cost.is_below(least) or (group == @homes[point] and cost == least) {
-          (groups[point], least) = (group, cost)
-        }
+  for point in @movers {
+    weight = @weight(costs, point)
+    var least = Pair { rounded: F64.infinity() }
+    for group in @groups_for(point) {
+      cost = Pair.sum(weight * costs.gap(point, group), -@prices[group])
+      if cost.is_below(least) or (group == @homes[point] and cost == least) {
+        (groups[point], least) = (group, cost)
       }
     }
-  })
+  }
 
   groups
 }

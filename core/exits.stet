@@ -2,9 +2,8 @@
 
 import sorted
 import ./choices { Choices }
+import ./costs { Costs }
 import ./exact { Pair }
-import ./points { Points }
-import ./vectors { Vectors, squared_distance, unrolled }
 
 // `cost` is what the move adds to the weighted sum of squared distances. It may be negative.
 pub data Exit { point: Int, cost: Pair }
@@ -25,39 +24,35 @@ pub type Exits {
 // No group may lose more than `most_departures` points, so only that many of the exits from one
 // group to another can matter. The rest aren't kept.
 pub fn Exits.new(
-  points: Points,
-  centers: Vectors,
+  costs: any Costs,
   choices: Choices,
   memberships: [Int],
   most_departures: Size,
 ) -> Exits {
   claim every heap in result.heaps { heap.size <= 2 * most_departures }
 
-  count = centers.size
+  count = choices.prices.size
   var shortlists = List.filled(count * count, Shortlist {})
 
   // For each group, its latest point and how many in a row have been just like it.
   var runs = List<(Size, Int)>.filled(count, (0, 0))
-  unrolled(centers.dimensions, dimensions => {
-    for point in choices.movers {
-      invariant every shortlist in shortlists { shortlist.exits.size <= 2 * most_departures }
+  for point in choices.movers {
+    invariant every shortlist in shortlists { shortlist.exits.size <= 2 * most_departures }
 
-      (vector, group) = (points.vectors.sized(point, dimensions), memberships[point])
-      (latest, length) = runs[group]
-      runs[group] = (point, if choices.are_alike(points, point, latest) { length + 1 } else { 1 })
-      if runs[group].1 > most_departures { continue }
+    group = memberships[point]
+    (latest, length) = runs[group]
+    runs[group] = (point, if choices.are_alike(costs, point, latest) { length + 1 } else { 1 })
+    if runs[group].1 > most_departures { continue }
 
-      weight = choices.weight(points, point)
-      own = squared_distance(vector, centers.sized(group, dimensions))
-      for to in choices.groups_for(point) {
-        if to == group { continue }
-        gap = squared_distance(vector, centers.sized(to, dimensions))
-        exit = Exit { point, cost: cost_of_move(weight, own, gap) }
-        edit shortlist = shortlists[group * count + to]
-        if exit.cost.is_below(shortlist.bar) { shortlist.add(exit, most_departures) }
-      }
+    weight = choices.weight(costs, point)
+    own = costs.gap(point, group)
+    for to in choices.groups_for(point) {
+      if to == group { continue }
+      exit = Exit { point, cost: cost_of_move(weight, own, costs.gap(point, to)) }
+      edit shortlist = shortlists[group * count + to]
+      if exit.cost.is_below(shortlist.bar) { shortlist.add(exit, most_departures) }
     }
-  })
+  }
 
   var heaps = List<Heap<Exit>>()
   for shortlist in take shortlists { heaps.push(Heap.of(shortlist.exits, is_cheaper)) }
@@ -84,20 +79,11 @@ pub inline fn Exits.cheapest(self, from: Int, to: Int) -> Exit? {
 }
 
 // Records that a point has joined a group.
-pub fn Exits.add(
-  edit self,
-  points: Points,
-  centers: Vectors,
-  choices: Choices,
-  point: Int,
-  group: Int,
-) {
-  vector = points.vectors.at(point)
-  own = squared_distance(vector, centers.at(group))
+pub fn Exits.add(edit self, costs: any Costs, choices: Choices, point: Int, group: Int) {
+  own = costs.gap(point, group)
   for to in choices.groups_for(point) {
     if to == group { continue }
-    gap = squared_distance(vector, centers.at(to))
-    cost = cost_of_move(choices.weight(points, point), own, gap)
+    cost = cost_of_move(choices.weight(costs, point), own, costs.gap(point, to))
     @heaps[group * @count + to].push(Exit { point, cost }, is_cheaper)
   }
 }

@@ -1,9 +1,10 @@
 // A partition with its centers, and the exact rules for which partition is best.
 
 import math { ExactSum }
-import ./balance { balance }
+import ./balance { balanced }
 import ./choices { Choices }
-import ./limits { Limits, Room, all_fit, are_within }
+import ./costs { Distances }
+import ./limits { Limits }
 import ./means { group_means }
 import ./partition { Partition }
 import ./points { Points }
@@ -31,13 +32,8 @@ pub fn within_limits(
 
   partition = Partition.new(nearest, centers.size)
   if limits.allow_sizes(partition.sizes) { return partition }
-  balanced(
-    points,
-    centers,
-    List.filled(centers.size, limits.room()),
-    Choices.all(partition),
-    partition,
-  )
+  rooms = List.filled(centers.size, limits.room())
+  balanced(Distances { points, centers }, rooms, Choices.all(partition), partition)
 }
 
 // The cheapest partition within the limits that the choices allow. They have to allow one.
@@ -51,25 +47,9 @@ pub fn within_choices(
 
   claim fills(result, points, centers.size, limits)
 
-  partition = Partition.new(choices.favorites(points, centers), centers.size)
-  balanced(points, centers, List.filled(centers.size, limits.room()), choices, partition)
-}
-
-fn balanced(
-  points: Points,
-  centers: Vectors,
-  rooms: [Room],
-  choices: Choices,
-  take partition: Partition,
-) -> Partition {
-  claim result.memberships.size == old partition.memberships.size
-  claim are_within(result.sizes, rooms)
-
-  ties = balance(points, centers, rooms, choices, edit partition)
-  chosen = ties.broken(points, centers, choices, copy partition)
-
-  // Breaking ties isn't proved. If it ever broke a limit, this would keep the answer that is.
-  if all_fit(chosen.sizes, rooms) { chosen } else { partition }
+  costs = Distances { points, centers }
+  partition = Partition.new(choices.favorites(costs), centers.size)
+  balanced(costs, List.filled(centers.size, limits.room()), choices, partition)
 }
 
 pub fn Fit.around_means(points: Points, take partition: Partition) -> Fit {

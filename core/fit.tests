@@ -1,3 +1,5 @@
+import ./limits { Room }
+
 test "a point whose costs underflow still gets the closest group that has room" {
   vectors = [0.0, 8.0, 9.0, 20.0, 21.0, 22.0, 1e200].map(x => List.filled(1, x))
   points = Points.weighted(vectors, [1.0, 1e-300, 1.0, 1.0, 1.0, 1.0, 1.0])
@@ -7,7 +9,7 @@ test "a point whose costs underflow still gets the closest group that has room" 
 
   rooms = List.filled(5, Room { min_size: 1, max_size: 2 })
   stray = Partition.new([0, 0, 1, 2, 3, 3, 4], 5)
-  expect balanced(points, centers, rooms, Choices.all(stray), stray).memberships
+  expect balanced(Distances { points, centers }, rooms, Choices.all(stray), stray).memberships
     == [0, 1, 1, 2, 3, 3, 4]
 }
 

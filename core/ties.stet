@@ -5,12 +5,11 @@
 
 import ./benches { Benches }
 import ./choices { Choices }
+import ./costs { Costs }
 import ./exact { Pair }
 import ./exits { cost_of_move }
 import ./limits { Room }
 import ./partition { Partition }
-import ./points { Points }
-import ./vectors { Vectors, squared_distance }
 
 // All that can change in a cheapest assignment at no cost, once prices are counted. For each group,
 // that's the moves out of it that just break even, and the sizes that it may have.
@@ -20,8 +19,7 @@ pub data EvenMove { to: Size, cost: Pair }
 
 pub fn Ties.broken(
   self,
-  points: Points,
-  centers: Vectors,
+  costs: any Costs,
   choices: Choices,
   take partition: Partition,
 ) -> Partition {
@@ -32,14 +30,14 @@ pub fn Ties.broken(
   var queue = List<(Size, Size)>(), weightless = List<(Size, Size)>()
 
   // Points often tie because they're alike, so each group remembers its last one's kind.
-  var latest = List<(Size, Size?)?>.filled(centers.size, none)
+  var latest = List<(Size, Size?)?>.filled(@rooms.size, none)
   for point in choices.movers {
-    (group, weight) = (partition.memberships[point], choices.weight(points, point))
+    (group, weight) = (partition.memberships[point], choices.weight(costs, point))
     if @moves[group].is_empty() { continue }
-    found = if latest[group] is some((other, known)) and choices.are_alike(points, point, other) {
+    found = if latest[group] is some((other, known)) and choices.are_alike(costs, point, other) {
       known
     } else {
-      benches.kind_for(@open_groups(points.vectors.at(point), weight, group, centers))
+      benches.kind_for(@open_groups(costs, point, weight, group))
     }
 
     latest[group] = (point, found)
@@ -54,11 +52,11 @@ pub fn Ties.broken(
 }
 
 // The groups that suit a point as well as its own, starting with the one that it prefers.
-fn Ties.open_groups(self, vector: [F64], weight: F64, own: Size, centers: Vectors) -> List<Size> {
-  own_gap = squared_distance(vector, centers.at(own))
+fn Ties.open_groups(self, costs: any Costs, point: Size, weight: F64, own: Size) -> List<Size> {
+  own_gap = costs.gap(point, own)
   var open: List<(F64, Size)> = [(own_gap, own)]
   for move in @moves[own] {
-    gap = squared_distance(vector, centers.at(move.to))
+    gap = costs.gap(point, move.to)
     if cost_of_move(weight, own_gap, gap) == move.cost { open.push((gap, move.to)) }
   }
 

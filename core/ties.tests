@@ -1,7 +1,9 @@
 import random
 import ./fit { within_choices, within_limits }
 import ./plain/kmeans { nearest_centers }
+import ./points { Points }
 import ./samples { any_limits, centers_among, every_assignment, grid_vectors, small_weights }
+import ./vectors { Vectors, squared_distance }
 
 // The costs are small whole numbers times a power of two, so plain sums of them are exact.
 test "of all the cheapest assignments, it's the one that suits the first points best" (seed: Int) {
