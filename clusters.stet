@@ -7,6 +7,7 @@ import ./core/fit { Fit }
 import ./core/kmeans { Plan }
 import ./core/limits { Limits }
 import ./core/partition { size_of }
+import ./core/placing
 import ./core/points
 import ./core/problem
 import ./core/silhouette
@@ -20,6 +21,10 @@ pub type Points = points.Points
 // What to keep of a grouping, to place newcomers in it. Its fields are plain numbers to store, and
 // `Summary.new(centers, sizes, spreads, importances, max_size)` rebuilds it from them.
 pub type Summary = summary.Summary
+
+// Each newcomer's group in `memberships`, its measured distance from that group's center in
+// `distances`, and the `summary` with its new sizes.
+pub type Placement = placing.Placement
 
 pub type Problem = problem.Problem
 
@@ -143,6 +148,15 @@ pub fn compare(
   space = Space.new(points, options.standardize, options.importances)
   tried = try_counts(points, space, counts, options, rng.next())
   Comparison { recommended: tried[best_index(tried)], tried }
+}
+
+// Sends each newcomer to its nearest center, if that leaves every group within the summary's limit.
+// Otherwise they take the free seats at the least sum of weight × squared distance. Without
+// weights, they all weigh the same.
+pub fn place(summary: Summary, newcomers: [List<F64>], weights: [F64]? = none) -> Placement
+    fails Problem {
+  ones = List.filled(newcomers.size, 1.0)
+  placing.place(summary, newcomers, weights else ones)
 }
 
 fn possible_counts(fewest: Int, most: Int, point_count: Size, options: Options) -> List<Int> {

@@ -552,3 +552,29 @@ test "a grouping's summary can be rebuilt from its numbers" {
   expect plain.summary
     == Summary.new(plain.centers, [4, 4], [1.0, 1.0], [1.0, 1.0], Int.max_value())
 }
+
+test "newcomers join the standardized customers, together, one at a time or in a later run" {
+  grouping = in_two(customers(), Options { standardize: true }).grouping
+  (young, old) = (grouping.memberships[0], grouping.memberships[7])
+  batch: List<List<F64>> = [[30.0, 50_000.0], [75.0, 63_000.0]]
+  placed = place(grouping.summary, batch)
+  expect placed.memberships == [young, old] and placed.distances == [0.5, 1.25]
+  expect placed.summary.sizes == [5, 5]
+  expect place(rebuilt(grouping.summary, Int.max_value()), batch) == placed
+
+  first = place(grouping.summary, batch[..1])
+  second = place(first.summary, batch[1..])
+  expect first.memberships + second.memberships == placed.memberships
+  expect first.distances + second.distances == placed.distances and second.summary == placed.summary
+
+  expect place(grouping.summary, customers()).memberships == grouping.memberships
+}
+
+test "an axis with no spread counts for nothing for a newcomer" {
+  points = Points.weighted([[0.0, 7.0], [10.0, 7.0], [1000.0, 9.0]], [4.0, 1.0, 0.0])
+  grouping = divided(points, 2, Options { standardize: true })
+  expect grouping.summary.spreads == [4.0, 0.0]
+
+  placed = place(grouping.summary, [[4.0, each(500.0, -F64.max_value())]])
+  expect grouping.centers[placed.memberships[0]] == [0.0, 7.0] and placed.distances == [1.0]
+}

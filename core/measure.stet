@@ -24,24 +24,42 @@ pub spec fn are_importances(importances: [F64], dimensions: Int) -> Bool {
     and (dimensions == 0 or any x in importances { x > 0.0 })
 }
 
-// An axis that counts for something. Its importance ÷ spread may not fit in an F64, so that's kept
-// as fraction × 2^exponent.
-pub data Axis { index: Size, fraction: F64, exponent: Int }
-
-pub fn Measure.axes(self) -> List<Axis> {
-  var axes = List<Axis>()
+// It's infinite if it, or a difference along an axis that counts, is too large for an F64.
+pub fn Measure.distance(self, a: [F64], b: [F64]) -> F64 {
+  var distance = 0.0
   for index, spread in @spreads {
-    if spread == 0.0 or @importances[index] == 0.0 { continue }
-    (over, under) = (@importances[index].frexp(), spread.frexp())
-    (fraction, exponent) = (over.0 / under.0).frexp()
-    axes.push(Axis { index, fraction, exponent: exponent + over.1 - under.1 })
+    if not @counts(index) { continue }
+    (gap, over, under) =
+      ((a[index] - b[index]).frexp(), @importances[index].frexp(), spread.frexp())
+    distance = distance.hypot((gap.0 * over.0 / under.0).ldexp(gap.1 + over.1 - under.1))
   }
 
-  axes
+  distance
+}
+
+fn Measure.counts(self, axis: Int) -> Bool { @spreads[axis] > 0.0 and @importances[axis] > 0.0 }
+
+// An axis that counts. Its importance ÷ spread is in proportion to over ÷ under × 2^exponent, which
+// may not fit in an F64. The three are kept apart so that rounding splits as few ties as it can.
+pub data Axis { index: Size, over: F64, under: F64, exponent: Int }
+
+// It changes the length by less than a factor of 4.
+pub inline fn Axis.stretched(self, length: F64) -> F64 { length * @over / @under }
+
+// They're relative to the first, so any that count as much as it does aren't stretched at all.
+pub fn Measure.axes(self) -> List<Axis> {
+  indexes = List.filled_by(@spreads.size, index => index).filter(index => @counts(index))
+  indexes.map(index => {
+    (importance, spread) = (@importances[index].frexp(), @spreads[index].frexp())
+    over = importance.0 * @spreads[indexes[0]].frexp().0
+    under = spread.0 * @importances[indexes[0]].frexp().0
+    axis = Axis { index, over, under, exponent: importance.1 - spread.1 }
+    if over == under { Axis { ..axis, over: 1.0, under: 1.0 } } else { axis }
+  })
 }
 
 // Keeps the axes that count, and multiplies each by a power of two, which changes no digits. Once
-// they're also multiplied by their `stretches`, distances are in proportion to the measured ones.
+// they're also stretched, distances are in proportion to the measured ones.
 pub fn aligned(axes: [Axis], vectors: Vectors) -> Vectors {
   claim result.size == vectors.size
 
@@ -60,10 +78,6 @@ pub fn aligned(axes: [Axis], vectors: Vectors) -> Vectors {
     vectors.coordinate(at, axes[axis].index).ldexp(axes[axis].exponent + shift)
   })
 }
-
-// Each is between a half and two. They're relative to the first, so that axes which count alike get
-// exactly 1, and rounding splits none of their ties.
-pub fn stretches(axes: [Axis]) -> List<F64> { axes.map(axis => axis.fraction / axes[0].fraction) }
 
 // About 1e-250 of the largest aligned coordinate. Differences between larger ones can be squared.
 const faint = 1e-130

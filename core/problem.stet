@@ -18,6 +18,8 @@ pub type Problem =
   | bad_center(group: Int)
   | bad_spread(axis: Int)
   | bad_size(group: Int)
+  | wrong_axis_count(point: Int)
+  | too_few_seats(free: Int)
 
 pub Problem is Shown {
   fn text(self) -> Text {
@@ -42,6 +44,9 @@ pub Problem is Shown {
       :bad_center(group) => "the center of group {group} has a coordinate that isn't finite"
       :bad_spread(axis) => "the spread of axis {axis} is negative or isn't finite"
       :bad_size(group) => "the size of group {group} is below 1 or above the limit"
+      :wrong_axis_count(point) =>
+        "point {point} has a different number of coordinates from the centers"
+      :too_few_seats(free) => "the batch doesn't fit, with {free.with_noun("seat", "seats")} free"
     }
   }
 }

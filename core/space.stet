@@ -4,7 +4,7 @@
 import ./fit { Fit }
 import ./leaf { greater, lesser }
 import ./means { group_means }
-import ./measure { Measure, aligned, check_apart, check_importances, stretches }
+import ./measure { Measure, aligned, check_apart, check_importances }
 import ./points { Points }
 import ./problem { Problem }
 import ./spreads { spreads_of }
@@ -50,9 +50,8 @@ fn moved(points: Points, measure: Measure) -> Points fails Problem {
   var vectors = aligned(axes, offsets)
   check_apart(axes, offsets, vectors)
 
-  factors = stretches(axes)
   for point in 0..vectors.size {
-    for axis, edit x in vectors.at(point) { x *= factors[axis] }
+    for axis, edit x in vectors.at(point) { x = axes[axis].stretched(x) }
   }
 
   points.with_vectors(vectors)

@@ -58,6 +58,18 @@ pub fn summary_of(centers: [List<F64>], sizes: [Int], measure: Measure, max_size
   Summary { centers, sizes, spreads: measure.spreads, importances: measure.importances, max_size }
 }
 
+internal fn Summary.measure(self) -> Measure {
+  Measure { spreads: @spreads, importances: @importances }
+}
+
+// The same groups, with this many more members in each.
+internal fn Summary.grown(self, more: [Int]) -> Summary {
+  proved require more.size == @sizes.size
+  proved require every group, size in @sizes { 0 <= more[group] <= @max_size - size }
+
+  Summary { ..self, sizes: List.filled_by(@sizes.size, group => @sizes[group] + more[group]) }
+}
+
 pub spec fn is_summary(
   centers: [List<F64>],
   sizes: [Int],

@@ -1,0 +1,45 @@
+// Measures a batch of newcomers against a summary's centers.
+//
+// Differences are taken before they're stretched, so a newcomer that's halfway between two centers
+// is exactly tied. The rest of the batch only sets a power of two, which changes no digits.
+
+import ./measure { Axis, aligned, check_apart }
+import ./problem { Problem }
+import ./vectors { Vectors }
+
+// `vectors` has the `count` centers, and then the newcomers.
+pub type Newcomers { axes: List<Axis>, count: Size, vectors: Vectors }
+
+pub fn Newcomers.new(axes: [Axis], centers: [List<F64>], batch: [List<F64>]) -> Newcomers
+    fails Problem {
+  given = Vectors.of(centers, centers[0].size)
+  var all = copy given
+  for newcomer in batch { all.push(newcomer) }
+
+  vectors = aligned(axes, all)
+  check_apart(axes, given, vectors)
+  Newcomers { axes, count: centers.size, vectors }
+}
+
+// A tie goes to the first.
+pub fn Newcomers.nearest(self, newcomer: Size) -> Int {
+  var nearest = 0
+  for group in 1..@count {
+    if @excess(newcomer, group, nearest) < 0.0 { nearest = group }
+  }
+
+  nearest
+}
+
+// How much greater the squared distance is to one center than to the other, in proportion. For a
+// distant newcomer, the two squares themselves would round to the same number.
+pub inline fn Newcomers.excess(self, newcomer: Size, group: Int, other: Int) -> F64 {
+  (xs, ours, theirs) = (@vectors.at(@count + newcomer), @vectors.at(group), @vectors.at(other))
+  var sum = 0.0
+  for at, axis in @axes {
+    (x, a, b) = (xs[at], ours[at], theirs[at])
+    sum += axis.stretched(b - a) * axis.stretched((x - a) + (x - b))
+  }
+
+  sum
+}
