@@ -578,3 +578,96 @@ test "an axis with no spread counts for nothing for a newcomer" {
   placed = place(grouping.summary, [[4.0, each(500.0, -F64.max_value())]])
   expect grouping.centers[placed.memberships[0]] == [0.0, 7.0] and placed.distances == [1.0]
 }
+
+// Real numbers in mixed units, some of them far from 0.
+fn any_records(edit rng: Rng, size: Size, dimensions: Size) -> List<List<F64>> {
+  units = List.filled_by(dimensions, _ => any_magnitude(edit rng, -3.0, 3.0))
+  origin = [0.0, 1e4][rng.below(2)]
+  List.filled_by(size, _ => units.map(unit => unit * (origin + rng.normal())))
+}
+
+test "placing a settled grouping's own points, in any batches, gives each its group back" (
+  seed: Int,
+) {
+  var rng = random.new(seed)
+  (size, dimensions) = (rng.between(6, 60), rng.between(1, 4))
+  (vectors, weights) = (any_records(edit rng, size, dimensions), small_weights(edit rng, size))
+  options = Options {
+    attempts: 1,
+    standardize: rng.chance(0.7),
+    importances: any_importances(edit rng, dimensions),
+  }
+
+  grouping = divided(Points.weighted(vectors, weights), rng.between(1, 6), options)
+  expect grouping.has_settled
+
+  var kept = copy grouping.summary, done = 0
+  centers = scaled_by_hand(kept.centers, kept.spreads, kept.importances)
+  scaled = scaled_by_hand(vectors, kept.spreads, kept.importances)
+  while done < size {
+    end = rng.between(done, size)
+    placed = place(kept, vectors[done..end], weights[done..end])
+    for at, group in placed.memberships {
+      own = grouping.memberships[done + at]
+      distance = plain_squared_distance(scaled[done + at], centers[own]).sqrt()
+      expect placed.distances[at].is_near(distance, 1e-7 * distance + 1e-7)
+
+      // Only a grouping in which no axis counts has another center that's as close.
+      expect group == own or centers[group] == centers[own]
+    }
+
+    (kept, done) = (placed.summary, end)
+  }
+
+  expect kept.sizes.sum() == 2 * size
+}
+
+// Whether any moves among just the newcomers would be cheaper, by the summary's measure.
+fn could_improve(placed: Placement, batch: [List<F64>], weights: [F64]) -> Bool {
+  kept = placed.summary
+  grouping = Grouping {
+    memberships: placed.memberships,
+    centers: scaled_by_hand(kept.centers, kept.spreads, kept.importances),
+    sizes: kept.sizes,
+    has_settled: true,
+    summary: kept,
+  }
+
+  scaled = scaled_by_hand(batch, kept.spreads, kept.importances)
+  options = Options { max_size: kept.max_size }
+  grouping.can_save(scaled, weights.map(weight => some(weight)), options)
+    or grouping.can_save(scaled, weightless_alone(weights), options)
+}
+
+test "no moves among newcomers are cheaper, however light they are" (seed: Int) {
+  var rng = random.new(seed)
+  (count, dimensions) = (rng.between(2, 6), rng.between(1, 3))
+  records = any_records(edit rng, 60, dimensions)
+  options = Options {
+    max_size: 20.ceil_div(count) + 5,
+    attempts: 1,
+    standardize: true,
+    importances: any_importances(edit rng, dimensions),
+  }
+
+  kept = divided(Points.new(records[..20]), count, options).summary
+
+  batch = records[20..count * options.max_size - rng.below(3)]
+  scales = [1.0, [1.0, 1e-20][rng.below(2)], [1.0, 1e-60, 0.0][rng.below(3)]]
+  weights = batch.map(_ => scales[rng.below(3)] * (1.0 + rng.float()))
+  placed = place(kept, batch, weights)
+  expect placed.summary.sizes.all(size => size <= options.max_size)
+  expect not could_improve(placed, batch, weights)
+}
+
+test "a thousand newcomers fill the town's free seats, and one more is too many" {
+  set_time_limit(120s)
+  (spots, weights) = (town.spots(11_001, :clean), town.weights(11_001, :clean))
+  points = Points.weighted(spots[..10_000], weights[..10_000])
+  grouping = divided(points, 50, Options { min_size: 180, max_size: 220 })
+
+  placed = place(grouping.summary, spots[10_000..11_000], weights[10_000..11_000])
+  expect placed.summary.sizes == List.filled(50, 220) and placed.summary.centers == grouping.centers
+  expect not could_improve(placed, spots[10_000..11_000], weights[10_000..11_000])
+  expect place(grouping.summary, spots[10_000..], weights[10_000..]) fails :too_few_seats(1000)
+}
