@@ -27,7 +27,7 @@ pub fn balanced(
   claim result.memberships.size == old partition.memberships.size
   claim are_within(result.sizes, rooms)
 
-  ties = balance(costs, rooms, choices, edit partition)
+  (ties, _) = balance(costs, rooms, choices, edit partition)
   chosen = ties.broken(costs, choices, copy partition)
 
   // Breaking ties isn't proved. If it ever broke a limit, this would keep the answer that is.
@@ -35,13 +35,13 @@ pub fn balanced(
 }
 
 // Each mover has to start in one of its favorite groups, and there has to be a way to meet the
-// limits. It returns the ways in which another assignment could be just as cheap.
+// limits. It returns the ways in which another assignment could be just as cheap, and the prices.
 pub fn balance(
   costs: any Costs,
   rooms: [Room],
   choices: Choices,
   edit partition: Partition,
-) -> ignorable Ties {
+) -> ignorable (Ties, Ledger) {
   require partition.sizes.size == rooms.size, rooms.all(room => room.min_size <= room.max_size)
 
   claim are_within(partition.sizes, rooms)
@@ -72,7 +72,7 @@ pub fn balance(
     }
   }
 
-  ties_at(ledger, exits, quotas, rooms)
+  (ties_at(ledger, exits, quotas, rooms), ledger)
 }
 
 fn ties_at(ledger: Ledger, exits: Exits, sizes: [Int], rooms: [Room]) -> Ties {

@@ -106,6 +106,16 @@ pub fn Ledger.breaks_even(self, from: Size, to: Size, edge: Pair) -> Bool {
     and @prices[from].plus(edge).compare(@prices[to]) == 0
 }
 
+// The prices of the first `count` nodes, less the highest of them, and then rounded.
+pub fn Ledger.discounts(self, count: Size) -> List<F64> {
+  var highest = 0
+  for node in 1..count {
+    if @prices[node].compare(@prices[highest]) > 0 { highest = node }
+  }
+
+  @prices[..count].map(price => price.minus(@prices[highest]).rounded())
+}
+
 fn Ledger.close(edit self, node: Size, take total: Exact) {
   (@rounded_totals[node], @is_done[node]) = (total.rounded(), true)
   @totals[node] = total

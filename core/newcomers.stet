@@ -21,19 +21,39 @@ pub fn Newcomers.new(axes: [Axis], centers: [List<F64>], batch: [List<F64>]) -> 
   Newcomers { axes, count: centers.size, vectors }
 }
 
-// A tie goes to the first.
-pub fn Newcomers.nearest(self, newcomer: Size) -> Int {
-  var nearest = 0
-  for group in 1..@count {
-    if @excess(newcomer, group, nearest) < 0.0 { nearest = group }
-  }
+// How many newcomers a core takes at once.
+const share = 256
 
-  nearest
+// Returns each newcomer's nearest center. A tie goes to the first.
+pub fn Newcomers.nearest(self) -> List<Int> {
+  var groups = List.filled(@vectors.size - @count, 0)
+  groups.parallel_chunks(share, (first, edit chunk) => {
+    for at, edit nearest in chunk {
+      for group in 1..@count {
+        if @excess(first + at, group, nearest) < 0.0 { nearest = group }
+      }
+    }
+  })
+
+  groups
+}
+
+// Returns a row for each newcomer, with each center's excess over its nearest.
+pub fn Newcomers.gaps(self, nearest: [Int]) -> Vectors {
+  var gaps = Vectors.filled_by(nearest.size, @count, (_, _) => 0.0)
+  gaps.coordinates().parallel_chunks(share * @count, (start, edit chunk) => {
+    for at, edit gap in chunk {
+      newcomer = (start + at) / @count
+      gap = @excess(newcomer, (start + at) % @count, nearest[newcomer])
+    }
+  })
+
+  gaps
 }
 
 // How much greater the squared distance is to one center than to the other, in proportion. For a
 // distant newcomer, the two squares themselves would round to the same number.
-pub inline fn Newcomers.excess(self, newcomer: Size, group: Int, other: Int) -> F64 {
+inline fn Newcomers.excess(self, newcomer: Size, group: Int, other: Int) -> F64 {
   (xs, ours, theirs) = (@vectors.at(@count + newcomer), @vectors.at(group), @vectors.at(other))
   var sum = 0.0
   for at, axis in @axes {

@@ -6,7 +6,6 @@ import ./partition { Partition }
 import ./problem { Problem }
 import ./seating { seated }
 import ./summary { Summary }
-import ./vectors { Vectors }
 
 pub data Placement {
   // Each newcomer's group, and its measured distance from that group's center.
@@ -23,14 +22,10 @@ pub fn place(summary: Summary, batch: [List<F64>], weights: [F64]) -> Placement 
 
   measure = summary.measure()
   newcomers = Newcomers.new(measure.axes(), summary.centers, batch)
-  nearest = List.filled_by(batch.size, newcomer => newcomers.nearest(newcomer))
+  nearest = newcomers.nearest()
   var partition = Partition.new(nearest, rooms.size)
   if not all_fit(partition.sizes, rooms) {
-    gaps = Vectors.filled_by(batch.size, rooms.size, (newcomer, group) => {
-      newcomers.excess(newcomer, group, nearest[newcomer])
-    })
-
-    partition = seated(gaps, weights, rooms)
+    partition = seated(newcomers.gaps(nearest), weights, rooms)
   }
 
   distances = List.filled_by(batch.size, newcomer => {

@@ -1,7 +1,7 @@
 // Shares the free seats among newcomers, by the rules for dividing. Those that have weight get the
 // cheapest assignment, and then the weightless ones share what's left as if they each weighed 1.
 
-import ./balance { balanced }
+import ./balance { balance, balanced }
 import ./choices { Choices }
 import ./costs { Costs }
 import ./limits { Room }
@@ -65,6 +65,42 @@ fn Table.weighted(gaps: Vectors, rows: [Int], weights: [F64]) -> Table fails Pro
 }
 
 fn cheapest(table: Table, rooms: [Room]) -> Partition {
-  choices = Choices.all(Partition.new(table.rows.map(_ => 0), rooms.size))
+  if table.rows.is_empty() { return Partition.new([], rooms.size) }
+  cheapest_from(table, rooms, likely_prices(table, rooms))
+}
+
+// The prices that it starts from only change how long it takes.
+fn cheapest_from(table: Table, rooms: [Room], prices: [F64]) -> Partition {
+  choices = table.choices(prices)
   balanced(table, rooms, choices, Partition.new(choices.favorites(table), rooms.size))
+}
+
+fn Table.choices(self, prices: [F64]) -> Choices {
+  Choices { ..Choices.all(Partition.new(@rows.map(_ => 0), prices.size)), prices }
+}
+
+// A sample has one in this many newcomers, and that share of the seats.
+const thinning = 4
+
+// The solver moves one newcomer at a time, and from prices of 0 it may have to move nearly all. The
+// prices that suit a sample leave only a few in each group. A sample starts from its own sample's.
+fn likely_prices(table: Table, rooms: [Room]) -> List<F64> {
+  if table.rows.size <= thinning * rooms.size { return rooms.map(_ => 0.0) }
+
+  sample = table.sample()
+  shares = rooms.map(room => Room { min_size: 0, max_size: room.max_size.ceil_div(thinning) })
+  choices = sample.choices(likely_prices(sample, shares))
+  var partition = Partition.new(choices.favorites(sample), rooms.size)
+  (_, ledger) = balance(sample, shares, choices, edit partition)
+  ledger.discounts(rooms.size)
+}
+
+// It takes one from each run of newcomers. A hash picks which, since the batch may have a period.
+fn Table.sample(self) -> Table {
+  chosen = List.filled_by(@rows.size / thinning, run => {
+    hash = u64(run + @rows.size) *% 0x9e37_79b9_7f4a_7c15
+    run * thinning + Int(((hash ^ (hash >> 32)) *% 0x9e37_79b9_7f4a_7c15) >> 32) % thinning
+  })
+
+  Table { gaps: @gaps, rows: chosen.map(at => @rows[at]), weights: chosen.map(at => @weights[at]) }
 }

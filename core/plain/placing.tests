@@ -83,4 +83,8 @@ fn check_any_batch(seed: Int, most: Size) {
   }
 }
 
-test "any batch gets the plain answer" (seed: Int) { check_any_batch(seed, 30) }
+test "any batch gets the plain answer" (seed: Int) { check_any_batch(seed, 80) }
+
+test "a batch that's large enough to be sampled and shared among cores gets the plain answer" {
+  check_any_batch(each(0..12), 700)
+}
