@@ -96,7 +96,6 @@ pub fn Exits.drop_departed(edit self, group: Int, memberships: [Int]) {
   }
 }
 
-// A tie goes to the first point.
-fn is_cheaper(a: Exit, b: Exit) -> Bool {
-  if a.cost == b.cost { a.point < b.point } else { a.cost.is_below(b.cost) }
-}
+// Ties are left to ties.stet. Ordering them here would bring the same one of many equal points to
+// the top of every heap, and each of its moves would then have to sift them all.
+fn is_cheaper(a: Exit, b: Exit) -> Bool { a.cost.is_below(b.cost) }
