@@ -6,8 +6,9 @@ import random { Rng }
 import ./core/fit { Fit }
 import ./core/kmeans { Plan }
 import ./core/limits { Limits }
+import ./core/measure { are_importances }
 import ./core/partition { size_of }
-import ./core/placing
+import ./core/placing { is_batch }
 import ./core/points
 import ./core/problem
 import ./core/silhouette
@@ -77,10 +78,14 @@ pub fn Trial.count(self) -> Size { @grouping.count() }
 // `tried` goes from the fewest groups to the most, and includes the recommended trial.
 pub data Comparison { recommended: Trial, tried: List<Trial> }
 
-// Divides the points into `count` groups. It fails if the size limits rule that count out.
+// Divides the points into `count` groups. It fails if the size limits rule that count out, or the
+// points can't be measured as the options ask.
 pub fn divide(points: Points, count: Int, edit rng: Rng, options: Options = Options {}) -> Grouping
     fails Problem {
-  claim succeeds == is_possible(count, points.size(), options)
+  spec is_fair = is_possible(count, points.size(), options) and options.suit(points)
+
+  claim if succeeds { is_fair }
+  claim if fails and is_fair { options.measure() and fails :too_extreme }
   claim if succeeds {
     result.count() == count and result.is_valid(points.size(), options)
   }
@@ -102,8 +107,10 @@ pub fn compare(
   edit rng: Rng,
   options: Options = Options {},
 ) -> Comparison fails Problem {
-  claim if fails {
-    every count in fewest..=most { not is_possible(count, points.size(), options) }
+  claim if succeeds { options.suit(points) }
+  claim if fails and options.suit(points) {
+    (options.measure() and fails :too_extreme)
+      or every count in fewest..=most { not is_possible(count, points.size(), options) }
   }
 
   claim if succeeds {
@@ -155,6 +162,18 @@ pub fn compare(
 // weights, they all weigh the same.
 pub fn place(summary: Summary, newcomers: [List<F64>], weights: [F64]? = none) -> Placement
     fails Problem {
+  spec is_well_formed = is_batch(newcomers, summary)
+    and if weights is some(given) { placing.are_batch_weights(given, newcomers.size) }
+
+  claim if succeeds { is_well_formed and result.adds_to(summary, newcomers.size) }
+  claim if is_well_formed {
+    if newcomers.size > summary.free_seats() {
+      fails :too_few_seats(free) and free == summary.free_seats()
+    } else {
+      succeeds or fails :too_extreme
+    }
+  }
+
   ones = List.filled(newcomers.size, 1.0)
   placing.place(summary, newcomers, weights else ones)
 }
@@ -187,6 +206,8 @@ fn try_counts(
   options: Options,
   seed: u64,
 ) -> List<Trial> {
+  proved require space.is_for(points)
+
   claim result.size == counts.size
   claim every index, trial in result {
     trial.count() == counts[index] and trial.grouping.is_valid(points.size(), options)
@@ -233,6 +254,9 @@ fn Options.plan(self, seed: u64) -> Plan {
 }
 
 fn grouping_of(take fit: Fit, points: Points, space: Space, options: Options) -> Grouping {
+  proved require fit.centers.size >= 1
+  proved require fit.is_valid(space.measured(points), fit.centers.size, options.limits())
+
   (centers, has_settled) = (space.centers(points, fit), fit.has_settled)
   (memberships, sizes) = fit.partition.into_parts()
   Grouping {
@@ -251,10 +275,22 @@ pub spec fn is_possible(count: Int, point_count: Int, options: Options) -> Bool 
   1 <= count <= point_count and count * options.min_size <= point_count <= count * options.max_size
 }
 
-// Every point is in exactly one group, and no group is empty or outside the size limits.
+// Any importances are right for these points.
+pub spec fn Options.suit(self, points: Points) -> Bool {
+  if @importances is some(importances) { are_importances(importances, points.dimensions()) }
+}
+
+// One of the measuring options is given.
+pub spec fn Options.measure(self) -> Bool { @standardize or @importances is not none }
+
+// Every point is in exactly one group, and no group is empty or outside the size limits. The
+// summary is of the same groups.
 pub spec fn Grouping.is_valid(self, point_count: Int, options: Options) -> Bool {
   @memberships.size == point_count
     and @sizes.size == @centers.size
+    and identical(@summary.centers, @centers)
+    and @summary.sizes == @sizes
+    and @summary.max_size == options.max_size
     and (every group in @memberships { 0 <= group < @centers.size })
     and every group, size in @sizes {
       size == size_of(@memberships, group)

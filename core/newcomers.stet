@@ -12,6 +12,8 @@ pub type Newcomers { axes: List<Axis>, count: Size, vectors: Vectors }
 
 pub fn Newcomers.new(axes: [Axis], centers: [List<F64>], batch: [List<F64>]) -> Newcomers
     fails Problem {
+  claim if succeeds { result.size() == batch.size } else { fails :too_extreme }
+
   given = Vectors.of(centers, centers[0].size)
   var all = copy given
   for newcomer in batch { all.push(newcomer) }
@@ -21,12 +23,16 @@ pub fn Newcomers.new(axes: [Axis], centers: [List<F64>], batch: [List<F64>]) -> 
   Newcomers { axes, count: centers.size, vectors }
 }
 
+pub fn Newcomers.size(self) -> Int { @vectors.size - @count }
+
 // How many newcomers a core takes at once.
 const share = 256
 
 // Returns each newcomer's nearest center. A tie goes to the first.
 pub fn Newcomers.nearest(self) -> List<Int> {
-  var groups = List.filled(@vectors.size - @count, 0)
+  claim result.size == @size()
+
+  var groups = List.filled(@size(), 0)
   groups.parallel_chunks(share, (first, edit chunk) => {
     for at, edit nearest in chunk {
       for group in 1..@count {

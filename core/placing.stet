@@ -2,7 +2,7 @@
 
 import ./limits { Room, all_fit }
 import ./newcomers { Newcomers }
-import ./partition { Partition }
+import ./partition { Partition, size_of }
 import ./problem { Problem }
 import ./seating { seated }
 import ./summary { Summary }
@@ -17,7 +17,18 @@ pub data Placement {
 }
 
 pub fn place(summary: Summary, batch: [List<F64>], weights: [F64]) -> Placement fails Problem {
-  check_batch(batch, weights, summary.spreads.size)
+  spec is_well_formed = is_batch(batch, summary) and are_batch_weights(weights, batch.size)
+
+  claim if succeeds { is_well_formed and result.adds_to(summary, batch.size) }
+  claim if is_well_formed {
+    if batch.size > summary.free_seats() {
+      fails :too_few_seats(free) and free == summary.free_seats()
+    } else {
+      succeeds or fails :too_extreme
+    }
+  }
+
+  check_batch(batch, weights, summary)
   rooms = free_rooms(summary, batch.size)
 
   measure = summary.measure()
@@ -40,10 +51,12 @@ pub fn place(summary: Summary, batch: [List<F64>], weights: [F64]) -> Placement 
   }
 }
 
-fn check_batch(batch: [List<F64>], weights: [F64], dimensions: Size) fails Problem {
+fn check_batch(batch: [List<F64>], weights: [F64], summary: Summary) fails Problem {
+  claim succeeds == (is_batch(batch, summary) and are_batch_weights(weights, batch.size))
+
   if weights.size != batch.size { fail :wrong_weight_count }
   for point, vector in batch {
-    if vector.size != dimensions { fail :wrong_axis_count(point) }
+    if vector.size != summary.spreads.size { fail :wrong_axis_count(point) }
     if not vector.all(x => x.is_finite()) { fail :not_finite(point) }
     if weights[point] < 0.0 or not weights[point].is_finite() { fail :bad_weight(point) }
   }
@@ -55,4 +68,30 @@ fn free_rooms(summary: Summary, wanted: Size) -> List<Room> fails Problem {
   for size in summary.sizes { free += summary.max_size - size }
   if free < wanted { fail :too_few_seats(Int(free)) }
   summary.sizes.map(size => Room { min_size: 0, max_size: summary.max_size - size })
+}
+
+pub spec fn is_batch(batch: [List<F64>], summary: Summary) -> Bool {
+  every vector in batch {
+    vector.size == summary.spreads.size and every x in vector { x.is_finite() }
+  }
+}
+
+pub spec fn are_batch_weights(weights: [F64], batch_size: Int) -> Bool {
+  weights.size == batch_size and every weight in weights { weight.is_finite() and weight >= 0.0 }
+}
+
+// Every newcomer is in exactly one group, which has grown by just its newcomers and is within the
+// limit. Nothing else in the summary has changed.
+pub spec fn Placement.adds_to(self, before: Summary, batch_size: Int) -> Bool {
+  @memberships.size == batch_size
+    and @distances.size == batch_size
+    and (every group in @memberships { 0 <= group < before.sizes.size })
+    and @summary.sizes.size == before.sizes.size
+    and (every group, size in @summary.sizes {
+      size == before.sizes[group] + size_of(@memberships, group) and size <= before.max_size
+    })
+    and identical(@summary.centers, before.centers)
+    and identical(@summary.spreads, before.spreads)
+    and identical(@summary.importances, before.importances)
+    and @summary.max_size == before.max_size
 }

@@ -5,12 +5,22 @@ import ./balance { balance, balanced }
 import ./choices { Choices }
 import ./costs { Costs }
 import ./limits { Room }
-import ./partition { Partition }
+import ./partition { Partition, size_of }
 import ./problem { Problem }
 import ./vectors { Vectors }
 
 // `gaps` has a row for each newcomer, with its gap in each group. There have to be enough seats.
 pub fn seated(gaps: Vectors, weights: [F64], rooms: [Room]) -> Partition fails Problem {
+  proved require every room in rooms { room.max_size >= 0 }
+
+  claim if succeeds {
+    result.memberships.size == weights.size
+      and result.sizes.size == rooms.size
+      and every group, size in result.sizes { size <= rooms[group].max_size }
+  } else {
+    fails :too_extreme
+  }
+
   everyone = List.filled_by(weights.size, row => row)
   heavy = everyone.filter(row => weights[row] > 0.0)
   first = cheapest(Table.weighted(gaps, heavy, weights), rooms)
@@ -25,8 +35,19 @@ pub fn seated(gaps: Vectors, weights: [F64], rooms: [Room]) -> Partition fails P
 }
 
 fn merged(weights: [F64], heavy: [Int], light: [Int]) -> List<Int> {
+  claim result.size == weights.size
+  claim every group: Int {
+    size_of(result, group) <= size_of(heavy, group) + size_of(light, group)
+  }
+
   var groups = List<Int>(), taken = 0
   for row, weight in weights {
+    invariant groups.size == row and 0 <= taken <= heavy.size and 0 <= row - taken <= light.size
+    invariant every group: Int {
+      size_of(groups, group)
+        == size_of(heavy[..taken], group) + size_of(light[..row - taken], group)
+    }
+
     groups.push(if weight > 0.0 { heavy[taken] } else { light[row - taken] })
     taken += Int(weight > 0.0)
   }
@@ -65,6 +86,11 @@ fn Table.weighted(gaps: Vectors, rows: [Int], weights: [F64]) -> Table fails Pro
 }
 
 fn cheapest(table: Table, rooms: [Room]) -> Partition {
+  proved require every room in rooms { room.max_size >= 0 }
+
+  claim result.sizes.size == rooms.size
+  claim every group, size in result.sizes { size <= rooms[group].max_size }
+
   if table.rows.is_empty() { return Partition.new([], rooms.size) }
   cheapest_from(table, rooms, likely_prices(table, rooms))
 }
@@ -85,6 +111,8 @@ const thinning = 4
 // The solver moves one newcomer at a time, and from prices of 0 it may have to move nearly all. The
 // prices that suit a sample leave only a few in each group. A sample starts from its own sample's.
 fn likely_prices(table: Table, rooms: [Room]) -> List<F64> {
+  decreases table.rows.size
+
   if table.rows.size <= thinning * rooms.size { return rooms.map(_ => 0.0) }
 
   sample = table.sample()
@@ -97,6 +125,8 @@ fn likely_prices(table: Table, rooms: [Room]) -> List<F64> {
 
 // It takes one from each run of newcomers. A hash picks which, since the batch may have a period.
 fn Table.sample(self) -> Table {
+  claim result.rows.size == @rows.size / thinning
+
   chosen = List.filled_by(@rows.size / thinning, run => {
     hash = u64(run + @rows.size) *% 0x9e37_79b9_7f4a_7c15
     run * thinning + Int(((hash ^ (hash >> 32)) *% 0x9e37_79b9_7f4a_7c15) >> 32) % thinning

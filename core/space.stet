@@ -4,7 +4,7 @@
 import ./fit { Fit }
 import ./leaf { greater, lesser }
 import ./means { group_means }
-import ./measure { Measure, aligned, check_apart, check_importances }
+import ./measure { Measure, aligned, are_importances, check_apart, check_importances }
 import ./points { Points }
 import ./problem { Problem }
 import ./spreads { spreads_of }
@@ -18,6 +18,11 @@ pub type Space {
 }
 
 pub fn Space.new(points: Points, standardize: Bool, chosen: List<F64>?) -> Space fails Problem {
+  spec are_fair = if chosen is some(given) { are_importances(given, points.dimensions()) }
+
+  claim if succeeds { are_fair and result.is_for(points) }
+  claim if fails and are_fair { (standardize or chosen is not none) and fails :too_extreme }
+
   ones = List.filled(points.vectors.dimensions, 1.0)
   importances = chosen else ones
   check_importances(importances, ones.size)
@@ -29,12 +34,21 @@ pub fn Space.new(points: Points, standardize: Bool, chosen: List<F64>?) -> Space
   Space { measure, moved: moved(points, measure) }
 }
 
+pub spec fn Space.is_for(self, points: Points) -> Bool {
+  if @moved is some(moved) { moved.size() == points.size() }
+}
+
 // These two take the points that the space was made from.
 pub fn Space.measured(self, points: Points) -> read Points { @moved else points }
 
 // The fit's centers, in the caller's units. A measure can bring out an axis that's tiny beside the
 // others, so each axis is then averaged at its own scale.
 pub fn Space.centers(self, points: Points, fit: Fit) -> List<List<F64>> {
+  claim result.size == fit.centers.size
+  claim if fit.centers.dimensions == @measured(points).dimensions() {
+    every center in result { center.size == points.dimensions() }
+  }
+
   if @moved is none { return fit.unscaled_centers(points) }
 
   by_axis = List.filled_by(points.vectors.dimensions, axis => {
@@ -46,6 +60,8 @@ pub fn Space.centers(self, points: Points, fit: Fit) -> List<List<F64>> {
 }
 
 fn moved(points: Points, measure: Measure) -> Points fails Problem {
+  claim if succeeds { result.size() == points.size() } else { fails :too_extreme }
+
   (axes, offsets) = (measure.axes(), toward_zero(points.vectors))
   var vectors = aligned(axes, offsets)
   check_apart(axes, offsets, vectors)

@@ -12,6 +12,8 @@ const least_share = 1e-150
 // Offsets are taken from the heaviest point. So an axis that doesn't vary gets exactly 0, and one
 // that's far from 0 keeps its precision.
 pub fn spreads_of(points: Points) -> List<F64> fails Problem {
+  claim if fails { fails :too_extreme }
+
   heaviest = points.weights.find_max_by(weight => weight) else panic("there's a point")
   var spreads = List<F64>()
   for axis, anchor in points.vectors.at(heaviest) {

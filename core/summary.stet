@@ -62,6 +62,8 @@ internal fn Summary.measure(self) -> Measure {
   Measure { spreads: @spreads, importances: @importances }
 }
 
+pub spec fn Summary.free_seats(self) -> Int { @sizes.sum(size => @max_size - size) }
+
 // The same groups, with this many more members in each.
 internal fn Summary.grown(self, more: [Int]) -> Summary {
   proved require more.size == @sizes.size
