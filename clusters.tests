@@ -671,3 +671,33 @@ test "a thousand newcomers fill the town's free seats, and one more is too many"
   expect not could_improve(placed, spots[10_000..11_000], weights[10_000..11_000])
   expect place(grouping.summary, spots[10_000..], weights[10_000..]) fails :too_few_seats(1000)
 }
+
+fn any_extremes(edit rng: Rng, size: Size) -> List<F64> {
+  List.filled_by(size, _ => extremes[rng.below(extremes.size)])
+}
+
+test "extreme records are refused, or give a summary that can be rebuilt and placed in" (
+  seed: Int,
+) {
+  var rng = random.new(seed)
+  size = rng.between(2, 8)
+  vectors =
+    List.filled_by(size, _ => any_extremes(edit rng, 2).map(x => x * F64(rng.between(-1, 1))))
+  weights = [1.0] + any_extremes(edit rng, size - 1)
+  points = Points.weighted(vectors, weights) catch :too_large(_) { return }
+  importances = [extremes[rng.between(1, extremes.size - 1)]] + any_extremes(edit rng, 1)
+  options = Options { max_size: size - 1, attempts: 1, standardize: rng.chance(0.5), importances }
+  trial = compared(points, 2, 2, options).recommended catch :too_extreme { return }
+
+  kept = trial.grouping.summary
+  expect rebuilt(kept, kept.max_size) == kept
+  placed = place(rebuilt(kept, size), vectors, weights) catch :too_extreme { return }
+  expect placed.summary.sizes == [size, size]
+}
+
+test "measuring refuses a weight that's too small to keep, which would skew spreads and scores" {
+  points = Points.weighted(on_a_line([0.0, 1.0, 3.0]), [1e300, each(1e-10, 1e-300), 1e300])
+  options = each(Options { standardize: true }, Options { importances: [2.0] })
+  expect compared(points, 2, 2, options) fails :too_extreme
+  expect compared(points, 2, 2) succeeds
+}

@@ -17,8 +17,8 @@ pub type Points {
   internal readonly weights: List<F64>,
   scale_exponent: Int,
 
-  // The points whose weights were so small that scaling took them to 0.
-  vanished: Set<Size>,
+  // Whether a weight was so small beside the largest that scaling may have lost its digits.
+  internal readonly has_faint_weight: Bool,
 }
   claim @vectors.size == @weights.size and @weights.size >= 1
 
@@ -50,16 +50,12 @@ pub fn Points.weighted(vectors: [List<F64>], weights: [F64]) -> Points fails Pro
   var scaled = Vectors.of(vectors, vectors[0].size), scaled_weights = copy weights
   scale_by(edit scaled.coordinates(), scale_exponent)
   scale_by(edit scaled_weights, -largest_magnitude(weights).frexp().1)
-  var vanished = Set<Size>()
+  var has_faint_weight = false
   for point, weight in weights {
-    if weight > 0.0 and scaled_weights[point] == 0.0 { vanished.add(point) }
+    if weight > 0.0 and scaled_weights[point] < F64.smallest_normal() { has_faint_weight = true }
   }
 
-  Points { vectors: scaled, weights: scaled_weights, scale_exponent, vanished }
-}
-
-internal fn Points.was_given_weight(self, point: Size) -> Bool {
-  @weights[point] > 0.0 or @vanished.has(point)
+  Points { vectors: scaled, weights: scaled_weights, scale_exponent, has_faint_weight }
 }
 
 // The same weights on other vectors, which are in the same units as these points' own.

@@ -27,10 +27,13 @@ pub fn Space.new(points: Points, standardize: Bool, chosen: List<F64>?) -> Space
   importances = chosen else ones
   check_importances(importances, ones.size)
 
-  measure = Measure { spreads: if standardize { spreads_of(points) } else { ones }, importances }
-
   // Spreads that happen to be 1 don't skip the move, or an axis's unit could change the rounding.
-  if not standardize and importances == ones { return Space { measure, moved: none } }
+  if not standardize and importances == ones {
+    return Space { measure: Measure { spreads: ones, importances }, moved: none }
+  }
+
+  if points.has_faint_weight { fail :too_extreme }
+  measure = Measure { spreads: if standardize { spreads_of(points) } else { ones }, importances }
   Space { measure, moved: moved(points, measure) }
 }
 

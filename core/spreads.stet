@@ -1,13 +1,9 @@
 // Each axis's weighted standard deviation, dividing by the total weight.
 
 import math
-import ./points { Points, unit }
+import ./points { Points }
 import ./problem { Problem }
 import ./vectors { Vectors }
-
-// The least that a spread may be, as a share of the farthest offset. Below this it would rest on
-// weights so small that scaling them lost their digits.
-const least_share = 1e-150
 
 // Offsets are taken from the heaviest point. So an axis that doesn't vary gets exactly 0, and one
 // that's far from 0 keeps its precision.
@@ -19,7 +15,7 @@ pub fn spreads_of(points: Points) -> List<F64> fails Problem {
   for axis, anchor in points.vectors.at(heaviest) {
     // A weightless point may be so far away that it would set the wrong scale.
     offsets = Vectors.filled_by(points.size(), 1, (point, _) => {
-      if points.was_given_weight(point) {
+      if points.weights[point] > 0.0 {
         points.vectors.coordinate(point, axis) - anchor
       } else {
         0.0
@@ -40,11 +36,7 @@ fn deviation(line: Points) -> F64 fails Problem {
   mean = math.sum_of_pairs(line.weights, offsets, (weight, x) => weight * x) / total
   squares =
     math.sum_of_pairs(line.weights, offsets, (weight, x) => weight * (x - mean) * (x - mean))
-  scaled = (squares / total).sqrt()
-  spread = line.unscaled([scaled])[0]
-  if scaled * unit < least_share or spread < F64.smallest_normal() or not spread.is_finite() {
-    fail :too_extreme
-  }
-
+  spread = line.unscaled([(squares / total).sqrt()])[0]
+  if spread < F64.smallest_normal() or not spread.is_finite() { fail :too_extreme }
   spread
 }

@@ -29,14 +29,10 @@ test "spreads match their definition, in any unit and however far from 0" (seed:
   expect spreads_of(points)[0].ldexp(-exponent).is_near(variance.sqrt(), 1e-12)
 }
 
-test "a spread that can't be worked out or written down is refused" {
+test "a spread that is too small for an F64 is refused, but no other" {
   expect spreads_of(Points.new([[-F64.max_value()], [F64.max_value()]])) == [F64.max_value()]
   expect spreads_of(Points.new([[0.0], [each(5e-324, 1e-310)]])) fails :too_extreme
 
   pair: List<List<F64>> = [[0.0], [1.0]]
-  expect (spreads_of(Points.weighted(pair, [1.0, 1e-290]))[0] / 1e-145).is_near(1.0, 1e-12)
-  expect spreads_of(Points.weighted(pair, [1e300, each(1e-10, 1e-300)])) fails :too_extreme
-
-  // The light point is no loss if others make the spread.
-  expect spreads_of(Points.weighted(pair + [[2.0]], [1e300, 1e-300, 1e300])) == [1.0]
+  expect (spreads_of(Points.weighted(pair, [1.0, 1e-306]))[0] / 1e-153).is_near(1.0, 1e-12)
 }
