@@ -1,3 +1,4 @@
+import json { Json }
 import random
 import ./bench/town { Blemish }
 import ./core/samples {
@@ -700,4 +701,16 @@ test "measuring refuses a weight that's too small to keep, which would skew spre
   options = each(Options { standardize: true }, Options { importances: [2.0] })
   expect compared(points, 2, 2, options) fails :too_extreme
   expect compared(points, 2, 2) succeeds
+}
+
+data Saved { options: Options, grouping: Grouping }
+Saved is Json
+
+test "a grouping can still be saved, but a spoiled summary can't be read" {
+  options = Options { max_size: 6, standardize: true }
+  saved = Saved { options, grouping: in_two(customers(), options).grouping }
+
+  text = json.encode(saved)
+  expect json.try_decode<Saved>(text) == saved
+  expect json.try_decode<Saved>(text.replace("13000", "-1")) is none
 }

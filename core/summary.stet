@@ -50,6 +50,33 @@ pub fn Summary.new(
   Summary { centers, sizes, spreads, importances, max_size }
 }
 
+// What a format such as JSON writes for a summary. Without it, a caller couldn't save a grouping.
+// One that's read back is checked as `Summary.new` checks it.
+pub data Numbers {
+  centers: List<List<F64>>,
+  sizes: List<Int>,
+  spreads: List<F64>,
+  importances: List<F64>,
+  max_size: Int,
+}
+
+pub Summary is StandIn {
+  fn stand_in(self) -> Numbers {
+    Numbers {
+      centers: @centers,
+      sizes: @sizes,
+      spreads: @spreads,
+      importances: @importances,
+      max_size: @max_size,
+    }
+  }
+
+  fn from_stand_in(take numbers: Numbers) -> Summary? {
+    Numbers { centers, sizes, spreads, importances, max_size } = numbers
+    Summary.new(centers, sizes, spreads, importances, max_size) catch _ { return none }
+  }
+}
+
 // For groups that the package has just made.
 pub fn summary_of(centers: [List<F64>], sizes: [Int], measure: Measure, max_size: Int) -> Summary {
   proved require centers.size >= 1 and sizes.size == centers.size
