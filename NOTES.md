@@ -1,7 +1,7 @@
 # Notes
 
 ## Open questions about the spec
-- Numbers that are too extreme to measure are to be refused "in any call", but without the measuring options "every answer stays as today". Dividing already lets vanishingly small distances and weights count as 0 (see below). Should it refuse those too? For now it doesn't, and only the measuring options and placing have new refusals.
+- Numbers that are too extreme to measure are to be refused "in any call", but without the measuring options "every answer stays as today". Dividing already lets vanishingly small distances and weights count as 0 (see README.md). Should it refuse those too? For now it doesn't, and only the measuring options and placing have new refusals.
 
 ## Rules that must always hold
 1. Every point belongs to exactly one group.
@@ -10,7 +10,7 @@
 4. The recommended count has the best average silhouette among those tried, and a tie goes to fewer groups.
 5. Each center is the weighted mean of its group, in the caller's units and on every axis, and each silhouette describes the groups that were returned.
 6. A request is refused only if it's malformed, can't be met or is too extreme to measure, and every count in the range that can be met is tried.
-7. The same points, options and random numbers give the same answer, on any number of cores. It's the one that core/plain/ gives, bit for bit.
+7. The same points, options and random numbers give the same answer, on any number of cores. It's the one that core/plain/ gives, bit for bit, or for a placement, apart from rounding.
 8. In a settled grouping, no moves within the limits are cheaper for its centers, apart from rounding. Weightless points share the remaining seats at the least sum of squared distances.
 9. In every distance, a difference along an axis counts as difference × importance ÷ spread. An axis whose importance or spread is 0 counts for nothing, even for weightless points and newcomers.
 10. When standardizing, multiplying an axis by a power of two changes no membership or silhouette, short of overflow or underflow.
@@ -35,8 +35,8 @@
 - A `min_size` below 1 means 1.
 - Group numbers mean nothing, and don't match from one count to another.
 - A call that succeeds draws one number from the generator. A count's groups are the same from `divide` as from `compare`, whatever the range.
-- Points are refused as `:too_large` if one coordinate is over 1e120, and also over 1e250 times another that isn't 0.
-- Distances below about 1e-270 of the largest coordinate, and weights below about 1e-308 of the largest weight, lose precision and may count as 0.
+- Importances that are all 1 give the same answer as none. An empty list of them is refused as too few.
+- When dividing, measuring may round a coordinate in its last digit, which can split a tie between different points.
 - A summary gives the spread of every axis, even one whose importance is 0.
 - Points with no coordinates have an empty list of importances, which doesn't count as all 0.
 - A batch that's malformed is refused as that, even if it also has too few seats.

@@ -1,6 +1,6 @@
 # clusters
 
-A Stet package that divides weighted points into groups by k-means, so that a few typical points can stand for thousands. It keeps each group within size limits, and compares group counts by silhouette.
+A Stet package that divides weighted points into groups by k-means, so that a few typical points can stand for thousands. It keeps each group within size limits, and compares group counts by silhouette. It can measure records in their own units, and place newcomers in the groups later.
 
 Add it to your project with `stet add PATH/TO/THIS/FOLDER local/clusters`, and then:
 
@@ -35,10 +35,12 @@ demo/main.stet is a longer example, which segments a shop's customers.
 | `Points.weighted(vectors, weights)` | Points with weights, which may be 0 but not all 0. |
 | `compare(points, fewest, most, edit rng, options)` | A `Trial` in `tried` for each count in the range that the size limits allow, and the `recommended` one. |
 | `divide(points, count, edit rng, options)` | A `Grouping` for one count, without the cost of silhouettes. |
+| `place(summary, newcomers, weights)` | A `Placement` of a batch of vectors in an earlier grouping's groups. The weights may be left out. |
+| `Summary.new(centers, sizes, spreads, importances, max_size)` | A summary, rebuilt from its numbers. |
 
-A `Grouping` has each point's group in `memberships`, and each group's `centers` and `sizes`. A `Trial` has a `grouping`, each point's score in `silhouettes`, and their weighted `average_silhouette`, to 12 decimal places. A silhouette runs from -1, for a point that's closer to another group, to 1 for one that's plainly in the right one. Only the ratios of the weights enter it, so **a point of weight 3 doesn't score as three copies of it would.** Copies would count each other as neighbors at no distance.
+A `Grouping` has each point's group in `memberships`, each group's `centers` and `sizes`, and a `summary` to keep. A `Trial` has a `grouping`, each point's score in `silhouettes`, and their weighted `average_silhouette`, to 12 decimal places. A silhouette runs from -1, for a point that's closer to another group, to 1 for one that's plainly in the right one. Only the ratios of the weights enter it, so **a point of weight 3 doesn't score as three copies of it would.** Copies would count each other as neighbors at no distance.
 
-Each call fails with a `Problem` if its input is malformed or no count is possible. Like any k-means, this finds good groups, and not always the best.
+Each call fails with a `Problem` if its input is malformed or too extreme to measure, no count is possible, or a batch has too few seats. Like any k-means, this finds good groups, and not always the best.
 
 | Option | Default | Meaning |
 |-|-|-|
@@ -52,6 +54,48 @@ Each call fails with a `Problem` if its input is malformed or no count is possib
 Distance is Euclidean, and a difference along an axis counts as difference × importance ÷ spread, in silhouettes too. So if your axes have different units, such as age and income, pass `Options { standardize: true }`, or the one with the biggest numbers drowns the rest. An axis whose importance or spread is 0 counts for nothing. Centers are always weighted means in your own units, on every axis.
 
 **One wild value inflates a spread,** and the ordinary differences along that axis then count for next to nothing. Mend or remove such values first, or give those points a weight of 0.
+
+## Placing newcomers
+Dividing again would move many of the old points, so keep a grouping's `summary` and place each new batch in that.
+
+```stet
+import local/clusters { Options, Points, Summary }
+import random
+
+fn main() {
+  // Ages and incomes.
+  customers = Points.new([[20.0, 33e3], [20.0, 67e3], [60.0, 33e3], [60.0, 67e3]])
+  var rng = random.new(7)
+  options = Options { standardize: true, importances: [2.0, 1.0], max_size: 3 }
+  kept = clusters.divide(customers, 2, edit rng, options).summary
+
+  // A later run rebuilds it from the numbers that were stored, here with a higher limit.
+  summary = Summary.new(kept.centers, kept.sizes, kept.spreads, kept.importances, 4)
+  placed = clusters.place(summary, [[30.0, 50e3], [25.0, 50e3], [35.0, 50e3]])
+  Console.print("{placed.memberships} at {placed.distances}, making {placed.summary.sizes}")
+}
+```
+```text
+[1, 1, 0] at [1, 0.5, 2.5], making [3, 4]
+```
+A `Summary` has the `centers`, `sizes`, `spreads`, `importances` and `max_size`, which is `Int.max_value()` if there's no limit. `Summary.new` refuses one with no groups, lengths that disagree, a number that isn't finite, a negative spread, bad importances, or a size below 1 or above the limit.
+
+A `Placement` has each newcomer's group in `memberships`, its measured distance from that group's center in `distances`, and the `summary` with its new sizes, ready for the next batch. Nothing else in the summary changes, and no random numbers are drawn.
+- Each newcomer goes to its nearest center, and a tie to the lower group, if that leaves every group within the limit.
+- Otherwise the batch takes the free seats at the least sum of weight × squared distance. Of equally cheap ways, it takes the one that suits the first newcomers best. Weightless ones then share the seats that are left. Earlier members never move.
+- With too few seats, the whole batch is refused as `:too_few_seats(free)`. A malformed newcomer's `Problem` gives its position, from 0. A batch may be empty, or all weightless.
+
+## Numbers that are too extreme
+Points are refused as `:too_large` if one coordinate is over 1e120, and also over 1e250 times another that isn't 0. These are refused as `:too_extreme`, where a measured coordinate is coordinate × importance ÷ spread:
+
+| When | What's refused |
+|-|-|
+| Standardizing | A spread that isn't 0, but is under 2.2e-308 or rounds to infinity. |
+| Standardizing, or with importances other than 1 | A weight that isn't 0, but is under about 1e-308 of the largest. Or two points that differ only in measured coordinates under about 1e-250 of the largest, once each axis's range is slid to touch 0. |
+| Placing | Two centers that differ only in measured coordinates under about 1e-250 of the largest, newcomers' included. Or a newcomer whose distance from its center, or difference on an axis that counts, is over 1.8e308. |
+| Placing, if the nearest centers break the limit | A weight that isn't 0, but is under about 1e-350 of the largest. Or a newcomer whose costs in two groups differ by under about 1e-590 of the largest weight × the largest measured coordinate squared. |
+
+Without the measuring options, dividing doesn't refuse such numbers. Distances below about 1e-270 of the largest coordinate, and weights below about 1e-308 of the largest, may then count as 0.
 
 ## How it works, and how fast
 The starting centers are spread out by greedy k-means++. If the nearest centers would break a size limit, a minimum-cost flow finds the cheapest assignment that doesn't. Of several that are equally cheap, it takes the one that suits the first points best. Silhouettes are exact, so their time grows with the square of the number of points.
@@ -68,6 +112,7 @@ core/plain/ has a short, slow version of all that, which defines the answers. Th
 | Ties | Only the points that are tied, or nearly so, go to the exact solver. | choices, balance, ties |
 | Weightless points | They fill whichever groups lack points, and get their best seats as an attempt ends. | fillers, attempt |
 | Outliers | A group that one has dragged far away is scored and priced apart from the rest. | remote, rivals |
+| Newcomers | The exact solver starts from the prices that suit a quarter of the batch. | seating |
 | Silhouettes | A point is measured only against its own group and those that could be next closest. | silhouette, outline, distance_sums |
 
 bench/main.stet runs these jobs, with the default attempts, on unevenly weighted points in overlapping clumps. The times are from a shared machine with AVX-512, and were up to twice as long when it was busy. The memory is the whole program's peak. Set `STET_CORES` to use fewer cores.
@@ -92,7 +137,17 @@ It also divides a town's 10,000 places (bench/town.stet) into 50 groups of 180 t
 | 100,000 places in 64 groups of 1,400 to 1,700 | 0.85 s |
 | The same, and one weighs 0 | 0.9 s |
 
+Measuring moves a copy of the points once, and adds little time. bench/newcomers.stet places 100,000 newcomers in 64 groups, where they fill every seat:
+
+| The batch | Time on 4 cores |
+|-|-|
+| Spread like the town, crowded in one corner, weightless, or with whole coordinates | 0.5 s |
+| In 50 dimensions | 0.9 s |
+| Weights from 1e-100 to 1e-20 | 1.2 s |
+| All at one spot | 2.5 s |
+
 Some data defeats the shortcuts:
+- **Sharing out seats among newcomers** takes about 40 bytes for each pair of a newcomer and a group, or 60 if most are tied. Its time grows with the square of the groups or faster, so 10,000 newcomers who fill 1,000 groups take half a minute. If the nearest centers fit, a million newcomers in 64 groups take 0.15 s.
 - **Size limits cost more with extreme blemishes.** The town takes 7 to 10 times as long as when it's clean if most of its places weigh 0, or it has ten outliers, or an outlier in just three groups. It takes 25 times as long if one spot fills several groups, or an outlier is over about 1e7 town-widths away. It takes 60 times as long if a tenth of the weights are under 1e-19 of the largest, but not 0. Such a round can take about 24 bytes for each pair of a point and a group, on each core.
 - **More groups than distinct points** take several times as long as usual.
 - **Points that are far from 0,** by about 1e12 times the width of a group, take hundreds of times as long. Subtract a common offset first.
@@ -100,7 +155,10 @@ Some data defeats the shortcuts:
 ## What's proved, and what's tested
 **Proved,** for every call that returns:
 - Every point is in exactly one group, no group is empty or outside the size limits, and `sizes` are the true sizes. That's proved of every round of the code that `divide` and `compare` run, and nothing checks the answer afterward.
-- `divide` gives the count that was asked for, and fails only if that count is impossible. `compare` tries every possible count in its range and no other, and fails only if there's none.
+- `divide` gives the count that was asked for, and fails only if that count is impossible. `compare` tries every possible count in its range and no other, and fails only if there's none. With a measuring option, they also refuse bad importances, always, and may refuse numbers as too extreme. Which numbers those are is only tested.
+- A grouping's summary has its centers, sizes and upper limit. `Summary.new` accepts just the numbers described above, and keeps them as they are.
+- `place` puts every newcomer in exactly one group, and takes no group over its limit. Each size grows by just that group's newcomers, and nothing else in the summary changes. Which group a newcomer gets, and its distance, are only tested.
+- `place` refuses a malformed batch. It refuses any other only as too extreme, or because there are too few seats, and then it gives the true number.
 - `tried` goes from the fewest groups to the most, with no count repeated.
 - Each trial has one silhouette for each point, and each center has as many coordinates as the points. Their values are only tested.
 - The recommended trial is one of those tried. None has a higher `average_silhouette`, or an equal one with fewer groups. Working out those scores is only tested.
@@ -117,6 +175,9 @@ The proof of the size limits doesn't look inside the quick ways to assign points
 - The assignment within size limits is the cheapest one, apart from rounding. It's compared with another solver, and settled groups are searched for any moves that would improve them, however light the points.
 - Of equally cheap assignments, the one taken suits the first points best. That's compared with trying every assignment of a few points.
 - With size limits, each of the town's blemishes takes at most five times as long as clean data, and random mixtures of them at most ten.
+- Spreads and measured distances match their definitions. When standardizing, a power of two on an axis changes no membership or silhouette.
+- Newcomers get the groups that the rules for dividing give, ties included. That's compared with core/plain/ on whole numbers, and other batches are searched for cheaper moves. Starting from a sample's prices changes no placement.
+- Placing a settled grouping's own points gives each its group back, if it had no size limits.
 - Counts that truly tie get the same `average_silhouette`.
 - The same input and random numbers give the same groups, on one core or on several.
 - Calls finish, and don't panic.
