@@ -106,14 +106,18 @@ pub fn Ledger.breaks_even(self, from: Size, to: Size, edge: Pair) -> Bool {
     and @prices[from].plus(edge).compare(@prices[to]) == 0
 }
 
-// The prices of the first `count` nodes, less the highest of them, and then rounded.
-pub fn Ledger.discounts(self, count: Size) -> List<F64> {
-  var highest = 0
-  for node in 1..count {
-    if @prices[node].compare(@prices[highest]) > 0 { highest = node }
+// The groups' rounded prices, for starting another search that has no lower limits. Only a full
+// group's is below 0. If they're all below the pool's, the highest becomes 0, to keep their digits.
+pub fn Ledger.discounts(self) -> List<F64> {
+  pool = @prices.size - 1
+  var base = 0
+  for group in 1..pool {
+    if @prices[group].compare(@prices[base]) > 0 { base = group }
   }
 
-  @prices[..count].map(price => price.minus(@prices[highest]).rounded())
+  // An empty group's price can be above the pool's.
+  if @prices[base].compare(@prices[pool]) > 0 { base = pool }
+  @prices[..pool].map(price => min(price.minus(@prices[base]).rounded(), 0.0))
 }
 
 fn Ledger.close(edit self, node: Size, take total: Exact) {

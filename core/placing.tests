@@ -84,3 +84,9 @@ test "numbers that are too extreme to measure are refused" {
   expect on_line(line(), [9.0, 1.0, 4.0], [1.0, 5e-324, 1e-322]).memberships == [1, 1, 0]
   expect on_line(line(), [1e240, 1.0, 4.0], [1.0, 1e-300, 1e-299]) fails :too_extreme
 }
+
+test "the largest sizes and limits don't overflow" {
+  most = Int.max_value()
+  summary = Summary.new([[0.0], [10.0], [20.0]], [most - 1, 1, 1], [1.0], [1.0], most)
+  expect on_line(summary, List.filled_by(100, at => F64(at) / 50.0)).summary.sizes == [most, 100, 1]
+}

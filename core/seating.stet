@@ -120,7 +120,7 @@ fn likely_prices(table: Table, rooms: [Room]) -> List<F64> {
   choices = sample.choices(likely_prices(sample, shares))
   var partition = Partition.new(choices.favorites(sample), rooms.size)
   (_, ledger) = balance(sample, shares, choices, edit partition)
-  ledger.discounts(rooms.size)
+  ledger.discounts()
 }
 
 // It takes one from each run of newcomers. A hash picks which, since the batch may have a period.

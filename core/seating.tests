@@ -27,3 +27,24 @@ test "starting from a sample's prices never changes a placement" (seed: Int) {
   expect cheapest(table, rooms).memberships
     == cheapest_from(table, rooms, rooms.map(_ => 0.0)).memberships
 }
+
+// The solver would start by trying to fill such a group, one seat at a time.
+test "a sample doesn't price a group as full if it has more seats than there are newcomers" (
+  seed: Int,
+) {
+  var rng = random.new(seed)
+  (count, size) = (rng.between(3, 6), rng.between(100, 400))
+  farness = List.filled_by(count, _ => [0.0, 0.3, 50.0][rng.below(3)])
+  gaps = Vectors.filled_by(size, count, (_, group) => farness[group] + rng.float())
+  rooms = List.filled_by(count, group => {
+    Room {
+      min_size: 0,
+      max_size: if group == 0 or rng.chance(0.4) { 100_000 } else { rng.below(60) },
+    }
+  })
+
+  table = Table.weighted(gaps, List.filled_by(size, row => row), List.filled(size, 1.0))
+  for group, price in likely_prices(table, rooms) {
+    expect price == 0.0 or rooms[group].max_size <= size
+  }
+}
