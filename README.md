@@ -147,7 +147,7 @@ Measuring moves a copy of the points once, and adds little time. bench/newcomers
 | All at one spot | 2.5 s |
 
 Some data defeats the shortcuts:
-- **Sharing out seats among newcomers** takes about 40 bytes for each pair of a newcomer and a group, or 60 if most are tied. Its time grows with the square of the groups or faster, so 10,000 newcomers who fill 1,000 groups take half a minute. If the nearest centers fit, a million newcomers in 64 groups take 0.15 s.
+- **Sharing out seats among newcomers** takes about 40 bytes for each pair of a newcomer and a group, or 60 if most are tied. Those 100,000 take up to 6 s if the 64 groups have only two different centers. The time grows with the square of the groups or faster, so 10,000 newcomers who fill 1,000 groups take half a minute. If the nearest centers fit, a million newcomers in 64 groups take 0.15 s.
 - **Size limits cost more with extreme blemishes.** The town takes 7 to 10 times as long as when it's clean if most of its places weigh 0, or it has ten outliers, or an outlier in just three groups. It takes 25 times as long if one spot fills several groups, or an outlier is over about 1e7 town-widths away. It takes 60 times as long if a tenth of the weights are under 1e-19 of the largest, but not 0. Such a round can take about 24 bytes for each pair of a point and a group, on each core.
 - **More groups than distinct points** take several times as long as usual.
 - **Points that are far from 0,** by about 1e12 times the width of a group, take hundreds of times as long. Subtract a common offset first.

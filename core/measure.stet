@@ -43,19 +43,19 @@ fn Measure.counts(self, axis: Int) -> Bool { @spreads[axis] > 0.0 and @importanc
 // may not fit in an F64. The three are kept apart so that rounding splits as few ties as it can.
 pub data Axis { index: Size, over: F64, under: F64, exponent: Int }
 
-// It changes the length by less than a factor of 4.
+// It changes the length by less than a factor of 2.
 pub inline fn Axis.stretched(self, length: F64) -> F64 { length * @over / @under }
 
-// They're relative to the first, so any that count as much as it does aren't stretched at all.
 pub fn Measure.axes(self) -> List<Axis> {
   indexes = List.filled_by(@spreads.size, index => index).filter(index => @counts(index))
-  indexes.map(index => {
+  axes = indexes.map(index => {
     (importance, spread) = (@importances[index].frexp(), @spreads[index].frexp())
-    over = importance.0 * @spreads[indexes[0]].frexp().0
-    under = spread.0 * @importances[indexes[0]].frexp().0
-    axis = Axis { index, over, under, exponent: importance.1 - spread.1 }
-    if over == under { Axis { ..axis, over: 1.0, under: 1.0 } } else { axis }
+    Axis { index, over: importance.0, under: spread.0, exponent: importance.1 - spread.1 }
   })
+
+  // Stretching them all alike would only add rounding.
+  are_alike = axes.all(axis => axis.over == axes[0].over and axis.under == axes[0].under)
+  if are_alike { axes.map(axis => Axis { ..axis, over: 1.0, under: 1.0 }) } else { axes }
 }
 
 // Keeps the axes that count, and multiplies each by a power of two, which changes no digits. Once

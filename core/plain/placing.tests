@@ -88,3 +88,7 @@ test "any batch gets the plain answer" (seed: Int) { check_any_batch(seed, 80) }
 test "a batch that's large enough to be sampled and shared among cores gets the plain answer" {
   check_any_batch(each(0..12), 700)
 }
+
+test "an importance of 3 doesn't split a tie that's exact in whole numbers" {
+  check_any_batch(-1033382087365636992, 80)
+}
