@@ -1,7 +1,7 @@
 # Notes
 
 ## Open questions about the spec
-- Numbers that are too extreme to measure are to be refused "in any call", but without the measuring options "every answer stays as today". Dividing already lets vanishingly small distances and weights count as 0 (see README.md). Should it refuse those too? For now it doesn't, and only the measuring options and placing have new refusals.
+- A settled grouping's own centers have to give its groups back, but starting centers also bring in rule 14. So points that are too extreme to measure, which plain dividing accepts, are refused even from their own centers. Should they get plain dividing's answers instead? For now, rule 14 wins.
 
 ## Rules that must always hold
 1. Every point belongs to exactly one group.
@@ -17,7 +17,9 @@
 11. Placing never takes a group over its limit, and changes nothing in a summary but its sizes. It takes the whole batch or none of it, and draws no random numbers.
 12. Newcomers go to their nearest centers if the limit allows, with a tie to the lower group. Otherwise they take the free seats at the least sum of weight × squared distance. Ties and weightless newcomers follow the rules for dividing.
 13. Placing the points of a settled grouping that had no size limits, in any batches, gives each its own group back, unless another center is as close, apart from rounding.
-14. Numbers that are too extreme to measure are refused, and not answered wrongly.
+14. Numbers that are too extreme to measure are refused, and not answered wrongly. The one exception is dividing or comparing with neither a measuring option nor starting centers.
+15. Starting centers take the place of those that dividing would have picked, and are measured as the points are. Group n starts at center n, and a point that's equally near two goes to the lower group. There's one attempt, whatever the random numbers, and spreads come from the points alone.
+16. Dividing the same points with the same options, from a settled grouping's own centers, gives the same groups under the same numbers, apart from ties and rounding.
 
 ## Other rules that a user would notice
 - A group's size is its number of points, whatever they weigh, and all groups share one pair of limits.
@@ -33,10 +35,12 @@
 - In a settled grouping, a point is away from its nearest center only because of a size limit, or of rounding in the centers.
 - If rounding sends the points around a cycle, the grouping counts as settled, even if a move could still improve it.
 - A `min_size` below 1 means 1.
-- Group numbers mean nothing, and don't match from one count to another.
-- A call that succeeds draws one number from the generator. A count's groups are the same from `divide` as from `compare`, whatever the range.
+- Without starting centers, group numbers mean nothing, and don't match from one count to another.
+- A call that succeeds draws one number from the generator, even with starting centers. A count's groups are the same from `divide` as from `compare`, whatever the range.
 - Importances that are all 1 give the same answer as none. An empty list of them is refused as too few.
-- When dividing, measuring may round a coordinate in its last digit, which can split a tie between different points.
+- When dividing, measuring may round a coordinate in its last digit, which can split a tie between different points. It doesn't split the tie of a point that's halfway between two starting centers.
 - A summary gives the spread of every axis, even one whose importance is 0.
 - Points with no coordinates have an empty list of importances, which doesn't count as all 0.
 - A batch that's malformed is refused as that, even if it also has too few seats.
+- Starting centers may repeat, or lie outside the points. One that's nearest to too few points takes those that cost least to move, as in any round.
+- Comparing refuses starting centers before it looks at anything else, even an empty list of them. Dividing refuses an impossible count first, and then malformed centers.
