@@ -10,26 +10,19 @@ import big { Integer }
 import ./exits { Exits }
 import /core/limits { Limits }
 import /core/partition { Partition }
-import /core/points { Points }
 import ./ties { break_ties }
 import /core/vectors { Vectors }
 
 const zero = Integer.from_int(0)
 
-// A point whose weight is none stays where it is. The others have to start at their nearest
-// centers.
-pub fn balance(
-  points: Points,
-  centers: Vectors,
-  limits: Limits,
-  weights: [F64?],
-  edit partition: Partition,
-) {
-  require partition.sizes.size == centers.size, limits.allow_count(centers.size, points.size())
+// `gaps` has a row for each point, with its squared distance from each center. A point whose weight
+// is none stays where it is. The others have to start at their nearest centers.
+pub fn balance(gaps: Vectors, limits: Limits, weights: [F64?], edit partition: Partition) {
+  require partition.sizes.size == gaps.dimensions, limits.allow_count(gaps.dimensions, gaps.size)
 
   var quotas = partition.sizes.map(size => size.clamp(limits.min_size, limits.max_size))
-  var prices = List.filled(centers.size + 1, zero)
-  var exits = Exits.new(points, centers, partition.memberships, weights)
+  var prices = List.filled(gaps.dimensions + 1, zero)
+  var exits = Exits.new(gaps, partition.memberships, weights)
   while partition.sizes != quotas {
     route = cheapest_route(surpluses(partition, quotas), quotas, limits, exits, edit prices)
     path = path_along(route, quotas, limits, exits)
@@ -38,12 +31,12 @@ pub fn balance(
     for move in path.moves {
       from = partition.memberships[move.point]
       partition.move(move.point, move.to)
-      exits.add(points, centers, move.point, move.to)
+      exits.add(gaps, move.point, move.to)
       exits.drop_departed(from, partition.memberships)
     }
   }
 
-  break_ties(points, centers, limits, weights, prices, edit partition)
+  break_ties(gaps, limits, weights, prices, edit partition)
 }
 
 // How many points too many each node has. The pool comes last, and the surpluses add up to 0.

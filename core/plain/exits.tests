@@ -1,8 +1,7 @@
 // For each pair of groups, the point that's cheapest to move from the first to the second.
 
 import big { Integer }
-import /core/points { Points }
-import /core/vectors { Vectors, squared_distance }
+import /core/vectors { Vectors }
 
 // `cost` is what the move adds to the weighted sum of squared distances. It may be negative.
 pub data Exit { point: Int, cost: Integer }
@@ -18,10 +17,10 @@ pub type Exits {
   heaps: List<Heap<Exit>>,
 }
 
-pub fn Exits.new(points: Points, centers: Vectors, memberships: [Int], weights: [F64?]) -> Exits {
-  count = centers.size
+pub fn Exits.new(gaps: Vectors, memberships: [Int], weights: [F64?]) -> Exits {
+  count = gaps.dimensions
   var exits = Exits { count, weights, heaps: List.filled(count * count, Heap<Exit>()) }
-  for point, group in memberships { exits.add(points, centers, point, group) }
+  for point, group in memberships { exits.add(gaps, point, group) }
   exits
 }
 
@@ -31,12 +30,10 @@ pub inline fn Exits.cheapest(self, from: Int, to: Int) -> read Exit? {
 }
 
 // Records that a point has joined a group.
-pub fn Exits.add(edit self, points: Points, centers: Vectors, point: Int, group: Int) {
+pub fn Exits.add(edit self, gaps: Vectors, point: Int, group: Int) {
   weight = @weights[point] else return
-  vector = points.vectors.at(point)
-  own = squared_distance(vector, centers.at(group))
-  for to in 0..@count {
-    gap = squared_distance(vector, centers.at(to))
+  own = gaps.coordinate(point, group)
+  for to, gap in gaps.at(point) {
     if to == group { continue }
     cost = as_whole(weight * gap).sub(as_whole(weight * own))
     @heaps[group * @count + to].push(Exit { point, cost }, is_cheaper)

@@ -39,13 +39,13 @@ pub fn Fit.unscaled_centers(self, points: Points) -> List<List<F64>> {
 fn refine(points: Points, start: Vectors, limits: Limits, max_rounds: Int) -> Fit {
   require limits.allow_count(start.size, points.size())
 
-  var fit = Fit.around_means(points, assign(points, start, limits))
+  var fit = Fit.around_means(points, assign(points, gaps_to(points, start), limits))
 
   // Rounding in the means can send the points around a cycle that gains nothing. Renewing this at
   // rounds 1, 2, 4, 8 and so on finds a cycle of any length.
   var checkpoint = groups_that_matter(points, fit.partition)
   for round in 0..max_rounds {
-    next = assign(points, fit.centers, limits)
+    next = assign(points, gaps_to(points, fit.centers), limits)
     groups = groups_that_matter(points, next)
     fit.has_settled = groups == groups_that_matter(points, fit.partition) or groups == checkpoint
     if fit.has_settled { break }
@@ -54,7 +54,7 @@ fn refine(points: Points, start: Vectors, limits: Limits, max_rounds: Int) -> Fi
   }
 
   if all_have_weight(points, fit.partition) {
-    seat_weightless(points, fit.centers, limits, edit fit.partition)
+    seat_weightless(points, gaps_to(points, fit.centers), limits, edit fit.partition)
   }
 
   fit
@@ -76,39 +76,44 @@ fn all_have_weight(points: Points, partition: Partition) -> Bool {
   weights_in_groups(points, partition) == points.weights
 }
 
-// Checks every distance. A tie goes to the center that comes first.
-pub fn nearest_centers(points: Points, centers: Vectors) -> List<Int> {
-  List.filled_by(points.size(), point => {
-    var nearest = 0, least = F64.infinity()
-    for group in 0..centers.size {
-      squared = squared_distance(points.vectors.at(point), centers.at(group))
-      if squared < least { (nearest, least) = (group, squared) }
-    }
-
-    nearest
+// Checks every distance, and returns a row for each point.
+pub fn gaps_to(points: Points, centers: Vectors) -> Vectors {
+  Vectors.filled_by(points.size(), centers.size, (point, group) => {
+    squared_distance(points.vectors.at(point), centers.at(group))
   })
 }
 
-fn assign(points: Points, centers: Vectors, limits: Limits) -> Partition {
-  var partition = Partition.new(nearest_centers(points, centers), centers.size)
+pub fn nearest_centers(points: Points, centers: Vectors) -> List<Int> {
+  least_gaps(gaps_to(points, centers))
+}
+
+// A tie goes to the center that comes first.
+fn least_gaps(gaps: Vectors) -> List<Int> {
+  List.filled_by(gaps.size, point => {
+    gaps.at(point).find_min_by(gap => gap) else panic("there's a center")
+  })
+}
+
+fn assign(points: Points, gaps: Vectors, limits: Limits) -> Partition {
+  var partition = Partition.new(least_gaps(gaps), gaps.dimensions)
   if not limits.allow_sizes(partition.sizes) {
-    balance(points, centers, limits, points.weights.map(weight => some(weight)), edit partition)
+    balance(gaps, limits, points.weights.map(weight => some(weight)), edit partition)
   }
 
-  seat_weightless(points, centers, limits, edit partition)
+  seat_weightless(points, gaps, limits, edit partition)
   partition
 }
 
 // The weightless points share the seats that the others leave, at the least sum of squared
 // distances.
-fn seat_weightless(points: Points, centers: Vectors, limits: Limits, edit partition: Partition) {
-  for point, group in nearest_centers(points, centers) {
+fn seat_weightless(points: Points, gaps: Vectors, limits: Limits, edit partition: Partition) {
+  for point, group in least_gaps(gaps) {
     if points.weights[point] == 0.0 { partition.move(point, group) }
   }
 
   if limits.allow_sizes(partition.sizes) { return }
   weights = points.weights.map(weight => if weight == 0.0 { some(1.0) } else { none })
-  balance(points, centers, limits, weights, edit partition)
+  balance(gaps, limits, weights, edit partition)
 }
 
 fn Fit.around_means(points: Points, take partition: Partition) -> Fit {

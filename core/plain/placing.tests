@@ -6,7 +6,7 @@
 import clusters { Summary }
 import random { Rng }
 import ./balance { balance }
-import ./kmeans { nearest_centers }
+import ./kmeans { gaps_to, nearest_centers }
 import /core/limits { Limits }
 import /core/partition { Partition }
 import /core/points { Points }
@@ -32,14 +32,14 @@ fn plain_place(summary: Summary, batch: [List<F64>], weights: [F64]) -> List<Int
   var partition = Partition.new(nearest, centers.size)
   if limits.allow_sizes(partition.sizes) { return nearest[..batch.size] }
 
-  fixed = List<F64?>.filled(earlier.size, none)
-  balance(points, centers, limits, weights.map(weight => some(weight)) + fixed, edit partition)
+  (gaps, fixed) = (gaps_to(points, centers), List<F64?>.filled(earlier.size, none))
+  balance(gaps, limits, weights.map(weight => some(weight)) + fixed, edit partition)
   for point, weight in weights {
     if weight == 0.0 { partition.move(point, nearest[point]) }
   }
 
   weightless = weights.map(weight => if weight == 0.0 { some(1.0) } else { none })
-  balance(points, centers, limits, weightless + fixed, edit partition)
+  balance(gaps, limits, weightless + fixed, edit partition)
   partition.memberships[..batch.size]
 }
 

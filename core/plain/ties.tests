@@ -4,32 +4,30 @@ import big { Integer }
 import ./exits { as_whole }
 import /core/limits { Limits }
 import /core/partition { Partition }
-import /core/points { Points }
-import /core/vectors { Vectors, squared_distance }
+import /core/vectors { Vectors }
 
 // Each point that has weight, in order, takes the closest group that it can without raising the
 // total cost or unseating an earlier one. The prices are those that `balance` ended with.
 pub fn break_ties(
-  points: Points,
-  centers: Vectors,
+  gaps: Vectors,
   limits: Limits,
   weights: [F64?],
   prices: [Integer],
   edit partition: Partition,
 ) {
   var leeway = Leeway {
-    groups: List.filled_by(points.size(), point => {
+    groups: List.filled_by(gaps.size, point => {
       weight = weights[point] else return List<Int>()
-      cheapest_groups(points.vectors.at(point), weight, centers, prices)
+      cheapest_groups(gaps.at(point), weight, prices)
     }),
-    may_resize: prices.map(price => price == prices[centers.size]),
+    may_resize: prices.map(price => price == prices[gaps.dimensions]),
     limits,
   }
 
   for point, weight in weights {
     if weight == 0.0 { continue }
     for group in replace(edit leeway.groups[point], []) {
-      var is_tried = List.filled(centers.size, false)
+      var is_tried = List.filled(gaps.dimensions, false)
       if leeway.pass_along(group, partition.memberships[point], edit is_tried, edit partition) {
         partition.move(point, group)
         break
@@ -39,9 +37,8 @@ pub fn break_ties(
 }
 
 // The groups where a point's cost less the price is lowest, starting with the closest.
-fn cheapest_groups(vector: [F64], weight: F64, centers: Vectors, prices: [Integer]) -> List<Int> {
-  groups = List.filled_by(centers.size, group => group)
-  gaps = groups.map(group => squared_distance(vector, centers.at(group)))
+fn cheapest_groups(gaps: [F64], weight: F64, prices: [Integer]) -> List<Int> {
+  groups = List.filled_by(gaps.size, group => group)
   costs = groups.map(group => as_whole(weight * gaps[group]).sub(prices[group]))
   var best = 0
   for group, cost in costs {
