@@ -7,6 +7,7 @@ import ./core/fit { Fit }
 import ./core/kmeans { Plan }
 import ./core/limits { Limits }
 import ./core/measure { are_importances }
+import ./core/opening { are_centers, check_centers, first_groups }
 import ./core/partition { size_of }
 import ./core/placing { is_batch }
 import ./core/points
@@ -51,6 +52,10 @@ pub data Options {
   // are the importances if there are none.
   standardize: Bool = false,
   importances: List<F64>? = none,
+
+  // A center for each group to start from, in the caller's units, such as an earlier summary's.
+  // There's then just one attempt, whatever the random numbers. Only `divide` takes them.
+  starting_centers: List<List<F64>>? = none,
 }
 
 pub data Grouping {
@@ -78,14 +83,21 @@ pub fn Trial.count(self) -> Size { @grouping.count() }
 // `tried` goes from the fewest groups to the most, and includes the recommended trial.
 pub data Comparison { recommended: Trial, tried: List<Trial> }
 
-// Divides the points into `count` groups. It fails if the size limits rule that count out, or the
-// points can't be measured as the options ask.
+// Divides the points into `count` groups. It fails if the size limits rule that count out, any
+// starting centers are malformed, or the points can't be measured as the options ask.
 pub fn divide(points: Points, count: Int, edit rng: Rng, options: Options = Options {}) -> Grouping
     fails Problem {
-  spec is_fair = is_possible(count, points.size(), options) and options.suit(points)
+  spec is_fair = is_possible(count, points.size(), options)
+    and options.suit(points)
+    and if options.starting_centers is some(given) {
+      are_centers(given, count, points.dimensions())
+    }
 
   claim if succeeds { is_fair }
-  claim if fails and is_fair { options.measure() and fails :too_extreme }
+  claim if fails and is_fair {
+    (options.measure() or options.starting_centers is not none) and fails :too_extreme
+  }
+
   claim if succeeds {
     result.count() == count and result.is_valid(points.size(), options)
   }
@@ -93,13 +105,21 @@ pub fn divide(points: Points, count: Int, edit rng: Rng, options: Options = Opti
   claim if succeeds { result.has_dimensions(points.dimensions()) }
 
   if not options.limits().allow_count(count, points.size()) { fail :impossible_count }
+  if options.starting_centers is some(centers) { check_centers(centers, count, points) }
   space = Space.new(points, options.standardize, options.importances)
+  if options.starting_centers is some(centers) {
+    first = first_groups(points, centers, space.measure, options.limits())
+    fit = kmeans.fit_from(space.measured(points), first, options.plan(rng.next()))
+    return grouping_of(fit, points, space, options)
+  }
+
   var fits = kmeans.best_fits(space.measured(points), [count], options.plan(rng.next()))
   grouping_of(fits.remove(0), points, space, options)
 }
 
 // Tries each count from `fewest` to `most` that the size limits allow, and fails if there's none.
 // Each gets the groups that `divide` would give it. The time grows with the square of the points.
+// It refuses starting centers, which suit only one count.
 pub fn compare(
   points: Points,
   fewest: Int,
@@ -107,8 +127,9 @@ pub fn compare(
   edit rng: Rng,
   options: Options = Options {},
 ) -> Comparison fails Problem {
+  claim if options.starting_centers is not none { fails :centers_in_comparison }
   claim if succeeds { options.suit(points) }
-  claim if fails and options.suit(points) {
+  claim if fails and options.suit(points) and options.starting_centers is none {
     (options.measure() and fails :too_extreme)
       or every count in fewest..=most { not is_possible(count, points.size(), options) }
   }
@@ -148,6 +169,7 @@ pub fn compare(
     every trial in result.tried { not trial.beats(result.recommended) }
   }
 
+  if options.starting_centers is not none { fail :centers_in_comparison }
   if fewest > most { fail :empty_range }
   counts = possible_counts(fewest, most, points.size(), options)
   if counts.is_empty() { fail :impossible_count }

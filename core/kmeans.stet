@@ -3,8 +3,8 @@
 
 import random { Rng }
 import ./assignment { order_keeps_sizes }
-import ./attempt { Outcome, refine }
-import ./fit { Fit }
+import ./attempt { Outcome, refine, refine_groups }
+import ./fit { Fit, fills }
 import ./layout { Layout }
 import ./limits { Limits }
 import ./partition { Partition }
@@ -42,6 +42,17 @@ pub fn best_fits(points: Points, counts: [Int], plan: Plan) -> List<Fit> {
   threads.filled_by(points, counts.size, at => {
     search.fit_of(contests[at].outcomes[search.closest(contests[at])], counts[at])
   })
+}
+
+// Makes just one attempt, which goes on from this first assignment.
+pub fn fit_from(points: Points, first: Partition, plan: Plan) -> Fit {
+  proved require fills(first, points, first.sizes.size, plan.limits)
+
+  claim result.is_valid(points, first.sizes.size, plan.limits)
+
+  search = Search { points, layout: Layout.new(points.vectors, points.weights), plan }
+  outcome = refine_groups(points, search.layout, first, plan.limits, plan.max_rounds)
+  search.fit_of(outcome, first.sizes.size)
 }
 
 type Search { points: read Points, layout: Layout, plan: Plan }

@@ -25,6 +25,8 @@ pub fn Newcomers.new(axes: [Axis], centers: [List<F64>], batch: [List<F64>]) -> 
 
 pub fn Newcomers.size(self) -> Int { @vectors.size - @count }
 
+pub inline fn Newcomers.at(self, newcomer: Size) -> [F64] { @vectors.at(@count + newcomer) }
+
 // How many newcomers a core takes at once.
 const share = 256
 
@@ -59,8 +61,8 @@ pub fn Newcomers.gaps(self, nearest: [Int]) -> Vectors {
 
 // How much greater the squared distance is to one center than to the other, in proportion. For a
 // distant newcomer, the two squares themselves would round to the same number.
-inline fn Newcomers.excess(self, newcomer: Size, group: Int, other: Int) -> F64 {
-  (xs, ours, theirs) = (@vectors.at(@count + newcomer), @vectors.at(group), @vectors.at(other))
+pub inline fn Newcomers.excess(self, newcomer: Size, group: Int, other: Int) -> F64 {
+  (xs, ours, theirs) = (@at(newcomer), @vectors.at(group), @vectors.at(other))
   var sum = 0.0
   for at, axis in @axes {
     (x, a, b) = (xs[at], ours[at], theirs[at])

@@ -20,6 +20,9 @@ pub type Problem =
   | bad_size(group: Int)
   | wrong_axis_count(point: Int)
   | too_few_seats(free: Int)
+  | wrong_center_count
+  | wrong_center_length(group: Int)
+  | centers_in_comparison
 
 pub Problem is Shown {
   fn text(self) -> Text {
@@ -47,6 +50,10 @@ pub Problem is Shown {
       :wrong_axis_count(point) =>
         "point {point} has a different number of coordinates from the centers"
       :too_few_seats(free) => "the batch doesn't fit, with {free.with_noun("seat", "seats")} free"
+      :wrong_center_count => "there has to be one starting center for each group"
+      :wrong_center_length(group) =>
+        "the center of group {group} has a different number of coordinates from the points"
+      :centers_in_comparison => "starting centers suit only one count, so they can't be compared"
     }
   }
 }

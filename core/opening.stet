@@ -1,0 +1,78 @@
+// The first assignment of the points, to centers that the caller gave.
+//
+// The points are measured as newcomers are, and not as in later rounds. Such centers are often
+// round numbers with a point halfway between two, and stretching the points first would split that
+// tie. They may also be far from a point, where their squared distances would round to one number.
+
+import ./balance { balanced }
+import ./choices { Choices }
+import ./costs { Costs }
+import ./fit { fills }
+import ./limits { Limits }
+import ./means { least_weights }
+import ./measure { Measure }
+import ./newcomers { Newcomers }
+import ./partition { Partition }
+import ./points { Points }
+import ./problem { Problem }
+
+pub fn check_centers(centers: [List<F64>], count: Int, points: Points) fails Problem {
+  claim succeeds == are_centers(centers, count, points.dimensions())
+
+  if centers.size != count { fail :wrong_center_count }
+  for group, center in centers {
+    if center.size != points.vectors.dimensions { fail :wrong_center_length(group) }
+    if not center.all(x => x.is_finite()) { fail :bad_center(group) }
+  }
+}
+
+pub spec fn are_centers(centers: [List<F64>], count: Int, dimensions: Int) -> Bool {
+  centers.size == count and every center in centers {
+    center.size == dimensions and every x in center { x.is_finite() }
+  }
+}
+
+// The cheapest partition within the limits. The points and the centers are as the caller gave them.
+pub fn first_groups(
+  points: Points,
+  centers: [List<F64>],
+  measure: Measure,
+  limits: Limits,
+) -> Partition fails Problem {
+  require limits.allow_count(centers.size, points.size())
+
+  claim if succeeds { fills(result, points, centers.size, limits) } else { fails :too_extreme }
+
+  batch = List.filled_by(points.size(), point => points.unscaled(points.vectors.at(point)))
+  newcomers = Newcomers.new(measure.axes(), centers, batch)
+  nearest = Partition.new(newcomers.nearest(), centers.size)
+  if limits.allow_sizes(nearest.sizes) { return nearest }
+
+  costs = Excesses { newcomers, weights: points.weights, nearest: nearest.memberships }
+  partition = costs.cheapest(Choices.all(nearest), centers.size, limits)
+
+  // The weightless points' seats only matter yet if they're all that a group has.
+  if least_weights(points, partition).all(least => least == 0.0) { return partition }
+  costs.cheapest(Choices.weightless(points, partition), centers.size, limits)
+}
+
+// A point's gap in a group is that center's excess over its nearest.
+data Excesses { newcomers: read Newcomers, weights: [F64], nearest: [Int] }
+
+pub Excesses is Costs {
+  inline fn weight(self, point: Int) -> F64 { @weights[point] }
+
+  inline fn gap(self, point: Int, group: Int) -> F64 {
+    @newcomers.excess(point, group, @nearest[point])
+  }
+
+  inline fn are_together(self, a: Int, b: Int) -> Bool { @newcomers.at(a) == @newcomers.at(b) }
+}
+
+fn Excesses.cheapest(self, choices: Choices, count: Size, limits: Limits) -> Partition {
+  claim result.memberships.size == choices.homes.size
+  claim result.sizes.size == count and limits.allow_sizes(result.sizes)
+
+  partition = Partition.new(choices.favorites(self), count)
+  balanced(self, List.filled(count, limits.room()), choices, partition)
+}
