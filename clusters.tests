@@ -827,3 +827,73 @@ test "comparing refuses starting centers, even for one count" {
   options = Options { starting_centers: on_a_line([0.0, 11.0]) }
   expect compared(two_pairs(), 2, 2, options) fails :centers_in_comparison
 }
+
+test "a distant starting center takes the right point, or is refused" {
+  options = each(Options {}, Options { standardize: true })
+  far = each(1e3, 1e9, 1e13)
+  expect started(two_pairs(), [[5.0], [far]], options).memberships == [0, 0, 1, 1]
+  expect started(two_pairs(), [[5.0], [-far]], options).memberships == [1, 1, 0, 0]
+
+  for too_far in [2e13, -1e17, 1e100, -F64.max_value()] {
+    expect started(two_pairs(), [[5.0], [too_far]], options) fails :too_extreme
+  }
+}
+
+test "a distant starting center isn't refused if it blurs nothing that counts" {
+  same = Points.new(on_a_line([3.0, 3.0]))
+  expect from_line(same, [1e300, 0.0]) == ([0, 1], [3.0, 3.0])
+
+  times = Points.new(on_a_line([2e12, 2e12 + 1.0]))
+  expect from_line(times, [2e12, 0.0]).0 == [1, 0]
+
+  centers: List<List<F64>> = [[55.0, 1e300], [25.0, -1e300]]
+  expect started(Points.new(customers()), centers, Options { importances: [1.0, 0.0] }).centers
+    == by_age.reversed()
+}
+
+test "a point goes to its nearest starting center, however far it is from them all" {
+  outlier = Points.new(on_a_line([0.0, 1.0, 1e22]))
+  expect from_line(outlier, [0.0, 10.0]) == ([0, 0, 1], [0.5, 1e22])
+
+  column = Points.new([[0.0, 0.0], [0.0, 1.0], [0.0, 10.0], [0.0, 11.0]])
+  expect started(column, [[1e12, 11.0], [1e12, 0.0]]).memberships == [1, 1, 0, 0]
+}
+
+test "starting centers refuse the faint numbers that plain dividing counts as 0" {
+  centers = on_a_line([0.0, 1.0])
+  light = Points.weighted(on_a_line([0.0, 1.0, 3.0]), [1e300, 1e-300, 1e300])
+  close = Points.new(on_a_line([0.0, 1e-300, 1.0]))
+  for points in [light, close] {
+    expect divided(points, 2) succeeds
+    expect started(points, centers) fails :too_extreme
+  }
+
+  var rng = random.new(1), twin = random.new(1)
+  options = Options { starting_centers: on_a_line([2e-300, 1e-300]) }
+  expect divide(two_pairs(), 2, edit rng, options) fails :too_extreme
+  expect rng.next() == twin.next()
+
+  expect from_line(two_pairs(), [11.0, 1e-300]).0 == [1, 1, 0, 0]
+  tiny = Points.new(on_a_line([0.0, 1e-300]))
+  expect started(tiny, [[0.0], [1e300]]) fails :too_extreme
+}
+
+test "extreme starting centers are refused, or give settled groups around their points" (
+  seed: Int,
+) {
+  var rng = random.new(seed)
+  (size, count) = (rng.between(3, 8), rng.between(1, 3))
+  scales = any_extremes(edit rng, 3)
+  xs = List.filled_by(size + count, _ => scales[rng.below(3)] * (F64(rng.between(-2, 2)) / 2.0))
+  weights = [1.0] + List.filled_by(size - 1, _ => [1.0, 0.0, 1e-20, 1e300][rng.below(4)])
+  points = Points.weighted(on_a_line(xs[..size]), weights) catch :too_large(_) { return }
+  options = Options { min_size: rng.between(1, size / count), standardize: rng.chance(0.3) }
+  grouping = started(points, on_a_line(xs[size..]), options) catch :too_extreme { return }
+
+  expect grouping.has_settled
+  for group, center in grouping.centers {
+    members = grouping.members(group)
+    expect members.any(point => xs[point] <= center[0])
+    expect members.any(point => xs[point] >= center[0])
+  }
+}

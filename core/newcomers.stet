@@ -8,7 +8,7 @@ import ./problem { Problem }
 import ./vectors { Vectors }
 
 // `vectors` has the `count` centers, and then the newcomers.
-pub type Newcomers { axes: List<Axis>, count: Size, vectors: Vectors }
+pub type Newcomers { pub readonly axes: List<Axis>, count: Size, vectors: Vectors }
 
 pub fn Newcomers.new(axes: [Axis], centers: [List<F64>], batch: [List<F64>]) -> Newcomers
     fails Problem {
@@ -25,7 +25,16 @@ pub fn Newcomers.new(axes: [Axis], centers: [List<F64>], batch: [List<F64>]) -> 
 
 pub fn Newcomers.size(self) -> Int { @vectors.size - @count }
 
+pub inline fn Newcomers.center(self, group: Int) -> [F64] { @vectors.at(group) }
+
 pub inline fn Newcomers.at(self, newcomer: Size) -> [F64] { @vectors.at(@count + newcomer) }
+
+// The newcomers alone, aligned with the centers but not yet stretched.
+pub fn Newcomers.batch(self) -> Vectors {
+  claim result.size == @size()
+
+  Vectors.filled_by(@size(), @axes.size, (newcomer, axis) => @at(newcomer)[axis])
+}
 
 // How many newcomers a core takes at once.
 const share = 256
@@ -62,7 +71,7 @@ pub fn Newcomers.gaps(self, nearest: [Int]) -> Vectors {
 // How much greater the squared distance is to one center than to the other, in proportion. For a
 // distant newcomer, the two squares themselves would round to the same number.
 pub inline fn Newcomers.excess(self, newcomer: Size, group: Int, other: Int) -> F64 {
-  (xs, ours, theirs) = (@at(newcomer), @vectors.at(group), @vectors.at(other))
+  (xs, ours, theirs) = (@at(newcomer), @center(group), @center(other))
   var sum = 0.0
   for at, axis in @axes {
     (x, a, b) = (xs[at], ours[at], theirs[at])

@@ -8,9 +8,10 @@ import ./balance { balanced }
 import ./choices { Choices }
 import ./costs { Costs }
 import ./fit { fills }
+import ./leaf { greater }
 import ./limits { Limits }
 import ./means { least_weights }
-import ./measure { Measure }
+import ./measure { Measure, check_apart }
 import ./newcomers { Newcomers }
 import ./partition { Partition }
 import ./points { Points }
@@ -45,6 +46,8 @@ pub fn first_groups(
 
   batch = List.filled_by(points.size(), point => points.unscaled(points.vectors.at(point)))
   newcomers = Newcomers.new(measure.axes(), centers, batch)
+  check_measurable(points, newcomers, centers.size)
+
   nearest = Partition.new(newcomers.nearest(), centers.size)
   if limits.allow_sizes(nearest.sizes) { return nearest }
 
@@ -54,6 +57,36 @@ pub fn first_groups(
   // The weightless points' seats only matter yet if they're all that a group has.
   if least_weights(points, partition).all(least => least == 0.0) { return partition }
   costs.cheapest(Choices.weightless(points, partition), centers.size, limits)
+}
+
+// The points' places are blurred by about 1e-16 of their distance from a center, which is 1e-4 of
+// their width at this many widths. Much farther, and it would take any point as readily as another.
+const most_widths = 1e12
+
+// Within this many times a coordinate's own size, the blur is just rounding in its last digits.
+const most_multiples = 100.0
+
+// Fails if the first assignment, or the rounds after it, couldn't tell the points apart.
+fn check_measurable(points: Points, newcomers: Newcomers, count: Size) fails Problem {
+  claim if fails { fails :too_extreme }
+
+  if points.has_faint_weight { fail :too_extreme }
+  batch = newcomers.batch()
+  check_apart(newcomers.axes, points.vectors, batch)
+
+  var width = 0.0, farthest = 0.0
+  for at, axis in newcomers.axes {
+    (low, high) = batch.range(at)
+    width = greater(width, axis.stretched(high - low))
+    for group in 0..count {
+      x = newcomers.center(group)[at].abs()
+      if x > most_multiples * greater(-low, high) {
+        farthest = greater(farthest, axis.stretched(x))
+      }
+    }
+  }
+
+  if width > 0.0 and farthest > most_widths * width { fail :too_extreme }
 }
 
 // A point's gap in a group is that center's excess over its nearest.

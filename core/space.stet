@@ -2,7 +2,6 @@
 // proportion. Dividing and scoring then needn't know about the measure.
 
 import ./fit { Fit }
-import ./leaf { greater, lesser }
 import ./means { group_means }
 import ./measure { Measure, aligned, are_importances, check_apart, check_importances }
 import ./points { Points }
@@ -81,12 +80,7 @@ fn moved(points: Points, measure: Measure) -> Points fails Problem {
 // some would if the mean were taken away.
 fn toward_zero(vectors: Vectors) -> Vectors {
   origin = List.filled_by(vectors.dimensions, axis => {
-    var low = F64.infinity(), high = -F64.infinity()
-    for at in 0..vectors.size {
-      x = vectors.coordinate(at, axis)
-      (low, high) = (lesser(low, x), greater(high, x))
-    }
-
+    (low, high) = vectors.range(axis)
     F64(0).clamp(low, high)
   })
 

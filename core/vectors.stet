@@ -1,6 +1,7 @@
 // A list of vectors of one length, stored end to end. It holds both points and centers.
 
 import math
+import ./leaf { greater, lesser }
 
 pub type Vectors { pub readonly size: Size, pub readonly dimensions: Size, values: List<F64> }
 
@@ -64,6 +65,17 @@ pub inline fn squared_distance(a: [F64], b: [F64]) -> F64 {
 
 pub inline fn Vectors.coordinate(self, index: Int, axis: Int) -> F64 {
   @values[index * @dimensions + axis]
+}
+
+// The least and the greatest coordinate along an axis.
+pub fn Vectors.range(self, axis: Int) -> (F64, F64) {
+  var low = F64.infinity(), high = -F64.infinity()
+  for at in 0..@size {
+    x = @coordinate(at, axis)
+    (low, high) = (lesser(low, x), greater(high, x))
+  }
+
+  (low, high)
 }
 
 // Calls `work` with the number of dimensions. The commonest numbers get their own copies of it, in
