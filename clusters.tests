@@ -3,7 +3,7 @@ import random
 import ./bench/town { Blemish }
 import ./core/samples {
   plain_spreads, any_importances, any_magnitude, customers, grid_vectors, scaled_by_hand,
-  plain_silhouette, plain_squared_distance, small_weights,
+  plain_silhouette, plain_squared_distance, small_weights, any_limits,
 }
 
 fn on_a_line(xs: [F64]) -> List<List<F64>> { xs.map(x => [x]) }
@@ -896,4 +896,43 @@ test "extreme starting centers are refused, or give settled groups around their 
     expect members.any(point => xs[point] <= center[0])
     expect members.any(point => xs[point] >= center[0])
   }
+}
+
+test "dividing again from a settled grouping's own centers gives the same grouping" (seed: Int) {
+  var rng = random.new(seed)
+  (size, count, dimensions) = (rng.between(8, 80), rng.between(1, 8), rng.between(1, 4))
+  vectors = any_records(edit rng, size, dimensions)
+
+  // Two points have weight, so that no spread is 0.
+  points = Points.weighted(vectors, small_weights(edit rng, size - 1) + [2.0])
+  limits = any_limits(edit rng, size, count)
+  var options = Options {
+    min_size: limits.min_size,
+    max_size: limits.max_size,
+    attempts: 2,
+    standardize: rng.chance(0.5),
+  }
+
+  if rng.chance(0.5) { options.importances = any_importances(edit rng, dimensions) }
+  grouping = divide(points, count, edit rng, options)
+  expect grouping.has_settled and started(points, grouping.summary.centers, options) == grouping
+}
+
+test "the town keeps its groups when it's divided again, and nearly all when it has grown" {
+  set_time_limit(120s)
+  before = divided(town.places(10_000, :clean), 50)
+  expect started(town.places(10_000, :clean), before.summary.centers) == before
+
+  after = started(town.places(10_500, :clean), before.summary.centers).memberships
+  expect List.filled_by(10_000, at => after[at] == before.memberships[at]).count(is_kept => is_kept)
+    >= 9500
+}
+
+test "options can be saved with starting centers, and those saved without can still be read" {
+  var saved = Saved { options: Options {}, grouping: in_two(customers(), Options {}).grouping }
+  earlier = json.encode(saved).replace(`,"starting_centers":null`, "")
+  expect not earlier.contains("starting_centers") and json.try_decode<Saved>(earlier) == saved
+
+  saved.options.starting_centers = saved.grouping.centers
+  expect json.try_decode<Saved>(json.encode(saved)) == saved
 }

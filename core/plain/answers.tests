@@ -6,26 +6,28 @@ import random { Rng }
 import /core/limits { Limits }
 import /core/partition { Partition }
 import /core/samples {
-  any_importances, any_limits, any_magnitude, any_points, clumped_points, grid_vectors,
-  small_weights,
+  any_importances, any_limits, any_magnitude, any_points, centers_among, clumped_points,
+  grid_vectors, small_weights,
 }
 import /core/space { Space }
+import /core/vectors { Vectors }
 import ./kmeans
 import ./means { group_means }
+import ./opening
 import ./silhouette
 
 fn plain_divide(points: Points, count: Size, take rng: Rng, options: Options) -> Grouping {
   var stream = random.stream(rng.next(), count)
   limits = Limits { min_size: options.min_size, max_size: options.max_size }
   space = Space.new(points, options.standardize, options.importances)
-  fit = kmeans.best_fit(
-    space.measured(points),
-    count,
-    limits,
-    options.attempts,
-    options.max_rounds,
-    edit stream,
-  )
+  measured = space.measured(points)
+  fit = if options.starting_centers is some(start) {
+    first = opening.first_groups(points, start, space.measure, limits)
+    kmeans.refine_groups(measured, first, limits, options.max_rounds)
+  } else {
+    kmeans.best_fit(measured, count, limits, options.attempts, options.max_rounds, edit stream)
+  }
+
   centers = if options.standardize or space.measure.importances.any(x => x != 1.0) {
     means_by_axis(points, fit.partition)
   } else {
@@ -175,4 +177,78 @@ test "a stand-in for missing data, with only a lower limit, gets the plain answe
   var vectors = List.filled_by(43, _ => List.filled_by(3, _ => rng.normal()))
   vectors[0][0] = 1e80
   check_divide(Points.new(vectors), 14, Options { min_size: 3, attempts: 2 }, 1)
+}
+
+// Some of the points, which may repeat, or spots between, beside or far beyond them.
+fn any_start(edit rng: Rng, points: Points, count: Size) -> List<List<F64>> {
+  (near, other) = (centers_among(edit rng, points, count), centers_among(edit rng, points, count))
+  shares = [
+    0.0,
+    0.5,
+    rng.float(),
+    [0.0, 1.0, -3.0, any_magnitude(edit rng, 0.0, 11.0)][rng.below(4)],
+  ]
+  kinds = rng.between(1, 4)
+  List.filled_by(count, group => {
+    (a, b) = (points.unscaled(near.at(group)), points.unscaled(other.at(group)))
+    share = shares[rng.below(kinds)]
+    List.filled_by(a.size, axis => a[axis] + share * (b[axis] - a[axis]))
+  })
+}
+
+fn check_any_start(seed: Int) {
+  var rng = random.new(seed)
+  size = rng.between(1, [12, 60, 400][rng.below(3)])
+  count = rng.between(1, min(size, [4, 20][rng.below(2)]))
+  (points, limits) = (any_points(edit rng, size), any_limits(edit rng, size, count))
+  var options = Options {
+    min_size: limits.min_size,
+    max_size: limits.max_size,
+    max_rounds: [1, 1, 3, 1000][rng.below(4)],
+    standardize: rng.chance(0.3),
+    starting_centers: any_start(edit rng, points, count),
+  }
+
+  if rng.chance(0.3) {
+    options.importances = any_importances(edit rng, points.vectors.dimensions)
+  }
+
+  if points.has_faint_weight {
+    expect clusters.divide(points, count, edit rng, options) fails :too_extreme
+    return
+  }
+
+  // A point at 1e80 makes coordinates near 1e-200 too faint to measure.
+  check_divide(points, count, options, seed) catch :too_extreme {
+    expect points.vectors.coordinates().any(x => 0.0 < x.abs() < 1e-100)
+  }
+}
+
+test "any division from starting centers gets the plain answer" (seed: Int) {
+  check_any_start(seed)
+}
+
+// Nothing is rounded in the first assignment, so its way of measuring can't matter.
+test "whole starting centers get the groups that they would if dividing had picked them" (
+  seed: Int,
+) {
+  var rng = random.new(seed)
+  (size, dimensions) = (rng.between(6, 120), rng.between(1, 3))
+  (count, side) = (rng.between(1, 6), [3, 10, 1000][rng.below(3)])
+  vectors = grid_vectors(edit rng, size, dimensions, side)
+  centers = grid_vectors(edit rng, count, dimensions, side * rng.between(1, 2))
+  (weights, limits) = (small_weights(edit rng, size), any_limits(edit rng, size, count))
+  options = Options {
+    min_size: limits.min_size,
+    max_size: limits.max_size,
+    starting_centers: centers,
+  }
+
+  points = Points.weighted(vectors, weights)
+  start = Vectors.filled_by(count, dimensions, (group, axis) => {
+    centers[group][axis] / points.unscaled([1.0])[0]
+  })
+
+  expect clusters.divide(points, count, edit rng, options).memberships
+    == kmeans.refine(points, start, limits, options.max_rounds).partition.memberships
 }

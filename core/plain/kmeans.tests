@@ -36,10 +36,14 @@ pub fn Fit.unscaled_centers(self, points: Points) -> List<List<F64>> {
   List.filled_by(@centers.size, group => points.unscaled(@centers.at(group)))
 }
 
-fn refine(points: Points, start: Vectors, limits: Limits, max_rounds: Int) -> Fit {
+pub fn refine(points: Points, start: Vectors, limits: Limits, max_rounds: Int) -> Fit {
   require limits.allow_count(start.size, points.size())
 
-  var fit = Fit.around_means(points, assign(points, gaps_to(points, start), limits))
+  refine_groups(points, assign(points, gaps_to(points, start), limits), limits, max_rounds)
+}
+
+pub fn refine_groups(points: Points, first: Partition, limits: Limits, max_rounds: Int) -> Fit {
+  var fit = Fit.around_means(points, first)
 
   // Rounding in the means can send the points around a cycle that gains nothing. Renewing this at
   // rounds 1, 2, 4, 8 and so on finds a cycle of any length.
@@ -94,7 +98,7 @@ fn least_gaps(gaps: Vectors) -> List<Int> {
   })
 }
 
-fn assign(points: Points, gaps: Vectors, limits: Limits) -> Partition {
+pub fn assign(points: Points, gaps: Vectors, limits: Limits) -> Partition {
   var partition = Partition.new(least_gaps(gaps), gaps.dimensions)
   if not limits.allow_sizes(partition.sizes) {
     balance(gaps, limits, points.weights.map(weight => some(weight)), edit partition)
