@@ -79,6 +79,17 @@ pub fn aligned(axes: [Axis], vectors: Vectors) -> Vectors {
   })
 }
 
+// Finishes measuring vectors that were aligned.
+pub fn stretched(axes: [Axis], take vectors: Vectors) -> Vectors {
+  claim result.size == old vectors.size
+
+  for at in 0..vectors.size {
+    for axis, edit x in vectors.at(at) { x = axes[axis].stretched(x) }
+  }
+
+  vectors
+}
+
 // About 1e-250 of the largest aligned coordinate. Differences between larger ones can be squared.
 const faint = 1e-130
 

@@ -25,11 +25,13 @@ pub fn Newcomers.new(axes: [Axis], centers: [List<F64>], batch: [List<F64>]) -> 
 
 pub fn Newcomers.size(self) -> Int { @vectors.size - @count }
 
-pub inline fn Newcomers.center(self, group: Int) -> [F64] { @vectors.at(group) }
-
 pub inline fn Newcomers.at(self, newcomer: Size) -> [F64] { @vectors.at(@count + newcomer) }
 
-// The newcomers alone, aligned with the centers but not yet stretched.
+// These two are aligned with each other, but not yet stretched.
+pub fn Newcomers.centers(self) -> Vectors {
+  Vectors.filled_by(@count, @axes.size, (group, axis) => @vectors.coordinate(group, axis))
+}
+
 pub fn Newcomers.batch(self) -> Vectors {
   claim result.size == @size()
 
@@ -71,7 +73,7 @@ pub fn Newcomers.gaps(self, nearest: [Int]) -> Vectors {
 // How much greater the squared distance is to one center than to the other, in proportion. For a
 // distant newcomer, the two squares themselves would round to the same number.
 pub inline fn Newcomers.excess(self, newcomer: Size, group: Int, other: Int) -> F64 {
-  (xs, ours, theirs) = (@at(newcomer), @center(group), @center(other))
+  (xs, ours, theirs) = (@at(newcomer), @vectors.at(group), @vectors.at(other))
   var sum = 0.0
   for at, axis in @axes {
     (x, a, b) = (xs[at], ours[at], theirs[at])

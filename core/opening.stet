@@ -8,14 +8,18 @@ import ./balance { balanced }
 import ./choices { Choices }
 import ./costs { Costs }
 import ./fit { fills }
+import ./layout { Layout }
 import ./leaf { greater }
 import ./limits { Limits }
+import ./market { Market }
 import ./means { least_weights }
-import ./measure { Measure, check_apart }
+import ./measure { Measure, check_apart, stretched }
+import ./nearest { Tracker }
 import ./newcomers { Newcomers }
 import ./partition { Partition }
 import ./points { Points }
 import ./problem { Problem }
+import ./vectors { Estimate, Vectors }
 
 pub fn check_centers(centers: [List<F64>], count: Int, points: Points) fails Problem {
   claim succeeds == are_centers(centers, count, points.dimensions())
@@ -46,17 +50,53 @@ pub fn first_groups(
 
   batch = List.filled_by(points.size(), point => points.unscaled(points.vectors.at(point)))
   newcomers = Newcomers.new(measure.axes(), centers, batch)
-  check_measurable(points, newcomers, centers.size)
+  check_measurable(points, newcomers)
 
   nearest = Partition.new(newcomers.nearest(), centers.size)
   if limits.allow_sizes(nearest.sizes) { return nearest }
 
   costs = Excesses { newcomers, weights: points.weights, nearest: nearest.memberships }
-  partition = costs.cheapest(Choices.all(nearest), centers.size, limits)
+  choices = close_calls(points, newcomers, limits) else Choices.all(nearest)
+  partition = costs.cheapest(choices, centers.size, limits)
 
   // The weightless points' seats only matter yet if they're all that a group has.
   if least_weights(points, partition).all(least => least == 0.0) { return partition }
   costs.cheapest(Choices.weightless(points, partition), centers.size, limits)
+}
+
+// The exact solver moves one point at a time, so the market settles all that it can first. This
+// returns none if that's nothing.
+fn close_calls(points: Points, newcomers: Newcomers, limits: Limits) -> Choices? {
+  proved require newcomers.size() == points.size()
+
+  claim if result is some(choices) { choices.homes.size == points.size() }
+
+  moved = points.with_scaled(stretched(newcomers.axes, newcomers.batch()))
+  centers = stretched(newcomers.axes, newcomers.centers())
+  estimate = Estimate { centers, error: measuring_error(moved.vectors, centers) }
+
+  layout = Layout.new(moved.vectors, moved.weights)
+  var market = Market.new(limits), tracker = Tracker.new(layout, centers.size, centers.dimensions)
+  verdict = market.assign(moved, layout, estimate, edit tracker)
+  homes = tracker.assignment.memberships(layout)
+  match take verdict {
+    :sure => Choices { movers: [], homes, destinations: [], prices: List.filled(centers.size, 0.0) }
+    :close(calls, prices) => calls.choices(homes, prices)
+    :unknown => none
+  }
+}
+
+// Stretching rounds the points and the centers, and an excess is rounded too. Together they change
+// a gap by less than a center would that was off by this much.
+fn measuring_error(points: Vectors, centers: Vectors) -> F64 {
+  F64(2 * points.dimensions + 16) * F64.epsilon() * greater(longest(points), longest(centers))
+}
+
+// No vector is longer than this.
+fn longest(vectors: Vectors) -> F64 {
+  var most = 0.0
+  for at in 0..vectors.size { most = greater(most, vectors.at(at).sum(x => x.abs())) }
+  most
 }
 
 // The points' places are blurred by about 1e-16 of their distance from a center, which is 1e-4 of
@@ -67,19 +107,19 @@ const most_widths = 1e12
 const most_multiples = 100.0
 
 // Fails if the first assignment, or the rounds after it, couldn't tell the points apart.
-fn check_measurable(points: Points, newcomers: Newcomers, count: Size) fails Problem {
+fn check_measurable(points: Points, newcomers: Newcomers) fails Problem {
   claim if fails { fails :too_extreme }
 
   if points.has_faint_weight { fail :too_extreme }
-  batch = newcomers.batch()
+  (batch, centers) = (newcomers.batch(), newcomers.centers())
   check_apart(newcomers.axes, points.vectors, batch)
 
   var width = 0.0, farthest = 0.0
   for at, axis in newcomers.axes {
     (low, high) = batch.range(at)
     width = greater(width, axis.stretched(high - low))
-    for group in 0..count {
-      x = newcomers.center(group)[at].abs()
+    for group in 0..centers.size {
+      x = centers.coordinate(group, at).abs()
       if x > most_multiples * greater(-low, high) {
         farthest = greater(farthest, axis.stretched(x))
       }

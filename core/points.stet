@@ -67,6 +67,13 @@ internal fn Points.with_vectors(self, take vectors: Vectors) -> Points {
   Points { ..self, vectors, scale_exponent: @scale_exponent + exponent }
 }
 
+// The same weights on vectors that are scaled already. They can't be converted back.
+internal fn Points.with_scaled(self, take vectors: Vectors) -> Points {
+  require vectors.size == @size()
+
+  Points { ..self, vectors }
+}
+
 // The points along just one axis, scaled to suit it.
 internal fn Points.column(self, axis: Size) -> Points {
   @with_vectors(Vectors.filled_by(@size(), 1, (point, _) => @vectors.coordinate(point, axis)))

@@ -3,7 +3,7 @@
 
 import ./fit { Fit }
 import ./means { group_means }
-import ./measure { Measure, aligned, are_importances, check_apart, check_importances }
+import ./measure { Measure, aligned, are_importances, check_apart, check_importances, stretched }
 import ./points { Points }
 import ./problem { Problem }
 import ./spreads { spreads_of }
@@ -65,14 +65,9 @@ fn moved(points: Points, measure: Measure) -> Points fails Problem {
   claim if succeeds { result.size() == points.size() } else { fails :too_extreme }
 
   (axes, offsets) = (measure.axes(), toward_zero(points.vectors))
-  var vectors = aligned(axes, offsets)
+  vectors = aligned(axes, offsets)
   check_apart(axes, offsets, vectors)
-
-  for point in 0..vectors.size {
-    for axis, edit x in vectors.at(point) { x = axes[axis].stretched(x) }
-  }
-
-  points.with_vectors(vectors)
+  points.with_vectors(stretched(axes, vectors))
 }
 
 // Slides each axis until its range touches 0. Stretching rounds a coordinate in proportion to its
