@@ -58,8 +58,8 @@ fn means_by_axis(points: Points, partition: Partition) -> List<List<F64>> {
 
 fn check_divide(points: Points, count: Size, options: Options, seed: Int) {
   var rng = random.new(seed)
-  plain = plain_divide(points, count, random.new(seed), options)
-  expect clusters.divide(points, count, edit rng, options) == plain
+  grouping = clusters.divide(points, count, edit rng, options)
+  expect grouping == plain_divide(points, count, random.new(seed), options)
 }
 
 fn check_compare(points: Points, fewest: Int, most: Int, options: Options, seed: Int) {
@@ -218,9 +218,12 @@ fn check_any_start(seed: Int) {
     return
   }
 
-  // A point at 1e80 makes coordinates near 1e-200 too faint to measure.
+  // A point at 1e80 makes coordinates near 1e-200 too faint to measure. Any other refusal has to be
+  // the measure's own, such as of a spread that's too small.
   check_divide(points, count, options, seed) catch :too_extreme {
-    expect points.vectors.coordinates().any(x => 0.0 < x.abs() < 1e-100)
+    if not points.vectors.coordinates().any(x => 0.0 < x.abs() < 1e-100) {
+      expect Space.new(points, options.standardize, options.importances) fails :too_extreme
+    }
   }
 }
 
@@ -251,4 +254,8 @@ test "whole starting centers get the groups that they would if dividing had pick
 
   expect clusters.divide(points, count, edit rng, options).memberships
     == kmeans.refine(points, start, limits, options.max_rounds).partition.memberships
+}
+
+test "a spread that's too small to keep is refused with starting centers too" {
+  check_any_start(each(702, 11_582))
 }
