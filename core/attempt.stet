@@ -28,52 +28,38 @@ pub spec fn Outcome.is_valid(self, points: Points, count: Int, limits: Limits) -
     and limits.allow_sizes(@snapshot.sizes)
 }
 
+// If the points have been assigned to the starting centers already, `first` has that assignment,
+// and `start` may be any spot near each group.
 pub fn refine(
   points: Points,
   layout: Layout,
   start: Vectors,
   limits: Limits,
   max_rounds: Int,
+  first: Partition? = none,
 ) -> Outcome {
   proved require layout.order.size == points.size()
+  proved require if first is some(given) { fills(given, points, start.size, limits) }
 
   claim result.is_valid(points, start.size, limits)
 
-  var attempt = Attempt.new(points, layout, start.size, limits)
+  var attempt = Attempt {
+    points,
+    layout,
+    limits,
+    market: Market.new(limits),
+    tracker: Tracker.new(layout, start.size, start.dimensions),
+  }
 
-  // A tie between nearest centers goes to the first, as ties.stet would have it.
-  attempt.tracker.follow(points.vectors, layout, Estimate.exact(start))
-  if not limits.allow_sizes(attempt.tracker.assignment.sizes) { attempt.assign_exactly(start) }
-  run_rounds(edit attempt, start, max_rounds)
-}
+  if first is some(given) {
+    attempt.adopt(given)
+  } else {
+    // A tie between nearest centers goes to the first, as ties.stet would have it.
+    attempt.tracker.follow(points.vectors, layout, Estimate.exact(start))
+    if not limits.allow_sizes(attempt.tracker.assignment.sizes) { attempt.assign_exactly(start) }
+  }
 
-// The same, if the first assignment has been made already.
-pub fn refine_groups(
-  points: Points,
-  layout: Layout,
-  first: Partition,
-  limits: Limits,
-  max_rounds: Int,
-) -> Outcome {
-  proved require layout.order.size == points.size()
-  proved require fills(first, points, first.sizes.size, limits)
-
-  claim result.is_valid(points, first.sizes.size, limits)
-
-  var attempt = Attempt.new(points, layout, first.sizes.size, limits)
-  attempt.adopt(first)
-  run_rounds(edit attempt, group_means(points, first), max_rounds)
-}
-
-// `origins` has a spot near each group.
-fn run_rounds(edit attempt: Attempt, origins: Vectors, max_rounds: Int) -> Outcome {
-  proved require attempt.is_for(attempt.points, origins.size, attempt.limits)
-  proved require attempt.keeps_limits()
-
-  claim result.is_valid(old attempt.points, origins.size, old attempt.limits)
-
-  (points, layout) = (attempt.points, attempt.layout)
-  var tally = Tally.new(points, layout, attempt.tracker.assignment, origins)
+  var tally = Tally.new(points, layout, attempt.tracker.assignment, start)
   var has_settled = false, is_seated = false
 
   // Rounding in the means can send the points around a cycle that gains nothing. Renewing this at
@@ -81,8 +67,7 @@ fn run_rounds(edit attempt: Attempt, origins: Vectors, max_rounds: Int) -> Outco
   var checkpoint = attempt.tracker.assignment.snapshot()
   for round in 0..max_rounds {
     // Every round starts and ends with each point in one group, and each group within the limits.
-    invariant attempt.is_for(old attempt.points, origins.size, old attempt.limits)
-      and attempt.keeps_limits()
+    invariant attempt.is_for(points, start.size, limits) and attempt.keeps_limits()
 
     attempt.tracker.begin_round()
     if not attempt.assign_by_estimate(tally) {
@@ -129,15 +114,6 @@ type Attempt {
 
   // The centers of the last round, if it used the exact ones.
   last_centers: Vectors? = none,
-}
-
-fn Attempt.new(points: Points, layout: Layout, count: Size, limits: Limits) -> Attempt {
-  proved require layout.order.size == points.size()
-
-  claim result.is_for(points, count, limits)
-
-  tracker = Tracker.new(layout, count, points.vectors.dimensions)
-  Attempt { points, layout, limits, market: Market.new(limits), tracker }
 }
 
 spec fn Attempt.is_for(self, points: Points, count: Int, limits: Limits) -> Bool {

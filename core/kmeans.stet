@@ -3,10 +3,11 @@
 
 import random { Rng }
 import ./assignment { order_keeps_sizes }
-import ./attempt { Outcome, refine, refine_groups }
+import ./attempt { Outcome, refine }
 import ./fit { Fit, fills }
 import ./layout { Layout }
 import ./limits { Limits }
+import ./means { group_means }
 import ./partition { Partition }
 import ./points { Points }
 import ./seeding { skip_seeding, starting_centers }
@@ -51,7 +52,8 @@ pub fn fit_from(points: Points, first: Partition, plan: Plan) -> Fit {
   claim result.is_valid(points, first.sizes.size, plan.limits)
 
   search = Search { points, layout: Layout.new(points.vectors, points.weights), plan }
-  outcome = refine_groups(points, search.layout, first, plan.limits, plan.max_rounds)
+  outcome =
+    refine(points, search.layout, group_means(points, first), plan.limits, plan.max_rounds, first)
   search.fit_of(outcome, first.sizes.size)
 }
 
