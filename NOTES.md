@@ -38,7 +38,7 @@
 - Without starting centers, group numbers mean nothing, and don't match from one count to another.
 - A call that succeeds draws one number from the generator, even with starting centers. A count's groups are the same from `divide` as from `compare`, whatever the range.
 - Importances that are all 1 give the same answer as none. An empty list of them is refused as too few.
-- When dividing, measuring may round a coordinate in its last digit, which can split a tie between different points. It doesn't split the tie of a point that's halfway between two starting centers.
+- When dividing, measuring may round a coordinate in its last digit, which can split a tie between different points. It doesn't split the first tie of a point that's halfway between two starting centers.
 - A summary gives the spread of every axis, even one whose importance is 0.
 - Points with no coordinates have an empty list of importances, which doesn't count as all 0.
 - A batch that's malformed is refused as that, even if it also has too few seats.

@@ -1,6 +1,6 @@
 # clusters
 
-A Stet package that divides weighted points into groups by k-means, so that a few typical points can stand for thousands. It keeps each group within size limits, and compares group counts by silhouette. It can measure records in their own units, and place newcomers in the groups later.
+A Stet package that divides weighted points into groups by k-means, so that a few typical points can stand for thousands. It keeps each group within size limits, and compares group counts by silhouette. It can measure records in their own units, place newcomers in the groups later, and divide again from last time's centers.
 
 Add it to your project with `stet add PATH/TO/THIS/FOLDER local/clusters`, and then:
 
@@ -49,6 +49,7 @@ Each call fails with a `Problem` if its input is malformed or too extreme to mea
 | `max_rounds` | 1000 | How many times an attempt may reassign the points. If that runs out, the grouping's `has_settled` is false. |
 | `standardize` | false | Whether each axis's spread is its weighted standard deviation over the points, dividing by the total weight. Otherwise every spread is 1. |
 | `importances` | 1 for each axis | How much each axis matters, as in `importances: [1.0, 2.0]`. They have to be finite and not negative, and not all 0. |
+| `starting_centers` | none | A center for each group to start from, in your own units. There's then one attempt. `compare` refuses them. |
 
 ## Records in their own units
 Distance is Euclidean, and a difference along an axis counts as difference × importance ÷ spread, in silhouettes too. So if your axes have different units, such as age and income, pass `Options { standardize: true }`, or the one with the biggest numbers drowns the rest. An axis whose importance or spread is 0 counts for nothing. Centers are always weighted means in your own units, on every axis.
@@ -56,7 +57,7 @@ Distance is Euclidean, and a difference along an axis counts as difference × im
 **One wild value inflates a spread,** and the ordinary differences along that axis then count for next to nothing. Mend or remove such values first, or give those points a weight of 0.
 
 ## Placing newcomers
-Dividing again would move many of the old points, so keep a grouping's `summary` and place each new batch in that.
+Dividing afresh would move many of the old points, so keep a grouping's `summary` and place each new batch in that.
 
 ```stet
 import local/clusters { Options, Points, Summary }
@@ -85,6 +86,37 @@ A `Placement` has each newcomer's group in `memberships`, its measured distance 
 - Otherwise the batch takes the free seats at the least sum of weight × squared distance. Of equally cheap ways, it takes the one that suits the first newcomers best. Weightless ones then share the seats that are left. Earlier members never move.
 - With too few seats, the whole batch is refused as `:too_few_seats(free)`. A malformed newcomer's `Problem` gives its position, from 0. A batch may be empty, or all weightless.
 
+## Refreshing a division
+Placing never moves a center, so now and then you'll want to divide again. Start from the summary's centers, and the groups keep their numbers and most of their members.
+
+```stet
+import local/clusters { Options, Points }
+import random
+
+fn main() {
+  var rng = random.new(7)
+  var places: List<List<F64>> = [[0.0, 0.0], [0.0, 1.0], [9.0, 0.0], [9.0, 1.0]]
+  before = clusters.divide(Points.new(places), 2, edit rng)
+  Console.print("{before.memberships} around {before.centers}")
+
+  // Later there are more places, and the summary is all that was kept.
+  places.extend([[3.0, 2.0], [12.0, 5.0]])
+  options = Options { starting_centers: before.summary.centers }
+  after = clusters.divide(Points.new(places), 2, edit rng, options)
+  Console.print("{after.memberships} around {after.centers}")
+}
+```
+```text
+[1, 1, 0, 0] around [[9, 0.5], [0, 0.5]]
+[1, 1, 0, 0, 1, 0] around [[10, 2], [1, 1]]
+```
+The centers may also be written by hand. **Pass your other options again,** since the centers don't bring the summary's limit or measure with them.
+- Group 0 starts at the first center, group 1 at the second, and so on. A point that's equally near two goes to the lower group. Then the rounds go on as usual, within the size limits, and the centers move to their groups' means.
+- There's one attempt, whatever `attempts` says, and the answer doesn't depend on the random numbers. Tighter groups may exist.
+- Standardizing and importances apply to the centers too, and spreads come from the points alone.
+- The same points and options, from a settled grouping's own centers, give the same groups under the same numbers, apart from ties and rounding.
+- Too few or too many centers are refused as `:wrong_center_count`. One with the wrong number of coordinates is `:wrong_center_length(group)`, and one that isn't finite is `:bad_center(group)`, counting from 0. `compare` refuses any as `:centers_in_comparison`.
+
 ## Numbers that are too extreme
 Points are refused as `:too_large` if one coordinate is over 1e120, and also over 1e250 times another that isn't 0. These are refused as `:too_extreme`, where a measured coordinate is coordinate × importance ÷ spread:
 
@@ -92,13 +124,14 @@ Points are refused as `:too_large` if one coordinate is over 1e120, and also ove
 |-|-|
 | Standardizing | A spread that isn't 0, but is under 2.2e-308 or rounds to infinity. |
 | Standardizing, or with importances other than 1 | A weight that isn't 0, but is under about 1e-308 of the largest. Or two points that differ only in measured coordinates under about 1e-250 of the largest, once each axis's range is slid to touch 0. |
+| With starting centers | A weight that isn't 0, but is under about 1e-308 of the largest. Two points, or two centers, that differ only in measured coordinates under about 1e-250 of the largest of either. Or a center with a measured coordinate that's over 1e12 times the points' widest range, and over 100 times any of theirs on that axis, unless the points are all at one spot. |
 | Placing | Two centers that differ only in measured coordinates under about 1e-250 of the largest, newcomers' included. Or a newcomer whose distance from its center, or difference on an axis that counts, is over 1.8e308. |
 | Placing, if the nearest centers break the limit | A weight that isn't 0, but is under about 1e-350 of the largest. Or a newcomer whose costs in two groups differ by under about 1e-590 of the largest weight × the largest measured coordinate squared. |
 
-Without the measuring options, dividing doesn't refuse such numbers. Distances below about 1e-270 of the largest coordinate, and weights below about 1e-308 of the largest, may then count as 0.
+With neither a measuring option nor starting centers, dividing doesn't refuse such numbers. Distances below about 1e-270 of the largest coordinate, and weights below about 1e-308 of the largest, may then count as 0.
 
 ## How it works, and how fast
-The starting centers are spread out by greedy k-means++. If the nearest centers would break a size limit, a minimum-cost flow finds the cheapest assignment that doesn't. Of several that are equally cheap, it takes the one that suits the first points best. Silhouettes are exact, so their time grows with the square of the number of points.
+Unless you give them, the starting centers are spread out by greedy k-means++. If the nearest centers would break a size limit, a minimum-cost flow finds the cheapest assignment that doesn't. Of several that are equally cheap, it takes the one that suits the first points best. Silhouettes are exact, so their time grows with the square of the number of points.
 
 core/plain/ has a short, slow version of all that, which defines the answers. The package gives the same ones, bit for bit. It works from estimates with bounds on their error, and does a step exactly whenever it's too close to call.
 
@@ -113,6 +146,7 @@ core/plain/ has a short, slow version of all that, which defines the answers. Th
 | Weightless points | They fill whichever groups lack points, and get their best seats as an attempt ends. | fillers, attempt |
 | Outliers | A group that one has dragged far away is scored and priced apart from the rest. | remote, rivals |
 | Newcomers | The exact solver starts from the prices that suit a quarter of the batch. | seating |
+| Your own starting centers | If the nearest ones break a limit, prices leave only the close calls to the exact solver. | opening |
 | Silhouettes | A point is measured only against its own group and those that could be next closest. | silhouette, outline, distance_sums |
 
 bench/main.stet runs these jobs, with the default attempts, on unevenly weighted points in overlapping clumps. The times are from a shared machine with AVX-512, and were up to twice as long when it was busy. The memory is the whole program's peak. Set `STET_CORES` to use fewer cores.
@@ -146,7 +180,10 @@ Measuring moves a copy of the points once, and adds little time. bench/newcomers
 | Weights from 1e-100 to 1e-20 | 1.2 s |
 | All at one spot | 2.5 s |
 
+bench/refresh.stet divides 100,000 places into 64 groups of 1,400 to 1,700, from the centers of the first 95,000. That takes a tenth as long as dividing afresh, or about as long if every tenth place weighs 0.
+
 Some data defeats the shortcuts:
+- **Poor starting centers, with size limits,** take longer. For those 100,000 places, it's 2 to 4 s if they're all in one corner or at one spot, and 20 s if they're all ten city-widths away.
 - **Sharing out seats among newcomers** takes about 40 bytes for each pair of a newcomer and a group, or 60 if most are tied. Those 100,000 take up to 6 s if the 64 groups have only two different centers. The time grows with the square of the groups or faster, so 10,000 newcomers who fill 1,000 groups take half a minute. If the nearest centers fit, a million newcomers in 64 groups take 0.15 s.
 - **Size limits cost more with extreme blemishes.** The town takes 7 to 10 times as long as when it's clean if most of its places weigh 0, or it has ten outliers, or an outlier in just three groups. It takes 25 times as long if one spot fills several groups, or an outlier is over about 1e7 town-widths away. It takes 60 times as long if a tenth of the weights are under 1e-19 of the largest, but not 0. Such a round can take about 24 bytes for each pair of a point and a group, on each core.
 - **More groups than distinct points** take several times as long as usual.
@@ -156,6 +193,7 @@ Some data defeats the shortcuts:
 **Proved,** for every call that returns:
 - Every point is in exactly one group, no group is empty or outside the size limits, and `sizes` are the true sizes. That's proved of every round of the code that `divide` and `compare` run, and nothing checks the answer afterward.
 - `divide` gives the count that was asked for, and fails only if that count is impossible. `compare` tries every possible count in its range and no other, and fails only if there's none. With a measuring option, they also refuse bad importances, always, and may refuse numbers as too extreme. Which numbers those are is only tested.
+- With starting centers, `divide` also refuses malformed ones, always, and may refuse numbers as too extreme. `compare` always refuses them. Which fault and which center `divide` names are only tested.
 - A grouping's summary has its centers, sizes and upper limit. `Summary.new` accepts just the numbers described above, and keeps them as they are.
 - `place` puts every newcomer in exactly one group, and takes no group over its limit. Each size grows by just that group's newcomers, and nothing else in the summary changes. Which group a newcomer gets, and its distance, are only tested.
 - `place` refuses a malformed batch. It refuses any other only as too extreme, or because there are too few seats, and then it gives the true number.
@@ -178,6 +216,8 @@ The proof of the size limits doesn't look inside the quick ways to assign points
 - Spreads and measured distances match their definitions. When standardizing, a power of two on an axis changes no membership or silhouette.
 - Newcomers get the groups that the rules for dividing give, ties included. That's compared with core/plain/ on whole numbers, and other batches are searched for cheaper moves. Starting from a sample's prices changes no placement.
 - Placing a settled grouping's own points gives each its group back, if it had no size limits.
+- Groups start at their starting centers, ties included, and the random numbers change nothing. That's compared with core/plain/, and on whole numbers with its ordinary rounds from the same centers.
+- Dividing again from a settled grouping's own centers gives the same grouping.
 - Counts that truly tie get the same `average_silhouette`.
 - The same input and random numbers give the same groups, on one core or on several.
 - Calls finish, and don't panic.
@@ -185,7 +225,7 @@ The proof of the size limits doesn't look inside the quick ways to assign points
 ### How the error bounds are tested
 A bound that's too tight still gives the right answer on nearly every input, so the bounds have tests of their own. Those try the inputs at which a bound is exact, or a shortcut is only just taken, and work out the worst that each rounding could do (core/rounding.tests). That worst case comes from a copy of the code's arithmetic in the tests, so change the two together.
 
-slow/tighten.py makes 50 cuts to the bounds, one at a time, and the tests catch each:
+slow/tighten.py makes 51 cuts to the bounds, one at a time, and the tests catch each:
 
 | Kind of bound | The cut that's caught |
 |-|-|
