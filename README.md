@@ -128,6 +128,8 @@ Points are refused as `:too_large` if one coordinate is over 1e120, and also ove
 | Placing | Two centers that differ only in measured coordinates under about 1e-250 of the largest, newcomers' included. Or a newcomer whose distance from its center, or difference on an axis that counts, is over 1.8e308. |
 | Placing, if the nearest centers break the limit | A weight that isn't 0, but is under about 1e-350 of the largest. Or a newcomer whose costs in two groups differ by under about 1e-590 of the largest weight × the largest measured coordinate squared. |
 
+A starting center that's far away, but not refused, may take any of the points whose costs there are equal to about 16 digits.
+
 With neither a measuring option nor starting centers, dividing doesn't refuse such numbers. Distances below about 1e-270 of the largest coordinate, and weights below about 1e-308 of the largest, may then count as 0.
 
 ## How it works, and how fast
