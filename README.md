@@ -192,18 +192,22 @@ Some data defeats the shortcuts:
 - **Points that are far from 0,** by about 1e12 times the width of a group, take hundreds of times as long. Subtract a common offset first.
 
 ## What's proved, and what's tested
-**Proved,** for every call that returns:
-- Every point is in exactly one group, no group is empty or outside the size limits, and `sizes` are the true sizes. That's proved of every round of the code that `divide` and `compare` run, and nothing checks the answer afterward.
-- `divide` gives the count that was asked for, and fails only if that count is impossible. `compare` tries every possible count in its range and no other, and fails only if there's none. With a measuring option, they also refuse bad importances, always, and may refuse numbers as too extreme. Which numbers those are is only tested.
-- With starting centers, `divide` also refuses malformed ones, always, and may refuse numbers as too extreme. `compare` always refuses them. Which fault and which center `divide` names are only tested.
-- A grouping's summary has its centers, sizes and upper limit. `Summary.new` accepts just the numbers described above, and keeps them as they are.
-- `place` puts every newcomer in exactly one group, and takes no group over its limit. Each size grows by just that group's newcomers, and nothing else in the summary changes. Which group a newcomer gets, and its distance, are only tested.
-- `place` refuses a malformed batch. It refuses any other only as too extreme, or because there are too few seats, and then it gives the true number.
-- `tried` goes from the fewest groups to the most, with no count repeated.
-- Each trial has one silhouette for each point, and each center has as many coordinates as the points. Their values are only tested.
-- The recommended trial is one of those tried. None has a higher `average_silhouette`, or an equal one with fewer groups. Working out those scores is only tested.
+**Proved,** for every call that finishes without a panic:
+- Every point is in exactly one group, no group is empty or outside the size limits, and `sizes` are the true sizes.
+- `divide` gives the count that was asked for. `compare` tries every count in its range that the size limits allow, and no other. It lists each once, from the fewest groups to the most.
+- The recommended trial is one of those tried. None has a higher `average_silhouette`, or an equal one with fewer groups.
+- Each trial has one silhouette for each point, and each center has as many coordinates as the points.
+- A grouping's summary has its centers, sizes and upper limit. `Summary.new` refuses just what's listed under "Placing newcomers", and keeps other numbers as they are.
+- `place` puts every newcomer in exactly one group, and takes no group over its limit. Each size grows by just that group's newcomers, and nothing else in the summary changes.
+- `divide` and `compare` refuse a request with no possible count, or with bad importances. `divide` refuses malformed starting centers, and `compare` refuses any.
+- `place` refuses a malformed batch. If a well-formed one has too few seats, it's refused with the true number that are free.
+- Those three calls refuse nothing else, except as `:too_extreme`. `divide` and `compare` can only do that if you standardize, or give importances or starting centers.
 
-The proof of the size limits doesn't look inside the quick ways to assign points. A round compares their group sizes with the limits, and turns to the exact solver if they don't fit. That solver is proved to stop only within the limits. Its ties are then broken by code that isn't proved, and that result is only kept if its sizes fit too. That a quick way never names a group that doesn't exist is left to a bounds check.
+The proofs leave two things to the tests:
+- **Whether the groups and numbers are the right ones.** That's which group each point or newcomer gets, and the value of every center, spread, distance, silhouette and average.
+- **Which numbers are too extreme,** and which fault is named when a request is malformed. So it isn't proved that ordinary numbers are never refused as too extreme, or that extreme ones always are. REVIEWS.md has some that get wrong answers instead.
+
+The size limits are proved for every round. The shortcuts and the breaking of ties aren't proved themselves, so a round only keeps their result if its sizes fit. Otherwise it takes the exact solver's, which is proved to fit. A shortcut that named a group that doesn't exist would panic.
 
 **Checked on every call,** which would panic rather than return an answer that broke it:
 - Each silhouette and each average is between -1 and 1.
