@@ -37,4 +37,4 @@ fn weight(place: Int, blemish: Blemish) -> F64 {
 }
 
 // Spreads the places evenly from 0 to 1, in another order for each prime.
-fn scatter(place: Int, prime: Int) -> F64 { (F64(place) * F64(prime).sqrt()) % 1.0 }
+pub fn scatter(place: Int, prime: Int) -> F64 { (F64(place) * F64(prime).sqrt()) % 1.0 }

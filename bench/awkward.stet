@@ -1,0 +1,81 @@
+// Times dividing ordinary data that's awkward for the shortcuts, and the clean data that it's
+// judged against.
+//
+// With no arguments it runs every job, and otherwise those that are named. Each line ends with a
+// digest of the groups and their centers, their cost, and their least and greatest sizes.
+
+import clusters { Options, Points }
+import random
+import ./town { scatter }
+
+// All but the amounts are the town's places.
+type Shape = town | amounts | second_town | stand_ins
+
+data Job { name: Text, shape: Shape, size: Size = 100_000, count: Int = 64, options: Options }
+
+const limited = Options { min_size: 1400, max_size: 1700 }
+
+const jobs: List<Job> = [
+  Job { name: "clean", shape: :town, options: limited },
+  Job { name: "amounts", shape: :amounts, count: 20, options: Options { min_size: 1000 } },
+  Job {
+    name: "many-amounts",
+    shape: :amounts,
+    size: 300_000,
+    count: 20,
+    options: Options { min_size: 3000 },
+  },
+  Job { name: "second-town", shape: :second_town, options: limited },
+  Job { name: "stand-ins", shape: :stand_ins, options: limited },
+]
+
+fn Job.vectors(self) -> List<List<F64>> {
+  var vectors = town.spots(@size, :clean)
+  for at, edit vector in vectors {
+    place = at + 1
+    match @shape {
+      :amounts => vector = [10.0 / scatter(place, 2).sqrt()]
+      :second_town if place % 7 == 0 => vector[0] += 10_000.0
+      :stand_ins if place % 50 == 0 => vector[0] = 999_999.0
+      else => {}
+    }
+  }
+
+  vectors
+}
+
+fn Job.weights(self) -> List<F64> {
+  if @shape is :amounts { List.filled(@size, 1.0) } else { town.weights(@size, :clean) }
+}
+
+fn mixed(digest: u64, bits: u64) -> u64 { (digest ^ bits ^ (digest >> 29)) *% 0x100_0000_01b3 }
+
+fn Job.run(self) {
+  (vectors, weights) = (@vectors(), @weights())
+  points = Points.weighted(vectors, weights)
+  var rng = random.new(1)
+  start = Clock.monotonic()
+  grouping = clusters.divide(points, @count, edit rng, @options)
+  took = (Clock.monotonic() - start).float_seconds()
+  if not grouping.has_settled { panic("it didn't settle") }
+
+  var digest: u64 = 0, cost = 0.0
+  for point, group in grouping.memberships {
+    digest = mixed(digest, u64(group))
+    for axis, x in grouping.centers[group] {
+      cost += weights[point] * (vectors[point][axis] - x).powi(2)
+    }
+  }
+
+  for x in grouping.centers.join([]) { digest = mixed(digest, x.bits()) }
+  sizes = grouping.sizes.sorted()
+  answer = "{digest.hex(16)} {cost.to_fixed(0)} {sizes[0]} {sizes[@count - 1]}"
+  Console.print("{@name.pad_end(20)} {took.to_fixed(4).pad_start(8)} s  {answer}")
+}
+
+fn main() {
+  names = Env.args()
+  for job in jobs {
+    if names.is_empty() or names.any(name => name == job.name) { job.run() }
+  }
+}

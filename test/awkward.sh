@@ -1,0 +1,29 @@
+#!/bin/sh
+# Awkward data may only take so many times as long as clean data. A busy machine gets three tries.
+# The answers are those that the package gave when these jobs took minutes.
+set -eu
+
+folder=$(mktemp -d)
+trap 'rm -r "$folder"' EXIT
+stet build bench/awkward.stet -o "$folder/bench"
+
+check() {
+  for _ in 1 2 3; do
+    STET_CORES=2 timeout 120 "$folder/bench" "$1" "$3" > "$folder/lines"
+    cat "$folder/lines"
+    grep -q "^$1 .* $4\$" "$folder/lines"
+    if awk -v job="$1" -v most="$2" -v clean="$3" '
+      { took[$1] = $2 } END { exit took[job] > most * took[clean] }
+    ' "$folder/lines"; then
+      return 0
+    fi
+  done
+
+  return 1
+}
+
+# The job, how many times as long it may take as which other, and its answer.
+check amounts 10 clean "7e6c247f58a5f84c 34463113 1000 18157"
+check many-amounts 10 clean "cfac2d92d2239880 166574667 3000 54364"
+check second-town 10 clean "568d215744627950 14819817 1400 1700"
+check stand-ins 10 clean "4b2b9b385d680e62 289552276734633 1400 1700"
