@@ -4,13 +4,21 @@
 import clusters { Options, Points }
 import random { Rng }
 
-const job_count = 30
+const job_count = 6 * Blemish.all.size
 
 // Blemishes add up, and they change how many rounds a job needs. So this is twice what one is
 // allowed in the town's jobs.
 const most_slowdown = 10.0
 
-type Blemish = zero_weights | light_weights | repeats | outliers | rounding
+type Blemish =
+  | zero_weights
+  | light_weights
+  | repeats
+  | outliers
+  | rounding
+  | long_tail
+  | second_town
+  | stand_ins
 
 data Sample { vectors: List<List<F64>>, weights: List<F64> }
 
@@ -45,6 +53,18 @@ fn Sample.spoil(edit self, blemish: Blemish, edit rng: Rng) {
     }
     :rounding => {
       for edit vector in @vectors { vector = vector.map(x => (100.0 * x).round() / 100.0) }
+    }
+    :long_tail => {
+      power = -0.3 - 0.5 * rng.float()
+      for edit vector in @vectors { vector[0] = (1.0 - rng.float()).pow(power) }
+    }
+    :second_town => {
+      distance = F64(10).powi(rng.between(1, 3))
+      for _ in 0..many { @vectors[rng.below(size)][0] += distance }
+    }
+    :stand_ins => {
+      stand_in = F64(10).powi(rng.between(2, 4))
+      for _ in 0..many.ceil_div(4) { @vectors[rng.below(size)][0] = stand_in }
     }
   }
 }
