@@ -42,22 +42,15 @@ simd fn crossing_rates(
 ) -> List<F32> {
   count = centers.size
   columns = rows_of(centers, count.ceil_div(row_size))
-  var prices = List.filled(count.ceil_div(row_size), [-F64.infinity(); row_size])
-  for group, price in pricing.prices { prices[group / row_size][group % row_size] = price }
-
+  prices = price_rows(pricing.prices)
   step = 1 + tracker.movable.size / (400 + 20 * count)
   var rates = List.filled(count * count, F32(0))
   unrolled(centers.dimensions, dimensions => {
     for at in 0..tracker.movable.size by step {
       position = tracker.movable[at]
       (point, own) = (layout.order[position], Int(tracker.assignment.group_at(position)))
-      other = runner_up(
-        points.vectors.sized(point, dimensions),
-        points.weights[point],
-        own,
-        columns,
-        prices,
-      )
+      vector = points.vectors.sized(point, dimensions)
+      other = favorite(vector, points.weights[point], columns, prices, except: own)
       rates[own * count + other] += share * F32(step)
       rates[other * count + own] += share * F32(step)
     }
@@ -66,7 +59,21 @@ simd fn crossing_rates(
   rates
 }
 
-inline fn runner_up(vector: [F64], weight: F64, own: Int, columns: [Row], prices: [Row]) -> Int {
+// No point would choose a lane that's left over.
+pub fn price_rows(prices: [F64]) -> List<Row> {
+  var rows = List.filled(prices.size.ceil_div(row_size), [-F64.infinity(); row_size])
+  for group, price in prices { rows[group / row_size][group % row_size] = price }
+  rows
+}
+
+// The group where a point's cost less the price is lowest. `columns` has the centers.
+pub inline fn favorite(
+  vector: [F64],
+  weight: F64,
+  columns: [Row],
+  prices: [Row],
+  except: Int = -1,
+) -> Int {
   var lowest = [F64.infinity(); row_size], rows = [0; row_size]
   for row, price in prices {
     var costs = [0.0; row_size]
@@ -75,9 +82,9 @@ inline fn runner_up(vector: [F64], weight: F64, own: Int, columns: [Row], prices
       for lane in 0..row_size { costs[lane] += (x - along[lane]) * (x - along[lane]) }
     }
 
-    own_lane = own - row * row_size
+    barred = except - row * row_size
     for lane in 0..row_size {
-      cost = if lane == own_lane { F64.infinity() } else { weight * costs[lane] - price[lane] }
+      cost = if lane == barred { F64.infinity() } else { weight * costs[lane] - price[lane] }
       rows[lane] = if cost < lowest[lane] { row } else { rows[lane] }
       lowest[lane] = lesser(cost, lowest[lane])
     }

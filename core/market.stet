@@ -2,8 +2,10 @@
 //
 // Each point goes where its cost less the group's price is lowest. When the centers move, the
 // prices only have to swing a little to meet the limits again, and only points that are within that
-// reach of another group can move. The flow works on those alone.
+// reach of another group can move. The flow works on those alone. If the centers have jumped, the
+// prices are found afresh.
 
+import ./appraisal { appraise }
 import ./exchange { Exchange }
 import ./fillers { level_highest, place_fillers }
 import ./flow { CloseCalls, Flow, excess_of }
@@ -65,10 +67,22 @@ pub fn Market.assign(
   }
 
   @haggle(points, layout, estimate, edit tracker, edit pricing)
+  if excess_of(@limits, tracker.assignment.sizes, pricing.prices) > most_for_flow(points, pricing) {
+    pricing.prices = appraise(points, layout, estimate.centers, @limits)
+    if not are_usable(pricing.prices) { return :unknown }
+    pricing.remote = remote_groups(points, layout, pricing)
+    @follow(points, layout, estimate, pricing, edit tracker)
+  }
+
   verdict = @settle(points, layout, estimate, edit tracker, edit pricing)
   pricing.remote = remote_groups(points, layout, pricing)
   if are_usable(pricing.prices) and pricing.prices.any(price => price != 0.0) { @pricing = pricing }
   verdict
+}
+
+// With more excess than this, it's quicker to find the prices afresh.
+fn most_for_flow(points: Points, pricing: Pricing) -> Int {
+  20 * pricing.prices.size + points.size() / 100
 }
 
 fn Market.follow(
@@ -160,7 +174,9 @@ fn Market.haggle(
   few_enough = count + points.size() / 400 + 10
   @follow(points, layout, estimate, pricing, edit tracker)
   var excess = excess_of(@limits, tracker.assignment.sizes, pricing.prices), misses = 0
-  while excess > few_enough and misses < most_misses {
+
+  // Once most of the points have piled up, those near a border say nothing of the right prices.
+  while few_enough < excess < points.size() / 3 and misses < most_misses {
     guess = forecast(points, layout, estimate.centers, tracker, pricing, @limits)
     if not are_usable(guess) { return }
     before = replace(edit pricing.prices, guess)

@@ -29,6 +29,23 @@ fn clumped_vectors(edit rng: Rng, size: Size, dimensions: Size) -> List<List<F64
   List.filled_by(size, _ => middles[rng.below(rng.between(1, 6))].map(x => x + rng.normal()))
 }
 
+// Points with a long tail, a second town or stand-ins for missing data, which size limits drag a
+// long way.
+pub fn lopsided_points(edit rng: Rng, size: Size) -> Points {
+  (shape, share, far) = (rng.below(3), 0.3 * rng.float(), any_magnitude(edit rng, 1.0, 7.0))
+  var vectors = List<List<F64>>.filled_by(size, _ => [rng.float(), rng.float()])
+  for edit vector in vectors {
+    if shape == 0 {
+      vector[0] = 1.0 / (1.0 - vector[0])
+    } else if rng.chance(share) {
+      vector[0] = if shape == 1 { far + vector[0] } else { far }
+    }
+  }
+
+  spread = [0.0, 4.0][rng.below(2)]
+  Points.weighted(vectors, vectors.map(_ => 1.0 + spread * rng.float()))
+}
+
 // Favors what a shortcut could get wrong: ties, near ties, repeats, a distant origin, outliers, and
 // weights that are equal, missing or wildly different.
 pub fn any_points(edit rng: Rng, size: Size) -> Points {

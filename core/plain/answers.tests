@@ -7,7 +7,7 @@ import /core/limits { Limits }
 import /core/partition { Partition }
 import /core/samples {
   any_importances, any_limits, any_magnitude, any_points, centers_among, clumped_points,
-  grid_vectors, small_weights,
+  grid_vectors, lopsided_points, small_weights,
 }
 import /core/space { Space }
 import /core/vectors { Vectors }
@@ -129,6 +129,14 @@ test "everyday data with tight limits gets the plain answer" (seed: Int) {
   }
 
   check_divide(Points.weighted(vectors, weights), count, options, seed)
+}
+
+test "lopsided data with size limits gets the plain answer" (seed: Int) {
+  var rng = random.new(seed)
+  (size, count) = (rng.between(40, 400), rng.between(2, 8))
+  limits = any_limits(edit rng, size, count)
+  options = Options { min_size: limits.min_size, max_size: limits.max_size, attempts: 1 }
+  check_divide(lopsided_points(edit rng, size), count, options, seed)
 }
 
 test "the same one of three equal points is sent away as in the plain answer" {

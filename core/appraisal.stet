@@ -1,0 +1,67 @@
+// Finds the groups' prices from scratch, for when the last round's are of no use.
+//
+// The flow moves one point at a time, and from poor prices it may have to move nearly all of them.
+// The prices that suit a sample leave only a few in each group, however lopsided the points are. A
+// sample starts from the prices of a thinner one. Poor prices only cost time.
+
+import ./batch { row_size, rows_of }
+import ./exchange { Exchange }
+import ./flow { Flow }
+import ./forecast { favorite, price_rows }
+import ./layout { Layout }
+import ./limits { Limits }
+import ./points { Points }
+import ./vectors { Vectors, unrolled }
+
+// Each sample has this many times the points of the one before.
+const thinning = 4
+
+pub fn appraise(points: Points, layout: Layout, centers: Vectors, limits: Limits) -> List<F64> {
+  var step = 1, prices = List.filled(centers.size, 0.0)
+  while points.size() / (step * thinning) >= 2 * centers.size { step *= thinning }
+  while step >= 1 {
+    // Neighbors are together in the layout, so this takes a fair share of each neighborhood.
+    sample = List<Size>.filled_by(points.size().ceil_div(step), at => at * step)
+    shares = Limits {
+      min_size: max(limits.min_size / step, 1),
+      max_size: limits.max_size.ceil_div(step),
+    }
+
+    prices = prices_for(points, layout, sample, centers, shares, prices)
+    step /= thinning
+  }
+
+  prices
+}
+
+// Runs the flow on just the points at these positions, starting from the given prices.
+simd fn prices_for(
+  points: Points,
+  layout: Layout,
+  positions: [Size],
+  centers: Vectors,
+  limits: Limits,
+  prices: [F64],
+) -> List<F64> {
+  (columns, rows) = (rows_of(centers, centers.size.ceil_div(row_size)), price_rows(prices))
+  var exchange = Exchange.new(points, centers), sizes = List.filled(centers.size, 0)
+  unrolled(centers.dimensions, dimensions => {
+    layout.visit(
+      points,
+      dimensions,
+      positions,
+      position => position,
+      (_, point) => {
+        vector = points.vectors.sized(point, dimensions)
+        group = favorite(vector, points.weights[point], columns, rows)
+        sizes[group] += 1
+        exchange.enroll(point, group, dimensions)
+      },
+    )
+  })
+
+  exchange.gather_offers()
+  var flow = Flow.new(exchange, limits, sizes, prices)
+  _ = flow.solve(F64.infinity(), centers.dimensions)
+  flow.group_prices()
+}
