@@ -73,10 +73,7 @@ pub fn refine(
     if not attempt.assign_by_estimate(tally) {
       attempt.tracker.undo_round()
       centers = group_means(points, attempt.partition())
-      if not attempt.market.has_remote_groups() {
-        tally = Tally.new(points, layout, attempt.tracker.assignment, centers)
-      }
-
+      tally = Tally.around_means(points, layout, attempt.tracker.assignment, centers)
       if attempt.last_centers != centers { attempt.assign_exactly(centers) }
     }
 
@@ -135,9 +132,8 @@ fn Attempt.assign_quickly(edit self, estimate: Estimate) -> Verdict {
 
 // Returns true if it found what the exact centers would give.
 fn Attempt.assign_by_estimate(edit self, tally: Tally) -> Bool {
-  // The error in an estimate of a remote center would blur every price.
-  if @market.has_remote_groups() { return false }
   estimate = tally.means() else return false
+  if not @market.can_use(estimate) { return false }
   if @assign_quickly(estimate) is not :sure or @needs_seating() { return false }
   @last_centers = none
   true

@@ -97,6 +97,8 @@ pub fn Layout.new(vectors: Vectors, weights: [F64]) -> Layout {
   Layout { order, positions: spare, regions, lottery, light }
 }
 
+pub fn Layout.mean_weight(self) -> F64 { @lottery.total() / F64(@order.size) }
+
 pub fn Layout.leaf_count(self) -> Size { @order.size.ceil_div(lanes) }
 
 pub fn Layout.block_count(self) -> Size { @order.size.ceil_div(block_size) }

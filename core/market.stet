@@ -14,7 +14,7 @@ import ./layout { Layout }
 import ./limits { Limits }
 import ./nearest { Tracker }
 import ./points { Points }
-import ./remote { centered, remote_groups, reprice_remote }
+import ./remote { centered, hollow_groups, remote_groups, reprice_remote }
 import ./rivals { Pricing, are_usable }
 import ./vectors { Estimate, Vectors, squared_distance, unrolled }
 
@@ -22,14 +22,15 @@ pub type Market {
   pub readonly limits: Limits,
   pricing: Pricing? = none,
 
-  // Where the remote centers were in the last round.
-  remote_centers: List<F64> = [],
+  // The groups that were hollow in the last round, and where their centers were.
+  hollow: List<(Size, List<F64>)> = [],
 }
 
 pub fn Market.new(limits: Limits) -> Market { Market { limits } }
 
-pub fn Market.has_remote_groups(self) -> Bool {
-  @pricing is some(pricing) and not pricing.remote.is_empty()
+// The error in an estimate of a hollow group's center would blur every price.
+pub fn Market.can_use(self, estimate: Estimate) -> Bool {
+  @hollow.all(((group, _)) => estimate.error_at(group) == 0.0)
 }
 
 // What's known of the assignment that the tracker is left with. If it's `sure`, it's within the
@@ -48,6 +49,7 @@ pub fn Market.assign(
   claim if result is :sure { @limits.allow_sizes(tracker.assignment.sizes) }
   claim @limits == old @limits
 
+  hollow = replace(edit @hollow, [])
   var pricing = @pricing.take() else {
     tracker.follow(points.vectors, layout, estimate)
     if @limits.allow_sizes(tracker.assignment.sizes) {
@@ -59,9 +61,7 @@ pub fn Market.assign(
     Pricing { prices: List.filled(estimate.centers.size, 0.0), reach }
   }
 
-  remote_centers = pricing.remote.flat_map(group => copy estimate.centers.at(group))
-  if remote_centers != @remote_centers {
-    @remote_centers = remote_centers
+  if hollow.any(((group, center)) => center != estimate.centers.at(group)) {
     reprice_remote(points, layout, estimate.centers, tracker.assignment, edit pricing)
     if not are_usable(pricing.prices) { return :unknown }
   }
@@ -76,7 +76,12 @@ pub fn Market.assign(
 
   verdict = @settle(points, layout, estimate, edit tracker, edit pricing)
   pricing.remote = remote_groups(points, layout, pricing)
-  if are_usable(pricing.prices) and pricing.prices.any(price => price != 0.0) { @pricing = pricing }
+  if are_usable(pricing.prices) and pricing.prices.any(price => price != 0.0) {
+    groups = hollow_groups(points, layout, estimate.centers, tracker.assignment, pricing.remote)
+    @hollow = groups.map(group => (group, copy estimate.centers.at(group)))
+    @pricing = pricing
+  }
+
   verdict
 }
 
@@ -210,8 +215,7 @@ fn first_reach(layout: Layout, centers: Vectors) -> F64 {
     closest = min(closest, squared_distance(centers.at(0), centers.at(other)))
   }
 
-  mean_weight = layout.lottery.total() / F64(layout.order.size)
-  mean_weight * closest * max(1.0 / 16.0, 100.0 / F64(layout.order.size))
+  layout.mean_weight() * closest * max(1.0 / 16.0, 100.0 / F64(layout.order.size))
 }
 
 simd fn enroll(
@@ -244,9 +248,7 @@ simd fn enroll(
 // rounding the costs, and from prices that aren't quite right.
 fn tolerance_for(points: Points, estimate: Estimate, edit flow: Flow) -> F64 {
   var misplaced = 0.0
-  for group in 0..estimate.centers.size {
-    misplaced = max(misplaced, estimate.error_near(estimate.centers.at(group), 0.0))
-  }
+  for group in 0..estimate.centers.size { misplaced = max(misplaced, estimate.error_at(group)) }
 
   price = 2.0 * flow.greatest_price()
   (weight, cost) = (flow.exchange.heaviest, flow.exchange.costliest + price)

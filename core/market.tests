@@ -91,6 +91,31 @@ test "an outlier's group is remote, and leaves most points beyond the reach" {
   expect tracker.movable.size < 500
 }
 
+// The stand-ins fill one group, and the rest of them share another with some of the town.
+fn town_with_stand_ins() -> Points {
+  clean = clumped_points(1500, 2)
+  var vectors = List.filled_by(1500, point => clean.unscaled(clean.vectors.at(point)))
+  for edit vector in vectors[..200] { vector[0] = 1e6 }
+  Points.weighted(vectors, clean.weights)
+}
+
+test "a full group of stand-ins is remote too, and leaves most points beyond the reach" {
+  var rng = random.new(1)
+  points = town_with_stand_ins()
+  layout = Layout.new(points.vectors, points.weights)
+  var market = Market.new(Limits { min_size: 140, max_size: 160 })
+  var tracker = Tracker.new(layout, 10, 2), centers = starting_centers(points, 10, edit rng)
+  for _ in 0..20 {
+    expect market.assign(points, layout, Estimate.exact(centers), edit tracker) is not :unknown
+    centers = group_means(points, Partition.new(tracker.assignment.memberships(layout), 10))
+  }
+
+  groups = tracker.assignment.memberships(layout)
+  expect (market.pricing?.remote else []) == Set.of(groups[..200]).keys().sorted()
+  expect market.hollow.map(((group, _)) => groups[200..].has(group)) == [true]
+  expect tracker.movable.size < 500
+}
+
 test "it isn't sure which of two equal points to move, unless one is lighter" {
   (weight, sure) = each((1.0, 0), (0.9, 1))
   points = Points.weighted([[0.0], [2.0], [2.0], [9.0]], [1.0, 1.0, weight, 1.0])

@@ -7,7 +7,7 @@ import ./assignment { Assignment }
 import ./layout { Layout }
 import ./leaf { greater }
 import ./points { Points }
-import ./vectors { Estimate, Vectors, unrolled }
+import ./vectors { Estimate, Vectors, center_rounding, unrolled }
 
 // Each group's points are summed as offsets from an origin that's near them.
 pub type Tally { origins: Vectors, offsets: List<F64>, totals: List<Totals> }
@@ -21,6 +21,9 @@ data Totals {
   visits: F64 = 0.0,
   turnover: F64 = 0.0,
   widest: F64 = 0.0,
+
+  // Whether the origin is the group's exact mean, as it stays until a point comes or goes.
+  is_centered: Bool = false,
 }
 
 pub simd fn Tally.new(
@@ -45,6 +48,18 @@ pub simd fn Tally.new(
     }
   })
 
+  tally
+}
+
+// The means have to be those that `group_means` gives for this assignment.
+pub fn Tally.around_means(
+  points: Points,
+  layout: Layout,
+  assignment: Assignment,
+  means: Vectors,
+) -> Tally {
+  var tally = Tally.new(points, layout, assignment, means)
+  for edit totals in tally.totals { totals.is_centered = true }
   tally
 }
 
@@ -82,6 +97,7 @@ inline fn Tally.add(edit self, group: u32, vector: [F64], weight: F64) {
   totals.visits += 1.0
   totals.turnover += weight.abs()
   totals.widest = greater(totals.widest, squared)
+  totals.is_centered = false
 }
 
 // The error in a group's mean, here and in `group_means` together, as a share of its greatest
@@ -91,16 +107,24 @@ fn Totals.relative_error(self, dimensions: Size) -> F64? {
   if @weight > 1e-100 and error < 1e-6 { error } else { none }
 }
 
+// This much more error covers products that underflow.
+const underflow = 1e-150
+
 pub fn Tally.means(self) -> Estimate? {
-  var centers = copy @origins, error = 0.0
+  var centers = copy @origins, error = 0.0, exact_groups = List<Size>()
   for group, totals in @totals {
-    error = greater(error, (try totals.relative_error(centers.dimensions)) * totals.widest.sqrt())
+    relative = try totals.relative_error(centers.dimensions)
+    if totals.is_centered {
+      exact_groups.push(group)
+      continue
+    }
+
+    error = greater(error, relative * totals.widest.sqrt())
     offsets = @offsets.chunk(group, centers.dimensions)
     for axis, edit x in centers.at(group) { x += offsets[axis] / totals.weight }
   }
 
-  // This much more covers products that underflow.
-  Estimate { centers, error: error + 1e-150 }
+  Estimate { centers, error: error + underflow, exact_groups }
 }
 
 // Bounds on the weighted sum of squared distances from the points to their groups' centers.
@@ -115,7 +139,8 @@ pub fn Tally.cost(self) -> Cost {
     cost += totals.squares - totals.weight * shift
 
     relative = totals.relative_error(dimensions) else panic("the group has a mean")
-    misplaced = estimate.error_near(estimate.centers.at(group), 0.0)
+    length = estimate.centers.at(group).sum(x => x.abs())
+    misplaced = relative * totals.widest.sqrt() + underflow + center_rounding * length
     error += 4.0 * relative * totals.turnover * totals.widest + F64.epsilon() * cost.abs()
     error += 2.0 * totals.weight * misplaced * misplaced
   }

@@ -49,6 +49,29 @@ test "the exact centers and cost stay within the bounds as points move" (seed: I
   }
 }
 
+test "a group's center is exact until a point comes or goes" (seed: Int) {
+  var rng = random.new(seed)
+  points = clumped_points(40, 2)
+  layout = Layout.new(points.vectors, points.weights)
+  var assignment = dealt(layout, 4)
+  means = group_means(points, Partition.new(assignment.memberships(layout), 4))
+  var tally = Tally.around_means(points, layout, assignment, means)
+
+  position = rng.between(4, 39)
+  (from, to) = (position % 4, rng.below(4))
+  assignment.begin_round()
+  assignment.move(position, u32(to))
+  tally.update(points, layout, assignment)
+
+  estimate = tally.means() else panic("every group has weight")
+  exact = group_means(points, Partition.new(assignment.memberships(layout), 4))
+  for group in 0..4 {
+    expect estimate.exact_groups.has(group) == (from == to or (group != from and group != to))
+    expect squared_distance(estimate.centers.at(group), exact.at(group)).sqrt()
+      <= estimate.error_at(group)
+  }
+}
+
 test "the bounds on an ordinary cost are tight" {
   var rng = random.new(1)
   points = clumped_points(300, 3)

@@ -90,8 +90,8 @@ pub inline fn unrolled<T: Any>(dimensions: Size, work: fn(Size) -> T) -> T {
 }
 
 // Centers that may differ a little from the exact ones. Unless `error` is 0, each is off by up to
-// that, plus `center_rounding` times its length.
-pub data Estimate { centers: Vectors, error: F64 }
+// that, plus `center_rounding` times its length. The `exact_groups`' centers aren't off at all.
+pub data Estimate { centers: Vectors, error: F64, exact_groups: List<Size> = [] }
 
 pub const center_rounding = 4.0 * F64.epsilon()
 
@@ -105,4 +105,9 @@ pub fn Estimate.error_near(self, vector: [F64], distance: F64) -> F64 {
 // The same, if it's no longer than `length`.
 pub inline fn Estimate.error_within(self, length: F64) -> F64 {
   if @error == 0.0 { 0.0 } else { @error + center_rounding * length }
+}
+
+// The most that this group's center is off by.
+pub fn Estimate.error_at(self, group: Size) -> F64 {
+  if @exact_groups.has(group) { 0.0 } else { @error_near(@centers.at(group), 0.0) }
 }
