@@ -26,9 +26,9 @@ pub type Exchange {
   trays: List<List<Tray>>,
   offers: List<Offers>,
 
-  // The greatest weight of a member, and the greatest cost that one has had.
-  pub readonly heaviest: F64 = 0.0,
-  pub readonly costliest: F64 = 0.0,
+  // For each group, the greatest weight and the greatest cost that a member has had there.
+  pub readonly heaviest: List<F64>,
+  pub readonly costliest: List<F64>,
 }
 
 pub data Member { point: Size, group: Size, tray: Size, slot: masks.Lane64 }
@@ -56,7 +56,8 @@ pub fn Exchange.new(points: Points, centers: Vectors) -> Exchange {
   for group in 0..centers.size { blanks[group / row_size][group % row_size] = 0.0 }
   trays = List.filled_by(centers.size, _ => List<Tray>())
   offers = List.filled((centers.size + 1) * width, no_offers)
-  Exchange { points, centers, width, columns, blanks, trays, offers }
+  (heaviest, costliest) = (List.filled(centers.size, 0.0), List.filled(centers.size, 0.0))
+  Exchange { points, centers, width, columns, blanks, trays, offers, heaviest, costliest }
 }
 
 pub inline fn Exchange.offers_from(self, from: Size) -> [Offers] { @offers.chunk(from, @width) }
@@ -132,7 +133,8 @@ inline fn Exchange.seat(edit self, member: Size, group: Size, dimensions: Size, 
   tray.gaps[slot / row_size][slot % row_size] = gap
   tray.weights[slot / row_size][slot % row_size] = weight
   tray.members[slot] = member
-  (@heaviest, @costliest) = (greater(@heaviest, weight), greater(@costliest, weight * gap))
+  @heaviest[group] = greater(@heaviest[group], weight)
+  @costliest[group] = greater(@costliest[group], weight * gap)
 
   edit group_offers = @offers.chunk(group, @width)
   edit tray_offers = tray.offers[..@width]

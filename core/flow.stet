@@ -93,11 +93,11 @@ pub fn Flow.swing(self) -> F64 {
   high - low
 }
 
-// Prices only fall, so none has been further from 0 than this.
-pub fn Flow.greatest_price(self) -> F64 {
-  var greatest = 0.0
-  for node, price in @prices {
-    greatest = greater(greatest, greater(-price, @first_prices[node]))
+// Prices only fall, so none of these groups' has been further from 0 than this, nor the pool's.
+pub fn Flow.greatest_price(self, groups: [Size]) -> F64 {
+  var greatest = -@prices[@pool()]
+  for group in groups {
+    greatest = greater(greatest, greater(-@prices[group], @first_prices[group]))
   }
 
   greatest
@@ -286,13 +286,18 @@ inline fn Flow.send(edit self, end: Size, dimensions: Size) {
   @surpluses[@search.visits[end].node] += 1
 }
 
-// The most that any step's cost is below 0, once prices are counted. Rounding does that, and so do
-// light points, which are placed as if they cost nothing.
-pub simd fn Flow.shortfall(edit self) -> F64 {
-  for node, price in @prices { @search.prices[node / row_size][node % row_size] = price }
+// The most that the cost of a step among these groups and the pool is below 0, once prices are
+// counted. Rounding does that, and so do light points, which are placed as if they cost nothing.
+pub simd fn Flow.shortfall(edit self, groups: [Size]) -> F64 {
+  nodes = groups + [@pool()]
+  @search.prices.fill([-F64.infinity(); row_size])
+  for node in nodes {
+    @search.prices[node / row_size][node % row_size] = @prices[node]
+  }
 
   var lowest = [0.0; row_size]
-  for from, price in @prices {
+  for from in nodes {
+    price = @prices[from]
     for row, offers in @exchange.offers_from(from) {
       prices = @search.prices[row]
       for lane in 0..row_size {
@@ -311,17 +316,26 @@ pub fn CloseCalls.choices(take self, take homes: List<Int>, take prices: List<F6
   Choices { movers: @movers, homes, destinations: @destinations, prices }
 }
 
-// Any other assignment within the limits differs from this one by cycles of steps. This returns
-// none if every such cycle has a step that costs more than `tolerance`, once prices are counted, or
-// moves only weightless points.
+// Any other assignment within the limits differs from this one by cycles of steps. This lists the
+// groups on those cycles in which no step costs more than `tolerance`, once prices are counted.
+pub fn Flow.close_groups(edit self, tolerance: F64, dimensions: Size) -> List<Size> {
+  var groups = Set<Size>()
+  for (from, to) in @close_steps(tolerance, dimensions) {
+    groups.add(from)
+    groups.add(to)
+  }
+
+  groups.keys()
+}
+
+// Returns none if there are no such cycles, or they move only weightless points.
 pub fn Flow.close_calls(
   edit self,
   tolerance: F64,
   weights: [F64],
   dimensions: Size,
 ) -> CloseCalls? {
-  var steps = on_cycles(@cheap_steps(tolerance, dimensions), @prices.size)
-  steps.retain(((from, to)) => max(from, to) < @pool())
+  steps = @close_steps(tolerance, dimensions)
   if steps.is_empty() { return none }
 
   var destinations = List.filled(@pool(), List<Size>()), movers = List<Size>()
@@ -346,6 +360,13 @@ pub fn Flow.close_calls(
 
 // From one node to another.
 type Step = (Int, Int)
+
+// The steps from one group to another that are on a cycle of cheap ones.
+fn Flow.close_steps(edit self, tolerance: F64, dimensions: Size) -> List<Step> {
+  var steps = on_cycles(@cheap_steps(tolerance, dimensions), @prices.size)
+  steps.retain(((from, to)) => max(from, to) < @pool())
+  steps
+}
 
 simd fn Flow.cheap_steps(edit self, tolerance: F64, dimensions: Size) -> List<Step> {
   for node, price in @prices { @search.prices[node / row_size][node % row_size] = price }

@@ -124,6 +124,7 @@ fn Market.settle(
 
   // One vast swing, as when a remote group first fills up, mustn't make every point movable later.
   widest_kept = 16.0 * pricing.reach
+  all_groups = List<Size>.filled_by(estimate.centers.size, group => group)
   var swing = 0.0, haste = 1.0
   loop {
     var positions = copy tracker.movable
@@ -132,7 +133,7 @@ fn Market.settle(
     var flow = Flow.new(exchange, @limits, tracker.assignment.sizes, pricing.prices)
     excess = flow.excess()
     is_solved = flow.solve(pricing.reach, points.vectors.dimensions)
-    tolerance = tolerance_for(points, estimate, edit flow)
+    tolerance = tolerance_for(estimate, all_groups, edit flow)
     pricing.prices = flow.group_prices()
     if not layout.light.is_empty() { level_highest(edit pricing.prices, tolerance) }
     swing += flow.swing()
@@ -140,12 +141,12 @@ fn Market.settle(
       for at, member in flow.exchange.members { tracker.place(positions[at], u32(member.group)) }
 
       kept = if tracker.movable.size > points.size() / 100 { 0.6 } else { 1.0 }
-      pricing.reach = min(max(1.5 * swing, kept * pricing.reach), widest_kept) + tolerance
+      pricing.reach =
+        min(max(1.5 * swing, kept * (pricing.reach - tolerance)), widest_kept) + tolerance
 
       // The flow isn't proved. If it ever broke a limit, the round would go to `balance`, which is.
       if not @limits.allow_sizes(tracker.assignment.sizes) { return :unknown }
-      calls =
-        flow.close_calls(tolerance, points.weights, points.vectors.dimensions) else return :sure
+      calls = close_calls(points, estimate, tolerance, edit flow) else return :sure
       return :close(calls, pricing.prices)
     }
 
@@ -244,15 +245,28 @@ simd fn enroll(
   exchange
 }
 
-// More than the error in the cost of any cycle of cheap steps. That comes from the centers, from
-// rounding the costs, and from prices that aren't quite right.
-fn tolerance_for(points: Points, estimate: Estimate, edit flow: Flow) -> F64 {
-  var misplaced = 0.0
-  for group in 0..estimate.centers.size { misplaced = max(misplaced, estimate.error_at(group)) }
+// A distant group's costs round far more coarsely than the rest. That only matters to the cycles
+// that go through it, so if none does, they get a finer tolerance.
+fn close_calls(points: Points, estimate: Estimate, tolerance: F64, edit flow: Flow) -> CloseCalls? {
+  groups = flow.close_groups(tolerance, points.vectors.dimensions)
+  if groups.is_empty() { return none }
+  finer = min(tolerance_for(estimate, groups, edit flow), tolerance)
+  flow.close_calls(finer, points.weights, points.vectors.dimensions)
+}
 
-  price = 2.0 * flow.greatest_price()
-  (weight, cost) = (flow.exchange.heaviest, flow.exchange.costliest + price)
+// More than the error in the cost of any cycle of cheap steps among these groups. That comes from
+// the centers, from rounding the costs, and from prices that aren't quite right.
+fn tolerance_for(estimate: Estimate, groups: [Size], edit flow: Flow) -> F64 {
+  var misplaced = 0.0, weight = 0.0, cost = 0.0
+  for group in groups {
+    misplaced = max(misplaced, estimate.error_at(group))
+    weight = max(weight, flow.exchange.heaviest[group])
+    cost = max(cost, flow.exchange.costliest[group])
+  }
+
+  cost += 2.0 * flow.greatest_price(groups)
   from_centers = 8.0 * misplaced * ((weight * cost).sqrt() + 16.0 * weight * misplaced)
-  from_rounding = F64.epsilon() * F64(points.vectors.dimensions + 8) * cost + flow.shortfall()
-  F64(2 * estimate.centers.size + 2) * (from_centers + from_rounding) + 1e-290
+  from_rounding =
+    F64.epsilon() * F64(estimate.centers.dimensions + 8) * cost + flow.shortfall(groups)
+  F64(2 * groups.size + 2) * (from_centers + from_rounding) + 1e-290
 }

@@ -92,16 +92,16 @@ test "an outlier's group is remote, and leaves most points beyond the reach" {
 }
 
 // The stand-ins fill one group, and the rest of them share another with some of the town.
-fn town_with_stand_ins() -> Points {
+fn town_with_stand_ins(stand_in: F64) -> Points {
   clean = clumped_points(1500, 2)
   var vectors = List.filled_by(1500, point => clean.unscaled(clean.vectors.at(point)))
-  for edit vector in vectors[..200] { vector[0] = 1e6 }
+  for edit vector in vectors[..200] { vector[0] = stand_in }
   Points.weighted(vectors, clean.weights)
 }
 
 test "a full group of stand-ins is remote too, and leaves most points beyond the reach" {
   var rng = random.new(1)
-  points = town_with_stand_ins()
+  points = town_with_stand_ins(1e6)
   layout = Layout.new(points.vectors, points.weights)
   var market = Market.new(Limits { min_size: 140, max_size: 160 })
   var tracker = Tracker.new(layout, 10, 2), centers = starting_centers(points, 10, edit rng)
@@ -114,6 +114,16 @@ test "a full group of stand-ins is remote too, and leaves most points beyond the
   expect (market.pricing?.remote else []) == Set.of(groups[..200]).keys().sorted()
   expect market.hollow.map(((group, _)) => groups[200..].has(group)) == [true]
   expect tracker.movable.size < 500
+}
+
+test "the rounding in a remote group's costs doesn't make close calls in the town" {
+  var rng = random.new(1)
+  (points, limits) = (town_with_stand_ins(1e7), Limits { min_size: 140, max_size: 160 })
+  start = kmeans.refine(points, starting_centers(points, 10, edit rng), limits, 5).centers
+
+  // In the first round, the town's own prices are as far from 0 as the remote ones.
+  expect count_sure_rounds(points, start, limits, 8) - count_sure_rounds(points, start, limits, 1)
+    == 7
 }
 
 test "it isn't sure which of two equal points to move, unless one is lighter" {

@@ -56,14 +56,14 @@ CUTS = [
     ("gaps", "gaps", "+= 2.0 * F64(margin)", "+= 0.2 * F64(margin)"),
     ("market", "market", "from_centers = 8.0", "from_centers = 0.8"),
     ("market", "market", "+ from_rounding)", "+ 0.1 * from_rounding)"),
-    ("market", "market", " + flow.shortfall()", " + 0.0 * flow.shortfall()"),
+    ("market", "market", " + flow.shortfall(", " + 0.0 * flow.shortfall("),
     ("opening", "opening", "F64(2 * points.dimensions + 16)", "0.1"),
     ("silhouette", "silhouette", "1.0 + 1e-12", "1.0 + 1e-16"),
     # Underflow.
     ("rivals", "rivals", " + 1e-30", ""),
     ("rivals", "rivals", "greatest + underflow", "greatest + 0.0 * underflow"),
     ("nearest", "nearest", " + 1e-150", ""),
-    ("tally", "tally", "error + 1e-150", "error"),
+    ("tally", "tally", "error + underflow", "error"),
     ("lottery", "lottery", " + 1e-300", ""),
     ("gaps", "gaps", " + 1e-30", ""),
     ("gaps", "seeding", " + 1e-25", ""),
