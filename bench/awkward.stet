@@ -9,24 +9,53 @@ import random
 import ./town { scatter }
 
 // All but the amounts are the town's places.
-type Shape = town | amounts | second_town | stand_ins
+type Shape = town | amounts | second_town | stand_ins | one_spot(one_in: Int)
 
-data Job { name: Text, shape: Shape, size: Size = 100_000, count: Int = 64, options: Options }
+data Job {
+  name: Text,
+  shape: Shape,
+  size: Size = 100_000,
+  count: Int = 64,
+  options: Options,
+
+  // Otherwise the points have the town's weights.
+  is_even: Bool = false,
+}
 
 const limited = Options { min_size: 1400, max_size: 1700 }
 
+const small = Job {
+  name: "small",
+  shape: :town,
+  size: 10_000,
+  count: 50,
+  options: Options { min_size: 180, max_size: 220 },
+  is_even: true,
+}
+
 const jobs: List<Job> = [
   Job { name: "clean", shape: :town, options: limited },
-  Job { name: "amounts", shape: :amounts, count: 20, options: Options { min_size: 1000 } },
+  Job {
+    name: "amounts",
+    shape: :amounts,
+    count: 20,
+    options: Options { min_size: 1000 },
+    is_even: true,
+  },
   Job {
     name: "many-amounts",
     shape: :amounts,
     size: 300_000,
     count: 20,
     options: Options { min_size: 3000 },
+    is_even: true,
   },
   Job { name: "second-town", shape: :second_town, options: limited },
   Job { name: "stand-ins", shape: :stand_ins, options: limited },
+  Job { name: "even", shape: :town, options: limited, is_even: true },
+  Job { name: "tenth-at-spot", shape: :one_spot(10), options: limited, is_even: true },
+  small,
+  Job { ..small, name: "half-at-spot", shape: :one_spot(2) },
 ]
 
 fn Job.vectors(self) -> List<List<F64>> {
@@ -37,6 +66,7 @@ fn Job.vectors(self) -> List<List<F64>> {
       :amounts => vector = [10.0 / scatter(place, 2).sqrt()]
       :second_town if place % 7 == 0 => vector[0] += 10_000.0
       :stand_ins if place % 50 == 0 => vector[0] = 999_999.0
+      :one_spot(one_in) if place % one_in == 0 => vector.fill(0.0)
       else => {}
     }
   }
@@ -45,7 +75,7 @@ fn Job.vectors(self) -> List<List<F64>> {
 }
 
 fn Job.weights(self) -> List<F64> {
-  if @shape is :amounts { List.filled(@size, 1.0) } else { town.weights(@size, :clean) }
+  if @is_even { List.filled(@size, 1.0) } else { town.weights(@size, :clean) }
 }
 
 fn mixed(digest: u64, bits: u64) -> u64 { (digest ^ bits ^ (digest >> 29)) *% 0x100_0000_01b3 }
