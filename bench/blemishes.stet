@@ -19,6 +19,7 @@ type Blemish =
   | long_tail
   | second_town
   | stand_ins
+  | one_spot
 
 data Sample { vectors: List<List<F64>>, weights: List<F64> }
 
@@ -65,6 +66,10 @@ fn Sample.spoil(edit self, blemish: Blemish, edit rng: Rng) {
     :stand_ins => {
       stand_in = F64(10).powi(rng.between(2, 4))
       for _ in 0..many.ceil_div(4) { @vectors[rng.below(size)][0] = stand_in }
+    }
+    :one_spot => {
+      spot = copy [@vectors[0], @vectors[0].map(_ => 0.0)][rng.below(2)]
+      for _ in 0..many { @vectors[rng.below(size)] = spot }
     }
   }
 }
