@@ -3,6 +3,9 @@
 // A group's movable points sit in trays of 64. Each tray and each group remembers its cheapest
 // offer to every other group. When a point leaves, its offers go stale but stay as lower bounds.
 // Renewing one usually takes a look at just one tray, and is put off until a search needs it.
+//
+// Points that cost the same in every group, such as many at one spot, share a slot and move in
+// bulk.
 
 import masks
 import ./batch { Batch, Lane, Row, filled, least_in, row_mask, row_size, rows, rows_of }
@@ -22,6 +25,8 @@ pub type Exchange {
   columns: List<Row>,
   blanks: List<Row>,
 
+  // The points, in the order that they were enrolled.
+  pub readonly enrolled: List<Size> = [],
   pub readonly members: List<Member> = [],
   trays: List<List<Tray>>,
   offers: List<Offers>,
@@ -31,7 +36,15 @@ pub type Exchange {
   pub readonly costliest: List<F64>,
 }
 
-pub data Member { point: Size, group: Size, tray: Size, slot: masks.Lane64 }
+// A run of `count` enrolled points from `first` on, which are all like `point`.
+pub data Member {
+  point: Size,
+  first: Size,
+  count: Size,
+  group: Size,
+  tray: Size = 0,
+  slot: masks.Lane64 = 0,
+}
 
 // What moves to a row of groups would add to the cost, and which members would make them.
 pub data Offers { costs: Row, members: [Int; row_size] }
@@ -89,7 +102,15 @@ pub inline fn Exchange.is_stale(self, from: Size, to: Size) -> Bool {
 
 // Its offers only reach its tray, until `gather_offers` is called.
 pub inline fn Exchange.enroll(edit self, point: Size, group: Size, dimensions: Size) {
-  @members.push(Member { point, group, tray: 0, slot: 0 })
+  @enrolled.push(point)
+  if edit @members.last() is some(last)
+      and @points.are_alike(point, last.point, dimensions)
+      and last.group == group {
+    last.count += 1
+    return
+  }
+
+  @members.push(Member { point, first: @enrolled.size - 1, count: 1, group })
   @seat(@members.size - 1, group, dimensions, is_late: false)
 }
 
@@ -104,11 +125,20 @@ pub inline fn Exchange.gather_offers(edit self) {
   }
 }
 
-pub inline fn Exchange.move(edit self, member: Size, to: Size, dimensions: Size) {
-  Member { group, tray, slot, .. } = @members[member]
+// Moves this many of the member's points. If some stay, those that leave become a new member.
+pub inline fn Exchange.move(edit self, member: Size, to: Size, amount: Size, dimensions: Size) {
+  Member { point, first, count, group, tray, slot } = @members[member]
+  if amount < count {
+    @members[member].count -= amount
+    @members.push(Member { point, first: first + count - amount, count: amount, group: to })
+    @seat(@members.size - 1, to, dimensions, is_late: true)
+    return
+  }
+
   edit left = @trays[group][tray]
   left.gaps[slot / row_size][slot % row_size] = -F64.infinity()
   left.empty_slots |= u64(1) << slot
+  if left.empty_slots == u64.max_value() { left.offers.fill(no_offers) }
   @seat(member, to, dimensions, is_late: true)
 }
 
@@ -122,7 +152,7 @@ inline fn Exchange.seat(edit self, member: Size, group: Size, dimensions: Size, 
   edit tray = trays[number]
   slot = masks.first_set_bit(tray.empty_slots)
   tray.empty_slots = masks.clear_first_set_bit(tray.empty_slots)
-  @members[member] = Member { point, group, tray: number, slot }
+  @members[member] = Member { ..@members[member], group, tray: number, slot }
 
   var gap = 0.0
   for axis, x in @centers.sized(group, dimensions) {

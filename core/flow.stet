@@ -22,6 +22,9 @@ pub type Flow {
   prices: List<F64>,
   first_prices: List<F64>,
   search: Search,
+
+  // How many points' worth has been carried beyond the first on each route.
+  pub readonly bulk: Size = 0,
 }
 
 // Each member has to be in the group where its cost less the group's price is lowest. The pool's
@@ -124,12 +127,7 @@ pub simd fn Flow.solve(edit self, reach: F64, dimensions: Size) -> Bool {
     }
 
     room -= farthest
-    for at in 0..@search.ends.size {
-      if @is_open(@search.ends[at]) {
-        @send(@search.ends[at], dimensions)
-        excess -= 1
-      }
-    }
+    for at in 0..@search.ends.size { excess -= @use_route(@search.ends[at], dimensions) }
   }
 
   true
@@ -149,8 +147,9 @@ type Search {
   parents: List<[Int; row_size]>,
 }
 
-// A visit to a node with a surplus is its own parent. `member` makes the step from the parent.
-data Visit { node: Size, distance: F64, parent: Size, member: Size? }
+// A visit to a node with a surplus is its own parent. `member` makes the step from the parent,
+// which adds `cost`.
+data Visit { node: Size, distance: F64, parent: Size, member: Size? = none, cost: F64 = 0.0 }
 
 fn Search.new(width: Size) -> Search {
   Search {
@@ -176,7 +175,7 @@ inline fn Flow.explore(edit self, room: F64, wanted: Int, dimensions: Size) -> B
 
   for node in 0..@surpluses.size {
     if @surpluses[node] <= 0 { continue }
-    @visit(Visit { node, distance: 0.0, parent: @search.visits.size, member: none })
+    @visit(Visit { node, distance: 0.0, parent: @search.visits.size })
   }
 
   while @search.ends.size < min(deficits, wanted) {
@@ -191,7 +190,8 @@ inline fn Flow.explore(edit self, room: F64, wanted: Int, dimensions: Size) -> B
     }
 
     if @surpluses[node] < 0 { @search.ends.push(@search.visits.size) }
-    @visit(Visit { node, distance, parent, member: @exchange.offerer(from, node) })
+    (member, cost) = (@exchange.offerer(from, node), @exchange.cost(from, node))
+    @visit(Visit { node, distance, parent, member, cost })
   }
 
   not @search.ends.is_empty()
@@ -248,42 +248,77 @@ inline fn Flow.reconsider(edit self, node: Size) {
   @search.parents[node / row_size][node % row_size] = parent
 }
 
-// Whether a route is still as the search found it, after the others that have been used.
-inline fn Flow.is_open(self, end: Size) -> Bool {
+// Sends all that a route can carry at the cost that the search found, and returns how much that is.
+// Points at one spot often cost the same to move, and a search for each would find the same route.
+inline fn Flow.use_route(edit self, end: Size, dimensions: Size) -> Size {
+  var sent = 0
+  loop {
+    amount = @capacity(end)
+    if amount == 0 { break }
+    @send(end, amount, dimensions)
+    sent += amount
+    if not @refill(end, dimensions) { break }
+  }
+
+  @bulk += max(sent - 1, 0)
+  sent
+}
+
+// Tries to find a member for each step of a route that's as cheap as the one that has just moved.
+inline fn Flow.refill(edit self, end: Size, dimensions: Size) -> Bool {
+  if @surpluses[@search.visits[end].node] == 0 { return false }
   var at = end
+  while @search.visits[at].parent != at {
+    visit = @search.visits[at]
+    (from, to) = (@search.visits[visit.parent].node, visit.node)
+    if @exchange.is_stale(from, to) { @exchange.renew(from, to, dimensions) }
+    if @exchange.cost(from, to) > visit.cost { return false }
+    @search.visits[at].member = @exchange.offerer(from, to)
+    at = visit.parent
+  }
+
+  true
+}
+
+// How many points' worth a route can still carry, after the others that have been used.
+inline fn Flow.capacity(self, end: Size) -> Int {
+  var at = end, most = -@surpluses[@search.visits[end].node]
   loop {
     visit = @search.visits[at]
     from = @search.visits[visit.parent].node
-    if visit.parent == at { return @surpluses[from] > 0 }
+    if visit.parent == at { return min(most, @surpluses[from]) }
     if visit.member is some(member) {
-      if @exchange.members[member].group != from { return false }
-    } else if @exchange.cost(from, visit.node) > 0.0 {
-      return false
+      if @exchange.members[member].group != from { return 0 }
+      most = min(most, @exchange.members[member].count)
+    } else if from == @pool() {
+      most = min(most, @quotas[visit.node] - @limits.min_size)
+    } else {
+      most = min(most, @limits.max_size - @quotas[from])
     }
 
     at = visit.parent
   }
 }
 
-// Carries one point's worth along a route.
-inline fn Flow.send(edit self, end: Size, dimensions: Size) {
+// Carries this many points' worth along a route.
+inline fn Flow.send(edit self, end: Size, amount: Size, dimensions: Size) {
   var at = end
   while @search.visits[at].parent != at {
     visit = @search.visits[at]
     from = @search.visits[visit.parent].node
     if visit.member is some(member) {
-      @exchange.move(member, visit.node, dimensions)
+      @exchange.move(member, visit.node, amount, dimensions)
     } else if from == @pool() {
-      @change_quota(visit.node, -1)
+      @change_quota(visit.node, -amount)
     } else {
-      @change_quota(from, 1)
+      @change_quota(from, amount)
     }
 
     at = visit.parent
   }
 
-  @surpluses[@search.visits[at].node] -= 1
-  @surpluses[@search.visits[end].node] += 1
+  @surpluses[@search.visits[at].node] -= amount
+  @surpluses[@search.visits[end].node] += amount
 }
 
 // The most that the cost of a step among these groups and the pool is below 0, once prices are
@@ -345,7 +380,9 @@ pub fn Flow.close_calls(
       @exchange.cost_for(member, to) + @prices[member.group] - @prices[to] <= tolerance
     })
 
-    if is_close { movers.push(member.point) }
+    if is_close {
+      movers.extend(@exchange.enrolled[member.first..member.first + member.count])
+    }
   }
 
   if movers.all(point => weights[point] == 0.0) { return none }

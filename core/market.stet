@@ -24,6 +24,9 @@ pub type Market {
 
   // The groups that were hollow in the last round, and where their centers were.
   hollow: List<(Size, List<F64>)> = [],
+
+  // No prices can split the points at one spot, so this much excess is to be expected.
+  crowd: Size = 0,
 }
 
 pub fn Market.new(limits: Limits) -> Market { Market { limits } }
@@ -67,7 +70,8 @@ pub fn Market.assign(
   }
 
   @haggle(points, layout, estimate, edit tracker, edit pricing)
-  if excess_of(@limits, tracker.assignment.sizes, pricing.prices) > most_for_flow(points, pricing) {
+  if excess_of(@limits, tracker.assignment.sizes, pricing.prices)
+      > @most_for_flow(points, pricing) {
     pricing.prices = appraise(points, layout, estimate.centers, @limits)
     if not are_usable(pricing.prices) { return :unknown }
     pricing.remote = remote_groups(points, layout, pricing)
@@ -86,8 +90,8 @@ pub fn Market.assign(
 }
 
 // With more excess than this, it's quicker to find the prices afresh.
-fn most_for_flow(points: Points, pricing: Pricing) -> Int {
-  20 * pricing.prices.size + points.size() / 100
+fn Market.most_for_flow(self, points: Points, pricing: Pricing) -> Int {
+  @crowd + 20 * pricing.prices.size + points.size() / 100
 }
 
 fn Market.follow(
@@ -112,7 +116,7 @@ fn Market.follow(
 // Runs the flow, with a wider reach each time that it falls short, and leaves the prices and the
 // reach for the next round.
 fn Market.settle(
-  self,
+  edit self,
   points: Points,
   layout: Layout,
   estimate: Estimate,
@@ -121,6 +125,7 @@ fn Market.settle(
 ) -> Verdict {
   claim tracker.assignment.continues(old tracker.assignment)
   claim if result is :sure { @limits.allow_sizes(tracker.assignment.sizes) }
+  claim @limits == old @limits
 
   // One vast swing, as when a remote group first fills up, mustn't make every point movable later.
   widest_kept = 16.0 * pricing.reach
@@ -138,8 +143,13 @@ fn Market.settle(
     if not layout.light.is_empty() { level_highest(edit pricing.prices, tolerance) }
     swing += flow.swing()
     if is_solved and flow.swing() + tolerance < pricing.reach {
-      for at, member in flow.exchange.members { tracker.place(positions[at], u32(member.group)) }
+      for member in flow.exchange.members {
+        for position in positions[member.first..member.first + member.count] {
+          tracker.place(position, u32(member.group))
+        }
+      }
 
+      @crowd = max(flow.bulk + flow.bulk / 8, @crowd - @crowd / 64)
       kept = if tracker.movable.size > points.size() / 100 { 0.6 } else { 1.0 }
       pricing.reach =
         min(max(1.5 * swing, kept * (pricing.reach - tolerance)), widest_kept) + tolerance
@@ -177,7 +187,7 @@ fn Market.haggle(
   claim tracker.assignment.continues(old tracker.assignment)
 
   count = pricing.prices.size
-  few_enough = count + points.size() / 400 + 10
+  few_enough = @crowd + count + points.size() / 400 + 10
   @follow(points, layout, estimate, pricing, edit tracker)
   var excess = excess_of(@limits, tracker.assignment.sizes, pricing.prices), misses = 0
 

@@ -5,7 +5,9 @@ import ./partition { Partition }
 import ./plain/kmeans { nearest_centers }
 import ./plain/seeding { starting_centers }
 import ./rounding { exactly, fuzzy_squared_distance, last_where }
-import ./samples { Site, any_limits, any_magnitude, any_points, clumped_points, every_assignment }
+import ./samples {
+  Site, any_limits, any_magnitude, any_points, centers_among, clumped_points, every_assignment,
+}
 import ./vectors { center_rounding }
 
 // Runs some rounds, and returns how many of them the market was sure of. It has to be right in
@@ -143,6 +145,38 @@ test "it isn't sure which of two equally good groups to fill" {
   points = Points.new([[0.0], [-1.0], [1.0], [-9.0], [9.0]])
   limits = Limits { min_size: 1, max_size: 2 }
   expect count_sure_rounds(points, centers_at(points, [0, 3, 4]), limits, 1) == 0
+}
+
+// Some of the points are at the origin, which may have several of the centers too.
+fn crowded_points(edit rng: Rng, size: Size) -> Points {
+  (share, spread) = (rng.float(), [0.0, 0.0, 4.0][rng.below(3)])
+  vectors = List<List<F64>>.filled_by(size, _ => {
+    if rng.chance(share) { [0.0, 0.0] } else { [rng.float(), rng.float()] }
+  })
+
+  Points.weighted(vectors, vectors.map(_ => 1.0 + spread * rng.float()))
+}
+
+test "it shares out a crowd at one spot as balancing from scratch does" (seed: Int) {
+  var rng = random.new(seed)
+  points = crowded_points(edit rng, rng.between(8, 200))
+  count = rng.between(2, 8)
+  limits = Limits { min_size: 1, max_size: points.size().ceil_div(count) + rng.below(4) }
+  _ = count_sure_rounds(points, centers_among(edit rng, points, count), limits, 4)
+}
+
+test "the flow moves a crowd in a few steps" {
+  points = Points.new(List.filled(600, [0.0]) + [[1.0], [2.0]])
+  (layout, centers) = (Layout.new(points.vectors, points.weights), centers_at(points, [0, 0, 601]))
+  var exchange = Exchange.new(points, centers)
+  for point in layout.order {
+    exchange.enroll(point, if point == 601 { 2 } else { 0 }, 1)
+  }
+
+  exchange.gather_offers()
+
+  var flow = Flow.new(exchange, Limits { min_size: 1, max_size: 201 }, [601, 0, 1], [0.0; 3])
+  expect flow.solve(F64.infinity(), 1) and flow.exchange.members.size < 10
 }
 
 test "haggling leaves the flow little to do" {

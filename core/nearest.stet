@@ -29,6 +29,9 @@ pub type Tracker {
   leads: List<Leaf>,
   known_rivals: List<[u32; lanes]>,
   rivals: Rivals,
+
+  // The last point that this scan has rechecked, and its group, in case the next is just like it.
+  last_call: (Size, u32)? = none,
 }
 
 pub fn Tracker.new(layout: Layout, count: Size, dimensions: Size) -> Tracker {
@@ -135,11 +138,16 @@ data Scene {
   prices: [F64],
 }
 
+inline fn Scene.are_alike(self, a: Size, b: Size) -> Bool {
+  (@weights.is_empty() or @weights[a] == @weights[b]) and @points.at(a) == @points.at(b)
+}
+
 simd fn Tracker.scan(edit self, scene: Scene) -> Int {
   claim @assignment.continues(old @assignment)
 
   @rivals.move_to(scene.estimate)
   @has_doubts = false
+  @last_call = none
   @movable.clear()
   var checked = 0, due = [u16(0); lanes], winners = [[u32(0); lanes]; abreast]
   unrolled(scene.points.dimensions, dimensions => {
@@ -267,6 +275,11 @@ fn Tracker.recheck(edit self, scene: Scene, position: Size) {
   claim @assignment.continues(old @assignment)
 
   point = scene.layout.order.get(position) else return
+  if @last_call is some((other, group)) and scene.are_alike(point, other) {
+    @assignment.move(position, group)
+    return
+  }
+
   (vector, estimate) = (scene.points.at(point), scene.estimate)
   var nearest = 0, best = F64.infinity(), second = F64.infinity()
   @rivals.each(position / block_size % lanes, group => {
@@ -283,6 +296,7 @@ fn Tracker.recheck(edit self, scene: Scene, position: Size) {
   }
 
   @assignment.move(position, u32(nearest))
+  @last_call = (point, u32(nearest))
   if not @rivals.is_priced {
     far = second.sqrt()
     error = estimate.error_near(vector, far) + F64(vector.size + 4) * F64.epsilon() * far

@@ -100,6 +100,12 @@ internal inline fn Points.prefetch(self, point: Size, dimensions: Size) {
   @weights.prefetch(point)
 }
 
+// Whether two points cost the same as each other in every group.
+internal inline fn Points.are_alike(self, a: Size, b: Size, dimensions: Size) -> Bool {
+  @weights[a] == @weights[b]
+    and (@weights[a] == 0.0 or @vectors.sized(a, dimensions) == @vectors.sized(b, dimensions))
+}
+
 // Converts a scaled vector, such as a center, back to the caller's units.
 internal fn Points.unscaled(self, vector: [F64]) -> List<F64> {
   vector.map(x => x.ldexp(-@scale_exponent))
