@@ -75,7 +75,7 @@ pub fn balance(
   (ties_at(ledger, exits, quotas, rooms), ledger)
 }
 
-fn ties_at(ledger: Ledger, exits: Exits, sizes: [Int], rooms: [Room]) -> Ties {
+pub fn ties_at(ledger: Ledger, exits: Exits, sizes: [Int], rooms: [Room]) -> Ties {
   pool = sizes.size
   var ties = Ties { moves: List.filled(pool, []), rooms }
   for from, size in sizes {
@@ -175,7 +175,7 @@ fn path_along(route: Route, quotas: [Int], rooms: [Room], exits: Exits) -> Path 
 }
 
 // Returns none if there's no such edge.
-inline fn edge_cost(from: Int, to: Int, quotas: [Int], rooms: [Room], exits: Exits) -> Pair? {
+pub inline fn edge_cost(from: Int, to: Int, quotas: [Int], rooms: [Room], exits: Exits) -> Pair? {
   pool = quotas.size
   if to == pool {
     return if quotas[from] < rooms[from].max_size { Pair {} } else { none }

@@ -19,6 +19,9 @@ pub data Choices {
 
   // Whether each mover counts as weighing 1.
   is_unweighted: Bool = false,
+
+  // Whether the homes are within the limits, and all but the cheapest way to be.
+  are_close_calls: Bool = false,
 }
 
 // Any point may go to any group.

@@ -8,6 +8,7 @@ import ./limits { Limits }
 import ./means { group_means }
 import ./partition { Partition }
 import ./points { Points }
+import ./polish { cheapest }
 import ./vectors { Vectors, squared_distance }
 
 pub data Fit { partition: Partition, centers: Vectors, has_settled: Bool }
@@ -47,9 +48,7 @@ pub fn within_choices(
 
   claim fills(result, points, centers.size, limits)
 
-  costs = Distances { points, centers }
-  partition = Partition.new(choices.favorites(costs), centers.size)
-  balanced(costs, List.filled(centers.size, limits.room()), choices, partition)
+  cheapest(Distances { points, centers }, List.filled(centers.size, limits.room()), choices)
 }
 
 pub fn Fit.around_means(points: Points, take partition: Partition) -> Fit {

@@ -348,7 +348,7 @@ pub simd fn Flow.shortfall(edit self, groups: [Size]) -> F64 {
 pub data CloseCalls { movers: List<Size>, destinations: List<List<Size>> }
 
 pub fn CloseCalls.choices(take self, take homes: List<Int>, take prices: List<F64>) -> Choices {
-  Choices { movers: @movers, homes, destinations: @destinations, prices }
+  Choices { movers: @movers, homes, destinations: @destinations, prices, are_close_calls: true }
 }
 
 // Any other assignment within the limits differs from this one by cycles of steps. This lists the

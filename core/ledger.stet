@@ -100,6 +100,17 @@ pub fn Ledger.end_search(edit self, end: Size) {
   }
 }
 
+// If an edge costs less than 0 once prices are counted, this lowers the price at its end until it
+// costs nothing, and returns true.
+pub fn Ledger.undercut(edit self, from: Size, to: Size, edge: Pair) -> Bool {
+  if Arrival.new(from, @rounded_prices[from], edge, @rounded_prices[to]).low >= 0.0 { return false }
+  price = @prices[from].plus(edge)
+  if price.compare(@prices[to]) >= 0 { return false }
+  @rounded_prices[to] = price.rounded()
+  @prices[to] = price
+  true
+}
+
 // Whether an edge costs exactly nothing, once prices are counted.
 pub fn Ledger.breaks_even(self, from: Size, to: Size, edge: Pair) -> Bool {
   Arrival.new(from, @rounded_prices[from], edge, @rounded_prices[to]).low <= 0.0

@@ -4,7 +4,6 @@
 // round numbers with a point halfway between two, and stretching the points first would split that
 // tie. They may also be far from a point, where their squared distances would round to one number.
 
-import ./balance { balanced }
 import ./choices { Choices }
 import ./costs { Costs }
 import ./fit { fills }
@@ -18,6 +17,7 @@ import ./nearest { Tracker }
 import ./newcomers { Newcomers }
 import ./partition { Partition }
 import ./points { Points }
+import ./polish
 import ./problem { Problem }
 import ./vectors { Estimate, Vectors }
 
@@ -146,6 +146,5 @@ fn Excesses.cheapest(self, choices: Choices, count: Size, limits: Limits) -> Par
   claim result.memberships.size == choices.homes.size
   claim result.sizes.size == count and limits.allow_sizes(result.sizes)
 
-  partition = Partition.new(choices.favorites(self), count)
-  balanced(self, List.filled(count, limits.room()), choices, partition)
+  polish.cheapest(self, List.filled(count, limits.room()), choices)
 }
