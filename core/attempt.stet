@@ -8,7 +8,9 @@
 
 import ./assignment { Assignment, Snapshot, order_keeps_sizes }
 import ./choices { Choices }
+import ./costs { Distances }
 import ./fit { fills, within_choices, within_limits }
+import ./flow { CloseCalls }
 import ./layout { Layout }
 import ./limits { Limits }
 import ./market { Market, Verdict }
@@ -16,6 +18,7 @@ import ./means { group_means }
 import ./nearest { Tracker }
 import ./partition { Partition }
 import ./points { Points }
+import ./polish { cheapest }
 import ./tally { Cost, Tally }
 import ./vectors { Estimate, Vectors }
 
@@ -73,7 +76,10 @@ pub fn refine(
     if not attempt.assign_by_estimate(tally) {
       attempt.tracker.undo_round()
       centers = group_means(points, attempt.partition())
-      tally = Tally.around_means(points, layout, attempt.tracker.assignment, centers)
+      if not attempt.is_tied {
+        tally = Tally.around_means(points, layout, attempt.tracker.assignment, centers)
+      }
+
       if attempt.last_centers != centers { attempt.assign_exactly(centers) }
     }
 
@@ -109,6 +115,9 @@ type Attempt {
   // Whether this round is known to have given the weightless points their best seats.
   is_seated: Bool = false,
 
+  // Whether the last exact centers left close calls. Those tend to last, and defeat any estimate.
+  is_tied: Bool = false,
+
   // The centers of the last round, if it used the exact ones.
   last_centers: Vectors? = none,
 }
@@ -132,6 +141,7 @@ fn Attempt.assign_quickly(edit self, estimate: Estimate) -> Verdict {
 
 // Returns true if it found what the exact centers would give.
 fn Attempt.assign_by_estimate(edit self, tally: Tally) -> Bool {
+  if @is_tied { return false }
   estimate = tally.means() else return false
   if not @market.can_use(estimate) { return false }
   if @assign_quickly(estimate) is not :sure or @needs_seating() { return false }
@@ -147,19 +157,44 @@ fn Attempt.assign_exactly(edit self, centers: Vectors) {
   claim @tracker.assignment.continues(old @tracker.assignment)
 
   @last_centers = centers
-  match @assign_quickly(Estimate.exact(centers)) {
-    :sure => {}
-    :close(calls, prices) => {
-      choices = calls.choices(@tracker.assignment.memberships(@layout), prices)
-      @adopt(within_choices(@points, centers, @limits, choices))
-    }
-    :unknown => {
-      nearest = @nearest(centers)
-      @adopt(within_limits(@points, centers, @limits, nearest))
-    }
+  verdict = @assign_quickly(Estimate.exact(centers))
+  @is_tied = verdict is :close(_, _)
+  is_decided = match take verdict {
+    :sure => true
+    :close(calls, prices) => @decide(calls, prices, centers)
+    :unknown => false
+  }
+
+  if not is_decided {
+    nearest = @nearest(centers)
+    @adopt(within_limits(@points, centers, @limits, nearest))
   }
 
   if @needs_seating() { @seat_weightless(centers) }
+}
+
+// Gives the exact solver just the close calls, and the seats that the other points leave. That
+// isn't proved to keep the limits, so it returns whether it did.
+fn Attempt.decide(
+  edit self,
+  take calls: CloseCalls,
+  take prices: List<F64>,
+  centers: Vectors,
+) -> Bool {
+  claim @tracker.assignment.continues(old @tracker.assignment)
+  claim if result { @keeps_limits() }
+
+  positions = calls.movers.map(point => @layout.positions[point])
+  homes = positions.map(position => Int(@tracker.assignment.group_at(position)))
+  var taken = copy @tracker.assignment.sizes
+  for home in homes { taken[home] -= 1 }
+
+  movers = @points.subset(calls.movers)
+  calls.movers = List.filled_by(homes.size, at => at)
+  rooms = taken.map(size => @limits.room_beyond(size))
+  chosen = cheapest(Distances { points: movers, centers }, rooms, calls.choices(homes, prices))
+  for at, group in chosen.memberships { @tracker.place(positions[at], u32(group)) }
+  @limits.allow_sizes(@tracker.assignment.sizes)
 }
 
 fn Attempt.seat_weightless(edit self, centers: Vectors) {

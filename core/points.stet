@@ -74,6 +74,20 @@ internal fn Points.with_scaled(self, take vectors: Vectors) -> Points {
   Points { ..self, vectors }
 }
 
+// Just these points, at the same scale.
+internal fn Points.subset(self, chosen: [Size]) -> Points {
+  require not chosen.is_empty()
+
+  Points {
+    vectors: Vectors.filled_by(chosen.size, @vectors.dimensions, (at, axis) => {
+      @vectors.coordinate(chosen[at], axis)
+    }),
+    weights: chosen.map(point => @weights[point]),
+    scale_exponent: @scale_exponent,
+    has_faint_weight: @has_faint_weight,
+  }
+}
+
 // The points along just one axis, scaled to suit it.
 internal fn Points.column(self, axis: Size) -> Points {
   @with_vectors(Vectors.filled_by(@size(), 1, (point, _) => @vectors.coordinate(point, axis)))
