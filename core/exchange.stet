@@ -138,7 +138,10 @@ pub inline fn Exchange.move(edit self, member: Size, to: Size, amount: Size, dim
   edit left = @trays[group][tray]
   left.gaps[slot / row_size][slot % row_size] = -F64.infinity()
   left.empty_slots |= u64(1) << slot
-  if left.empty_slots == u64.max_value() { left.offers.fill(no_offers) }
+  while @trays[group].size > 1 and @trays[group].last()?.empty_slots == u64.max_value() {
+    _ = @trays[group].pop()
+  }
+
   @seat(member, to, dimensions, is_late: true)
 }
 
@@ -210,10 +213,14 @@ inline fn Offers.undercut(edit self, costs: Row, member: fn(Lane) -> Int) {
 // Replaces a stale offer with the cheapest that a member of the group can make.
 pub inline fn Exchange.renew(edit self, from: Size, to: Size, dimensions: Size) {
   (row, lane) = (to / row_size, to % row_size)
+  floor = @cost(from, to)
   edit trays = @trays[from]
   loop {
+    // If many offers are equal, this takes them from the last tray, which is dropped once it's
+    // empty.
     var number = 0, cost = F64.infinity()
-    for at, tray in trays {
+    for at, tray in reverse trays {
+      if cost <= floor { break }
       bound = tray.offers[row].costs[lane]
       number = if bound < cost { at } else { number }
       cost = lesser(bound, cost)

@@ -149,7 +149,7 @@ fn Market.settle(
         }
       }
 
-      @crowd = max(flow.bulk + flow.bulk / 8, @crowd - @crowd / 64)
+      @crowd = max(2 * flow.bulk, @crowd - @crowd / 64)
       kept = if tracker.movable.size > points.size() / 100 { 0.6 } else { 1.0 }
       pricing.reach =
         min(max(1.5 * swing, kept * (pricing.reach - tolerance)), widest_kept) + tolerance

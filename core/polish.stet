@@ -26,7 +26,7 @@ pub fn cheapest(costs: any Costs, rooms: [Room], choices: Choices) -> Partition 
 }
 
 // With more cycles than this, `balance` is quicker.
-const most_cycles = 16
+const most_cycles = 32
 
 // Starts from the choices' homes, and returns none if those are too far off.
 fn polished(costs: any Costs, rooms: [Room], choices: Choices) -> Partition? {
@@ -36,8 +36,8 @@ fn polished(costs: any Costs, rooms: [Room], choices: Choices) -> Partition? {
 
   var partition = Partition.new(choices.homes, rooms.size)
   var ledger = Ledger.new(choices.prices + [0.0])
-  for _ in 0..=most_cycles {
-    exits = Exits.new(costs, choices, partition.memberships, 1)
+  var exits = Exits.new(costs, choices, partition.memberships, 1)
+  for mended in 0..most_cycles {
     cycle = saving_cycle(partition.sizes, rooms, exits, edit ledger) else {
       ties = ties_at(ledger, exits, partition.sizes, rooms)
       chosen = ties.broken(costs, choices, partition)
@@ -46,10 +46,17 @@ fn polished(costs: any Costs, rooms: [Room], choices: Choices) -> Partition? {
       return if all_fit(chosen.sizes, rooms) { chosen } else { none }
     }
 
+    // There's seldom a cycle, so only the cheapest exits were kept.
+    if mended == 0 {
+      exits = Exits.new(costs, choices, partition.memberships, most_cycles)
+    }
+
     for (from, to) in cycle {
       if max(from, to) == rooms.size { continue }
       exit = exits.cheapest(from, to) else panic("a cycle only follows edges")
       partition.move(exit.point, to)
+      exits.add(costs, choices, exit.point, to)
+      exits.drop_departed(from, partition.memberships)
     }
   }
 
