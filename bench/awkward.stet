@@ -8,8 +8,15 @@ import clusters { Options, Points }
 import random
 import ./town { scatter }
 
-// All but the amounts are the town's places.
-type Shape = town | amounts | second_town | stand_ins | one_spot(one_in: Int)
+// All but the amounts are the town's places. The first of those may weigh 0, and be at a wild
+// value.
+type Shape =
+  | town
+  | amounts
+  | second_town
+  | stand_ins
+  | one_spot(one_in: Int)
+  | weightless(wild: F64?)
 
 data Job {
   name: Text,
@@ -23,6 +30,10 @@ data Job {
 }
 
 const limited = Options { min_size: 1400, max_size: 1700 }
+
+const measured = Options { standardize: true }
+const both = Options { ..limited, standardize: true }
+const wild = 999_999_999_999.0
 
 const small = Job {
   name: "small",
@@ -56,6 +67,16 @@ const jobs: List<Job> = [
   Job { name: "tenth-at-spot", shape: :one_spot(10), options: limited, is_even: true },
   small,
   Job { ..small, name: "half-at-spot", shape: :one_spot(2) },
+  Job { name: "tame", shape: :weightless(none), options: Options {} },
+  Job { name: "wild", shape: :weightless(wild), options: Options {} },
+  Job { name: "wilder", shape: :weightless(1e30), options: Options {} },
+  Job { name: "tame-measured", shape: :weightless(none), options: measured },
+  Job { name: "wild-measured", shape: :weightless(wild), options: measured },
+  Job { name: "wilder-measured", shape: :weightless(1e30), options: measured },
+  Job { name: "tame-limited", shape: :weightless(none), options: limited },
+  Job { name: "wild-limited", shape: :weightless(wild), options: limited },
+  Job { name: "tame-both", shape: :weightless(none), options: both },
+  Job { name: "wild-both", shape: :weightless(wild), options: both },
 ]
 
 fn Job.vectors(self) -> List<List<F64>> {
@@ -67,6 +88,7 @@ fn Job.vectors(self) -> List<List<F64>> {
       :second_town if place % 7 == 0 => vector[0] += 10_000.0
       :stand_ins if place % 50 == 0 => vector[0] = 999_999.0
       :one_spot(one_in) if place % one_in == 0 => vector.fill(0.0)
+      :weightless(some(x)) if place == 1 => vector[0] = x
       else => {}
     }
   }
@@ -75,7 +97,8 @@ fn Job.vectors(self) -> List<List<F64>> {
 }
 
 fn Job.weights(self) -> List<F64> {
-  if @is_even { List.filled(@size, 1.0) } else { town.weights(@size, :clean) }
+  if @is_even { return List.filled(@size, 1.0) }
+  town.weights(@size, if @shape is :weightless(_) { :one_zero } else { :clean })
 }
 
 fn mixed(digest: u64, bits: u64) -> u64 { (digest ^ bits ^ (digest >> 29)) *% 0x100_0000_01b3 }

@@ -29,3 +29,9 @@ check second-town 10 clean "568d215744627950 14819817 1400 1700"
 check stand-ins 10 clean "4b2b9b385d680e62 289552276734633 1400 1700"
 check tenth-at-spot 10 even "e55d2b334663d054 2427024 1400 1700"
 check half-at-spot 10 small "d11c6d0f3ba9ba2e 303431 180 220"
+check wild 5 tame "cf3450b8d31343c0 6366304 725 5469"
+check wilder 5 tame "5b07062eb4266f63 6366304 725 5469"
+check wild-measured 5 tame-measured "d3e57350dab10507 6366358 722 5467"
+check wilder-measured 5 tame-measured "f3e3952e21a4a4fb 6366358 722 5467"
+check wild-limited 5 tame-limited "fa6ba1b584134b3a 7256603 1400 1700"
+check wild-both 5 tame-both "381042a7cf0e1a3c 7256490 1400 1700"
