@@ -1,5 +1,5 @@
-// Draws jobs with size limits, and times each with clean data and again with everyday blemishes.
-// It fails if any of them crawls.
+// Draws jobs, and times each with clean data and again with everyday blemishes, with size limits
+// and without. It fails if any of them crawls.
 
 import clusters { Options, Points }
 import random { Rng }
@@ -20,6 +20,7 @@ type Blemish =
   | second_town
   | stand_ins
   | one_spot
+  | wild_values
 
 data Sample { vectors: List<List<F64>>, weights: List<F64> }
 
@@ -71,6 +72,13 @@ fn Sample.spoil(edit self, blemish: Blemish, edit rng: Rng) {
       spot = copy [@vectors[0], @vectors[0].map(_ => 0.0)][rng.below(2)]
       for _ in 0..many { @vectors[rng.below(size)] = spot }
     }
+    :wild_values => {
+      wild = [-1.0, 1.0][rng.below(2)] * F64(10).powi(rng.between(2, 60))
+      for _ in 0..[few, many.ceil_div(10)][rng.below(2)] {
+        point = rng.below(size)
+        (@vectors[point][rng.below(2)], @weights[point]) = (wild, 0.0)
+      }
+    }
   }
 }
 
@@ -82,7 +90,6 @@ fn Sample.seconds(self, count: Int, options: Options) -> F64 {
   (Clock.monotonic() - start).float_seconds()
 }
 
-// A busy machine gets three tries.
 fn is_quick(job: Size) -> Bool {
   var rng = random.new(job)
   clean = Sample.any(edit rng)
@@ -95,13 +102,19 @@ fn is_quick(job: Size) -> Bool {
   if rng.chance(0.5) { blemishes.push(Blemish.all[rng.below(Blemish.all.size)]) }
   for blemish in blemishes { spoiled.spoil(blemish, edit rng) }
 
-  for _ in 0..3 {
-    slowdown = spoiled.seconds(count, options) / clean.seconds(count, options)
-    Console.print("job {job} takes {slowdown.to_fixed(1)} times as long with {blemishes}")
-    if slowdown <= most_slowdown { return true }
-  }
+  [options, Options { attempts: 3 }].all(each => {
+    // A busy machine gets three tries.
+    for _ in 0..3 {
+      slowdown = spoiled.seconds(count, each) / clean.seconds(count, each)
+      limits = if each.min_size > 1 { "limits" } else { "no limits" }
+      Console.print(
+        "job {job} takes {slowdown.to_fixed(1)} times as long with {blemishes} and {limits}"
+      )
+      if slowdown <= most_slowdown { return true }
+    }
 
-  false
+    false
+  })
 }
 
 fn main() -> u8 {

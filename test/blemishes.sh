@@ -1,5 +1,5 @@
 #!/bin/sh
-# No everyday blemish in the data may make a job with size limits crawl.
+# No everyday blemish in the data may make a job crawl.
 set -eu
 
 folder=$(mktemp -d)
