@@ -73,7 +73,7 @@ fn close_calls(points: Points, newcomers: Newcomers, limits: Limits) -> Choices?
 
   moved = points.with_scaled(stretched(newcomers.axes, newcomers.batch()))
   centers = stretched(newcomers.axes, newcomers.centers())
-  estimate = Estimate { centers, error: measuring_error(moved.vectors, centers) }
+  estimate = Estimate { centers, error: measuring_error(moved, centers) }
 
   layout = Layout.new(moved.vectors, moved.weights)
   var market = Market.new(limits), tracker = Tracker.new(layout, centers.size, centers.dimensions)
@@ -87,17 +87,21 @@ fn close_calls(points: Points, newcomers: Newcomers, limits: Limits) -> Choices?
 }
 
 // Stretching rounds the points and the centers, and an excess is rounded too. Together they change
-// a gap by less than a center would that was off by this much.
-fn measuring_error(points: Vectors, centers: Vectors) -> F64 {
-  F64(2 * points.dimensions + 16) * F64.epsilon() * greater(longest(points), longest(centers))
+// a gap by less than a center would that was off by this much. A weightless point's gaps don't
+// count.
+fn measuring_error(points: Points, centers: Vectors) -> F64 {
+  var longest = 0.0
+  for at in 0..centers.size { longest = greater(longest, length_bound(centers.at(at))) }
+  for at, weight in points.weights {
+    if weight > 0.0 {
+      longest = greater(longest, length_bound(points.vectors.at(at)))
+    }
+  }
+
+  F64(2 * centers.dimensions + 16) * F64.epsilon() * longest
 }
 
-// No vector is longer than this.
-fn longest(vectors: Vectors) -> F64 {
-  var most = 0.0
-  for at in 0..vectors.size { most = greater(most, vectors.at(at).sum(x => x.abs())) }
-  most
-}
+fn length_bound(vector: [F64]) -> F64 { vector.sum(x => x.abs()) }
 
 // The points' places are blurred by about 1e-16 of their distance from a center, which is 1e-4 of
 // their width at this many widths. Much farther, and it would take any point as readily as another.

@@ -40,7 +40,7 @@ test "the measuring error covers how an excess differs from the stretched distan
   axes = Measure { spreads, importances: spreads.map(_ => 0.5 + rng.float()) }.axes()
   newcomers = Newcomers.new(axes, vectors[..2], vectors[2..])
   (moved, centers) = (stretched(axes, newcomers.batch()), stretched(axes, newcomers.centers()))
-  error = measuring_error(moved, centers)
+  error = measuring_error(Points.new(vectors[2..]).with_scaled(moved), centers)
   for point in 0..moved.size {
     a = squared_distance(moved.at(point), centers.at(0))
     b = squared_distance(moved.at(point), centers.at(1))

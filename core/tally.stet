@@ -82,7 +82,9 @@ pub simd fn Tally.update(edit self, points: Points, layout: Layout, assignment: 
   })
 }
 
+// A weightless point changes no sum, so it adds no error, however far away it is.
 inline fn Tally.add(edit self, group: u32, vector: [F64], weight: F64) {
+  if weight == 0.0 { return }
   origin = @origins.sized(group, vector.size)
   var squared = 0.0
   for axis, edit sum in @offsets.chunk(group, vector.size) {

@@ -80,6 +80,18 @@ test "the bounds on an ordinary cost are tight" {
   expect cost.high < cost.low * (1.0 + 1e-9)
 }
 
+test "a weightless point widens no bound, however far away it is" {
+  errors = [3.0, 1e30].map(wild => {
+    points = Points.weighted([[0.0], [1.0], [2.0], [5.0], [wild]], [1.0, 1.0, 1.0, 1.0, 0.0])
+    layout = Layout.new(points.vectors, points.weights)
+    origins = Vectors.of([points.vectors.at(0)], 1)
+    estimate = Tally.new(points, layout, Assignment.new(layout, 1), origins).means()
+    points.unscaled([estimate?.error else panic("the group has weight")])
+  })
+
+  expect errors[0] == errors[1]
+}
+
 // One group's sums, with the steps and the roundings that a Tally takes.
 type FuzzyTally { origin: List<F64>, offsets: List<Fuzzy>, weight: Fuzzy, squares: Fuzzy }
 

@@ -57,7 +57,7 @@ CUTS = [
     ("market", "market", "from_centers = 8.0", "from_centers = 0.8"),
     ("market", "market", "+ from_rounding)", "+ 0.1 * from_rounding)"),
     ("market", "market", " + flow.shortfall(", " + 0.0 * flow.shortfall("),
-    ("opening", "opening", "F64(2 * points.dimensions + 16)", "0.1"),
+    ("opening", "opening", "F64(2 * centers.dimensions + 16)", "0.1"),
     ("silhouette", "silhouette", "1.0 + 1e-12", "1.0 + 1e-16"),
     # Underflow.
     ("rivals", "rivals", " + 1e-30", ""),
