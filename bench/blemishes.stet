@@ -100,6 +100,9 @@ fn is_quick(job: Size) -> Bool {
 
   var blemishes: List<Blemish> = [Blemish.all[job % Blemish.all.size]], spoiled = copy clean
   if rng.chance(0.5) { blemishes.push(Blemish.all[rng.below(Blemish.all.size)]) }
+
+  // Wild values go last. A repeat of one would have weight, and be an outlier of another order.
+  blemishes.sort_by(blemish => blemish is :wild_values)
   for blemish in blemishes { spoiled.spoil(blemish, edit rng) }
 
   [options, Options { attempts: 3 }].all(each => {

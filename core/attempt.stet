@@ -59,7 +59,9 @@ pub fn refine(
   } else {
     // A tie between nearest centers goes to the first, as ties.stet would have it.
     attempt.tracker.follow(points.vectors, layout, Estimate.exact(start))
-    if not limits.allow_sizes(attempt.tracker.assignment.sizes) { attempt.assign_exactly(start) }
+    if not limits.allow_sizes(attempt.tracker.assignment.sizes) or attempt.needs_seating() {
+      attempt.assign_exactly(start)
+    }
   }
 
   var tally = Tally.new(points, layout, attempt.tracker.assignment, start)
@@ -135,7 +137,7 @@ spec fn Attempt.keeps_limits(self) -> Bool { @limits.allow_sizes(@tracker.assign
 
 fn Attempt.assign_quickly(edit self, estimate: Estimate) -> Verdict {
   verdict = @market.assign(@points, @layout, estimate, edit @tracker)
-  @is_seated = verdict is :sure and not @tracker.is_priced()
+  @is_seated = verdict is :sure and not @tracker.is_priced() and @layout.strays.is_empty()
   verdict
 }
 

@@ -5,7 +5,7 @@
 
 import masks
 import random { Rng }
-import ./layout { Block, Layout, Region, block_size, region_size, scale }
+import ./layout { Block, Layout, Region, block_size, region_size }
 import ./leaf { Leaf, each_lane, first_lanes, greater, lanes, lesser, most, total }
 import ./lottery { Lottery }
 import ./points { Points }
@@ -20,6 +20,12 @@ pub type Gaps {
 
   // A point's odds are its weight times its gap.
   lottery: Lottery,
+
+  // The strays' gaps, which are 0 in `gaps` so as not to blur the others.
+  stray_gaps: List<F64> = [],
+
+  // The layout's.
+  scale: F64,
 }
 
 pub simd fn Gaps.new(points: Points, layout: Layout, first: Int) -> Gaps {
@@ -34,19 +40,34 @@ pub simd fn Gaps.new(points: Points, layout: Layout, first: Int) -> Gaps {
     })
   })
 
-  var all = Gaps { gaps, widest: List.filled(layout.regions.size, [F32(0); lanes]), lottery }
+  var all = Gaps {
+    gaps,
+    widest: List.filled(layout.regions.size, [F32(0); lanes]),
+    lottery,
+    scale: layout.scale,
+  }
+
+  for point in layout.strays {
+    position = layout.positions[point]
+    edit gap = all.gaps[position / region_size][position % region_size / lanes][position % lanes]
+    all.stray_gaps.push(replace(edit gap, 0.0))
+  }
+
   for block in 0..layout.block_count() { all.find_widest(block) }
   all
 }
 
 // In the order of the points.
 pub fn Gaps.all(self, layout: Layout) -> List<F64> {
-  layout.positions.map(position => @at(position))
+  var all = layout.positions.map(position => @at(position))
+  for at, point in layout.strays { all[point] = @stray_gaps[at] }
+  all
 }
 
 // Whether every point has a center right on it.
 pub fn Gaps.are_closed(self) -> Bool {
   @gaps.all(region => region.all(leaf => leaf.all(gap => gap == 0.0)))
+    and @stray_gaps.all(gap => gap == 0.0)
 }
 
 inline fn Gaps.at(self, position: Size) -> F64 {
@@ -65,16 +86,22 @@ pub fn Gaps.draw(self, points: Points, layout: Layout, edit rng: Rng) -> Int? {
 // Returns the candidate that would lower the weighted sum of the gaps the most, or none if that's
 // too close to call.
 pub simd fn Gaps.clear_best(self, points: Points, layout: Layout, candidates: [Int]) -> Int? {
+  if not candidates.all(point => layout.can_score(points.vectors.at(point))) { return none }
+
   var gains = List.filled(candidates.size, 0.0)
-  var errors = List.filled(candidates.size, @lottery.error() * scale * scale)
+  var errors = List.filled(candidates.size, @lottery.error() * @scale * @scale)
   var reached = List.filled(candidates.size, u16(0)), stakes = [[F32(0); lanes]; lanes]
   var offset = List.filled(points.vectors.dimensions, F32(0))
   unrolled(points.vectors.dimensions, dimensions => {
     for number, region in layout.regions {
       var any_reached: u16 = 0
       for at, candidate in candidates {
-        reached[at] =
-          blocks_in_reach(region, @widest[number], points.vectors.sized(candidate, dimensions))
+        reached[at] = blocks_in_reach(
+          region,
+          @widest[number],
+          points.vectors.sized(candidate, dimensions),
+          @scale,
+        )
         any_reached |= reached[at]
       }
 
@@ -84,7 +111,7 @@ pub simd fn Gaps.clear_best(self, points: Points, layout: Layout, candidates: [I
         for at, candidate in candidates {
           if ((reached[at] >> index) & 1) == 0 { continue }
           edit v = offset[..dimensions]
-          base = place(points.vectors.sized(candidate, dimensions), region, index, edit v)
+          base = place(points.vectors.sized(candidate, dimensions), @scale, region, index, edit v)
           gains[at] += 2.0 * F64(block_gain(block, stakes, v, base))
           margin = margin_for(base, region.radii[index], @widest[number][index], dimensions)
           errors[at] += 2.0 * F64(margin) * (block.total_weight + 1e-25) + 1e-35
@@ -105,18 +132,28 @@ pub simd fn Gaps.clear_best(self, points: Points, layout: Layout, candidates: [I
 }
 
 pub simd fn Gaps.add_center(edit self, points: Points, layout: Layout, chosen: Int) {
+  for at, edit gap in @stray_gaps {
+    gap = lesser(
+      squared_distance(points.vectors.at(layout.strays[at]), points.vectors.at(chosen)),
+      gap,
+    )
+  }
+
+  // So distant a center comes closer to no other point than the first did.
+  if not layout.can_score(points.vectors.at(chosen)) { return }
+
   var stakes = [[F32(0); lanes]; lanes], offset = List.filled(points.vectors.dimensions, F32(0))
   var closer = List<Size>()
   unrolled(points.vectors.dimensions, dimensions => {
     center = points.vectors.sized(chosen, dimensions)
     for number, region in layout.regions {
-      reached = blocks_in_reach(region, @widest[number], center)
+      reached = blocks_in_reach(region, @widest[number], center, @scale)
       closer.clear()
       each_lane(reached, index => {
         (block, block_number) = (region.blocks[index], number * lanes + index)
         @find_stakes(block_number, block, dimensions, edit stakes)
         edit v = offset[..dimensions]
-        base = place(center, region, index, edit v)
+        base = place(center, @scale, region, index, edit v)
         margin = margin_for(base, region.radii[index], @widest[number][index], dimensions)
 
         for leaf in 0..block.leaf_count() {
@@ -156,12 +193,12 @@ inline fn Gaps.find_widest(edit self, block: Size) {
     for lane in 0..lanes { widest[lane] = greater(widest[lane], gaps[lane]) }
   }
 
-  for lane in 0..lanes { rounded[lane] = F32(widest[lane] * (scale * scale)) }
+  for lane in 0..lanes { rounded[lane] = F32(widest[lane] * (@scale * @scale)) }
   @widest[block / lanes][block % lanes] = most(rounded)
 }
 
 // Returns a mask of the blocks whose boxes are closer to the center than their widest gaps.
-inline fn blocks_in_reach(region: Region, widest: Leaf, center: [F64]) -> u16 {
+inline fn blocks_in_reach(region: Region, widest: Leaf, center: [F64], scale: F64) -> u16 {
   var outside = [F32(0); lanes], squares = [F32(0); lanes]
   for axis, x in center {
     (middles, half_widths) = (region.middles[axis], region.half_widths[axis])
@@ -191,7 +228,7 @@ inline fn Gaps.find_stakes(
 ) {
   for leaf, gaps in @gaps[number / lanes].chunk_up_to(number % lanes, lanes) {
     var stake = [F32(0); lanes]
-    for lane in 0..lanes { stake[lane] = F32(gaps[lane] * (scale * scale)) }
+    for lane in 0..lanes { stake[lane] = F32(gaps[lane] * (@scale * @scale)) }
     for x in block.offsets.chunk(leaf, dimensions) {
       for lane in 0..lanes { stake[lane] = (-x[lane]).mul_add(x[lane], stake[lane]) }
     }
@@ -202,7 +239,13 @@ inline fn Gaps.find_stakes(
 }
 
 // Works out a center's v for one of the region's blocks, and returns its base.
-inline fn place(center: [F64], region: Region, index: masks.Lane16, edit v: [F32]) -> F32 {
+inline fn place(
+  center: [F64],
+  scale: F64,
+  region: Region,
+  index: masks.Lane16,
+  edit v: [F32],
+) -> F32 {
   var squared = F32(0)
   for axis, x in center {
     v[axis] = F32(x * scale - region.middles[axis][index])

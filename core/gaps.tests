@@ -27,7 +27,7 @@ fn Field.offsets(self, vector: [F64]) -> List<Fuzzy> {
   middles = @layout.regions[0].middles
   List.filled_by(
     vector.size,
-    axis => exactly(vector[axis] * scale - middles[axis][0]).double().single(),
+    axis => exactly(vector[axis] * @layout.scale - middles[axis][0]).double().single(),
   )
 }
 
@@ -35,14 +35,16 @@ fn Field.offsets(self, vector: [F64]) -> List<Fuzzy> {
 // `find_stakes`, `place` and `leaf_gains` take.
 fn Field.gain(self, point: Size, center: [F64]) -> Fuzzy {
   (x, v) = (@offsets(@points.vectors.at(point)), @offsets(center))
-  var stake = exactly(@gaps.at(@layout.positions[point]) * scale * scale).single()
+  var stake = exactly(@gaps.at(@layout.positions[point]) * @layout.scale * @layout.scale).single()
   var base = exactly(0.0)
   for along in x { stake = stake.minus(along.times(along)).single() }
   for along in v { base = base.plus(along.times(along).single()).single() }
 
   var gain = stake.scaled(0.5).single().minus(base.scaled(0.5).single()).single()
   for axis, along in v { gain = gain.plus(x[axis].times(along)).single() }
-  gain.widened(fuzzy_squared_distance(@points.vectors.at(point), center).error * scale * scale)
+  gain.widened(
+    fuzzy_squared_distance(@points.vectors.at(point), center).error * @layout.scale * @layout.scale
+  )
 }
 
 // What a center would take off the weighted sum of the gaps, as `block_gain` adds it up.
@@ -71,7 +73,7 @@ test "a real gain is within its worst case, and the margin covers that" (seed: I
   region = field.layout.regions[0]
   var stakes = [[F32(0); lanes]; lanes], v = List.filled(center.size, F32(0))
   field.gaps.find_stakes(0, region.blocks[0], center.size, edit stakes)
-  base = place(center, region, 0, edit v)
+  base = place(center, field.layout.scale, region, 0, edit v)
   gains = leaf_gains(region.blocks[0].offsets, stakes[0], v, base)
   margin = F64(margin_for(base, region.radii[0], field.gaps.widest[0][0], center.size))
   for lane, point in field.layout.order {
@@ -93,7 +95,7 @@ test "a center that's only just out of a block's reach comes closer to none of i
 }
 
 fn Field.is_out_of_reach(self, share: F64) -> Bool {
-  blocks_in_reach(@layout.regions[0], @gaps.widest[0], @beyond_second(share)) == 0
+  blocks_in_reach(@layout.regions[0], @gaps.widest[0], @beyond_second(share), @layout.scale) == 0
 }
 
 test "a new center narrows a gap however little closer it is" (seed: Int) {

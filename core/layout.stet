@@ -3,7 +3,8 @@
 // A point's place in this order is its position. Every 16 positions are a leaf, 16 leaves are a
 // block, and 16 blocks are a region. Coordinates are kept as offsets from the middle of their
 // block, so rounding loses little, wherever the block is. They're only used with a margin for that
-// loss.
+// loss. A stray (see strays.stet) isn't where the layout has it, so nothing here bounds its
+// distances.
 
 part proofs/layout
 
@@ -11,14 +12,22 @@ import parallel
 import ./leaf { Leaf, greater, lanes, lesser, most }
 import ./lottery { Lottery }
 import ./numbering { is_numbering, renumbering_permutes }
-import ./points { Points, unit }
+import ./points { Points, largest_magnitude, unit }
+import ./strays { tamed }
 import ./vectors { Vectors }
 
 pub const block_size = lanes * lanes
 pub const region_size = lanes * block_size
 
-// Lengths are multiplied by this, which leaves room in an F32 to square them.
-pub const scale = unit * F64(1 << 20)
+// A layout's scale takes the largest coordinate to just under this, which leaves room in an F32 to
+// square lengths. Without strays, the points' own scaling has left that coordinate in a known
+// place.
+const top_exponent = 20
+pub const usual_scale = unit * F64(1 << top_exponent)
+
+// At a greater scale, squares that underflow in double precision would be above the margins'
+// floors.
+const greatest_scale = F64(1).ldexp(380)
 
 // Whether a price divided by this weight might not fit in an F32.
 pub inline fn is_light(weight: F32) -> Bool { weight <= 1e-19 }
@@ -39,6 +48,10 @@ pub type Layout {
 
   // The positions of the light points, in order.
   pub readonly light: List<Size>,
+
+  // The points that are strays, and what lengths are multiplied by.
+  pub readonly strays: List<Size>,
+  pub readonly scale: F64,
 }
   // Every point has one position, and every position has one point.
   claim @positions.size == @order.size
@@ -79,12 +92,20 @@ pub inline fn Block.leaf_count(self) -> Size { @weights.size }
 pub fn Layout.new(vectors: Vectors, weights: [F64]) -> Layout {
   claim result.order.size == vectors.size
 
+  found = tamed(vectors, weights) else return Layout.of(vectors, weights, [], usual_scale)
+  exponent = top_exponent - largest_magnitude(found.vectors.coordinates()).frexp().1
+  Layout.of(found.vectors, weights, found.strays, min(F64(1).ldexp(exponent), greatest_scale))
+}
+
+fn Layout.of(vectors: Vectors, weights: [F64], take strays: List<Size>, scale: F64) -> Layout {
+  claim result.order.size == vectors.size
+
   var order = List<Size>.filled_by(vectors.size, point => point)
   var spare = List<Size>.filled(vectors.size, 0)
   if vectors.dimensions > 0 { arrange(vectors, edit order, edit spare) }
   for position, point in order { spare[point] = position }
   regions = parallel.filled_by(order.size.ceil_div(region_size), region => {
-    Region.new(vectors, weights, order.chunk_up_to(region, region_size))
+    Region.new(vectors, weights, order.chunk_up_to(region, region_size), scale)
   })
 
   lottery = Lottery.new(weights.size, point => weights[point])
@@ -94,7 +115,13 @@ pub fn Layout.new(vectors: Vectors, weights: [F64]) -> Layout {
   }
 
   light.sort_by_int(position => position)
-  Layout { order, positions: spare, regions, lottery, light }
+  Layout { order, positions: spare, regions, lottery, light, strays, scale }
+}
+
+// Whether a center with these coordinates can be scored in single precision. One among strays may
+// not.
+pub fn Layout.can_score(self, coordinates: [F64]) -> Bool {
+  @strays.is_empty() or largest_magnitude(coordinates) * @scale < 1e14
 }
 
 pub fn Layout.mean_weight(self) -> F64 { @lottery.total() / F64(@order.size) }
@@ -124,7 +151,7 @@ pub inline fn Layout.visit<T: Plain>(
 
 pub fn Region.leaf_count(self) -> Size { @blocks.sum(block => block.leaf_count()) }
 
-fn Region.new(vectors: Vectors, weights: [F64], members: [Size]) -> Region {
+fn Region.new(vectors: Vectors, weights: [F64], members: [Size], scale: F64) -> Region {
   var region = Region {
     blocks: [],
     middles: List.filled(vectors.dimensions, [0.0; lanes]),
@@ -135,11 +162,11 @@ fn Region.new(vectors: Vectors, weights: [F64], members: [Size]) -> Region {
     high_leverages: [F32(0); lanes],
   }
 
-  for block in members.chunks(block_size) { region.add_block(vectors, weights, block) }
+  for block in members.chunks(block_size) { region.add_block(vectors, weights, block, scale) }
   region
 }
 
-simd fn Region.add_block(edit self, vectors: Vectors, weights: [F64], members: [Size]) {
+simd fn Region.add_block(edit self, vectors: Vectors, weights: [F64], members: [Size], scale: F64) {
   dimensions = vectors.dimensions
   leaf_count = members.size.ceil_div(lanes)
   var exact = List.filled(leaf_count * dimensions, [0.0; lanes])

@@ -3,8 +3,8 @@ import ./rounding { exactly }
 import ./samples { any_points, clumped_points }
 
 fn check_layout(points: Points) {
-  vectors = points.vectors
-  layout = Layout.new(vectors, points.weights)
+  layout = Layout.new(points.vectors, points.weights)
+  vectors = tamed(points.vectors, points.weights)?.vectors else points.vectors
   light = Set.of(layout.light)
   expect layout.order.sorted() == List.filled_by(vectors.size, point => point)
   for position, point in layout.order {
@@ -15,7 +15,7 @@ fn check_layout(points: Points) {
     offsets = region.blocks[block].offsets.chunk(position % block_size / lanes, vectors.dimensions)
     for axis in 0..vectors.dimensions {
       offset = offsets[axis][position % lanes]
-      expect offset == F32(vectors.at(point)[axis] * scale - region.middles[axis][block])
+      expect offset == F32(vectors.at(point)[axis] * layout.scale - region.middles[axis][block])
       expect offset.abs() <= region.half_widths[axis][block]
     }
 
@@ -56,4 +56,11 @@ test "every point has one position, inside its block's box" (seed: Int) {
 
 test "so does every point of a layout that's large enough to be shared among cores" {
   check_layout(clumped_points(region_size + 1, 2))
+}
+
+test "a stray leaves the other points as much precision as they have without it" {
+  wild = each(1e3, -1e12, 1e30, 1e200)
+  points = Points.weighted([[0.0], [1.0], [2.0], [wild]], [1.0, 1.0, 0.0, 0.0])
+  layout = Layout.new(points.vectors, points.weights)
+  expect layout.strays == [3] and 1e5 < layout.regions[0].radii[0] < 1e6
 }

@@ -53,6 +53,7 @@ pub fn Market.assign(
   claim @limits == old @limits
 
   hollow = replace(edit @hollow, [])
+  if not layout.can_score(estimate.centers.coordinates()) { return :unknown }
   var pricing = @pricing.take() else {
     tracker.follow(points.vectors, layout, estimate)
     if @limits.allow_sizes(tracker.assignment.sizes) {
@@ -66,21 +67,21 @@ pub fn Market.assign(
 
   if hollow.any(((group, center)) => center != estimate.centers.at(group)) {
     reprice_remote(points, layout, estimate.centers, tracker.assignment, edit pricing)
-    if not are_usable(pricing.prices) { return :unknown }
+    if not are_usable(pricing.prices, layout.scale) { return :unknown }
   }
 
   @haggle(points, layout, estimate, edit tracker, edit pricing)
   if excess_of(@limits, tracker.assignment.sizes, pricing.prices)
       > @most_for_flow(points, pricing) {
     pricing.prices = appraise(points, layout, estimate.centers, @limits)
-    if not are_usable(pricing.prices) { return :unknown }
+    if not are_usable(pricing.prices, layout.scale) { return :unknown }
     pricing.remote = remote_groups(points, layout, pricing)
     @follow(points, layout, estimate, pricing, edit tracker)
   }
 
   verdict = @settle(points, layout, estimate, edit tracker, edit pricing)
   pricing.remote = remote_groups(points, layout, pricing)
-  if are_usable(pricing.prices) and pricing.prices.any(price => price != 0.0) {
+  if are_usable(pricing.prices, layout.scale) and pricing.prices.any(price => price != 0.0) {
     groups = hollow_groups(points, layout, estimate.centers, tracker.assignment, pricing.remote)
     @hollow = groups.map(group => (group, copy estimate.centers.at(group)))
     @pricing = pricing
@@ -107,7 +108,7 @@ fn Market.follow(
   if pricing.remote.is_empty() {
     tracker.follow_at_prices(points, layout, estimate, pricing)
   } else {
-    tracker.follow_at_prices(points, layout, estimate, centered(pricing))
+    tracker.follow_at_prices(points, layout, estimate, centered(layout, pricing))
   }
 
   place_fillers(layout, @limits, pricing.prices, edit tracker)
@@ -160,7 +161,7 @@ fn Market.settle(
       return :close(calls, pricing.prices)
     }
 
-    if not are_usable(pricing.prices) { return :unknown }
+    if not are_usable(pricing.prices, layout.scale) { return :unknown }
 
     // The reach grows ever faster, since an outlier can call for one that's vastly wider. Once
     // nearly every point is movable, a wider one costs no more.
@@ -194,7 +195,7 @@ fn Market.haggle(
   // Once most of the points have piled up, those near a border say nothing of the right prices.
   while few_enough < excess < points.size() / 3 and misses < most_misses {
     guess = forecast(points, layout, estimate.centers, tracker, pricing, @limits)
-    if not are_usable(guess) { return }
+    if not are_usable(guess, layout.scale) { return }
     before = replace(edit pricing.prices, guess)
 
     // This many movable points are enough for the next forecast, and for the flow.

@@ -15,7 +15,7 @@ import ./vectors { Estimate, Vectors, squared_distance, unrolled }
 
 pub type Tracker {
   // After `follow`, this is what checking every distance would give. A tie goes to the first
-  // center.
+  // center. Strays may be in any group.
   pub readonly assignment: Assignment,
 
   // Whether `follow` found a tie, or a call so close that the exact centers could reverse it.
@@ -37,7 +37,7 @@ pub type Tracker {
 pub fn Tracker.new(layout: Layout, count: Size, dimensions: Size) -> Tracker {
   claim result.assignment.groups.size == layout.order.size and result.assignment.sizes.size == count
 
-  rivals = Rivals.new(count, dimensions)
+  rivals = Rivals.new(count, dimensions, layout.scale)
   Tracker {
     assignment: Assignment.new(layout, count),
     leads: List.filled(layout.block_count(), [F32(0); lanes]),
@@ -96,6 +96,11 @@ pub fn Tracker.follow(
 ) -> ignorable Int {
   claim @assignment.continues(old @assignment)
 
+  if not layout.can_score(estimate.centers.coordinates()) {
+    @follow_plainly(points, layout, estimate.centers)
+    return points.size * estimate.centers.size
+  }
+
   if not @rivals.remote.is_empty() { @forget_leads() }
   if @rivals.is_priced {
     for position in layout.light { @forget_lead(position) }
@@ -105,9 +110,23 @@ pub fn Tracker.follow(
   @scan(Scene { points, layout, estimate, weights: [], prices: [] })
 }
 
+fn Tracker.follow_plainly(edit self, points: Vectors, layout: Layout, centers: Vectors) {
+  claim @assignment.continues(old @assignment)
+
+  groups = List.filled_by(centers.size, group => group)
+  for position, point in layout.order {
+    nearest = groups.min_by(group => squared_distance(points.at(point), centers.at(group)))
+    @assignment.move(position, u32(nearest else panic("there's a center")))
+  }
+
+  @forget_leads()
+  @has_doubts = true
+}
+
 // Puts each point where its weighted squared distance less the group's price is lowest. Rounding
 // may get that wrong for a point with almost no lead, but such a point is movable. Light points are
-// left where they are, and aren't listed as movable.
+// left where they are, and aren't listed as movable. The layout has to be able to score the
+// centers.
 pub fn Tracker.follow_at_prices(
   edit self,
   points: Points,

@@ -2,7 +2,6 @@ import random { Rng }
 import ./means { group_means }
 import ./partition { Partition }
 import ./points { Points }
-import ./layout { scale }
 import ./rivals { are_usable }
 import ./rounding { Fuzzy, exactly, fuzzy_squared_distance, last_where }
 import ./samples { Site, any_magnitude, any_points, centers_among, grid_vectors, mirror, nudge }
@@ -160,7 +159,7 @@ fn excess_distance(vector: [F64], own: [F64], other: [F64]) -> F64 {
 fn Tracker.check_leads(self, points: Points, layout: Layout, centers: Vectors, pricing: Pricing) {
   movable = Set.of(@movable)
   for position, point in layout.order {
-    if @is_priced() and layout.light.has(position) { continue }
+    if layout.strays.has(point) or (@is_priced() and layout.light.has(position)) { continue }
     (own, weight) = (Int(@assignment.group_at(position)), points.weights[point])
     (block, leaf) = (position / block_size, position / lanes % lanes)
     leads = List.filled_by(centers.size, other => {
@@ -178,7 +177,10 @@ fn Tracker.check_leads(self, points: Points, layout: Layout, centers: Vectors, p
 
     leverage = layout.regions[0].blocks[block].leverages[leaf]
     kept = F64(@leads[block][leaf]) - F64(leverage) * F64(@rivals.price_margin)
-    @rivals.each(block, other => expect other == own or kept <= 0.5 * scale * scale * leads[other])
+    @rivals.each(
+      block,
+      other => expect other == own or kept <= 0.5 * layout.scale * layout.scale * leads[other],
+    )
   }
 }
 
@@ -191,16 +193,19 @@ test "no leaf keeps more lead than it has, and every point within reach is movab
   span = squared_distance(points.vectors.at(0), points.vectors.at(1)).sqrt()
   var pricing =
     Site { dimensions: 0, origin: 0.0, unit: 0.1 * span }.pricing(edit rng, centers.size)
-  is_priced = are_usable(pricing.prices) and rng.chance(0.5)
+  is_priced = are_usable(pricing.prices, layout.scale) and rng.chance(0.5)
 
   var tracker = Tracker.new(layout, centers.size, centers.dimensions)
   for _ in 0..4 {
     pricing.remote = if rng.chance(0.2) { [rng.below(centers.size)] } else { [] }
-    if is_priced {
+    if is_priced and layout.can_score(centers.coordinates()) {
       tracker.follow_at_prices(points, layout, Estimate.exact(centers), pricing)
     } else {
       tracker.follow(points.vectors, layout, Estimate.exact(centers))
-      expect tracker.assignment.memberships(layout) == plain_nearest(points.vectors, centers)
+      groups = tracker.assignment.memberships(layout)
+      for point, nearest in plain_nearest(points.vectors, centers) {
+        expect groups[point] == nearest or layout.strays.has(point)
+      }
     }
 
     tracker.check_leads(points, layout, centers, pricing)

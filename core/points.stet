@@ -161,7 +161,7 @@ fn check_weights(weights: [F64]) fails Problem {
   if not weights.any(w => w > 0.0) { fail :no_weight }
 }
 
-fn largest_magnitude(values: [F64]) -> F64 {
+internal fn largest_magnitude(values: [F64]) -> F64 {
   var largest = 0.0
   for x in values { largest = greater(largest, x.abs()) }
   largest

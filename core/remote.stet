@@ -57,10 +57,10 @@ fn typical_cost(points: Points, layout: Layout) -> F64 {
 fn median(values: [F64]) -> F64 { values.sorted()[(values.size - 1) / 2] }
 
 // Only the differences between prices matter to a point, so this puts the ordinary ones near 0.
-pub fn centered(pricing: Pricing) -> Pricing {
+pub fn centered(layout: Layout, pricing: Pricing) -> Pricing {
   usual = median(pricing.prices)
   prices = pricing.prices.map(price => price - usual)
-  if are_usable(prices) { Pricing { ..pricing, prices } } else { pricing }
+  if are_usable(prices, layout.scale) { Pricing { ..pricing, prices } } else { pricing }
 }
 
 // When a hollow group's center moves, its old price would win it every point or none. This gives

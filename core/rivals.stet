@@ -6,7 +6,7 @@
 // If the groups have prices, a score is also lowered by half the price over the point's weight.
 
 import masks { Lane16 }
-import ./layout { Block, Region, leverage_on, scale }
+import ./layout { Block, Region, leverage_on }
 import ./leaf { Leaf, first_lanes, greater, lanes, lesser }
 import ./vectors { Estimate, center_rounding }
 
@@ -21,10 +21,15 @@ pub data Pricing {
 }
 
 // Whether every price, over the least weight that can be priced, gives a score that fits in an F32.
-pub fn are_usable(prices: [F64]) -> Bool { prices.all(price => price.abs() * scale * scale < 1e18) }
+pub fn are_usable(prices: [F64], scale: F64) -> Bool {
+  prices.all(price => price.abs() * scale * scale < 1e18)
+}
 
 // This works on one region at a time, and each Leaf here has a lane for each of its blocks.
 pub type Rivals {
+  // The layout's.
+  scale: F64,
+
   // Each center's coordinates, how they last changed, and how far that took it.
   coordinates: List<F64>,
   shifts: List<F32>,
@@ -59,8 +64,9 @@ pub type Rivals {
   pub readonly swings: Leaf = [0.0; lanes],
 }
 
-pub fn Rivals.new(count: Size, dimensions: Size) -> Rivals {
+pub fn Rivals.new(count: Size, dimensions: Size, scale: F64) -> Rivals {
   Rivals {
+    scale,
     coordinates: List.filled(count * dimensions, 0.0),
     shifts: List.filled(count * dimensions, F32(0)),
     strides: List.filled(count, F32(0)),
@@ -74,14 +80,14 @@ pub fn Rivals.new(count: Size, dimensions: Size) -> Rivals {
 
 pub fn Rivals.move_to(edit self, estimate: Estimate) {
   centers = estimate.centers
-  @error = F32(estimate.error * scale)
+  @error = F32(estimate.error * @scale)
   @relative_error = if estimate.error == 0.0 { 0.0 } else { F32(center_rounding) }
   for group, edit stride in @strides {
     var squared = 0.0
     for axis, x in centers.at(group) {
       at = group * centers.dimensions + axis
-      shift = x * scale - @coordinates[at]
-      (@coordinates[at], @shifts[at]) = (x * scale, F32(shift))
+      shift = x * @scale - @coordinates[at]
+      (@coordinates[at], @shifts[at]) = (x * @scale, F32(shift))
       squared += shift * shift
     }
 
@@ -90,9 +96,9 @@ pub fn Rivals.move_to(edit self, estimate: Estimate) {
 }
 
 pub fn Rivals.reprice(edit self, pricing: Pricing?) {
-  require if pricing is some(given) { are_usable(given.prices) }
+  require if pricing is some(given) { are_usable(given.prices, @scale) }
 
-  to_score = 0.5 * scale * scale
+  to_score = 0.5 * @scale * @scale
   was_priced = replace(edit @is_priced, pricing is not none)
   @remote = pricing?.remote else []
   var greatest = F32(0)

@@ -1,10 +1,10 @@
 import random { Rng }
-import ./layout { Layout }
+import ./layout { Layout, usual_scale }
 import ./rounding { Fuzzy, exactly, fuzzy_squared_distance, last_where }
 import ./samples { Site, any_magnitude, mirror, nudge }
 import ./vectors { Vectors, squared_distance }
 
-const to_score = 0.5 * scale * scale
+const to_score = 0.5 * usual_scale * usual_scale
 
 // One block of points, and the centers that compete for them.
 type Arena {
@@ -39,7 +39,7 @@ fn Arena.update(self, edit rivals: Rivals) {
 
 // The centers have stood still for a round, since a move widens the margin.
 fn Arena.rivals(self) -> Rivals {
-  var rivals = Rivals.new(@estimate.centers.size, @points.dimensions)
+  var rivals = Rivals.new(@estimate.centers.size, @points.dimensions, usual_scale)
   for _ in 0..2 { @update(edit rivals) }
   rivals
 }
@@ -72,7 +72,7 @@ fn Arena.offsets(self, vector: [F64]) -> List<Fuzzy> {
   middles = @layout.regions[0].middles
   List.filled_by(
     vector.size,
-    axis => exactly(vector[axis] * scale - middles[axis][0]).double().single(),
+    axis => exactly(vector[axis] * usual_scale - middles[axis][0]).double().single(),
   )
 }
 
@@ -172,10 +172,12 @@ test "a center that's only just ruled out is still beyond the reach of every poi
 // The most that a center's move could add to a score, with the steps that `find` takes.
 fn Arena.rise_since(self, before: Arena, group: Size) -> Fuzzy {
   (from, to) = (before.estimate.centers.at(group), @estimate.centers.at(group))
-  stride = exactly(squared_distance(from, to).sqrt() * scale).single()
+  stride = exactly(squared_distance(from, to).sqrt() * usual_scale).single()
   var rise = stride.scaled(-0.5).times(stride).single()
   for axis, along in @offsets(to) {
-    rise = rise.plus(along.times(exactly(to[axis] * scale - from[axis] * scale).single())).single()
+    rise = rise.plus(
+      along.times(exactly(to[axis] * usual_scale - from[axis] * usual_scale).single())
+    ).single()
   }
 
   var radius = exactly(F64(@layout.regions[0].radii[0]))

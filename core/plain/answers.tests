@@ -139,6 +139,33 @@ test "lopsided data with size limits gets the plain answer" (seed: Int) {
   check_divide(lopsided_points(edit rng, size), count, options, seed)
 }
 
+// With few other points, the wild ones become centers, or make up whole groups.
+test "wild values that weigh 0 get the plain answer" (seed: Int) {
+  var rng = random.new(seed)
+  size = rng.between(3, [12, 300][rng.below(2)])
+  count = rng.between(2, min(size, 8))
+  var vectors = grid_vectors(edit rng, size, rng.between(1, 2), [3, 1_000_000][rng.below(2)])
+  var weights = vectors.map(_ => F64(rng.between(1, 3)))
+  wild = any_magnitude(edit rng, 1.0, [20.0, 240.0][rng.below(2)])
+  for _ in 0..rng.between(1, [2, 2 * size][rng.below(2)]) {
+    point = rng.between(1, size - 1)
+    (vectors[point][0], weights[point]) = (wild * [1.0, -1.0, 1.0 + rng.float()][rng.below(3)], 0.0)
+  }
+
+  limits = any_limits(edit rng, size, count)
+  options = Options {
+    min_size: limits.min_size,
+    max_size: limits.max_size,
+    attempts: 2,
+    max_rounds: [1, 1000][rng.below(2)],
+  }
+
+  points = Points.weighted(vectors, weights)
+  check_divide(points, count, options, seed)
+  starting_centers = List.filled_by(count, _ => vectors[rng.below(size)])
+  check_divide(points, count, Options { ..options, starting_centers }, seed)
+}
+
 test "the same one of three equal points is sent away as in the plain answer" {
   check_divide(Points.new([[0.0], [0.0], [0.0], [10.0]]), 2, Options { max_size: 2 }, each(1..4))
 }
