@@ -49,7 +49,7 @@ pub type Layout {
   // The positions of the light points, in order.
   pub readonly light: List<Size>,
 
-  // The points that are strays, and what lengths are multiplied by.
+  // The points that are strays, in order, and what lengths are multiplied by.
   pub readonly strays: List<Size>,
   pub readonly scale: F64,
 }
@@ -116,6 +116,10 @@ fn Layout.of(vectors: Vectors, weights: [F64], take strays: List<Size>, scale: F
 
   light.sort_by_int(position => position)
   Layout { order, positions: spare, regions, lottery, light, strays, scale }
+}
+
+pub fn Layout.is_stray(self, point: Size) -> Bool {
+  @strays.get(@strays.partition_point(stray => stray < point)) == point
 }
 
 // Whether a center with these coordinates can be scored in single precision. One among strays may

@@ -8,7 +8,7 @@
 import masks { Lane16 }
 import ./assignment { Assignment, Groups }
 import ./layout { Block, Layout, block_size }
-import ./leaf { Leaf, each_bit, first_lanes, lanes, least }
+import ./leaf { Leaf, each_bit, first_lanes, greater, lanes, least, lesser }
 import ./points { Points }
 import ./rivals { Pricing, Ranking, Rivals, abreast }
 import ./vectors { Estimate, Vectors, squared_distance, unrolled }
@@ -301,11 +301,15 @@ fn Tracker.recheck(edit self, scene: Scene, position: Size) {
 
   (vector, estimate) = (scene.points.at(point), scene.estimate)
   var nearest = 0, best = F64.infinity(), second = F64.infinity()
-  @rivals.each(position / block_size % lanes, group => {
-    var squared = squared_distance(vector, estimate.centers.at(group))
-    if @rivals.is_priced { squared -= scene.prices[group] / scene.weights[point] }
-    second = min(second, max(squared, best))
-    if squared < best { (nearest, best) = (group, squared) }
+  unrolled(vector.size, dimensions => {
+    @rivals.each(position / block_size % lanes, group => {
+      var squared =
+        squared_distance(vector[..dimensions], estimate.centers.sized(group, dimensions))
+      if @rivals.is_priced { squared -= scene.prices[group] / scene.weights[point] }
+      second = lesser(second, greater(squared, best))
+      nearest = if squared < best { group } else { nearest }
+      best = lesser(squared, best)
+    })
   })
 
   for group in @rivals.remote {
@@ -319,6 +323,7 @@ fn Tracker.recheck(edit self, scene: Scene, position: Size) {
   if not @rivals.is_priced {
     far = second.sqrt()
     error = estimate.error_near(vector, far) + F64(vector.size + 4) * F64.epsilon() * far
-    if far - best.sqrt() <= 2.0 * error + 1e-150 { @has_doubts = true }
+    is_close = far - best.sqrt() <= 2.0 * error + 1e-150
+    if is_close and not scene.layout.is_stray(point) { @has_doubts = true }
   }
 }

@@ -159,7 +159,7 @@ fn excess_distance(vector: [F64], own: [F64], other: [F64]) -> F64 {
 fn Tracker.check_leads(self, points: Points, layout: Layout, centers: Vectors, pricing: Pricing) {
   movable = Set.of(@movable)
   for position, point in layout.order {
-    if layout.strays.has(point) or (@is_priced() and layout.light.has(position)) { continue }
+    if layout.is_stray(point) or (@is_priced() and layout.light.has(position)) { continue }
     (own, weight) = (Int(@assignment.group_at(position)), points.weights[point])
     (block, leaf) = (position / block_size, position / lanes % lanes)
     leads = List.filled_by(centers.size, other => {
@@ -204,7 +204,7 @@ test "no leaf keeps more lead than it has, and every point within reach is movab
       tracker.follow(points.vectors, layout, Estimate.exact(centers))
       groups = tracker.assignment.memberships(layout)
       for point, nearest in plain_nearest(points.vectors, centers) {
-        expect groups[point] == nearest or layout.strays.has(point)
+        expect groups[point] == nearest or layout.is_stray(point)
       }
     }
 

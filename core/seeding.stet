@@ -7,8 +7,9 @@ import math
 import random { Rng }
 import ./gaps { Gaps }
 import ./layout { Layout }
+import ./leaf { lesser }
 import ./points { Points }
-import ./vectors { Vectors, squared_distance }
+import ./vectors { Vectors, squared_distance, unrolled }
 
 // Each center is one of the points. After the first, it's the best of a few candidates, which are
 // drawn in proportion to their weight times their squared distance from the centers so far.
@@ -63,11 +64,16 @@ fn draw_exactly(points: Points, layout: Layout, gaps: Gaps, edit rng: Rng) -> In
 
 // Returns the first of the candidates that would leave the least weighted sum of gaps.
 fn exact_best(points: Points, gaps: [F64], candidates: [Int]) -> Int {
+  var narrowed = copy gaps
   costs = candidates.map(candidate => {
-    center = points.vectors.at(candidate)
-    math.dot(points.weights, List.filled_by(gaps.size, point => {
-      min(gaps[point], squared_distance(points.vectors.at(point), center))
-    }))
+    unrolled(points.vectors.dimensions, dimensions => {
+      center = points.vectors.sized(candidate, dimensions)
+      for point, edit gap in narrowed {
+        gap = lesser(gaps[point], squared_distance(points.vectors.sized(point, dimensions), center))
+      }
+    })
+
+    math.dot(points.weights, narrowed)
   })
 
   candidates[costs.find_min_by(cost => cost) else panic("there are at least two candidates")]
