@@ -8,11 +8,13 @@ import clusters { Options, Points }
 import random
 import ./town { scatter }
 
-// All but the amounts are the town's places. The first of those may weigh 0, and be at a wild
-// value.
 type Shape =
-  | town
+  // Points on a line.
   | amounts
+  | serial
+  | jittered
+  // The town's places. The first may weigh 0, and have a wild value.
+  | town
   | second_town
   | stand_ins
   | one_spot(one_in: Int)
@@ -43,6 +45,9 @@ const small = Job {
   options: Options { min_size: 180, max_size: 220 },
   is_even: true,
 }
+
+const serial = Job { name: "serial", shape: :serial, count: 20, options: Options {}, is_even: true }
+const serial_limits = Options { min_size: 4500, max_size: 5500 }
 
 const jobs: List<Job> = [
   Job { name: "clean", shape: :town, options: limited },
@@ -77,6 +82,10 @@ const jobs: List<Job> = [
   Job { name: "wild-limited", shape: :weightless(wild), options: limited },
   Job { name: "tame-both", shape: :weightless(none), options: both },
   Job { name: "wild-both", shape: :weightless(wild), options: both },
+  serial,
+  Job { ..serial, name: "jittered", shape: :jittered },
+  Job { ..serial, name: "serial-limited", options: serial_limits },
+  Job { ..serial, name: "jittered-limited", shape: :jittered, options: serial_limits },
 ]
 
 fn Job.vectors(self) -> List<List<F64>> {
@@ -85,6 +94,8 @@ fn Job.vectors(self) -> List<List<F64>> {
     place = at + 1
     match @shape {
       :amounts => vector = [10.0 / scatter(place, 2).sqrt()]
+      :serial => vector = [F64(place)]
+      :jittered => vector = [F64(place) + scatter(place, 2) / 2.0]
       :second_town if place % 7 == 0 => vector[0] += 10_000.0
       :stand_ins if place % 50 == 0 => vector[0] = 999_999.0
       :one_spot(one_in) if place % one_in == 0 => vector.fill(0.0)

@@ -35,3 +35,5 @@ check wild-measured 5 tame-measured "d3e57350dab10507 6366358 722 5467"
 check wilder-measured 5 tame-measured "f3e3952e21a4a4fb 6366358 722 5467"
 check wild-limited 5 tame-limited "fa6ba1b584134b3a 7256603 1400 1700"
 check wild-both 5 tame-both "381042a7cf0e1a3c 7256490 1400 1700"
+check serial 5 jittered "379d06a319987f0f 208334347291 4988 5008"
+check serial-limited 5 jittered-limited "8b2cf7c5bec27896 208334059943 4991 5008"
