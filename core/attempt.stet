@@ -2,6 +2,7 @@
 //
 // A round is first tried with estimates of the centers. If that's certain to give what the exact
 // centers would, it stands. Otherwise it's undone, and the round is done with the exact centers.
+// If the numbers are whole, those cost no more than estimates, and are used from then on.
 //
 // While every group has some weight, the weightless points don't move any center. So they may sit
 // anywhere within the limits until the attempt ends.
@@ -21,6 +22,7 @@ import ./points { Points }
 import ./polish { cheapest }
 import ./tally { Cost, Tally }
 import ./vectors { Estimate, Vectors }
+import ./whole_sums { WholeSums }
 
 pub data Outcome { snapshot: Snapshot, cost: Cost, has_settled: Bool }
 
@@ -65,6 +67,7 @@ pub fn refine(
   }
 
   var tally = Tally.new(points, layout, attempt.tracker.assignment, start)
+  var whole: WholeSums? = none
   var has_settled = false, is_seated = false
 
   // Rounding in the means can send the points around a cycle that gains nothing. Renewing this at
@@ -75,14 +78,21 @@ pub fn refine(
     invariant attempt.is_for(points, start.size, limits) and attempt.keeps_limits()
 
     attempt.tracker.begin_round()
-    if not attempt.assign_by_estimate(tally) {
+    var exact = whole?.means(points, start.size)
+    if exact is none and not attempt.assign_by_estimate(tally) {
       attempt.tracker.undo_round()
-      centers = group_means(points, attempt.partition())
+      partition = attempt.partition()
+      means = group_means(points, partition)
       if not attempt.is_tied {
-        tally = Tally.around_means(points, layout, attempt.tracker.assignment, centers)
+        tally = Tally.around_means(points, layout, attempt.tracker.assignment, means)
       }
 
-      if attempt.last_centers != centers { attempt.assign_exactly(centers) }
+      if whole is none { whole = WholeSums.new(points, partition) }
+      exact = means
+    }
+
+    if exact is some(centers) and attempt.last_centers != centers {
+      attempt.assign_exactly(centers)
     }
 
     if not attempt.has_changed() {
@@ -98,6 +108,7 @@ pub fn refine(
 
     if (round & (round - 1)) == 0 { checkpoint = attempt.tracker.assignment.snapshot() }
     tally.update(points, layout, attempt.tracker.assignment)
+    if edit whole is some(sums) { sums.update(points, layout, attempt.tracker.assignment) }
   }
 
   if not is_seated and attempt.has_weightless_points() and not attempt.has_weightless_group() {
@@ -117,7 +128,8 @@ type Attempt {
   // Whether this round is known to have given the weightless points their best seats.
   is_seated: Bool = false,
 
-  // Whether the last exact centers left close calls. Those tend to last, and defeat any estimate.
+  // Whether the last exact centers left ties or close calls. Those tend to last, and defeat any
+  // estimate.
   is_tied: Bool = false,
 
   // The centers of the last round, if it used the exact ones.
@@ -160,7 +172,7 @@ fn Attempt.assign_exactly(edit self, centers: Vectors) {
 
   @last_centers = centers
   verdict = @assign_quickly(Estimate.exact(centers))
-  @is_tied = verdict is :close(_, _)
+  @is_tied = verdict is :close(_, _) or @tracker.has_doubts
   is_decided = match take verdict {
     :sure => true
     :close(calls, prices) => @decide(calls, prices, centers)

@@ -37,7 +37,7 @@ pub fn Market.can_use(self, estimate: Estimate) -> Bool {
 }
 
 // What's known of the assignment that the tracker is left with. If it's `sure`, it's within the
-// limits, and clearly cheaper than any other that is. If it's `close`, that's so apart from a few
+// limits, and the one that `balance` would give. If it's `close`, that's so apart from a few
 // points.
 pub type Verdict = sure | close(calls: CloseCalls, prices: List<F64>) | unknown
 
@@ -57,7 +57,8 @@ pub fn Market.assign(
   var pricing = @pricing.take() else {
     tracker.follow(points.vectors, layout, estimate)
     if @limits.allow_sizes(tracker.assignment.sizes) {
-      return if tracker.has_doubts { :unknown } else { :sure }
+      // The tracker breaks a tie between exact centers as ties.stet would.
+      return if tracker.has_doubts and estimate.error > 0.0 { :unknown } else { :sure }
     }
 
     reach = first_reach(layout, estimate.centers)

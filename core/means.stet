@@ -48,7 +48,7 @@ pub simd fn group_means(points: Points, partition: Partition) -> Vectors {
 }
 
 // A tie goes to the first.
-fn heaviest_points(points: Points, partition: Partition) -> List<Int> {
+pub fn heaviest_points(points: Points, partition: Partition) -> List<Int> {
   var heaviest = List.filled(partition.sizes.size, 0)
   var most = List.filled(partition.sizes.size, -1.0)
   for point, group in partition.memberships {

@@ -166,6 +166,20 @@ test "wild values that weigh 0 get the plain answer" (seed: Int) {
   check_divide(points, count, Options { ..options, starting_centers }, seed)
 }
 
+test "evenly spaced numbers get the plain answer" (seed: Int) {
+  var rng = random.new(seed)
+  (size, count) = (rng.between(20, 300), rng.between(2, 8))
+  (step, weight) = ([1.0, 1.0, 60.0, 0.1][rng.below(4)], [1.0, 1.0, 7.0, 0.1][rng.below(4)])
+  var vectors = List<List<F64>>.filled_by(size, at => [step * F64(at)])
+  if rng.chance(0.5) { rng.shuffle(edit vectors) }
+  var weights = List.filled(size, weight)
+  for _ in 0..rng.below(3) { weights[rng.below(size)] = F64(rng.below(3)) }
+
+  limits = any_limits(edit rng, size, count)
+  options = Options { min_size: limits.min_size, max_size: limits.max_size, attempts: 2 }
+  check_divide(Points.weighted(vectors, weights), count, options, seed)
+}
+
 test "the same one of three equal points is sent away as in the plain answer" {
   check_divide(Points.new([[0.0], [0.0], [0.0], [10.0]]), 2, Options { max_size: 2 }, each(1..4))
 }
