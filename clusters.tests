@@ -936,3 +936,34 @@ test "options can be saved with starting centers, and those saved without can st
   saved.options.starting_centers = saved.grouping.centers
   expect json.try_decode<Saved>(json.encode(saved)) == saved
 }
+
+fn beside_a_giant(distance: F64, weight: F64) -> Points {
+  Points.weighted(on_a_line([0.0, 1.0, 10.0, 11.0, distance]), [1.0, 1.0, 1.0, 1.0, weight])
+}
+
+test "small weights and small differences together are refused" {
+  points = beside_a_giant(1e150, 1e300)
+  expect divided(points, 3, Options { importances: [2.0] }) fails :too_extreme
+  expect started(points, on_a_line([0.0, 11.0, 1e150])) fails :too_extreme
+  expect compared(points, 3, 3, Options { standardize: true }) fails :too_extreme
+
+  pairs = Points.weighted(on_a_line([10.0, 2.0, 1.0, 0.0, 1e140, 1e140]), [
+    1.0, 1.0, 1.0, 1.0, 1e300, 1e300,
+  ])
+
+  expect started(pairs, on_a_line([0.0, 10.0, 1e140]), Options { max_size: 2 }) fails :too_extreme
+}
+
+test "plain dividing still counts what they come to as 0" {
+  expect divided(beside_a_giant(1e150, 1e300), 3).centers.sorted() == on_a_line([0.0, 10.0, 1e150])
+}
+
+test "a heavy outlier, or a weight from far out on a bell curve, isn't refused" {
+  expect divided(beside_a_giant(1e6, 1e12), 3, Options { importances: [2.0] }).centers.sorted()
+    == on_a_line([0.5, 10.5, 1e6])
+
+  vectors = on_a_line([0.0, 1.0, 2.0, 37.7])
+  (groups, centers) = from_line(Points.weighted(vectors, [1.0, 0.6, 0.1, 1e-300]), [0.0, 2.0])
+  expect groups == [0, 0, 1, 1] and centers[0].is_near(0.375, 1e-15) and centers[1] == 2.0
+  expect from_line(Points.weighted(vectors, [1.0, 0.6, 0.1, 1e-310]), [0.0, 2.0]) fails :too_extreme
+}
