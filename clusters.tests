@@ -967,3 +967,56 @@ test "a heavy outlier, or a weight from far out on a bell curve, isn't refused" 
   expect groups == [0, 0, 1, 1] and centers[0].is_near(0.375, 1e-15) and centers[1] == 2.0
   expect from_line(Points.weighted(vectors, [1.0, 0.6, 0.1, 1e-310]), [0.0, 2.0]) fails :too_extreme
 }
+
+// Ordinary points are divided beside a group of giants, which are as heavy and as far away as can
+// be. Their second axis may count for nothing, but it still has means.
+fn check_beside_giants(seed: Int) {
+  var rng = random.new(seed)
+  (count, size) = (rng.between(2, 3), rng.between(2, 4))
+  (distance, aside, weight) = (
+    any_magnitude(edit rng, [6.0, 100.0][rng.below(2)], 245.0),
+    any_magnitude(edit rng, 0.0, 245.0),
+    any_magnitude(edit rng, 0.0, 307.0),
+  )
+
+  near = List<List<F64>>.filled_by(count * size, _ => [1.0 + rng.float(), 1.0 + rng.float()])
+  weights = near.map(_ => 1.0 + rng.float())
+  var options = Options { max_size: size, attempts: 1, importances: [2.0, 0.0] }
+  var giant: List<F64> = [distance, aside], importances: List<F64> = [1.0, 0.0]
+  kind = rng.below(3)
+  options.standardize = kind == 1
+  if kind == 2 {
+    (giant, importances) = ([distance, distance], [1.0, 1.0])
+    options = Options { max_size: size, starting_centers: near[..count] + [giant] }
+  }
+
+  points = Points.weighted(near + List.filled(size, giant), weights + List.filled(size, weight))
+  grouping = divided(points, count + 1, options) catch :too_extreme {
+    expect distance * weight.sqrt() > 1e250
+    return
+  }
+
+  groups = grouping.memberships[..near.size]
+  expect not groups.has(grouping.memberships[near.size])
+  for group in Set.of(groups) {
+    mean = plain_mean(near, weights, grouping.members(group))
+    expect plain_squared_distance(grouping.centers[group], mean) < 1e-20
+  }
+
+  scaled = scaled_by_hand(near, [1.0, 1.0], importances)
+  centers = scaled_by_hand(grouping.centers, [1.0, 1.0], importances)
+  by_hand = Grouping { ..grouping, memberships: groups, centers }
+  expect not by_hand.can_save(scaled, weights.map(each => some(each)), options)
+
+  if kind == 2 { return }
+  scores = compared(points, count + 1, count + 1, options).recommended.silhouettes
+  for point, score in scores[..near.size] {
+    expect score.is_near(plain_silhouette(scaled, weights, groups, point), 1e-9)
+  }
+}
+
+test "beside any giants, ordinary points get the right answer, or are refused if it's extreme" (
+  seed: Int,
+) {
+  check_beside_giants(seed)
+}
