@@ -954,6 +954,20 @@ test "small weights and small differences together are refused" {
   expect started(pairs, on_a_line([0.0, 10.0, 1e140]), Options { max_size: 2 }) fails :too_extreme
 }
 
+test "starting centers that are too close for the lightest weight are refused" {
+  points = Points.weighted(on_a_line([0.0, 0.0, 1.0]), [1e-300, 2e-300, 1.0])
+  expect started(points, on_a_line([1e-90, 2e-90, 1.0])).memberships == [0, 1, 2]
+  expect started(points, on_a_line([1e-140, 2e-140, 1.0])) fails :too_extreme
+}
+
+test "a light group's mean keeps a small difference on an axis that doesn't set it apart" {
+  vectors: List<List<F64>> = [[0.0, 0.0], [1e147, 1.0], [1e150, 1e150]]
+  points = Points.weighted(vectors, [1.0, 1.0, 1e300])
+  expect started(points, vectors[1..]).centers[0] == [5e146, 0.5]
+  expect divided(points, 2, Options { importances: [1.0, 0.0] }).centers.sorted()[0] == [5e146, 0.5]
+  check_beside_giants(each(312, 349, -887_316_765_085_106))
+}
+
 test "plain dividing still counts what they come to as 0" {
   expect divided(beside_a_giant(1e150, 1e300), 3).centers.sorted() == on_a_line([0.0, 10.0, 1e150])
 }

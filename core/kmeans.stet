@@ -54,7 +54,9 @@ pub fn fit_from(points: Points, first: Partition, plan: Plan) -> Fit {
   search = Search { points, layout: Layout.new(points.vectors, points.weights), plan }
   outcome =
     refine(points, search.layout, group_means(points, first), plan.limits, plan.max_rounds, first)
-  search.fit_of(outcome, first.sizes.size)
+  var fit = search.fit_of(outcome, first.sizes.size)
+  fit.centers = group_means(points, fit.partition, leveled: true)
+  fit
 }
 
 type Search { points: read Points, layout: Layout, plan: Plan }

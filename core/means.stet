@@ -17,20 +17,28 @@ pub fn least_weights(points: Points, partition: Partition) -> List<F64> {
 
 // Each mean is summed as an offset from the group's heaviest point. So a group of equal points gets
 // exactly that point, and one that's far from the origin keeps its precision.
-pub simd fn group_means(points: Points, partition: Partition) -> Vectors {
+//
+// If the weights are `leveled`, each group's are first scaled up to suit it, so that a light
+// group's small offsets don't underflow. That changes no digits otherwise. No weight may then be
+// faint.
+pub simd fn group_means(points: Points, partition: Partition, leveled: Bool = false) -> Vectors {
   require partition.sizes.all(size => size >= 1)
 
   claim result.size == partition.sizes.size and result.dimensions == points.dimensions()
 
   least = least_weights(points, partition)
   anchors = heaviest_points(points, partition)
+  factors = anchors.map(anchor => {
+    if leveled { F64(1).ldexp(-points.weights[anchor].frexp().1) } else { 1.0 }
+  })
+
   var totals = List.filled(anchors.size, 0.0)
   var offsets = List.filled(anchors.size * points.vectors.dimensions, 0.0)
   unrolled(points.vectors.dimensions, dimensions => {
     for point, group in partition.memberships {
       vector = points.vectors.sized(point, dimensions)
       anchor = points.vectors.sized(anchors[group], dimensions)
-      weight = points.weights[point] + least[group]
+      weight = points.weights[point] * factors[group] + least[group]
       totals[group] += weight
       for axis, edit offset in offsets.chunk(group, dimensions) {
         offset += weight * (vector[axis] - anchor[axis])

@@ -91,14 +91,19 @@ pub fn stretched(axes: [Axis], take vectors: Vectors) -> Vectors {
 }
 
 // About 1e-250 of the largest aligned coordinate. Differences between larger ones can be squared.
-const faint = 1e-130
+const faint_alone = 1e-130
+
+// Such a square also has to keep its digits when it's multiplied by the `lightest` weight.
+fn faint_with(lightest: F64) -> F64 { greater(faint_alone, 1e-136 / lightest.sqrt()) }
 
 // Fails if two of the `given` vectors differ, but only in coordinates that became faint when they
-// were aligned. They would look the same. `scaled` begins with those vectors.
-pub fn check_apart(axes: [Axis], given: Vectors, scaled: Vectors) fails Problem {
+// were aligned. They would look the same, or cost the same. `scaled` begins with those vectors, and
+// `lightest` is the least weight but 0, as a share of the largest.
+pub fn check_apart(axes: [Axis], given: Vectors, scaled: Vectors, lightest: F64) fails Problem {
   claim if fails { fails :too_extreme }
 
-  if not has_faint(axes, given, scaled) { return }
+  faint = faint_with(lightest)
+  if not has_faint(axes, given, scaled, faint) { return }
   var seen = Map<List<u64>, Size>()
   for at in 0..given.size {
     key = scaled.at(at).map(x => if x.abs() < faint { 0 } else { x.bits() })
@@ -110,7 +115,7 @@ pub fn check_apart(axes: [Axis], given: Vectors, scaled: Vectors) fails Problem 
   }
 }
 
-fn has_faint(axes: [Axis], given: Vectors, scaled: Vectors) -> Bool {
+fn has_faint(axes: [Axis], given: Vectors, scaled: Vectors, faint: F64) -> Bool {
   for at in 0..given.size {
     for place, x in scaled.at(at) {
       if x.abs() < faint and given.coordinate(at, axes[place].index) != 0.0 { return true }

@@ -10,8 +10,13 @@ import ./vectors { Vectors }
 // `vectors` has the `count` centers, and then the newcomers.
 pub type Newcomers { pub readonly axes: List<Axis>, count: Size, vectors: Vectors }
 
-pub fn Newcomers.new(axes: [Axis], centers: [List<F64>], batch: [List<F64>]) -> Newcomers
-    fails Problem {
+// `lightest` is as for `check_apart`. Placing leaves it out, since it checks each cost.
+pub fn Newcomers.new(
+  axes: [Axis],
+  centers: [List<F64>],
+  batch: [List<F64>],
+  lightest: F64 = 1.0,
+) -> Newcomers fails Problem {
   claim if succeeds { result.size() == batch.size } else { fails :too_extreme }
 
   given = Vectors.of(centers, centers[0].size)
@@ -19,7 +24,7 @@ pub fn Newcomers.new(axes: [Axis], centers: [List<F64>], batch: [List<F64>]) -> 
   for newcomer in batch { all.push(newcomer) }
 
   vectors = aligned(axes, all)
-  check_apart(axes, given, vectors)
+  check_apart(axes, given, vectors, lightest)
   Newcomers { axes, count: centers.size, vectors }
 }
 

@@ -49,7 +49,7 @@ pub fn first_groups(
   claim if succeeds { fills(result, points, centers.size, limits) } else { fails :too_extreme }
 
   batch = List.filled_by(points.size(), point => points.unscaled(points.vectors.at(point)))
-  newcomers = Newcomers.new(measure.axes(), centers, batch)
+  newcomers = Newcomers.new(measure.axes(), centers, batch, points.lightest())
   check_measurable(points, newcomers)
 
   nearest = Partition.new(newcomers.nearest(), centers.size)
@@ -116,7 +116,7 @@ fn check_measurable(points: Points, newcomers: Newcomers) fails Problem {
 
   if points.has_faint_weight { fail :too_extreme }
   (batch, centers) = (newcomers.batch(), newcomers.centers())
-  check_apart(newcomers.axes, points.vectors, batch)
+  check_apart(newcomers.axes, points.vectors, batch, points.lightest())
 
   var width = 0.0, farthest = 0.0
   for at, axis in newcomers.axes {

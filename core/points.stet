@@ -1,6 +1,6 @@
 // The caller's points, checked once and scaled so that no later sum can overflow.
 
-import ./leaf { greater }
+import ./leaf { greater, lesser }
 import ./problem { Problem }
 import ./vectors { Vectors }
 
@@ -105,6 +105,16 @@ fn scale_by(edit values: [F64], exponent: Int) {
 }
 
 pub fn Points.size(self) -> Size { @weights.size }
+
+// The least weight that isn't 0, as a share of the largest.
+internal fn Points.lightest(self) -> F64 {
+  var least = F64.infinity()
+  for weight in @weights {
+    if weight > 0.0 { least = lesser(least, weight) }
+  }
+
+  least / largest_magnitude(@weights)
+}
 
 // How many coordinates each point has.
 pub spec fn Points.dimensions(self) -> Int { @vectors.dimensions }

@@ -55,7 +55,7 @@ pub fn Space.centers(self, points: Points, fit: Fit) -> List<List<F64>> {
 
   by_axis = List.filled_by(points.vectors.dimensions, axis => {
     column = points.column(axis)
-    column.unscaled(group_means(column, fit.partition).coordinates())
+    column.unscaled(group_means(column, fit.partition, leveled: true).coordinates())
   })
 
   List.filled_by(fit.centers.size, group => by_axis.map(means => means[group]))
@@ -66,7 +66,7 @@ fn moved(points: Points, measure: Measure) -> Points fails Problem {
 
   (axes, offsets) = (measure.axes(), toward_zero(points.vectors))
   vectors = aligned(axes, offsets)
-  check_apart(axes, offsets, vectors)
+  check_apart(axes, offsets, vectors, points.lightest())
   points.with_vectors(stretched(axes, vectors))
 }
 

@@ -12,7 +12,7 @@ import /core/samples {
 import /core/space { Space }
 import /core/vectors { Vectors }
 import ./kmeans
-import ./means { group_means }
+import ./means { leveled_means }
 import ./opening
 import ./silhouette
 
@@ -23,7 +23,8 @@ fn plain_divide(points: Points, count: Size, take rng: Rng, options: Options) ->
   measured = space.measured(points)
   fit = if options.starting_centers is some(start) {
     first = opening.first_groups(points, start, space.measure, limits)
-    kmeans.refine_groups(measured, first, limits, options.max_rounds)
+    last = kmeans.refine_groups(measured, first, limits, options.max_rounds)
+    kmeans.Fit { ..last, centers: leveled_means(measured, last.partition) }
   } else {
     kmeans.best_fit(measured, count, limits, options.attempts, options.max_rounds, edit stream)
   }
@@ -48,7 +49,7 @@ fn means_by_axis(points: Points, partition: Partition) -> List<List<F64>> {
   var means = List.filled(partition.sizes.size, List<F64>())
   for axis in 0..points.vectors.dimensions {
     column = points.column(axis)
-    for group, x in column.unscaled(group_means(column, partition).coordinates()) {
+    for group, x in column.unscaled(leveled_means(column, partition).coordinates()) {
       means[group].push(x)
     }
   }

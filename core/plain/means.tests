@@ -20,10 +20,24 @@ pub fn weights_in_groups(points: Points, partition: Partition) -> List<F64> {
 // Each mean is summed as an offset from the group's heaviest point. So a group of equal points gets
 // exactly that point, and one that's far from the origin keeps its precision.
 pub fn group_means(points: Points, partition: Partition) -> Vectors {
+  means_with(points, weights_in_groups(points, partition), partition)
+}
+
+// The same, once a power of two has brought each group's heaviest weight to just under 1.
+pub fn leveled_means(points: Points, partition: Partition) -> Vectors {
+  weights = weights_in_groups(points, partition)
+  heaviest = heaviest_points(weights, partition).map(point => weights[point])
+  leveled = List.filled_by(weights.size, point => {
+    weights[point].ldexp(-heaviest[partition.memberships[point]].frexp().1)
+  })
+
+  means_with(points, leveled, partition)
+}
+
+fn means_with(points: Points, weights: [F64], partition: Partition) -> Vectors {
   require partition.sizes.all(size => size >= 1)
 
   dimensions = points.vectors.dimensions
-  weights = weights_in_groups(points, partition)
   anchors = heaviest_points(weights, partition)
 
   var totals = List.filled(anchors.size, 0.0)
