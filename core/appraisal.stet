@@ -45,6 +45,7 @@ simd fn prices_for(
 ) -> List<F64> {
   (columns, rows) = (rows_of(centers, centers.size.ceil_div(row_size)), price_rows(prices))
   var exchange = Exchange.new(points, centers), sizes = List.filled(centers.size, 0)
+  exchange.reserve(positions.size)
   unrolled(centers.dimensions, dimensions => {
     layout.visit(
       points,

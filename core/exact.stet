@@ -41,7 +41,20 @@ pub fn Exact.minus(self, other: Exact) -> Exact {
 // Returns -1, 0 or 1, if it's less than, equal to or greater than the other.
 pub fn Exact.compare(self, other: Exact) -> Int {
   if @parts == other.parts { return 0 }
-  difference = @minus(other).rounded()
+
+  // Two that are close often share their largest parts, and what's left of them isn't close at all.
+  var ours = @parts[..], theirs = other.parts[..]
+  while not ours.is_empty() and ours.last() == theirs.last() {
+    (ours, theirs) = (ours[..ours.size - 1], theirs[..theirs.size - 1])
+  }
+
+  (a, b) = (ours.sum(), theirs.sum())
+  difference = if (a - b).abs() > 1e-9 * (a.abs() + b.abs()) {
+    a - b
+  } else {
+    @minus(other).rounded()
+  }
+
   Int(difference > 0.0) - Int(difference < 0.0)
 }
 

@@ -44,6 +44,7 @@ pub data Member {
   group: Size,
   tray: Size = 0,
   slot: masks.Lane64 = 0,
+  has_moved: Bool = false,
 }
 
 // What moves to a row of groups would add to the cost, and which members would make them.
@@ -100,6 +101,11 @@ pub inline fn Exchange.is_stale(self, from: Size, to: Size) -> Bool {
   @offerer(from, to) is some(member) and @members[member].group != from
 }
 
+pub fn Exchange.reserve(edit self, points: Size) {
+  @enrolled.reserve(points)
+  @members.reserve(points + points / 8)
+}
+
 // Its offers only reach its tray, until `gather_offers` is called.
 pub inline fn Exchange.enroll(edit self, point: Size, group: Size, dimensions: Size) {
   @enrolled.push(point)
@@ -127,7 +133,7 @@ pub inline fn Exchange.gather_offers(edit self) {
 
 // Moves this many of the member's points. If some stay, those that leave become a new member.
 pub inline fn Exchange.move(edit self, member: Size, to: Size, amount: Size, dimensions: Size) {
-  Member { point, first, count, group, tray, slot } = @members[member]
+  Member { point, first, count, group, tray, slot, .. } = @members[member]
   if amount < count {
     @members[member].count -= amount
     @members.push(Member { point, first: first + count - amount, count: amount, group: to })
@@ -155,7 +161,8 @@ inline fn Exchange.seat(edit self, member: Size, group: Size, dimensions: Size, 
   edit tray = trays[number]
   slot = masks.first_set_bit(tray.empty_slots)
   tray.empty_slots = masks.clear_first_set_bit(tray.empty_slots)
-  @members[member] = Member { ..@members[member], group, tray: number, slot }
+  edit seated = @members[member]
+  (seated.group, seated.tray, seated.slot, seated.has_moved) = (group, number, slot, is_late)
 
   var gap = 0.0
   for axis, x in @centers.sized(group, dimensions) {
@@ -171,7 +178,7 @@ inline fn Exchange.seat(edit self, member: Size, group: Size, dimensions: Size, 
 
   edit group_offers = @offers.chunk(group, @width)
   edit tray_offers = tray.offers[..@width]
-  for row, blank in @blanks[..@width] {
+  for row, blank in @blanks[..@centers.size.ceil_div(row_size)] {
     var costs = [0.0; row_size]
     for lane in 0..row_size { costs[lane] = blank[lane] }
     for axis, along in @columns.chunk(row, dimensions) {

@@ -146,6 +146,7 @@ fn Market.settle(
     swing += flow.swing()
     if is_solved and flow.swing() + tolerance < pricing.reach {
       for member in flow.exchange.members {
+        if not member.has_moved { continue }
         for position in positions[member.first..member.first + member.count] {
           tracker.place(position, u32(member.group))
         }
@@ -241,6 +242,7 @@ simd fn enroll(
   from points, centers
 
   var exchange = Exchange.new(points, centers)
+  exchange.reserve(positions.size)
   unrolled(centers.dimensions, dimensions => {
     layout.visit(
       points,

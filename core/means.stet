@@ -26,8 +26,8 @@ pub simd fn group_means(points: Points, partition: Partition, leveled: Bool = fa
 
   claim result.size == partition.sizes.size and result.dimensions == points.dimensions()
 
-  least = least_weights(points, partition)
   anchors = heaviest_points(points, partition)
+  least = anchors.map(anchor => if points.weights[anchor] > 0.0 { 0.0 } else { 1.0 })
   factors = anchors.map(anchor => {
     if leveled { F64(1).ldexp(-points.weights[anchor].frexp().1) } else { 1.0 }
   })
