@@ -16,6 +16,10 @@ import ./vectors { Vectors, unrolled }
 // Each sample has this many times the points of the one before.
 const thinning = 4
 
+// Each group counts this many points that aren't there, so that it may have none of a sample. If
+// the sample missed an outlier, filling that group would give it a vast price for no reason.
+const phantom = 1
+
 pub fn appraise(points: Points, layout: Layout, centers: Vectors, limits: Limits) -> List<F64> {
   var step = 1, prices = List.filled(centers.size, 0.0)
   while points.size() / (step * thinning) >= 2 * centers.size { step *= thinning }
@@ -23,8 +27,8 @@ pub fn appraise(points: Points, layout: Layout, centers: Vectors, limits: Limits
     // Neighbors are together in the layout, so this takes a fair share of each neighborhood.
     sample = List<Size>.filled_by(points.size().ceil_div(step), at => at * step)
     shares = Limits {
-      min_size: max(limits.min_size / step, 1),
-      max_size: limits.max_size.ceil_div(step),
+      min_size: phantom + limits.min_size / step,
+      max_size: phantom + min(limits.max_size, points.size()).ceil_div(step),
     }
 
     prices = prices_for(points, layout, sample, centers, shares, prices)
@@ -44,7 +48,7 @@ simd fn prices_for(
   prices: [F64],
 ) -> List<F64> {
   (columns, rows) = (rows_of(centers, centers.size.ceil_div(row_size)), price_rows(prices))
-  var exchange = Exchange.new(points, centers), sizes = List.filled(centers.size, 0)
+  var exchange = Exchange.new(points, centers), sizes = List.filled(centers.size, phantom)
   exchange.reserve(positions.size)
   unrolled(centers.dimensions, dimensions => {
     layout.visit(

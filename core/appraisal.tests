@@ -25,3 +25,13 @@ test "at its prices, no point would rather leave its seat in the cheapest assign
     }
   }
 }
+
+test "an outlier that's alone in its group gives it no price" {
+  var vectors = List<List<F64>>.filled_by(200, at => [F64(at)])
+  vectors[each(0, 77, 199)] = [1e12]
+  points = Points.new(vectors)
+  centers =
+    Vectors.of([[0.0], [1.0], [1e12]].map(x => x.map(y => y / points.unscaled([1.0])[0])), 1)
+  layout = Layout.new(points.vectors, points.weights)
+  expect appraise(points, layout, centers, Limits { min_size: 1, max_size: 110 })[2] == 0.0
+}

@@ -91,9 +91,11 @@ pub fn Market.assign(
   verdict
 }
 
-// With more excess than this, it's quicker to find the prices afresh.
+// With more excess than this, it's quicker to find the prices afresh. Each point's worth takes the
+// flow longer if there are more groups.
 fn Market.most_for_flow(self, points: Points, pricing: Pricing) -> Int {
-  @crowd + 20 * pricing.prices.size + points.size() / 100
+  count = pricing.prices.size
+  @crowd + 20 * count + points.size() / (2 * count + 6)
 }
 
 fn Market.follow(
