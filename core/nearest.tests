@@ -297,14 +297,18 @@ fn Duel.first_lead(self) -> Fuzzy {
   costs[1].minus(costs[0]).times(weight)
 }
 
-test "a point stays with its center for not a moment longer than a plain check says" (seed: Int) {
+fn check_approach(seed: Int) {
   var rng = random.new(seed)
   start = Duel.any(edit rng, is_priced: false)
   last = start.approached(last_where(0.0, 1.0, share => start.approached(share).holds_first()))
   expect last.holds_first() and plain_nearest(last.points.vectors, last.centers)[0] == 0
 }
 
-test "as a price rises, a point becomes movable in time, and then moves in time" (seed: Int) {
+test "a point stays with its center for not a moment longer than a plain check says" (seed: Int) {
+  check_approach(seed)
+}
+
+fn check_outbidding(seed: Int) {
   var rng = random.new(seed)
   start = Duel.any(edit rng, is_priced: true)
   position = start.layout.positions[0]
@@ -315,4 +319,14 @@ test "as a price rises, a point becomes movable in time, and then moves in time"
 
   last = start.outbid(last_where(0.0, 2.0, share => start.outbid(share).holds_first()))
   expect last.holds_first() and last.first_lead().high() >= 0.0
+}
+
+test "as a price rises, a point becomes movable in time, and then moves in time" (seed: Int) {
+  check_outbidding(seed)
+}
+
+// Few duels come within 1% of the bounds on a leaf's lead, and these two do.
+test "a lead is spent in time when its bounds are all but exact" {
+  check_approach(17_179_869_439)
+  check_outbidding(8_590_000_127)
 }

@@ -58,6 +58,7 @@ CUTS = [
     ("market", "market", "+ from_rounding)", "+ 0.1 * from_rounding)"),
     ("market", "market", " + flow.shortfall(", " + 0.0 * flow.shortfall("),
     ("opening", "opening", "F64(2 * centers.dimensions + 16)", "0.1"),
+    ("whole_sums", "whole_sums", "digit * F64(1 << 52)", "digit * F64(1 << 58)"),
     ("silhouette", "silhouette", "1.0 + 1e-12", "1.0 + 1e-16"),
     # Underflow.
     ("rivals", "rivals", " + 1e-30", ""),
