@@ -61,7 +61,7 @@ pub fn Market.assign(
       return if tracker.has_doubts and estimate.error > 0.0 { :unknown } else { :sure }
     }
 
-    reach = first_reach(layout, estimate.centers)
+    reach = first_reach(points, layout, estimate.centers)
     if reach < 1e-200 { return :unknown }
     Pricing { prices: List.filled(estimate.centers.size, 0.0), reach }
   }
@@ -225,12 +225,11 @@ fn Market.haggle(
 
 // A guess, which is widened for as long as it proves too narrow. With few points, a wide one costs
 // little.
-fn first_reach(layout: Layout, centers: Vectors) -> F64 {
-  var closest = F64.infinity()
-  for other in 1..centers.size {
-    closest = min(closest, squared_distance(centers.at(0), centers.at(other)))
-  }
-
+fn first_reach(points: Points, layout: Layout, centers: Vectors) -> F64 {
+  // Groups may share a center, and if they all do, a point has to serve as the measure.
+  gaps = List.filled_by(centers.size, other => squared_distance(centers.at(0), centers.at(other)))
+  closest =
+    gaps.filter(gap => gap > 0.0).min() else squared_distance(centers.at(0), points.vectors.at(0))
   layout.mean_weight() * closest * max(1.0 / 16.0, 100.0 / F64(layout.order.size))
 }
 

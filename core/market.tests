@@ -165,6 +165,14 @@ test "it shares out a crowd at one spot as balancing from scratch does" (seed: I
   _ = count_sure_rounds(points, centers_among(edit rng, points, count), limits, 4)
 }
 
+test "it doesn't give up when groups share a center" {
+  points = Points.new([[0.0], [0.0], [0.0], [1.0], [2.0], [9.0]])
+  layout = Layout.new(points.vectors, points.weights)
+  estimate = Estimate.exact(centers_at(points, each([0, 0, 5], [4, 4, 4])))
+  var market = Market.new(Limits { min_size: 1, max_size: 2 }), tracker = Tracker.new(layout, 3, 1)
+  expect market.assign(points, layout, estimate, edit tracker) is :close(_, _)
+}
+
 test "the flow moves a crowd in a few steps" {
   points = Points.new(List.filled(600, [0.0]) + [[1.0], [2.0]])
   (layout, centers) = (Layout.new(points.vectors, points.weights), centers_at(points, [0, 0, 601]))
@@ -188,7 +196,7 @@ test "haggling leaves the flow little to do" {
   var tracker = Tracker.new(layout, 6, 2)
   var pricing = Pricing {
     prices: List.filled(6, 0.0),
-    reach: first_reach(layout, estimate.centers),
+    reach: first_reach(points, layout, estimate.centers),
   }
 
   tracker.follow(points.vectors, layout, estimate)
@@ -297,7 +305,7 @@ test "whatever reach it starts with, a sure answer is the one from scratch" (see
   centers = starting_centers(points, count, edit rng)
   limits = Limits { min_size: points.size() / count, max_size: points.size().ceil_div(count) }
   layout = Layout.new(points.vectors, points.weights)
-  reach = first_reach(layout, centers) * any_magnitude(edit rng, -3.0, 0.0)
+  reach = first_reach(points, layout, centers) * any_magnitude(edit rng, -3.0, 0.0)
   if reach < 1e-200 { return }
 
   var market = Market { limits, pricing: Pricing { prices: List.filled(count, 0.0), reach } }

@@ -1,6 +1,6 @@
 #!/bin/sh
 # Asking for more groups than there are distinct points mustn't take vastly longer than usual. The
-# logo should take about seven times as long as the photo. A busy machine gets three tries.
+# logo should take about twice as long as the photo. A busy machine gets three tries.
 set -eu
 
 folder=$(mktemp -d)
