@@ -18,6 +18,7 @@ type Shape =
   | second_town
   | stand_ins
   | one_spot(one_in: Int)
+  | many_zeros
   | weightless(wild: F64?)
 
 data Job {
@@ -68,6 +69,7 @@ const jobs: List<Job> = [
   },
   Job { name: "second-town", shape: :second_town, options: limited },
   Job { name: "stand-ins", shape: :stand_ins, options: limited },
+  Job { name: "many-zeros", shape: :many_zeros, options: limited },
   Job { name: "even", shape: :town, options: limited, is_even: true },
   Job { name: "tenth-at-spot", shape: :one_spot(10), options: limited, is_even: true },
   small,
@@ -109,7 +111,11 @@ fn Job.vectors(self) -> List<List<F64>> {
 
 fn Job.weights(self) -> List<F64> {
   if @is_even { return List.filled(@size, 1.0) }
-  town.weights(@size, if @shape is :weightless(_) { :one_zero } else { :clean })
+  match @shape {
+    :weightless(_) => town.weights(@size, :one_zero)
+    :many_zeros => town.weights(@size, :many_zeros)
+    else => town.weights(@size, :clean)
+  }
 }
 
 fn mixed(digest: u64, bits: u64) -> u64 { (digest ^ bits ^ (digest >> 29)) *% 0x100_0000_01b3 }

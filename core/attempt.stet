@@ -7,6 +7,7 @@
 // While every group has some weight, the weightless points don't move any center. So they may sit
 // anywhere within the limits until the attempt ends.
 
+import ./appraisal { appraise_weightless }
 import ./assignment { Assignment, Snapshot, order_keeps_sizes }
 import ./choices { Choices }
 import ./costs { Distances }
@@ -217,7 +218,9 @@ fn Attempt.seat_weightless(edit self, centers: Vectors) {
   claim @is_for(old @points, centers.size, old @limits) and @keeps_limits()
   claim @tracker.assignment.continues(old @tracker.assignment)
 
-  @adopt(within_choices(@points, centers, @limits, Choices.weightless(@points, @partition())))
+  var choices = Choices.weightless(@points, @partition())
+  choices.prices = appraise_weightless(@points, @layout, @tracker.assignment, centers, @limits)
+  @adopt(within_choices(@points, centers, @limits, choices))
 }
 
 // Whether the next centers depend on seats that haven't been worked out.

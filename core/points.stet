@@ -74,6 +74,11 @@ internal fn Points.with_scaled(self, take vectors: Vectors) -> Points {
   Points { ..self, vectors }
 }
 
+// The same vectors, each with a weight of 1.
+internal fn Points.unweighted(self) -> Points {
+  Points { ..self, weights: List.filled(@size(), 1.0), has_faint_weight: false }
+}
+
 // Just these points, at the same scale.
 internal fn Points.subset(self, chosen: [Size]) -> Points {
   require not chosen.is_empty()

@@ -1,6 +1,6 @@
 #!/bin/sh
 # Awkward data may only take so many times as long as clean data. A busy machine gets three tries.
-# The answers are those that the package gave when these jobs took minutes.
+# The answers are those that the package gave when these jobs crawled.
 set -eu
 
 folder=$(mktemp -d)
@@ -27,6 +27,7 @@ check amounts 10 clean "7e6c247f58a5f84c 34463113 1000 18157"
 check many-amounts 10 clean "cfac2d92d2239880 166574667 3000 54364"
 check second-town 10 clean "568d215744627950 14819817 1400 1700"
 check stand-ins 10 clean "4b2b9b385d680e62 289552276734633 1400 1700"
+check many-zeros 5 clean "1ee24873b84b429a 6116032 1400 1700"
 check tenth-at-spot 10 even "e55d2b334663d054 2427024 1400 1700"
 check half-at-spot 10 small "d11c6d0f3ba9ba2e 303431 180 220"
 check wild 5 tame "cf3450b8d31343c0 6366304 725 5469"
