@@ -1,7 +1,7 @@
 # Notes
 
 ## Open questions about the spec
-- A settled grouping's own centers have to give its groups back, but starting centers also bring in rule 14. So points that are too extreme to measure, which plain dividing accepts, are refused even from their own centers. Should they get plain dividing's answers instead? For now, rule 14 wins.
+None.
 
 ## Rules that must always hold
 1. Every point belongs to exactly one group.
@@ -17,16 +17,18 @@
 11. Placing never takes a group over its limit, and changes nothing in a summary but its sizes. It takes the whole batch or none of it, and draws no random numbers.
 12. Newcomers go to their nearest centers if the limit allows, with a tie to the lower group. Otherwise they take the free seats at the least sum of weight × squared distance. Ties and weightless newcomers follow the rules for dividing.
 13. Placing the points of a settled grouping that had no size limits, in any batches, gives each its own group back, unless another center is as close, apart from rounding.
-14. Numbers that are too extreme to measure are refused, and not answered wrongly. The one exception is dividing or comparing with neither a measuring option nor starting centers.
+14. Numbers that are too extreme to measure are refused, and not answered wrongly. The one exception is dividing or comparing with neither a measuring option nor starting centers, which keeps its answers. Ordinary numbers are never refused.
 15. Starting centers take the place of those that dividing would have picked, and are measured as the points are. Group n starts at center n, and a point that's equally near two goes to the lower group. There's one attempt, whatever the random numbers, and spreads come from the points alone.
-16. Dividing the same points with the same options, from a settled grouping's own centers, gives the same groups under the same numbers, apart from ties and rounding.
+16. Dividing the same points with the same options, from a settled grouping's own centers, gives the same groups under the same numbers, apart from ties and rounding. Rule 14 comes first, so numbers that plain dividing accepted may be refused as too extreme, even from their own centers.
 
 ## Other rules that a user would notice
 - A group's size is its number of points, whatever they weigh, and all groups share one pair of limits.
 - Counts that the limits rule out are skipped, and a call only fails if none is left.
 - Averages tie when they're equal to 12 decimal places. So a real lead of under 1e-12 may count as a tie, and a true tie can still be split if it's right between two such values.
 - Only the ratios of weights enter a silhouette. Every mean is weighted: a point's mean distance to the *other* points of its group, its mean distance to each other group, and the average over all points.
-- With size limits, data that has weightless points, repeats, an outlier or whole coordinates should take at most five times as long as clean data. Points that are all very far from 0 may be slow, and README.md times the extreme cases that still are.
+- With size limits, data that has weightless points, repeats, an outlier or whole coordinates should take at most five times as long as clean data. Lopsided data, or many points of equal weight at one spot, may take ten times as long.
+- With size limits or without, a wild value that weighs 0, or consecutive whole numbers, should take at most five times as long as ordinary ones.
+- Points that are all very far from 0 may be slow, and README.md times the extreme cases that still are.
 - A point scores 0 if it's alone in its group, or if the rest of its group has no weight while it has some. With one group, every point scores 0.
 - A point of weight 0 counts toward its group's size, but doesn't pull on its center. If a whole group weighs nothing, its points count equally.
 - Under size limits, the points that have weight get the seats that suit them best, which can leave the weightless ones in far groups.

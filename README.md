@@ -123,14 +123,16 @@ Points are refused as `:too_large` if one coordinate is over 1e120, and also ove
 | When | What's refused |
 |-|-|
 | Standardizing | A spread that isn't 0, but is under 2.2e-308 or rounds to infinity. |
-| Standardizing, or with importances other than 1 | A weight that isn't 0, but is under about 1e-308 of the largest. Or two points that differ only in measured coordinates under about 1e-250 of the largest, once each axis's range is slid to touch 0. |
-| With starting centers | A weight that isn't 0, but is under about 1e-308 of the largest. Two points, or two centers, that differ only in measured coordinates under about 1e-250 of the largest of either. Or a center with a measured coordinate that's over 1e12 times the points' widest range, and over 100 times any of theirs on that axis, unless the points are all at one spot. |
+| Standardizing, or with importances other than 1 | A weight that isn't 0, but is under about 1e-308 of the largest. Or two points that differ only in faint coordinates, once each axis's range is slid to touch 0. |
+| With starting centers | A weight that isn't 0, but is under about 1e-308 of the largest. Two points, or two centers, that differ only in coordinates that are faint beside the largest of either. Or a center with a measured coordinate that's over 1e12 times the points' widest range, and over 100 times any of theirs on that axis, unless the points are all at one spot. |
 | Placing | Two centers that differ only in measured coordinates under about 1e-250 of the largest, newcomers' included. Or a newcomer whose distance from its center, or difference on an axis that counts, is over 1.8e308. |
 | Placing, if the nearest centers break the limit | A weight that isn't 0, but is under about 1e-350 of the largest. Or a newcomer whose costs in two groups differ by under about 1e-590 of the largest weight × the largest measured coordinate squared. |
 
+**A faint coordinate** is a measured one that's under about 1e-250 of the largest, or under 1e-256 ÷ √r of it, where r is the least weight but 0, divided by the largest. So the weights only matter if r is under 1e-12. With weights of 1 and 1e300, the limit is 1e-106, and the points 0, 1 and 1e150 are refused.
+
 A starting center that's far away, but not refused, may take any of the points whose costs there are equal to about 16 digits.
 
-With neither a measuring option nor starting centers, dividing doesn't refuse such numbers. Distances below about 1e-270 of the largest coordinate, and weights below about 1e-308 of the largest, may then count as 0.
+With neither a measuring option nor starting centers, dividing doesn't refuse such numbers. Distances below about 1e-270 of the largest coordinate, and weights below about 1e-308 of the largest, may then count as 0, and so may less extreme ones that come together. Refreshing that grouping is refused, even from its own centers.
 
 ## How it works, and how fast
 Unless you give them, the starting centers are spread out by greedy k-means++. If the nearest centers would break a size limit, a minimum-cost flow finds the cheapest assignment that doesn't. Of several that are equally cheap, it takes the one that suits the first points best. Silhouettes are exact, so their time grows with the square of the number of points.
@@ -142,10 +144,13 @@ core/plain/ has a short, slow version of all that, which defines the answers. Th
 | Attempts | They all run at once, on every core. | kmeans, attempt |
 | Starting centers | A candidate visits only the points that it could come closer to. | seeding, gaps, lottery |
 | Nearest centers | Neighboring points are checked together, against the few centers that could win, and only once those have moved enough. | layout, rivals, nearest |
-| Means | Running sums take in only the points that moved. | tally |
+| Means | Running sums take in only the points that moved. Those of whole numbers are exact, which settles ties. | tally, whole_sums |
 | Size limits | Each group has a price that lasts between rounds, so the flow moves few points. | market, forecast, flow, exchange |
-| Ties | Only the points that are tied, or nearly so, go to the exact solver. | choices, balance, ties |
+| Lopsided data | When the centers have jumped, prices are found afresh from ever larger samples. | appraisal |
+| Ties | Only the points that are tied, or nearly so, go to the exact solver, which starts from where they are. | choices, polish, balance, ties |
+| Many points at one spot | If they weigh the same, the flow moves them in bulk. | exchange, flow |
 | Weightless points | They fill whichever groups lack points, and get their best seats as an attempt ends. | fillers, attempt |
+| Wild values that weigh 0 | They're measured exactly, and left out of the estimates for the other points. | strays |
 | Outliers | A group that one has dragged far away is scored and priced apart from the rest. | remote, rivals |
 | Newcomers | The exact solver starts from the prices that suit a quarter of the batch. | seating |
 | Your own starting centers | If the nearest ones break a limit, prices leave only the close calls to the exact solver. | opening |
@@ -166,12 +171,27 @@ It also divides a town's 10,000 places (bench/town.stet) into 50 groups of 180 t
 |-|-|
 | Clean | 0.06 s |
 | One place weighs 0 | 0.06 s |
-| Every tenth place weighs 0 | 0.14 s |
-| Equal weights, and every 20th place is a repeat | 0.10 s |
+| Every tenth place weighs 0 | 0.07 s |
+| Equal weights, and every 20th place is a repeat | 0.09 s |
 | One place is 10,000 town-widths away | 0.10 s |
-| Equal weights, and whole coordinates | 0.13 s |
-| 100,000 places in 64 groups of 1,400 to 1,700 | 0.85 s |
-| The same, and one weighs 0 | 0.9 s |
+| Equal weights, and whole coordinates | 0.07 s |
+| 100,000 places in 64 groups of 1,400 to 1,700 | 0.65 s |
+| The same, and one weighs 0 | 0.7 s |
+
+bench/awkward.stet has data that's lopsided, crowded or full of ties. Unless a row says otherwise, it's those 100,000 places, with those limits.
+
+| The data | Time on 4 cores |
+|-|-|
+| 100,000 amounts with a long tail, in 20 groups of at least 1% | 0.6 s |
+| 300,000 such amounts | 2.5 s |
+| Every 7th place is in a second town, 100 widths away | 2.1 s |
+| Every 50th place has 999,999 for a coordinate | 1.8 s |
+| Equal weights, and every 10th place is at one spot | 2.5 s |
+| Equal weights, and half of the town's 10,000 places are at one spot | 0.25 s |
+| One place weighs 0 and has 999,999,999,999 for a coordinate, standardized or not | 0.7 s |
+| The same with no limits, or with 1e30 and no limits | 0.09 s |
+| The whole numbers from 1 to 100,000, in 20 groups with no limits | 0.07 s |
+| The same, in groups of 4,500 to 5,500 | 0.14 s |
 
 Measuring moves a copy of the points once, and adds little time. bench/newcomers.stet places 100,000 newcomers in 64 groups, where they fill every seat:
 
@@ -182,14 +202,17 @@ Measuring moves a copy of the points once, and adds little time. bench/newcomers
 | Weights from 1e-100 to 1e-20 | 1.2 s |
 | All at one spot | 2.5 s |
 
-bench/refresh.stet divides 100,000 places into 64 groups of 1,400 to 1,700, from the centers of the first 95,000. That takes a tenth as long as dividing afresh, or about as long if every tenth place weighs 0.
+bench/refresh.stet divides 100,000 places into 64 groups of 1,400 to 1,700, from the centers of the first 95,000. That takes 0.09 s, or 0.15 s if every tenth place weighs 0.
 
 Some data defeats the shortcuts:
-- **Poor starting centers, with size limits,** take longer. For those 100,000 places, it's 2 to 4 s if they're all in one corner or at one spot, and 20 s if they're all ten city-widths away.
+- **Poor starting centers, with size limits,** take longer. For those 100,000 places, it's 0.2 to 0.8 s if they're all in one corner, at one spot or ten city-widths away.
 - **Sharing out seats among newcomers** takes about 40 bytes for each pair of a newcomer and a group, or 60 if most are tied. Those 100,000 take up to 6 s if the 64 groups have only two different centers. The time grows with the square of the groups or faster, so 10,000 newcomers who fill 1,000 groups take half a minute. If the nearest centers fit, a million newcomers in 64 groups take 0.15 s.
-- **Size limits cost more with extreme blemishes.** The town takes 7 to 10 times as long as when it's clean if most of its places weigh 0, or it has ten outliers, or an outlier in just three groups. It takes 25 times as long if one spot fills several groups, or an outlier is over about 1e7 town-widths away. It takes 60 times as long if a tenth of the weights are under 1e-19 of the largest, but not 0. Such a round can take about 24 bytes for each pair of a point and a group, on each core.
-- **More groups than distinct points** take several times as long as usual.
-- **Points that are far from 0,** by about 1e12 times the width of a group, take hundreds of times as long. Subtract a common offset first.
+- **Size limits cost more with extreme blemishes.** The town takes 0.4 s if an outlier that has weight is 1e7 town-widths away, and 2 s at 1e28. It takes 6 s if a tenth of the weights are under 1e-19 of the largest, but not 0. Such a round can take about 24 bytes for each pair of a point and a group, on each core. The 100,000 places take 12 s if every 50th has 999,999,999 for a coordinate.
+- **Points at one spot that have different weights** can't move in bulk. With size limits, the town takes 2.2 s if half of it is at one spot, and the 100,000 places take 6 s if a tenth are.
+- **A wild value that keeps its weight** is slow even with no limits, if it's vast. With 1e30, the 100,000 places take 40 s. Give it a weight of 0.
+- **Evenly spaced fractions,** such as 0.1, 0.2 and so on, tie as often as whole numbers do, but their sums are rounded. Dividing 100,000 into 20 groups takes 2.6 s, as it does for whole numbers that each weigh 0.1. Use units that make them whole.
+- **More groups than distinct points** take about twice as long as usual.
+- **Points that are far from 0,** by about 1e12 times the width of a group, take 50 times as long or more. Subtract a common offset first.
 
 ## What's proved, and what's tested
 **Proved,** for every call that finishes without a panic:
@@ -205,7 +228,7 @@ Some data defeats the shortcuts:
 
 The proofs leave two things to the tests:
 - **Whether the groups and numbers are the right ones.** That's which group each point or newcomer gets, and the value of every center, spread, distance, silhouette and average.
-- **Which numbers are too extreme,** and which fault is named when a request is malformed. So it isn't proved that ordinary numbers are never refused as too extreme, or that extreme ones always are. REVIEWS.md has some that get wrong answers instead.
+- **Which numbers are too extreme,** and which fault is named when a request is malformed. So it isn't proved that ordinary numbers are never refused as too extreme, or that extreme ones always are.
 
 The size limits are proved for every round. The shortcuts and the breaking of ties aren't proved themselves, so a round only keeps their result if its sizes fit. Otherwise it takes the exact solver's, which is proved to fit. A shortcut that named a group that doesn't exist would panic.
 
@@ -218,7 +241,9 @@ The size limits are proved for every round. The shortcuts and the breaking of ti
 - Centers are their groups' weighted means, and silhouettes match their definition.
 - The assignment within size limits is the cheapest one, apart from rounding. It's compared with another solver, and settled groups are searched for any moves that would improve them, however light the points.
 - Of equally cheap assignments, the one taken suits the first points best. That's compared with trying every assignment of a few points.
-- With size limits, each of the town's blemishes takes at most five times as long as clean data, and random mixtures of them at most ten.
+- With size limits, each of the town's blemishes takes at most five times as long as clean data. Lopsided data and a crowded spot take at most ten times as long.
+- With size limits or without, a wild value that weighs 0 and runs of whole numbers take at most five times as long as ordinary data. Random mixtures of blemishes take at most ten times as long.
+- Ordinary points beside far heavier and more distant ones get the right centers, groups and silhouettes, or are refused, if there's a measuring option or starting centers.
 - Spreads and measured distances match their definitions. When standardizing, a power of two on an axis changes no membership or silhouette.
 - Newcomers get the groups that the rules for dividing give, ties included. That's compared with core/plain/ on whole numbers, and other batches are searched for cheaper moves. Starting from a sample's prices changes no placement.
 - Placing a settled grouping's own points gives each its group back, if it had no size limits.
@@ -231,7 +256,7 @@ The size limits are proved for every round. The shortcuts and the breaking of ti
 ### How the error bounds are tested
 A bound that's too tight still gives the right answer on nearly every input, so the bounds have tests of their own. Those try the inputs at which a bound is exact, or a shortcut is only just taken, and work out the worst that each rounding could do (core/rounding.tests). That worst case comes from a copy of the code's arithmetic in the tests, so change the two together.
 
-slow/tighten.py makes 51 cuts to the bounds, one at a time, and the tests catch each:
+slow/tighten.py makes 52 cuts to the bounds, one at a time, and the tests catch each:
 
 | Kind of bound | The cut that's caught |
 |-|-|

@@ -1,4 +1,5 @@
 # Reviews
+Bugs 1 to 5 below have since been fixed. README.md times the data that's still slow. The open question about refreshing extreme numbers is settled: they're refused.
 
 ## 2027-01-08, of b0d54f0
 Two bugs: one in speed, and one with very extreme numbers. No panic, and no wrong answer on ordinary numbers.

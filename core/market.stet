@@ -196,7 +196,7 @@ fn Market.haggle(
   @follow(points, layout, estimate, pricing, edit tracker)
   var excess = excess_of(@limits, tracker.assignment.sizes, pricing.prices), misses = 0
 
-  // Once most of the points have piled up, those near a border say nothing of the right prices.
+  // Once a third of the points are misplaced, those near a border say nothing of the right prices.
   while few_enough < excess < points.size() / 3 and misses < most_misses {
     guess = forecast(points, layout, estimate.centers, tracker, pricing, @limits)
     if not are_usable(guess, layout.scale) { return }

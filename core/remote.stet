@@ -1,6 +1,6 @@
 // An outlier drags its center far from the other points. If the limits make some of them join it,
-// that group is remote: its price dwarfs the others', and so does any change in it. So is a
-// full group that distant points would all rather be in, though its price is far below the rest.
+// that group is remote: its price dwarfs the others', and so does any change in it. So is a full
+// group that distant points would all rather be in, though its price is far below the rest.
 
 import ./assignment { Assignment }
 import ./layout { Layout }
