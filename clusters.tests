@@ -5,40 +5,34 @@ import ./core/samples {
   plain_spreads, any_importances, any_magnitude, customers, grid_vectors, scaled_by_hand,
   plain_silhouette, plain_squared_distance, small_weights, any_limits,
 }
-
-fn on_a_line(xs: [F64]) -> List<List<F64>> { xs.map(x => [x]) }
-
-fn divided(points: Points, count: Int, options: Options = Options {}) -> Grouping {
-  var rng = random.new(1)
-  divide(points, count, edit rng, options)
+import ./tests/helpers {
+  any_records, by_age, by_income, compared, divided, from_line, in_two, on_a_line, plain_mean,
+  can_save, members_of, own_centers, problem_of, rebuilt, started, two_pairs, weightless_alone,
 }
-
-// Each point's center, for points on a line. This doesn't depend on how the groups are numbered.
-fn Grouping.stand_ins(self) -> List<F64> { @memberships.map(group => @centers[group][0]) }
 
 test "clumps become groups, around their weighted means" {
   vectors = on_a_line([0.0, 50.0, 4.0, 52.0, 100.0])
   grouping = divided(Points.weighted(vectors, [1.0, 2.0, 3.0, 2.0, 0.5]), 3)
-  expect grouping.stand_ins() == [3.0, 51.0, 3.0, 51.0, 100.0]
+  expect own_centers(grouping) == [3.0, 51.0, 3.0, 51.0, 100.0]
   expect grouping.has_settled
 }
 
 test "size limits move the points that cost least to move" {
   points = Points.new(on_a_line([0.0, 1.0, 2.0, 3.0, 10.0]))
-  expect divided(points, 2).stand_ins() == [1.5, 1.5, 1.5, 1.5, 10.0]
+  expect own_centers(divided(points, 2)) == [1.5, 1.5, 1.5, 1.5, 10.0]
 
   options = each(Options { min_size: 2 }, Options { max_size: 3 })
-  expect divided(points, 2, options).stand_ins() == [1.0, 1.0, 1.0, 6.5, 6.5]
+  expect own_centers(divided(points, 2, options)) == [1.0, 1.0, 1.0, 6.5, 6.5]
 }
 
 test "size limits move the weightless points that have least far to go" {
   points = Points.weighted(on_a_line([0.0, 1.0, 3.0, 8.0]), [1.0, 0.0, 0.0, 1.0])
-  expect divided(points, 2, Options { max_size: 2 }).stand_ins() == [0.0, 0.0, 8.0, 8.0]
+  expect own_centers(divided(points, 2, Options { max_size: 2 })) == [0.0, 0.0, 8.0, 8.0]
 }
 
 test "a weightless point takes up a seat, but doesn't pull on its center" {
   points = Points.weighted(on_a_line([0.0, 1.0, 2.0, 10.0]), [1.0, 1.0, 0.0, 1.0])
-  expect divided(points, 2, Options { max_size: 2 }).stand_ins() == [0.5, 0.5, 10.0, 10.0]
+  expect own_centers(divided(points, 2, Options { max_size: 2 })) == [0.5, 0.5, 10.0, 10.0]
 }
 
 test "weightless points get their best seats even if the rounds run out" (seed: Int) {
@@ -47,26 +41,26 @@ test "weightless points get their best seats even if the rounds run out" (seed: 
   weights = List.filled_by(40, point => F64(Int(point >= 8)))
   options = Options { min_size: 9, max_size: 11, attempts: 1, max_rounds: 1 }
   grouping = divided(Points.weighted(vectors, weights), 4, options)
-  expect not grouping.can_save(vectors, weightless_alone(weights), options)
+  expect not can_save(grouping, vectors, weightless_alone(weights), options)
 }
 
 test "size limits split up equal points" {
   points = Points.new(on_a_line([0.0, 0.0, 0.0, 10.0]))
-  stand_ins = divided(points, 2, Options { max_size: 2 }).stand_ins()
-  expect stand_ins[..3].sorted() == [0.0, 0.0, 5.0] and stand_ins[3] == 5.0
+  centers = own_centers(divided(points, 2, Options { max_size: 2 }))
+  expect centers[..3].sorted() == [0.0, 0.0, 5.0] and centers[3] == 5.0
 }
 
 test "size limits pair an outlier with the closest point" {
   points = Points.new(on_a_line([0.0, 1.0, 10.0, 11.0, 20.0, 9999.0]))
-  expect divided(points, 3, Options { min_size: 2, max_size: 2 }).stand_ins()
+  expect own_centers(divided(points, 3, Options { min_size: 2, max_size: 2 }))
     == [0.5, 0.5, 10.5, 10.5, 5009.5, 5009.5]
 }
 
 test "two very light points aren't each left in the other's group" {
   vectors = on_a_line([0.0, 0.0, 2.0, 7.0, 7.0, 17.0, 22.0, 27.0])
   points = Points.weighted(vectors, [1.0, 1.0, 1.0, 1e-20, 1.0, 1e-20, 1.0, 1.0])
-  stand_ins = divided(points, 4, Options { max_size: 2 }).stand_ins()
-  expect (stand_ins[3], stand_ins[5]) == (22.0, 27.0)
+  centers = own_centers(divided(points, 4, Options { max_size: 2 }))
+  expect (centers[3], centers[5]) == (22.0, 27.0)
 }
 
 test "the cost of joining an outlier doesn't hide a better way to pair the other points" {
@@ -75,12 +69,12 @@ test "the cost of joining an outlier doesn't hide a better way to pair the other
   vectors: List<List<F64>> = List.filled_by(8, point => [xs[point], ys[point]])
   options = Options { min_size: 2, max_size: 2 }
   grouping = divided(Points.new(vectors), 4, options)
-  expect not grouping.can_save(vectors, vectors.map(_ => some(1.0)), options)
+  expect not can_save(grouping, vectors, vectors.map(_ => some(1.0)), options)
 }
 
 test "equal points are split up rather than leave a group empty" {
   grouping = divided(Points.new(on_a_line([0.1, 0.1, 0.1, 0.1])), 4, Options { min_size: 0 })
-  expect grouping.sizes == [1, 1, 1, 1] and grouping.stand_ins() == [0.1, 0.1, 0.1, 0.1]
+  expect grouping.sizes == [1, 1, 1, 1] and own_centers(grouping) == [0.1, 0.1, 0.1, 0.1]
   expect grouping.has_settled
 }
 
@@ -102,7 +96,7 @@ test "the unit of the coordinates and of the weights makes no difference" {
   unit = F64(1).ldexp(each(-1070, -600, 600, 1019))
   xs: List<F64> = [-15.0, -13.0, 1.0, 13.0, 15.0]
   points = Points.weighted(on_a_line(xs.map(x => x * unit)), List.filled(5, unit))
-  expect divided(points, 3).stand_ins().map(x => x / unit) == [-14.0, -14.0, 1.0, 14.0, 14.0]
+  expect own_centers(divided(points, 3)).map(x => x / unit) == [-14.0, -14.0, 1.0, 14.0, 14.0]
 }
 
 test "running out of rounds is reported" {
@@ -126,20 +120,6 @@ test "more attempts never give looser groups, and sometimes give tighter ones" {
   expect costs.reversed().is_sorted() and costs[5] < costs[0]
 }
 
-// The weighted mean of a group, or its plain mean if it weighs nothing.
-fn plain_mean(vectors: [List<F64>], weights: [F64], members: [Int]) -> List<F64> {
-  total = members.sum(point => weights[point])
-  List.filled_by(vectors[0].size, axis => if total > 0.0 {
-    members.sum(point => weights[point] * vectors[point][axis]) / total
-  } else {
-    members.sum(point => vectors[point][axis]) / F64(members.size)
-  })
-}
-
-fn Grouping.members(self, group: Int) -> List<Int> {
-  List.filled_by(@memberships.size, point => point).filter(point => @memberships[point] == group)
-}
-
 // Checks that groups keep their limits, that centers are means, and that no point could move
 // closer.
 fn check_random_request(seed: Int) {
@@ -155,7 +135,7 @@ fn check_random_request(seed: Int) {
   expect grouping.has_settled and grouping.count() == count and grouping.sizes.sum() == size
 
   for group, center in grouping.centers {
-    members = grouping.members(group)
+    members = members_of(grouping, group)
     expect members.size == grouping.sizes[group] and min_size <= members.size <= max_size
     expect plain_squared_distance(center, plain_mean(vectors, weights, members)) < 1e-20
   }
@@ -175,11 +155,6 @@ test "random requests give groups that keep every rule" (seed: Int) { check_rand
 
 test "a weightless point isn't left in a far group while a closer one has room" {
   check_random_request(Int.min_value())
-}
-
-fn compared(points: Points, fewest: Int, most: Int, options: Options = Options {}) -> Comparison {
-  var rng = random.new(1)
-  compare(points, fewest, most, edit rng, options)
 }
 
 fn Comparison.counts(self) -> List<Size> { @tried.map(trial => trial.count()) }
@@ -282,7 +257,7 @@ fn check_extreme_request(seed: Int) {
   for trial in comparison.tried {
     expect trial.grouping.has_settled
     for group, center in trial.grouping.centers {
-      members = trial.grouping.members(group)
+      members = members_of(trial.grouping, group)
       expect members.any(point => xs[point] <= center[0])
       expect members.any(point => xs[point] >= center[0])
     }
@@ -310,41 +285,6 @@ test "a call that succeeds draws one number, and one that fails draws none" {
   expect rng.next() == twin.next()
 }
 
-// Whether any moves that keep the limits would cut the cost of the points that make them by 0.1%.
-// Such moves make a cycle among the groups, and one more node that stands for their spare room. A
-// point whose weight is none stays where it is.
-fn Grouping.can_save(self, vectors: [List<F64>], weights: [F64?], options: Options) -> Bool {
-  room = @count()
-  var costs = List.filled(room + 1, List.filled(room + 1, F64.infinity()))
-  for group, size in @sizes {
-    if size < options.max_size { costs[group][room] = 0.0 }
-    if size > options.min_size { costs[room][group] = 0.0 }
-  }
-
-  for point, own in @memberships {
-    weight = weights[point] else continue
-    before = plain_squared_distance(vectors[point], @centers[own])
-    for to, center in @centers {
-      after = plain_squared_distance(vectors[point], center)
-      costs[own][to] = min(costs[own][to], weight * (after - 0.999 * before))
-    }
-  }
-
-  for via in 0..=room {
-    for from in 0..=room {
-      for to in 0..=room {
-        costs[from][to] = min(costs[from][to], costs[from][via] + costs[via][to])
-      }
-    }
-  }
-
-  List.filled_by(room, group => costs[group][group]).any(cost => cost < 0.0)
-}
-
-fn weightless_alone(weights: [F64]) -> List<F64?> {
-  weights.map(weight => if weight == 0.0 { some(1.0) } else { none })
-}
-
 test "no moves within the limits improve settled groups, however light or far the points" (
   seed: Int,
 ) {
@@ -365,8 +305,8 @@ test "no moves within the limits improve settled groups, however light or far th
 
   grouping = divide(Points.weighted(vectors, weights), count, edit rng, options)
   expect grouping.has_settled
-  expect not grouping.can_save(vectors, weights.map(weight => some(weight)), options)
-  expect not grouping.can_save(vectors, weightless_alone(weights), options)
+  expect not can_save(grouping, vectors, weights.map(weight => some(weight)), options)
+  expect not can_save(grouping, vectors, weightless_alone(weights), options)
 }
 
 test "the town gets settled groups that no moves improve, whatever its blemish" {
@@ -377,16 +317,9 @@ test "the town gets settled groups that no moves improve, whatever its blemish" 
   grouping = divided(Points.weighted(vectors, weights), 50, options)
   expect grouping.has_settled and grouping.count() == 50
   expect grouping.sizes.all(size => 180 <= size <= 220)
-  expect not grouping.can_save(vectors, weights.map(weight => some(weight)), options)
-  expect not grouping.can_save(vectors, weightless_alone(weights), options)
+  expect not can_save(grouping, vectors, weights.map(weight => some(weight)), options)
+  expect not can_save(grouping, vectors, weightless_alone(weights), options)
 }
-
-fn in_two(vectors: [List<F64>], options: Options) -> Trial {
-  compared(Points.new(vectors), 2, 2, Options { ..options, attempts: 50 }).recommended
-}
-
-const by_income: List<List<F64>> = [[40.0, 38_000.0], [40.0, 62_000.0]]
-const by_age: List<List<F64>> = [[20.0, 50_000.0], [60.0, 50_000.0]]
 
 test "income drowns the customers' ages, unless it has no importance" {
   plain = in_two(customers(), Options {})
@@ -418,11 +351,6 @@ test "bad importances are refused, and draw no number" {
   expect rng.next() == twin.next()
 }
 
-fn problem_of(call: fn() fails Problem) -> Problem? {
-  call() catch problem { return problem }
-  none
-}
-
 test "measured groups keep every rule, and their centers are in the caller's units" (seed: Int) {
   var rng = random.new(seed)
   (size, dimensions) = (rng.between(4, 30), rng.between(1, 4))
@@ -443,7 +371,7 @@ test "measured groups keep every rule, and their centers are in the caller's uni
     grouping = trial.grouping
     expect grouping == divided(points, trial.count(), options) and grouping.has_settled
     for group, center in grouping.centers {
-      mean = plain_mean(vectors, weights, grouping.members(group))
+      mean = plain_mean(vectors, weights, members_of(grouping, group))
       expect plain_squared_distance(center, mean) < 1e-20
     }
 
@@ -456,8 +384,8 @@ test "measured groups keep every rule, and their centers are in the caller's uni
       centers: scaled_by_hand(grouping.centers, spreads, importances),
     }
 
-    expect not by_hand.can_save(scaled, weights.map(weight => some(weight)), options)
-    expect not by_hand.can_save(scaled, weightless_alone(weights), options)
+    expect not can_save(by_hand, scaled, weights.map(weight => some(weight)), options)
+    expect not can_save(by_hand, scaled, weightless_alone(weights), options)
   }
 }
 
@@ -505,7 +433,7 @@ test "standardized, the customers divide by age, unless income matters twice as 
 test "an axis with no spread counts for nothing, even for a weightless point" {
   points = Points.weighted([[0.0, 7.0], [10.0, 7.0], [1000.0, each(9.0, 1e200)]], [4.0, 1.0, 0.0])
   trial = compared(points, 2, 2, Options { standardize: true }).recommended
-  expect trial.grouping.stand_ins() == [0.0, 10.0, 10.0]
+  expect own_centers(trial.grouping) == [0.0, 10.0, 10.0]
   expect trial.grouping.centers.sorted() == [[0.0, 7.0], [10.0, 7.0]]
   expect trial.silhouettes[2].is_near(0.01, 1e-12)
 }
@@ -536,10 +464,6 @@ test "when standardizing, a power of two on any axis changes no membership or si
     expect after[at].grouping.memberships == trial.grouping.memberships
     expect after[at].silhouettes == trial.silhouettes
   }
-}
-
-fn rebuilt(kept: Summary, max_size: Int) -> Summary {
-  Summary.new(kept.centers, kept.sizes, kept.spreads, kept.importances, max_size)
 }
 
 test "a grouping's summary can be rebuilt from its numbers" {
@@ -578,13 +502,6 @@ test "an axis with no spread counts for nothing for a newcomer" {
 
   placed = place(grouping.summary, [[4.0, each(500.0, -F64.max_value())]])
   expect grouping.centers[placed.memberships[0]] == [0.0, 7.0] and placed.distances == [1.0]
-}
-
-// Real numbers in mixed units, some of them far from 0.
-fn any_records(edit rng: Rng, size: Size, dimensions: Size) -> List<List<F64>> {
-  units = List.filled_by(dimensions, _ => any_magnitude(edit rng, -3.0, 3.0))
-  origin = [0.0, 1e4][rng.below(2)]
-  List.filled_by(size, _ => units.map(unit => unit * (origin + rng.normal())))
 }
 
 test "placing a settled grouping's own points, in any batches, gives each its group back" (
@@ -636,8 +553,8 @@ fn could_improve(placed: Placement, batch: [List<F64>], weights: [F64]) -> Bool 
 
   scaled = scaled_by_hand(batch, kept.spreads, kept.importances)
   options = Options { max_size: kept.max_size }
-  grouping.can_save(scaled, weights.map(weight => some(weight)), options)
-    or grouping.can_save(scaled, weightless_alone(weights), options)
+  can_save(grouping, scaled, weights.map(weight => some(weight)), options)
+    or can_save(grouping, scaled, weightless_alone(weights), options)
 }
 
 test "no moves among newcomers are cheaper, however light they are" (seed: Int) {
@@ -714,19 +631,6 @@ test "a grouping can still be saved, but a spoiled summary can't be read" {
   expect json.try_decode<Saved>(text) == saved
   expect json.try_decode<Saved>(text.replace("13000", "-1")) is none
 }
-
-fn started(points: Points, centers: [List<F64>], options: Options = Options {}) -> Grouping {
-  divided(points, centers.size, Options { ..options, starting_centers: copy centers })
-}
-
-// The memberships and the centers, for points on a line.
-fn from_line(points: Points, centers: [F64]) -> (List<Int>, List<F64>) {
-  grouping = started(points, on_a_line(centers))
-  expect grouping.has_settled
-  (grouping.memberships, grouping.centers.map(center => center[0]))
-}
-
-fn two_pairs() -> Points { Points.new(on_a_line([0.0, 1.0, 10.0, 11.0])) }
 
 test "groups are numbered as their starting centers are" {
   expect from_line(two_pairs(), [11.0, 0.0]) == ([1, 1, 0, 0], [10.5, 0.5])
@@ -892,7 +796,7 @@ test "extreme starting centers are refused, or give settled groups around their 
 
   expect grouping.has_settled
   for group, center in grouping.centers {
-    members = grouping.members(group)
+    members = members_of(grouping, group)
     expect members.any(point => xs[point] <= center[0])
     expect members.any(point => xs[point] >= center[0])
   }
@@ -1013,14 +917,14 @@ fn check_beside_giants(seed: Int) {
   groups = grouping.memberships[..near.size]
   expect not groups.has(grouping.memberships[near.size])
   for group in Set.of(groups) {
-    mean = plain_mean(near, weights, grouping.members(group))
+    mean = plain_mean(near, weights, members_of(grouping, group))
     expect plain_squared_distance(grouping.centers[group], mean) < 1e-20
   }
 
   scaled = scaled_by_hand(near, [1.0, 1.0], importances)
   centers = scaled_by_hand(grouping.centers, [1.0, 1.0], importances)
   by_hand = Grouping { ..grouping, memberships: groups, centers }
-  expect not by_hand.can_save(scaled, weights.map(each => some(each)), options)
+  expect not can_save(by_hand, scaled, weights.map(each => some(each)), options)
 
   if kind == 2 { return }
   scores = compared(points, count + 1, count + 1, options).recommended.silhouettes
