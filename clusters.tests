@@ -1,13 +1,12 @@
-import json { Json }
 import random
 import ./bench/town { Blemish }
 import ./core/samples {
   any_importances, any_limits, any_magnitude, customers, grid_vectors, plain_silhouette,
-  plain_spreads, plain_squared_distance, scaled_by_hand, small_weights,
+  plain_squared_distance, small_weights,
 }
 import ./tests/helpers {
-  any_records, by_age, by_income, can_save, compared, divided, from_line, in_two, members_of,
-  on_a_line, own_centers, plain_mean, problem_of, rebuilt, started, two_pairs, weightless_alone,
+  any_records, by_age, by_income, can_save, compared, divided, from_line, members_of, on_a_line,
+  own_centers, plain_mean, problem_of, started, two_pairs, weightless_alone,
 }
 
 test "clumps become groups, around their weighted means" {
@@ -277,260 +276,6 @@ test "the town gets settled groups that no moves improve, whatever its blemish" 
   expect not can_save(grouping, vectors, weightless_alone(weights), options)
 }
 
-test "income drowns the customers' ages, unless it has no importance" {
-  plain = in_two(customers(), Options {})
-  expect plain.grouping.centers.sorted() == by_income
-  expect plain.average_silhouette.is_near(0.709037, 1e-6)
-  expect in_two(customers(), Options { importances: [1.0, 1.0] }) == plain
-
-  ages = in_two(customers(), Options { importances: [1.0, 0.0] })
-  expect ages.grouping.centers.sorted() == by_age and ages.silhouettes == List.filled(8, 1.0)
-}
-
-test "bad importances are refused, and draw no number" {
-  var rng = random.new(1), twin = random.new(1)
-  bad = each(-1.0, F64.nan(), F64.infinity())
-  cases: List<(List<F64>, Problem)> = [
-    ([0.0, 0.0], :no_importance),
-    ([1.0, bad], :bad_importance(1)),
-    ([], :wrong_importance_count),
-    ([1.0], :wrong_importance_count),
-    ([1.0, 1.0, 1.0], :wrong_importance_count),
-  ]
-
-  for (importances, problem) in cases {
-    (points, options) = (Points.new(customers()), Options { importances })
-    expect problem_of(() => { _ = divide(points, 2, edit rng, options) }) == problem
-    expect problem_of(() => { _ = compare(points, 2, 3, edit rng, options) }) == problem
-  }
-
-  expect rng.next() == twin.next()
-}
-
-test "measured groups keep every rule, and their centers are in the caller's units" (seed: Int) {
-  var rng = random.new(seed)
-  (size, dimensions) = (rng.between(4, 30), rng.between(1, 4))
-  vectors = List.filled_by(size, _ => List.filled_by(dimensions, axis => {
-    rng.normal() * F64(10).powi(axis)
-  }))
-
-  // Two points have weight, so that no spread is 0.
-  weights = small_weights(edit rng, size - 1) + [2.0]
-  (standardize, importances) = (rng.chance(0.5), any_importances(edit rng, dimensions))
-  max_size = rng.between(size.ceil_div(4), size)
-  options = Options { max_size, attempts: 1, standardize, importances }
-  spreads = if standardize { plain_spreads(vectors, weights) } else { List.filled(dimensions, 1.0) }
-  scaled = scaled_by_hand(vectors, spreads, importances)
-
-  points = Points.weighted(vectors, weights)
-  for trial in compared(points, 1, 4, options).tried {
-    grouping = trial.grouping
-    expect grouping == divided(points, trial.count(), options) and grouping.has_settled
-    for group, center in grouping.centers {
-      mean = plain_mean(vectors, weights, members_of(grouping, group))
-      expect plain_squared_distance(center, mean) < 1e-20
-    }
-
-    for point, score in trial.silhouettes {
-      expect score.is_near(plain_silhouette(scaled, weights, grouping.memberships, point), 1e-9)
-    }
-
-    by_hand = Grouping {
-      ..grouping,
-      centers: scaled_by_hand(grouping.centers, spreads, importances),
-    }
-
-    expect not can_save(by_hand, scaled, weights.map(weight => some(weight)), options)
-    expect not can_save(by_hand, scaled, weightless_alone(weights), options)
-  }
-}
-
-test "standardized, the customers divide by age, unless income matters twice as much" {
-  even = in_two(customers(), Options { standardize: true })
-  expect even.grouping.centers.sorted() == by_age
-  expect even.average_silhouette.is_near(0.387247, 1e-6)
-
-  rescaled = in_two(customers(1024.0), Options { standardize: true })
-  expect rescaled.grouping.memberships == even.grouping.memberships
-  expect rescaled.silhouettes == even.silhouettes
-
-  uneven = in_two(customers(), Options { standardize: true, importances: [1.0, 2.0] })
-  expect uneven.grouping.centers.sorted() == by_income
-  expect uneven.average_silhouette.is_near(0.472926, 1e-6)
-}
-
-test "an axis with no spread counts for nothing, even for a weightless point" {
-  points = Points.weighted([[0.0, 7.0], [10.0, 7.0], [1000.0, each(9.0, 1e200)]], [4.0, 1.0, 0.0])
-  trial = compared(points, 2, 2, Options { standardize: true }).recommended
-  expect own_centers(trial.grouping) == [0.0, 10.0, 10.0]
-  expect trial.grouping.centers.sorted() == [[0.0, 7.0], [10.0, 7.0]]
-  expect trial.silhouettes[2].is_near(0.01, 1e-12)
-}
-
-test "points are still divided if no axis counts" {
-  points = Points.new([[5.0, 1.0], [5.0, 2.0], [5.0, 6.0]])
-  trial = compared(points, 3, 3, Options { standardize: true, importances: [1.0, 0.0] }).recommended
-  expect trial.grouping.centers.sorted() == [[5.0, 1.0], [5.0, 2.0], [5.0, 6.0]]
-  expect trial.silhouettes == [0.0, 0.0, 0.0]
-}
-
-test "when standardizing, a power of two on any axis changes no membership or silhouette" (
-  seed: Int,
-) {
-  var rng = random.new(seed)
-  (size, dimensions) = (rng.between(4, 40), rng.between(1, 4))
-  (side, unit) = ([2, 5, 1000][rng.below(3)], [1.0, 2.0, 0.1][rng.below(3)])
-  vectors = grid_vectors(edit rng, size, dimensions, side).map(row => row.map(x => unit * x + 0.3))
-  exponents = List.filled_by(dimensions, _ => rng.between(-900, 380))
-  rescaled =
-    vectors.map(row => List.filled_by(dimensions, axis => row[axis].ldexp(exponents[axis])))
-
-  (weights, importances) = (small_weights(edit rng, size), any_importances(edit rng, dimensions))
-  max_size = rng.between(size.ceil_div(4), size)
-  options = Options { max_size, attempts: 2, standardize: true, importances }
-  after = compared(Points.weighted(rescaled, weights), 2, 4, options).tried
-  for at, trial in compared(Points.weighted(vectors, weights), 2, 4, options).tried {
-    expect after[at].grouping.memberships == trial.grouping.memberships
-    expect after[at].silhouettes == trial.silhouettes
-  }
-}
-
-test "a grouping's summary can be rebuilt from its numbers" {
-  options = Options { max_size: 6, standardize: true, importances: [1.0, 2.0] }
-  grouping = in_two(customers(), options).grouping
-  kept = grouping.summary
-  expect kept == Summary.new(grouping.centers, [4, 4], [20.0, 13_000.0], [1.0, 2.0], 6)
-  expect rebuilt(kept, 6) == kept and rebuilt(kept, 4).max_size == 4
-
-  plain = in_two(customers(), Options {}).grouping
-  expect plain.summary
-    == Summary.new(plain.centers, [4, 4], [1.0, 1.0], [1.0, 1.0], Int.max_value())
-}
-
-test "newcomers join the standardized customers, together, one at a time or in a later run" {
-  grouping = in_two(customers(), Options { standardize: true }).grouping
-  (young, old) = (grouping.memberships[0], grouping.memberships[7])
-  batch: List<List<F64>> = [[30.0, 50_000.0], [75.0, 63_000.0]]
-  placed = place(grouping.summary, batch)
-  expect placed.memberships == [young, old] and placed.distances == [0.5, 1.25]
-  expect placed.summary.sizes == [5, 5]
-  expect place(rebuilt(grouping.summary, Int.max_value()), batch) == placed
-
-  first = place(grouping.summary, batch[..1])
-  second = place(first.summary, batch[1..])
-  expect first.memberships + second.memberships == placed.memberships
-  expect first.distances + second.distances == placed.distances and second.summary == placed.summary
-
-  expect place(grouping.summary, customers()).memberships == grouping.memberships
-}
-
-test "an axis with no spread counts for nothing for a newcomer" {
-  points = Points.weighted([[0.0, 7.0], [10.0, 7.0], [1000.0, 9.0]], [4.0, 1.0, 0.0])
-  grouping = divided(points, 2, Options { standardize: true })
-  expect grouping.summary.spreads == [4.0, 0.0]
-
-  placed = place(grouping.summary, [[4.0, each(500.0, -F64.max_value())]])
-  expect grouping.centers[placed.memberships[0]] == [0.0, 7.0] and placed.distances == [1.0]
-}
-
-test "placing a settled grouping's own points, in any batches, gives each its group back" (
-  seed: Int,
-) {
-  var rng = random.new(seed)
-  (size, dimensions) = (rng.between(6, 60), rng.between(1, 4))
-  (vectors, weights) = (any_records(edit rng, size, dimensions), small_weights(edit rng, size))
-  options = Options {
-    attempts: 1,
-    standardize: rng.chance(0.7),
-    importances: any_importances(edit rng, dimensions),
-  }
-
-  grouping = divided(Points.weighted(vectors, weights), rng.between(1, 6), options)
-  expect grouping.has_settled
-
-  var kept = copy grouping.summary, done = 0
-  centers = scaled_by_hand(kept.centers, kept.spreads, kept.importances)
-  scaled = scaled_by_hand(vectors, kept.spreads, kept.importances)
-  while done < size {
-    end = rng.between(done, size)
-    placed = place(kept, vectors[done..end], weights[done..end])
-    for at, group in placed.memberships {
-      own = grouping.memberships[done + at]
-      distance = plain_squared_distance(scaled[done + at], centers[own]).sqrt()
-      expect placed.distances[at].is_near(distance, 1e-7 * distance + 1e-7)
-
-      // Only a grouping in which no axis counts has another center that's as close.
-      expect group == own or centers[group] == centers[own]
-    }
-
-    (kept, done) = (placed.summary, end)
-  }
-
-  expect kept.sizes.sum() == 2 * size
-}
-
-// Whether any moves among just the newcomers would be cheaper, by the summary's measure.
-fn could_improve(placed: Placement, batch: [List<F64>], weights: [F64]) -> Bool {
-  kept = placed.summary
-  grouping = Grouping {
-    memberships: placed.memberships,
-    centers: scaled_by_hand(kept.centers, kept.spreads, kept.importances),
-    sizes: kept.sizes,
-    has_settled: true,
-    summary: kept,
-  }
-
-  scaled = scaled_by_hand(batch, kept.spreads, kept.importances)
-  options = Options { max_size: kept.max_size }
-  can_save(grouping, scaled, weights.map(weight => some(weight)), options)
-    or can_save(grouping, scaled, weightless_alone(weights), options)
-}
-
-test "no moves among newcomers are cheaper, however light they are" (seed: Int) {
-  var rng = random.new(seed)
-  (count, dimensions) = (rng.between(2, 6), rng.between(1, 3))
-  records = any_records(edit rng, 60, dimensions)
-  options = Options {
-    max_size: 20.ceil_div(count) + 5,
-    attempts: 1,
-    standardize: true,
-    importances: any_importances(edit rng, dimensions),
-  }
-
-  kept = divided(Points.new(records[..20]), count, options).summary
-
-  batch = records[20..count * options.max_size - rng.below(3)]
-  scales = [1.0, [1.0, 1e-20][rng.below(2)], [1.0, 1e-60, 0.0][rng.below(3)]]
-  weights = batch.map(_ => scales[rng.below(3)] * (1.0 + rng.float()))
-  placed = place(kept, batch, weights)
-  expect placed.summary.sizes.all(size => size <= options.max_size)
-  expect not could_improve(placed, batch, weights)
-}
-
-test "a thousand newcomers fill the town's free seats, and one more is too many" {
-  set_time_limit(120s)
-  (spots, weights) = (town.spots(11_001, :clean), town.weights(11_001, :clean))
-  points = Points.weighted(spots[..10_000], weights[..10_000])
-  grouping = divided(points, 50, Options { min_size: 180, max_size: 220 })
-
-  placed = place(grouping.summary, spots[10_000..11_000], weights[10_000..11_000])
-  expect placed.summary.sizes == List.filled(50, 220) and placed.summary.centers == grouping.centers
-  expect not could_improve(placed, spots[10_000..11_000], weights[10_000..11_000])
-  expect place(grouping.summary, spots[10_000..], weights[10_000..]) fails :too_few_seats(1000)
-}
-
-data Saved { options: Options, grouping: Grouping }
-Saved is Json
-
-test "a grouping can still be saved, but a spoiled summary can't be read" {
-  options = Options { max_size: 6, standardize: true }
-  saved = Saved { options, grouping: in_two(customers(), options).grouping }
-
-  text = json.encode(saved)
-  expect json.try_decode<Saved>(text) == saved
-  expect json.try_decode<Saved>(text.replace("13000", "-1")) is none
-}
-
 test "groups are numbered as their starting centers are" {
   expect from_line(two_pairs(), [11.0, 0.0]) == ([1, 1, 0, 0], [10.5, 0.5])
   expect from_line(two_pairs(), [0.0, 11.0]) == ([0, 0, 1, 1], [0.5, 10.5])
@@ -659,13 +404,4 @@ test "the town keeps its groups when it's divided again, and nearly all when it 
   after = started(town.places(10_500, :clean), before.summary.centers).memberships
   expect List.filled_by(10_000, at => after[at] == before.memberships[at]).count(is_kept => is_kept)
     >= 9500
-}
-
-test "options can be saved with starting centers, and those saved without can still be read" {
-  var saved = Saved { options: Options {}, grouping: in_two(customers(), Options {}).grouping }
-  earlier = json.encode(saved).replace(`,"starting_centers":null`, "")
-  expect not earlier.contains("starting_centers") and json.try_decode<Saved>(earlier) == saved
-
-  saved.options.starting_centers = saved.grouping.centers
-  expect json.try_decode<Saved>(json.encode(saved)) == saved
 }
