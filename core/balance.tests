@@ -3,7 +3,7 @@ import random
 import ./costs { Distances }
 import ./limits { Limits }
 import ./points { Points }
-import ./samples { centers_among, grid_vectors, plain_squared_distance, small_weights }
+import ./samples { centers_among, centers_at, grid_vectors, plain_squared_distance, small_weights }
 import ./vectors { Vectors }
 
 // The cost of each point in each group, in the caller's units, where it's a whole number.
@@ -16,7 +16,7 @@ fn cost_table(points: Points, weights: [F64], centers: Vectors) -> List<List<Int
 }
 
 // Solves the same problem with the graph library, as an assignment of points to seats. Each group
-// has max_size seats. Stand-ins fill the spare ones, but can't afford a group's first min_size.
+// has max_size seats. Dummies fill the spare ones, but can't afford a group's first min_size.
 fn least_cost(costs: [List<Int>], count: Size, limits: Limits) -> Int {
   seats = count * limits.max_size
   table = List.filled_by(seats * seats, cell => {
@@ -76,8 +76,7 @@ test "no partition within the limits costs less" (seed: Int) {
 
 test "a full group passes a point along a chain, rather than straight to the far group" {
   points = Points.new([[0.0], [1.0], [2.0], [10.0], [12.0], [20.0]])
-  var centers = Vectors.new(1)
-  for point in [0, 3, 5] { centers.push(points.vectors.at(point)) }
+  centers = centers_at(points, [0, 3, 5])
 
   var partition = at_nearest(points, centers)
   balance(
@@ -113,8 +112,7 @@ test "a huge price doesn't hide a small saving" (seed: Int) {
 
 test "only the movers move, and only to their destinations" {
   points = Points.new([[0.0], [1.0], [2.0], [10.0], [12.0], [20.0]])
-  var centers = Vectors.new(1)
-  for point in [0, 3, 5] { centers.push(points.vectors.at(point)) }
+  centers = centers_at(points, [0, 3, 5])
 
   var partition = at_nearest(points, centers)
   choices = Choices {
@@ -134,8 +132,7 @@ test "only the movers move, and only to their destinations" {
 
 test "each group keeps its own limits, which may leave it empty" {
   points = Points.new([[0.0], [1.0], [2.0], [10.0], [12.0], [20.0]])
-  var centers = Vectors.new(1)
-  for point in [0, 3, 5] { centers.push(points.vectors.at(point)) }
+  centers = centers_at(points, [0, 3, 5])
 
   var partition = at_nearest(points, centers)
   rooms = [2, 0, 5].map(max_size => Room { min_size: 0, max_size })

@@ -1,10 +1,10 @@
 import ./limits { Room }
+import ./samples { centers_at }
 
 test "a point whose costs underflow still gets the closest group that has room" {
   vectors = [0.0, 8.0, 9.0, 20.0, 21.0, 22.0, 1e200].map(x => List.filled(1, x))
   points = Points.weighted(vectors, [1.0, 1e-300, 1.0, 1.0, 1.0, 1.0, 1.0])
-  var centers = Vectors.new(1)
-  for point in [0, 2, 3, 4, 6] { centers.push(points.vectors.at(point)) }
+  centers = centers_at(points, [0, 2, 3, 4, 6])
   expect points.weights[1] * squared_distance(points.vectors.at(1), centers.at(0)) == 0.0
 
   rooms = List.filled(5, Room { min_size: 1, max_size: 2 })

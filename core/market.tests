@@ -6,7 +6,8 @@ import ./plain/kmeans { nearest_centers }
 import ./plain/seeding { starting_centers }
 import ./rounding { exactly, fuzzy_squared_distance, last_where }
 import ./samples {
-  Site, any_limits, any_magnitude, any_points, centers_among, clumped_points, every_assignment,
+  Site, any_limits, any_magnitude, any_points, centers_among, centers_at, clumped_points,
+  every_assignment,
 }
 import ./vectors { center_rounding }
 
@@ -37,12 +38,6 @@ fn count_sure_rounds(points: Points, take centers: Vectors, limits: Limits, roun
 // Weightless points are as cheap in one seat as in another.
 fn expect_same_weighted(points: Points, groups: [Int], expected: [Int]) {
   for point, weight in points.weights { expect weight == 0.0 or groups[point] == expected[point] }
-}
-
-fn centers_at(points: Points, chosen: [Int]) -> Vectors {
-  var centers = Vectors.new(points.vectors.dimensions)
-  for point in chosen { centers.push(points.vectors.at(point)) }
-  centers
 }
 
 test "when it's sure, it agrees with balancing from scratch" (seed: Int) {

@@ -99,11 +99,15 @@ pub fn every_assignment(size: Size, count: Size, limits: Limits) -> List<List<In
     .filter(groups => limits.allow_sizes(Partition.new(groups, count).sizes))
 }
 
+pub fn centers_at(points: Points, chosen: [Int]) -> Vectors {
+  var centers = Vectors.new(points.vectors.dimensions)
+  for point in chosen { centers.push(points.vectors.at(point)) }
+  centers
+}
+
 // Centers at some of the points, which may repeat.
 pub fn centers_among(edit rng: Rng, points: Points, count: Size) -> Vectors {
-  var centers = Vectors.new(points.vectors.dimensions)
-  for _ in 0..count { centers.push(points.vectors.at(rng.below(points.size()))) }
-  centers
+  centers_at(points, List.filled_by(count, _ => rng.below(points.size())))
 }
 
 // A neighborhood, in the package's own units, for testing one shortcut by itself.

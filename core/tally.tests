@@ -135,7 +135,7 @@ fn FuzzyTally.cost(self) -> Fuzzy {
 
 // Sums round worst if they're large from the start, and far from their origins. So the heaviest
 // point is at one end, the next few outweigh it at the other, and the rest are light.
-fn lopsided_points(edit rng: Rng) -> Points {
+fn badly_rounding_points(edit rng: Rng) -> Points {
   site = Site.any(edit rng)
   end = site.vector(edit rng, 1.0)
   (heavy, light) = ([1, 30][rng.below(2)], [0, 3, 300][rng.below(3)])
@@ -147,7 +147,7 @@ fn lopsided_points(edit rng: Rng) -> Points {
 test "a mean's and a cost's bounds cover the worst that rounding can do" (seed: Int) {
   var rng = random.new(seed)
   points = if rng.chance(0.5) {
-    lopsided_points(edit rng)
+    badly_rounding_points(edit rng)
   } else {
     any_points(edit rng, rng.between(2, 20))
   }

@@ -57,6 +57,10 @@ fn means_by_axis(points: Points, partition: Partition) -> List<List<F64>> {
   means
 }
 
+fn within(limits: Limits) -> Options {
+  Options { min_size: limits.min_size, max_size: limits.max_size }
+}
+
 fn check_divide(points: Points, count: Size, options: Options, seed: Int) {
   var rng = random.new(seed)
   grouping = clusters.divide(points, count, edit rng, options)
@@ -102,8 +106,7 @@ fn check_any_division(seed: Int) {
   count = rng.between(1, min(size, [4, 20][rng.below(2)]))
   limits = any_limits(edit rng, size, count)
   options = Options {
-    min_size: limits.min_size,
-    max_size: limits.max_size,
+    ..within(limits),
     attempts: rng.between(1, 3),
     max_rounds: [1, 3, 1000, 1000][rng.below(4)],
   }
@@ -136,7 +139,7 @@ test "lopsided data with size limits gets the plain answer" (seed: Int) {
   var rng = random.new(seed)
   (size, count) = (rng.between(40, 400), rng.between(2, 8))
   limits = any_limits(edit rng, size, count)
-  options = Options { min_size: limits.min_size, max_size: limits.max_size, attempts: 1 }
+  options = Options { ..within(limits), attempts: 1 }
   check_divide(lopsided_points(edit rng, size), count, options, seed)
 }
 
@@ -154,12 +157,7 @@ test "wild values that weigh 0 get the plain answer" (seed: Int) {
   }
 
   limits = any_limits(edit rng, size, count)
-  options = Options {
-    min_size: limits.min_size,
-    max_size: limits.max_size,
-    attempts: 2,
-    max_rounds: [1, 1000][rng.below(2)],
-  }
+  options = Options { ..within(limits), attempts: 2, max_rounds: [1, 1000][rng.below(2)] }
 
   points = Points.weighted(vectors, weights)
   check_divide(points, count, options, seed)
@@ -177,7 +175,7 @@ test "evenly spaced numbers get the plain answer" (seed: Int) {
   for _ in 0..rng.below(3) { weights[rng.below(size)] = F64(rng.below(3)) }
 
   limits = any_limits(edit rng, size, count)
-  options = Options { min_size: limits.min_size, max_size: limits.max_size, attempts: 2 }
+  options = Options { ..within(limits), attempts: 2 }
   check_divide(Points.weighted(vectors, weights), count, options, seed)
 }
 
@@ -252,8 +250,7 @@ fn check_any_start(seed: Int) {
   count = rng.between(1, min(size, [4, 20][rng.below(2)]))
   (points, limits) = (any_points(edit rng, size), any_limits(edit rng, size, count))
   var options = Options {
-    min_size: limits.min_size,
-    max_size: limits.max_size,
+    ..within(limits),
     max_rounds: [1, 1, 3, 1000][rng.below(4)],
     standardize: rng.chance(0.3),
     starting_centers: any_start(edit rng, points, count),
@@ -291,11 +288,7 @@ test "whole starting centers get the groups that they would if dividing had pick
   vectors = grid_vectors(edit rng, size, dimensions, side)
   centers = grid_vectors(edit rng, count, dimensions, side * rng.between(1, 2))
   (weights, limits) = (small_weights(edit rng, size), any_limits(edit rng, size, count))
-  options = Options {
-    min_size: limits.min_size,
-    max_size: limits.max_size,
-    starting_centers: centers,
-  }
+  options = Options { ..within(limits), starting_centers: centers }
 
   points = Points.weighted(vectors, weights)
   start = Vectors.filled_by(count, dimensions, (group, axis) => {
