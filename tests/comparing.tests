@@ -84,3 +84,21 @@ test "each trial has the groups that divide gives, and their silhouettes" (seed:
     expect trial.average_silhouette <= comparison.recommended.average_silhouette
   }
 }
+
+fn are_near(scores: [F64], expected: [F64]) -> Bool {
+  scores.size == expected.size
+    and List
+      .filled_by(scores.size, at => scores[at].is_near(expected[at], 1e-12))
+      .all(is_near => is_near)
+}
+
+test "a point of weight 3 doesn't score as three copies of it do" {
+  others: List<F64> = [7.0 / 9.0, 15.0 / 19.0, 19.0 / 23.0]
+  points = Points.weighted(on_a_line([0.0, 2.0, 10.0, 12.0]), [3.0, 1.0, 1.0, 1.0])
+  weighted = compared(points, 2, 2).recommended
+  expect are_near(weighted.silhouettes.map(score => score), [9.0 / 11.0] + others)
+
+  copied = compared(Points.new(on_a_line([0.0, 0.0, 0.0, 2.0, 10.0, 12.0])), 2, 2).recommended
+  expect are_near(copied.silhouettes.map(score => score), List.filled(3, 31.0 / 33.0) + others)
+  for trial in [weighted, copied] { expect trial.grouping.centers.sorted() == [[0.5], [11.0]] }
+}

@@ -69,6 +69,13 @@ test "plain dividing counts a tiny weight times a tiny difference as 0, and does
   expect divided(beside_a_giant(1e150, 1e300), 3).centers.sorted() == on_a_line([0.0, 10.0, 1e150])
 }
 
+test "under a lower limit, a vast outlier's companion is picked by its order" {
+  (outlier, companion) = each((1e15, 3), (1e20, 0))
+  points = Points.new(on_a_line([0.0, 1.0, 10.0, 11.0, outlier]))
+  grouping = divided(points, 2, Options { min_size: 2 })
+  expect members_of(grouping, grouping.memberships[4]) == [companion, 4]
+}
+
 // Measuring.
 
 test "measuring doesn't blur points that are close together and far from 0" {

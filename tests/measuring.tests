@@ -128,3 +128,23 @@ test "when standardizing, a power of two on any axis changes no membership or si
     expect after[at].silhouettes == trial.silhouettes
   }
 }
+
+test "a summary has the spread of an axis that counts for nothing" {
+  points = Points.new([[20.0, 33_000.0], [20.0, 67_000.0], [60.0, 33_000.0], [60.0, 67_000.0]])
+  grouping = divided(points, 2, Options { standardize: true, importances: [1.0, 0.0] })
+  expect grouping.centers.sorted() == by_age and grouping.summary.spreads == [20.0, 17_000.0]
+}
+
+test "points with no coordinates have an empty list of importances" {
+  trial = compared(Points.new([[], [], []]), 2, 2, Options { importances: [] }).recommended
+  expect trial.grouping.memberships == [0, 0, 1] and trial.grouping.centers == [[], []]
+  expect trial.silhouettes == [0.0, 0.0, 0.0]
+}
+
+test "standardizing magnifies rounding noise on an axis that's all but constant" {
+  points = Points.new([[0.0, 0.3], [1.0, 0.1 + 0.2], [10.0, 0.3], [11.0, 0.1 + 0.2]])
+  expect own_centers(divided(points, 2, Options { standardize: true })) == [5.0, 6.0, 5.0, 6.0]
+
+  options = Options { standardize: true, importances: [1.0, 0.0] }
+  expect own_centers(divided(points, 2, options)) == [0.5, 0.5, 10.5, 10.5]
+}

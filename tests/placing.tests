@@ -7,7 +7,7 @@ import /bench/town
 import /core/samples {
   any_importances, customers, plain_squared_distance, scaled_by_hand, small_weights,
 }
-import ./helpers { any_records, can_save, divided, in_two, rebuilt, weightless_alone }
+import ./helpers { any_records, can_save, divided, in_two, problem_of, rebuilt, weightless_alone }
 
 // Whether any moves among just the newcomers would be cheaper, by the summary's measure.
 fn could_improve(placed: Placement, batch: [List<F64>], weights: [F64]) -> Bool {
@@ -131,4 +131,11 @@ test "a thousand newcomers fill the town's free seats, and one more is too many"
   expect placed.summary.sizes == List.filled(50, 220) and placed.summary.centers == grouping.centers
   expect not could_improve(placed, spots[10_000..11_000], weights[10_000..11_000])
   expect place(grouping.summary, spots[10_000..], weights[10_000..]) fails :too_few_seats(1000)
+}
+
+test "a batch that doesn't fit is refused with the free seats, unless it's malformed too" {
+  summary = Summary.new([[0.0], [10.0]], [2, 1], [1.0], [1.0], 2)
+  problem = problem_of(() => { _ = place(summary, [[1.0], [2.0]]) }) else panic("it's refused")
+  expect problem == :too_few_seats(1) and "{problem}" == "the batch doesn't fit, with 1 seat free"
+  expect place(summary, [[1.0], [2.0, 3.0]]) fails :wrong_axis_count(1)
 }

@@ -138,3 +138,14 @@ test "comparing refuses starting centers, even for one count" {
   options = Options { starting_centers: on_a_line([0.0, 11.0]) }
   expect compared(two_pairs(), 2, 2, options) fails :centers_in_comparison
 }
+
+test "of several faults, dividing names the count and then the centers, and comparing the centers" {
+  options = Options { starting_centers: [[0.0, 1.0]] }
+  expect divided(two_pairs(), 5, options) fails :impossible_count
+  expect divided(two_pairs(), 2, Options {
+    ..options,
+    importances: [-1.0],
+  }) fails :wrong_center_count
+
+  expect compared(two_pairs(), 3, 2, Options { starting_centers: [] }) fails :centers_in_comparison
+}
