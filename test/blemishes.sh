@@ -1,8 +1,6 @@
 #!/bin/sh
 # No everyday blemish in the data may make a job crawl.
-set -eu
+. test/support/bench.sh
+build blemishes
 
-folder=$(mktemp -d)
-trap 'rm -r "$folder"' EXIT
-stet build bench/blemishes.stet -o "$folder/blemishes"
-STET_CORES=1 "$folder/blemishes"
+run 1

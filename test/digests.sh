@@ -2,39 +2,31 @@
 # Runs the benchmark's jobs at full size, with real vectors and threads, which other tests don't get.
 # The digests are those of the answers that core/plain/ gives. It's too slow for the city's jobs, so
 # theirs only pin the package's own answers.
-set -eu
+. test/support/bench.sh
+build main
 
-folder=$(mktemp -d)
-trap 'rm -r "$folder"' EXIT
-stet build bench/main.stet -o "$folder/bench"
-
-cat > "$folder/expected" <<END
-customers aa192980c5ef0712
-segments 5794137d66ecd26f
-colors 5dc6b97cfd15407e
-places bcd2beb1ecfdb63f
-tiny 95a20aa2296b3d9e
-tiny-limited b8a4e7f21d1cc1c2
-wide 8a15fff0fca26e04
-many-counts 8f6aecadbb95d15a
-many-groups 5a371b15de5e922e
-fours 9e73a5ade70b717e
-equal 9f43636a41e7ad3d
-ties 9a959096c1a3c2dd
-ties-limited 5b9d023dbd2980bb
-photo 00a85fc761bed378
-logo 6ff88785e17b7bef
-town 8e866cfa8b72e95b
-town-zero 334c47b2de82f388
-town-zeros f1c6d0763c4fe901
-town-repeats ef59d339fb6750c7
-town-outlier 8db95c2085db80b5
-town-whole dd2a18297cfe628c
-city c043a9e04fe2729f
-city-zero d32a590a5a01f295
-END
-
-jobs=$(cut -d ' ' -f 1 "$folder/expected")
 for cores in 1 4; do
-  STET_CORES=$cores "$folder/bench" $jobs | awk '{ print $1, $4 }' | diff "$folder/expected" -
+  gives $cores customers aa192980c5ef0712
+  gives $cores segments 5794137d66ecd26f
+  gives $cores colors 5dc6b97cfd15407e
+  gives $cores places bcd2beb1ecfdb63f
+  gives $cores tiny 95a20aa2296b3d9e
+  gives $cores tiny-limited b8a4e7f21d1cc1c2
+  gives $cores wide 8a15fff0fca26e04
+  gives $cores many-counts 8f6aecadbb95d15a
+  gives $cores many-groups 5a371b15de5e922e
+  gives $cores fours 9e73a5ade70b717e
+  gives $cores equal 9f43636a41e7ad3d
+  gives $cores ties 9a959096c1a3c2dd
+  gives $cores ties-limited 5b9d023dbd2980bb
+  gives $cores photo 00a85fc761bed378
+  gives $cores logo 6ff88785e17b7bef
+  gives $cores town 8e866cfa8b72e95b
+  gives $cores town-zero 334c47b2de82f388
+  gives $cores town-zeros f1c6d0763c4fe901
+  gives $cores town-repeats ef59d339fb6750c7
+  gives $cores town-outlier 8db95c2085db80b5
+  gives $cores town-whole dd2a18297cfe628c
+  gives $cores city c043a9e04fe2729f
+  gives $cores city-zero d32a590a5a01f295
 done
