@@ -264,4 +264,4 @@ slow/tighten.py makes 52 cuts to the bounds, one at a time, and the tests catch 
 | An allowance for rounding | Mostly to between a half and a tenth, since they're several times the worst case |
 | A floor for underflow | Taking it away |
 
-A margin that's worked out rightly, and then shrunk where it's used, takes a deeper cut to notice. A term that another one covers can be lost unnoticed. The floor for underflow in `tolerance_for` (core/market.stet) rests on argument alone.
+A margin that's worked out rightly, and then shrunk where it's used, takes a deeper cut to notice. A term that another one covers can be lost unnoticed. The floor for underflow in `tolerance_for` (core/market/market.stet) rests on argument alone.

@@ -6,14 +6,14 @@ import random { Rng }
 import ./core/fit { Fit }
 import ./core/kmeans { Plan }
 import ./core/limits { Limits }
-import ./core/measure { are_importances }
+import ./core/measuring/measure { are_importances }
+import ./core/measuring/space { Space }
 import ./core/opening { are_centers, check_centers, first_groups }
 import ./core/partition { size_of }
-import ./core/placing { is_batch }
+import ./core/placing/placing { is_batch }
 import ./core/points
 import ./core/problem
-import ./core/silhouette
-import ./core/space { Space }
+import ./core/scoring/silhouette
 import ./core/summary { summary_of }
 
 // The points to divide. Make them with `Points.new(vectors)` or

@@ -7,23 +7,23 @@
 // While every group has some weight, the weightless points don't move any center. So they may sit
 // anywhere within the limits until the attempt ends.
 
-import ./appraisal { appraise_weightless }
-import ./assignment { Assignment, Snapshot, order_keeps_sizes }
-import ./choices { Choices }
-import ./costs { Distances }
 import ./fit { fills, within_choices, within_limits }
-import ./flow { CloseCalls }
-import ./layout { Layout }
 import ./limits { Limits }
-import ./market { Market, Verdict }
+import ./market/appraisal { appraise_weightless }
+import ./market/flow { CloseCalls }
+import ./market/market { Market, Verdict }
 import ./means { group_means }
-import ./nearest { Tracker }
+import ./nearest/assignment { Assignment, Snapshot, order_keeps_sizes }
+import ./nearest/layout { Layout }
+import ./nearest/nearest { Tracker }
 import ./partition { Partition }
 import ./points { Points }
-import ./polish { cheapest }
-import ./tally { Cost, Tally }
+import ./solver/choices { Choices }
+import ./solver/costs { Distances }
+import ./solver/polish { cheapest }
+import ./sums/tally { Cost, Tally }
+import ./sums/whole_sums { WholeSums }
 import ./vectors { Estimate, Vectors }
-import ./whole_sums { WholeSums }
 
 pub data Outcome { snapshot: Snapshot, cost: Cost, has_settled: Bool }
 

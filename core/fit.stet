@@ -1,14 +1,14 @@
 // A partition with its centers, and the exact rules for which partition is best.
 
 import math { ExactSum }
-import ./balance { balanced }
-import ./choices { Choices }
-import ./costs { Distances }
 import ./limits { Limits }
 import ./means { group_means }
 import ./partition { Partition }
 import ./points { Points }
-import ./polish { cheapest }
+import ./solver/balance { balanced }
+import ./solver/choices { Choices }
+import ./solver/costs { Distances }
+import ./solver/polish { cheapest }
 import ./vectors { Vectors, squared_distance }
 
 pub data Fit { partition: Partition, centers: Vectors, has_settled: Bool }

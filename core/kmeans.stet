@@ -2,15 +2,15 @@
 // their centers.
 
 import random { Rng }
-import ./assignment { order_keeps_sizes }
 import ./attempt { Outcome, refine }
 import ./fit { Fit, fills }
-import ./layout { Layout }
 import ./limits { Limits }
 import ./means { group_means }
+import ./nearest/assignment { order_keeps_sizes }
+import ./nearest/layout { Layout }
 import ./partition { Partition }
 import ./points { Points }
-import ./seeding { skip_seeding, starting_centers }
+import ./seeding/seeding { skip_seeding, starting_centers }
 import ./threads
 
 pub data Plan { limits: Limits, attempts: Int, max_rounds: Int, seed: u64 }

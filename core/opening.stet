@@ -4,21 +4,21 @@
 // round numbers with a point halfway between two, and stretching the points first would split that
 // tie. They may also be far from a point, where their squared distances would round to one number.
 
-import ./choices { Choices }
-import ./costs { Costs }
 import ./fit { fills }
-import ./layout { Layout }
-import ./leaf { greater }
+import ./lanes/leaf { greater }
 import ./limits { Limits }
-import ./market { Market }
+import ./market/market { Market }
 import ./means { least_weights }
-import ./measure { Measure, check_apart, stretched }
-import ./nearest { Tracker }
-import ./newcomers { Newcomers }
+import ./measuring/measure { Measure, check_apart, stretched }
+import ./measuring/newcomers { Newcomers }
+import ./nearest/layout { Layout }
+import ./nearest/nearest { Tracker }
 import ./partition { Partition }
 import ./points { Points }
-import ./polish
 import ./problem { Problem }
+import ./solver/choices { Choices }
+import ./solver/costs { Costs }
+import ./solver/polish
 import ./vectors { Estimate, Vectors }
 
 pub fn check_centers(centers: [List<F64>], count: Int, points: Points) fails Problem {

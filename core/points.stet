@@ -1,6 +1,6 @@
 // The caller's points, checked once and scaled so that no later sum can overflow.
 
-import ./leaf { greater, lesser }
+import ./lanes/leaf { greater, lesser }
 import ./problem { Problem }
 import ./vectors { Vectors }
 

@@ -2,9 +2,9 @@
 
 import random { Rng }
 import ./limits { Limits }
+import ./nearest/rivals { Pricing }
 import ./partition { Partition }
 import ./points { Points }
-import ./rivals { Pricing }
 import ./vectors { Vectors }
 
 // Whole coordinates from 0 to side - 1. A small side gives many ties and repeated points.

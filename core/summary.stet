@@ -1,6 +1,6 @@
 // All that has to be kept of a grouping to place newcomers in it.
 
-import ./measure { Measure, are_importances, check_importances }
+import ./measuring/measure { Measure, are_importances, check_importances }
 import ./problem { Problem }
 
 pub type Summary {

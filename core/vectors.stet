@@ -1,7 +1,7 @@
 // A list of vectors of one length, stored end to end. It holds both points and centers.
 
 import math
-import ./leaf { greater, lesser }
+import ./lanes/leaf { greater, lesser }
 
 pub type Vectors { pub readonly size: Size, pub readonly dimensions: Size, values: List<F64> }
 

@@ -73,17 +73,23 @@ CUTS = [
 ]
 
 
+def in_core(project, name):
+    """Finds a file in whichever of core's folders has it, apart from the plain model's."""
+    [path] = [path for path in project.glob(f"core/**/{name}") if path.parent.name != "plain"]
+    return path
+
+
 def is_caught(module, tests, before, after):
     with tempfile.TemporaryDirectory() as folder:
         project = pathlib.Path(folder, "clusters")
         shutil.copytree(".", project, ignore=shutil.ignore_patterns(".git", "tmp", "out"))
-        file = project / "core" / f"{module}.stet"
+        file = in_core(project, f"{module}.stet")
         source = file.read_text()
         if source.count(before) != 1:
             sys.exit(f"{file.name} should have `{before}` once")
 
         file.write_text(source.replace(before, after))
-        command = ["stet", "test", "--thorough", f"core/{tests}.tests"]
+        command = ["stet", "test", "--thorough", in_core(project, f"{tests}.tests")]
         run = subprocess.run(command, cwd=project, capture_output=True, text=True)
 
         # An edit that doesn't compile shows nothing.

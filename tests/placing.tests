@@ -1,5 +1,4 @@
-// Placing newcomers in a grouping's summary. core/placing.tests has summaries that are made by
-// hand.
+// Placing newcomers in a summary. The tests in core/placing/ have more cases by hand.
 
 import clusters { Grouping, Options, Placement, Points, Summary, place }
 import random

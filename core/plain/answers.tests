@@ -9,7 +9,7 @@ import /core/samples {
   any_importances, any_limits, any_magnitude, any_points, centers_among, clumped_points,
   grid_vectors, lopsided_points, small_weights,
 }
-import /core/space { Space }
+import /core/measuring/space { Space }
 import /core/vectors { Vectors }
 import ./kmeans
 import ./means { leveled_means }

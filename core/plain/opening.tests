@@ -2,7 +2,7 @@
 
 import ./kmeans { assign }
 import /core/limits { Limits }
-import /core/measure { Axis, Measure, aligned }
+import /core/measuring/measure { Axis, Measure, aligned }
 import /core/partition { Partition }
 import /core/points { Points }
 import /core/vectors { Vectors }

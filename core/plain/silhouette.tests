@@ -7,7 +7,7 @@
 import ./means { weights_in_groups }
 import /core/partition { Partition }
 import /core/points { Points }
-import /core/silhouette { Silhouette }
+import /core/scoring/silhouette { Silhouette }
 import /core/vectors { Vectors }
 
 // How many points are scored side by side, in vector registers.

@@ -1,76 +1,0 @@
-// Which points `balance` may move, and where to. The others keep their seats.
-
-import ./costs { Costs }
-import ./exact { Pair }
-import ./partition { Partition }
-import ./points { Points }
-
-pub data Choices {
-  // The points that may move, in order.
-  movers: List<Size>,
-
-  // Every point's group to begin with. A mover may go to any of that group's destinations, which
-  // are in order and include the group itself.
-  homes: List<Int>,
-  destinations: List<List<Size>>,
-
-  // The groups' prices to begin with. Any will do, but good ones leave few points to move.
-  prices: List<F64>,
-
-  // Whether each mover counts as weighing 1.
-  is_unweighted: Bool = false,
-
-  // Whether the homes are within the limits, and all but the cheapest way to be.
-  are_close_calls: Bool = false,
-}
-
-// Any point may go to any group.
-pub fn Choices.all(partition: Partition) -> Choices {
-  count = partition.sizes.size
-  Choices {
-    movers: List.filled_by(partition.memberships.size, point => point),
-    homes: partition.memberships,
-    destinations: List.filled(count, List<Size>.filled_by(count, group => group)),
-    prices: List.filled(count, 0.0),
-  }
-}
-
-// The weightless points share the seats that the others leave.
-pub fn Choices.weightless(points: Points, partition: Partition) -> Choices {
-  var choices = Choices { ..Choices.all(partition), is_unweighted: true }
-  choices.movers.retain(point => points.weights[point] == 0.0)
-  choices
-}
-
-pub inline fn Choices.groups_for(self, point: Int) -> [Size] { @destinations[@homes[point]] }
-
-pub inline fn Choices.weight(self, costs: any Costs, point: Int) -> F64 {
-  if @is_unweighted { 1.0 } else { costs.weight(point) }
-}
-
-// Whether two movers may go to the same groups, at the same costs.
-pub inline fn Choices.are_alike(self, costs: any Costs, a: Int, b: Int) -> Bool {
-  weight = @weight(costs, a)
-  @homes[a] == @homes[b]
-    and weight == @weight(costs, b)
-    and (weight == 0.0 or costs.are_together(a, b))
-}
-
-// Returns each point's group, once every mover has gone where its cost less the price is lowest.
-pub fn Choices.favorites(self, costs: any Costs) -> List<Int> {
-  claim result.size == @homes.size
-
-  var groups = copy @homes
-  for point in @movers {
-    weight = @weight(costs, point)
-    var least = Pair { rounded: F64.infinity() }
-    for group in @groups_for(point) {
-      cost = Pair.sum(weight * costs.gap(point, group), -@prices[group])
-      if cost.is_below(least) or (group == @homes[point] and cost == least) {
-        (groups[point], least) = (group, cost)
-      }
-    }
-  }
-
-  groups
-}
