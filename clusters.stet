@@ -41,7 +41,7 @@ pub data Options {
   min_size: Int = 1,
   max_size: Int = Int.max_value(),
 
-  // How many sets of starting centers to try for each count. The tightest result is kept.
+  // How many times to pick new centers and divide, for each count. The tightest result is kept.
   attempts: Positive = 10,
 
   // How many times an attempt may reassign the points before it stops, settled or not.

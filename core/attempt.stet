@@ -231,14 +231,14 @@ fn Attempt.has_weight_at(self, position: Size) -> Bool {
 }
 
 fn Attempt.has_weightless_points(self) -> Bool {
-  not @layout.light.all(position => @has_weight_at(position))
+  not @layout.fillers.all(position => @has_weight_at(position))
 }
 
 fn Attempt.has_weightless_group(self) -> Bool {
-  if @layout.light.size < @limits.min_size { return false }
+  if @layout.fillers.size < @limits.min_size { return false }
 
   var with_weight = copy @tracker.assignment.sizes
-  for position in @layout.light {
+  for position in @layout.fillers {
     with_weight[@tracker.assignment.group_at(position)] -= Int(not @has_weight_at(position))
   }
 

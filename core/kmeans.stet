@@ -10,7 +10,7 @@ import ./nearest/assignment { order_keeps_sizes }
 import ./nearest/layout { Layout }
 import ./partition { Partition }
 import ./points { Points }
-import ./seeding/seeding { skip_seeding, starting_centers }
+import ./seeding/seeding { skip_seeding, picked_centers }
 import ./threads
 
 pub data Plan { limits: Limits, attempts: Int, max_rounds: Int, seed: u64 }
@@ -133,7 +133,7 @@ fn Search.attempt(self, count: Size, before: Rng) -> Entry {
   claim result.outcome.is_valid(@points, count, @plan.limits)
 
   var rng = copy before
-  start = starting_centers(@points, @layout, count, edit rng)
+  start = picked_centers(@points, @layout, count, edit rng)
   Entry {
     before,
     outcome: refine(@points, @layout, start, @plan.limits, @plan.max_rounds),

@@ -19,8 +19,8 @@ pub fn least_weights(points: Points, partition: Partition) -> List<F64> {
 // exactly that point, and one that's far from the origin keeps its precision.
 //
 // If the weights are `leveled`, each group's are first scaled up to suit it, so that a light
-// group's small offsets don't underflow. That changes no digits otherwise. No weight may then be
-// faint.
+// group's small offsets don't underflow. That changes no digits otherwise. The points mustn't
+// then have a vanishing weight.
 pub simd fn group_means(points: Points, partition: Partition, leveled: Bool = false) -> Vectors {
   require partition.sizes.all(size => size >= 1)
 

@@ -9,8 +9,8 @@ import ./lanes/leaf { greater }
 import ./limits { Limits }
 import ./market/market { Market }
 import ./means { least_weights }
+import ./measuring/gauge { Gauge }
 import ./measuring/measure { Measure, check_apart, stretched }
-import ./measuring/newcomers { Newcomers }
 import ./nearest/layout { Layout }
 import ./nearest/nearest { Tracker }
 import ./partition { Partition }
@@ -48,15 +48,15 @@ pub fn first_groups(
 
   claim if succeeds { fills(result, points, centers.size, limits) } else { fails :too_extreme }
 
-  batch = List.filled_by(points.size(), point => points.unscaled(points.vectors.at(point)))
-  newcomers = Newcomers.new(measure.axes(), centers, batch, points.lightest())
-  check_measurable(points, newcomers)
+  given = List.filled_by(points.size(), point => points.unscaled(points.vectors.at(point)))
+  gauge = Gauge.new(measure.axes(), centers, given, points.lightest())
+  check_measurable(points, gauge)
 
-  nearest = Partition.new(newcomers.nearest(), centers.size)
+  nearest = Partition.new(gauge.nearest(), centers.size)
   if limits.allow_sizes(nearest.sizes) { return nearest }
 
-  costs = Excesses { newcomers, weights: points.weights, nearest: nearest.memberships }
-  choices = close_calls(points, newcomers, limits) else Choices.all(nearest)
+  costs = Excesses { gauge, weights: points.weights, nearest: nearest.memberships }
+  choices = close_calls(points, gauge, limits) else Choices.all(nearest)
   partition = costs.cheapest(choices, centers.size, limits)
 
   // The weightless points' seats only matter yet if they're all that a group has.
@@ -66,13 +66,13 @@ pub fn first_groups(
 
 // The exact solver moves one point at a time, so the market settles all that it can first. This
 // returns none if that's nothing.
-fn close_calls(points: Points, newcomers: Newcomers, limits: Limits) -> Choices? {
-  proved require newcomers.size() == points.size()
+fn close_calls(points: Points, gauge: Gauge, limits: Limits) -> Choices? {
+  proved require gauge.size() == points.size()
 
   claim if result is some(choices) { choices.homes.size == points.size() }
 
-  moved = points.with_scaled(stretched(newcomers.axes, newcomers.batch()))
-  centers = stretched(newcomers.axes, newcomers.centers())
+  moved = points.with_vectors_as_given(stretched(gauge.axes, gauge.points()))
+  centers = stretched(gauge.axes, gauge.centers())
   estimate = Estimate { centers, error: measuring_error(moved, centers) }
 
   layout = Layout.new(moved.vectors, moved.weights)
@@ -111,16 +111,16 @@ const most_widths = 1e12
 const most_multiples = 100.0
 
 // Fails if the first assignment, or the rounds after it, couldn't tell the points apart.
-fn check_measurable(points: Points, newcomers: Newcomers) fails Problem {
+fn check_measurable(points: Points, gauge: Gauge) fails Problem {
   claim if fails { fails :too_extreme }
 
-  if points.has_faint_weight { fail :too_extreme }
-  (batch, centers) = (newcomers.batch(), newcomers.centers())
-  check_apart(newcomers.axes, points.vectors, batch, points.lightest())
+  if points.has_vanishing_weight { fail :too_extreme }
+  (aligned, centers) = (gauge.points(), gauge.centers())
+  check_apart(gauge.axes, points.vectors, aligned, points.lightest())
 
   var width = 0.0, farthest = 0.0
-  for at, axis in newcomers.axes {
-    (low, high) = batch.range(at)
+  for at, axis in gauge.axes {
+    (low, high) = aligned.range(at)
     width = greater(width, axis.stretched(high - low))
     for group in 0..centers.size {
       x = centers.coordinate(group, at).abs()
@@ -134,16 +134,16 @@ fn check_measurable(points: Points, newcomers: Newcomers) fails Problem {
 }
 
 // A point's gap in a group is that center's excess over its nearest.
-data Excesses { newcomers: read Newcomers, weights: [F64], nearest: [Int] }
+data Excesses { gauge: read Gauge, weights: [F64], nearest: [Int] }
 
 pub Excesses is Costs {
   inline fn weight(self, point: Int) -> F64 { @weights[point] }
 
   inline fn gap(self, point: Int, group: Int) -> F64 {
-    @newcomers.excess(point, group, @nearest[point])
+    @gauge.excess(point, group, @nearest[point])
   }
 
-  inline fn are_together(self, a: Int, b: Int) -> Bool { @newcomers.at(a) == @newcomers.at(b) }
+  inline fn are_together(self, a: Int, b: Int) -> Bool { @gauge.at(a) == @gauge.at(b) }
 }
 
 fn Excesses.cheapest(self, choices: Choices, count: Size, limits: Limits) -> Partition {

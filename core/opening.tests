@@ -15,12 +15,12 @@ test "the market never changes a first assignment, though stretching splits its 
   }
 
   points = Points.weighted(vectors[count..], small_weights(edit rng, size))
-  newcomers = Newcomers.new(measure.axes(), vectors[..count], vectors[count..])
-  nearest = Partition.new(newcomers.nearest(), count)
+  gauge = Gauge.new(measure.axes(), vectors[..count], vectors[count..])
+  nearest = Partition.new(gauge.nearest(), count)
   limits = any_limits(edit rng, size, count)
-  choices = close_calls(points, newcomers, limits) else return
+  choices = close_calls(points, gauge, limits) else return
 
-  costs = Excesses { newcomers, weights: points.weights, nearest: nearest.memberships }
+  costs = Excesses { gauge, weights: points.weights, nearest: nearest.memberships }
   quick = costs.cheapest(choices, count, limits).memberships
   for point, group in costs.cheapest(Choices.all(nearest), count, limits).memberships {
     expect quick[point] == group or points.weights[point] == 0.0
@@ -38,12 +38,12 @@ test "the measuring error covers how an excess differs from the stretched distan
 
   spreads = List.filled_by(dimensions, _ => 0.5 + rng.float())
   axes = Measure { spreads, importances: spreads.map(_ => 0.5 + rng.float()) }.axes()
-  newcomers = Newcomers.new(axes, vectors[..2], vectors[2..])
-  (moved, centers) = (stretched(axes, newcomers.batch()), stretched(axes, newcomers.centers()))
-  error = measuring_error(Points.new(vectors[2..]).with_scaled(moved), centers)
+  gauge = Gauge.new(axes, vectors[..2], vectors[2..])
+  (moved, centers) = (stretched(axes, gauge.points()), stretched(axes, gauge.centers()))
+  error = measuring_error(Points.new(vectors[2..]).with_vectors_as_given(moved), centers)
   for point in 0..moved.size {
     a = squared_distance(moved.at(point), centers.at(0))
     b = squared_distance(moved.at(point), centers.at(1))
-    expect (newcomers.excess(point, 0, 1) - (a - b)).abs() <= 2.0 * error * (a.sqrt() + b.sqrt())
+    expect (gauge.excess(point, 0, 1) - (a - b)).abs() <= 2.0 * error * (a.sqrt() + b.sqrt())
   }
 }

@@ -18,7 +18,7 @@ pub type Points {
   scale_exponent: Int,
 
   // Whether a weight was so small beside the largest that scaling may have lost its digits.
-  internal readonly has_faint_weight: Bool,
+  internal readonly has_vanishing_weight: Bool,
 }
   claim @vectors.size == @weights.size and @weights.size >= 1
 
@@ -50,16 +50,19 @@ pub fn Points.weighted(vectors: [List<F64>], weights: [F64]) -> Points fails Pro
   var scaled = Vectors.of(vectors, vectors[0].size), scaled_weights = copy weights
   scale_by(edit scaled.coordinates(), scale_exponent)
   scale_by(edit scaled_weights, -largest_magnitude(weights).frexp().1)
-  var has_faint_weight = false
+  var has_vanishing_weight = false
   for point, weight in weights {
-    if weight > 0.0 and scaled_weights[point] < F64.smallest_normal() { has_faint_weight = true }
+    if weight > 0.0 and scaled_weights[point] < F64.smallest_normal() {
+      has_vanishing_weight = true
+    }
   }
 
-  Points { vectors: scaled, weights: scaled_weights, scale_exponent, has_faint_weight }
+  Points { vectors: scaled, weights: scaled_weights, scale_exponent, has_vanishing_weight }
 }
 
-// The same weights on other vectors, which are in the same units as these points' own.
-internal fn Points.with_vectors(self, take vectors: Vectors) -> Points {
+// The same weights on other vectors, which are given in the same units as these points' own.
+// They're then scaled to suit their own largest coordinate.
+internal fn Points.with_rescaled_vectors(self, take vectors: Vectors) -> Points {
   require vectors.size == @size()
 
   exponent = coordinate_exponent - largest_magnitude(vectors.coordinates()).frexp().1
@@ -68,7 +71,7 @@ internal fn Points.with_vectors(self, take vectors: Vectors) -> Points {
 }
 
 // The same weights on vectors that are scaled already. They can't be converted back.
-internal fn Points.with_scaled(self, take vectors: Vectors) -> Points {
+internal fn Points.with_vectors_as_given(self, take vectors: Vectors) -> Points {
   require vectors.size == @size()
 
   Points { ..self, vectors }
@@ -76,7 +79,7 @@ internal fn Points.with_scaled(self, take vectors: Vectors) -> Points {
 
 // The same vectors, each with a weight of 1.
 internal fn Points.unweighted(self) -> Points {
-  Points { ..self, weights: List.filled(@size(), 1.0), has_faint_weight: false }
+  Points { ..self, weights: List.filled(@size(), 1.0), has_vanishing_weight: false }
 }
 
 // Just these points, at the same scale.
@@ -89,13 +92,15 @@ internal fn Points.subset(self, chosen: [Size]) -> Points {
     }),
     weights: chosen.map(point => @weights[point]),
     scale_exponent: @scale_exponent,
-    has_faint_weight: @has_faint_weight,
+    has_vanishing_weight: @has_vanishing_weight,
   }
 }
 
 // The points along just one axis, scaled to suit it.
 internal fn Points.column(self, axis: Size) -> Points {
-  @with_vectors(Vectors.filled_by(@size(), 1, (point, _) => @vectors.coordinate(point, axis)))
+  @with_rescaled_vectors(
+    Vectors.filled_by(@size(), 1, (point, _) => @vectors.coordinate(point, axis))
+  )
 }
 
 // Multiplies by a power of two. If that's an F64 itself, a product is quicker and rounds the same

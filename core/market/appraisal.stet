@@ -4,7 +4,7 @@
 // The prices that suit a sample leave only a few in each group, however lopsided the points are. A
 // sample starts from the prices of a thinner one. Poor prices only cost time.
 
-import ../lanes/batch { row_size, rows_of }
+import ../lanes/pack { row_size, rows_of }
 import ../limits { Limits }
 import ../nearest/assignment { Assignment }
 import ../nearest/layout { Layout }
@@ -35,7 +35,7 @@ pub fn appraise_weightless(
   centers: Vectors,
   limits: Limits,
 ) -> List<F64> {
-  positions = layout.light.filter(position => points.weights[layout.order[position]] == 0.0)
+  positions = layout.fillers.filter(position => points.weights[layout.order[position]] == 0.0)
 
   // So few are soon seated from any prices.
   if positions.size <= thinning * centers.size { return List.filled(centers.size, 0.0) }

@@ -1,7 +1,7 @@
 import random
 import ../fit { within_limits }
 import ../plain/kmeans { nearest_centers }
-import ../plain/seeding { starting_centers }
+import ../plain/seeding { picked_centers }
 import ../samples { any_limits, lopsided_points }
 import ../vectors { squared_distance }
 
@@ -10,7 +10,7 @@ test "at its prices, no point would rather leave its seat in the cheapest assign
   points = lopsided_points(edit rng, rng.between(8, 400))
   count = rng.between(2, 8)
   (centers, limits) =
-    (starting_centers(points, count, edit rng), any_limits(edit rng, points.size(), count))
+    (picked_centers(points, count, edit rng), any_limits(edit rng, points.size(), count))
   prices = appraise(points, Layout.new(points.vectors, points.weights), centers, limits)
 
   cheapest = within_limits(points, centers, limits, nearest_centers(points, centers))

@@ -8,8 +8,8 @@
 // bulk.
 
 import masks
-import ../lanes/batch { Batch, Lane, Row, filled, least_in, row_mask, row_size, rows, rows_of }
 import ../lanes/leaf { greater, lesser }
+import ../lanes/pack { Pack, Lane, Row, filled, least_in, row_mask, row_size, rows, rows_of }
 import ../points { Points }
 import ../vectors { Vectors, squared_distance }
 
@@ -55,10 +55,10 @@ const no_offers = Offers { costs: [F64.infinity(); row_size], members: [nobody; 
 
 type Tray {
   // An empty slot has a gap of minus infinity, which makes any move from it infinitely dear.
-  gaps: Batch,
-  weights: Batch,
+  gaps: Pack,
+  weights: Pack,
   members: [Int; rows * row_size],
-  coordinates: List<Batch>,
+  coordinates: List<Pack>,
   offers: List<Offers>,
   empty_slots: u64,
 }

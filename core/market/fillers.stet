@@ -1,13 +1,14 @@
-// Light points cost next to nothing in any group, so they fill the groups with the highest price.
+// A filler is a point that weighs nothing, or too little to be priced (see `is_filler`). It costs
+// next to nothing in any group, so the fillers go to the groups with the highest price.
 
 import ../limits { Limits }
 import ../nearest/layout { Layout }
 import ../nearest/nearest { Tracker }
 
-// Each group's size, without its light points.
+// Each group's size, without its fillers.
 pub fn unfilled_sizes(layout: Layout, tracker: Tracker) -> List<Int> {
   var sizes = copy tracker.assignment.sizes
-  for position in layout.light { sizes[tracker.assignment.group_at(position)] -= 1 }
+  for position in layout.fillers { sizes[tracker.assignment.group_at(position)] -= 1 }
   sizes
 }
 
@@ -16,9 +17,9 @@ pub fn unfilled_sizes(layout: Layout, tracker: Tracker) -> List<Int> {
 pub fn place_fillers(layout: Layout, limits: Limits, prices: [F64], edit tracker: Tracker) {
   claim tracker.assignment.continues(old tracker.assignment)
 
-  if layout.light.is_empty() { return }
+  if layout.fillers.is_empty() { return }
   (sizes, highest) = (unfilled_sizes(layout, tracker), prices.max())
-  var shares = List.filled(sizes.size, 0), left = layout.light.size
+  var shares = List.filled(sizes.size, 0), left = layout.fillers.size
   for level in [limits.min_size, limits.max_size, Int.max_value()] {
     for group, edit share in shares {
       if prices[group] != highest { continue }
@@ -29,7 +30,7 @@ pub fn place_fillers(layout: Layout, limits: Limits, prices: [F64], edit tracker
 
   var placed = 0
   for group, share in shares {
-    for position in layout.light[placed..placed + share] { tracker.place(position, u32(group)) }
+    for position in layout.fillers[placed..placed + share] { tracker.place(position, u32(group)) }
     placed += share
   }
 }

@@ -7,8 +7,8 @@
 
 import graph { Graph }
 import masks
-import ../lanes/batch { Row, least_in, row_mask, row_size }
 import ../lanes/leaf { each_bit, greater, lesser }
+import ../lanes/pack { Row, least_in, row_mask, row_size }
 import ../limits { Limits }
 import ../solver/choices { Choices }
 import ./exchange { Exchange }
@@ -322,7 +322,7 @@ inline fn Flow.send(edit self, end: Size, amount: Size, dimensions: Size) {
 }
 
 // The most that the cost of a step among these groups and the pool is below 0, once prices are
-// counted. Rounding does that, and so do light points, which are placed as if they cost nothing.
+// counted. Rounding does that, and so do fillers, which are placed as if they cost nothing.
 pub simd fn Flow.shortfall(edit self, groups: [Size]) -> F64 {
   nodes = groups + [@pool()]
   @search.prices.fill([-F64.infinity(); row_size])

@@ -4,8 +4,8 @@
 
 import masks
 import math
-import ../lanes/batch { Row, least_in, row_mask, row_size, rows_of }
 import ../lanes/leaf { greater, lesser }
+import ../lanes/pack { Row, least_in, row_mask, row_size, rows_of }
 import ../limits { Limits }
 import ../nearest/layout { Layout }
 import ../nearest/nearest { Tracker }
@@ -24,7 +24,7 @@ pub fn forecast(
   limits: Limits,
 ) -> List<F64> {
   rates = crossing_rates(points, layout, centers, tracker, pricing)
-  solve(rates, unfilled_sizes(layout, tracker), layout.light.size, pricing, limits)
+  solve(rates, unfilled_sizes(layout, tracker), layout.fillers.size, pricing, limits)
 }
 
 // Only the movable points on one side of a border would cross it, which is half of them. Counting

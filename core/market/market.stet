@@ -137,14 +137,14 @@ fn Market.settle(
   var swing = 0.0, haste = 1.0
   loop {
     var positions = copy tracker.movable
-    positions.extend(layout.light)
+    positions.extend(layout.fillers)
     exchange = enroll(points, layout, estimate.centers, tracker, positions)
     var flow = Flow.new(exchange, @limits, tracker.assignment.sizes, pricing.prices)
     excess = flow.excess()
     is_solved = flow.solve(pricing.reach, points.vectors.dimensions)
     tolerance = tolerance_for(estimate, all_groups, edit flow)
     pricing.prices = flow.group_prices()
-    if not layout.light.is_empty() { level_highest(edit pricing.prices, tolerance) }
+    if not layout.fillers.is_empty() { level_highest(edit pricing.prices, tolerance) }
     swing += flow.swing()
     if is_solved and flow.swing() + tolerance < pricing.reach {
       for member in flow.exchange.members {

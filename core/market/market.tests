@@ -3,7 +3,7 @@ import ../fit { within_choices, within_limits }
 import ../means { group_means }
 import ../partition { Partition }
 import ../plain/kmeans { nearest_centers }
-import ../plain/seeding { starting_centers }
+import ../plain/seeding { picked_centers }
 import ../rounding { exactly, fuzzy_squared_distance, last_where }
 import ../samples {
   Site, any_limits, any_magnitude, any_points, centers_among, centers_at, clumped_points,
@@ -45,14 +45,14 @@ test "when it's sure, it agrees with balancing from scratch" (seed: Int) {
   points = any_points(edit rng, rng.between(2, [20, 300][rng.below(2)]))
   count = rng.between(2, min(points.size(), 10))
   limits = any_limits(edit rng, points.size(), count)
-  _ = count_sure_rounds(points, starting_centers(points, count, edit rng), limits, 4)
+  _ = count_sure_rounds(points, picked_centers(points, count, edit rng), limits, 4)
 }
 
 test "it's sure of every round of ordinary points" {
   var rng = random.new(1)
   (count, min_size, max_size) = each((2, 250, 250), (5, 80, 500), (8, 1, 70), (20, 23, 27))
   points = clumped_points(500, 2)
-  centers = starting_centers(points, count, edit rng)
+  centers = picked_centers(points, count, edit rng)
   expect count_sure_rounds(points, centers, Limits { min_size, max_size }, 8) == 8
 }
 
@@ -65,7 +65,7 @@ test "it's sure of every round, however many points are weightless" {
     List.filled(weightless, 0.0) + clean.weights[weightless..],
   )
 
-  centers = starting_centers(points, count, edit rng)
+  centers = picked_centers(points, count, edit rng)
   expect count_sure_rounds(points, centers, Limits { min_size, max_size }, 8) == 8
 }
 
@@ -78,7 +78,7 @@ test "an outlier's group is remote, and leaves most points beyond the reach" {
   layout = Layout.new(points.vectors, points.weights)
   (min_size, max_size) = each((140, 160), (1, 151))
   var market = Market.new(Limits { min_size, max_size }), tracker = Tracker.new(layout, 10, 2)
-  var centers = starting_centers(points, 10, edit rng)
+  var centers = picked_centers(points, 10, edit rng)
   for _ in 0..12 {
     expect market.assign(points, layout, Estimate.exact(centers), edit tracker) is not :unknown
     centers = group_means(points, Partition.new(tracker.assignment.memberships(layout), 10))
@@ -101,7 +101,7 @@ test "a full group of stand-ins is remote too, and leaves most points beyond the
   points = town_with_stand_ins(1e6)
   layout = Layout.new(points.vectors, points.weights)
   var market = Market.new(Limits { min_size: 140, max_size: 160 })
-  var tracker = Tracker.new(layout, 10, 2), centers = starting_centers(points, 10, edit rng)
+  var tracker = Tracker.new(layout, 10, 2), centers = picked_centers(points, 10, edit rng)
   for _ in 0..20 {
     expect market.assign(points, layout, Estimate.exact(centers), edit tracker) is not :unknown
     centers = group_means(points, Partition.new(tracker.assignment.memberships(layout), 10))
@@ -116,7 +116,7 @@ test "a full group of stand-ins is remote too, and leaves most points beyond the
 test "the rounding in a remote group's costs doesn't make close calls in the town" {
   var rng = random.new(1)
   (points, limits) = (town_with_stand_ins(1e7), Limits { min_size: 140, max_size: 160 })
-  start = kmeans.refine(points, starting_centers(points, 10, edit rng), limits, 5).centers
+  start = kmeans.refine(points, picked_centers(points, 10, edit rng), limits, 5).centers
 
   // In the first round, the town's own prices are as far from 0 as the remote ones.
   expect count_sure_rounds(points, start, limits, 8) - count_sure_rounds(points, start, limits, 1)
@@ -130,7 +130,7 @@ test "it isn't sure which of two equal points to move, unless one is lighter" {
   expect count_sure_rounds(points, centers_at(points, [0, 3]), limits, 1) == sure
 }
 
-test "it isn't sure of light points that it has put the wrong way round" {
+test "it isn't sure of fillers that it has put the wrong way round" {
   points = Points.weighted([[0.0], [1.0], [2.0], [9.0]], [1.0, 1e-30, 1e-30, 1.0])
   limits = Limits { min_size: 1, max_size: 2 }
   expect count_sure_rounds(points, centers_at(points, [3, 0]), limits, 1) == 0
@@ -186,7 +186,7 @@ test "haggling leaves the flow little to do" {
   var rng = random.new(each(1..4))
   points = clumped_points(1500, 2)
   layout = Layout.new(points.vectors, points.weights)
-  estimate = Estimate.exact(starting_centers(points, 6, edit rng))
+  estimate = Estimate.exact(picked_centers(points, 6, edit rng))
   limits = Limits { min_size: 240, max_size: 260 }
   var tracker = Tracker.new(layout, 6, 2)
   var pricing = Pricing {
@@ -297,7 +297,7 @@ test "whatever reach it starts with, a sure answer is the one from scratch" (see
   var rng = random.new(seed)
   points = any_points(edit rng, rng.between(4, 16))
   count = rng.between(3, min(points.size(), 6))
-  centers = starting_centers(points, count, edit rng)
+  centers = picked_centers(points, count, edit rng)
   limits = Limits { min_size: points.size() / count, max_size: points.size().ceil_div(count) }
   layout = Layout.new(points.vectors, points.weights)
   reach = first_reach(points, layout, centers) * any_magnitude(edit rng, -3.0, 0.0)
@@ -319,8 +319,8 @@ test "whatever reach it starts with, a sure answer is the one from scratch" (see
     )
     rounding = 1e-12 * (costs[own] + prices.sum(price => price.abs()))
 
-    // A light point is placed as if it cost nothing.
-    own_cost = if layout.light.has(layout.positions[point]) { 0.0 } else { costs[own] }
+    // A filler is placed as if it cost nothing.
+    own_cost = if layout.fillers.has(layout.positions[point]) { 0.0 } else { costs[own] }
     for other, cost in costs {
       expect own_cost - prices[own] <= cost - prices[other] + rounding
     }

@@ -31,7 +31,7 @@ pub fn Space.new(points: Points, standardize: Bool, chosen: List<F64>?) -> Space
     return Space { measure: Measure { spreads: ones, importances }, moved: none }
   }
 
-  if points.has_faint_weight { fail :too_extreme }
+  if points.has_vanishing_weight { fail :too_extreme }
   measure = Measure { spreads: if standardize { spreads_of(points) } else { ones }, importances }
   Space { measure, moved: moved(points, measure) }
 }
@@ -67,7 +67,7 @@ fn moved(points: Points, measure: Measure) -> Points fails Problem {
   (axes, offsets) = (measure.axes(), toward_zero(points.vectors))
   vectors = aligned(axes, offsets)
   check_apart(axes, offsets, vectors, points.lightest())
-  points.with_vectors(stretched(axes, vectors))
+  points.with_rescaled_vectors(stretched(axes, vectors))
 }
 
 // Slides each axis until its range touches 0. Stretching rounds a coordinate in proportion to its

@@ -22,7 +22,7 @@ pub fn spreads_of(points: Points) -> List<F64> fails Problem {
       }
     })
 
-    spreads.push(deviation(points.with_vectors(offsets)))
+    spreads.push(deviation(points.with_rescaled_vectors(offsets)))
   }
 
   spreads

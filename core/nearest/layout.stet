@@ -29,12 +29,13 @@ pub const usual_scale = unit * F64(1 << top_exponent)
 // floors.
 const greatest_scale = F64(1).ldexp(380)
 
-// Whether a price divided by this weight might not fit in an F32.
-pub inline fn is_light(weight: F32) -> Bool { weight <= 1e-19 }
+// A filler weighs so little, if anything, that a price divided by its weight might not fit in an
+// F32.
+pub inline fn is_filler(weight: F32) -> Bool { weight <= 1e-19 }
 
-// How much a price counts for, in a point's squared distance. Light points aren't priced this way.
+// How much a price counts for, in a point's squared distance. Fillers aren't priced this way.
 pub inline fn leverage_on(weight: F32) -> F32 {
-  if is_light(weight) { 0.0 } else { 1.0 / weight }
+  if is_filler(weight) { 0.0 } else { 1.0 / weight }
 }
 
 pub type Layout {
@@ -46,8 +47,8 @@ pub type Layout {
   // For drawing a point by its weight.
   pub readonly lottery: Lottery,
 
-  // The positions of the light points, in order.
-  pub readonly light: List<Size>,
+  // The positions of the fillers, in order.
+  pub readonly fillers: List<Size>,
 
   // The points that are strays, in order, and what lengths are multiplied by.
   pub readonly strays: List<Size>,
@@ -72,7 +73,7 @@ pub data Region {
   // At least the distance from 0 to each middle.
   lengths: Leaf,
 
-  // The least and the most leverage that a price has on a point that isn't light.
+  // The least and the most leverage that a price has on a point that isn't a filler.
   low_leverages: Leaf,
   high_leverages: Leaf,
 }
@@ -109,13 +110,13 @@ fn Layout.of(vectors: Vectors, weights: [F64], take strays: List<Size>, scale: F
   })
 
   lottery = Lottery.new(weights.size, point => weights[point])
-  var light = List<Size>()
+  var fillers = List<Size>()
   for point, weight in weights {
-    if is_light(F32(weight)) { light.push(spare[point]) }
+    if is_filler(F32(weight)) { fillers.push(spare[point]) }
   }
 
-  light.sort_by_int(position => position)
-  Layout { order, positions: spare, regions, lottery, light, strays, scale }
+  fillers.sort_by_int(position => position)
+  Layout { order, positions: spare, regions, lottery, fillers, strays, scale }
 }
 
 pub fn Layout.is_stray(self, point: Size) -> Bool {

@@ -5,7 +5,7 @@ import ../samples { any_points, clumped_points }
 fn check_layout(points: Points) {
   layout = Layout.new(points.vectors, points.weights)
   vectors = tamed(points.vectors, points.weights)?.vectors else points.vectors
-  light = Set.of(layout.light)
+  fillers = Set.of(layout.fillers)
   expect layout.order.sorted() == List.filled_by(vectors.size, point => point)
   for position, point in layout.order {
     expect layout.positions[point] == position
@@ -21,8 +21,8 @@ fn check_layout(points: Points) {
 
     check_bounds(region, block, offsets.map(offset => F64(offset[position % lanes])))
     weight = points.weights[point]
-    expect light.has(position) == (F32(weight) <= 1e-19)
-    if light.has(position) { continue }
+    expect fillers.has(position) == (F32(weight) <= 1e-19)
+    if fillers.has(position) { continue }
     leverage = region.blocks[block].leverages[position % block_size / lanes]
     expect is_at_most(F64(region.low_leverages[block]), 1.0 / weight, 2)
     expect is_at_most(1.0 / weight, F64(leverage), 2) and leverage <= region.high_leverages[block]

@@ -103,7 +103,7 @@ pub fn Tracker.follow(
 
   if not @rivals.remote.is_empty() { @forget_leads() }
   if @rivals.is_priced {
-    for position in layout.light { @forget_lead(position) }
+    for position in layout.fillers { @forget_lead(position) }
   }
 
   @rivals.reprice(none)
@@ -124,7 +124,7 @@ fn Tracker.follow_plainly(edit self, points: Vectors, layout: Layout, centers: V
 }
 
 // Puts each point where its weighted squared distance less the group's price is lowest. Rounding
-// may get that wrong for a point with almost no lead, but such a point is movable. Light points are
+// may get that wrong for a point with almost no lead, but such a point is movable. Fillers are
 // left where they are, and aren't listed as movable. The layout has to be able to score the
 // centers.
 pub fn Tracker.follow_at_prices(

@@ -1,7 +1,7 @@
 import random { Rng }
 import ../means { group_means }
 import ../partition { Partition }
-import ../plain/seeding { starting_centers }
+import ../plain/seeding { picked_centers }
 import ../points { Points }
 import ../rounding { Fuzzy, exactly, fuzzy_squared_distance, last_where }
 import ../samples { Site, any_magnitude, any_points, centers_among, grid_vectors, mirror, nudge }
@@ -100,7 +100,7 @@ test "skipping changes nothing as a center creeps up to a tie, and past it" {
 test "over a run of k-means, most distances are skipped and no point is misplaced" {
   var rng = random.new(3)
   points = Points.new(grid_vectors(edit rng, 5000, 2, 1000))
-  var tracker = Follower.new(points.vectors, starting_centers(points, 8, edit rng))
+  var tracker = Follower.new(points.vectors, picked_centers(points, 8, edit rng))
   var checked = 0
   for _ in 0..20 {
     centers = group_means(points, Partition.new(tracker.nearest(), 8))
@@ -159,7 +159,7 @@ fn excess_distance(vector: [F64], own: [F64], other: [F64]) -> F64 {
 fn Tracker.check_leads(self, points: Points, layout: Layout, centers: Vectors, pricing: Pricing) {
   movable = Set.of(@movable)
   for position, point in layout.order {
-    if layout.is_stray(point) or (@is_priced() and layout.light.has(position)) { continue }
+    if layout.is_stray(point) or (@is_priced() and layout.fillers.has(position)) { continue }
     (own, weight) = (Int(@assignment.group_at(position)), points.weights[point])
     (block, leaf) = (position / block_size, position / lanes % lanes)
     leads = List.filled_by(centers.size, other => {
@@ -215,7 +215,7 @@ test "no leaf keeps more lead than it has, and every point within reach is movab
   }
 }
 
-test "prices leave a light point where it is, and it finds its center again without them" {
+test "prices leave a filler where it is, and it finds its center again without them" {
   points = Points.weighted([[0.0], [1.0], [9.0]], [1.0, each(0.0, 1e-30), 1.0])
   layout = Layout.new(points.vectors, points.weights)
   estimate = Estimate.exact(vectors_of([copy points.vectors.at(2), copy points.vectors.at(0)], 1.0))

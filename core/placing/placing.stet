@@ -1,7 +1,7 @@
 // Places a batch of newcomers in a summary's groups.
 
 import ../limits { Room, all_fit }
-import ../measuring/newcomers { Newcomers }
+import ../measuring/gauge { Gauge }
 import ../partition { Partition, size_of }
 import ../problem { Problem }
 import ../summary { Summary }
@@ -32,12 +32,10 @@ pub fn place(summary: Summary, batch: [List<F64>], weights: [F64]) -> Placement 
   rooms = free_rooms(summary, batch.size)
 
   measure = summary.measure()
-  newcomers = Newcomers.new(measure.axes(), summary.centers, batch)
-  nearest = newcomers.nearest()
+  gauge = Gauge.new(measure.axes(), summary.centers, batch)
+  nearest = gauge.nearest()
   var partition = Partition.new(nearest, rooms.size)
-  if not all_fit(partition.sizes, rooms) {
-    partition = seated(newcomers.gaps(nearest), weights, rooms)
-  }
+  if not all_fit(partition.sizes, rooms) { partition = seated(gauge.gaps(nearest), weights, rooms) }
 
   distances = List.filled_by(batch.size, newcomer => {
     measure.distance(batch[newcomer], summary.centers[partition.memberships[newcomer]])

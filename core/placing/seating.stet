@@ -22,33 +22,35 @@ pub fn seated(gaps: Vectors, weights: [F64], rooms: [Room]) -> Partition fails P
   }
 
   everyone = List.filled_by(weights.size, row => row)
-  heavy = everyone.filter(row => weights[row] > 0.0)
-  first = cheapest(Table.weighted(gaps, heavy, weights), rooms)
+  weighty = everyone.filter(row => weights[row] > 0.0)
+  first = cheapest(Table.weighted(gaps, weighty, weights), rooms)
 
-  light = everyone.filter(row => weights[row] == 0.0)
+  weightless = everyone.filter(row => weights[row] == 0.0)
   left = List.filled_by(rooms.size, group => {
     Room { min_size: 0, max_size: rooms[group].max_size - first.sizes[group] }
   })
 
-  second = cheapest(Table { gaps, rows: light, weights: light.map(_ => 1.0) }, left)
+  second = cheapest(Table { gaps, rows: weightless, weights: weightless.map(_ => 1.0) }, left)
   Partition.new(merged(weights, first.memberships, second.memberships), rooms.size)
 }
 
-fn merged(weights: [F64], heavy: [Int], light: [Int]) -> List<Int> {
+fn merged(weights: [F64], weighty: [Int], weightless: [Int]) -> List<Int> {
   claim result.size == weights.size
   claim every group: Int {
-    size_of(result, group) <= size_of(heavy, group) + size_of(light, group)
+    size_of(result, group) <= size_of(weighty, group) + size_of(weightless, group)
   }
 
   var groups = List<Int>(), taken = 0
   for row, weight in weights {
-    invariant groups.size == row and 0 <= taken <= heavy.size and 0 <= row - taken <= light.size
+    invariant groups.size == row
+      and 0 <= taken <= weighty.size
+      and 0 <= row - taken <= weightless.size
     invariant every group: Int {
       size_of(groups, group)
-        == size_of(heavy[..taken], group) + size_of(light[..row - taken], group)
+        == size_of(weighty[..taken], group) + size_of(weightless[..row - taken], group)
     }
 
-    groups.push(if weight > 0.0 { heavy[taken] } else { light[row - taken] })
+    groups.push(if weight > 0.0 { weighty[taken] } else { weightless[row - taken] })
     taken += Int(weight > 0.0)
   }
 

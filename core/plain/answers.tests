@@ -260,7 +260,7 @@ fn check_any_start(seed: Int) {
     options.importances = any_importances(edit rng, points.vectors.dimensions)
   }
 
-  if points.has_faint_weight {
+  if points.has_vanishing_weight {
     expect clusters.divide(points, count, edit rng, options) fails :too_extreme
     return
   }

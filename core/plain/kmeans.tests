@@ -7,7 +7,7 @@ import /core/limits { Limits }
 import ./means { group_means, weights_in_groups }
 import /core/partition { Partition }
 import /core/points { Points }
-import ./seeding { starting_centers }
+import ./seeding { picked_centers }
 import /core/vectors { Vectors, squared_distance }
 
 pub data Fit { partition: Partition, centers: Vectors, has_settled: Bool }
@@ -23,9 +23,9 @@ pub fn best_fit(
 ) -> Fit {
   require limits.allow_count(count, points.size())
 
-  var best = refine(points, starting_centers(points, count, edit rng), limits, max_rounds)
+  var best = refine(points, picked_centers(points, count, edit rng), limits, max_rounds)
   for _ in 1..attempts {
-    fit = refine(points, starting_centers(points, count, edit rng), limits, max_rounds)
+    fit = refine(points, picked_centers(points, count, edit rng), limits, max_rounds)
     if fit.is_closer_than(best, points) { best = fit }
   }
 

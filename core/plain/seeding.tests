@@ -1,4 +1,4 @@
-// Spreads out the starting centers, by greedy k-means++.
+// Picks the centers that an attempt begins with, and spreads them out by greedy k-means++.
 
 import math
 import random { Rng }
@@ -7,7 +7,7 @@ import /core/vectors { Vectors, squared_distance }
 
 // Each center is one of the points. After the first, it's the best of a few candidates, which are
 // drawn in proportion to their weight times their squared distance from the centers so far.
-pub fn starting_centers(points: Points, count: Size, edit rng: Rng) -> Vectors {
+pub fn picked_centers(points: Points, count: Size, edit rng: Rng) -> Vectors {
   require count >= 1
 
   first = rng.weighted(points.weights) else panic("some point has weight")

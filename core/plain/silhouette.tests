@@ -19,10 +19,10 @@ type Lanes = [F64; lanes]
 pub fn silhouettes(points: Points, partitions: [Partition]) -> List<List<Silhouette>> {
   var tallies = partitions.map(partition => Tally.new(points, partition))
   for first in 0..points.size() by lanes {
-    batch_size = min(lanes, points.size() - first)
-    sum_distances(points.vectors, batch_at(points.vectors, first, batch_size), edit tallies)
+    pack_size = min(lanes, points.size() - first)
+    sum_distances(points.vectors, pack_at(points.vectors, first, pack_size), edit tallies)
     for edit tally in tallies {
-      for lane in 0..batch_size { tally.scores.push(tally.score(first + lane, lane)) }
+      for lane in 0..pack_size { tally.scores.push(tally.score(first + lane, lane)) }
     }
   }
 
@@ -49,7 +49,7 @@ type Tally {
   group_weights: List<F64>,
   rest_weights: List<F64>,
 
-  // The weighted sum of distances to each group, from each point of the current batch.
+  // The weighted sum of distances to each group, from each point of the current pack.
   sums: List<Lanes>,
   scores: List<Silhouette> = [],
 }
@@ -90,22 +90,22 @@ fn Tally.score(self, point: Int, lane: Int) -> Silhouette {
 }
 
 // Returns each axis's coordinates for a run of points, one point to a lane.
-fn batch_at(vectors: Vectors, first: Int, size: Int) -> List<Lanes> {
-  var batch = List.filled(vectors.dimensions, [0.0; lanes])
+fn pack_at(vectors: Vectors, first: Int, size: Int) -> List<Lanes> {
+  var pack = List.filled(vectors.dimensions, [0.0; lanes])
   for lane in 0..size {
-    for axis, x in vectors.at(first + lane) { batch[axis][lane] = x }
+    for axis, x in vectors.at(first + lane) { pack[axis][lane] = x }
   }
 
-  batch
+  pack
 }
 
-fn sum_distances(vectors: Vectors, batch: [Lanes], edit tallies: [Tally]) {
+fn sum_distances(vectors: Vectors, pack: [Lanes], edit tallies: [Tally]) {
   for edit tally in tallies { tally.sums.fill([0.0; lanes]) }
 
   for other in 0..vectors.size {
     var distances = [0.0; lanes]
     for axis, x in vectors.at(other) {
-      coordinates = batch[axis]
+      coordinates = pack[axis]
       for lane in 0..lanes {
         distances[lane] += (coordinates[lane] - x) * (coordinates[lane] - x)
       }

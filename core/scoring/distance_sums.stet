@@ -1,9 +1,9 @@
-// Adds up the weighted distances from a batch of points to the members of some groups.
+// Adds up the weighted distances from a pack of points to the members of some groups.
 //
 // Each sum takes its terms in the order of the points, so it's rounded as a plain loop's would be.
 
 import masks
-import ../lanes/batch { Batch, filled, row_size, rows }
+import ../lanes/pack { Pack, filled, row_size, rows }
 import ../partition { Partition }
 import ../points { Points }
 
@@ -42,11 +42,11 @@ inline fn Roster.members(self, run: Int, group: Int) -> u64 {
 
 // Returns a sum for each of the `groups`. A point that's in several of them is measured only once.
 pub simd fn sum_distances(
-  coordinates: [Batch],
+  coordinates: [Pack],
   points: Points,
   rosters: [Roster],
   groups: [Group],
-) -> List<Batch> {
+) -> List<Pack> {
   var sums = List.filled(groups.size, filled(0.0)), members = List.filled(groups.size, u64(0))
   var terms = List.filled(min(points.size(), run_size) + 1, filled(0.0))
   for first in 0..points.size() by run_size {
@@ -78,11 +78,11 @@ inline fn mask_of<T: Plain>(items: [T], passes: fn(T) -> Bool) -> u64 {
 // arithmetic can go on beside them, so each point's are taken while the next one's squares are
 // summed. The last item of `terms` is a spare, which stands in for the point before the first.
 inline fn measure_run(
-  coordinates: [Batch],
+  coordinates: [Pack],
   points: Points,
   first: Int,
   needed: u64,
-  edit terms: [Batch],
+  edit terms: [Pack],
 ) {
   var left = needed, previous = terms.size - 1, weight = 0.0
   while left != 0 {
@@ -123,7 +123,7 @@ inline fn take_roots(edit row: [F64; row_size], weight: F64) {
   for lane in 0..row_size { row[lane] = weight * roots[lane] }
 }
 
-inline fn add_terms(terms: [Batch], members: u64, edit total: Batch) {
+inline fn add_terms(terms: [Pack], members: u64, edit total: Pack) {
   var left = members, sum = filled(0.0)
   for row in 0..rows {
     for lane in 0..row_size { sum[row][lane] = total[row][lane] }

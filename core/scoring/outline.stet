@@ -5,7 +5,7 @@
 // Both follow from the point's distance to the group's mean, and a few moments of the group.
 
 import ../fit { Fit }
-import ../lanes/batch { Batch, filled, row_size, rows }
+import ../lanes/pack { Pack, filled, row_size, rows }
 import ../points { Points, unit }
 import ../vectors { unrolled }
 
@@ -105,7 +105,7 @@ fn Moments.outline(self, center: [F64], correction: [F64]) -> Outline {
 }
 
 // Returns each point's squared distance from the group's mean, which the bounds below take.
-pub inline fn Outline.gaps(self, coordinates: [Batch]) -> Batch {
+pub inline fn Outline.gaps(self, coordinates: [Pack]) -> Pack {
   var gaps = filled(0.0)
   for axis, along in coordinates {
     (center, correction) = (@center[axis], @correction[axis])

@@ -1,5 +1,5 @@
 import random { Rng }
-import ../lanes/batch { coordinates_of }
+import ../lanes/pack { coordinates_of }
 import ../partition { Partition }
 import ../samples { Site, any_magnitude }
 import ../vectors { Vectors, squared_distance }

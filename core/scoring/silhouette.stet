@@ -6,7 +6,7 @@
 // distances that are.
 
 import ../fit { Fit }
-import ../lanes/batch { Batch, batch_size, coordinates_of, filled, row_mask, row_size, rows }
+import ../lanes/pack { Pack, pack_size, coordinates_of, filled, row_mask, row_size, rows }
 import ../means { least_weights }
 import ../partition { Partition }
 import ../points { Points }
@@ -24,22 +24,22 @@ pub fn silhouettes(points: Points, fits: [Fit]) -> List<List<Silhouette>> {
   rosters = fits.map(fit => Roster.new(fit.partition))
   order = alike_together(points, fits, surveys)
 
-  // There's a column for each partition and batch. It holds the weight of the rest of each point's
+  // There's a column for each partition and pack. It holds the weight of the rest of each point's
   // group, until the point's score takes its place.
-  var by_batch = transposed(threads.filled_by(points, fits.size, at => {
+  var by_pack = transposed(threads.filled_by(points, fits.size, at => {
     rest = surveys[at].rest_weights(points, fits[at].partition)
-    order.chunks(batch_size).map(chosen => chosen.map(point => rest[point]))
+    order.chunks(pack_size).map(chosen => chosen.map(point => rest[point]))
   }))
 
-  by_batch.parallel_each((batch, edit columns) => {
-    score_batch(points, fits, surveys, rosters, order.chunk_up_to(batch, batch_size), edit columns)
+  by_pack.parallel_each((pack, edit columns) => {
+    score_pack(points, fits, surveys, rosters, order.chunk_up_to(pack, pack_size), edit columns)
   })
 
   var all = List<List<Silhouette>>()
-  for columns in take transposed(by_batch) {
+  for columns in take transposed(by_pack) {
     var scores = List<Silhouette>.filled(points.size(), 0.0)
-    for batch, column in columns {
-      for lane, point in order.chunk_up_to(batch, batch_size) { scores[point] = column[lane] }
+    for pack, column in columns {
+      for lane, point in order.chunk_up_to(pack, pack_size) { scores[point] = column[lane] }
     }
 
     all.push(scores)
@@ -73,16 +73,16 @@ pub fn average(points: Points, scores: [Silhouette]) -> Silhouette {
   (sum / total).round_to(average_places) + 0.0
 }
 
-// Orders the points so that those in a batch need mostly the same groups.
+// Orders the points so that those in a pack need mostly the same groups.
 fn alike_together(points: Points, fits: [Fit], surveys: [Survey]) -> List<Int> {
   var order = List.filled_by(points.size(), point => point)
-  if points.size() <= batch_size { return order }
+  if points.size() <= pack_size { return order }
 
   // A key is the point's group in the last partition, and then as many of its needs as fit. Those
   // are read as a Gray code, so that keys which are close differ in few needs.
   finest = (fits.last() else return order).partition
   var keys = copy finest.memberships
-  keys.parallel_chunks(batch_size, (first, edit chunk) => {
+  keys.parallel_chunks(pack_size, (first, edit chunk) => {
     chosen = order[first..first + chunk.size]
     coordinates = coordinates_of(points.vectors, chosen)
     var room = Int.max_value() / finest.sizes.size
@@ -100,7 +100,7 @@ fn alike_together(points: Points, fits: [Fit], surveys: [Survey]) -> List<Int> {
   order
 }
 
-fn score_batch(
+fn score_pack(
   points: Points,
   fits: [Fit],
   surveys: [Survey],
@@ -166,7 +166,7 @@ fn Survey.score(
   own: Int,
   rest_weight: F64,
   groups: [Group],
-  sums: [Batch],
+  sums: [Pack],
   lane: Size,
 ) -> Silhouette {
   if rest_weight == 0.0 or @weights.size == 1 { return 0.0 }
@@ -185,14 +185,14 @@ fn Survey.score(
 }
 
 // Returns a mask for each group, of the `chosen` points that are in it or may be closest to it.
-simd fn Survey.needs(self, coordinates: [Batch], chosen: [Int], partition: Partition) -> List<u64> {
+simd fn Survey.needs(self, coordinates: [Pack], chosen: [Int], partition: Partition) -> List<u64> {
   var own = filled(-1.0), needs = List.filled(@outlines.size, u64(0))
   for lane, point in chosen {
     own[lane / row_size][lane % row_size] = F64(partition.memberships[point])
     needs[partition.memberships[point]] |= u64(1) << lane
   }
 
-  var gaps = List<Batch>(), closest = filled(F64.infinity())
+  var gaps = List<Pack>(), closest = filled(F64.infinity())
   for group, outline in @outlines {
     gaps.push(outline.gaps(coordinates))
     gap = gaps[group]
@@ -207,7 +207,7 @@ simd fn Survey.needs(self, coordinates: [Batch], chosen: [Int], partition: Parti
 
   // Far more than rounding can change the bounds, or the sums that they stand for.
   margin = 1.0 + 1e-12 * F64(partition.memberships.size + coordinates.size)
-  in_use = u64.max_value() >> (batch_size - chosen.size)
+  in_use = u64.max_value() >> (pack_size - chosen.size)
   for group, outline in @outlines {
     gap = gaps[group]
     var beyond: u64 = 0

@@ -70,7 +70,7 @@ fn compact_groups(edit rng: random.Rng, points: Points, count: Size) -> Partitio
 
 test "skipping far groups changes no bit of any score" (seed: Int) {
   var rng = random.new(seed)
-  points = any_points(edit rng, rng.between(1, 3 * batch_size + 1))
+  points = any_points(edit rng, rng.between(1, 3 * pack_size + 1))
   partitions = List.filled_by(2, _ => {
     compact_groups(edit rng, points, rng.between(1, min(points.size(), 70)))
   })
@@ -78,7 +78,7 @@ test "skipping far groups changes no bit of any score" (seed: Int) {
   expect silhouettes_of(points, partitions) == plain.silhouettes(points, partitions)
 }
 
-// In a full batch, a group that one point wrongly skipped would often be measured for another.
+// In a full pack, a group that one point wrongly skipped would often be measured for another.
 test "a point that's scored by itself skips no group that matters" (seed: Int) {
   var rng = random.new(seed)
   points = any_points(edit rng, rng.between(1, 40))
@@ -88,7 +88,7 @@ test "a point that's scored by itself skips no group that matters" (seed: Int) {
   expected = plain.silhouettes(points, [partition])[0]
   for point, rest in survey.rest_weights(points, partition) {
     var columns: List<List<F64>> = [[rest]]
-    score_batch(points, [fit], [survey], [roster], [point], edit columns)
+    score_pack(points, [fit], [survey], [roster], [point], edit columns)
     expect columns[0][0] == expected[point]
   }
 }

@@ -1,4 +1,4 @@
-// Each point's squared distance from the nearest of the starting centers so far.
+// Each point's squared distance from the nearest of the centers that have been picked so far.
 //
 // The gaps are exact. Single precision only finds the points that a center could come closer to,
 // and estimates how much it would gain.

@@ -1,4 +1,4 @@
-// Spreads out the starting centers, by greedy k-means++.
+// Picks the centers that an attempt begins with, and spreads them out by greedy k-means++.
 //
 // Each choice is first made from estimates that come with a bound on their error. Only if that's
 // too close to call does it take a pass over all the points.
@@ -13,7 +13,7 @@ import ./gaps { Gaps }
 
 // Each center is one of the points. After the first, it's the best of a few candidates, which are
 // drawn in proportion to their weight times their squared distance from the centers so far.
-pub fn starting_centers(points: Points, layout: Layout, count: Size, edit rng: Rng) -> Vectors {
+pub fn picked_centers(points: Points, layout: Layout, count: Size, edit rng: Rng) -> Vectors {
   require count >= 1
 
   claim result.size == count
@@ -45,7 +45,7 @@ pub fn starting_centers(points: Points, layout: Layout, count: Size, edit rng: R
   centers
 }
 
-// Draws as many random numbers as `starting_centers` does, unless it has to repeat a center.
+// Draws as many random numbers as `picked_centers` does, unless it has to repeat a center.
 pub fn skip_seeding(count: Size, edit rng: Rng) {
   for _ in 0..1 + (count - 1) * candidate_count(count) { _ = rng.float() }
 }

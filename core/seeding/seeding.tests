@@ -5,7 +5,7 @@ import ../samples { any_magnitude, any_points, clumped_points }
 
 fn sorted_starts(points: Points, count: Size, seed: Int) -> List<F64> {
   var rng = random.new(seed)
-  centers = starting_centers(points, Layout.new(points.vectors, points.weights), count, edit rng)
+  centers = picked_centers(points, Layout.new(points.vectors, points.weights), count, edit rng)
   List.filled_by(count, group => points.unscaled(centers.at(group))[0]).sorted_by(x => x)
 }
 
@@ -35,8 +35,8 @@ test "estimates choose the plain centers, with the same random numbers" (seed: I
   points = any_points(edit rng, rng.between(1, [20, 700][rng.below(2)]))
   count = rng.between(1, min(points.size(), 15))
   var twin = copy rng
-  centers = starting_centers(points, Layout.new(points.vectors, points.weights), count, edit rng)
-  expect centers == plain.starting_centers(points, count, edit twin)
+  centers = picked_centers(points, Layout.new(points.vectors, points.weights), count, edit rng)
+  expect centers == plain.picked_centers(points, count, edit twin)
   expect rng.next() == twin.next()
 }
 

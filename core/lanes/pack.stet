@@ -5,18 +5,18 @@ import ./leaf { lesser }
 
 pub const rows = 8
 pub const row_size = 8
-pub const batch_size = rows * row_size
+pub const pack_size = rows * row_size
 
 pub type Row = [F64; row_size]
 pub type Lane = Int where 0 <= it < row_size
 
-// One number for each point of a batch.
-pub type Batch = [Row; rows]
+// One number for each point of a pack.
+pub type Pack = [Row; rows]
 
-pub inline fn filled(x: F64) -> Batch { [[x; row_size]; rows] }
+pub inline fn filled(x: F64) -> Pack { [[x; row_size]; rows] }
 
 // Returns each axis's coordinates for the `chosen` points. Lanes that are left over hold 0.
-pub fn coordinates_of(vectors: Vectors, chosen: [Int]) -> List<Batch> {
+pub fn coordinates_of(vectors: Vectors, chosen: [Int]) -> List<Pack> {
   var coordinates = List.filled(vectors.dimensions, filled(0.0))
   for lane, point in chosen {
     for axis, x in vectors.at(point) { coordinates[axis][lane / row_size][lane % row_size] = x }
