@@ -10,17 +10,16 @@
 import ./fit { fills, within_choices, within_limits }
 import ./limits { Limits }
 import ./market/appraisal { appraise_weightless }
-import ./market/flow { CloseCalls }
-import ./market/market { Market, Verdict }
+import ./market/market { Market }
+import ./market/verdict { Verdict }
 import ./means { group_means }
-import ./nearest/assignment { Assignment, Snapshot, order_keeps_sizes }
+import ./nearest/assignment { Snapshot, order_keeps_sizes }
 import ./nearest/layout { Layout }
 import ./nearest/nearest { Tracker }
 import ./partition { Partition }
 import ./points { Points }
 import ./solver/choices { Choices }
 import ./solver/costs { Distances }
-import ./solver/polish { cheapest }
 import ./sums/tally { Cost, Tally }
 import ./sums/whole_sums { WholeSums }
 import ./vectors { Estimate, Vectors }
@@ -82,7 +81,7 @@ pub fn refine(
     var exact = whole?.means(points, start.size)
     if exact is none and not attempt.assign_by_estimate(tally) {
       attempt.tracker.undo_round()
-      partition = attempt.partition()
+      partition = attempt.tracker.assignment.partition(layout)
       means = group_means(points, partition)
       if not attempt.is_tied {
         tally = Tally.around_means(points, layout, attempt.tracker.assignment, means)
@@ -113,7 +112,7 @@ pub fn refine(
   }
 
   if not is_seated and attempt.has_weightless_points() and not attempt.has_weightless_group() {
-    attempt.seat_weightless(group_means(points, attempt.partition()))
+    attempt.seat_weightless(group_means(points, attempt.tracker.assignment.partition(layout)))
   }
 
   Outcome { snapshot: attempt.tracker.assignment.snapshot(), cost: tally.cost(), has_settled }
@@ -173,43 +172,13 @@ fn Attempt.assign_exactly(edit self, centers: Vectors) {
 
   @last_centers = centers
   verdict = @assign_quickly(Estimate.exact(centers))
-  @is_tied = verdict is :close(_, _) or @tracker.has_doubts
-  is_decided = match take verdict {
-    :sure => true
-    :close(calls, prices) => @decide(calls, prices, centers)
-    :unknown => false
-  }
-
-  if not is_decided {
+  @is_tied = verdict is :close(_) or @tracker.has_doubts
+  if not verdict.conclude(Distances { points: @points, centers }, @limits, @layout, edit @tracker) {
     nearest = @nearest(centers)
     @adopt(within_limits(@points, centers, @limits, nearest))
   }
 
   if @needs_seating() { @seat_weightless(centers) }
-}
-
-// Gives the exact solver just the close calls, and the seats that the other points leave. That
-// isn't proved to keep the limits, so it returns whether it did.
-fn Attempt.decide(
-  edit self,
-  take calls: CloseCalls,
-  take prices: List<F64>,
-  centers: Vectors,
-) -> Bool {
-  claim @tracker.assignment.continues(old @tracker.assignment)
-  claim if result { @keeps_limits() }
-
-  positions = calls.movers.map(point => @layout.positions[point])
-  homes = positions.map(position => Int(@tracker.assignment.group_at(position)))
-  var taken = copy @tracker.assignment.sizes
-  for home in homes { taken[home] -= 1 }
-
-  movers = @points.subset(calls.movers)
-  calls.movers = List.filled_by(homes.size, at => at)
-  rooms = taken.map(size => @limits.room_beyond(size))
-  chosen = cheapest(Distances { points: movers, centers }, rooms, calls.choices(homes, prices))
-  for at, group in chosen.memberships { @tracker.place(positions[at], u32(group)) }
-  @limits.allow_sizes(@tracker.assignment.sizes)
 }
 
 fn Attempt.seat_weightless(edit self, centers: Vectors) {
@@ -218,7 +187,7 @@ fn Attempt.seat_weightless(edit self, centers: Vectors) {
   claim @is_for(old @points, centers.size, old @limits) and @keeps_limits()
   claim @tracker.assignment.continues(old @tracker.assignment)
 
-  var choices = Choices.weightless(@points, @partition())
+  var choices = Choices.weightless(@points, @tracker.assignment.partition(@layout))
   choices.prices = appraise_weightless(@points, @layout, @tracker.assignment, centers, @limits)
   @adopt(within_choices(@points, centers, @limits, choices))
 }
@@ -259,16 +228,6 @@ fn Attempt.matches(self, snapshot: Snapshot) -> Bool {
 fn Attempt.nearest(edit self, centers: Vectors) -> List<Int> {
   @tracker.follow(@points.vectors, @layout, Estimate.exact(centers))
   @tracker.assignment.memberships(@layout)
-}
-
-fn Attempt.partition(self) -> Partition {
-  proved require @tracker.assignment.groups.size == @layout.order.size
-
-  claim result.memberships.size == @layout.order.size and result.sizes == @tracker.assignment.sizes
-
-  memberships = @tracker.assignment.memberships(@layout)
-  proof order_keeps_sizes(memberships, @tracker.assignment.groups, @layout)
-  Partition.new(memberships, @tracker.assignment.sizes.size)
 }
 
 fn Attempt.adopt(edit self, partition: Partition) {

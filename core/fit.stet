@@ -8,7 +8,7 @@ import ./points { Points }
 import ./solver/balance { balanced }
 import ./solver/choices { Choices }
 import ./solver/costs { Distances }
-import ./solver/polish { cheapest }
+import ./solver/solver { cheapest }
 import ./vectors { Vectors, squared_distance }
 
 pub data Fit { partition: Partition, centers: Vectors, has_settled: Bool }

@@ -17,6 +17,8 @@ pub fn Limits.quota(self, size: Int, price: F64) -> Int { @room().quota(size, pr
 
 pub fn Limits.room(self) -> Room { Room { min_size: @min_size, max_size: @max_size } }
 
+pub fn Limits.rooms(self, count: Size) -> List<Room> { List.filled(count, @room()) }
+
 // The limits on how many more points may join a group of this size.
 pub fn Limits.room_beyond(self, size: Int) -> Room {
   Room { min_size: max(@min_size - size, 0), max_size: @max_size - size }

@@ -18,7 +18,7 @@ import ./points { Points }
 import ./problem { Problem }
 import ./solver/choices { Choices }
 import ./solver/costs { Costs }
-import ./solver/polish
+import ./solver/solver { cheapest }
 import ./vectors { Estimate, Vectors }
 
 pub fn check_centers(centers: [List<F64>], count: Int, points: Points) fails Problem {
@@ -56,21 +56,22 @@ pub fn first_groups(
   if limits.allow_sizes(nearest.sizes) { return nearest }
 
   costs = Excesses { gauge, weights: points.weights, nearest: nearest.memberships }
-  choices = close_calls(points, gauge, limits) else Choices.all(nearest)
-  partition = costs.cheapest(choices, centers.size, limits)
+  rooms = limits.rooms(centers.size)
+  partition = by_market(points, costs, limits) else cheapest(costs, rooms, Choices.all(nearest))
 
   // The weightless points' seats only matter yet if they're all that a group has.
   if least_weights(points, partition).all(least => least == 0.0) { return partition }
-  costs.cheapest(Choices.weightless(points, partition), centers.size, limits)
+  cheapest(costs, rooms, Choices.weightless(points, partition))
 }
 
-// The exact solver moves one point at a time, so the market settles all that it can first. This
-// returns none if that's nothing.
-fn close_calls(points: Points, gauge: Gauge, limits: Limits) -> Choices? {
-  proved require gauge.size() == points.size()
+// The exact solver moves one point at a time, so the market leaves it only the close calls. This
+// returns none if the market can't help.
+fn by_market(points: Points, costs: Excesses, limits: Limits) -> Partition? {
+  proved require costs.gauge.size() == points.size()
 
-  claim if result is some(choices) { choices.homes.size == points.size() }
+  claim if result is some(partition) { fills(partition, points, costs.gauge.count, limits) }
 
+  gauge = costs.gauge
   moved = points.with_vectors_as_given(stretched(gauge.axes, gauge.points()))
   centers = stretched(gauge.axes, gauge.centers())
   estimate = Estimate { centers, error: measuring_error(moved, centers) }
@@ -78,12 +79,8 @@ fn close_calls(points: Points, gauge: Gauge, limits: Limits) -> Choices? {
   layout = Layout.new(moved.vectors, moved.weights)
   var market = Market.new(limits), tracker = Tracker.new(layout, centers.size, centers.dimensions)
   verdict = market.assign(moved, layout, estimate, edit tracker)
-  homes = tracker.assignment.memberships(layout)
-  match take verdict {
-    :sure => Choices { movers: [], homes, destinations: [], prices: List.filled(centers.size, 0.0) }
-    :close(calls, prices) => calls.choices(homes, prices)
-    :unknown => none
-  }
+  if not verdict.conclude(costs, limits, layout, edit tracker) { return none }
+  tracker.assignment.partition(layout)
 }
 
 // Stretching rounds the points and the centers, and an excess is rounded too. Together they change
@@ -144,11 +141,4 @@ pub Excesses is Costs {
   }
 
   inline fn are_together(self, a: Int, b: Int) -> Bool { @gauge.at(a) == @gauge.at(b) }
-}
-
-fn Excesses.cheapest(self, choices: Choices, count: Size, limits: Limits) -> Partition {
-  claim result.memberships.size == choices.homes.size
-  claim result.sizes.size == count and limits.allow_sizes(result.sizes)
-
-  polish.cheapest(self, List.filled(count, limits.room()), choices)
 }

@@ -18,11 +18,9 @@ test "the market never changes a first assignment, though stretching splits its 
   gauge = Gauge.new(measure.axes(), vectors[..count], vectors[count..])
   nearest = Partition.new(gauge.nearest(), count)
   limits = any_limits(edit rng, size, count)
-  choices = close_calls(points, gauge, limits) else return
-
   costs = Excesses { gauge, weights: points.weights, nearest: nearest.memberships }
-  quick = costs.cheapest(choices, count, limits).memberships
-  for point, group in costs.cheapest(Choices.all(nearest), count, limits).memberships {
+  quick = by_market(points, costs, limits)?.memberships else return
+  for point, group in cheapest(costs, limits.rooms(count), Choices.all(nearest)).memberships {
     expect quick[point] == group or points.weights[point] == 0.0
   }
 }

@@ -2,15 +2,15 @@
 //
 // This is the minimum-cost flow that balance.stet describes, with its quotas, pool and prices. But
 // it starts from the last round's prices, which leave few points to move, and each search finds
-// several routes. It also rounds its sums and breaks ties as they fall, so any close calls are
-// left to `balance`.
+// several routes. It also rounds its sums and breaks ties as they fall, so it lists any close
+// calls for the exact solver to decide (see verdict.stet).
 
 import graph { Graph }
 import masks
 import ../lanes/leaf { each_bit, greater, lesser }
 import ../lanes/pack { Row, least_in, row_mask, row_size }
 import ../limits { Limits }
-import ../solver/choices { Choices }
+import ../solver/solver { CloseCalls }
 import ./exchange { Exchange }
 
 // The lists have an item for each group, and then one for the pool.
@@ -344,13 +344,6 @@ pub simd fn Flow.shortfall(edit self, groups: [Size]) -> F64 {
   -least_in(lowest)
 }
 
-// The points that may be elsewhere in a cheapest assignment, and where those of each group may be.
-pub data CloseCalls { movers: List<Size>, destinations: List<List<Size>> }
-
-pub fn CloseCalls.choices(take self, take homes: List<Int>, take prices: List<F64>) -> Choices {
-  Choices { movers: @movers, homes, destinations: @destinations, prices, are_close_calls: true }
-}
-
 // Any other assignment within the limits differs from this one by cycles of steps. This lists the
 // groups on those cycles in which no step costs more than `tolerance`, once prices are counted.
 pub fn Flow.close_groups(edit self, tolerance: F64, dimensions: Size) -> List<Size> {
@@ -363,36 +356,44 @@ pub fn Flow.close_groups(edit self, tolerance: F64, dimensions: Size) -> List<Si
   groups.keys()
 }
 
-// Returns none if there are no such cycles, or they move only weightless points.
+// Returns none if there are no such cycles, or they move only weightless points. `prices` are the
+// ones for the exact solver to start from.
 pub fn Flow.close_calls(
   edit self,
   tolerance: F64,
+  prices: [F64],
   weights: [F64],
   dimensions: Size,
 ) -> CloseCalls? {
   steps = @close_steps(tolerance, dimensions)
   if steps.is_empty() { return none }
 
-  var destinations = List.filled(@pool(), List<Size>()), movers = List<Size>()
+  var destinations = List.filled(@pool(), List<Size>()), seats = List<(Size, Int)>()
   for (from, to) in steps { destinations[from].push(to) }
   for member in @exchange.members {
     is_close = destinations[member.group].any(to => {
       @exchange.cost_for(member, to) + @prices[member.group] - @prices[to] <= tolerance
     })
 
-    if is_close {
-      movers.extend(@exchange.enrolled[member.first..member.first + member.count])
+    if not is_close { continue }
+    for point in @exchange.enrolled[member.first..member.first + member.count] {
+      seats.push((point, member.group))
     }
   }
 
-  if movers.all(point => weights[point] == 0.0) { return none }
+  if seats.all(((point, _)) => weights[point] == 0.0) { return none }
 
   for group, edit open in destinations {
     open.insert(open.partition_point(to => to < group), group)
   }
 
-  movers.sort_by_int(point => point)
-  CloseCalls { movers, destinations }
+  seats.sort_by_int(((point, _)) => point)
+  CloseCalls {
+    movers: seats.map(seat => seat.0),
+    homes: seats.map(seat => seat.1),
+    destinations,
+    prices,
+  }
 }
 
 // From one node to another.

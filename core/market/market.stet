@@ -14,9 +14,10 @@ import ../vectors { Estimate, Vectors, squared_distance, unrolled }
 import ./appraisal { appraise }
 import ./exchange { Exchange }
 import ./fillers { level_highest, place_fillers }
-import ./flow { CloseCalls, Flow, excess_of }
+import ./flow { Flow, excess_of }
 import ./forecast { forecast }
 import ./remote { centered, hollow_groups, remote_groups, reprice_remote }
+import ./verdict { Verdict }
 
 pub type Market {
   pub readonly limits: Limits,
@@ -35,11 +36,6 @@ pub fn Market.new(limits: Limits) -> Market { Market { limits } }
 pub fn Market.can_use(self, estimate: Estimate) -> Bool {
   @hollow.all(((group, _)) => estimate.error_at(group) == 0.0)
 }
-
-// What's known of the assignment that the tracker is left with. If it's `sure`, it's within the
-// limits, and the one that `balance` would give. If it's `close`, that's so apart from a few
-// points.
-pub type Verdict = sure | close(calls: CloseCalls, prices: List<F64>) | unknown
 
 pub fn Market.assign(
   edit self,
@@ -159,10 +155,10 @@ fn Market.settle(
       pricing.reach =
         min(max(1.5 * swing, kept * (pricing.reach - tolerance)), widest_kept) + tolerance
 
-      // The flow isn't proved. If it ever broke a limit, the round would go to `balance`, which is.
+      // The flow isn't proved. If it ever broke a limit, the round would go to the exact solver,
+      // which is.
       if not @limits.allow_sizes(tracker.assignment.sizes) { return :unknown }
-      calls = close_calls(points, estimate, tolerance, edit flow) else return :sure
-      return :close(calls, pricing.prices)
+      return verdict_on(points, estimate, pricing.prices, tolerance, edit flow)
     }
 
     if not are_usable(pricing.prices, layout.scale) { return :unknown }
@@ -262,11 +258,19 @@ simd fn enroll(
 
 // A distant group's costs round far more coarsely than the rest. That only matters to the cycles
 // that go through it, so if none does, they get a finer tolerance.
-fn close_calls(points: Points, estimate: Estimate, tolerance: F64, edit flow: Flow) -> CloseCalls? {
+fn verdict_on(
+  points: Points,
+  estimate: Estimate,
+  prices: [F64],
+  tolerance: F64,
+  edit flow: Flow,
+) -> Verdict {
   groups = flow.close_groups(tolerance, points.vectors.dimensions)
-  if groups.is_empty() { return none }
+  if groups.is_empty() { return :sure }
   finer = min(tolerance_for(estimate, groups, edit flow), tolerance)
-  flow.close_calls(finer, points.weights, points.vectors.dimensions)
+  calls =
+    flow.close_calls(finer, prices, points.weights, points.vectors.dimensions) else return :sure
+  :close(calls)
 }
 
 // More than the error in the cost of any cycle of cheap steps among these groups. That comes from

@@ -1,5 +1,5 @@
 import random { Rng }
-import ../fit { within_choices, within_limits }
+import ../fit { within_limits }
 import ../means { group_means }
 import ../partition { Partition }
 import ../plain/kmeans { nearest_centers }
@@ -9,6 +9,8 @@ import ../samples {
   Site, any_limits, any_magnitude, any_points, centers_among, centers_at, clumped_points,
   every_assignment,
 }
+import ../solver/costs { Distances }
+import ../solver/solver { decide }
 import ../vectors { center_rounding }
 
 // Runs some rounds, and returns how many of them the market was sure of. It has to be right in
@@ -24,9 +26,19 @@ fn count_sure_rounds(points: Points, take centers: Vectors, limits: Limits, roun
     if verdict is :sure {
       expect_same_weighted(points, homes, expected.memberships)
       sure += 1
-    } else if verdict is :close(calls, prices) {
-      decided = within_choices(points, centers, limits, calls.choices(homes, prices))
-      expect_same_weighted(points, decided.memberships, expected.memberships)
+    } else if verdict is :close(calls) {
+      var decided = copy homes
+      for at, group in decide(
+        Distances { points, centers },
+        limits,
+        tracker.assignment.sizes,
+        calls,
+      ) {
+        decided[calls.movers[at]] = group
+      }
+
+      expect limits.allow_sizes(Partition.new(decided, centers.size).sizes)
+      expect_same_weighted(points, decided, expected.memberships)
     }
 
     centers = group_means(points, expected)
@@ -165,7 +177,7 @@ test "it doesn't give up when groups share a center" {
   layout = Layout.new(points.vectors, points.weights)
   estimate = Estimate.exact(centers_at(points, each([0, 0, 5], [4, 4, 4])))
   var market = Market.new(Limits { min_size: 1, max_size: 2 }), tracker = Tracker.new(layout, 3, 1)
-  expect market.assign(points, layout, estimate, edit tracker) is :close(_, _)
+  expect market.assign(points, layout, estimate, edit tracker) is :close(_)
 }
 
 test "the flow moves a crowd in a few steps" {
@@ -207,7 +219,7 @@ test "it leaves just the tied points to the exact solver, round after round" {
   estimate = Estimate.exact(centers_at(points, [0, 3]))
   var market = Market.new(Limits { min_size: 1, max_size: 2 }), tracker = Tracker.new(layout, 2, 1)
   for _ in 0..3 {
-    expect market.assign(points, layout, estimate, edit tracker) is :close(calls, _)
+    expect market.assign(points, layout, estimate, edit tracker) is :close(calls)
       and calls.movers == [1, 2]
       and calls.destinations == [[0, 1], [0, 1]]
   }

@@ -9,7 +9,7 @@ import ../vectors { Vectors }
 import ./measure { Axis, aligned, check_apart }
 
 // `vectors` has the `count` centers, and then the points.
-pub type Gauge { pub readonly axes: List<Axis>, count: Size, vectors: Vectors }
+pub type Gauge { pub readonly axes: List<Axis>, pub readonly count: Size, vectors: Vectors }
 
 // `lightest` is as for `check_apart`. Placing leaves it out, since it checks each cost.
 pub fn Gauge.new(
@@ -18,7 +18,11 @@ pub fn Gauge.new(
   points: [List<F64>],
   lightest: F64 = 1.0,
 ) -> Gauge fails Problem {
-  claim if succeeds { result.size() == points.size } else { fails :too_extreme }
+  claim if succeeds {
+    result.size() == points.size and result.count == centers.size
+  } else {
+    fails :too_extreme
+  }
 
   given = Vectors.of(centers, centers[0].size)
   var all = copy given

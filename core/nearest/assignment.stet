@@ -4,7 +4,7 @@ part proofs/assignment
 
 import masks
 import ../lanes/leaf { each_lane, first_lanes, lanes }
-import ../partition { size_of }
+import ../partition { Partition, size_of }
 import ./layout { Layout }
 import ./numbering { renumbering_permutes }
 
@@ -93,6 +93,16 @@ pub fn Assignment.memberships(self, layout: Layout) -> List<Int> {
   claim if @groups.size == layout.order.size { are_by_point(result, @groups, layout) }
 
   layout.positions.map(position => Int(@group_at(position)))
+}
+
+pub fn Assignment.partition(self, layout: Layout) -> Partition {
+  proved require @groups.size == layout.order.size
+
+  claim result.memberships.size == layout.order.size and result.sizes == @sizes
+
+  memberships = @memberships(layout)
+  proof order_keeps_sizes(memberships, @groups, layout)
+  Partition.new(memberships, @sizes.size)
 }
 
 // Returns a mask of the leaf's points that aren't in the given groups.

@@ -19,20 +19,22 @@ pub data Choices {
 
   // Whether each mover counts as weighing 1.
   is_unweighted: Bool = false,
+}
 
-  // Whether the homes are within the limits, and all but the cheapest way to be.
-  are_close_calls: Bool = false,
+// Every point may move, to any of its home's destinations.
+pub fn Choices.among(
+  take homes: List<Int>,
+  take destinations: List<List<Size>>,
+  take prices: List<F64>,
+) -> Choices {
+  Choices { movers: List.filled_by(homes.size, point => point), homes, destinations, prices }
 }
 
 // Any point may go to any group.
 pub fn Choices.all(partition: Partition) -> Choices {
   count = partition.sizes.size
-  Choices {
-    movers: List.filled_by(partition.memberships.size, point => point),
-    homes: partition.memberships,
-    destinations: List.filled(count, List<Size>.filled_by(count, group => group)),
-    prices: List.filled(count, 0.0),
-  }
+  anywhere = List.filled(count, List<Size>.filled_by(count, group => group))
+  Choices.among(partition.memberships, anywhere, List.filled(count, 0.0))
 }
 
 // The weightless points share the seats that the others leave.

@@ -8,28 +8,17 @@
 
 import ../limits { Room, all_fit, are_within }
 import ../partition { Partition }
-import ./balance { balanced, edge_cost, ties_at }
+import ./balance { edge_cost, ties_at }
 import ./choices { Choices }
 import ./costs { Costs }
 import ./exits { Exits }
 import ./ledger { Ledger }
 
-// The cheapest partition within the limits that the choices allow. They have to allow one.
-pub fn cheapest(costs: any Costs, rooms: [Room], choices: Choices) -> Partition {
-  claim result.memberships.size == choices.homes.size and are_within(result.sizes, rooms)
-
-  if choices.are_close_calls and polished(costs, rooms, choices) is some(partition) {
-    return partition
-  }
-
-  balanced(costs, rooms, choices, Partition.new(choices.favorites(costs), rooms.size))
-}
-
 // With more cycles than this, `balance` is quicker.
 const most_cycles = 32
 
 // Starts from the choices' homes, and returns none if those are too far off.
-fn polished(costs: any Costs, rooms: [Room], choices: Choices) -> Partition? {
+pub fn polished(costs: any Costs, rooms: [Room], choices: Choices) -> Partition? {
   claim if result is some(chosen) {
     chosen.memberships.size == choices.homes.size and are_within(chosen.sizes, rooms)
   }

@@ -4,24 +4,26 @@ import ../points { Points }
 import ../samples { any_limits, any_points, centers_among }
 import ../vectors { Vectors, squared_distance }
 import ./costs { Distances }
+import ./solver { CloseCalls, cheapest, decide }
 
 test "from any homes within the limits, it finds what balancing from scratch does" (seed: Int) {
   var rng = random.new(seed)
   points = any_points(edit rng, rng.between(2, [8, 40][rng.below(2)]))
   count = rng.between(2, min(points.size(), 5))
   costs = Distances { points, centers: centers_among(edit rng, points, count) }
-  rooms = List.filled(count, any_limits(edit rng, points.size(), count).room())
+  limits = any_limits(edit rng, points.size(), count)
 
   var homes = List.filled_by(points.size(), point => point % count)
   rng.shuffle(edit homes)
-  scratch = Choices.all(Partition.new(homes, count))
+  start = Partition.new(homes, count)
+  scratch = Choices.all(start)
   unit = squared_distance(points.vectors.at(0), points.vectors.at(1))
   prices = List.filled_by(count, _ => unit * [0.0, rng.normal()][rng.below(2)])
 
   // Weightless points are as cheap in one seat as in another.
-  expected = cheapest(costs, rooms, scratch).memberships
-  close = Choices { ..scratch, prices, are_close_calls: true }
-  for point, group in cheapest(costs, rooms, close).memberships {
+  expected = cheapest(costs, limits.rooms(count), scratch).memberships
+  calls = CloseCalls { movers: scratch.movers, homes, destinations: scratch.destinations, prices }
+  for point, group in decide(costs, limits, start.sizes, calls) {
     expect group == expected[point] or points.weights[point] == 0.0
   }
 }
