@@ -7,7 +7,7 @@
 // While every group has some weight, the weightless points don't move any center. So they may sit
 // anywhere within the limits until the attempt ends.
 
-import ./fit { fills, within_choices, within_limits }
+import ./fit { fills }
 import ./limits { Limits }
 import ./market/appraisal { appraise_weightless }
 import ./market/market { Market }
@@ -20,6 +20,7 @@ import ./partition { Partition }
 import ./points { Points }
 import ./solver/choices { Choices }
 import ./solver/costs { Distances }
+import ./solver/solver { cheapest }
 import ./sums/tally { Cost, Tally }
 import ./sums/whole_sums { WholeSums }
 import ./vectors { Estimate, Vectors }
@@ -173,9 +174,10 @@ fn Attempt.assign_exactly(edit self, centers: Vectors) {
   @last_centers = centers
   verdict = @assign_quickly(Estimate.exact(centers))
   @is_tied = verdict is :close(_) or @tracker.has_doubts
-  if not verdict.conclude(Distances { points: @points, centers }, @limits, @layout, edit @tracker) {
-    nearest = @nearest(centers)
-    @adopt(within_limits(@points, centers, @limits, nearest))
+  costs = Distances { points: @points, centers }
+  if not verdict.conclude(costs, @limits, @layout, edit @tracker) {
+    choices = Choices.all(@nearest(centers), centers.size)
+    @adopt(cheapest(costs, @limits.rooms(centers.size), choices, :nearest))
   }
 
   if @needs_seating() { @seat_weightless(centers) }
@@ -187,9 +189,10 @@ fn Attempt.seat_weightless(edit self, centers: Vectors) {
   claim @is_for(old @points, centers.size, old @limits) and @keeps_limits()
   claim @tracker.assignment.continues(old @tracker.assignment)
 
-  var choices = Choices.weightless(@points, @tracker.assignment.partition(@layout))
-  choices.prices = appraise_weightless(@points, @layout, @tracker.assignment, centers, @limits)
-  @adopt(within_choices(@points, centers, @limits, choices))
+  choices = Choices.weightless(@points, @tracker.assignment.partition(@layout))
+  prices = appraise_weightless(@points, @layout, @tracker.assignment, centers, @limits)
+  costs = Distances { points: @points, centers }
+  @adopt(cheapest(costs, @limits.rooms(centers.size), choices, :prices(prices)))
 }
 
 // Whether the next centers depend on seats that haven't been worked out.

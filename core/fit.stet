@@ -1,14 +1,10 @@
-// A partition with its centers, and the exact rules for which partition is best.
+// A partition with its centers, and the exact rule for which of two is closer.
 
 import math { ExactSum }
 import ./limits { Limits }
 import ./means { group_means }
 import ./partition { Partition }
 import ./points { Points }
-import ./solver/balance { balanced }
-import ./solver/choices { Choices }
-import ./solver/costs { Distances }
-import ./solver/solver { cheapest }
 import ./vectors { Vectors, squared_distance }
 
 pub data Fit { partition: Partition, centers: Vectors, has_settled: Bool }
@@ -18,37 +14,6 @@ pub fn Fit.unscaled_centers(self, points: Points) -> List<List<F64>> {
   claim every center in result { center.size == @centers.dimensions }
 
   List.filled_by(@centers.size, group => points.unscaled(@centers.at(group)))
-}
-
-// The cheapest partition within the limits. Weightless points cost the same in any group.
-pub fn within_limits(
-  points: Points,
-  centers: Vectors,
-  limits: Limits,
-  nearest: [Int],
-) -> Partition {
-  require limits.allow_count(centers.size, points.size()), nearest.size == points.size()
-
-  claim fills(result, points, centers.size, limits)
-
-  partition = Partition.new(nearest, centers.size)
-  if limits.allow_sizes(partition.sizes) { return partition }
-  rooms = List.filled(centers.size, limits.room())
-  balanced(Distances { points, centers }, rooms, Choices.all(partition), partition)
-}
-
-// The cheapest partition within the limits that the choices allow. They have to allow one.
-pub fn within_choices(
-  points: Points,
-  centers: Vectors,
-  limits: Limits,
-  choices: Choices,
-) -> Partition {
-  require limits.allow_count(centers.size, points.size()), choices.homes.size == points.size()
-
-  claim fills(result, points, centers.size, limits)
-
-  cheapest(Distances { points, centers }, List.filled(centers.size, limits.room()), choices)
 }
 
 pub fn Fit.around_means(points: Points, take partition: Partition) -> Fit {

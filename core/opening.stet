@@ -18,7 +18,7 @@ import ./points { Points }
 import ./problem { Problem }
 import ./solver/choices { Choices }
 import ./solver/costs { Costs }
-import ./solver/solver { cheapest }
+import ./solver/solver { Start, cheapest }
 import ./vectors { Estimate, Vectors }
 
 pub fn check_centers(centers: [List<F64>], count: Int, points: Points) fails Problem {
@@ -57,11 +57,15 @@ pub fn first_groups(
 
   costs = Excesses { gauge, weights: points.weights, nearest: nearest.memberships }
   rooms = limits.rooms(centers.size)
-  partition = by_market(points, costs, limits) else cheapest(costs, rooms, Choices.all(nearest))
+
+  // Rounding can make an excess over the nearest center negative, so the solver looks at them all.
+  unpriced = Start.prices(rooms.map(_ => 0.0))
+  partition = by_market(points, costs, limits)
+    else cheapest(costs, rooms, Choices.all(nearest.memberships, centers.size), unpriced)
 
   // The weightless points' seats only matter yet if they're all that a group has.
   if least_weights(points, partition).all(least => least == 0.0) { return partition }
-  cheapest(costs, rooms, Choices.weightless(points, partition))
+  cheapest(costs, rooms, Choices.weightless(points, partition), unpriced)
 }
 
 // The exact solver moves one point at a time, so the market leaves it only the close calls. This

@@ -16,11 +16,13 @@ test "the market never changes a first assignment, though stretching splits its 
 
   points = Points.weighted(vectors[count..], small_weights(edit rng, size))
   gauge = Gauge.new(measure.axes(), vectors[..count], vectors[count..])
-  nearest = Partition.new(gauge.nearest(), count)
+  nearest = gauge.nearest()
   limits = any_limits(edit rng, size, count)
-  costs = Excesses { gauge, weights: points.weights, nearest: nearest.memberships }
+  costs = Excesses { gauge, weights: points.weights, nearest }
   quick = by_market(points, costs, limits)?.memberships else return
-  for point, group in cheapest(costs, limits.rooms(count), Choices.all(nearest)).memberships {
+  unpriced = Start.prices(List.filled(count, 0.0))
+  slow = cheapest(costs, limits.rooms(count), Choices.all(nearest, count), unpriced)
+  for point, group in slow.memberships {
     expect quick[point] == group or points.weights[point] == 0.0
   }
 }

@@ -4,7 +4,11 @@ import random { Rng }
 import ./limits { Limits }
 import ./nearest/rivals { Pricing }
 import ./partition { Partition }
+import ./plain/kmeans { nearest_centers }
 import ./points { Points }
+import ./solver/choices { Choices }
+import ./solver/costs { Distances }
+import ./solver/solver { cheapest }
 import ./vectors { Vectors }
 
 // Whole coordinates from 0 to side - 1. A small side gives many ties and repeated points.
@@ -97,6 +101,12 @@ pub fn every_assignment(size: Size, count: Size, limits: Limits) -> List<List<In
       code => List.filled_by(size, point => code / count.pow(point) % count),
     )
     .filter(groups => limits.allow_sizes(Partition.new(groups, count).sizes))
+}
+
+// The exact solver's answer, with no help from the market.
+pub fn solved_from_scratch(points: Points, centers: Vectors, limits: Limits) -> Partition {
+  choices = Choices.all(nearest_centers(points, centers), centers.size)
+  cheapest(Distances { points, centers }, limits.rooms(centers.size), choices, :nearest)
 }
 
 pub fn centers_at(points: Points, chosen: [Int]) -> Vectors {

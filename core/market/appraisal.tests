@@ -1,8 +1,6 @@
 import random
-import ../fit { within_limits }
-import ../plain/kmeans { nearest_centers }
 import ../plain/seeding { picked_centers }
-import ../samples { any_limits, lopsided_points }
+import ../samples { any_limits, lopsided_points, solved_from_scratch }
 import ../vectors { squared_distance }
 
 test "at its prices, no point would rather leave its seat in the cheapest assignment" (seed: Int) {
@@ -13,7 +11,7 @@ test "at its prices, no point would rather leave its seat in the cheapest assign
     (picked_centers(points, count, edit rng), any_limits(edit rng, points.size(), count))
   prices = appraise(points, Layout.new(points.vectors, points.weights), centers, limits)
 
-  cheapest = within_limits(points, centers, limits, nearest_centers(points, centers))
+  cheapest = solved_from_scratch(points, centers, limits)
   for point, own in cheapest.memberships {
     costs = List.filled_by(count, group => {
       points.weights[point] * squared_distance(points.vectors.at(point), centers.at(group))

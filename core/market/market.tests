@@ -1,13 +1,12 @@
 import random { Rng }
-import ../fit { within_limits }
 import ../means { group_means }
 import ../partition { Partition }
-import ../plain/kmeans { nearest_centers }
+import ../plain/kmeans
 import ../plain/seeding { picked_centers }
 import ../rounding { exactly, fuzzy_squared_distance, last_where }
 import ../samples {
   Site, any_limits, any_magnitude, any_points, centers_among, centers_at, clumped_points,
-  every_assignment,
+  every_assignment, solved_from_scratch,
 }
 import ../solver/costs { Distances }
 import ../solver/solver { decide }
@@ -20,7 +19,7 @@ fn count_sure_rounds(points: Points, take centers: Vectors, limits: Limits, roun
   var market = Market.new(limits), tracker = Tracker.new(layout, centers.size, centers.dimensions)
   var sure = 0
   for _ in 0..rounds {
-    expected = within_limits(points, centers, limits, nearest_centers(points, centers))
+    expected = solved_from_scratch(points, centers, limits)
     verdict = market.assign(points, layout, Estimate.exact(centers), edit tracker)
     homes = tracker.assignment.memberships(layout)
     if verdict is :sure {
@@ -300,8 +299,7 @@ test "when it's only just sure, no error could make another assignment as cheap"
     expect other == groups or least_extra_cost(points, estimate, groups, other) > 0.0
   }
 
-  nearest = nearest_centers(points, estimate.centers)
-  expect within_limits(points, estimate.centers, auction.limits(), nearest).memberships == groups
+  expect solved_from_scratch(points, estimate.centers, auction.limits()).memberships == groups
 }
 
 // Points beyond the reach aren't offered to the flow, so the prices mustn't swing past it.
@@ -318,7 +316,7 @@ test "whatever reach it starts with, a sure answer is the one from scratch" (see
   var market = Market { limits, pricing: Pricing { prices: List.filled(count, 0.0), reach } }
   var tracker = Tracker.new(layout, count, centers.dimensions)
   if market.assign(points, layout, Estimate.exact(centers), edit tracker) is not :sure { return }
-  expected = within_limits(points, centers, limits, nearest_centers(points, centers))
+  expected = solved_from_scratch(points, centers, limits)
   expect_same_weighted(points, tracker.assignment.memberships(layout), expected.memberships)
 
   // The prices that it ends with mustn't tempt any point to leave, movable or not.

@@ -4,9 +4,9 @@
 import ../limits { Room }
 import ../partition { Partition, size_of }
 import ../problem { Problem }
-import ../solver/balance { balance, balanced }
 import ../solver/choices { Choices }
 import ../solver/costs { Costs }
+import ../solver/solver { cheapest, final_prices }
 import ../vectors { Vectors }
 
 // `gaps` has a row for each newcomer, with its gap in each group. There have to be enough seats.
@@ -23,14 +23,14 @@ pub fn seated(gaps: Vectors, weights: [F64], rooms: [Room]) -> Partition fails P
 
   everyone = List.filled_by(weights.size, row => row)
   weighty = everyone.filter(row => weights[row] > 0.0)
-  first = cheapest(Table.weighted(gaps, weighty, weights), rooms)
+  first = Table.weighted(gaps, weighty, weights).seats(rooms)
 
   weightless = everyone.filter(row => weights[row] == 0.0)
   left = List.filled_by(rooms.size, group => {
     Room { min_size: 0, max_size: rooms[group].max_size - first.sizes[group] }
   })
 
-  second = cheapest(Table { gaps, rows: weightless, weights: weightless.map(_ => 1.0) }, left)
+  second = Table { gaps, rows: weightless, weights: weightless.map(_ => 1.0) }.seats(left)
   Partition.new(merged(weights, first.memberships, second.memberships), rooms.size)
 }
 
@@ -87,25 +87,17 @@ fn Table.weighted(gaps: Vectors, rows: [Int], weights: [F64]) -> Table fails Pro
   table
 }
 
-fn cheapest(table: Table, rooms: [Room]) -> Partition {
+fn Table.seats(self, rooms: [Room]) -> Partition {
   proved require every room in rooms { room.max_size >= 0 }
 
   claim result.sizes.size == rooms.size
   claim every group, size in result.sizes { size <= rooms[group].max_size }
 
-  if table.rows.is_empty() { return Partition.new([], rooms.size) }
-  cheapest_from(table, rooms, likely_prices(table, rooms))
+  if @rows.is_empty() { return Partition.new([], rooms.size) }
+  cheapest(self, rooms, @choices(rooms.size), :prices(likely_prices(self, rooms)))
 }
 
-// The prices that it starts from only change how long it takes.
-fn cheapest_from(table: Table, rooms: [Room], prices: [F64]) -> Partition {
-  choices = table.choices(prices)
-  balanced(table, rooms, choices, Partition.new(choices.favorites(table), rooms.size))
-}
-
-fn Table.choices(self, prices: [F64]) -> Choices {
-  Choices { ..Choices.all(Partition.new(@rows.map(_ => 0), prices.size)), prices }
-}
+fn Table.choices(self, count: Size) -> Choices { Choices.all(@rows.map(_ => 0), count) }
 
 // A sample has one in this many newcomers, and that share of the seats.
 const thinning = 4
@@ -119,10 +111,7 @@ fn likely_prices(table: Table, rooms: [Room]) -> List<F64> {
 
   sample = table.sample()
   shares = rooms.map(room => Room { min_size: 0, max_size: room.max_size.ceil_div(thinning) })
-  choices = sample.choices(likely_prices(sample, shares))
-  var partition = Partition.new(choices.favorites(sample), rooms.size)
-  (_, ledger) = balance(sample, shares, choices, edit partition)
-  ledger.discounts()
+  final_prices(sample, shares, sample.choices(rooms.size), likely_prices(sample, shares))
 }
 
 // It takes one from each run of newcomers. A hash picks which, since the batch may have a period.

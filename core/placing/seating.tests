@@ -24,8 +24,8 @@ test "starting from a sample's prices never changes a placement" (seed: Int) {
   }
 
   table = Table.weighted(gaps, List.filled_by(size, row => row), weights)
-  expect cheapest(table, rooms).memberships
-    == cheapest_from(table, rooms, rooms.map(_ => 0.0)).memberships
+  expect table.seats(rooms).memberships
+    == cheapest(table, rooms, table.choices(count), :prices(rooms.map(_ => 0.0))).memberships
 }
 
 // The solver would start by trying to fill such a group, one seat at a time.

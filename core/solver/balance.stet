@@ -8,7 +8,7 @@
 //
 // A point's cost in a group is rounded, but every sum of those costs is exact.
 
-import ../limits { Room, all_fit, are_within }
+import ../limits { Room, are_within }
 import ../partition { Partition }
 import ./choices { Choices }
 import ./costs { Costs }
@@ -17,29 +17,14 @@ import ./exits { Exits }
 import ./ledger { Ledger }
 import ./ties { EvenMove, Ties }
 
-// The cheapest partition within the limits, with ties broken by the rule in ties.stet.
-pub fn balanced(
+// Each mover has to start in one of its favorite groups at these prices, and there has to be a way
+// to meet the limits. It returns the ways in which another assignment could be just as cheap, and
+// the new prices.
+internal fn balance(
   costs: any Costs,
   rooms: [Room],
   choices: Choices,
-  take partition: Partition,
-) -> Partition {
-  claim result.memberships.size == old partition.memberships.size
-  claim are_within(result.sizes, rooms)
-
-  (ties, _) = balance(costs, rooms, choices, edit partition)
-  chosen = ties.broken(costs, choices, copy partition)
-
-  // Breaking ties isn't proved. If it ever broke a limit, this would keep the answer that is.
-  if all_fit(chosen.sizes, rooms) { chosen } else { partition }
-}
-
-// Each mover has to start in one of its favorite groups, and there has to be a way to meet the
-// limits. It returns the ways in which another assignment could be just as cheap, and the prices.
-pub fn balance(
-  costs: any Costs,
-  rooms: [Room],
-  choices: Choices,
+  prices: [F64],
   edit partition: Partition,
 ) -> ignorable (Ties, Ledger) {
   require partition.sizes.size == rooms.size, rooms.all(room => room.min_size <= room.max_size)
@@ -49,10 +34,10 @@ pub fn balance(
   claim partition.memberships.size == old partition.memberships.size
 
   var quotas = List.filled_by(rooms.size, group => {
-    rooms[group].quota(partition.sizes[group], choices.prices[group])
+    rooms[group].quota(partition.sizes[group], prices[group])
   })
 
-  var ledger = Ledger.new(choices.prices + [0.0])
+  var ledger = Ledger.new(prices + [0.0])
 
   // A path takes at most one point from each group, and the cheapest that's left may be tied.
   path_count = surpluses(partition, quotas).sum(surplus => max(surplus, 0))
@@ -75,7 +60,7 @@ pub fn balance(
   (ties_at(ledger, exits, quotas, rooms), ledger)
 }
 
-pub fn ties_at(ledger: Ledger, exits: Exits, sizes: [Int], rooms: [Room]) -> Ties {
+internal fn ties_at(ledger: Ledger, exits: Exits, sizes: [Int], rooms: [Room]) -> Ties {
   pool = sizes.size
   var ties = Ties { moves: List.filled(pool, []), rooms }
   for from, size in sizes {
@@ -175,7 +160,13 @@ fn path_along(route: Route, quotas: [Int], rooms: [Room], exits: Exits) -> Path 
 }
 
 // Returns none if there's no such edge.
-pub inline fn edge_cost(from: Int, to: Int, quotas: [Int], rooms: [Room], exits: Exits) -> Pair? {
+internal inline fn edge_cost(
+  from: Int,
+  to: Int,
+  quotas: [Int],
+  rooms: [Room],
+  exits: Exits,
+) -> Pair? {
   pool = quotas.size
   if to == pool {
     return if quotas[from] < rooms[from].max_size { Pair {} } else { none }

@@ -50,6 +50,11 @@ fn at_nearest(points: Points, centers: Vectors) -> Partition {
   Partition.new(nearest, centers.size)
 }
 
+fn balance_all(points: Points, centers: Vectors, rooms: [Room], edit partition: Partition) {
+  choices = Choices.all(partition.memberships, centers.size)
+  balance(Distances { points, centers }, rooms, choices, rooms.map(_ => 0.0), edit partition)
+}
+
 test "no partition within the limits costs less" (seed: Int) {
   var rng = random.new(seed)
   size = rng.between(1, 24)
@@ -61,12 +66,7 @@ test "no partition within the limits costs less" (seed: Int) {
   centers = centers_among(edit rng, points, count)
 
   var partition = at_nearest(points, centers)
-  balance(
-    Distances { points, centers },
-    List.filled(count, limits.room()),
-    Choices.all(partition),
-    edit partition,
-  )
+  balance_all(points, centers, List.filled(count, limits.room()), edit partition)
   expect partition.sizes.all(each => min_size <= each <= limits.max_size)
 
   costs = cost_table(points, weights, centers)
@@ -79,12 +79,7 @@ test "a full group passes a point along a chain, rather than straight to the far
   centers = centers_at(points, [0, 3, 5])
 
   var partition = at_nearest(points, centers)
-  balance(
-    Distances { points, centers },
-    List.filled(3, Room { min_size: 1, max_size: 2 }),
-    Choices.all(partition),
-    edit partition,
-  )
+  balance_all(points, centers, List.filled(3, Room { min_size: 1, max_size: 2 }), edit partition)
   expect partition.memberships == [0, 0, 1, 1, 2, 2]
 }
 
@@ -94,12 +89,7 @@ test "a huge price doesn't hide a small saving" (seed: Int) {
   points = Points.weighted(vectors, List.filled_by(8, point => if point < 4 { 1.0 } else { 1e-30 }))
   centers = centers_among(edit rng, points, 4)
   var partition = at_nearest(points, centers)
-  balance(
-    Distances { points, centers },
-    List.filled(4, Room { min_size: 2, max_size: 2 }),
-    Choices.all(partition),
-    edit partition,
-  )
+  balance_all(points, centers, List.filled(4, Room { min_size: 2, max_size: 2 }), edit partition)
 
   // On a line, two points of equal weight gain by a trade if their centers are the other way round.
   for a in 4..8 {
@@ -116,7 +106,7 @@ test "only the movers move, and only to their destinations" {
 
   var partition = at_nearest(points, centers)
   choices = Choices {
-    ..Choices.all(partition),
+    homes: partition.memberships,
     movers: [0, 1, 4],
     destinations: [[0, 2], [1, 2], [2]],
   }
@@ -125,6 +115,7 @@ test "only the movers move, and only to their destinations" {
     Distances { points, centers },
     List.filled(3, Room { min_size: 1, max_size: 2 }),
     choices,
+    [0.0; 3],
     edit partition,
   )
   expect partition.memberships == [0, 2, 0, 1, 1, 2]
@@ -136,6 +127,6 @@ test "each group keeps its own limits, which may leave it empty" {
 
   var partition = at_nearest(points, centers)
   rooms = [2, 0, 5].map(max_size => Room { min_size: 0, max_size })
-  balance(Distances { points, centers }, rooms, Choices.all(partition), edit partition)
+  balance_all(points, centers, rooms, edit partition)
   expect partition.memberships == [0, 0, 2, 2, 2, 2]
 }

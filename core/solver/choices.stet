@@ -1,4 +1,4 @@
-// Which points `balance` may move, and where to. The others keep their seats.
+// Which points the exact solver may move, and where to. The others keep their seats.
 
 import ../partition { Partition }
 import ../points { Points }
@@ -14,32 +14,27 @@ pub data Choices {
   homes: List<Int>,
   destinations: List<List<Size>>,
 
-  // The groups' prices to begin with. Any will do, but good ones leave few points to move.
-  prices: List<F64>,
-
   // Whether each mover counts as weighing 1.
   is_unweighted: Bool = false,
 }
 
 // Every point may move, to any of its home's destinations.
-pub fn Choices.among(
-  take homes: List<Int>,
-  take destinations: List<List<Size>>,
-  take prices: List<F64>,
-) -> Choices {
-  Choices { movers: List.filled_by(homes.size, point => point), homes, destinations, prices }
+pub fn Choices.among(take homes: List<Int>, take destinations: List<List<Size>>) -> Choices {
+  Choices { movers: List.filled_by(homes.size, point => point), homes, destinations }
 }
 
-// Any point may go to any group.
-pub fn Choices.all(partition: Partition) -> Choices {
-  count = partition.sizes.size
-  anywhere = List.filled(count, List<Size>.filled_by(count, group => group))
-  Choices.among(partition.memberships, anywhere, List.filled(count, 0.0))
+// Any point may go to any of `count` groups.
+pub fn Choices.all(take homes: List<Int>, count: Size) -> Choices {
+  Choices.among(homes, List.filled(count, List<Size>.filled_by(count, group => group)))
 }
 
 // The weightless points share the seats that the others leave.
 pub fn Choices.weightless(points: Points, partition: Partition) -> Choices {
-  var choices = Choices { ..Choices.all(partition), is_unweighted: true }
+  var choices = Choices {
+    ..Choices.all(partition.memberships, partition.sizes.size),
+    is_unweighted: true,
+  }
+
   choices.movers.retain(point => points.weights[point] == 0.0)
   choices
 }
@@ -59,7 +54,7 @@ pub inline fn Choices.are_alike(self, costs: any Costs, a: Int, b: Int) -> Bool 
 }
 
 // Returns each point's group, once every mover has gone where its cost less the price is lowest.
-pub fn Choices.favorites(self, costs: any Costs) -> List<Int> {
+pub fn Choices.favorites(self, costs: any Costs, prices: [F64]) -> List<Int> {
   claim result.size == @homes.size
 
   var groups = copy @homes
@@ -67,7 +62,7 @@ pub fn Choices.favorites(self, costs: any Costs) -> List<Int> {
     weight = @weight(costs, point)
     var least = Pair { rounded: F64.infinity() }
     for group in @groups_for(point) {
-      cost = Pair.sum(weight * costs.gap(point, group), -@prices[group])
+      cost = Pair.sum(weight * costs.gap(point, group), -prices[group])
       if cost.is_below(least) or (group == @homes[point] and cost == least) {
         (groups[point], least) = (group, cost)
       }

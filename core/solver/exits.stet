@@ -31,7 +31,7 @@ pub fn Exits.new(
 ) -> Exits {
   claim every heap in result.heaps { heap.size <= 2 * most_departures }
 
-  count = choices.prices.size
+  count = choices.destinations.size
   var shortlists = List.filled(count * count, Shortlist {})
 
   // For each group, its latest point and how many in a row have been just like it.

@@ -18,13 +18,18 @@ import ./ledger { Ledger }
 const most_cycles = 32
 
 // Starts from the choices' homes, and returns none if those are too far off.
-pub fn polished(costs: any Costs, rooms: [Room], choices: Choices) -> Partition? {
+internal fn polished(
+  costs: any Costs,
+  rooms: [Room],
+  choices: Choices,
+  prices: [F64],
+) -> Partition? {
   claim if result is some(chosen) {
     chosen.memberships.size == choices.homes.size and are_within(chosen.sizes, rooms)
   }
 
   var partition = Partition.new(choices.homes, rooms.size)
-  var ledger = Ledger.new(choices.prices + [0.0])
+  var ledger = Ledger.new(prices + [0.0])
   var exits = Exits.new(costs, choices, partition.memberships, 1)
   for mended in 0..most_cycles {
     cycle = saving_cycle(partition.sizes, rooms, exits, edit ledger) else {

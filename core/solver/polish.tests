@@ -15,15 +15,15 @@ test "from any homes within the limits, it finds what balancing from scratch doe
 
   var homes = List.filled_by(points.size(), point => point % count)
   rng.shuffle(edit homes)
-  start = Partition.new(homes, count)
-  scratch = Choices.all(start)
+  scratch = Choices.all(homes, count)
   unit = squared_distance(points.vectors.at(0), points.vectors.at(1))
   prices = List.filled_by(count, _ => unit * [0.0, rng.normal()][rng.below(2)])
 
   // Weightless points are as cheap in one seat as in another.
-  expected = cheapest(costs, limits.rooms(count), scratch).memberships
+  expected =
+    cheapest(costs, limits.rooms(count), scratch, :prices(prices.map(_ => 0.0))).memberships
   calls = CloseCalls { movers: scratch.movers, homes, destinations: scratch.destinations, prices }
-  for point, group in decide(costs, limits, start.sizes, calls) {
+  for point, group in decide(costs, limits, Partition.new(homes, count).sizes, calls) {
     expect group == expected[point] or points.weights[point] == 0.0
   }
 }
@@ -37,6 +37,6 @@ test "it shares a crowd by the rule for ties, and mends a wrong pair, without gi
 
   homes = List.filled_by(200, point => point % 2) + [2, 1]
   rooms = List.filled(3, Limits { min_size: 1, max_size: 101 }.room())
-  expect polished(costs, rooms, Choices.all(Partition.new(homes, 3)))?.memberships
+  expect polished(costs, rooms, Choices.all(homes, 3), [0.0; 3])?.memberships
     == List.filled(101, 0) + List.filled(100, 1) + [2]
 }

@@ -1,9 +1,11 @@
 import random
-import ../fit { within_choices, within_limits }
-import ../plain/kmeans { nearest_centers }
 import ../points { Points }
-import ../samples { any_limits, centers_among, every_assignment, grid_vectors, small_weights }
+import ../samples {
+  any_limits, centers_among, every_assignment, grid_vectors, small_weights, solved_from_scratch,
+}
 import ../vectors { Vectors, squared_distance }
+import ./costs { Distances }
+import ./solver { cheapest }
 
 // The costs are small whole numbers times a power of two, so plain sums of them are exact.
 test "of all the cheapest assignments, it's the one that suits the first points best" (seed: Int) {
@@ -16,13 +18,14 @@ test "of all the cheapest assignments, it's the one that suits the first points 
   (centers, limits) = (centers_among(edit rng, points, count), any_limits(edit rng, size, count))
 
   best = every_assignment(size, count, limits).map(groups => rank(points, centers, groups)).min()
-  chosen = within_limits(points, centers, limits, nearest_centers(points, centers))
+  chosen = solved_from_scratch(points, centers, limits)
   expect rank(points, centers, chosen.memberships) == best
 
   // The prices that it starts from make no difference.
   unit = squared_distance(points.vectors.at(0), points.vectors.at(1))
   prices = List.filled_by(count, _ => unit * [0.0, 0.5, rng.normal()][rng.below(3)])
-  again = within_choices(points, centers, limits, Choices { ..Choices.all(chosen), prices })
+  choices = Choices.all(chosen.memberships, count)
+  again = cheapest(Distances { points, centers }, limits.rooms(count), choices, :prices(prices))
   expect rank(points, centers, again.memberships) == best
 }
 
