@@ -1,29 +1,16 @@
 // One run of k-means, which alternates between assigning the points and moving the centers.
-//
-// A round is first tried with estimates of the centers. If that's certain to give what the exact
-// centers would, it stands. Otherwise it's undone, and the round is done with the exact centers.
-// If the numbers are whole, those cost no more than estimates, and are used from then on.
-//
-// While every group has some weight, the weightless points don't move any center. So they may sit
-// anywhere within the limits until the attempt ends.
 
+import ./assigner { Assigner, Round }
 import ./fit { fills }
 import ./limits { Limits }
-import ./market/appraisal { appraise_weightless }
-import ./market/market { Market }
-import ./market/verdict { Verdict }
 import ./means { group_means }
 import ./nearest/assignment { Snapshot, order_keeps_sizes }
 import ./nearest/layout { Layout }
-import ./nearest/nearest { Tracker }
 import ./partition { Partition }
 import ./points { Points }
-import ./solver/choices { Choices }
-import ./solver/costs { Distances }
-import ./solver/solver { cheapest }
-import ./sums/tally { Cost, Tally }
-import ./sums/whole_sums { WholeSums }
-import ./vectors { Estimate, Vectors }
+import ./sums/sums { Sums }
+import ./sums/tally { Cost }
+import ./vectors { Vectors }
 
 pub data Outcome { snapshot: Snapshot, cost: Cost, has_settled: Bool }
 
@@ -34,221 +21,126 @@ pub spec fn Outcome.is_valid(self, points: Points, count: Int, limits: Limits) -
     and limits.allow_sizes(@snapshot.sizes)
 }
 
-// If the points have been assigned to the starting centers already, `first` has that assignment,
-// and `start` may be any spot near each group.
+pub fn Outcome.partition(self, layout: Layout) -> Partition {
+  proved require @snapshot.groups.size == layout.order.size
+
+  claim result.memberships.size == layout.order.size and result.sizes == @snapshot.sizes
+
+  memberships = @snapshot.memberships(layout)
+  proof order_keeps_sizes(memberships, @snapshot.groups, layout)
+  Partition.new(memberships, @snapshot.sizes.size)
+}
+
+// An attempt begins with centers to assign the points to, or with groups that are assigned already.
+pub type Outset = centers(Vectors) | groups(Partition)
+
+pub fn Outset.count(self) -> Size {
+  match self {
+    :centers(centers) => centers.size
+    :groups(partition) => partition.sizes.size
+  }
+}
+
+spec fn Outset.suits(self, points: Points, limits: Limits) -> Bool {
+  if self is :groups(partition) { fills(partition, points, @count(), limits) }
+}
+
+// Runs rounds until the groups settle.
 pub fn refine(
   points: Points,
   layout: Layout,
-  start: Vectors,
+  outset: Outset,
   limits: Limits,
   max_rounds: Int,
-  first: Partition? = none,
 ) -> Outcome {
-  proved require layout.order.size == points.size()
-  proved require if first is some(given) { fills(given, points, start.size, limits) }
+  proved require layout.order.size == points.size() and outset.suits(points, limits)
 
-  claim result.is_valid(points, start.size, limits)
+  claim result.is_valid(points, outset.count(), limits)
 
-  var attempt = Attempt {
-    points,
-    layout,
-    limits,
-    market: Market.new(limits),
-    tracker: Tracker.new(layout, start.size, start.dimensions),
-  }
-
-  if first is some(given) {
-    attempt.adopt(given)
-  } else {
-    // A tie between nearest centers goes to the first, as ties.stet would have it.
-    attempt.tracker.follow(points.vectors, layout, Estimate.exact(start))
-    if not limits.allow_sizes(attempt.tracker.assignment.sizes) or attempt.needs_seating() {
-      attempt.assign_exactly(start)
-    }
-  }
-
-  var tally = Tally.new(points, layout, attempt.tracker.assignment, start)
-  var whole: WholeSums? = none
-  var has_settled = false, is_seated = false
+  var assigner = Assigner.new(points, layout, limits, outset.count())
+  var (last, sums) = outset.begin(edit assigner)
 
   // Rounding in the means can send the points around a cycle that gains nothing. Renewing this at
   // rounds 1, 2, 4, 8 and so on finds a cycle of any length.
-  var checkpoint = attempt.tracker.assignment.snapshot()
+  var checkpoint = assigner.tracker.assignment.snapshot(), has_settled = false
   for round in 0..max_rounds {
     // Every round starts and ends with each point in one group, and each group within the limits.
-    invariant attempt.is_for(points, start.size, limits) and attempt.keeps_limits()
+    invariant assigner.is_valid() and assigner.is_for(points, outset.count(), limits)
 
-    attempt.tracker.begin_round()
-    var exact = whole?.means(points, start.size)
-    if exact is none and not attempt.assign_by_estimate(tally) {
-      attempt.tracker.undo_round()
-      partition = attempt.tracker.assignment.partition(layout)
-      means = group_means(points, partition)
-      if not attempt.is_tied {
-        tally = Tally.around_means(points, layout, attempt.tracker.assignment, means)
-      }
-
-      if whole is none { whole = WholeSums.new(points, partition) }
-      exact = means
+    assigner.begin_round()
+    last = reassign(edit assigner, edit sums, last)
+    if not assigner.has_changed() {
+      if not last.is_seated { assigner.finish_seating() }
+      return outcome_of(assigner, sums, has_settled: true)
     }
 
-    if exact is some(centers) and attempt.last_centers != centers {
-      attempt.assign_exactly(centers)
-    }
-
-    if not attempt.has_changed() {
-      (has_settled, is_seated) = (true, attempt.is_seated)
-      break
-    }
-
-    if attempt.matches(checkpoint) {
-      attempt.tracker.undo_round()
+    if assigner.matches(checkpoint) {
+      assigner.undo_round()
       has_settled = true
       break
     }
 
-    if (round & (round - 1)) == 0 { checkpoint = attempt.tracker.assignment.snapshot() }
-    tally.update(points, layout, attempt.tracker.assignment)
-    if edit whole is some(sums) { sums.update(points, layout, attempt.tracker.assignment) }
+    if (round & (round - 1)) == 0 { checkpoint = assigner.tracker.assignment.snapshot() }
+    sums.update(points, layout, assigner.tracker.assignment)
   }
 
-  if not is_seated and attempt.has_weightless_points() and not attempt.has_weightless_group() {
-    attempt.seat_weightless(group_means(points, attempt.tracker.assignment.partition(layout)))
-  }
-
-  Outcome { snapshot: attempt.tracker.assignment.snapshot(), cost: tally.cost(), has_settled }
+  // These groups came from earlier centers than their own means, so their seats are out of date.
+  assigner.finish_seating()
+  outcome_of(assigner, sums, has_settled)
 }
 
-type Attempt {
-  points: read Points,
-  layout: read Layout,
-  limits: Limits,
-  market: Market,
-  tracker: Tracker,
+// Makes the first assignment, and sums it.
+fn Outset.begin(self, edit assigner: Assigner) -> (Round, Sums) {
+  proved require assigner.is_for(assigner.points, @count(), assigner.limits)
+  proved require @suits(assigner.points, assigner.limits)
 
-  // Whether this round is known to have given the weightless points their best seats.
-  is_seated: Bool = false,
+  claim assigner.is_valid() and assigner.has_same_job(old assigner)
 
-  // Whether the last exact centers left ties or close calls. Those tend to last, and defeat any
-  // estimate.
-  is_tied: Bool = false,
-
-  // The centers of the last round, if it used the exact ones.
-  last_centers: Vectors? = none,
-}
-
-spec fn Attempt.is_for(self, points: Points, count: Int, limits: Limits) -> Bool {
-  identical(@points, points)
-    and @limits == limits
-    and @market.limits == limits
-    and @layout.order.size == points.size()
-    and @tracker.assignment.groups.size == points.size()
-    and @tracker.assignment.sizes.size == count
-}
-
-spec fn Attempt.keeps_limits(self) -> Bool { @limits.allow_sizes(@tracker.assignment.sizes) }
-
-fn Attempt.assign_quickly(edit self, estimate: Estimate) -> Verdict {
-  verdict = @market.assign(@points, @layout, estimate, edit @tracker)
-  @is_seated = verdict is :sure and not @tracker.is_priced() and @layout.strays.is_empty()
-  verdict
-}
-
-// Returns true if it found what the exact centers would give.
-fn Attempt.assign_by_estimate(edit self, tally: Tally) -> Bool {
-  if @is_tied { return false }
-  estimate = tally.means() else return false
-  if not @market.can_use(estimate) { return false }
-  if @assign_quickly(estimate) is not :sure or @needs_seating() { return false }
-  @last_centers = none
-  true
-}
-
-// The exact solver gets whatever the market can't decide.
-fn Attempt.assign_exactly(edit self, centers: Vectors) {
-  proved require @is_for(@points, centers.size, @limits)
-
-  claim @is_for(old @points, centers.size, old @limits) and @keeps_limits()
-  claim @tracker.assignment.continues(old @tracker.assignment)
-
-  @last_centers = centers
-  verdict = @assign_quickly(Estimate.exact(centers))
-  @is_tied = verdict is :close(_) or @tracker.has_doubts
-  costs = Distances { points: @points, centers }
-  if not verdict.conclude(costs, @limits, @layout, edit @tracker) {
-    choices = Choices.all(@nearest(centers), centers.size)
-    @adopt(cheapest(costs, @limits.rooms(centers.size), choices, :nearest))
-  }
-
-  if @needs_seating() { @seat_weightless(centers) }
-}
-
-fn Attempt.seat_weightless(edit self, centers: Vectors) {
-  proved require @is_for(@points, centers.size, @limits)
-
-  claim @is_for(old @points, centers.size, old @limits) and @keeps_limits()
-  claim @tracker.assignment.continues(old @tracker.assignment)
-
-  choices = Choices.weightless(@points, @tracker.assignment.partition(@layout))
-  prices = appraise_weightless(@points, @layout, @tracker.assignment, centers, @limits)
-  costs = Distances { points: @points, centers }
-  @adopt(cheapest(costs, @limits.rooms(centers.size), choices, :prices(prices)))
-}
-
-// Whether the next centers depend on seats that haven't been worked out.
-fn Attempt.needs_seating(self) -> Bool { not @is_seated and @has_weightless_group() }
-
-fn Attempt.has_weight_at(self, position: Size) -> Bool {
-  @points.weights[@layout.order[position]] > 0.0
-}
-
-fn Attempt.has_weightless_points(self) -> Bool {
-  not @layout.fillers.all(position => @has_weight_at(position))
-}
-
-fn Attempt.has_weightless_group(self) -> Bool {
-  if @layout.fillers.size < @limits.min_size { return false }
-
-  var with_weight = copy @tracker.assignment.sizes
-  for position in @layout.fillers {
-    with_weight[@tracker.assignment.group_at(position)] -= Int(not @has_weight_at(position))
-  }
-
-  with_weight.has(0)
-}
-
-// These two leave out the weightless points, unless a group has no others.
-fn Attempt.has_changed(self) -> Bool {
-  @tracker.assignment.has_changed(position => @has_weight_at(position))
-    or (@has_weightless_group() and @tracker.assignment.has_changed(_ => true))
-}
-
-fn Attempt.matches(self, snapshot: Snapshot) -> Bool {
-  @tracker.assignment.matches(snapshot, position => @has_weight_at(position))
-    and (not @has_weightless_group() or @tracker.assignment.matches(snapshot, _ => true))
-}
-
-fn Attempt.nearest(edit self, centers: Vectors) -> List<Int> {
-  @tracker.follow(@points.vectors, @layout, Estimate.exact(centers))
-  @tracker.assignment.memberships(@layout)
-}
-
-fn Attempt.adopt(edit self, partition: Partition) {
-  proved require @tracker.assignment.groups.size == @layout.order.size
-  proved require partition.memberships.size == @layout.order.size
-  proved require partition.sizes.size == @tracker.assignment.sizes.size
-
-  claim @tracker.assignment.continues(old @tracker.assignment)
-  claim @tracker.assignment.sizes == partition.sizes
-
-  for point, group in partition.memberships {
-    // No two points share a position, so none that has been placed is moved again.
-    invariant every earlier in 0..point {
-      @tracker.assignment.groups[@layout.positions[earlier]] == partition.memberships[earlier]
+  (round, origins) = match self {
+    :centers(centers) => (assigner.assign_first(centers), copy centers)
+    :groups(partition) => {
+      assigner.adopt(partition)
+      (Round {}, group_means(assigner.points, partition))
     }
-
-    @tracker.place(@layout.positions[point], u32(group))
   }
 
-  proof order_keeps_sizes(partition.memberships, @tracker.assignment.groups, @layout)
+  (round, Sums.new(assigner.points, assigner.layout, assigner.tracker.assignment, origins))
+}
+
+// Assigns the points to their groups' means, by the quickest of three ways that gives the exact
+// answer.
+fn reassign(edit assigner: Assigner, edit sums: Sums, take last: Round) -> Round {
+  proved require assigner.is_valid()
+  proved require assigner.tracker.assignment.round_start == assigner.tracker.assignment.groups
+
+  claim assigner.is_valid() and assigner.has_same_job(old assigner)
+  claim assigner.tracker.assignment.continues(old assigner.tracker.assignment)
+
+  // The sums may have the exact means at hand.
+  if sums.exact_means(assigner.points, assigner.count()) is some(means) {
+    return assign_to(means, edit assigner, last)
+  }
+
+  // Estimates usually leave no doubt.
+  if not last.is_tied and sums.estimate() is some(estimate) {
+    if assigner.assign_by_estimate(estimate) is some(round) { return round }
+    assigner.undo_round()
+  }
+
+  // Otherwise the means take a pass over all the points.
+  means = sums.recount(assigner.points, assigner.tracker.assignment.partition(assigner.layout))
+  if not last.is_tied {
+    sums.sharpen(assigner.points, assigner.layout, assigner.tracker.assignment, means)
+  }
+
+  assign_to(means, edit assigner, last)
+}
+
+// If the last round used just these centers, its assignment stands.
+inline fn assign_to(centers: Vectors, edit assigner: Assigner, take last: Round) -> Round {
+  if last.exact_centers == centers { last } else { assigner.assign_exactly(centers) }
+}
+
+fn outcome_of(assigner: Assigner, sums: Sums, has_settled: Bool) -> Outcome {
+  Outcome { snapshot: assigner.tracker.assignment.snapshot(), cost: sums.cost(), has_settled }
 }

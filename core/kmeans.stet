@@ -6,7 +6,6 @@ import ./attempt { Outcome, refine }
 import ./fit { Fit, fills }
 import ./limits { Limits }
 import ./means { group_means }
-import ./nearest/assignment { order_keeps_sizes }
 import ./nearest/layout { Layout }
 import ./partition { Partition }
 import ./points { Points }
@@ -51,12 +50,14 @@ pub fn fit_from(points: Points, first: Partition, plan: Plan) -> Fit {
 
   claim result.is_valid(points, first.sizes.size, plan.limits)
 
-  search = Search { points, layout: Layout.new(points.vectors, points.weights), plan }
-  outcome =
-    refine(points, search.layout, group_means(points, first), plan.limits, plan.max_rounds, first)
-  var fit = search.fit_of(outcome, first.sizes.size)
-  fit.centers = group_means(points, fit.partition, leveled: true)
-  fit
+  layout = Layout.new(points.vectors, points.weights)
+  outcome = refine(points, layout, :groups(first), plan.limits, plan.max_rounds)
+  partition = outcome.partition(layout)
+
+  // A call with starting centers promises right means or a refusal, so its means are leveled, and a
+  // light group's small offsets can't underflow. Plain dividing lets those count as 0.
+  centers = group_means(points, partition, leveled: true)
+  Fit { partition, centers, has_settled: outcome.has_settled }
 }
 
 type Search { points: read Points, layout: Layout, plan: Plan }
@@ -133,10 +134,10 @@ fn Search.attempt(self, count: Size, before: Rng) -> Entry {
   claim result.outcome.is_valid(@points, count, @plan.limits)
 
   var rng = copy before
-  start = picked_centers(@points, @layout, count, edit rng)
+  centers = picked_centers(@points, @layout, count, edit rng)
   Entry {
     before,
-    outcome: refine(@points, @layout, start, @plan.limits, @plan.max_rounds),
+    outcome: refine(@points, @layout, :centers(centers), @plan.limits, @plan.max_rounds),
     after: rng,
   }
 }
@@ -177,7 +178,5 @@ fn Search.fit_of(self, outcome: Outcome, count: Size) -> Fit {
 
   claim result.is_valid(@points, count, @plan.limits)
 
-  partition = Partition.new(outcome.snapshot.memberships(@layout), count)
-  proof order_keeps_sizes(partition.memberships, outcome.snapshot.groups, @layout)
-  Fit { ..Fit.around_means(@points, partition), has_settled: outcome.has_settled }
+  Fit { ..Fit.around_means(@points, outcome.partition(@layout)), has_settled: outcome.has_settled }
 }
