@@ -54,9 +54,9 @@ CUTS = [
     ("lottery", "lottery", "<= 2.0 * @error()", "<= 0.6 * @error()"),
     ("gaps", "gaps", "F32(2 * dimensions + 24)", "0.3 * F32(2 * dimensions + 24)"),
     ("gaps", "gaps", "+= 2.0 * F64(margin)", "+= 0.2 * F64(margin)"),
-    ("market", "market", "from_centers = 8.0", "from_centers = 0.8"),
-    ("market", "market", "+ from_rounding)", "+ 0.1 * from_rounding)"),
-    ("market", "market", " + flow.shortfall(", " + 0.0 * flow.shortfall("),
+    ("run", "market", "from_centers = 8.0", "from_centers = 0.8"),
+    ("run", "market", "+ from_rounding)", "+ 0.1 * from_rounding)"),
+    ("run", "market", " + flow.shortfall(", " + 0.0 * flow.shortfall("),
     ("opening", "opening", "F64(2 * centers.dimensions + 16)", "0.1"),
     ("whole_sums", "whole_sums", "digit * F64(1 << 52)", "digit * F64(1 << 58)"),
     ("silhouette", "silhouette", "1.0 + 1e-12", "1.0 + 1e-16"),

@@ -10,7 +10,9 @@ import ../samples {
 }
 import ../solver/costs { Distances }
 import ../solver/solver { decide }
-import ../vectors { center_rounding }
+import ../vectors { Vectors, center_rounding, squared_distance }
+import ./exchange { Exchange }
+import ./flow { Flow }
 
 // Runs some rounds, and returns how many of them the market was sure of. It has to be right in
 // those, and its close calls have to lead to the right answer.
@@ -311,7 +313,7 @@ test "whatever reach it starts with, a sure answer is the one from scratch" (see
   limits = Limits { min_size: points.size() / count, max_size: points.size().ceil_div(count) }
   layout = Layout.new(points.vectors, points.weights)
   reach = first_reach(points, layout, centers) * any_magnitude(edit rng, -3.0, 0.0)
-  if reach < 1e-200 { return }
+  if reach < least_reach { return }
 
   var market = Market { limits, pricing: Pricing { prices: List.filled(count, 0.0), reach } }
   var tracker = Tracker.new(layout, count, centers.dimensions)

@@ -9,14 +9,23 @@ import ../nearest/rivals { Pricing, are_usable }
 import ../points { Points }
 import ../vectors { Vectors, squared_distance }
 
-// Lists the groups whose prices are so extreme that rounding them would blur the others. A wrong
-// guess only costs time.
+// These two only tune the speed, since a remote group is still scored, with an error of its own.
+// Its price has to be this many reaches from the usual one. Any nearer, and rounding it to single
+// precision is lost in the reach.
+const remote_reaches = 1e3
+
+// The reach narrows as the groups settle, so this keeps ordinary prices from then counting too.
+const remote_costs = 30.0
+
+// Lists the groups whose prices are so extreme that rounding them would blur the others. The group
+// with the median price is never among them, and the tracker relies on that.
 pub fn remote_groups(points: Points, layout: Layout, pricing: Pricing) -> List<Size> {
   usual = median(pricing.prices)
   var remote = List<Size>()
   for group, price in pricing.prices {
     apart = (price - usual).abs()
-    if apart > 1e3 * pricing.reach and apart > 30.0 * typical_cost(points, layout) {
+    if apart > remote_reaches * pricing.reach
+        and apart > remote_costs * typical_cost(points, layout) {
       remote.push(group)
     }
   }

@@ -123,10 +123,15 @@ pub fn Layout.is_stray(self, point: Size) -> Bool {
   @strays.get(@strays.partition_point(stray => stray < point)) == point
 }
 
+// This keeps the answers right, and has a limit on each side. The squares of scaled coordinates up
+// to it can be summed in an F32, which ends at about 1e38. And it's so far beyond 2^top_exponent
+// that a center past it is farther from every point in the layout than any other such point is.
+const farthest_scored = 1e14
+
 // Whether a center with these coordinates can be scored in single precision. One among strays may
 // not.
 pub fn Layout.can_score(self, coordinates: [F64]) -> Bool {
-  @strays.is_empty() or largest_magnitude(coordinates) * @scale < 1e14
+  @strays.is_empty() or largest_magnitude(coordinates) * @scale < farthest_scored
 }
 
 pub fn Layout.mean_weight(self) -> F64 { @lottery.total() / F64(@order.size) }
