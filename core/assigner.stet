@@ -7,7 +7,7 @@
 import ./limits { Limits }
 import ./market/appraisal { appraise_weightless }
 import ./market/market { Market }
-import ./market/verdict { Verdict }
+import ./market/verdict { Verdict, place_close_calls }
 import ./means { group_means }
 import ./nearest/assignment { Snapshot, order_keeps_sizes }
 import ./nearest/layout { Layout }
@@ -122,8 +122,23 @@ pub fn Assigner.assign_exactly(edit self, centers: Vectors) -> Round {
     is_seated: @are_all_nearest(verdict),
   }
 
-  costs = Distances { points: @points, centers }
-  if not verdict.conclude(costs, @limits, @layout, edit @tracker) {
+  is_decided = match verdict {
+    :sure => true
+    :close(calls) => {
+      movers = @points.subset(calls.movers)
+      place_close_calls(
+        calls,
+        Distances { points: movers, centers },
+        @limits,
+        @layout,
+        edit @tracker,
+      )
+    }
+    :unknown => false
+  }
+
+  if not is_decided {
+    costs = Distances { points: @points, centers }
     choices = Choices.all(@nearest(centers), centers.size)
     @adopt(cheapest(costs, @limits.rooms(centers.size), choices, :nearest))
   }

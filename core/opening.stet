@@ -8,6 +8,7 @@ import ./fit { fills }
 import ./lanes/leaf { greater }
 import ./limits { Limits }
 import ./market/market { Market }
+import ./market/verdict { place_close_calls }
 import ./means { least_weights }
 import ./measuring/gauge { Gauge }
 import ./measuring/measure { Measure, check_apart, stretched }
@@ -82,8 +83,18 @@ fn by_market(points: Points, costs: Excesses, limits: Limits) -> Partition? {
 
   layout = Layout.new(moved.vectors, moved.weights)
   var market = Market.new(limits), tracker = Tracker.new(layout, centers.size, centers.dimensions)
-  verdict = market.assign(moved, layout, estimate, edit tracker)
-  if not verdict.conclude(costs, limits, layout, edit tracker) { return none }
+  match market.assign(moved, layout, estimate, edit tracker) {
+    :sure => {}
+    :close(calls) => {
+      few = gauge.subset(calls.movers)
+      weights = calls.movers.map(point => costs.weights[point])
+      nearest = calls.movers.map(point => costs.nearest[point])
+      movers = Excesses { gauge: few, weights, nearest }
+      if not place_close_calls(calls, movers, limits, layout, edit tracker) { return none }
+    }
+    :unknown => return none
+  }
+
   tracker.assignment.partition(layout)
 }
 

@@ -82,6 +82,20 @@ internal fn Points.unweighted(self) -> Points {
   Points { ..self, weights: List.filled(@size(), 1.0), has_vanishing_weight: false }
 }
 
+// Just these points, at the same scale.
+internal fn Points.subset(self, chosen: [Size]) -> Points {
+  require not chosen.is_empty()
+
+  Points {
+    vectors: Vectors.filled_by(chosen.size, @vectors.dimensions, (at, axis) => {
+      @vectors.coordinate(chosen[at], axis)
+    }),
+    weights: chosen.map(point => @weights[point]),
+    scale_exponent: @scale_exponent,
+    has_vanishing_weight: @has_vanishing_weight,
+  }
+}
+
 // The points along just one axis, scaled to suit it.
 internal fn Points.column(self, axis: Size) -> Points {
   @with_rescaled_vectors(

@@ -29,12 +29,8 @@ fn count_sure_rounds(points: Points, take centers: Vectors, limits: Limits, roun
       sure += 1
     } else if verdict is :close(calls) {
       var decided = copy homes
-      for at, group in decide(
-        Distances { points, centers },
-        limits,
-        tracker.assignment.sizes,
-        calls,
-      ) {
+      costs = Distances { points: points.subset(calls.movers), centers }
+      for at, group in decide(costs, limits, tracker.assignment.sizes, calls) {
         decided[calls.movers[at]] = group
       }
 

@@ -11,11 +11,11 @@ import ../solver/solver { CloseCalls, decide }
 // points.
 pub type Verdict = sure | close(CloseCalls) | unknown
 
-// Has the exact solver decide any close calls. If this returns false, the solver has to start over
-// with all the points. Deciding isn't proved to keep the limits, so that's also so if it broke one.
-pub fn Verdict.conclude<C: Costs>(
-  self,
-  costs: C,
+// Moves the points as the exact solver decides, given the `costs` of just the calls' movers. That
+// isn't proved to keep the limits, so it returns whether it did.
+pub fn place_close_calls(
+  calls: CloseCalls,
+  costs: any Costs,
   limits: Limits,
   layout: Layout,
   edit tracker: Tracker,
@@ -23,14 +23,8 @@ pub fn Verdict.conclude<C: Costs>(
   claim tracker.assignment.continues(old tracker.assignment)
   claim if result { limits.allow_sizes(tracker.assignment.sizes) }
 
-  match self {
-    :sure => {}
-    :close(calls) => {
-      for at, group in decide(costs, limits, tracker.assignment.sizes, calls) {
-        tracker.place(layout.positions[calls.movers[at]], u32(group))
-      }
-    }
-    :unknown => return false
+  for at, group in decide(costs, limits, tracker.assignment.sizes, calls) {
+    tracker.place(layout.positions[calls.movers[at]], u32(group))
   }
 
   limits.allow_sizes(tracker.assignment.sizes)

@@ -48,6 +48,13 @@ pub fn Gauge.points(self) -> Vectors {
   Vectors.filled_by(@size(), @axes.size, (point, axis) => @at(point)[axis])
 }
 
+// The same centers, with just these points.
+pub fn Gauge.subset(self, chosen: [Size]) -> Gauge {
+  var vectors = @centers()
+  for point in chosen { vectors.push(@at(point)) }
+  Gauge { axes: @axes, count: @count, vectors }
+}
+
 // How many points a core takes at once.
 const share = 256
 

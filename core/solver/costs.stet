@@ -29,16 +29,3 @@ pub Distances is Costs {
     @points.vectors.at(a) == @points.vectors.at(b)
   }
 }
-
-// The costs of just these points, which are numbered by their place in the list.
-pub data Subset<C: Costs> { costs: read C, points: [Size] }
-
-pub Subset<C: Costs> is Costs {
-  inline fn weight(self, point: Int) -> F64 { @costs.weight(@points[point]) }
-
-  inline fn gap(self, point: Int, group: Int) -> F64 { @costs.gap(@points[point], group) }
-
-  inline fn are_together(self, a: Int, b: Int) -> Bool {
-    @costs.are_together(@points[a], @points[b])
-  }
-}

@@ -8,7 +8,7 @@ import ../limits { Limits, Room, all_fit, are_within }
 import ../partition { Partition }
 import ./balance { balance }
 import ./choices { Choices }
-import ./costs { Costs, Subset }
+import ./costs { Costs }
 import ./polish { polished }
 
 pub type Start =
@@ -54,16 +54,15 @@ pub data CloseCalls {
   prices: List<F64>,
 }
 
-// Returns the group of each mover in the cheapest assignment. `sizes` are those of the whole
-// groups, whose other points keep their seats. It never looks at those, so a few calls cost little.
-pub fn decide<C: Costs>(costs: C, limits: Limits, sizes: [Int], calls: CloseCalls) -> List<Int> {
+// Returns the group of each mover in the cheapest assignment. `costs` has just the movers, in their
+// order. `sizes` are those of the whole groups, whose other points keep their seats.
+pub fn decide(costs: any Costs, limits: Limits, sizes: [Int], calls: CloseCalls) -> List<Int> {
   var taken = copy sizes
   for home in calls.homes { taken[home] -= 1 }
   rooms = taken.map(size => limits.room_beyond(size))
 
-  movers = Subset { costs, points: calls.movers }
   choices = Choices.among(calls.homes, calls.destinations)
-  chosen = polished(movers, rooms, choices, calls.prices)
-    else cheapest(movers, rooms, choices, :prices(calls.prices))
+  chosen = polished(costs, rooms, choices, calls.prices)
+    else cheapest(costs, rooms, choices, :prices(calls.prices))
   chosen.memberships
 }
