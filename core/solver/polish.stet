@@ -1,6 +1,6 @@
 // Makes an assignment that's within the limits, and all but the cheapest, exactly the cheapest.
 //
-// `balance` starts each point in its favorite group, which puts all the points at one spot in the
+// `cheapest` starts each point in its favorite group, which puts all the points at one spot in the
 // same group, and then moves them back one at a time. This leaves them where they are, and looks
 // for prices at which every point is content, by Bellman and Ford's method. If there are none, it
 // has found a cycle of moves that lowers the cost. The graph is the one that balance.stet
