@@ -74,8 +74,9 @@ CUTS = [
 
 
 def in_core(project, name):
-    """Finds a file in whichever of core's folders has it, apart from the plain model's."""
-    [path] = [path for path in project.glob(f"core/**/{name}") if path.parent.name != "plain"]
+    """Finds a file in whichever of core's folders has it, apart from plain/ and proofs/."""
+    paths = project.glob(f"core/**/{name}")
+    [path] = [path for path in paths if path.parent.name not in ("plain", "proofs")]
     return path
 
 
